@@ -1,0 +1,20 @@
+// A proposal, as it's stored. Once it's approved, it's called a decision.
+import json { Json }
+import ./approval { Cost }
+import ./topics { Choice }
+
+type Title = Text where not it.is_blank() and it.char_count() <= 200, "must be 1 to 200 characters"
+type Rationale = Text where it.char_count() <= 10_000, "must be at most 10,000 characters"
+type Choices = List<Choice> where 1 <= it.size <= 20, "must have 1 to 20 choices"
+
+// What the author asks the team to approve. The cost has no default, since it decides who must
+// agree.
+pub data Terms is Json { title: Title, rationale: Rationale = "", reversal: Cost, choices: Choices }
+
+// Whether it chooses twice for one topic in one component.
+pub fn Terms.repeats_a_choice(self) -> Bool {
+  Set.of(@choices.map(choice => (choice.topic, choice.component))).size < @choices.size
+}
+
+// Engineers are named by their member ids, here and in every other row.
+pub data Proposal { terms: Terms, author: Text, proposed_at: Moment }

@@ -1,23 +1,71 @@
-// Signing up and logging in.
-import server/http { Anyone, NoLimit, Request, Response, SignedIn }
-import server/members
+// Who is on the team. Only an admin can add someone, since whoever could make accounts for
+// themselves could approve their own proposals.
+import json { Json }
+import server/account
+import server/auth
+import server/http { Anyone, Created, NoLimit, Reply, Request, Response, SignedIn, Staff }
+import server/members { Members }
+import server/password_reset
 import server/verbs { Verbs }
 import ./state { database }
 
+pub const admin_role = 1
+
 pub fn add_routes(edit router: http.Router<Text>) {
+  router.read("GET /engineers", list)
+  router.write("POST /engineers", invite)
   router.write("POST /logout", log_out)
 
   // These hash a password, so they get a longer time limit.
   router.with(members.slow, group => {
     group.write("POST /join", join)
     group.write("POST /login", log_in)
+    group.write("PUT /me/password", change_password)
   })
 }
 
-// server/members limits these two itself. Give any other route that lets anyone write a rate limit
-// (`stet doc http.Limit`).
-fn join(_: Anyone<NoLimit>, request: Request) -> Response {
-  members.sign_up_by_name(request, database)
+type Standing = invited | active | retired
+
+fn standing(member: members.Member) -> Standing {
+  if member.disabled { :retired } else if member.invited { :invited } else { :active }
+}
+
+data EngineerView is Json { name: Text, status: Standing, is_admin: Bool }
+data TeamView is Json { engineers: List<EngineerView> }
+
+fn view(member: members.Member) -> EngineerView {
+  EngineerView { name: member.name, status: standing(member), is_admin: member.role >= admin_role }
+}
+
+fn list(_: SignedIn<Text>) -> TeamView {
+  TeamView { engineers: database.members().list().items.map(view) }
+}
+
+data Invitation is Json { name: Text }
+
+// The reply has a code for the admin to hand over. Inviting someone again replaces their code.
+fn invite(admin: Staff<Text>, request: Request, invitation: Invitation) -> Response {
+  code = auth.new_token()
+  response = database.write(request, admin, (_, tx) => {
+    permission = members.as_staff(admin)
+    member = password_reset.invite_by_hand(edit tx, invitation.name, code, permission, database)
+    Created(view(member)).respond()
+  })
+
+  response.with_token("code", code)
+}
+
+data Acceptance is Json { code: Text, password: account.Password }
+
+// The library limits the rates of this route and the next.
+fn join(_: Anyone<NoLimit>, request: Request, acceptance: Acceptance) -> Response {
+  password_reset.finish(
+    request,
+    acceptance.code,
+    acceptance.password,
+    database,
+    (_, _) => http.empty(204),
+  )
 }
 
 fn log_in(_: Anyone<NoLimit>, request: Request) -> Response {
@@ -26,4 +74,17 @@ fn log_in(_: Anyone<NoLimit>, request: Request) -> Response {
 
 fn log_out(caller: SignedIn<Text>, request: Request) -> Response {
   members.log_out(request, caller, database)
+}
+
+data PasswordChange is Json { old_password: account.Password, password: account.Password }
+
+fn change_password(caller: SignedIn<Text>, request: Request, change: PasswordChange) -> Response {
+  members.new_password(
+    request,
+    caller,
+    change.old_password,
+    change.password,
+    database,
+    (_, member) => { http.json_of(200, view(member)) },
+  )
 }

@@ -22,17 +22,23 @@ fn sign_in(request: http.SignInRequest) -> auth.SignIn<Text> {
 }
 
 // HOSTS lists the names that the server answers to, and DATA is the folder for its data.
-fn main() {
+// ADMIN_NAME and ADMIN_PASSWORD add the first engineer, who invites the others.
+pub fn main() {
   system.private_file_modes()  // so that this machine's other users can't read what it saves
   host = settings.host("HOST") else "127.0.0.1"
   port = settings.port("PORT") else 8080
 
   // The longest proposal fits in a body, even with every character escaped.
-  http_config = http.Config { max_body: 256 << 10, logged_params: ["id"] }
+  http_config = http.Config {
+    max_body: 256 << 10,
+    logged_params: ["id"],
+    staff_role: accounts.admin_role,
+  }
 
   // Check the settings first, since opening the data may upgrade it, and that can't be undone.
   http_config.validate(host)
   with saved_state.Store = database.open() {
+    members.add_admin_from_env("ADMIN_NAME", "ADMIN_PASSWORD", database, accounts.admin_role)
     http.serve(
       host,
       port,

@@ -1,0 +1,37 @@
+import server/scenarios { anonymous }
+import ./scenes { accept, add_engineer, send_invite, signed_in, with_server }
+
+with scenarios
+
+test "only an admin adds engineers, and each code works once" {
+  with_server(() => {
+    ann = signed_in("ann")
+    bo = add_engineer(ann, "bo")
+    expect send_invite(bo, "puppet").status() == 403
+    expect send_invite(anonymous(), "puppet").status() == 401
+    expect accept("a-guess", "puppet").status() == 403
+    expect send_invite(ann, "bo").status() == 409
+
+    lost_code = send_invite(ann, "cy").text_at("code")
+    code = send_invite(ann, "cy").text_at("code")
+    expect bo.get("/engineers").contains(`{"name":"cy","status":"invited","is_admin":false}`)
+    expect accept(lost_code, "cy").status() == 403
+    expect accept(code, "cy").status() == 204
+    expect accept(code, "thief").status() == 403
+    expect signed_in("cy").get("/engineers").int_at("engineers.size") == 3
+  })
+}
+
+test "a new password, or logging out, ends a session" {
+  with_server(() => {
+    (ann, stolen) = (signed_in("ann"), signed_in("ann"))
+    expect ann.put("/me/password", `{"old_password":"a guess","password":"a better one"}`).status()
+      == 403
+    renewed = ann.with_login(
+      ann.put("/me/password", `{"old_password":"ann password","password":"a better one"}`)
+    )
+    expect stolen.get("/engineers").status() == 401
+    expect renewed.post("/logout", "").status() == 204
+    expect renewed.get("/engineers").status() == 401
+  })
+}

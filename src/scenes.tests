@@ -1,0 +1,37 @@
+// Steps for the tests that run the real server on a simulated network, disk and clock.
+import json
+import server/scenarios { Reply, TestClient, anonymous, as_user }
+import ./main
+
+pub fn with_server(scene: fn()) {
+  scenarios.run(main.main, settings: ["ADMIN_NAME=ann", "ADMIN_PASSWORD=ann password"], scene)
+}
+
+pub fn signed_in(name: Str) -> TestClient {
+  login = json.object().put("name", name).put("password", "{name} password").finish()
+  as_user(name).with_login(anonymous().post("/login", login))
+}
+
+pub fn send_invite(admin: TestClient, name: Str) -> Reply {
+  admin.post("/engineers", json.object().put("name", name).finish())
+}
+
+pub fn accept(code: Str, name: Str) -> Reply {
+  anonymous()
+    .post("/join", json.object().put("code", code).put("password", "{name} password").finish())
+}
+
+pub fn add_engineer(admin: TestClient, name: Str) -> TestClient {
+  expect accept(send_invite(admin, name).text_at("code"), name).status() == 204
+  signed_in(name)
+}
+
+// Each choice is written as "topic component value".
+pub fn terms(reversal: Str, choices: [Str]) -> Text {
+  items = choices.map(choice => {
+    words = choice.words().list()
+    json.object().put("topic", words[0]).put("component", words[1]).put("value", words[2]).finish()
+  })
+
+  `{"title":"A plan","reversal":"` + reversal + `","choices":[` + items.join(",") + "]}"
+}

@@ -21,6 +21,14 @@ pub type TopicName = Text where is_name(it), "must be a lower-case name, such as
 // "/" is the whole system, and "/backend/billing" is a part of "/backend".
 pub type Component = Text where is_component(it), "must be a lower-case path, such as /backend/api"
 
+// Whether `inner` is `outer` itself, or lies anywhere inside it.
+pub fn covers(outer: Str, inner: Str) -> Bool {
+  inner.starts_with(outer)
+    and (outer == "/" or inner.size == outer.size or inner[outer.size] == '/')
+}
+
+expect covers(each("/", "/api", "/api/auth"), "/api/auth")
+expect not covers("/api", each("/", "/api2", "/ap", "/web/api"))
 expect is_name("database") and is_name("api-style") and is_name("a".repeat(64))
 expect not is_name(each("", "Database", "data base", "a/b", "..", "é", "a".repeat(65)))
 expect is_component(each("/", "/backend", "/backend/billing_v2.1", "/a".repeat(100)))

@@ -1,9 +1,128 @@
-// The choices that are made on a topic.
+// The choices that are in force on one topic, and what a new decision does to them.
+//
+// The most specific choice governs. So a choice for "/backend/billing" is an exception to one for
+// "/backend", which stays in force everywhere else.
 import json { Json }
-import ./components { Component, TopicName }
+import ./components { Component, TopicName, covers }
 
 pub type Value = Text
   where not it.is_blank() and it.char_count() <= 200, "must be 1 to 200 characters"
 
-// What a proposal wants for one topic, in one component and everything inside it.
-pub data Choice is Json { topic: TopicName, component: Component, value: Value }
+// What a proposal wants for one topic, in one component and everything inside it. Earlier choices
+// further inside stay as exceptions, unless it `replaces_exceptions`.
+pub data Choice is Json {
+  topic: TopicName,
+  component: Component,
+  value: Value,
+  replaces_exceptions: Bool = false,
+}
+
+// Whether this choice ends an earlier one that was made on its topic for `component`.
+pub fn Choice.replaces(self, component: Str) -> Bool {
+  @component == component or (@replaces_exceptions and covers(@component, component))
+}
+
+// An approved choice's value, and the id of the decision that made it.
+pub data Ruling { value: Text, decision: Text }
+
+// The rulings in force, by the component that each was made for.
+pub data Topic { rulings: Map<Text, Ruling> = Map() }
+
+// Returns the component whose ruling governs `component`.
+pub fn Topic.source(self, component: Str) -> Text? {
+  claim if result is some(source) { @rulings.has(source) and covers(source, component) }
+
+  // No other ruling that covers the component is as specific, so there's never a tie.
+  claim every other, _ in @rulings {
+    if covers(other, component) {
+      result is some(source) and (other == source or other.size < source.size)
+    }
+  }
+
+  var nearest: Text? = none
+  for candidate, _ in @rulings {
+    if not covers(candidate, component) { continue }
+    if nearest is some(found) and found.size >= candidate.size { continue }
+    nearest = candidate
+  }
+
+  nearest
+}
+
+// What new choices do to an earlier ruling that they overlap. It's `narrowed` if they make an
+// exception to it, and `kept` if it stays as an exception to them.
+pub type Effect = replaced | narrowed | kept
+
+// Returns what `choices`, which are all on this topic, would do to the ruling for `source`, or none
+// if they don't overlap it. They don't where another exception already stands between them and it.
+pub fn Topic.effect(self, choices: [Choice], source: Str) -> Effect? {
+  if choices.any(choice => choice.replaces(source)) { return :replaced }
+  for choice in choices {
+    if covers(source, choice.component)
+        and @source(choice.component) is some(nearest)
+        and nearest == source {
+      return :narrowed
+    }
+  }
+
+  if choices.any(choice => covers(choice.component, source)) { :kept } else { none }
+}
+
+// Returns the topic with a decision's choices in force. They're all on this topic.
+pub fn Topic.adopting(self, choices: [Choice], decision: Str) -> Topic {
+  // Each choice is in force afterward.
+  claim every choice in choices {
+    result.rulings.get(choice.component) is some(ruling)
+      and ruling.decision == decision
+      and any made in choices {
+        made.component == choice.component and made.value == ruling.value
+      }
+  }
+
+  // Every other ruling stays as it was, unless a choice replaces it.
+  claim every other: Text {
+    if not choices.any(choice => choice.component == other) {
+      is_replaced = choices.any(choice => choice.replaces(other))
+      result.rulings.get(other) == if is_replaced { none } else { @rulings.get(other) }
+    }
+  }
+
+  var rulings = copy @rulings
+  rulings.retain((source, _) => not choices.any(choice => choice.replaces(source)))
+  for choice in choices {
+    rulings[choice.component] = Ruling { value: choice.value, decision }
+  }
+
+  Topic { rulings }
+}
+
+// A decision changes nothing for a component that none of its choices covers.
+pub proof fn the_rest_stays_in_force(
+  topic: Topic,
+  choices: [Choice],
+  decision: Str,
+  component: Component,
+) {
+  require not choices.any(choice => covers(choice.component, component))
+  claim still_governs(topic, topic.adopting(choices, decision), component)
+}
+
+// A ruling never loses a component without `effect` having reported that, which calls in its owner.
+pub proof fn nothing_is_overridden_quietly(
+  topic: Topic,
+  choices: [Choice],
+  decision: Str,
+  component: Component,
+) {
+  claim if topic.source(component) is some(source)
+      and topic.effect(choices, source) is none | some(:kept) {
+    still_governs(topic, topic.adopting(choices, decision), component)
+  }
+}
+
+spec fn still_governs(before: Topic, after: Topic, component: Str) -> Bool {
+  after.source(component) == before.source(component)
+    and if before.source(component) is some(source) {
+      after.rulings.get(source) == before.rulings.get(source)
+    }
+}

@@ -1,0 +1,48 @@
+fn choice(component: Component, value: Value, replaces_exceptions: Bool = false) -> Choice {
+  Choice { topic: "db", component, value, replaces_exceptions }
+}
+
+// Postgres everywhere, except for the API, whose sessions have an exception of their own.
+fn layered() -> Topic {
+  Topic {}
+    .adopting([choice("/api/sessions", "redis")], "first")
+    .adopting([choice("/", "pg"), choice("/api", "mysql")], "second")
+}
+
+fn value_for(topic: Topic, component: Str) -> Text? {
+  topic.rulings.get(try topic.source(component))?.value
+}
+
+test "the most specific choice governs, whichever came first" {
+  expect value_for(Topic {}, "/api") is none
+  expect value_for(layered(), each("/", "/web", "/api2")) == some("pg")
+  expect value_for(layered(), each("/api", "/api/users")) == some("mysql")
+  expect value_for(layered(), "/api/sessions/cache") == some("redis")
+}
+
+test "a new choice keeps the exceptions inside it" {
+  choices = [choice("/api", "sqlite")]
+  expect layered().effect(choices, "/") is none
+  expect layered().effect(choices, "/api") == some(:replaced)
+  expect layered().effect(choices, "/api/sessions") == some(:kept)
+
+  after = layered().adopting(choices, "third")
+  expect value_for(after, "/api") == some("sqlite")
+  expect value_for(after, "/api/sessions") == some("redis")
+  expect value_for(after, "/web") == some("pg")
+}
+
+test "a choice can replace the exceptions inside it, but not its own decision's" {
+  choices = [choice("/api/files", "s3"), choice("/api", "sqlite", replaces_exceptions: true)]
+  expect layered().effect(choices, "/api/sessions") == some(:replaced)
+
+  after = layered().adopting(choices, "third")
+  expect value_for(after, "/api/sessions") == some("sqlite")
+  expect value_for(after, "/api/files") == some("s3")
+}
+
+test "an exception narrows only the ruling that governs there" {
+  choices = [choice("/api/users", "ldap")]
+  expect layered().effect(choices, "/api") == some(:narrowed)
+  expect layered().effect(choices, each("/", "/api/sessions")) is none
+}

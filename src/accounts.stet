@@ -24,6 +24,11 @@ pub fn add_routes(edit router: http.Router<Text>) {
   })
 }
 
+// Members are never removed, so every id in a stored row has a name.
+pub fn name_of(team: Members, id: Str) -> Text {
+  team.get(id)?.name else panic("an engineer in a stored row has no account")
+}
+
 type Standing = invited | active | retired
 
 fn standing(member: members.Member) -> Standing {

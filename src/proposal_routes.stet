@@ -1,18 +1,57 @@
 // The routes for proposals, which are for the team alone.
-import json { Json }
-import server/http { Created, Reply, Request, Response, SignedIn }
+import error
+import server/http { Request, Response, SignedIn }
+import server/members { Members }
 import server/verbs { Verbs }
-import ./proposals { Terms }
-import ./state { database }
+import ./paging { Page, PageSize }
+import ./proposal_views { ProposalView, view }
+import ./proposals { Status, Terms }
+import ./state { State, database }
 import ./workflow
 
-pub fn add_routes(edit router: http.Router<Text>) { router.write("POST /proposals", propose) }
+pub fn add_routes(edit router: http.Router<Text>) {
+  router.read("GET /proposals", list)
+  router.read("GET /proposals/:id", show)
+  router.write("POST /proposals", propose)
+  router.write("POST /proposals/:id/withdraw", withdraw)
+}
 
-data ProposalView is Json { id: Text, terms: Terms }
+fn view_by_id(state: State, team: Members, id: Str) -> ProposalView {
+  view(team, id, error.found(state.proposals.get(id)))
+}
+
+data Listing is http.Query { status: Status? = none, from: Text = "", limit: PageSize = 20 }
+
+fn list(_: SignedIn<Text>, request: Request, wanted: Listing) -> Page<ProposalView> {
+  team = database.members()
+  database.read(request, state => {
+    page = if wanted.status is some(status) {
+      rows = state.proposals.all_with_key(it => it.status, status.name).reversed()
+      rows.page(wanted.from, wanted.limit, (id, _) => view_by_id(state, team, id))
+    } else {
+      rows = state.proposals.all().reversed()
+      rows.page(wanted.from, wanted.limit, (id, _) => view_by_id(state, team, id))
+    }
+
+    Page { items: page.items, next: page.next }
+  })
+}
+
+fn show(_: SignedIn<Text>, request: Request, id: Str) -> ProposalView {
+  team = database.members()
+  database.read(request, state => view_by_id(state, team, id))
+}
 
 fn propose(caller: SignedIn<Text>, request: Request, terms: Terms) -> Response {
   database.write(request, caller, (state, tx) => {
     id = workflow.propose(edit state, edit tx, terms)
-    Created(ProposalView { id, terms }).respond()
+    http.json_of(201, view_by_id(state, tx.members, id))
+  })
+}
+
+fn withdraw(caller: SignedIn<Text>, request: Request, id: Str) -> Response {
+  database.write(request, caller, (state, tx) => {
+    workflow.withdraw(edit state, tx, id)
+    http.json_of(200, view_by_id(state, tx.members, id))
   })
 }

@@ -1,5 +1,5 @@
 import server/scenarios { anonymous }
-import ./scenes { signed_in, terms, with_server }
+import ./scenes { add_engineer, proposed, signed_in, terms, with_server }
 
 with scenarios
 
@@ -16,5 +16,37 @@ test "a proposal needs an engineer, a cost, and choices that make sense" {
       == "choices[0].component"
     expect ann.post("/proposals", terms("easy", ["db / pg", "db / mysql"])).text_at("error")
       == "repeated_choice"
+  })
+}
+
+test "the team can list proposals by status, newest first, a page at a time" {
+  with_server(() => {
+    ann = signed_in("ann")
+    ids = ["a", "b", "c"].map(value => proposed(ann, "easy", ["db / {value}"]))
+    _ = ann.post("/proposals/{ids[1]}/withdraw", "")
+
+    first = ann.get("/proposals?status=open&limit=1")
+    second = ann.get("/proposals?status=open&limit=1&from={first.text_at("next")}")
+    expect first.text_at("items.0.id") == ids[2] and second.text_at("items.0.id") == ids[0]
+    expect second.json_at("next") == "null"
+    expect ann.get("/proposals").int_at("items.size") == 3
+    expect ann.get("/proposals/{ids[0]}").text_at("author") == "ann"
+    expect ann.get("/proposals/missing").status() == 404
+    expect anonymous().get("/proposals/{ids[0]}").status() == 401
+  })
+}
+
+test "only its author withdraws a proposal, which makes room for another" {
+  with_server(() => {
+    ann = signed_in("ann")
+    bo = add_engineer(ann, "bo")
+    ids = List.filled_by(20, i => proposed(bo, "easy", ["db / v{i}"]))
+    expect bo.post("/proposals", terms("easy", ["db / pg"])).text_at("error")
+      == "too_many_proposals"
+
+    expect ann.post("/proposals/{ids[0]}/withdraw", "").status() == 403
+    expect bo.post("/proposals/{ids[0]}/withdraw", "").text_at("status") == "withdrawn"
+    expect bo.post("/proposals/{ids[0]}/withdraw", "").status() == 409
+    expect bo.post("/proposals", terms("easy", ["db / pg"])).status() == 201
   })
 }

@@ -16,5 +16,15 @@ pub fn Terms.repeats_a_choice(self) -> Bool {
   Set.of(@choices.map(choice => (choice.topic, choice.component))).size < @choices.size
 }
 
+pub type Status = open | withdrawn
+
+pub data Closing { at: Moment }
+
 // Engineers are named by their member ids, here and in every other row.
-pub data Proposal { terms: Terms, author: Text, proposed_at: Moment }
+pub data Proposal { terms: Terms, author: Text, proposed_at: Moment, closing: Closing? = none }
+
+pub fn Proposal.is_open(self) -> Bool { @closing is none }
+
+pub fn Proposal.status(self) -> Status {
+  if @is_open() { :open } else { :withdrawn }
+}

@@ -35,3 +35,8 @@ pub fn terms(reversal: Str, choices: [Str]) -> Text {
 
   `{"title":"A plan","reversal":"` + reversal + `","choices":[` + items.join(",") + "]}"
 }
+
+// Returns the new proposal's id.
+pub fn proposed(author: TestClient, reversal: Str, choices: [Str]) -> Text {
+  author.post("/proposals", terms(reversal, choices)).text_at("id")
+}

@@ -1,0 +1,8 @@
+// What the routes that list things have in common.
+import json { Json }
+
+pub type PageSize = Int where 1 <= it <= 50
+
+// To get the page after this one, send `next` as the query's `from`. The last page has none.
+pub data Page<T> { items: List<T>, next: Text? }
+pub Page<T: Json> is Json { writes_null = true }

@@ -1,8 +1,10 @@
 // The routes for proposals, which are for the team alone.
 import error
+import json { Json }
 import server/http { Request, Response, SignedIn }
 import server/members { Members }
 import server/verbs { Verbs }
+import ./approval { Stance }
 import ./paging { Page, PageSize }
 import ./proposal_views { ProposalView, view }
 import ./proposals { Status, Terms }
@@ -14,6 +16,7 @@ pub fn add_routes(edit router: http.Router<Text>) {
   router.read("GET /proposals/:id", show)
   router.write("POST /proposals", propose)
   router.write("POST /proposals/:id/withdraw", withdraw)
+  router.write("PUT /proposals/:id/review", review)
 }
 
 fn view_by_id(state: State, team: Members, id: Str) -> ProposalView {
@@ -52,6 +55,16 @@ fn propose(caller: SignedIn<Text>, request: Request, terms: Terms) -> Response {
 fn withdraw(caller: SignedIn<Text>, request: Request, id: Str) -> Response {
   database.write(request, caller, (state, tx) => {
     workflow.withdraw(edit state, tx, id)
+    http.json_of(200, view_by_id(state, tx.members, id))
+  })
+}
+
+type Comment = Text where it.char_count() <= 2_000, "must be at most 2,000 characters"
+data NewReview is Json { stance: Stance, comment: Comment = "" }
+
+fn review(caller: SignedIn<Text>, request: Request, id: Str, new: NewReview) -> Response {
+  database.write(request, caller, (state, tx) => {
+    workflow.review(edit state, tx, id, new.stance, new.comment)
     http.json_of(200, view_by_id(state, tx.members, id))
   })
 }

@@ -2,9 +2,11 @@
 import json { Json }
 import server/members { Members }
 import ./accounts { name_of }
-import ./approval { Cost }
+import ./approval { Basis, Cost, Stance }
 import ./proposals { Proposal, Status }
 import ./topics { Choice }
+
+data ReviewView is Json { engineer: Text, stance: Stance, comment: Text, at: Moment }
 
 pub data ProposalView is Json {
   id: Text,
@@ -16,9 +18,13 @@ pub data ProposalView is Json {
   proposed_at: Moment,
   status: Status,
   closed_at: Moment?,
+  approved_by: Basis?,
+  approvals_needed: Int,
+  reviews: List<ReviewView>,
 }
 
 pub fn view(team: Members, id: Str, proposal: Proposal) -> ProposalView {
+  round = proposal.round
   ProposalView {
     id,
     title: proposal.terms.title,
@@ -29,5 +35,13 @@ pub fn view(team: Members, id: Str, proposal: Proposal) -> ProposalView {
     proposed_at: proposal.proposed_at,
     status: proposal.status(),
     closed_at: proposal.closing?.at,
+    approved_by: proposal.closing?.basis,
+    approvals_needed: round.cost.approvals_needed,
+    reviews: round.reviews.map((engineer, review) => ReviewView {
+      engineer: name_of(team, engineer),
+      stance: review.stance,
+      comment: review.comment,
+      at: review.at,
+    }),
   }
 }

@@ -1,6 +1,7 @@
 // A proposal, as it's stored. Once it's approved, it's called a decision.
 import json { Json }
-import ./approval { Cost }
+import ./approval { Basis, Cost, Round }
+import ./components { TopicName }
 import ./topics { Choice }
 
 type Title = Text where not it.is_blank() and it.char_count() <= 200, "must be 1 to 200 characters"
@@ -16,15 +17,27 @@ pub fn Terms.repeats_a_choice(self) -> Bool {
   Set.of(@choices.map(choice => (choice.topic, choice.component))).size < @choices.size
 }
 
-pub type Status = open | withdrawn
+pub fn Terms.choices_by_topic(self) -> Map<TopicName, List<Choice>> {
+  @choices.group_by(choice => choice.topic)
+}
 
-pub data Closing { at: Moment }
+pub type Status = open | approved | withdrawn
+
+// A proposal that was withdrawn has no `basis`.
+pub data Closing { at: Moment, basis: Basis? }
 
 // Engineers are named by their member ids, here and in every other row.
-pub data Proposal { terms: Terms, author: Text, proposed_at: Moment, closing: Closing? = none }
+pub data Proposal {
+  terms: Terms,
+  author: Text,
+  proposed_at: Moment,
+  round: Round,
+  closing: Closing? = none,
+} where not round.reviews.has(author)
 
 pub fn Proposal.is_open(self) -> Bool { @closing is none }
 
 pub fn Proposal.status(self) -> Status {
-  if @is_open() { :open } else { :withdrawn }
+  closing = @closing else return :open
+  if closing.basis is none { :withdrawn } else { :approved }
 }

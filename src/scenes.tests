@@ -40,3 +40,27 @@ pub fn terms(reversal: Str, choices: [Str]) -> Text {
 pub fn proposed(author: TestClient, reversal: Str, choices: [Str]) -> Text {
   author.post("/proposals", terms(reversal, choices)).text_at("id")
 }
+
+pub data Team { ann: TestClient, bo: TestClient, cy: TestClient, di: TestClient, ed: TestClient }
+
+// Ann is the admin.
+pub fn with_team(scene: fn(Team)) {
+  with_server(() => {
+    ann = signed_in("ann")
+    others = ["bo", "cy", "di", "ed"].map(name => add_engineer(ann, name))
+    scene(Team { ann, bo: others[0], cy: others[1], di: others[2], ed: others[3] })
+  })
+}
+
+pub fn send_review(reviewer: TestClient, id: Str, stance: Str) -> Reply {
+  reviewer.put("/proposals/{id}/review", json.object().put("stance", stance).finish())
+}
+
+// These two return the proposal's status afterward.
+pub fn approves(reviewer: TestClient, id: Str) -> Text {
+  send_review(reviewer, id, "approve").text_at("status")
+}
+
+pub fn objects(reviewer: TestClient, id: Str) -> Text {
+  send_review(reviewer, id, "object").text_at("status")
+}

@@ -2,6 +2,7 @@
 import server/saved_state { Tx }
 import server/store
 import ./proposals { Proposal }
+import ./topics { Topic }
 
 pub data ProposalIndexes {
   status: store.Index<Text>,
@@ -19,6 +20,7 @@ pub ProposalIndexes is store.Indexes<Text, Proposal> {
 
 pub type State {
   pub proposals: store.Table<Text, Proposal, store.InMemory, ProposalIndexes> = store.Table(),
+  pub topics: store.Table<Text, Topic> = store.Table(),
 }
 
 pub State is store.Tables
@@ -30,7 +32,7 @@ pub State is saved_state.Stored {
 
   fn rules(before: State, after: State, edit tx: Tx) {
     // A new table won't compile until it's listed here.
-    State { proposals } = after
+    State { proposals, topics: _ } = after
 
     is_kept = proposals.all_changes(before.proposals, (_, was, now) => keeps_the_record(was, now))
     tx.guard_rule("a proposal is never reworded or removed, and closes only once", is_kept)
@@ -40,6 +42,12 @@ pub State is saved_state.Stored {
       (_, was, now) => speaks_for_self(tx.user_id, was, now),
     )
     tx.guard_rule("engineers speak only for themselves", is_own)
+
+    is_earned = proposals.all_changes(
+      before.proposals,
+      (_, _, now) => now is not some(row) or has_earned_its_basis(row),
+    )
+    tx.guard_rule("an approval has the support that it needs", is_earned)
   }
 }
 
@@ -52,5 +60,14 @@ fn keeps_the_record(before: Proposal?, after: Proposal?) -> Bool {
 
 fn speaks_for_self(engineer: Str, before: Proposal?, after: Proposal?) -> Bool {
   now = after else return true
-  before is not none or now.author == engineer
+  if before is none and now.author != engineer { return false }
+  now.round.reviews.all((reviewer, review) => {
+    reviewer == engineer
+      or (before is some(was) and was.round.reviews.get(reviewer) == some(review))
+  })
+}
+
+fn has_earned_its_basis(proposal: Proposal) -> Bool {
+  closing = proposal.closing else return true
+  closing.basis is none or closing.basis == proposal.round.verdict()
 }

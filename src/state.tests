@@ -1,12 +1,15 @@
 // These tests break each rule in `State.rules` on purpose. The routes never do, so nothing else
 // would notice if a rule were weakened or removed.
+import ./approval { Review, Round }
 import ./proposals { Closing, Terms }
 import ./topics { Choice }
+
+const in_favor = Review { stance: :approve, comment: "", at: Moment.epoch() }
 
 fn proposal_by(author: Str) -> Proposal {
   choices: List<Choice> = [Choice { topic: "db", component: "/", value: "pg" }]
   terms = Terms { title: "A plan", reversal: :easy, choices }
-  Proposal { terms, author, proposed_at: Moment.epoch() }
+  Proposal { terms, author, proposed_at: Moment.epoch(), round: Round { cost: :easy } }
 }
 
 // Returns the name of the rule that `engineer` breaks by this edit, or "" for none.
@@ -15,7 +18,7 @@ fn broken_rule(engineer: Str, make_edit: fn(edit State)) -> Text {
   before.proposals.insert("open", proposal_by("bo"))
   before.proposals.insert("closed", Proposal {
     ..proposal_by("ann"),
-    closing: Closing { at: Moment.epoch() },
+    closing: Closing { at: Moment.epoch(), basis: none },
   })
 
   var after = copy before, tx = saved_state.fake_tx(engineer, Moment.epoch())
@@ -40,4 +43,17 @@ test "engineers speak only for themselves" {
   rule = "engineers speak only for themselves"
   expect broken_rule("bo", state => state.proposals.insert("new", proposal_by("bo"))) == ""
   expect broken_rule("cy", state => state.proposals.insert("new", proposal_by("bo"))) == rule
+  expect broken_rule("cy", state => state.change("open", it => {
+    it.round.reviews["cy"] = in_favor
+  })) == ""
+
+  expect broken_rule("bo", state => state.change("open", it => {
+    it.round.reviews["cy"] = in_favor
+  })) == rule
+}
+
+test "an approval has the support that it needs" {
+  closing = Closing { at: Moment.epoch(), basis: :agreement }
+  expect broken_rule("bo", state => state.change("open", it => { it.closing = closing }))
+    == "an approval has the support that it needs"
 }

@@ -1,8 +1,10 @@
 // The changes that take a proposal from its author to a decision.
 import error
 import server/saved_state { Tx }
+import ./approval { Review, Round, Stance }
 import ./proposals { Closing, Proposal, Terms }
 import ./state { State }
+import ./topics { Topic }
 
 // Quotas for each engineer.
 const max_proposals = 10_000
@@ -20,7 +22,8 @@ pub fn propose(edit state: State, edit tx: Tx, terms: Terms) -> Text {
   }
 
   id = tx.new_id()
-  state.proposals.insert(id, Proposal { terms, author: tx.user_id, proposed_at: tx.now })
+  round = Round { cost: terms.reversal }
+  state.proposals.insert(id, Proposal { terms, author: tx.user_id, proposed_at: tx.now, round })
   id
 }
 
@@ -39,6 +42,34 @@ pub fn withdraw(edit state: State, tx: Tx, id: Str) {
     fail error.forbidden("only its author can withdraw a proposal", code: "not_author")
   }
 
-  proposal.closing = Closing { at: tx.now }
+  proposal.closing = Closing { at: tx.now, basis: none }
   state.proposals.put(id, proposal)
+}
+
+// Saves the caller's review in place of any earlier one, which may approve the proposal.
+pub fn review(edit state: State, tx: Tx, id: Str, stance: Stance, comment: Str) {
+  var proposal = open_proposal(state, id)
+  if proposal.author == tx.user_id {
+    fail error.forbidden("you can't review your own proposal", code: "own_proposal")
+  }
+
+  proposal.round.reviews[tx.user_id] = Review { stance, comment, at: tx.now }
+  settle(edit state, id, proposal, tx.now)
+}
+
+// Saves an open proposal, and puts it in force if it's now approved.
+fn settle(edit state: State, id: Str, take proposal: Proposal, now: Moment) {
+  if proposal.round.verdict() is some(basis) {
+    proposal.closing = Closing { at: now, basis }
+    adopt(edit state, id, proposal.terms)
+  }
+
+  state.proposals.put(id, proposal)
+}
+
+fn adopt(edit state: State, id: Str, terms: Terms) {
+  for name, choices in terms.choices_by_topic() {
+    topic = state.topics.get(name) else Topic {}
+    state.topics.put(name, topic.adopting(choices, id))
+  }
 }

@@ -9,8 +9,21 @@ pub table Cost | approvals_needed: Int {
 pub type Stance = approve | object
 pub data Review { stance: Stance, comment: Text, at: Moment }
 
-// The team's review of a proposal. `reviews` has each engineer's latest, and never the author's.
-pub data Round { cost: Cost, reviews: Map<Text, Review> = Map() }
+// The team's review of a proposal, against the decisions that were in force when the round began.
+pub data Round {
+  cost: Cost,
+  reviewers: List<Text> = [],          // These have to approve, and anyone else may.
+  reviews: Map<Text, Review> = Map(),  // This has each engineer's latest.
+}
+
+pub fn Round.is_approved_by(self, engineer: Str) -> Bool {
+  @reviews.get(engineer) is some(review) and review.stance is :approve
+}
+
+// The required reviewers who haven't answered.
+pub fn Round.awaited(self) -> List<Text> {
+  @reviewers.filter(reviewer => not @reviews.has(reviewer))
+}
 
 pub fn Round.has_objection(self) -> Bool { @reviews.any((_, review) => review.stance is :object) }
 
@@ -27,6 +40,14 @@ pub fn Round.verdict(self) -> Basis? {
     every _, review in @reviews { review.stance is not :object }
   }
 
+  claim if result is not none {
+    every reviewer in @reviewers { @is_approved_by(reviewer) }
+  }
+
   if @has_objection() { return none }
-  if @approval_count() >= @cost.approvals_needed { :agreement } else { none }
+  if @awaited().is_empty() and @approval_count() >= @cost.approvals_needed {
+    :agreement
+  } else {
+    none
+  }
 }

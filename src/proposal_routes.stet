@@ -1,26 +1,21 @@
 // The routes for proposals, which are for the team alone.
-import error
 import json { Json }
 import server/http { Request, Response, SignedIn }
-import server/members { Members }
 import server/verbs { Verbs }
 import ./approval { Stance }
 import ./paging { Page, PageSize }
-import ./proposal_views { ProposalView, view }
+import ./proposal_views { ProposalView, summary, view }
 import ./proposals { Status, Terms }
-import ./state { State, database }
+import ./state { database }
 import ./workflow
 
 pub fn add_routes(edit router: http.Router<Text>) {
+  router.read("GET /inbox", inbox)
   router.read("GET /proposals", list)
   router.read("GET /proposals/:id", show)
   router.write("POST /proposals", propose)
   router.write("POST /proposals/:id/withdraw", withdraw)
   router.write("PUT /proposals/:id/review", review)
-}
-
-fn view_by_id(state: State, team: Members, id: Str) -> ProposalView {
-  view(team, id, error.found(state.proposals.get(id)))
 }
 
 data Listing is http.Query { status: Status? = none, from: Text = "", limit: PageSize = 20 }
@@ -30,11 +25,27 @@ fn list(_: SignedIn<Text>, request: Request, wanted: Listing) -> Page<ProposalVi
   database.read(request, state => {
     page = if wanted.status is some(status) {
       rows = state.proposals.all_with_key(it => it.status, status.name).reversed()
-      rows.page(wanted.from, wanted.limit, (id, _) => view_by_id(state, team, id))
+      rows.page(wanted.from, wanted.limit, (id, proposal) => summary(team, id, proposal))
     } else {
       rows = state.proposals.all().reversed()
-      rows.page(wanted.from, wanted.limit, (id, _) => view_by_id(state, team, id))
+      rows.page(wanted.from, wanted.limit, (id, proposal) => summary(team, id, proposal))
     }
+
+    Page { items: page.items, next: page.next }
+  })
+}
+
+data Paging is http.Query { from: Text = "", limit: PageSize = 20 }
+
+// The open proposals that the caller has been called in to review, and hasn't answered, oldest
+// first.
+fn inbox(caller: SignedIn<Text>, request: Request, wanted: Paging) -> Page<ProposalView> {
+  team = database.members()
+  database.read(request, state => {
+    rows = state.proposals.all_with_key(it => it.status, Status.open.name)
+    page = rows.page(wanted.from, wanted.limit, (id, proposal) => {
+      if proposal.round.awaited().has(caller.id) { summary(team, id, proposal) } else { none }
+    })
 
     Page { items: page.items, next: page.next }
   })
@@ -42,20 +53,20 @@ fn list(_: SignedIn<Text>, request: Request, wanted: Listing) -> Page<ProposalVi
 
 fn show(_: SignedIn<Text>, request: Request, id: Str) -> ProposalView {
   team = database.members()
-  database.read(request, state => view_by_id(state, team, id))
+  database.read(request, state => view(state, team, id))
 }
 
 fn propose(caller: SignedIn<Text>, request: Request, terms: Terms) -> Response {
   database.write(request, caller, (state, tx) => {
     id = workflow.propose(edit state, edit tx, terms)
-    http.json_of(201, view_by_id(state, tx.members, id))
+    http.json_of(201, view(state, tx.members, id))
   })
 }
 
 fn withdraw(caller: SignedIn<Text>, request: Request, id: Str) -> Response {
   database.write(request, caller, (state, tx) => {
     workflow.withdraw(edit state, tx, id)
-    http.json_of(200, view_by_id(state, tx.members, id))
+    http.json_of(200, view(state, tx.members, id))
   })
 }
 
@@ -65,6 +76,6 @@ data NewReview is Json { stance: Stance, comment: Comment = "" }
 fn review(caller: SignedIn<Text>, request: Request, id: Str, new: NewReview) -> Response {
   database.write(request, caller, (state, tx) => {
     workflow.review(edit state, tx, id, new.stance, new.comment)
-    http.json_of(200, view_by_id(state, tx.members, id))
+    http.json_of(200, view(state, tx.members, id))
   })
 }

@@ -1,12 +1,25 @@
 // How proposals are shown to the team.
+import error
 import json { Json }
 import server/members { Members }
 import ./accounts { name_of }
 import ./approval { Basis, Cost, Stance }
+import ./overlaps
 import ./proposals { Proposal, Status }
-import ./topics { Choice }
+import ./state { State }
+import ./topics { Choice, Effect }
 
 data ReviewView is Json { engineer: Text, stance: Stance, comment: Text, at: Moment }
+
+data OverlapView is Json {
+  topic: Text,
+  component: Text,
+  value: Text,
+  decision: Text,
+  owner: Text,
+  reversal: Cost,
+  effect: Effect,
+}
 
 pub data ProposalView is Json {
   id: Text,
@@ -19,11 +32,16 @@ pub data ProposalView is Json {
   status: Status,
   closed_at: Moment?,
   approved_by: Basis?,
+  reviewed_as: Cost,
   approvals_needed: Int,
+  required_reviewers: List<Text>,
+  waiting_for: List<Text>,
   reviews: List<ReviewView>,
+  overlaps: List<OverlapView>? = none,
 }
 
-pub fn view(team: Members, id: Str, proposal: Proposal) -> ProposalView {
+// This is what a list shows. It leaves out the overlaps, which can be many.
+pub fn summary(team: Members, id: Str, proposal: Proposal) -> ProposalView {
   round = proposal.round
   ProposalView {
     id,
@@ -36,7 +54,14 @@ pub fn view(team: Members, id: Str, proposal: Proposal) -> ProposalView {
     status: proposal.status(),
     closed_at: proposal.closing?.at,
     approved_by: proposal.closing?.basis,
+    reviewed_as: round.cost,
     approvals_needed: round.cost.approvals_needed,
+    required_reviewers: round.reviewers.map(engineer => name_of(team, engineer)),
+    waiting_for: if proposal.is_open() {
+      round.awaited().map(engineer => name_of(team, engineer))
+    } else {
+      []
+    },
     reviews: round.reviews.map((engineer, review) => ReviewView {
       engineer: name_of(team, engineer),
       stance: review.stance,
@@ -44,4 +69,22 @@ pub fn view(team: Members, id: Str, proposal: Proposal) -> ProposalView {
       at: review.at,
     }),
   }
+}
+
+pub fn view(state: State, team: Members, id: Str) -> ProposalView {
+  proposal = error.found(state.proposals.get(id))
+  var shown = summary(team, id, proposal)
+  if proposal.is_open() {
+    shown.overlaps = overlaps.find(state, proposal.terms).map(overlap => OverlapView {
+      topic: overlap.topic,
+      component: overlap.component,
+      value: overlap.ruling.value,
+      decision: overlap.ruling.decision,
+      owner: name_of(team, overlap.owner),
+      reversal: overlap.reversal,
+      effect: overlap.effect,
+    })
+  }
+
+  shown
 }

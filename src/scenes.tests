@@ -64,3 +64,10 @@ pub fn approves(reviewer: TestClient, id: Str) -> Text {
 pub fn objects(reviewer: TestClient, id: Str) -> Text {
   send_review(reviewer, id, "object").text_at("status")
 }
+
+// Makes a proposal, has the reviewers approve it, and returns its id.
+pub fn decided(author: TestClient, reversal: Str, choices: [Str], reviewers: [TestClient]) -> Text {
+  id = proposed(author, reversal, choices)
+  expect reviewers.map(reviewer => approves(reviewer, id)).last() == some("approved")
+  id
+}

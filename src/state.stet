@@ -1,6 +1,7 @@
 // The stored data, and the rules that every change to it follows.
 import server/saved_state { Tx }
 import server/store
+import ./overlaps
 import ./proposals { Proposal }
 import ./topics { Topic }
 
@@ -32,7 +33,7 @@ pub State is saved_state.Stored {
 
   fn rules(before: State, after: State, edit tx: Tx) {
     // A new table won't compile until it's listed here.
-    State { proposals, topics: _ } = after
+    State { proposals, topics } = after
 
     is_kept = proposals.all_changes(before.proposals, (_, was, now) => keeps_the_record(was, now))
     tx.guard_rule("a proposal is never reworded or removed, and closes only once", is_kept)
@@ -48,6 +49,16 @@ pub State is saved_state.Stored {
       (_, _, now) => now is not some(row) or has_earned_its_basis(row),
     )
     tx.guard_rule("an approval has the support that it needs", is_earned)
+
+    is_informed = proposals.all_changes(before.proposals, (id, _, now) => {
+      now is not some(row) or not approves(before, after, id) or called_everyone_in(before, row)
+    })
+
+    tx.guard_rule("a decision's reviewers include the owners of all that it overlaps", is_informed)
+
+    is_decided =
+      topics.all_changes(before.topics, (name, _, _) => follows_a_decision(before, after, name))
+    tx.guard_rule("a topic changes only as a new decision says", is_decided)
   }
 }
 
@@ -70,4 +81,33 @@ fn speaks_for_self(engineer: Str, before: Proposal?, after: Proposal?) -> Bool {
 fn has_earned_its_basis(proposal: Proposal) -> Bool {
   closing = proposal.closing else return true
   closing.basis is none or closing.basis == proposal.round.verdict()
+}
+
+// Whether the change from `before` to `after` approves this proposal.
+fn approves(before: State, after: State, id: Str) -> Bool {
+  before.proposals.read(id, it => it.status()) != some(:approved)
+    and after.proposals.read(id, it => it.status()) == some(:approved)
+}
+
+fn called_everyone_in(state: State, proposal: Proposal) -> Bool {
+  needed = overlaps.new_round(
+    proposal.author,
+    proposal.terms.reversal,
+    overlaps.find(state, proposal.terms),
+  )
+  needed.cost == proposal.round.cost
+    and needed.reviewers.all(owner => proposal.round.reviewers.has(owner))
+}
+
+fn follows_a_decision(before: State, after: State, name: Str) -> Bool {
+  was = before.topics.get(name) else Topic {}
+  now = after.topics.get(name) else return false
+  now.rulings.any((_, ruling) => {
+    if not approves(before, after, ruling.decision) { return false }
+    decision = after.proposals.get(ruling.decision) else return false
+    now == was.adopting(
+      decision.terms.choices.filter(choice => choice.topic == name),
+      ruling.decision,
+    )
+  })
 }

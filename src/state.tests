@@ -2,9 +2,11 @@
 // would notice if a rule were weakened or removed.
 import ./approval { Review, Round }
 import ./proposals { Closing, Terms }
-import ./topics { Choice }
+import ./topics { Choice, Ruling }
 
 const in_favor = Review { stance: :approve, comment: "", at: Moment.epoch() }
+
+const agreed = Closing { at: Moment.epoch(), basis: :agreement }
 
 fn proposal_by(author: Str) -> Proposal {
   choices: List<Choice> = [Choice { topic: "db", component: "/", value: "pg" }]
@@ -16,10 +18,8 @@ fn proposal_by(author: Str) -> Proposal {
 fn broken_rule(engineer: Str, make_edit: fn(edit State)) -> Text {
   var before = State {}
   before.proposals.insert("open", proposal_by("bo"))
-  before.proposals.insert("closed", Proposal {
-    ..proposal_by("ann"),
-    closing: Closing { at: Moment.epoch(), basis: none },
-  })
+  before.proposals.insert("closed", Proposal { ..proposal_by("ann"), closing: agreed })
+  before.topics.insert("db", Topic {}.adopting(proposal_by("ann").terms.choices, "closed"))
 
   var after = copy before, tx = saved_state.fake_tx(engineer, Moment.epoch())
   make_edit(edit after)
@@ -53,7 +53,34 @@ test "engineers speak only for themselves" {
 }
 
 test "an approval has the support that it needs" {
-  closing = Closing { at: Moment.epoch(), basis: :agreement }
-  expect broken_rule("bo", state => state.change("open", it => { it.closing = closing }))
+  expect broken_rule("bo", state => state.change("open", it => { it.closing = agreed }))
     == "an approval has the support that it needs"
+}
+
+fn State.approve_alone(edit self, engineer: Str) {
+  @change("open", it => {
+    it.round.reviewers = [engineer]
+    it.round.reviews[engineer] = in_favor
+    it.closing = agreed
+  })
+
+  @topics.put("db", Topic {}.adopting(proposal_by("bo").terms.choices, "open"))
+}
+
+test "a decision's reviewers include the owners of all that it overlaps" {
+  expect broken_rule("ann", state => state.approve_alone("ann")) == ""
+  expect broken_rule("cy", state => state.approve_alone("cy"))
+    == "a decision's reviewers include the owners of all that it overlaps"
+}
+
+test "a topic changes only as a new decision says" {
+  rule = "a topic changes only as a new decision says"
+  expect broken_rule("ann", state => state.topics.remove("db")) == rule
+  expect broken_rule("ann", state => state.topics.put("db", Topic {})) == rule
+  expect broken_rule("ann", state => {
+    state.approve_alone("ann")
+    _ = state.topics.update("db", it => {
+      it.rulings["/api"] = Ruling { value: "extra", decision: "open" }
+    })
+  }) == rule
 }

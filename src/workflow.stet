@@ -1,8 +1,9 @@
 // The changes that take a proposal from its author to a decision.
 import error
 import server/saved_state { Tx }
-import ./approval { Review, Round, Stance }
-import ./proposals { Closing, Proposal, Terms }
+import ./approval { Review, Stance }
+import ./overlaps { Overlap }
+import ./proposals { Closing, Proposal, Status, Terms }
 import ./state { State }
 import ./topics { Topic }
 
@@ -22,7 +23,7 @@ pub fn propose(edit state: State, edit tx: Tx, terms: Terms) -> Text {
   }
 
   id = tx.new_id()
-  round = Round { cost: terms.reversal }
+  round = overlaps.new_round(tx.user_id, terms.reversal, overlaps.find(state, terms))
   state.proposals.insert(id, Proposal { terms, author: tx.user_id, proposed_at: tx.now, round })
   id
 }
@@ -59,12 +60,30 @@ pub fn review(edit state: State, tx: Tx, id: Str, stance: Stance, comment: Str) 
 
 // Saves an open proposal, and puts it in force if it's now approved.
 fn settle(edit state: State, id: Str, take proposal: Proposal, now: Moment) {
-  if proposal.round.verdict() is some(basis) {
-    proposal.closing = Closing { at: now, basis }
-    adopt(edit state, id, proposal.terms)
-  }
-
+  if proposal.round.verdict() is some(basis) { proposal.closing = Closing { at: now, basis } }
   state.proposals.put(id, proposal)
+  if proposal.is_open() { return }
+
+  adopt(edit state, id, proposal.terms)
+  restart_rounds(edit state, overlap => overlap.ruling.decision == id)
+}
+
+// Begins a new round for each open proposal with an overlap that `is_new`, since its reviews were
+// given without knowing of that. Objections stand, and approvals have to be given again.
+fn restart_rounds(edit state: State, is_new: fn(Overlap) -> Bool) {
+  for id in state.proposals.all_with_key(it => it.status, Status.open.name).keys() {
+    var proposal = state.proposals.get(id) else panic("an indexed proposal isn't stored")
+    found = overlaps.find(state, proposal.terms)
+    if not found.any(is_new) { continue }
+
+    var round = overlaps.new_round(proposal.author, proposal.terms.reversal, found)
+    for engineer, earlier in proposal.round.reviews {
+      if earlier.stance is :object { round.reviews[engineer] = earlier }
+    }
+
+    proposal.round = round
+    state.proposals.put(id, proposal)
+  }
 }
 
 fn adopt(edit state: State, id: Str, terms: Terms) {

@@ -2,6 +2,7 @@
 import json { Json }
 
 pub type PageSize = Int where 1 <= it <= 50
+pub const usual_page_size: PageSize = 20
 
 // To get the page after this one, send `next` as the query's `from`. The last page has none.
 pub data Page<T> { items: List<T>, next: Text? }

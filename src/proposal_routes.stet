@@ -3,7 +3,7 @@ import json { Json }
 import server/http { Request, Response, SignedIn }
 import server/verbs { Verbs }
 import ./approval { Stance }
-import ./paging { Page, PageSize }
+import ./paging { Page, PageSize, usual_page_size }
 import ./proposal_views { ProposalView, summary, view }
 import ./proposals { Status, Terms }
 import ./state { database }
@@ -18,7 +18,11 @@ pub fn add_routes(edit router: http.Router<Text>) {
   router.write("PUT /proposals/:id/review", review)
 }
 
-data Listing is http.Query { status: Status? = none, from: Text = "", limit: PageSize = 20 }
+data Listing is http.Query {
+  status: Status? = none,
+  from: Text = "",
+  limit: PageSize = usual_page_size,
+}
 
 fn list(_: SignedIn<Text>, request: Request, wanted: Listing) -> Page<ProposalView> {
   team = database.members()
@@ -35,7 +39,7 @@ fn list(_: SignedIn<Text>, request: Request, wanted: Listing) -> Page<ProposalVi
   })
 }
 
-data Paging is http.Query { from: Text = "", limit: PageSize = 20 }
+data Paging is http.Query { from: Text = "", limit: PageSize = usual_page_size }
 
 // The open proposals that the caller has been called in to review, and hasn't answered, oldest
 // first.

@@ -19,9 +19,25 @@ pub ProposalIndexes is store.Indexes<Text, Proposal> {
   }
 }
 
+// The end of a ruling: the value that it had, and the decision that replaced it.
+pub data Replacement { value: Text, by: Text, at: Moment }
+
+// The ruling's topic, component and decision.
+pub type RulingKey = (Text, Text, Text)
+
+pub data ReplacementIndexes { time: store.Index<(Text, Moment)> }
+
+pub ReplacementIndexes is store.Indexes<RulingKey, Replacement> {
+  fn add_keys(edit self, key: RulingKey, replacement: Replacement) {
+    @time.add((key.0, replacement.at))
+  }
+}
+
 pub type State {
   pub proposals: store.Table<Text, Proposal, store.InMemory, ProposalIndexes> = store.Table(),
   pub topics: store.Table<Text, Topic> = store.Table(),
+  pub replacements: store.Table<RulingKey, Replacement, store.InMemory, ReplacementIndexes> =
+    store.Table(),
 }
 
 pub State is store.Tables
@@ -33,7 +49,7 @@ pub State is saved_state.Stored {
 
   fn rules(before: State, after: State, edit tx: Tx) {
     // A new table won't compile until it's listed here.
-    State { proposals, topics } = after
+    State { proposals, topics, replacements } = after
 
     is_kept = proposals.all_changes(before.proposals, (_, was, now) => keeps_the_record(was, now))
     tx.guard_rule("a proposal is never reworded or removed, and closes only once", is_kept)
@@ -59,6 +75,10 @@ pub State is saved_state.Stored {
     is_decided =
       topics.all_changes(before.topics, (name, _, _) => follows_a_decision(before, after, name))
     tx.guard_rule("a topic changes only as a new decision says", is_decided)
+
+    is_recorded = replacements.all_old_rows(before.replacements, _ => false)
+      and topics.all_changes(before.topics, (name, _, _) => records_what_ended(before, after, name))
+    tx.guard_rule("a replaced ruling stays on record", is_recorded)
   }
 }
 
@@ -109,5 +129,14 @@ fn follows_a_decision(before: State, after: State, name: Str) -> Bool {
       decision.terms.choices.filter(choice => choice.topic == name),
       ruling.decision,
     )
+  })
+}
+
+fn records_what_ended(before: State, after: State, name: Str) -> Bool {
+  was = before.topics.get(name) else return true
+  now = after.topics.get(name) else return false
+  was.rulings.all((component, ruling) => {
+    now.rulings.get(component) == some(ruling)
+      or after.replacements.get((name, component, ruling.decision))?.value == some(ruling.value)
   })
 }

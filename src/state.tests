@@ -8,6 +8,8 @@ const in_favor = Review { stance: :approve, comment: "", at: Moment.epoch() }
 
 const agreed = Closing { at: Moment.epoch(), basis: :agreement }
 
+const replaced_postgres = Replacement { value: "pg", by: "open", at: Moment.epoch() }
+
 fn proposal_by(author: Str) -> Proposal {
   choices: List<Choice> = [Choice { topic: "db", component: "/", value: "pg" }]
   terms = Terms { title: "A plan", reversal: :easy, choices }
@@ -20,6 +22,7 @@ fn broken_rule(engineer: Str, make_edit: fn(edit State)) -> Text {
   before.proposals.insert("open", proposal_by("bo"))
   before.proposals.insert("closed", Proposal { ..proposal_by("ann"), closing: agreed })
   before.topics.insert("db", Topic {}.adopting(proposal_by("ann").terms.choices, "closed"))
+  before.replacements.insert(("db", "/", "older"), replaced_postgres)
 
   var after = copy before, tx = saved_state.fake_tx(engineer, Moment.epoch())
   make_edit(edit after)
@@ -65,6 +68,7 @@ fn State.approve_alone(edit self, engineer: Str) {
   })
 
   @topics.put("db", Topic {}.adopting(proposal_by("bo").terms.choices, "open"))
+  @replacements.put(("db", "/", "closed"), replaced_postgres)
 }
 
 test "a decision's reviewers include the owners of all that it overlaps" {
@@ -83,4 +87,14 @@ test "a topic changes only as a new decision says" {
       it.rulings["/api"] = Ruling { value: "extra", decision: "open" }
     })
   }) == rule
+}
+
+test "a replaced ruling stays on record" {
+  decision = each("older", "closed")
+  broken = broken_rule("ann", state => {
+    state.approve_alone("ann")
+    state.replacements.remove(("db", "/", decision))
+  })
+
+  expect broken == "a replaced ruling stays on record"
 }

@@ -49,6 +49,11 @@ pub fn Topic.source(self, component: Str) -> Text? {
   nearest
 }
 
+// Returns the components inside `component` that have rulings of their own, in order.
+pub fn Topic.exceptions(self, component: Str) -> List<Text> {
+  @rulings.keys().filter(other => other != component and covers(component, other)).sorted()
+}
+
 // What new choices do to an earlier ruling that they overlap. It's `narrowed` if they make an
 // exception to it, and `kept` if it stays as an exception to them.
 pub type Effect = replaced | narrowed | kept

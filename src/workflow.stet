@@ -4,7 +4,7 @@ import server/saved_state { Tx }
 import ./approval { Review, Stance }
 import ./overlaps { Overlap }
 import ./proposals { Closing, Proposal, Status, Terms }
-import ./state { State }
+import ./state { Replacement, State }
 import ./topics { Topic }
 
 // Quotas for each engineer.
@@ -64,7 +64,7 @@ fn settle(edit state: State, id: Str, take proposal: Proposal, now: Moment) {
   state.proposals.put(id, proposal)
   if proposal.is_open() { return }
 
-  adopt(edit state, id, proposal.terms)
+  adopt(edit state, id, proposal.terms, now)
   restart_rounds(edit state, overlap => overlap.ruling.decision == id)
 }
 
@@ -86,9 +86,15 @@ fn restart_rounds(edit state: State, is_new: fn(Overlap) -> Bool) {
   }
 }
 
-fn adopt(edit state: State, id: Str, terms: Terms) {
+fn adopt(edit state: State, id: Str, terms: Terms, now: Moment) {
   for name, choices in terms.choices_by_topic() {
     topic = state.topics.get(name) else Topic {}
+    for component, ruling in topic.rulings {
+      if not choices.any(choice => choice.replaces(component)) { continue }
+      replacement = Replacement { value: ruling.value, by: id, at: now }
+      state.replacements.insert((name, component, ruling.decision), replacement)
+    }
+
     state.topics.put(name, topic.adopting(choices, id))
   }
 }

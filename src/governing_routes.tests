@@ -1,0 +1,62 @@
+import server/scenarios { Reply, anonymous, wait }
+import ./scenes { Team, decided, proposed, with_team }
+
+with scenarios
+
+fn ask(component: Str) -> Reply { anonymous().get("/governing?topic=db&component={component}") }
+
+test "anyone can see what governs a component, and the exceptions around and inside it" {
+  with_team((Team { ann, bo, cy, .. }) => {
+    _ = decided(ann, "easy", ["db / pg", "db /api/auth/sessions redis", "lint /web eslint"], [bo])
+    id = decided(bo, "easy", ["db /api mysql"], [ann])
+    _ = proposed(cy, "easy", ["db /api/auth unapproved"])
+
+    shown = anonymous().get("/governing?component=/api/auth")
+    expect shown.int_at("items.size") == 1
+    expect shown.text_at("items.0.governing.value") == "mysql"
+    expect shown.text_at("items.0.governing.decision") == id
+    expect shown.text_at("items.0.governing.owner") == "bo"
+    expect shown.int_at("items.0.exception_to.size") == 1
+    expect shown.text_at("items.0.exception_to.0.value") == "pg"
+    expect shown.int_at("items.0.exceptions.size") == 1
+    expect shown.text_at("items.0.exceptions.0.value") == "redis"
+
+    expect ask("/api2").text_at("items.0.governing.value") == "pg"
+    expect ask("/api/auth/sessions").text_at("items.0.exception_to.0.value") == "mysql"
+    expect ask("/API").status() == 400
+
+    whole = anonymous().get("/governing?component=/")
+    expect whole.text_at("items.1.topic") == "lint" and whole.json_at("items.1.governing") == "null"
+  })
+}
+
+test "replacing part of a decision leaves the rest in force, and the old choice on record" {
+  with_team((Team { ann, bo, .. }) => {
+    first = decided(ann, "easy", ["db /api pg", "db /web pg", "lint /api ruff"], [bo])
+    second = decided(bo, "easy", ["db /api mysql"], [ann])
+
+    shown = anonymous().get("/governing?component=/api/auth")
+    expect shown.text_at("items.0.governing.decision") == second
+    expect shown.text_at("items.0.replaced.items.0.value") == "pg"
+    expect shown.text_at("items.0.replaced.items.0.decision") == first
+    expect shown.text_at("items.0.replaced.items.0.replaced_by") == second
+    expect shown.text_at("items.1.governing.decision") == first
+    expect ask("/web").text_at("items.0.governing.decision") == first
+    expect ask("/web").int_at("items.0.replaced.items.size") == 0
+  })
+}
+
+test "a long history comes in pages, latest first" {
+  with_team((Team { ann, bo, .. }) => {
+    for i in 0..23 {
+      _ = decided(ann, "easy", ["db / v{i}"], [bo])
+      wait(1s)
+    }
+
+    shown = ask("/api")
+    expect shown.text_at("items.0.replaced.items.0.value") == "v21"
+    rest = anonymous()
+      .get("/replaced?topic=db&component=/api&from={shown.text_at("items.0.replaced.next")}")
+    expect rest.int_at("items.size") == 2 and rest.text_at("items.1.value") == "v0"
+  })
+}

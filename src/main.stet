@@ -8,12 +8,14 @@ import server/http
 import server/members
 import server/saved_state
 import ./accounts
+import ./decision_routes
 import ./governing_routes
 import ./proposal_routes
 import ./state { database }
 
 fn add_routes(edit router: http.Router<Text>) {
   accounts.add_routes(edit router)
+  decision_routes.add_routes(edit router)
   governing_routes.add_routes(edit router)
   proposal_routes.add_routes(edit router)
   router.health("/healthz", () => true)

@@ -1,0 +1,80 @@
+// Approved decisions, and which of their parts remain in force. Anyone may read them.
+import error
+import json { Json }
+import server/http { Anyone, Request }
+import server/members { Members }
+import server/verbs { Verbs }
+import ./accounts { name_of }
+import ./approval { Cost }
+import ./state { State, database }
+import ./topics { Choice }
+
+pub fn add_routes(edit router: http.Router<Text>) { router.read("GET /decisions/:id", show) }
+
+type Force = in_force | partly_replaced | replaced
+
+data ChoiceView is Json {
+  topic: Text,
+  component: Text,
+  value: Text,
+  replaced_by: Text? = none,
+  except_in: List<Text> = [],  // While it's in force, these parts have choices of their own.
+}
+
+data DecisionView is Json {
+  id: Text,
+  title: Text,
+  rationale: Text,
+  reversal: Cost,
+  owner: Text,
+  approved_at: Moment,
+  status: Force,
+  choices: List<ChoiceView>,
+}
+
+fn choice_view(state: State, id: Str, choice: Choice) -> ChoiceView {
+  var shown = ChoiceView { topic: choice.topic, component: choice.component, value: choice.value }
+  if state.replacements.get((choice.topic, choice.component, id)) is some(replacement) {
+    shown.replaced_by = replacement.by
+  } else {
+    shown.except_in = state.topics.read(choice.topic, topic => topic.exceptions(choice.component))
+      else panic("a decision's topic isn't stored")
+  }
+
+  shown
+}
+
+fn force(choices: [ChoiceView]) -> Force {
+  replaced = choices.count(choice => choice.replaced_by is not none)
+  if replaced == 0 {
+    :in_force
+  } else if replaced < choices.size {
+    :partly_replaced
+  } else {
+    :replaced
+  }
+}
+
+// A proposal that isn't approved gets 404, since only the team may see it.
+fn view(state: State, team: Members, id: Str) -> DecisionView {
+  decision = error.found(state.proposals.get(id))
+  closing = error.found(decision.closing)
+  if closing.basis is none { fail error.not_found() }
+
+  choices = decision.terms.choices.map(choice => choice_view(state, id, choice))
+  DecisionView {
+    id,
+    title: decision.terms.title,
+    rationale: decision.terms.rationale,
+    reversal: decision.terms.reversal,
+    owner: name_of(team, decision.author),
+    approved_at: closing.at,
+    status: force(choices),
+    choices,
+  }
+}
+
+fn show(_: Anyone, request: Request, id: Str) -> DecisionView {
+  team = database.members()
+  database.read(request, state => view(state, team, id))
+}

@@ -1,5 +1,6 @@
 // Who is on the team. Only an admin can add someone, since whoever could make accounts for
 // themselves could approve their own proposals.
+import error
 import json { Json }
 import server/account
 import server/auth
@@ -33,6 +34,12 @@ type Standing = invited | active | retired
 
 fn standing(member: members.Member) -> Standing {
   if member.disabled { :retired } else if member.invited { :invited } else { :active }
+}
+
+// Returns the id of the engineer who has this name, if they've joined and haven't left.
+pub fn active_engineer(team: Members, name: Str) -> Text {
+  if team.by_name(name) is some(member) and standing(member) is :active { return member.id }
+  fail error.bad_request("nobody on the team has that name", code: "unknown_engineer")
 }
 
 data EngineerView is Json { name: Text, status: Standing, is_admin: Bool }

@@ -7,6 +7,7 @@ import server/auth
 import server/http
 import server/members
 import server/saved_state
+import ./absence_routes
 import ./accounts
 import ./decision_routes
 import ./governing_routes
@@ -14,6 +15,7 @@ import ./proposal_routes
 import ./state { database }
 
 fn add_routes(edit router: http.Router<Text>) {
+  absence_routes.add_routes(edit router)
   accounts.add_routes(edit router)
   decision_routes.add_routes(edit router)
   governing_routes.add_routes(edit router)

@@ -3,7 +3,7 @@ import json { Json }
 import server/http { Request, Response, SignedIn }
 import server/verbs { Verbs }
 import ./approval { Stance }
-import ./paging { Page, PageSize, usual_page_size }
+import ./paging { Page, PageSize, Paging, usual_page_size }
 import ./proposal_views { ProposalView, summary, view }
 import ./proposals { Status, Terms }
 import ./state { database }
@@ -38,8 +38,6 @@ fn list(_: SignedIn<Text>, request: Request, wanted: Listing) -> Page<ProposalVi
     Page { items: page.items, next: page.next }
   })
 }
-
-data Paging is http.Query { from: Text = "", limit: PageSize = usual_page_size }
 
 // The open proposals that the caller has been called in to review, and hasn't answered, oldest
 // first.

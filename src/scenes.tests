@@ -71,3 +71,10 @@ pub fn decided(author: TestClient, reversal: Str, choices: [Str], reviewers: [Te
   expect reviewers.map(reviewer => approves(reviewer, id)).last() == some("approved")
   id
 }
+
+// Records an absence between these times from now, and returns its id.
+pub fn goes_away(engineer: TestClient, from: Duration, until: Duration) -> Text {
+  now = Clock.now()
+  body = json.object().put("from", "{now + from}").put("until", "{now + until}").finish()
+  engineer.post("/absences", body).text_at("id")
+}

@@ -1,6 +1,7 @@
 // The stored data, and the rules that every change to it follows.
 import server/saved_state { Tx }
 import server/store
+import ./absences { Absence }
 import ./overlaps
 import ./proposals { Proposal }
 import ./topics { Topic }
@@ -33,7 +34,14 @@ pub ReplacementIndexes is store.Indexes<RulingKey, Replacement> {
   }
 }
 
+pub data AbsenceIndexes { engineer: store.Index<Text> }
+
+pub AbsenceIndexes is store.Indexes<Text, Absence> {
+  fn add_keys(edit self, _id: Text, absence: Absence) { @engineer.add(absence.engineer) }
+}
+
 pub type State {
+  pub absences: store.Table<Text, Absence, store.InMemory, AbsenceIndexes> = store.Table(),
   pub proposals: store.Table<Text, Proposal, store.InMemory, ProposalIndexes> = store.Table(),
   pub topics: store.Table<Text, Topic> = store.Table(),
   pub replacements: store.Table<RulingKey, Replacement, store.InMemory, ReplacementIndexes> =
@@ -49,7 +57,7 @@ pub State is saved_state.Stored {
 
   fn rules(before: State, after: State, edit tx: Tx) {
     // A new table won't compile until it's listed here.
-    State { proposals, topics, replacements } = after
+    State { absences, proposals, topics, replacements } = after
 
     is_kept = proposals.all_changes(before.proposals, (_, was, now) => keeps_the_record(was, now))
     tx.guard_rule("a proposal is never reworded or removed, and closes only once", is_kept)
@@ -79,6 +87,13 @@ pub State is saved_state.Stored {
     is_recorded = replacements.all_old_rows(before.replacements, _ => false)
       and topics.all_changes(before.topics, (name, _, _) => records_what_ended(before, after, name))
     tx.guard_rule("a replaced ruling stays on record", is_recorded)
+
+    keeps_the_past = absences.all_changes(before.absences, (_, was, now) => {
+      was is not some(absence)
+        or (absence.engineer == tx.user_id and now == absence.ended_at(tx.now))
+    })
+
+    tx.guard_rule("only its engineer ends an absence, and its past stays", keeps_the_past)
   }
 }
 

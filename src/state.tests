@@ -19,6 +19,12 @@ fn proposal_by(author: Str) -> Proposal {
 // Returns the name of the rule that `engineer` breaks by this edit, or "" for none.
 fn broken_rule(engineer: Str, make_edit: fn(edit State)) -> Text {
   var before = State {}
+  before.absences.insert("trip", Absence {
+    engineer: "di",
+    from: Moment.epoch() - 1h,
+    until: Moment.epoch() + 1h,
+  })
+
   before.proposals.insert("open", proposal_by("bo"))
   before.proposals.insert("closed", Proposal { ..proposal_by("ann"), closing: agreed })
   before.topics.insert("db", Topic {}.adopting(proposal_by("ann").terms.choices, "closed"))
@@ -97,4 +103,12 @@ test "a replaced ruling stays on record" {
   })
 
   expect broken == "a replaced ruling stays on record"
+}
+
+test "only its engineer ends an absence, and its past stays" {
+  rule = "only its engineer ends an absence, and its past stays"
+  ended = Absence { engineer: "di", from: Moment.epoch() - 1h, until: Moment.epoch() }
+  expect broken_rule("di", state => state.absences.put("trip", ended)) == ""
+  expect broken_rule("bo", state => state.absences.put("trip", ended)) == rule
+  expect broken_rule("di", state => state.absences.remove("trip")) == rule
 }

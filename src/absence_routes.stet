@@ -1,0 +1,84 @@
+// The routes for absences. Anyone on the team can record one, as for a teammate who is ill, since
+// it can only hold a proposal back. Only the engineer who is away can end it.
+import error
+import json { Json }
+import server/http { Request, Response, SignedIn }
+import server/members { Members }
+import server/verbs { Verbs }
+import ./absences { Absence }
+import ./accounts { active_engineer, name_of }
+import ./paging { Page, Paging }
+import ./state { database }
+
+const max_absences_each = 2_000
+
+pub fn add_routes(edit router: http.Router<Text>) {
+  router.read("GET /absences", list)
+  router.write("POST /absences", add)
+  router.write("DELETE /absences/:id", end)
+}
+
+data AbsenceView is Json { id: Text, engineer: Text, from: Moment, until: Moment }
+
+fn view(team: Members, id: Str, absence: Absence) -> AbsenceView {
+  AbsenceView {
+    id,
+    engineer: name_of(team, absence.engineer),
+    from: absence.from,
+    until: absence.until,
+  }
+}
+
+fn list(_: SignedIn<Text>, request: Request, wanted: Paging) -> Page<AbsenceView> {
+  team = database.members()
+  database.read(request, state => {
+    rows = state.absences.all().reversed()
+    page = rows.page(wanted.from, wanted.limit, (id, absence) => view(team, id, absence))
+    Page { items: page.items, next: page.next }
+  })
+}
+
+// By default it's the caller's, and begins now.
+data NewAbsence is Json { engineer: Text? = none, from: Moment? = none, until: Moment }
+
+fn add(caller: SignedIn<Text>, request: Request, new: NewAbsence) -> Response {
+  database.write(request, caller, (state, tx) => {
+    engineer = if new.engineer is some(name) {
+      active_engineer(tx.members, name)
+    } else {
+      tx.user_id
+    }
+
+    from = new.from else tx.now
+    error.check(from < new.until, "an absence has to end after it begins", code: "empty_absence")
+    if state.absences.count_by(it => it.engineer, engineer) >= max_absences_each {
+      fail error.conflict("that engineer has too many absences", code: "too_many_absences")
+    }
+
+    id = tx.new_id()
+    absence = Absence { engineer, from, until: new.until }
+    state.absences.insert(id, absence)
+    http.json_of(201, view(tx.members, id, absence))
+  })
+}
+
+// The part that has already passed stays, so that nobody is later taken to have been there.
+fn end(caller: SignedIn<Text>, request: Request, id: Str) -> Response {
+  database.write(request, caller, (state, tx) => {
+    absence = error.found(state.absences.get(id))
+    if absence.engineer != tx.user_id {
+      fail error.forbidden("you can only end your own absence", code: "not_yours")
+    }
+
+    if absence.until <= tx.now {
+      fail error.conflict("the absence is already over", code: "over")
+    }
+
+    match absence.ended_at(tx.now) {
+      some(past) => state.absences.put(id, past)
+      none => state.absences.remove(id)
+    }
+
+    http.empty(204)
+  })
+}

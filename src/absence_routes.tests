@@ -1,0 +1,32 @@
+import server/scenarios { wait }
+import ./scenes { Team, goes_away, with_team }
+
+with scenarios
+
+test "ending an absence keeps the part that has passed" {
+  with_team((Team { ann, bo, .. }) => {
+    current = goes_away(bo, 0h, 100h)
+    planned = goes_away(bo, 200h, 300h)
+    wait(5h)
+    expect ann.delete("/absences/{current}").status() == 403
+    for id in [current, planned] { expect bo.delete("/absences/{id}").status() == 204 }
+
+    shown = ann.get("/absences")
+    expect shown.int_at("items.size") == 1 and shown.is_time_near("items.0.until", 0s)
+    expect bo.delete("/absences/{current}").status() == 409
+    expect bo.delete("/absences/{planned}").status() == 404
+  })
+}
+
+test "an absence can be a teammate's, and has to end after it begins" {
+  with_team((Team { ann, .. }) => {
+    added = ann.post("/absences", `{"engineer":"Bo","until":"9999-12-31T23:59:59Z"}`)
+    expect added.text_at("engineer") == "bo" and added.is_time_near("from", 0s)
+    expect ann.post("/absences", `{"engineer":"zed","until":"2030-01-01T00:00:00Z"}`)
+        .text_at("error")
+      == "unknown_engineer"
+    expect ann.post("/absences", `{"until":"2020-01-01T00:00:00Z"}`).text_at("error")
+      == "empty_absence"
+    expect ann.post("/absences", `{"until":"soon"}`).text_at("field") == "until"
+  })
+}

@@ -7,3 +7,31 @@ pub data Absence { engineer: Text, from: Moment, until: Moment } where from < un
 pub fn Absence.ended_at(self, now: Moment) -> Absence? {
   if now <= @from { none } else { Absence { ..self, until: min(@until, now) } }
 }
+
+pub spec fn is_away(absences: [Absence], engineer: Str, at: Moment) -> Bool {
+  any absence in absences {
+    absence.engineer == engineer and absence.from <= at < absence.until
+  }
+}
+
+// Returns the first moment, from `start` on, when the engineer isn't away. The absences may
+// overlap, and be in any order.
+pub fn first_present(absences: [Absence], engineer: Str, start: Moment) -> Moment {
+  claim result >= start and not is_away(absences, engineer, result)
+  claim every at: Moment {
+    if start <= at < result { is_away(absences, engineer, at) }
+  }
+
+  var back = start
+  in_order = absences.sorted_by(absence => absence.from)
+  for done, absence in in_order {
+    invariant every earlier in in_order[..done] {
+      earlier.engineer != engineer or earlier.until <= back
+    }
+
+    if absence.from > back { break }
+    if absence.engineer == engineer { back = max(back, absence.until) }
+  }
+
+  back
+}

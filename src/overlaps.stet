@@ -33,7 +33,7 @@ pub fn find(state: State, terms: Terms) -> List<Overlap> {
 
 // Returns a round that nobody has answered yet. Undoing part of a hard decision is itself hard,
 // whatever cost the author has stated.
-pub fn new_round(author: Str, stated: Cost, overlaps: [Overlap]) -> Round {
+pub fn new_round(author: Str, stated: Cost, overlaps: [Overlap], now: Moment) -> Round {
   claim every overlap in overlaps {
     overlap.owner == author or result.reviewers.has(overlap.owner)
   }
@@ -54,5 +54,5 @@ pub fn new_round(author: Str, stated: Cost, overlaps: [Overlap]) -> Round {
 
   undoes_a_hard_one =
     overlaps.any(overlap => overlap.reversal is :hard and overlap.effect is not :kept)
-  Round { cost: if undoes_a_hard_one { :hard } else { stated }, reviewers }
+  Round { cost: if undoes_a_hard_one { :hard } else { stated }, quiet_from: now, reviewers }
 }

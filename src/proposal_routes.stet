@@ -1,6 +1,7 @@
 // The routes for proposals, which are for the team alone.
 import json { Json }
 import server/http { Request, Response, SignedIn }
+import server/jobs
 import server/verbs { Verbs }
 import ./approval { Stance }
 import ./paging { Page, PageSize, Paging, usual_page_size }
@@ -16,6 +17,9 @@ pub fn add_routes(edit router: http.Router<Text>) {
   router.write("POST /proposals", propose)
   router.write("POST /proposals/:id/withdraw", withdraw)
   router.write("PUT /proposals/:id/review", review)
+  router.background(() => {
+    jobs.when_due(database, state => state.proposals.times(it => it.wake_at), workflow.wake)
+  })
 }
 
 data Listing is http.Query {

@@ -36,11 +36,13 @@ pub data ProposalView is Json {
   approvals_needed: Int,
   required_reviewers: List<Text>,
   waiting_for: List<Text>,
+  quiet_until: Moment?,
   reviews: List<ReviewView>,
+  away_throughout: List<Text>? = none,  // Silence won't do for these, who have to answer.
   overlaps: List<OverlapView>? = none,
 }
 
-// This is what a list shows. It leaves out the overlaps, which can be many.
+// This is what a list shows. It leaves out the overlaps and absences, which can be many.
 pub fn summary(team: Members, id: Str, proposal: Proposal) -> ProposalView {
   round = proposal.round
   ProposalView {
@@ -62,6 +64,7 @@ pub fn summary(team: Members, id: Str, proposal: Proposal) -> ProposalView {
     } else {
       []
     },
+    quiet_until: if proposal.is_open() { round.quiet_until() } else { none },
     reviews: round.reviews.map((engineer, review) => ReviewView {
       engineer: name_of(team, engineer),
       stance: review.stance,
@@ -75,6 +78,10 @@ pub fn view(state: State, team: Members, id: Str) -> ProposalView {
   proposal = error.found(state.proposals.get(id))
   var shown = summary(team, id, proposal)
   if proposal.is_open() {
+    round = proposal.round
+    away = state.reviewer_absences(round)
+    missing = round.awaited().filter(engineer => round.is_missed_by(engineer, away))
+    shown.away_throughout = missing.map(engineer => name_of(team, engineer))
     shown.overlaps = overlaps.find(state, proposal.terms).map(overlap => OverlapView {
       topic: overlap.topic,
       component: overlap.component,

@@ -32,6 +32,7 @@ pub data Proposal {
   author: Text,
   proposed_at: Moment,
   round: Round,
+  wake_at: Moment? = none,  // when to look at it again, even if nobody answers
   closing: Closing? = none,
 } where not round.reviews.has(author)
 

@@ -78,3 +78,7 @@ pub fn goes_away(engineer: TestClient, from: Duration, until: Duration) -> Text 
   body = json.object().put("from", "{now + from}").put("until", "{now + until}").finish()
   engineer.post("/absences", body).text_at("id")
 }
+
+pub fn status_of(engineer: TestClient, id: Str) -> Text {
+  engineer.get("/proposals/{id}").text_at("status")
+}

@@ -2,6 +2,7 @@
 import server/saved_state { Tx }
 import server/store
 import ./absences { Absence }
+import ./approval { Basis, Round }
 import ./overlaps
 import ./proposals { Proposal }
 import ./topics { Topic }
@@ -10,13 +11,17 @@ pub data ProposalIndexes {
   status: store.Index<Text>,
   author: store.Index<Text>,
   open_by_author: store.Index<Text>,
+  wake_at: store.Due,
 }
 
 pub ProposalIndexes is store.Indexes<Text, Proposal> {
   fn add_keys(edit self, _id: Text, proposal: Proposal) {
     @status.add(proposal.status().name)
     @author.add(proposal.author)
-    if proposal.is_open() { @open_by_author.add(proposal.author) }
+    if proposal.is_open() {
+      @open_by_author.add(proposal.author)
+      @wake_at.add(proposal.wake_at)
+    }
   }
 }
 
@@ -50,6 +55,14 @@ pub type State {
 
 pub State is store.Tables
 
+pub fn State.reviewer_absences(self, round: Round) -> List<Absence> {
+  round.reviewers.flat_map(reviewer => @absences.all_with_key(it => it.engineer, reviewer).values())
+}
+
+pub fn State.verdict(self, round: Round, now: Moment) -> Basis? {
+  round.verdict(@reviewer_absences(round), now)
+}
+
 pub const database = saved_state.Database<State>.new()
 
 pub State is saved_state.Stored {
@@ -68,10 +81,12 @@ pub State is saved_state.Stored {
     )
     tx.guard_rule("engineers speak only for themselves", is_own)
 
-    is_earned = proposals.all_changes(
-      before.proposals,
-      (_, _, now) => now is not some(row) or has_earned_its_basis(row),
-    )
+    is_earned = proposals.all_changes(before.proposals, (id, _, now) => {
+      now is not some(row)
+        or not approves(before, after, id)
+        or row.closing?.basis == after.verdict(row.round, tx.now)
+    })
+
     tx.guard_rule("an approval has the support that it needs", is_earned)
 
     is_informed = proposals.all_changes(before.proposals, (id, _, now) => {
@@ -113,11 +128,6 @@ fn speaks_for_self(engineer: Str, before: Proposal?, after: Proposal?) -> Bool {
   })
 }
 
-fn has_earned_its_basis(proposal: Proposal) -> Bool {
-  closing = proposal.closing else return true
-  closing.basis is none or closing.basis == proposal.round.verdict()
-}
-
 // Whether the change from `before` to `after` approves this proposal.
 fn approves(before: State, after: State, id: Str) -> Bool {
   before.proposals.read(id, it => it.status()) != some(:approved)
@@ -129,6 +139,7 @@ fn called_everyone_in(state: State, proposal: Proposal) -> Bool {
     proposal.author,
     proposal.terms.reversal,
     overlaps.find(state, proposal.terms),
+    proposal.round.quiet_from,
   )
   needed.cost == proposal.round.cost
     and needed.reviewers.all(owner => proposal.round.reviewers.has(owner))

@@ -13,7 +13,12 @@ const replaced_postgres = Replacement { value: "pg", by: "open", at: Moment.epoc
 fn proposal_by(author: Str) -> Proposal {
   choices: List<Choice> = [Choice { topic: "db", component: "/", value: "pg" }]
   terms = Terms { title: "A plan", reversal: :easy, choices }
-  Proposal { terms, author, proposed_at: Moment.epoch(), round: Round { cost: :easy } }
+  Proposal {
+    terms,
+    author,
+    proposed_at: Moment.epoch(),
+    round: Round { cost: :easy, quiet_from: Moment.epoch() },
+  }
 }
 
 // Returns the name of the rule that `engineer` breaks by this edit, or "" for none.
@@ -62,7 +67,8 @@ test "engineers speak only for themselves" {
 }
 
 test "an approval has the support that it needs" {
-  expect broken_rule("bo", state => state.change("open", it => { it.closing = agreed }))
+  closing = Closing { at: Moment.epoch(), basis: each(Basis.all) }
+  expect broken_rule("bo", state => state.change("open", it => { it.closing = closing }))
     == "an approval has the support that it needs"
 }
 

@@ -23,8 +23,8 @@ pub fn propose(edit state: State, edit tx: Tx, terms: Terms) -> Text {
   }
 
   id = tx.new_id()
-  round = overlaps.new_round(tx.user_id, terms.reversal, overlaps.find(state, terms))
-  state.proposals.insert(id, Proposal { terms, author: tx.user_id, proposed_at: tx.now, round })
+  round = overlaps.new_round(tx.user_id, terms.reversal, overlaps.find(state, terms), tx.now)
+  settle(edit state, id, Proposal { terms, author: tx.user_id, proposed_at: tx.now, round }, tx.now)
   id
 }
 
@@ -54,33 +54,50 @@ pub fn review(edit state: State, tx: Tx, id: Str, stance: Stance, comment: Str) 
     fail error.forbidden("you can't review your own proposal", code: "own_proposal")
   }
 
-  proposal.round.reviews[tx.user_id] = Review { stance, comment, at: tx.now }
+  proposal.round.record(tx.user_id, Review { stance, comment, at: tx.now })
+  settle(edit state, id, proposal, tx.now)
+}
+
+// The step for a proposal whose quiet period is over.
+pub fn wake(edit state: State, edit tx: Tx, id: Str) {
+  proposal = state.proposals.get(id) else panic("a proposal that's due isn't stored")
   settle(edit state, id, proposal, tx.now)
 }
 
 // Saves an open proposal, and puts it in force if it's now approved.
 fn settle(edit state: State, id: Str, take proposal: Proposal, now: Moment) {
-  if proposal.round.verdict() is some(basis) { proposal.closing = Closing { at: now, basis } }
+  if state.verdict(proposal.round, now) is some(basis) {
+    proposal.closing = Closing { at: now, basis }
+  }
+
+  // Once the quiet period is over, only an answer or a new round can change the verdict.
+  proposal.wake_at = if proposal.round.quiet_until() is some(end) and end > now {
+    end
+  } else {
+    none
+  }
+
   state.proposals.put(id, proposal)
   if proposal.is_open() { return }
 
   adopt(edit state, id, proposal.terms, now)
-  restart_rounds(edit state, overlap => overlap.ruling.decision == id)
+  restart_rounds(edit state, now, overlap => overlap.ruling.decision == id)
 }
 
 // Begins a new round for each open proposal with an overlap that `is_new`, since its reviews were
 // given without knowing of that. Objections stand, and approvals have to be given again.
-fn restart_rounds(edit state: State, is_new: fn(Overlap) -> Bool) {
+fn restart_rounds(edit state: State, now: Moment, is_new: fn(Overlap) -> Bool) {
   for id in state.proposals.all_with_key(it => it.status, Status.open.name).keys() {
     var proposal = state.proposals.get(id) else panic("an indexed proposal isn't stored")
     found = overlaps.find(state, proposal.terms)
     if not found.any(is_new) { continue }
 
-    var round = overlaps.new_round(proposal.author, proposal.terms.reversal, found)
+    var round = overlaps.new_round(proposal.author, proposal.terms.reversal, found, now)
     for engineer, earlier in proposal.round.reviews {
       if earlier.stance is :object { round.reviews[engineer] = earlier }
     }
 
+    proposal.wake_at = round.quiet_until()
     proposal.round = round
     state.proposals.put(id, proposal)
   }

@@ -1,5 +1,7 @@
-import server/scenarios
-import ./scenes { Team, approves, decided, objects, proposed, send_review, with_team }
+import server/scenarios { day, kill, start, wait }
+import ./scenes {
+  Team, approves, decided, goes_away, objects, proposed, send_review, status_of, with_team,
+}
 
 with scenarios
 
@@ -81,5 +83,74 @@ test "a decision restarts the review of the open proposals that overlap it, and 
     expect approves(ed, unrelated) == "approved"
     expect approves(ed, rival) == "open" and approves(di, rival) == "open"
     expect approves(bo, rival) == "approved"
+  })
+}
+
+test "an easy proposal passes after a quiet period, even across a restart, and a hard one doesn't" {
+  with_team((Team { ann, bo, cy, .. }) => {
+    _ = decided(bo, "hard", ["queue / kafka"], [ann, cy])
+    easy = proposed(ann, "easy", ["lint / ruff"])
+    hard = proposed(ann, "hard", ["db / pg"])
+    undoes_hard = proposed(ann, "easy", ["queue /api sqs"])
+    expect ann.get("/proposals/{easy}").is_time_near("quiet_until", 72h)
+
+    wait(71h)
+    kill()
+    start([])
+    expect status_of(ann, easy) == "open"
+    wait(61m)
+    expect ann.get("/proposals/{easy}").text_at("approved_by") == "silence"
+    expect ann.get("/governing?component=/api&topic=lint").text_at("items.0.governing.value")
+      == "ruff"
+
+    wait(20 * day)
+    expect status_of(ann, each(hard, undoes_hard)) == "open"
+  })
+}
+
+test "a required reviewer who was away throughout has to answer, even once they're back" {
+  with_team((Team { ann, bo, cy, di, .. }) => {
+    _ = decided(bo, "easy", ["db /api pg"], [ann])
+    _ = decided(cy, "easy", ["db /web pg", "lint / ruff"], [ann])
+    trip = goes_away(bo, -1h, 500h)
+    _ = goes_away(cy, -1h, 48h)
+    id = proposed(ann, "easy", ["db / mysql"])
+    seen_in_time = proposed(ann, "easy", ["lint / black"])
+    expect ann.get("/proposals/{id}").json_at("away_throughout") == `["bo"]`
+
+    wait(73h)
+    expect status_of(ann, seen_in_time) == "approved"
+    expect bo.delete("/absences/{trip}").status() == 204
+    wait(10 * day)
+    expect approves(di, id) == "open"
+    expect approves(bo, id) == "approved"
+  })
+}
+
+test "the quiet period begins again when an objection is lifted" {
+  with_team((Team { ann, bo, cy, .. }) => {
+    _ = decided(bo, "easy", ["db / pg"], [ann])
+    id = proposed(ann, "easy", ["db / mysql"])
+    expect objects(cy, id) == "open"
+    wait(5 * day)
+    expect approves(cy, id) == "open"
+    wait(71h)
+    expect status_of(ann, id) == "open"
+    wait(2h)
+    expect status_of(ann, id) == "approved"
+  })
+}
+
+test "of two rivals that are due together, one passes and the other gets a new quiet period" {
+  with_team((Team { ann, bo, .. }) => {
+    ids = [proposed(ann, "easy", ["db / pg"]), proposed(bo, "easy", ["db / mysql"])]
+    kill()
+    wait(4 * day)
+    start([])
+    wait(71h)
+    expect ids.map(id => status_of(ann, id)).sorted() == ["approved", "open"]
+    expect ann.get("/proposals?status=open").int_at("items.0.waiting_for.size") == 1
+    wait(2h)
+    expect ids.all(id => status_of(ann, id) == "approved")
   })
 }

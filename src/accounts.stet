@@ -9,12 +9,14 @@ import server/members { Members }
 import server/password_reset
 import server/verbs { Verbs }
 import ./state { database }
+import ./workflow
 
 pub const admin_role = 1
 
 pub fn add_routes(edit router: http.Router<Text>) {
   router.read("GET /engineers", list)
   router.write("POST /engineers", invite)
+  router.write("POST /engineers/:name/retire", retire)
   router.write("POST /logout", log_out)
 
   // These hash a password, so they get a longer time limit.
@@ -65,6 +67,26 @@ fn invite(admin: Staff<Text>, request: Request, invitation: Invitation) -> Respo
   })
 
   response.with_token("code", code)
+}
+
+data Handover is Json { successor: Text }
+
+// An admin may retire another admin, but not themselves, so the team always has one.
+fn retire(admin: Staff<Text>, request: Request, name: Str, handover: Handover) -> Response {
+  database.write(request, admin, (state, tx) => {
+    leaver = error.found(tx.members.by_name(name))
+    successor = active_engineer(tx.members, handover.successor)
+    if leaver.disabled { fail error.conflict("they've already left", code: "retired") }
+    if leaver.id == tx.user_id {
+      fail error.forbidden("you can't retire yourself", code: "self")
+    }
+
+    error.check(successor != leaver.id, "nobody can succeed themselves", code: "own_successor")
+
+    members.disable(edit tx, leaver.id, members.allowed_by_app(), database)
+    workflow.retire(edit state, tx, leaver.id, successor)
+    http.empty(204)
+  })
 }
 
 data Acceptance is Json { code: Text, password: account.Password }

@@ -1,5 +1,5 @@
 import server/scenarios { anonymous }
-import ./scenes { accept, add_engineer, send_invite, signed_in, with_server }
+import ./scenes { accept, add_engineer, send_invite, send_retire, signed_in, with_server }
 
 with scenarios
 
@@ -33,5 +33,23 @@ test "a new password, or logging out, ends a session" {
     expect stolen.get("/engineers").status() == 401
     expect renewed.post("/logout", "").status() == 204
     expect renewed.get("/engineers").status() == 401
+  })
+}
+
+test "only an admin retires someone, which ends their session or their invitation" {
+  with_server(() => {
+    ann = signed_in("ann")
+    bo = add_engineer(ann, "bo")
+    code = send_invite(ann, "cy").text_at("code")
+    expect send_retire(bo, "ann", "bo").status() == 403
+    expect send_retire(ann, "ann", "bo").status() == 403
+    expect send_retire(ann, "zed", "bo").status() == 404
+    expect send_retire(ann, "bo", each("bo", "cy", "zed")).status() == 400
+
+    for name in ["bo", "cy"] { expect send_retire(ann, name, "ann").status() == 204 }
+    expect send_retire(ann, "bo", "ann").status() == 409
+    expect bo.get("/inbox").status() == 401
+    expect accept(code, "cy").status() == 403
+    expect send_invite(ann, each("bo", "cy")).status() == 409
   })
 }

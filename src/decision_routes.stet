@@ -26,6 +26,7 @@ data DecisionView is Json {
   title: Text,
   rationale: Text,
   reversal: Cost,
+  author: Text,
   owner: Text,
   approved_at: Moment,
   status: Force,
@@ -67,7 +68,8 @@ fn view(state: State, team: Members, id: Str) -> DecisionView {
     title: decision.terms.title,
     rationale: decision.terms.rationale,
     reversal: decision.terms.reversal,
-    owner: name_of(team, decision.author),
+    author: name_of(team, decision.author),
+    owner: name_of(team, state.owner(decision.author)),
     approved_at: closing.at,
     status: force(choices),
     choices,

@@ -31,7 +31,7 @@ fn ruling_view(state: State, team: Members, component: Str, ruling: Ruling) -> R
     value: ruling.value,
     decision: ruling.decision,
     title: decision.terms.title,
-    owner: name_of(team, decision.author),
+    owner: name_of(team, state.owner(decision.author)),
     approved_at: decision.closing?.at else panic("a ruling's decision is still open"),
   })
 

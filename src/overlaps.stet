@@ -22,7 +22,7 @@ pub fn find(state: State, terms: Terms) -> List<Overlap> {
       effect = topic.effect(choices, component) else continue
       (owner, reversal) = state.proposals.read(
         ruling.decision,
-        it => (it.author, it.terms.reversal),
+        it => (state.owner(it.author), it.terms.reversal),
       ) else panic("a ruling's decision isn't stored")
       found.push(Overlap { topic: name, component, ruling, effect, owner, reversal })
     }

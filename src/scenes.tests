@@ -82,3 +82,7 @@ pub fn goes_away(engineer: TestClient, from: Duration, until: Duration) -> Text 
 pub fn status_of(engineer: TestClient, id: Str) -> Text {
   engineer.get("/proposals/{id}").text_at("status")
 }
+
+pub fn send_retire(admin: TestClient, name: Str, successor: Str) -> Reply {
+  admin.post("/engineers/{name}/retire", json.object().put("successor", successor).finish())
+}

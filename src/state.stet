@@ -2,6 +2,7 @@
 import server/saved_state { Tx }
 import server/store
 import ./absences { Absence }
+import ./accounts { admin_role }
 import ./approval { Basis, Round }
 import ./overlaps
 import ./proposals { Proposal }
@@ -46,6 +47,9 @@ pub AbsenceIndexes is store.Indexes<Text, Absence> {
 }
 
 pub type State {
+  // For each engineer who has left, the one who took over their decisions.
+  pub successors: store.Table<Text, Text> = store.Table(),
+
   pub absences: store.Table<Text, Absence, store.InMemory, AbsenceIndexes> = store.Table(),
   pub proposals: store.Table<Text, Proposal, store.InMemory, ProposalIndexes> = store.Table(),
   pub topics: store.Table<Text, Topic> = store.Table(),
@@ -54,6 +58,14 @@ pub type State {
 }
 
 pub State is store.Tables
+
+// Returns who owns the decisions that `author` made. A successor is always someone who hasn't left
+// yet, so the chain has no cycle.
+pub fn State.owner(self, author: Str) -> Text {
+  var owner: Text = author
+  while @successors.get(owner) is some(successor) { owner = successor }
+  owner
+}
 
 pub fn State.reviewer_absences(self, round: Round) -> List<Absence> {
   round.reviewers.flat_map(reviewer => @absences.all_with_key(it => it.engineer, reviewer).values())
@@ -70,14 +82,14 @@ pub State is saved_state.Stored {
 
   fn rules(before: State, after: State, edit tx: Tx) {
     // A new table won't compile until it's listed here.
-    State { absences, proposals, topics, replacements } = after
+    State { absences, proposals, topics, replacements, successors } = after
 
     is_kept = proposals.all_changes(before.proposals, (_, was, now) => keeps_the_record(was, now))
     tx.guard_rule("a proposal is never reworded or removed, and closes only once", is_kept)
 
     is_own = proposals.all_changes(
       before.proposals,
-      (_, was, now) => speaks_for_self(tx.user_id, was, now),
+      (_, was, now) => speaks_for_self(after, tx.user_id, was, now),
     )
     tx.guard_rule("engineers speak only for themselves", is_own)
 
@@ -109,6 +121,15 @@ pub State is saved_state.Stored {
     })
 
     tx.guard_rule("only its engineer ends an absence, and its past stays", keeps_the_past)
+
+    is_handed_over = successors.all_changes(before.successors, (_, was, now) => {
+      tx.role >= admin_role
+        and was is none
+        and now is some(successor)
+        and not successors.has(successor)
+    })
+
+    tx.guard_rule("only an admin retires an engineer, for good, to one who stays", is_handed_over)
   }
 }
 
@@ -119,13 +140,26 @@ fn keeps_the_record(before: Proposal?, after: Proposal?) -> Bool {
   now.terms == was.terms and now.author == was.author and now.proposed_at == was.proposed_at
 }
 
-fn speaks_for_self(engineer: Str, before: Proposal?, after: Proposal?) -> Bool {
+// Anyone's change may drop an approval, as a new round does. But an objection or an open proposal
+// stands until its engineer takes it back, or leaves.
+fn speaks_for_self(state: State, engineer: Str, before: Proposal?, after: Proposal?) -> Bool {
   now = after else return true
-  if before is none and now.author != engineer { return false }
-  now.round.reviews.all((reviewer, review) => {
-    reviewer == engineer
-      or (before is some(was) and was.round.reviews.get(reviewer) == some(review))
+  was = before else return now.author == engineer and now.round.reviews.is_empty()
+  if now.status() is :withdrawn and not state.may_take_back(engineer, now.author) { return false }
+
+  forges_none = now.round.reviews.all((reviewer, review) => {
+    reviewer == engineer or was.round.reviews.get(reviewer) == some(review)
   })
+
+  forges_none and was.round.reviews.all((reviewer, review) => {
+    review.stance is :approve
+      or now.round.reviews.has(reviewer)
+      or state.may_take_back(engineer, reviewer)
+  })
+}
+
+fn State.may_take_back(self, engineer: Str, speaker: Str) -> Bool {
+  engineer == speaker or @successors.has(speaker)
 }
 
 // Whether the change from `before` to `after` approves this proposal.

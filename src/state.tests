@@ -35,7 +35,15 @@ fn broken_rule(engineer: Str, make_edit: fn(edit State)) -> Text {
   before.topics.insert("db", Topic {}.adopting(proposal_by("ann").terms.choices, "closed"))
   before.replacements.insert(("db", "/", "older"), replaced_postgres)
 
-  var after = copy before, tx = saved_state.fake_tx(engineer, Moment.epoch())
+  before.proposals.insert("blocked", proposal_by("bo"))
+  before.change("blocked", it => {
+    it.round.reviews["di"] = Review { ..in_favor, stance: :object }
+  })
+
+  before.successors.insert("gone", "ann")
+
+  role = if engineer == "ann" { admin_role } else { 0 }
+  var after = copy before, tx = saved_state.fake_tx(engineer, Moment.epoch(), role)
   make_edit(edit after)
   saved_state.run_rules(before, after, edit tx)
   tx.broken_rule?.text() else ""
@@ -64,6 +72,15 @@ test "engineers speak only for themselves" {
   expect broken_rule("bo", state => state.change("open", it => {
     it.round.reviews["cy"] = in_favor
   })) == rule
+}
+
+test "nobody takes back another's objection or proposal" {
+  rule = "engineers speak only for themselves"
+  withdrawn = Closing { at: Moment.epoch(), basis: none }
+  expect broken_rule("bo", state => state.change("open", it => { it.closing = withdrawn })) == ""
+  expect broken_rule("ann", state => state.change("open", it => { it.closing = withdrawn })) == rule
+  expect broken_rule("ann", state => state.change("blocked", it => { it.round.reviews = Map() }))
+    == rule
 }
 
 test "an approval has the support that it needs" {
@@ -117,4 +134,12 @@ test "only its engineer ends an absence, and its past stays" {
   expect broken_rule("di", state => state.absences.put("trip", ended)) == ""
   expect broken_rule("bo", state => state.absences.put("trip", ended)) == rule
   expect broken_rule("di", state => state.absences.remove("trip")) == rule
+}
+
+test "only an admin retires an engineer, for good, to one who stays" {
+  rule = "only an admin retires an engineer, for good, to one who stays"
+  expect broken_rule("ann", state => state.successors.put("bo", "cy")) == ""
+  expect broken_rule("cy", state => state.successors.put("bo", "cy")) == rule
+  expect broken_rule("ann", state => state.successors.put("bo", each("bo", "gone"))) == rule
+  expect broken_rule("ann", state => state.successors.remove("gone")) == rule
 }

@@ -81,26 +81,31 @@ fn settle(edit state: State, id: Str, take proposal: Proposal, now: Moment) {
   if proposal.is_open() { return }
 
   adopt(edit state, id, proposal.terms, now)
-  restart_rounds(edit state, now, overlap => overlap.ruling.decision == id)
+  for other_id, other in open_proposals(state) {
+    found = overlaps.find(state, other.terms)
+    if found.any(overlap => overlap.ruling.decision == id) {
+      restart(edit state, other_id, other, found, now)
+    }
+  }
 }
 
-// Begins a new round for each open proposal with an overlap that `is_new`, since its reviews were
-// given without knowing of that. Objections stand, and approvals have to be given again.
-fn restart_rounds(edit state: State, now: Moment, is_new: fn(Overlap) -> Bool) {
-  for id in state.proposals.all_with_key(it => it.status, Status.open.name).keys() {
-    var proposal = state.proposals.get(id) else panic("an indexed proposal isn't stored")
-    found = overlaps.find(state, proposal.terms)
-    if not found.any(is_new) { continue }
+fn open_proposals(state: State) -> Map<Text, Proposal> {
+  state.proposals.all_with_key(it => it.status, Status.open.name).to_map()
+}
 
-    var round = overlaps.new_round(proposal.author, proposal.terms.reversal, found, now)
-    for engineer, earlier in proposal.round.reviews {
-      if earlier.stance is :object { round.reviews[engineer] = earlier }
+// Begins a new round, because what the proposal overlaps or who reviews it has changed. Objections
+// stand, and approvals have to be given again.
+fn restart(edit state: State, id: Str, take proposal: Proposal, found: [Overlap], now: Moment) {
+  var round = overlaps.new_round(proposal.author, proposal.terms.reversal, found, now)
+  for engineer, earlier in proposal.round.reviews {
+    if earlier.stance is :object and not state.successors.has(engineer) {
+      round.reviews[engineer] = earlier
     }
-
-    proposal.wake_at = round.quiet_until()
-    proposal.round = round
-    state.proposals.put(id, proposal)
   }
+
+  proposal.wake_at = round.quiet_until()
+  proposal.round = round
+  state.proposals.put(id, proposal)
 }
 
 fn adopt(edit state: State, id: Str, terms: Terms, now: Moment) {
@@ -113,5 +118,17 @@ fn adopt(edit state: State, id: Str, terms: Terms, now: Moment) {
     }
 
     state.topics.put(name, topic.adopting(choices, id))
+  }
+}
+
+// Hands a leaver's decisions to their successor, so that no proposal waits for them forever.
+pub fn retire(edit state: State, tx: Tx, leaver: Str, successor: Str) {
+  state.successors.insert(leaver, successor)
+  for id, proposal in open_proposals(state) {
+    if proposal.author == leaver {
+      state.proposals.put(id, Proposal { ..proposal, closing: Closing { at: tx.now, basis: none } })
+    } else if proposal.round.reviewers.has(leaver) or proposal.round.reviews.has(leaver) {
+      restart(edit state, id, proposal, overlaps.find(state, proposal.terms), tx.now)
+    }
   }
 }

@@ -1,6 +1,7 @@
 import server/scenarios { day, kill, start, wait }
 import ./scenes {
-  Team, approves, decided, goes_away, objects, proposed, send_review, status_of, with_team,
+  Team, approves, decided, goes_away, objects, proposed, send_retire, send_review, status_of,
+  with_team,
 }
 
 with scenarios
@@ -152,5 +153,30 @@ test "of two rivals that are due together, one passes and the other gets a new q
     expect ann.get("/proposals?status=open").int_at("items.0.waiting_for.size") == 1
     wait(2h)
     expect ids.all(id => status_of(ann, id) == "approved")
+  })
+}
+
+test "a successor is called in for a leaver, whose proposals and reviews end" {
+  with_team((Team { ann, bo, cy, di, ed }) => {
+    decision = decided(bo, "easy", ["db / pg"], [ann])
+    awaits_bo = proposed(ed, "easy", ["db / mysql"])
+    blocked_by_bo = proposed(ed, "easy", ["lint / ruff"])
+    backed_by_bo = proposed(ed, "hard", ["queue / kafka"])
+    made_by_bo = proposed(bo, "easy", ["ci / make"])
+    expect objects(bo, blocked_by_bo) == "open" and approves(bo, backed_by_bo) == "open"
+
+    wait(71h)
+    expect send_retire(ann, "bo", "cy").status() == 204
+    expect cy.get("/inbox").text_at("items.0.id") == awaits_bo
+    expect send_retire(ann, "cy", "di").status() == 204
+    expect di.get("/inbox").text_at("items.0.id") == awaits_bo
+    expect ann.get("/decisions/{decision}").text_at("owner") == "di"
+    expect status_of(ann, made_by_bo) == "withdrawn"
+    expect approves(ann, backed_by_bo) == "open"
+
+    wait(71h)
+    expect [awaits_bo, blocked_by_bo].all(id => status_of(ann, id) == "open")
+    wait(2h)
+    expect [awaits_bo, blocked_by_bo].all(id => status_of(ann, id) == "approved")
   })
 }

@@ -64,7 +64,8 @@ fn show(_: SignedIn<Text>, request: Request, id: Str) -> ProposalView {
 
 fn propose(caller: SignedIn<Text>, request: Request, terms: Terms) -> Response {
   database.write(request, caller, (state, tx) => {
-    id = workflow.propose(edit state, edit tx, terms)
+    id = tx.new_id()
+    workflow.propose(edit state, tx, id, terms)
     http.json_of(201, view(state, tx.members, id))
   })
 }

@@ -11,8 +11,7 @@ import ./topics { Topic }
 const max_proposals = 10_000
 const max_open_proposals = 20
 
-// Returns the new proposal's id.
-pub fn propose(edit state: State, edit tx: Tx, terms: Terms) -> Text {
+pub fn propose(edit state: State, tx: Tx, id: Str, terms: Terms) {
   if terms.repeats_a_choice() {
     fail error.bad_request("a topic has two choices for one component", code: "repeated_choice")
   }
@@ -22,10 +21,15 @@ pub fn propose(edit state: State, edit tx: Tx, terms: Terms) -> Text {
     fail error.conflict("you have too many proposals", code: "too_many_proposals")
   }
 
-  id = tx.new_id()
   round = overlaps.new_round(tx.user_id, terms.reversal, overlaps.find(state, terms), tx.now)
-  settle(edit state, id, Proposal { terms, author: tx.user_id, proposed_at: tx.now, round }, tx.now)
-  id
+  wake_at = round.quiet_until()
+  state.proposals.insert(id, Proposal {
+    terms,
+    author: tx.user_id,
+    proposed_at: tx.now,
+    round,
+    wake_at,
+  })
 }
 
 fn open_proposal(state: State, id: Str) -> Proposal {

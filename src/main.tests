@@ -1,0 +1,102 @@
+// Tests of the whole server: races, faults, and requests that nobody thought of.
+import tasks
+import server/access_test { Customer }
+import server/request_search
+import server/scenarios { Reply, TestClient, anonymous, day, wait }
+import ./scenes {
+  Team, add_engineer, approves, decided, goes_away, objects, proposed, send_invite, send_review,
+  signed_in, status_of, terms, with_server, with_team,
+}
+
+with scenarios
+
+test "when two rivals are approved at once, one wins and its owner is called in to the other" {
+  with_team((Team { ann, bo, cy, di, .. }) => {
+    ids = [proposed(ann, "easy", ["db / pg"]), proposed(bo, "easy", ["db / mysql"])]
+    statuses = simulate(only: [], () => tasks.map_index(2, i => approves([cy, di][i], ids[i])))
+    expect statuses.sorted() == ["approved", "open"]
+
+    winner = if statuses[0] == "approved" { 0 } else { 1 }
+    expect cy.get("/governing?component=/").text_at("items.0.governing.decision") == ids[winner]
+    expect [ann, bo][winner].get("/inbox").text_at("items.0.id") == ids[1 - winner]
+  })
+}
+
+test "an objection that races the last approval either blocks it or is told that it's too late" {
+  with_team((Team { ann, bo, cy, .. }) => {
+    id = proposed(ann, "easy", ["db / pg"])
+    statuses = simulate(only: [], () => {
+      tasks.map_index(2, i => send_review([bo, cy][i], id, ["approve", "object"][i]).status())
+    })
+
+    outcome = (statuses[0], statuses[1], status_of(ann, id))
+    expect outcome == (200, 200, "open") or outcome == (200, 409, "approved")
+  })
+}
+
+test "whatever fails, a decision takes effect whole or not at all, and only once" {
+  set_time_limit(120s)
+  with_team((Team { ann, bo, .. }) => {
+    first = decided(ann, "easy", ["db / pg", "lint / ruff"], [bo])
+    second = proposed(bo, "easy", ["db / mysql", "lint / black"])
+    reviewer = ann.with_header("idempotency-key", "review")
+    reply = simulate(() => send_review(reviewer, second, "approve"))
+
+    is_approved = status_of(ann, second) == "approved"
+    if reply.end is :status(200) { expect is_approved }
+    expect_governing(if is_approved { second } else { first }, if is_approved { 1 } else { 0 })
+
+    expect approves(reviewer, second) == "approved"
+    expect_governing(second, 1)
+  })
+}
+
+fn expect_governing(decision: Str, replaced_count: Int) {
+  shown = anonymous().get("/governing?component=/")
+  for topic in 0..2 {
+    expect shown.text_at("items.{topic}.governing.decision") == decision
+    expect shown.int_at("items.{topic}.replaced.items.size") == replaced_count
+  }
+}
+
+// Takes one engineer through every route, so that the next two tests have requests to vary.
+fn set_up(name: Str) -> Customer {
+  admin = signed_in("ann")
+  engineer = add_engineer(admin, "{name}-stays")
+  leaver = add_engineer(admin, "{name}-leaves")
+  for value in ["pg", "mysql"] {
+    _ = decided(engineer, "easy", ["{name}-db / {value}"], [admin])
+  }
+
+  _ = anonymous().get("/governing?component=/api")
+  _ = anonymous().get("/replaced?component=/api&topic={name}-db")
+  _ = goes_away(engineer, 0h, 100h)
+  _ = proposed(leaver, "easy", ["{name}-ci / make"])
+  _ = proposed(admin, "easy", ["{name}-db /api sqlite"])
+  _ = proposed(engineer, "hard", ["{name}-queue / kafka"])
+
+  retirement = admin.new_request("POST", "/engineers/{name}-leaves/retire", `{"successor":"ann"}`)
+  Customer {
+    people: [engineer],
+    staff: [admin],
+    staff_only: ["POST /engineers", "POST /engineers/:name/retire"],
+    refused: [(anonymous(), "/* except /governing /replaced /decisions/:id /join /login /healthz")],
+    leavers: [(leaver, retirement)],
+  }
+}
+
+test "the team's routes refuse strangers, and the admin's refuse engineers" {
+  set_time_limit(5m)
+  access_test.run(with_server, set_up, [
+    :shared("/*"),
+
+    // The spec lets anyone ask what governs a component, and see the decisions behind that.
+    :shared_reply("GET /governing"),
+    :shared_reply("GET /replaced"),
+    :shared_reply("GET /decisions/:id"),
+  ])
+}
+
+test "no sequence of requests breaks a rule" (seed: request_search.Seed) {
+  request_search.run(with_server, seed, set_up)
+}

@@ -11,6 +11,10 @@ import ./topics { Topic }
 const max_proposals = 10_000
 const max_open_proposals = 20
 
+// An approval compares every open proposal with the rulings on its topics, while other writers
+// wait.
+const max_rulings_per_topic = 500
+
 pub fn propose(edit state: State, tx: Tx, id: Str, terms: Terms) {
   if terms.repeats_a_choice() {
     fail error.bad_request("a topic has two choices for one component", code: "repeated_choice")
@@ -19,6 +23,13 @@ pub fn propose(edit state: State, tx: Tx, id: Str, terms: Terms) {
   if state.proposals.count_by(it => it.author, tx.user_id) >= max_proposals
       or state.proposals.count_by(it => it.open_by_author, tx.user_id) >= max_open_proposals {
     fail error.conflict("you have too many proposals", code: "too_many_proposals")
+  }
+
+  for name, choices in terms.choices_by_topic() {
+    topic = state.topics.get(name) else continue
+    if topic.adopting(choices, id).rulings.size > max(max_rulings_per_topic, topic.rulings.size) {
+      fail error.conflict("a topic has choices for too many components", code: "topic_full")
+    }
   }
 
   round = overlaps.new_round(tx.user_id, terms.reversal, overlaps.find(state, terms), tx.now)

@@ -1,0 +1,105 @@
+#!/usr/bin/env python3
+"""Fills the built server to its limits, kills it, and checks what it still knows."""
+import http.client
+import json
+import os
+import subprocess
+
+PASSWORD = "a long password"
+WIDE = "\U0001F600"  # This takes 4 bytes to store, and 12 in escaped JSON.
+TOPICS = [f"{i:02}".ljust(64, "t") for i in range(20)]
+COMPONENTS = [("/" + "p" * 64) * 3 + f"/{i:04}" for i in range(500)]
+
+
+def start():
+    settings = {**os.environ, "ADMIN_NAME": "ann", "ADMIN_PASSWORD": PASSWORD}
+    server = subprocess.Popen([os.environ["PROGRAM"]], env=settings, stdout=subprocess.PIPE)
+    assert server.stdout.readline(), "the server didn't start"
+    return server, http.client.HTTPConnection("127.0.0.1", int(os.environ["PORT"]), timeout=60)
+
+
+def call(token, method, path, body=None, status=200):
+    headers = {"content-type": "application/json"}
+    if token:
+        headers["authorization"] = f"Bearer {token}"
+    connection.request(method, path, None if body is None else json.dumps(body), headers)
+    reply = connection.getresponse()
+    text = reply.read()
+    assert reply.status == status, (method, path, reply.status, text[:500])
+    return json.loads(text) if text else None
+
+
+def log_in(name):
+    return call(None, "POST", "/login", {"name": name, "password": PASSWORD})["token"]
+
+
+def add_engineer(admin, name):
+    code = call(admin, "POST", "/engineers", {"name": name}, 201)["code"]
+    call(None, "POST", "/join", {"code": code, "password": PASSWORD}, 204)
+    return log_in(name)
+
+
+def propose(author, places, replaces_exceptions=False, status=201):
+    choice = {"value": WIDE * 200, "replaces_exceptions": replaces_exceptions}
+    terms = {"title": WIDE * 200, "rationale": WIDE * 10_000, "reversal": "easy"}
+    terms["choices"] = [{"topic": topic, "component": part, **choice} for topic, part in places]
+    return call(author, "POST", "/proposals", terms, status)
+
+
+def approve(reviewer, proposal):
+    review = {"stance": "approve", "comment": WIDE * 2_000}
+    assert call(reviewer, "PUT", f"/proposals/{proposal}/review", review)["status"] == "approved"
+
+
+def every_item(token, path):
+    items, cursor = [], ""
+    while cursor is not None:
+        page = call(token, "GET", f"{path}&limit=50&from={cursor}")
+        items += page["items"]
+        cursor = page["next"]
+    return items
+
+
+server, connection = start()
+try:
+    ann = log_in("ann")
+    bo, cy, di, ed = (add_engineer(ann, name) for name in ["bo", "cy", "di", "ed"])
+
+    # Bo owns as many choices as each topic can hold, and has as many absences as he may.
+    places = [(topic, component) for topic in TOPICS for component in COMPONENTS[1:]]
+    for at in range(0, len(places), 20):
+        approve(ann, propose(bo, places[at : at + 20])["id"])
+    roots = [(topic, "/") for topic in TOPICS]
+    everywhere = [propose(author, roots)["id"] for author in [ann, bo, cy, di] for _ in range(20)]
+    absence = {"from": "2000-01-01T00:00:00Z", "until": "9999-01-01T00:00:00Z"}
+    for _ in range(2_000):
+        call(bo, "POST", "/absences", absence, 201)
+    assert call(bo, "POST", "/absences", absence, 409)["error"] == "too_many_absences"
+
+    # This approval restarts the review of every other proposal.
+    sweeps = [propose(ed, roots, replaces_exceptions=True)["id"] for _ in range(19)]
+    approve(bo, everywhere[0])
+    assert propose(ed, [(TOPICS[0], COMPONENTS[0])], status=409)["error"] == "topic_full"
+    shown = call(ed, "GET", f"/proposals/{sweeps[0]}")
+    assert len(shown["overlaps"]) == 10_000 and shown["away_throughout"] == ["bo"]
+    assert len(every_item(bo, "/inbox?")) == 78
+    assert [len(answer["exceptions"]) for answer in every_item(None, "/governing?component=/")] == [499] * 20
+    assert len(call(None, "GET", f"/decisions/{everywhere[0]}")["choices"][0]["except_in"]) == 499
+
+    # And this one replaces everything.
+    call(ann, "POST", "/engineers/bo/retire", {"successor": "ann"}, 204)
+    approve(ann, sweeps[0])
+
+    server.kill()
+    server.wait()
+    server, connection = start()
+    answers = every_item(None, f"/governing?component={COMPONENTS[1]}")
+    assert [answer["governing"]["decision"] for answer in answers] == [sweeps[0]] * 20
+    assert len(every_item(None, f"/replaced?component=/&topic={TOPICS[0]}")) == 500
+    assert len(every_item(ann, "/proposals?status=approved")) == 501
+    assert len(every_item(ann, "/absences?")) == 2_000
+
+    server.terminate()
+    assert server.wait(30) == 0, "the server didn't stop cleanly"
+finally:
+    server.kill()

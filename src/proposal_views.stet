@@ -5,7 +5,7 @@ import server/members { Members }
 import ./accounts { name_of }
 import ./approval { Basis, Cost, Stance }
 import ./overlaps
-import ./proposals { Proposal, Status }
+import ./proposals { Proposal, Status, Terms }
 import ./state { State }
 import ./topics { Choice, Effect }
 
@@ -82,16 +82,26 @@ pub fn view(state: State, team: Members, id: Str) -> ProposalView {
     away = state.reviewer_absences(round)
     missing = round.awaited().filter(engineer => round.is_missed_by(engineer, away))
     shown.away_throughout = missing.map(engineer => name_of(team, engineer))
-    shown.overlaps = overlaps.find(state, proposal.terms).map(overlap => OverlapView {
-      topic: overlap.topic,
-      component: overlap.component,
-      value: overlap.ruling.value,
-      decision: overlap.ruling.decision,
-      owner: name_of(team, overlap.owner),
-      reversal: overlap.reversal,
-      effect: overlap.effect,
-    })
+    shown.overlaps = overlap_views(state, team, proposal.terms)
   }
 
   shown
+}
+
+fn overlap_views(state: State, team: Members, terms: Terms) -> List<OverlapView> {
+  decisions = Map.of(overlaps.find(state, terms), overlap => (overlap.decision, overlap))
+  var views = List<OverlapView>()
+  overlaps.each_ruling(state, terms, (topic, component, ruling, effect) => {
+    views.push(OverlapView {
+      topic,
+      component,
+      value: ruling.value,
+      decision: ruling.decision,
+      owner: name_of(team, decisions[ruling.decision].owner),
+      reversal: decisions[ruling.decision].reversal,
+      effect,
+    })
+  })
+
+  views
 }

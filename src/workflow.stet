@@ -98,7 +98,7 @@ fn settle(edit state: State, id: Str, take proposal: Proposal, now: Moment) {
   adopt(edit state, id, proposal.terms, now)
   for other_id, other in open_proposals(state) {
     found = overlaps.find(state, other.terms)
-    if found.any(overlap => overlap.ruling.decision == id) {
+    if found.any(overlap => overlap.decision == id) {
       restart(edit state, other_id, other, found, now)
     }
   }

@@ -68,6 +68,13 @@ pub fn State.owner(self, author: Str) -> Text {
 }
 
 pub fn State.reviewer_absences(self, round: Round) -> List<Absence> {
+  // None is missed, so nobody who was away is taken to have been there.
+  claim every id: Text {
+    if @absences.row(id) is some(absence) and round.reviewers.has(absence.engineer) {
+      result.has(absence)
+    }
+  }
+
   round.reviewers.flat_map(reviewer => @absences.all_with_key(it => it.engineer, reviewer).values())
 }
 
@@ -120,7 +127,9 @@ pub State is saved_state.Stored {
         or (absence.engineer == tx.user_id and now == absence.ended_at(tx.now))
     })
 
-    tx.guard_rule("only its engineer ends an absence, and its past stays", keeps_the_past)
+    is_past_kept =
+      tx.keeps_rule("only its engineer ends an absence, and its past stays", keeps_the_past)
+    proved require is_past_kept
 
     is_handed_over = successors.all_changes(before.successors, (_, was, now) => {
       tx.role >= admin_role

@@ -75,8 +75,7 @@ pub fn review(edit state: State, tx: Tx, id: Str, stance: Stance, comment: Str) 
 
 // The step for a proposal whose quiet period is over.
 pub fn wake(edit state: State, edit tx: Tx, id: Str) {
-  proposal = state.proposals.get(id) else panic("a proposal that's due isn't stored")
-  settle(edit state, id, proposal, tx.now)
+  settle(edit state, id, open_proposal(state, id), tx.now)
 }
 
 // Saves an open proposal, and puts it in force if it's now approved.

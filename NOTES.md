@@ -7,8 +7,8 @@
 - **How much presence ends "away throughout"?** Taken literally: any moment of the quiet period. So
   someone who leaves a minute after a proposal is made still counts as silent.
 - **What happens once a reviewer who was away throughout is back?** Their silence still doesn't
-  count for that quiet period, so the proposal waits for their answer. Once they approve, the
-  silence of the other reviewers counts as usual.
+  count for that quiet period, so the proposal waits for their answer, or for a new quiet period.
+  Once they approve, the silence of the other reviewers counts as usual.
 - **Can a proposal that calls itself easy undo a hard decision by silence?** Taken as no. If it
   replaces part of a hard decision, or makes an exception to one, it's reviewed as hard.
 - **The spec gives no numbers.** The quiet period is 72 hours, so a weekend can't swallow it. A hard
@@ -20,5 +20,32 @@
 3. No part of my decision is overridden unless I was called in to review that, or proposed it myself.
 4. Silence never approves a proposal that's hard to reverse.
 5. My silence never approves a proposal if I was away for all of its quiet period.
-6. Nothing is approved while I object to it, and nobody else can answer in my name.
+6. Nothing is approved while I'm on the team and object to it, and nobody else can answer in my name.
 7. What we approved is never rewritten or lost.
+
+## Other rules
+- A proposal can't be edited. Its author withdraws it and makes another, and can't review it.
+- A review replaces that engineer's earlier one. An objection is lifted by approving, which begins
+  the quiet period again.
+- When a decision is approved, each open proposal that overlaps it starts its review again: its
+  reviewers and cost are worked out afresh, approvals are dropped, objections stay, and a new quiet
+  period begins.
+- A wider decision isn't overlapped where an exception already stands between it and the new choice.
+- A decision keeps the cost that its author stated, even if it was reviewed as hard.
+- The quiet period is clock time. It includes weekends, and time when the server was down.
+- Nobody is sent mail. Being called in means that the proposal is in your inbox.
+- Anyone on the team can record an absence for a teammate, even in the past, which doesn't undo an
+  approval. Only the absent engineer can end it. An absence includes `from`, and not `until`.
+- A decision's owner is its author, or their successor once they've retired. Retiring is final. It
+  withdraws the leaver's open proposals, drops their reviews, and restarts each review that they had
+  answered or were required for.
+- An admin is trusted: they could invite accounts of their own, or retire someone who objects. They
+  can't retire themselves. Starting the server with a new `ADMIN_NAME` adds another admin.
+- An invitation code works once, within a week. There's no password reset, so an engineer who forgets
+  theirs is invited under a new name, which then succeeds the old one.
+- Topics and components aren't registered, so a misspelled one is a new one. A name has up to 64 of
+  `a-z`, `0-9`, `-`, `_` and `.`, and starts with a letter or a digit. A component's path has up to 200.
+- A proposal has 1 to 20 choices, and only one for a topic and component. A title or a value has up to
+  200 characters, a comment 2,000, and a rationale 10,000.
+- Each engineer may have 20 open proposals, 10,000 in all, and 2,000 absences. A proposal is refused
+  if it would take a topic past 500 choices in force, though those already open may still pass.

@@ -5,6 +5,14 @@ pub data Absence { engineer: Text, from: Moment, until: Moment } where from < un
 
 // Returns what's left of the absence if its engineer is back at `now`, or none if it hasn't begun.
 pub fn Absence.ended_at(self, now: Moment) -> Absence? {
+  // The part that has passed is kept.
+  claim if @from < now {
+    result is some(past)
+      and past.engineer == @engineer
+      and past.from == @from
+      and past.until == min(@until, now)
+  }
+
   if now <= @from { none } else { Absence { ..self, until: min(@until, now) } }
 }
 

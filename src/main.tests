@@ -98,5 +98,6 @@ test "the team's routes refuse strangers, and the admin's refuse engineers" {
 }
 
 test "no sequence of requests breaks a rule" (seed: request_search.Seed) {
+  set_time_limit(120s)
   request_search.run(with_server, seed, set_up)
 }

@@ -23,8 +23,49 @@ pub type Component = Text where is_component(it), "must be a lower-case path, su
 
 // Whether `inner` is `outer` itself, or lies anywhere inside it.
 pub fn covers(outer: Str, inner: Str) -> Bool {
+  // The whole system covers every path.
+  claim if outer == "/" { result == inner.starts_with("/") }
+
+  // Any other component covers just the paths that begin with all of its names, so "/api" doesn't
+  // cover "/api2".
+  claim if outer != "/" { result == outer.parts('/').is_prefix_of(inner.parts('/')) } by {
+    names_match_as_text_does(outer, inner)
+  }
+
   inner.starts_with(outer)
     and (outer == "/" or inner.size == outer.size or inner[outer.size] == '/')
+}
+
+// Components form a tree. So of two choices that cover one component, one is always inside the
+// other, and "the most specific" has a meaning.
+pub proof fn components_nest(a: Str, b: Str, c: Str) {
+  claim covers(a, a)
+  claim if covers(a, b) and covers(b, c) { covers(a, c) }
+  claim if covers(a, b) and a != b { a.size < b.size }
+  claim if covers(a, c) and covers(b, c) and a.size <= b.size { covers(a, b) }
+}
+
+proof fn names_match_as_text_does(outer: [u8], inner: [u8]) {
+  claim outer.parts('/').is_prefix_of(inner.parts('/'))
+    == (outer.is_prefix_of(inner) and (inner.size == outer.size or inner[outer.size] == '/'))
+
+  (first, all) = (outer.parts('/'), inner.parts('/'))
+  if outer.is_prefix_of(inner) and inner.size > outer.size and inner[outer.size] == '/' {
+    prove inner == outer + ['/'] + inner[outer.size + 1..]
+    parts_join(outer, '/', inner[outer.size + 1..])
+  } else if first.is_prefix_of(all) {
+    parts_rejoin(outer, first, "/")
+    parts_rejoin(inner, all, "/")
+    if first.size < all.size {
+      join_of_prefix(all, first.size)
+      prove all[..first.size] == first
+    }
+  }
+}
+
+proof fn join_of_prefix(names: [[u8]], count: Int) {
+  require 0 < count < names.size
+  claim (names[..count].join("/") + "/").is_prefix_of(names.join("/"))
 }
 
 expect covers(each("/", "/api", "/api/auth"), "/api/auth")

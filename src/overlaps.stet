@@ -1,26 +1,90 @@
 // Finds the earlier decisions that a proposal overlaps, and so who has to review it.
 import ./approval { Cost, Round }
+import ./components { Component }
 import ./proposals { Terms }
 import ./state { State }
-import ./topics { Effect, Ruling }
-
-// Calls `visit` with the topic and component of each ruling in force that `terms` overlaps. It
-// copies nothing, since one approval does this for every open proposal.
-pub fn each_ruling(state: State, terms: Terms, visit: fn(Str, Str, Ruling, Effect)) {
-  for name, choices in terms.choices_by_topic() {
-    _ = state.topics.read(name, topic => {
-      for component, ruling in topic.rulings {
-        if topic.effect(choices, component) is some(effect) {
-          visit(name, component, ruling, effect)
-        }
-      }
-    })
-  }
-}
+import ./succession { is_owner }
+import ./topics { Choice, Clash, Topic }
 
 // An earlier decision that a proposal overlaps. It `loses_ground` if any part of it would be
 // replaced or narrowed.
 pub data Overlap { decision: Text, owner: Text, reversal: Cost, loses_ground: Bool }
+
+pub fn find(state: State, terms: Terms) -> List<Overlap> {
+  // No overlap with a stored ruling is missed, and nor is any loss of ground.
+  claim every name: Text {
+    every component: Text {
+      if state.clash(terms, name, component) is some(clash) {
+        any overlap in result {
+          overlap.decision == clash.decision and (overlap.loses_ground or not clash.loses_ground)
+        }
+      }
+    }
+  }
+
+  // None is made up.
+  claim every overlap in result {
+    has_clash(state, terms, overlap.decision, overlap.loses_ground)
+  }
+
+  // Each has its decision's cost and present owner.
+  claim every overlap in result {
+    state.proposals.row(overlap.decision) is some(decision)
+      and overlap.reversal == decision.terms.reversal
+      and is_owner(state.successors, decision.author, overlap.owner)
+  }
+
+  var losses = Map<Text, Bool>()
+  by_topic = terms.choices_by_topic()
+  for name, choices in by_topic {
+    invariant every decision, loses_ground in losses {
+      has_clash(state, terms, decision, loses_ground)
+    }
+
+    invariant every done: Text {
+      every component: Text {
+        if not _rest.has(done) and state.clash(terms, done, component) is some(clash) {
+          is_noted(losses, clash)
+        }
+      }
+    }
+
+    _ = state.topics.read(name, topic => note_losses(edit losses, topic, choices))
+    prove every component: Text {
+      if state.topics.row(name) is some(topic) {
+        state.clash(terms, name, component) == topic.clash(choices, component)
+      }
+    }
+  }
+
+  losses.map((decision, loses_ground) => describe(state, decision, loses_ground))
+}
+
+// Notes each decision that `choices` overlap, and whether it would lose ground. This copies no
+// rulings, since one approval does it for every open proposal.
+fn note_losses(edit losses: Map<Text, Bool>, topic: Topic, choices: [Choice]) {
+  claim every component: Text {
+    if topic.clash(choices, component) is some(clash) { is_noted(losses, clash) }
+  }
+
+  claim every clash: Clash {
+    if is_noted(old losses, clash) { is_noted(losses, clash) }
+  }
+
+  claim every decision, loses_ground in losses {
+    (old losses).get(decision) == some(loses_ground) or any component: Text {
+      topic.clash(choices, component) == some(Clash { decision, loses_ground })
+    }
+  }
+
+  for component, ruling in topic.rulings {
+    effect = topic.effect(choices, component) else continue
+    prove topic.clash(choices, component)
+      == some(Clash { decision: ruling.decision, loses_ground: effect is not :kept })
+    edit loses_ground = losses.get_or_insert(ruling.decision, false)
+    if effect is not :kept { loses_ground = true }
+  }
+}
 
 fn describe(state: State, decision: Str, loses_ground: Bool) -> Overlap {
   overlap = state.proposals.read(decision, proposal => Overlap {
@@ -33,14 +97,16 @@ fn describe(state: State, decision: Str, loses_ground: Bool) -> Overlap {
   overlap else panic("a ruling's decision isn't stored")
 }
 
-pub fn find(state: State, terms: Terms) -> List<Overlap> {
-  var losses = Map<Text, Bool>()
-  each_ruling(state, terms, (_, _, ruling, effect) => {
-    edit loses_ground = losses.get_or_insert(ruling.decision, false)
-    if effect is not :kept { loses_ground = true }
-  })
+spec fn is_noted(losses: Map<Text, Bool>, clash: Clash) -> Bool {
+  losses.get(clash.decision) is some(loses_ground) and (loses_ground or not clash.loses_ground)
+}
 
-  losses.map((decision, loses_ground) => describe(state, decision, loses_ground))
+spec fn has_clash(state: State, terms: Terms, decision: Text, loses_ground: Bool) -> Bool {
+  any name: Text {
+    any component: Text {
+      state.clash(terms, name, component) == some(Clash { decision, loses_ground })
+    }
+  }
 }
 
 // Returns a round that nobody has answered yet. Undoing part of a hard decision is itself hard,
@@ -65,4 +131,41 @@ pub fn new_round(author: Str, stated: Cost, overlaps: [Overlap], now: Moment) ->
 
   undoes_a_hard_one = overlaps.any(overlap => overlap.reversal is :hard and overlap.loses_ground)
   Round { cost: if undoes_a_hard_one { :hard } else { stated }, quiet_from: now, reviewers }
+}
+
+// If a proposal would change what governs any component, the owner of the decision that governs it
+// now is called in, unless they're the author. If that decision is hard, so is the review. This
+// doesn't depend on what counts as an overlap.
+pub proof fn nobody_is_overridden_unasked(
+  state: State,
+  terms: Terms,
+  author: Text,
+  now: Moment,
+  name: Text,
+  component: Component,
+) {
+  claim if state.topics.row(name) is some(topic)
+      and topic.source(component) is some(source)
+      and find(state, terms) returns found
+      and new_round(author, terms.reversal, found, now) returns round {
+    every id: Text {
+      topics.still_governs(topic, topic.adopting(terms.choices_on(name), id), component)
+        or (state.proposals.row(topic.rulings[source].decision) is some(earlier)
+          and (earlier.terms.reversal is :easy or round.cost is :hard)
+          and any owner: Text {
+            is_owner(state.successors, earlier.author, owner)
+              and (owner == author or round.reviewers.has(owner))
+          })
+    }
+  }
+
+  if state.topics.row(name) is some(topic) and topic.source(component) is some(source) {
+    prove every id: Text {
+      topics.still_governs(topic, topic.adopting(terms.choices_on(name), id), component)
+        or state.clash(terms, name, source)
+          == some(Clash { decision: topic.rulings[source].decision, loses_ground: true })
+    } by {
+      topics.nothing_is_overridden_quietly(topic, terms.choices_on(name), id, component)
+    }
+  }
 }

@@ -91,17 +91,21 @@ pub fn view(state: State, team: Members, id: Str) -> ProposalView {
 fn overlap_views(state: State, team: Members, terms: Terms) -> List<OverlapView> {
   decisions = Map.of(overlaps.find(state, terms), overlap => (overlap.decision, overlap))
   var views = List<OverlapView>()
-  overlaps.each_ruling(state, terms, (topic, component, ruling, effect) => {
-    views.push(OverlapView {
-      topic,
-      component,
-      value: ruling.value,
-      decision: ruling.decision,
-      owner: name_of(team, decisions[ruling.decision].owner),
-      reversal: decisions[ruling.decision].reversal,
-      effect,
-    })
-  })
+  for name, choices in terms.choices_by_topic() {
+    topic = state.topics.get(name) else continue
+    for component, ruling in topic.rulings {
+      effect = topic.effect(choices, component) else continue
+      views.push(OverlapView {
+        topic: name,
+        component,
+        value: ruling.value,
+        decision: ruling.decision,
+        owner: name_of(team, decisions[ruling.decision].owner),
+        reversal: decisions[ruling.decision].reversal,
+        effect,
+      })
+    }
+  }
 
   views
 }

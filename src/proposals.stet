@@ -17,7 +17,14 @@ pub fn Terms.repeats_a_choice(self) -> Bool {
   Set.of(@choices.map(choice => (choice.topic, choice.component))).size < @choices.size
 }
 
+pub fn Terms.choices_on(self, topic: Str) -> List<Choice> {
+  @choices.filter(choice => choice.topic == topic)
+}
+
 pub fn Terms.choices_by_topic(self) -> Map<TopicName, List<Choice>> {
+  claim every topic: Text { result.has(topic) == not @choices_on(topic).is_empty() }
+  claim every topic, choices in result { choices == @choices_on(topic) }
+
   @choices.group_by(choice => choice.topic)
 }
 

@@ -5,8 +5,9 @@ import ./absences { Absence }
 import ./accounts { admin_role }
 import ./approval { Basis, Round }
 import ./overlaps
-import ./proposals { Proposal }
-import ./topics { Topic }
+import ./proposals { Proposal, Terms }
+import ./succession
+import ./topics { Clash, Topic }
 
 pub data ProposalIndexes {
   status: store.Index<Text>,
@@ -59,12 +60,11 @@ pub type State {
 
 pub State is store.Tables
 
-// Returns who owns the decisions that `author` made. A successor is always someone who hasn't left
-// yet, so the chain has no cycle.
-pub fn State.owner(self, author: Str) -> Text {
-  var owner: Text = author
-  while @successors.get(owner) is some(successor) { owner = successor }
-  owner
+pub fn State.owner(self, author: Str) -> Text { succession.owner(@successors, author) }
+
+// How `terms` overlap the stored ruling for this topic and component, if they do.
+pub spec fn State.clash(self, terms: Terms, name: Str, component: Str) -> Clash? {
+  (try @topics.row(name)).clash(terms.choices_on(name), component)
 }
 
 pub fn State.reviewer_absences(self, round: Round) -> List<Absence> {

@@ -51,6 +51,10 @@ pub fn Topic.source(self, component: Str) -> Text? {
 
 // Returns the components inside `component` that have rulings of their own, in order.
 pub fn Topic.exceptions(self, component: Str) -> List<Text> {
+  claim every other: Text {
+    result.has(other) == (@rulings.has(other) and other != component and covers(component, other))
+  }
+
   @rulings.keys().filter(other => other != component and covers(component, other)).sorted()
 }
 
@@ -61,6 +65,11 @@ pub type Effect = replaced | narrowed | kept
 // Returns what `choices`, which are all on this topic, would do to the ruling for `source`, or none
 // if they don't overlap it. They don't where another exception already stands between them and it.
 pub fn Topic.effect(self, choices: [Choice], source: Str) -> Effect? {
+  // They overlap a ruling just if it's inside one of their components, or governs one.
+  claim (result is not none) == any choice in choices {
+    covers(choice.component, source) or (@source(choice.component) is some(at) and at == source)
+  }
+
   if choices.any(choice => choice.replaces(source)) { return :replaced }
   for choice in choices {
     if covers(source, choice.component)
@@ -71,6 +80,15 @@ pub fn Topic.effect(self, choices: [Choice], source: Str) -> Effect? {
   }
 
   if choices.any(choice => covers(choice.component, source)) { :kept } else { none }
+}
+
+// One ruling's overlap with new choices: whose it is, and whether it would be replaced or narrowed.
+pub data Clash { decision: Text, loses_ground: Bool }
+
+pub spec fn Topic.clash(self, choices: [Choice], source: Str) -> Clash? {
+  ruling = try @rulings.get(source)
+  effect = try @effect(choices, source)
+  Clash { decision: ruling.decision, loses_ground: effect is not :kept }
 }
 
 // Returns the topic with a decision's choices in force. They're all on this topic.
@@ -125,7 +143,7 @@ pub proof fn nothing_is_overridden_quietly(
   }
 }
 
-spec fn still_governs(before: Topic, after: Topic, component: Str) -> Bool {
+pub spec fn still_governs(before: Topic, after: Topic, component: Str) -> Bool {
   after.source(component) == before.source(component)
     and if before.source(component) is some(source) {
       after.rulings.get(source) == before.rulings.get(source)

@@ -1,0 +1,60 @@
+// Who owns a decision once its author has left.
+import server/store
+
+// For each engineer who has left, the one who took over their decisions.
+pub type Successors = store.Table<Text, Text>
+
+// Returns who owns the decisions that `author` made. A successor is always someone who hasn't left
+// yet, so the chain has no cycle.
+pub fn owner(successors: Successors, author: Str) -> Text {
+  claim is_owner(successors, author, result)
+
+  var holder: Text = author
+  while successors.get(holder) is some(successor) {
+    invariant every heir: Text {
+      if is_owner(successors, holder, heir) { is_owner(successors, author, heir) }
+    }
+
+    prove every heir: Text {
+      if is_owner(successors, successor, heir) { is_owner(successors, holder, heir) }
+    } by {
+      one_handover(successors, holder, heir)
+    }
+
+    holder = successor
+  }
+
+  proof one_handover(successors, holder, holder)
+  holder
+}
+
+// Whether `heir` is still here, and is the author or at the end of their chain of successors.
+pub spec fn is_owner(successors: Successors, author: Str, heir: Str) -> Bool {
+  any handovers: Handovers { leads_to(successors, author, heir, handovers) }
+}
+
+spec data Handovers { count: Int }
+
+spec fn leads_to(successors: Successors, author: Str, heir: Str, handovers: Handovers) -> Bool {
+  decreases handovers.count
+
+  next = successors.row(author) else return author == heir
+  handovers.count > 0 and leads_to(successors, next, heir, Handovers { count: handovers.count - 1 })
+}
+
+proof fn one_handover(successors: Successors, author: Text, heir: Text) {
+  claim if successors.row(author) is none { is_owner(successors, author, author) }
+  claim if successors.row(author) is some(next) and is_owner(successors, next, heir) {
+    is_owner(successors, author, heir)
+  }
+
+  if successors.row(author) is some(next) {
+    prove every handovers: Handovers {
+      if leads_to(successors, next, heir, handovers) {
+        leads_to(successors, author, heir, Handovers { count: max(handovers.count, 0) + 1 })
+      }
+    }
+  } else {
+    prove leads_to(successors, author, author, Handovers { count: 0 })
+  }
+}

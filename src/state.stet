@@ -4,6 +4,7 @@ import server/store
 import ./absences { Absence }
 import ./accounts { admin_role }
 import ./approval { Basis, Round }
+import ./notice { gives_time_to_answer }
 import ./overlaps
 import ./proposals { Proposal, Terms }
 import ./succession
@@ -107,6 +108,12 @@ pub State is saved_state.Stored {
     })
 
     tx.guard_rule("an approval has the support that it needs", is_earned)
+
+    is_timely = proposals.all_changes(before.proposals, (_, was, now) => {
+      now is not some(row) or gives_time_to_answer(row.round, was?.round, tx.now)
+    })
+
+    tx.guard_rule("a quiet period never begins before its reviewers are called in", is_timely)
 
     is_informed = proposals.all_changes(before.proposals, (id, _, now) => {
       now is not some(row) or not approves(before, after, id) or called_everyone_in(before, row)

@@ -38,6 +38,8 @@ fn broken_rule(engineer: Str, make_edit: fn(edit State)) -> Text {
   before.proposals.insert("blocked", proposal_by("bo"))
   before.change("blocked", it => {
     it.round.reviews["di"] = Review { ..in_favor, stance: :object }
+    it.round.reviews["ed"] = in_favor
+    it.round.quiet_from -= 1h
   })
 
   before.successors.insert("gone", "ann")
@@ -87,6 +89,47 @@ test "an approval has the support that it needs" {
   closing = Closing { at: Moment.epoch(), basis: each(Basis.all) }
   expect broken_rule("bo", state => state.change("open", it => { it.closing = closing }))
     == "an approval has the support that it needs"
+}
+
+type Disturbance = new_reviewer | new_cost | lifted_objection | dropped_objection | dropped_approval
+
+test "a quiet period never begins before its reviewers are called in" {
+  rule = "a quiet period never begins before its reviewers are called in"
+  start = each(-72h, -1h, 0h, 1h)
+  expected = if start == 0h { "" } else { rule }
+  var new = proposal_by("bo")
+  new.round.quiet_from += start
+  expect broken_rule("bo", state => state.proposals.insert("new", new)) == expected
+
+  // Each of these needs a new quiet period, so it can't keep the one that began an hour ago.
+  event = each(Disturbance.all)
+  broken = broken_rule("di", state => state.change("blocked", it => {
+    it.round.quiet_from = Moment.epoch() + start
+    match event {
+      :new_reviewer => it.round.reviewers.push("ann")
+      :new_cost => it.round.cost = :hard
+      :lifted_objection => it.round.reviews["di"] = in_favor
+      :dropped_objection => it.round.reviews.retain((engineer, _) => engineer != "di")
+      :dropped_approval => it.round.reviews.retain((engineer, _) => engineer != "ed")
+    }
+  }))
+
+  expect broken == expected
+}
+
+test "a quiet period that's under way can go on or begin again, but can't be moved" {
+  start = each(-72h, -1h, -1ms, 0h, 1h)
+  broken = broken_rule("cy", state => state.change("blocked", it => {
+    it.round.quiet_from = Moment.epoch() + start
+    it.round.reviews["cy"] = in_favor
+  }))
+
+  expect broken
+    == if start == -1h or start == 0h {
+      ""
+    } else {
+      "a quiet period never begins before its reviewers are called in"
+    }
 }
 
 fn State.approve_alone(edit self, engineer: Str) {

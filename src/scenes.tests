@@ -44,13 +44,13 @@ pub fn proposed(author: TestClient, reversal: Str, choices: [Str]) -> Text {
 pub data Team { ann: TestClient, bo: TestClient, cy: TestClient, di: TestClient, ed: TestClient }
 
 // Ann is the admin.
-pub fn with_team(scene: fn(Team)) {
-  with_server(() => {
-    ann = signed_in("ann")
-    others = ["bo", "cy", "di", "ed"].map(name => add_engineer(ann, name))
-    scene(Team { ann, bo: others[0], cy: others[1], di: others[2], ed: others[3] })
-  })
+pub fn new_team() -> Team {
+  ann = signed_in("ann")
+  others = ["bo", "cy", "di", "ed"].map(name => add_engineer(ann, name))
+  Team { ann, bo: others[0], cy: others[1], di: others[2], ed: others[3] }
 }
+
+pub fn with_team(scene: fn(Team)) { with_server(() => scene(new_team())) }
 
 pub fn send_review(reviewer: TestClient, id: Str, stance: Str) -> Reply {
   reviewer.put("/proposals/{id}/review", json.object().put("stance", stance).finish())

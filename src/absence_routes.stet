@@ -9,6 +9,7 @@ import ./absences { Absence }
 import ./accounts { active_engineer, name_of }
 import ./paging { Page, Paging }
 import ./state { database }
+import ./workflow
 
 const max_absences_each = 2_000
 
@@ -62,23 +63,9 @@ fn add(caller: SignedIn<Text>, request: Request, new: NewAbsence) -> Response {
   })
 }
 
-// The part that has already passed stays, so that nobody is later taken to have been there.
 fn end(caller: SignedIn<Text>, request: Request, id: Str) -> Response {
   database.write(request, caller, (state, tx) => {
-    absence = error.found(state.absences.get(id))
-    if absence.engineer != tx.user_id {
-      fail error.forbidden("you can only end your own absence", code: "not_yours")
-    }
-
-    if absence.until <= tx.now {
-      fail error.conflict("the absence is already over", code: "over")
-    }
-
-    match absence.ended_at(tx.now) {
-      some(past) => state.absences.put(id, past)
-      none => state.absences.remove(id)
-    }
-
+    workflow.end_absence(edit state, tx, id)
     http.empty(204)
   })
 }

@@ -4,13 +4,14 @@
 import random
 import server/saved_state
 import ./absences { Absence }
+import ./accounts { admin_role }
 import ./components { Component, TopicName }
 import ./proposals { Status, Terms }
 import ./state { State }
 import ./topics { Choice }
 import ./workflow
 
-const engineers: List<Text> = ["ann", "bo", "cy", "di", "ed"]
+const admin = "ann"
 const topic_names: List<TopicName> = ["db", "lint"]
 const places: List<Component> = ["/", "/a", "/a/b", "/a/b/c", "/a/d", "/ab"]
 
@@ -38,6 +39,7 @@ fn governor(log: [Entry], topic: Str, place: Str) -> Entry? {
 data Plan {
   id: Text,
   author: Text,
+  owner: Text,
   is_hard: Bool,
   choices: List<Choice>,
   quiet_from: Int,
@@ -46,11 +48,14 @@ data Plan {
   objectors: Set<Text> = Set(),
 }
 
+data Trip { id: Text, engineer: Text, hours: Set<Int> }
+
 data Model {
   hour: Int = 0,
+  team: List<Text> = [admin, "bo", "cy", "di", "ed"],
   plans: List<Plan> = [],
   log: List<Entry> = [],
-  hours_away: Set<(Text, Int)> = Set(),
+  trips: List<Trip> = [],
 }
 
 // The entries that govern somewhere in a plan's reach, each with whether it would lose that place.
@@ -68,20 +73,31 @@ fn Model.overlapped(self, at: Int) -> List<(Entry, Bool)> {
   found
 }
 
+fn Model.called_in(self, at: Int) -> Set<Text> {
+  owners = @overlapped(at).map(((entry, _)) => @plans[entry.plan].owner)
+  Set.of(owners.filter(owner => owner != @plans[at].author))
+}
+
+fn Model.is_hard(self, at: Int) -> Bool {
+  @plans[at].is_hard
+    or @overlapped(at).any(((entry, loses)) => loses and @plans[entry.plan].is_hard)
+}
+
+fn Model.misses(self, engineer: Str, plan: Plan) -> Bool {
+  every hour in plan.quiet_from..plan.quiet_from + 72 {
+    @trips.any(trip => trip.engineer == engineer and trip.hours.has(hour))
+  }
+}
+
 fn Model.is_approved(self, at: Int) -> Bool {
   plan = @plans[at]
   if plan.status is not :open or not plan.objectors.is_empty() { return false }
 
-  overlapped = @overlapped(at)
-  is_hard = plan.is_hard or overlapped.any(((entry, loses)) => loses and @plans[entry.plan].is_hard)
-  owners = overlapped.map(((entry, _)) => @plans[entry.plan].author)
-  silent = owners.filter(owner => owner != plan.author and not plan.approvers.has(owner))
+  is_hard = @is_hard(at)
+  silent = @called_in(at).difference(plan.approvers)
   if silent.is_empty() and plan.approvers.size >= (if is_hard { 2 } else { 1 }) { return true }
 
-  hours = List.filled_by(72, i => plan.quiet_from + i)
-  not is_hard
-    and @hour >= plan.quiet_from + 72
-    and silent.all(owner => hours.any(hour => not @hours_away.has((owner, hour))))
+  not is_hard and @hour >= plan.quiet_from + 72 and not silent.any(owner => @misses(owner, plan))
 }
 
 fn Model.settle(edit self, at: Int) {
@@ -105,7 +121,8 @@ fn moment(hour: Int) -> Moment { Moment.from_seconds(1_800_000_000) + 1h * hour 
 // Makes one change to the real state, as the store would.
 fn change(edit state: State, engineer: Str, hour: Int, make: fn(edit State, edit saved_state.Tx)) {
   before = copy state
-  var tx = saved_state.fake_tx(engineer, moment(hour))
+  var tx =
+    saved_state.fake_tx(engineer, moment(hour), if engineer == admin { admin_role } else { 0 })
   make(edit state, edit tx)
   saved_state.run_rules(before, state, edit tx)
   expect tx.broken_rule is none
@@ -124,7 +141,7 @@ fn propose(edit state: State, edit model: Model, edit rng: random.Rng, author: S
   id = "{model.plans.size}"
   change(edit state, author, model.hour, (real, tx) => workflow.propose(edit real, tx, id, terms))
 
-  model.plans.push(Plan { id, author, is_hard, choices, quiet_from: model.hour })
+  model.plans.push(Plan { id, author, owner: author, is_hard, choices, quiet_from: model.hour })
 }
 
 fn answer(edit state: State, edit model: Model, at: Int, engineer: Str, is_in_favor: Bool) {
@@ -145,6 +162,66 @@ fn answer(edit state: State, edit model: Model, at: Int, engineer: Str, is_in_fa
   }
 
   model.settle(at)
+}
+
+fn go_away(edit state: State, edit model: Model, edit rng: random.Rng, engineer: Str) {
+  id = "{model.trips.size}"
+  from = model.hour + 24 * (rng.below(3) - 1)
+  until = from + 24 * (1 + rng.below(6))
+  change(edit state, engineer, model.hour, (real, _) => {
+    real.absences.insert(id, Absence { engineer, from: moment(from), until: moment(until) })
+  })
+
+  model.trips.push(Trip {
+    id,
+    engineer,
+    hours: Set.of(List.filled_by(until - from, i => from + i)),
+  })
+}
+
+// Ends an absence that's under way, or cancels one that hasn't begun.
+fn come_back(edit state: State, edit model: Model, edit rng: random.Rng) {
+  now = model.hour
+  unfinished =
+    model.trips.filter(it => model.team.has(it.engineer) and it.hours.any(hour => hour >= now))
+  ended = rng.choice(unfinished) else return
+  change(
+    edit state,
+    ended.engineer,
+    now,
+    (real, tx) => workflow.end_absence(edit real, tx, ended.id),
+  )
+
+  for edit trip in model.trips {
+    if trip.id == ended.id { trip.hours.retain(hour => hour < now) }
+  }
+}
+
+// A newcomer takes the leaver's place on the team, and anyone on it may be the successor.
+fn retire(edit state: State, edit model: Model, edit rng: random.Rng, leaver: Str) {
+  model.team.retain(engineer => engineer != leaver)
+  model.team.push("{leaver}2")
+  successor = model.team[rng.below(model.team.size)]
+  change(
+    edit state,
+    admin,
+    model.hour,
+    (real, tx) => workflow.retire(edit real, tx, leaver, successor),
+  )
+
+  before = copy model
+  for at, edit plan in model.plans {
+    if plan.owner == leaver { plan.owner = successor }
+    if plan.status is not :open { continue }
+    if plan.author == leaver {
+      plan.status = :withdrawn
+    } else if plan.objectors.swap_remove(leaver)
+        or plan.approvers.has(leaver)
+        or before.called_in(at).has(leaver) {
+      plan.quiet_from = before.hour
+      plan.approvers = Set()
+    }
+  }
 }
 
 // The real state is only woken for the proposals that have asked for it.
@@ -179,25 +256,17 @@ fn expect_the_same(state: State, model: Model) {
 test "any history gives the same approvals and answers as the plain model" (seed: u32) {
   set_time_limit(120s)
   var state = State {}, model = Model {}, rng = random.new(seed)
-  for step in 0..60 {
-    engineer = engineers[rng.below(engineers.size)]
+  for _ in 0..72 {
+    engineer = model.team[rng.below(model.team.size)]
     open = List.filled_by(model.plans.size, i => i).filter(at => model.plans[at].status is :open)
-    match rng.below(10) {
+    match rng.below(12) {
       0..=1 => if open.size < 6 { propose(edit state, edit model, edit rng, engineer) }
       2..=4 => if rng.choice(open) is some(at) {
         answer(edit state, edit model, at, engineer, rng.below(5) > 0)
       }
-      5..=6 => {
-        from = model.hour + 24 * (rng.below(3) - 1)
-        until = from + 24 * (1 + rng.below(6))
-        state.absences.insert("{step}", Absence {
-          engineer,
-          from: moment(from),
-          until: moment(until),
-        })
-
-        for hour in from..until { _ = model.hours_away.add((engineer, hour)) }
-      }
+      5..=6 => go_away(edit state, edit model, edit rng, engineer)
+      7 => come_back(edit state, edit model, edit rng)
+      8 => if engineer != admin { retire(edit state, edit model, edit rng, engineer) }
       else => pass_a_day(edit state, edit model)
     }
 

@@ -146,3 +146,20 @@ pub fn retire(edit state: State, tx: Tx, leaver: Str, successor: Str) {
     }
   }
 }
+
+// The part that has already passed stays, so that nobody is later taken to have been there.
+pub fn end_absence(edit state: State, tx: Tx, id: Str) {
+  absence = error.found(state.absences.get(id))
+  if absence.engineer != tx.user_id {
+    fail error.forbidden("you can only end your own absence", code: "not_yours")
+  }
+
+  if absence.until <= tx.now {
+    fail error.conflict("the absence is already over", code: "over")
+  }
+
+  match absence.ended_at(tx.now) {
+    some(past) => state.absences.put(id, past)
+    none => state.absences.remove(id)
+  }
+}

@@ -11,9 +11,9 @@ import ./topics { Choice }
 
 pub fn add_routes(edit router: http.Router<Text>) { router.read("GET /decisions/:id", show) }
 
-type Force = in_force | partly_replaced | replaced
+pub type Force = in_force | partly_replaced | replaced
 
-data ChoiceView is Json {
+pub data ChoiceView is Json {
   topic: Text,
   component: Text,
   value: Text,
@@ -21,7 +21,7 @@ data ChoiceView is Json {
   except_in: List<Text> = [],  // While it's in force, these parts have choices of their own.
 }
 
-data DecisionView is Json {
+pub data DecisionView is Json {
   id: Text,
   title: Text,
   rationale: Text,
@@ -57,7 +57,7 @@ fn force(choices: [ChoiceView]) -> Force {
 }
 
 // A proposal that isn't approved gets 404, since only the team may see it.
-fn view(state: State, team: Members, id: Str) -> DecisionView {
+pub fn view(state: State, team: Members, id: Str) -> DecisionView {
   decision = error.found(state.proposals.get(id))
   closing = error.found(decision.closing)
   if closing.basis is none { fail error.not_found() }

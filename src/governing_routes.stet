@@ -14,7 +14,7 @@ pub fn add_routes(edit router: http.Router<Text>) {
   router.read("GET /replaced", replaced)
 }
 
-data RulingView is Json {
+pub data RulingView is Json {
   component: Text,
   value: Text,
   decision: Text,
@@ -38,7 +38,7 @@ fn ruling_view(state: State, team: Members, component: Str, ruling: Ruling) -> R
   shown else panic("a ruling's decision isn't stored")
 }
 
-data Answer {
+pub data Answer {
   topic: Text,
   governing: RulingView?,  // This is none if the topic is only decided for parts of the component.
   exception_to: List<RulingView>,  // These are in force around it, nearest first.
@@ -46,10 +46,10 @@ data Answer {
   replaced: Page<RulingView>,
 }
 
-Answer is Json { writes_null = true }
+pub Answer is Json { writes_null = true }
 
 // Returns none if the topic isn't decided for any of the component.
-fn answer(state: State, team: Members, name: Str, topic: Topic, component: Str) -> Answer? {
+pub fn answer(state: State, team: Members, name: Str, topic: Topic, component: Str) -> Answer? {
   source = topic.source(component)
   inside = topic.exceptions(component)
   if source is none and inside.is_empty() { return none }
@@ -67,7 +67,7 @@ fn answer(state: State, team: Members, name: Str, topic: Topic, component: Str) 
 }
 
 // The replaced rulings that were made for the component, around it or inside it, latest first.
-fn history(
+pub fn history(
   state: State,
   team: Members,
   topic: Str,

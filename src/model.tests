@@ -1,17 +1,21 @@
 // Plays random histories against the workflow and against a slow, plain model of it, which shares
-// none of its code. The model keeps only the list of approved choices, replays that to answer each
-// question, and counts time in whole hours.
+// none of its code, and compares what the routes would show after each step. The model keeps only
+// the list of approved choices, replays that to answer each question, and counts time in whole
+// hours.
 import random
-import server/saved_state
+import server/members { Members }
+import server/saved_state { Tx }
 import ./absences { Absence }
 import ./accounts { admin_role }
 import ./components { Component, TopicName }
+import ./decision_routes
+import ./governing_routes { RulingView }
+import ./proposal_views
 import ./proposals { Status, Terms }
-import ./state { State }
-import ./topics { Choice }
+import ./state { State, database }
+import ./topics { Choice, Topic }
 import ./workflow
 
-const admin = "ann"
 const topic_names: List<TopicName> = ["db", "lint"]
 const places: List<Component> = ["/", "/a", "/a/b", "/a/b/c", "/a/d", "/ab"]
 
@@ -44,6 +48,7 @@ data Plan {
   choices: List<Choice>,
   quiet_from: Int,
   status: Status = :open,
+  approved_at: Int = 0,
   approvers: Set<Text> = Set(),
   objectors: Set<Text> = Set(),
 }
@@ -52,16 +57,36 @@ data Trip { id: Text, engineer: Text, hours: Set<Int> }
 
 data Model {
   hour: Int = 0,
-  team: List<Text> = [admin, "bo", "cy", "di", "ed"],
+  team: List<Text> = [],  // These are member ids, and the first is the admin's.
+  names: Map<Text, Text> = Map(),
   plans: List<Plan> = [],
   log: List<Entry> = [],
   trips: List<Trip> = [],
 }
 
+fn is_in_force(log: [Entry], entry: Entry) -> Bool {
+  governor(log, entry.choice.topic, entry.choice.component) == some(entry)
+}
+
+// The first plan after whose approval this entry, which is in the log, was no longer in force.
+fn Model.replacer(self, entry: Entry) -> Plan? {
+  if is_in_force(@log, entry) { return none }
+  for at, later in @log {
+    so_far = @log[..=at]
+    if so_far.has(entry) and not is_in_force(so_far, entry) { return @plans[later.plan] }
+  }
+
+  panic("the entry isn't in the log")
+}
+
+fn Model.log_after(self, at: Int) -> List<Entry> {
+  @log + @plans[at].choices.map(choice => Entry { choice, plan: at })
+}
+
 // The entries that govern somewhere in a plan's reach, each with whether it would lose that place.
 fn Model.overlapped(self, at: Int) -> List<(Entry, Bool)> {
   choices = @plans[at].choices
-  after = @log + choices.map(choice => Entry { choice, plan: at })
+  after = @log_after(at)
   var found = List<(Entry, Bool)>()
   for choice in choices {
     for place in places.filter(it => is_within(it, choice.component)) {
@@ -105,7 +130,8 @@ fn Model.settle(edit self, at: Int) {
 
   before = copy self
   @plans[at].status = :approved
-  @log += before.plans[at].choices.map(choice => Entry { choice, plan: at })
+  @plans[at].approved_at = @hour
+  @log = before.log_after(at)
   for other, plan in before.plans {
     if other == at or plan.status is not :open or @overlapped(other) == before.overlapped(other) {
       continue
@@ -119,10 +145,15 @@ fn Model.settle(edit self, at: Int) {
 fn moment(hour: Int) -> Moment { Moment.from_seconds(1_800_000_000) + 1h * hour }
 
 // Makes one change to the real state, as the store would.
-fn change(edit state: State, engineer: Str, hour: Int, make: fn(edit State, edit saved_state.Tx)) {
+fn change(
+  edit state: State,
+  engineer: Str,
+  hour: Int,
+  make: fn(edit State, edit Tx),
+  role: Int = 0,
+) {
   before = copy state
-  var tx =
-    saved_state.fake_tx(engineer, moment(hour), if engineer == admin { admin_role } else { 0 })
+  var tx = saved_state.fake_tx(engineer, moment(hour), role)
   make(edit state, edit tx)
   saved_state.run_rules(before, state, edit tx)
   expect tx.broken_rule is none
@@ -197,16 +228,23 @@ fn come_back(edit state: State, edit model: Model, edit rng: random.Rng) {
   }
 }
 
-// A newcomer takes the leaver's place on the team, and anyone on it may be the successor.
+// The real accounts are in `accounts.members`.
+fn hire(edit accounts: Tx, edit model: Model) {
+  name = "engineer{model.names.size}"
+  id = members.add_account(edit accounts, name, members.no_password(), database).to_member().id
+  model.team.push(id)
+  model.names[id] = name
+}
+
 fn retire(edit state: State, edit model: Model, edit rng: random.Rng, leaver: Str) {
   model.team.retain(engineer => engineer != leaver)
-  model.team.push("{leaver}2")
   successor = model.team[rng.below(model.team.size)]
   change(
     edit state,
-    admin,
+    model.team[0],
     model.hour,
     (real, tx) => workflow.retire(edit real, tx, leaver, successor),
+    admin_role,
   )
 
   before = copy model
@@ -237,18 +275,166 @@ fn pass_a_day(edit state: State, edit model: Model) {
   }
 }
 
-fn expect_the_same(state: State, model: Model) {
-  for plan in model.plans {
+fn Model.names_of(self, engineers: Set<Text>) -> List<Text> {
+  engineers.map(id => @names[id]).sorted()
+}
+
+// What the team is shown of an open proposal.
+fn expect_the_same_review(state: State, team: Members, model: Model, at: Int) {
+  plan = model.plans[at]
+  shown = proposal_views.view(state, team, plan.id)
+  called_in = model.called_in(at)
+  silent = called_in.difference(plan.approvers).difference(plan.objectors)
+  expect shown.required_reviewers.sorted() == model.names_of(called_in)
+  expect shown.waiting_for.sorted() == model.names_of(silent)
+  expect shown.away_throughout?.sorted()
+    == some(model.names_of(Set.of(silent.keys().filter(it => model.misses(it, plan)))))
+
+  is_hard = model.is_hard(at)
+  expect (shown.reviewed_as is :hard) == is_hard
+  expect shown.quiet_until
+    == if is_hard or not plan.objectors.is_empty() {
+      none
+    } else {
+      some(moment(plan.quiet_from + 72))
+    }
+
+  expect shown.reviews.map(it => "{it.stance} {it.engineer}").sorted()
+    == model.names_of(plan.approvers).map(name => "approve {name}")
+      + model.names_of(plan.objectors).map(name => "object {name}")
+
+  listed = (shown.overlaps else []).map(
+    it => "{it.topic} {it.component} {it.decision} {it.owner} {it.effect}"
+  )
+  expect listed.sorted() == model.overlap_lines(at)
+}
+
+fn Model.overlap_lines(self, at: Int) -> List<Text> {
+  overlapped = @overlapped(at)
+  after = @log_after(at)
+  lines = overlapped.map(((entry, _)) => {
+    earlier = @plans[entry.plan]
+    effect = if not is_in_force(after, entry) {
+      "replaced"
+    } else if overlapped.has((entry, true)) {
+      "narrowed"
+    } else {
+      "kept"
+    }
+
+    "{entry.choice.topic} {entry.choice.component} {earlier.id} {@names[earlier.owner]} {effect}"
+  })
+
+  Set.of(lines).keys().sorted()
+}
+
+// What anyone is shown of a decision.
+fn expect_the_same_decision(state: State, team: Members, model: Model, at: Int, in_force: [Entry]) {
+  plan = model.plans[at]
+  shown = decision_routes.view(state, team, plan.id)
+  expect shown.author == model.names[plan.author] and shown.owner == model.names[plan.owner]
+  expect shown.choices.size == plan.choices.size
+  for i, choice in plan.choices {
+    replacer = model.replacer(Entry { choice, plan: at })
+    inside =
+      exceptions(in_force, choice.topic, choice.component).map(it => Text(it.choice.component))
+    expect shown.choices[i].replaced_by == replacer?.id
+    expect shown.choices[i].except_in == if replacer is none { inside } else { [] }
+  }
+
+  left = in_force.count(entry => entry.plan == at)
+  expect (shown.status is :in_force) == (left == plan.choices.size)
+  expect (shown.status is :replaced) == (left == 0)
+}
+
+fn exceptions(in_force: [Entry], topic: Str, place: Str) -> List<Entry> {
+  in_force
+    .filter(
+      it => it.choice.topic == topic
+        and it.choice.component != place
+        and is_within(it.choice.component, place)
+    )
+    .sorted_by(it => it.choice.component)
+}
+
+fn Model.ruling_view(self, entry: Entry) -> RulingView {
+  plan = @plans[entry.plan]
+  replacer = @replacer(entry)
+  RulingView {
+    component: entry.choice.component,
+    value: entry.choice.value,
+    decision: plan.id,
+    title: "A plan",
+    owner: @names[plan.owner],
+    approved_at: moment(plan.approved_at),
+    replaced_by: replacer?.id,
+    replaced_at: replacer.map(it => moment(it.approved_at)),
+  }
+}
+
+// What anyone is told about one topic in one component.
+fn expect_the_same_answer(
+  state: State,
+  team: Members,
+  model: Model,
+  name: Str,
+  place: Str,
+  in_force: [Entry],
+) {
+  governing = governor(model.log, name, place)
+  inside = exceptions(in_force, name, place)
+  reply = governing_routes.answer(state, team, name, state.topics.get(name) else Topic {}, place)
+  expect (reply is none) == (governing is none and inside.is_empty())
+
+  shown = reply else return
+  around = in_force.filter(
+    it => it.choice.topic == name
+      and is_within(place, it.choice.component)
+      and some(it) != governing
+  )
+  expect shown.governing == governing.map(it => model.ruling_view(it))
+  expect shown.exceptions == inside.map(it => model.ruling_view(it))
+  expect shown.exception_to
+    == around.sorted_by(it => -it.choice.component.size).map(it => model.ruling_view(it))
+
+  replaced = model.log.filter(it => {
+    at = it.choice.component
+    it.choice.topic == name
+      and not in_force.has(it)
+      and (is_within(at, place) or is_within(place, at))
+  })
+
+  // Those that were replaced at the same time may come in any order.
+  history = whole_history(state, team, name, place)
+  expect history.size == replaced.size and replaced.all(it => history.has(model.ruling_view(it)))
+  expect history.filter_map(it => it.replaced_at).reversed().is_sorted()
+  expect shown.replaced.items == history.first_items(20)
+}
+
+// The pages are small, so that most histories have several.
+fn whole_history(state: State, team: Members, name: Str, place: Str) -> List<RulingView> {
+  var items = List<RulingView>(), cursor = ""
+  loop {
+    page = governing_routes.history(state, team, name, place, cursor, 3)
+    items += page.items
+    cursor = page.next else return items
+  }
+}
+
+fn expect_the_same(state: State, team: Members, model: Model) {
+  in_force = model.log.filter(entry => is_in_force(model.log, entry))
+  for at, plan in model.plans {
     expect state.proposals.get(plan.id)?.status() == some(plan.status)
+    match plan.status {
+      :open => expect_the_same_review(state, team, model, at)
+      :approved => expect_the_same_decision(state, team, model, at, in_force)
+      :withdrawn => {}
+    }
   }
 
   for name in topic_names {
     for place in places {
-      ruling = state.topics.get(name).map(topic => topic.source(place).map(at => topic.rulings[at]))
-        else none
-      expected = governor(model.log, name, place)
-      expect ruling?.value == expected.map(entry => Text(entry.choice.value))
-      expect ruling?.decision == expected.map(entry => model.plans[entry.plan].id)
+      expect_the_same_answer(state, team, model, name, place, in_force)
     }
   }
 }
@@ -256,6 +442,8 @@ fn expect_the_same(state: State, model: Model) {
 test "any history gives the same approvals and answers as the plain model" (seed: u32) {
   set_time_limit(120s)
   var state = State {}, model = Model {}, rng = random.new(seed)
+  var accounts = saved_state.fake_tx("", moment(0))
+  for _ in 0..5 { hire(edit accounts, edit model) }
   for _ in 0..72 {
     engineer = model.team[rng.below(model.team.size)]
     open = List.filled_by(model.plans.size, i => i).filter(at => model.plans[at].status is :open)
@@ -266,10 +454,13 @@ test "any history gives the same approvals and answers as the plain model" (seed
       }
       5..=6 => go_away(edit state, edit model, edit rng, engineer)
       7 => come_back(edit state, edit model, edit rng)
-      8 => if engineer != admin { retire(edit state, edit model, edit rng, engineer) }
+      8 => if engineer != model.team[0] {
+        hire(edit accounts, edit model)
+        retire(edit state, edit model, edit rng, engineer)
+      }
       else => pass_a_day(edit state, edit model)
     }
 
-    expect_the_same(state, model)
+    expect_the_same(state, accounts.members, model)
   }
 }

@@ -9,9 +9,9 @@ import ./proposals { Proposal, Status, Terms }
 import ./state { State }
 import ./topics { Choice, Effect }
 
-data ReviewView is Json { engineer: Text, stance: Stance, comment: Text, at: Moment }
+pub data ReviewView is Json { engineer: Text, stance: Stance, comment: Text, at: Moment }
 
-data OverlapView is Json {
+pub data OverlapView is Json {
   topic: Text,
   component: Text,
   value: Text,

@@ -299,6 +299,11 @@ fn expect_the_same_review(state: State, team: Members, model: Model, at: Int) {
       some(moment(plan.quiet_from + 72))
     }
 
+  // A quiet period that's under way always ends with a look at the proposal.
+  if shown.quiet_until is some(end) and end > moment(model.hour) {
+    expect state.proposals.get(plan.id)?.wake_at == some(end)
+  }
+
   expect shown.reviews.map(it => "{it.stance} {it.engineer}").sorted()
     == model.names_of(plan.approvers).map(name => "approve {name}")
       + model.names_of(plan.objectors).map(name => "object {name}")

@@ -80,7 +80,27 @@ pub fn State.reviewer_absences(self, round: Round) -> List<Absence> {
 }
 
 pub fn State.verdict(self, round: Round, now: Moment) -> Basis? {
+  claim result == round.verdict(@reviewer_absences(round), now)
+
+  // A required reviewer's silence only counts if no stored absence covers some moment of the quiet
+  // period.
+  claim every reviewer in round.reviewers {
+    if result is not none and not round.reviews.has(reviewer) {
+      any at: Moment {
+        0s <= at - round.quiet_from < 72h and @is_present(reviewer, at)
+      }
+    }
+  }
+
   round.verdict(@reviewer_absences(round), now)
+}
+
+spec fn State.is_present(self, engineer: Str, at: Moment) -> Bool {
+  every id: Text {
+    if @absences.row(id) is some(absence) and absence.engineer == engineer {
+      at < absence.from or at >= absence.until
+    }
+  }
 }
 
 pub const database = saved_state.Database<State>.new()
@@ -93,13 +113,16 @@ pub State is saved_state.Stored {
     State { absences, proposals, topics, replacements, successors } = after
 
     is_kept = proposals.all_changes(before.proposals, (_, was, now) => keeps_the_record(was, now))
-    tx.guard_rule("a proposal is never reworded or removed, and closes only once", is_kept)
+    record_rule =
+      tx.keeps_rule("a proposal is never reworded or removed, and closes only once", is_kept)
+    proved require record_rule
 
     is_own = proposals.all_changes(
       before.proposals,
       (_, was, now) => speaks_for_self(after, tx.user_id, was, now),
     )
-    tx.guard_rule("engineers speak only for themselves", is_own)
+    voice_rule = tx.keeps_rule("engineers speak only for themselves", is_own)
+    proved require voice_rule
 
     is_earned = proposals.all_changes(before.proposals, (id, _, now) => {
       now is not some(row)
@@ -107,13 +130,16 @@ pub State is saved_state.Stored {
         or row.closing?.basis == after.verdict(row.round, tx.now)
     })
 
-    tx.guard_rule("an approval has the support that it needs", is_earned)
+    support_rule = tx.keeps_rule("an approval has the support that it needs", is_earned)
+    proved require support_rule
 
     is_timely = proposals.all_changes(before.proposals, (_, was, now) => {
       now is not some(row) or gives_time_to_answer(row.round, was?.round, tx.now)
     })
 
-    tx.guard_rule("a quiet period never begins before its reviewers are called in", is_timely)
+    notice_rule =
+      tx.keeps_rule("a quiet period never begins before its reviewers are called in", is_timely)
+    proved require notice_rule
 
     is_informed = proposals.all_changes(before.proposals, (id, _, now) => {
       now is not some(row) or not approves(before, after, id) or called_everyone_in(before, row)
@@ -134,9 +160,9 @@ pub State is saved_state.Stored {
         or (absence.engineer == tx.user_id and now == absence.ended_at(tx.now))
     })
 
-    is_past_kept =
+    absence_rule =
       tx.keeps_rule("only its engineer ends an absence, and its past stays", keeps_the_past)
-    proved require is_past_kept
+    proved require absence_rule
 
     is_handed_over = successors.all_changes(before.successors, (_, was, now) => {
       tx.role >= admin_role
@@ -145,7 +171,9 @@ pub State is saved_state.Stored {
         and not successors.has(successor)
     })
 
-    tx.guard_rule("only an admin retires an engineer, for good, to one who stays", is_handed_over)
+    handover_rule =
+      tx.keeps_rule("only an admin retires an engineer, for good, to one who stays", is_handed_over)
+    proved require handover_rule
   }
 }
 

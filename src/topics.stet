@@ -3,7 +3,7 @@
 // The most specific choice governs. So a choice for "/backend/billing" is an exception to one for
 // "/backend", which stays in force everywhere else.
 import json { Json }
-import ./components { Component, TopicName, covers }
+import ./components { Component, TopicName, components_nest, covers }
 
 pub type Value = Text
   where not it.is_blank() and it.char_count() <= 200, "must be 1 to 200 characters"
@@ -68,6 +68,13 @@ pub fn Topic.effect(self, choices: [Choice], source: Str) -> Effect? {
   // They overlap a ruling just if it's inside one of their components, or governs one.
   claim (result is not none) == any choice in choices {
     covers(choice.component, source) or (@source(choice.component) is some(at) and at == source)
+  }
+
+  // It loses ground just if they replace it, or it governs one of their components.
+  claim (result == some(:replaced)) == any choice in choices { choice.replaces(source) }
+  claim if result != some(:replaced) {
+    (result == some(:narrowed))
+      == any choice in choices { @source(choice.component) is some(at) and at == source }
   }
 
   if choices.any(choice => choice.replaces(source)) { return :replaced }
@@ -140,6 +147,20 @@ pub proof fn nothing_is_overridden_quietly(
   claim if topic.source(component) is some(source)
       and topic.effect(choices, source) is none | some(:kept) {
     still_governs(topic, topic.adopting(choices, decision), component)
+  }
+
+  after = topic.adopting(choices, decision)
+  if topic.source(component) is some(source)
+      and topic.effect(choices, source) is none | some(:kept) {
+    prove after.rulings.get(source) == topic.rulings.get(source)
+    prove every choice in choices {
+      if covers(choice.component, component) { choice.component.size < source.size }
+    } by {
+      components_nest(source, choice.component, component)
+      if topic.source(choice.component) is some(nearest) {
+        components_nest(nearest, choice.component, component)
+      }
+    }
   }
 }
 

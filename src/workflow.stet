@@ -5,6 +5,7 @@ import ./approval { Review, Stance }
 import ./overlaps { Overlap }
 import ./proposals { Closing, Proposal, Status, Terms }
 import ./state { Replacement, State }
+import ./succession { Successors }
 import ./topics { Topic }
 
 // Quotas for each engineer.
@@ -95,31 +96,73 @@ fn settle(edit state: State, id: Str, take proposal: Proposal, now: Moment) {
   if proposal.is_open() { return }
 
   adopt(edit state, id, proposal.terms, now)
-  for other_id, other in open_proposals(state) {
-    found = overlaps.find(state, other.terms)
-    if found.any(overlap => overlap.decision == id) {
-      restart(edit state, other_id, other, found, now)
+  restart_overlapping(edit state, id, now)
+}
+
+// Restarts the review of each open proposal that overlaps a new decision.
+fn restart_overlapping(edit state: State, decision: Str, now: Moment) {
+  claim every id: Text { is_kept_or_restarted(old state, state, id, now) }
+
+  spec before = state
+  for id, proposal in open_proposals(state) {
+    invariant every other: Text { is_kept_or_restarted(before, state, other, now) }
+
+    found = overlaps.find(state, proposal.terms)
+    if found.any(overlap => overlap.decision == decision) {
+      state.proposals.put(id, restarted(state, proposal, found, now))
     }
   }
 }
 
+spec fn is_kept_or_restarted(before: State, after: State, id: Str, now: Moment) -> Bool {
+  identical(after.proposals.row(id), before.proposals.row(id))
+    or (before.proposals.row(id) is some(was)
+      and was.is_open()
+      and after.proposals.row(id) is some(new)
+      and is_restart(was, new, before.successors, now))
+}
+
+spec fn is_restart(was: Proposal, new: Proposal, successors: Successors, now: Moment) -> Bool {
+  new.terms == was.terms
+    and new.author == was.author
+    and new.proposed_at == was.proposed_at
+    and new.closing == was.closing
+    and new.round.quiet_from == now
+    and every engineer: Text {
+      new.round.reviews.get(engineer)
+        == if was.round.reviews.get(engineer) is some(review)
+            and review.stance is :object
+            and successors.row(engineer) is none {
+              some(review)
+            } else {
+              none
+            }
+    }
+}
+
 fn open_proposals(state: State) -> Map<Text, Proposal> {
+  claim every id, proposal in result {
+    proposal.is_open() and identical(state.proposals.row(id), some(proposal))
+  }
+
+  claim every id: Text {
+    if state.proposals.row(id) is some(proposal) and proposal.is_open() { result.has(id) }
+  }
+
   state.proposals.all_with_key(it => it.status, Status.open.name).to_map()
 }
 
 // Begins a new round, because what the proposal overlaps or who reviews it has changed. Objections
 // stand, and approvals have to be given again.
-fn restart(edit state: State, id: Str, take proposal: Proposal, found: [Overlap], now: Moment) {
-  var round = overlaps.new_round(proposal.author, proposal.terms.reversal, found, now)
-  for engineer, earlier in proposal.round.reviews {
-    if earlier.stance is :object and not state.successors.has(engineer) {
-      round.reviews[engineer] = earlier
-    }
-  }
+fn restarted(state: State, proposal: Proposal, found: [Overlap], now: Moment) -> Proposal {
+  claim is_restart(proposal, result, state.successors, now)
 
-  proposal.wake_at = round.quiet_until()
-  proposal.round = round
-  state.proposals.put(id, proposal)
+  var round = overlaps.new_round(proposal.author, proposal.terms.reversal, found, now)
+  round.reviews = proposal.round.reviews
+  round.reviews.retain(
+    (engineer, earlier) => earlier.stance is :object and not state.successors.has(engineer)
+  )
+  Proposal { ..proposal, wake_at: round.quiet_until(), round }
 }
 
 fn adopt(edit state: State, id: Str, terms: Terms, now: Moment) {
@@ -137,12 +180,15 @@ fn adopt(edit state: State, id: Str, terms: Terms, now: Moment) {
 
 // Hands a leaver's decisions to their successor, so that no proposal waits for them forever.
 pub fn retire(edit state: State, tx: Tx, leaver: Str, successor: Str) {
+  require successor != leaver and not state.successors.has(successor)
+
   state.successors.insert(leaver, successor)
   for id, proposal in open_proposals(state) {
     if proposal.author == leaver {
       state.proposals.put(id, Proposal { ..proposal, closing: Closing { at: tx.now, basis: none } })
     } else if proposal.round.reviewers.has(leaver) or proposal.round.reviews.has(leaver) {
-      restart(edit state, id, proposal, overlaps.find(state, proposal.terms), tx.now)
+      found = overlaps.find(state, proposal.terms)
+      state.proposals.put(id, restarted(state, proposal, found, tx.now))
     }
   }
 }

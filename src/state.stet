@@ -8,7 +8,7 @@ import ./notice { gives_time_to_answer }
 import ./overlaps
 import ./proposals { Proposal, Terms }
 import ./succession
-import ./topics { Clash, Topic }
+import ./topics { Clash, Ruling, Topic }
 
 pub data ProposalIndexes {
   status: store.Index<Text>,
@@ -62,6 +62,11 @@ pub type State {
 pub State is store.Tables
 
 pub fn State.owner(self, author: Str) -> Text { succession.owner(@successors, author) }
+
+// Returns the ruling in force that was made for just this topic and component.
+fn State.ruling(self, name: Str, component: Str) -> Ruling? {
+  try @topics.read(name, topic => topic.rulings.get(component).map(ruling => copy ruling))
+}
 
 // How `terms` overlap the stored ruling for this topic and component, if they do.
 pub spec fn State.clash(self, terms: Terms, name: Str, component: Str) -> Clash? {
@@ -149,11 +154,27 @@ pub State is saved_state.Stored {
 
     is_decided =
       topics.all_changes(before.topics, (name, _, _) => follows_a_decision(before, after, name))
-    tx.guard_rule("a topic changes only as a new decision says", is_decided)
+    topic_rule = tx.keeps_rule("a topic changes only as a new decision says", is_decided)
+    proved require topic_rule
+
+    is_in_force = proposals.all_changes(before.proposals, (id, _, now) => {
+      now is not some(row) or not approves(before, after, id) or after.enforces(id, row.terms)
+    })
+
+    force_rule = tx.keeps_rule("an approval puts all of its choices in force", is_in_force)
+    proved require force_rule
 
     is_recorded = replacements.all_old_rows(before.replacements, _ => false)
       and topics.all_changes(before.topics, (name, _, _) => records_what_ended(before, after, name))
-    tx.guard_rule("a replaced ruling stays on record", is_recorded)
+    history_rule = tx.keeps_rule("a replaced ruling stays on record", is_recorded)
+    proved require history_rule
+
+    is_true = replacements.all_changes(before.replacements, (key, _, now) => {
+      now is not some(row) or has_just_ended(before, after, key, row, tx.now)
+    })
+
+    replacement_rule = tx.keeps_rule("a ruling is recorded as replaced only when it is", is_true)
+    proved require replacement_rule
 
     keeps_the_past = absences.all_changes(before.absences, (_, was, now) => {
       was is not some(absence)
@@ -207,7 +228,7 @@ fn State.may_take_back(self, engineer: Str, speaker: Str) -> Bool {
 }
 
 // Whether the change from `before` to `after` approves this proposal.
-fn approves(before: State, after: State, id: Str) -> Bool {
+pub fn approves(before: State, after: State, id: Str) -> Bool {
   before.proposals.read(id, it => it.status()) != some(:approved)
     and after.proposals.read(id, it => it.status()) == some(:approved)
 }
@@ -223,24 +244,68 @@ fn called_everyone_in(state: State, proposal: Proposal) -> Bool {
     and needed.reviewers.all(owner => proposal.round.reviewers.has(owner))
 }
 
+pub fn State.enforces(self, id: Str, terms: Terms) -> Bool {
+  terms.choices.all(
+    choice => @ruling(choice.topic, choice.component) is some(it) and it.decision == id
+  )
+}
+
 fn follows_a_decision(before: State, after: State, name: Str) -> Bool {
+  claim if is_newly_decided(before, after, name) { result }
+
   was = before.topics.get(name) else Topic {}
   now = after.topics.get(name) else return false
   now.rulings.any((_, ruling) => {
     if not approves(before, after, ruling.decision) { return false }
     decision = after.proposals.get(ruling.decision) else return false
-    now == was.adopting(
-      decision.terms.choices.filter(choice => choice.topic == name),
-      ruling.decision,
-    )
+    now == was.adopting(decision.terms.choices_on(name), ruling.decision)
   })
 }
 
 fn records_what_ended(before: State, after: State, name: Str) -> Bool {
+  claim if is_newly_decided(before, after, name) { result }
+
   was = before.topics.get(name) else return true
   now = after.topics.get(name) else return false
   was.rulings.all((component, ruling) => {
     now.rulings.get(component) == some(ruling)
       or after.replacements.get((name, component, ruling.decision))?.value == some(ruling.value)
   })
+}
+
+// Whether the change gives this topic a new decision's choices, and records each ruling that ends.
+// The workflow claims this, since a claim can't tell a proof that the two tests above return.
+pub spec fn is_newly_decided(before: State, after: State, name: Str) -> Bool {
+  opaque
+  was = before.topics.row(name) else Topic {}
+  now = after.topics.row(name) else return false
+  is_adopted = any _, ruling in now.rulings {
+    approves(before, after, ruling.decision)
+      and after.proposals.row(ruling.decision) is some(decision)
+      and was.adopting(decision.terms.choices_on(name), ruling.decision) returns _
+      and identical(now, was.adopting(decision.terms.choices_on(name), ruling.decision))
+  }
+
+  is_adopted and every component, ruling in was.rulings {
+    now.rulings.get(component) == some(ruling)
+      or after.replacements.row((name, component, ruling.decision))?.value == some(ruling.value)
+  }
+}
+
+pub fn has_just_ended(
+  before: State,
+  after: State,
+  key: RulingKey,
+  replacement: Replacement,
+  now: Moment,
+) -> Bool {
+  (name, component, decision) = key
+  is_replaced = after.proposals.read(replacement.by, proposal => {
+    proposal.terms.choices.any(choice => choice.topic == name and choice.replaces(component))
+  })
+
+  is_replaced == some(true)
+    and replacement.at == now
+    and approves(before, after, replacement.by)
+    and before.ruling(name, component) == some(Ruling { value: replacement.value, decision })
 }

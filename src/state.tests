@@ -161,6 +161,33 @@ test "a topic changes only as a new decision says" {
   }) == rule
 }
 
+test "an approval puts all of its choices in force" {
+  expect broken_rule("ann", state => state.change("open", it => {
+    it.round.reviewers = ["ann"]
+    it.round.reviews["ann"] = in_favor
+    it.closing = agreed
+  })) == "an approval puts all of its choices in force"
+}
+
+test "a ruling is recorded as replaced only when it is" {
+  rule = "a ruling is recorded as replaced only when it is"
+  expect broken_rule(
+    "ann",
+    state => state.replacements.put(("db", "/", "closed"), replaced_postgres),
+  ) == rule
+
+  (decision, replacement) = each(
+    ("another", replaced_postgres),
+    ("closed", Replacement { ..replaced_postgres, by: "blocked" }),
+    ("closed", Replacement { ..replaced_postgres, at: Moment.epoch() - 1h }),
+  )
+
+  expect broken_rule("ann", state => {
+    state.approve_alone("ann")
+    state.replacements.put(("db", "/", decision), replacement)
+  }) == rule
+}
+
 test "a replaced ruling stays on record" {
   decision = each("older", "closed")
   broken = broken_rule("ann", state => {

@@ -1,12 +1,12 @@
 // The changes that take a proposal from its author to a decision.
 import error
 import server/saved_state { Tx }
+import ./adoption { adopt, adoption_keeps_the_rules }
 import ./approval { Review, Stance }
 import ./overlaps { Overlap }
 import ./proposals { Closing, Proposal, Status, Terms }
-import ./state { Replacement, State }
+import ./state { RulingKey, State, has_just_ended, is_newly_decided }
 import ./succession { Successors }
-import ./topics { Topic }
 
 // Quotas for each engineer.
 const max_proposals = 10_000
@@ -81,6 +81,8 @@ pub fn wake(edit state: State, edit tx: Tx, id: Str) {
 
 // Saves an open proposal, and puts it in force if it's now approved.
 fn settle(edit state: State, id: Str, take proposal: Proposal, now: Moment) {
+  proved require proposal.is_open() and state.proposals.row(id)?.is_open() == some(true)
+
   if state.verdict(proposal.round, now) is some(basis) {
     proposal.closing = Closing { at: now, basis }
   }
@@ -92,11 +94,43 @@ fn settle(edit state: State, id: Str, take proposal: Proposal, now: Moment) {
     none
   }
 
-  state.proposals.put(id, proposal)
-  if proposal.is_open() { return }
+  if proposal.is_open() {
+    state.proposals.put(id, proposal)
+  } else {
+    enact(edit state, id, proposal, now)
+  }
+}
 
-  adopt(edit state, id, proposal.terms, now)
+// Saves a proposal that has just been approved, and all that follows from that.
+fn enact(edit state: State, id: Str, decision: Proposal, now: Moment) {
+  proved require state.proposals.row(id)?.is_open() == some(true) and decision.status() is :approved
+
+  // These are what the proofs of `State.rules` need to know.
+  claim identical(state.proposals.row(id), some(decision))
+  claim every other: Text {
+    other == id or is_kept_or_restarted(old state, state, other, now)
+  }
+
+  claim state.enforces(id, decision.terms)
+  claim every name: Text {
+    if not identical(state.topics.row(name), (old state).topics.row(name)) {
+      is_newly_decided(old state, state, name)
+    }
+  }
+
+  claim every key: RulingKey {
+    if state.replacements.row(key) != (old state).replacements.row(key) {
+      (old state).replacements.row(key) is none
+        and state.replacements.row(key) is some(row)
+        and has_just_ended(old state, state, key, row, now)
+    }
+  }
+
+  spec before = state
+  state.proposals.put(id, decision)
+  adopt(edit state, id, decision.terms, now)
   restart_overlapping(edit state, id, now)
+  proof adoption_keeps_the_rules(before, state, id, decision.terms, now)
 }
 
 // Restarts the review of each open proposal that overlaps a new decision.
@@ -163,19 +197,6 @@ fn restarted(state: State, proposal: Proposal, found: [Overlap], now: Moment) ->
     (engineer, earlier) => earlier.stance is :object and not state.successors.has(engineer)
   )
   Proposal { ..proposal, wake_at: round.quiet_until(), round }
-}
-
-fn adopt(edit state: State, id: Str, terms: Terms, now: Moment) {
-  for name, choices in terms.choices_by_topic() {
-    topic = state.topics.get(name) else Topic {}
-    for component, ruling in topic.rulings {
-      if not choices.any(choice => choice.replaces(component)) { continue }
-      replacement = Replacement { value: ruling.value, by: id, at: now }
-      state.replacements.insert((name, component, ruling.decision), replacement)
-    }
-
-    state.topics.put(name, topic.adopting(choices, id))
-  }
 }
 
 // Hands a leaver's decisions to their successor, so that no proposal waits for them forever.

@@ -192,3 +192,29 @@ proof fn topic_keeps_the_rules(
     }
   }
 }
+
+// An adoption doesn't change the overlaps of `others`, unless they overlap its decision.
+pub proof fn overlaps_stay(
+  before: State,
+  after: State,
+  id: Str,
+  terms: Terms,
+  now: Moment,
+  others: Terms,
+) {
+  require is_adoption(before, after, id, terms, now), after.is_clear_of(others, id)
+  claim every name: Text {
+    every component: Text {
+      after.clash(others, name, component) == before.clash(others, name, component)
+    }
+  } by {
+    if not terms.choices_on(name).is_empty() and after.topics.row(name) is some(topic) {
+      was = before.topics.row(name) else Topic {}
+      prove every source: Text {
+        topic.clash(others.choices_on(name), source) == after.clash(others, name, source)
+      }
+
+      topics.other_overlaps_stay(was, topic, terms.choices_on(name), id, others.choices_on(name))
+    }
+  }
+}

@@ -11,34 +11,13 @@ import ./topics { Choice, Clash, Topic }
 pub data Overlap { decision: Text, owner: Text, reversal: Cost, loses_ground: Bool }
 
 pub fn find(state: State, terms: Terms) -> List<Overlap> {
-  // No overlap with a stored ruling is missed, and nor is any loss of ground.
-  claim every name: Text {
-    every component: Text {
-      if state.clash(terms, name, component) is some(clash) {
-        any overlap in result {
-          overlap.decision == clash.decision and (overlap.loses_ground or not clash.loses_ground)
-        }
-      }
-    }
-  }
-
-  // None is made up.
-  claim every overlap in result {
-    has_clash(state, terms, overlap.decision, overlap.loses_ground)
-  }
-
-  // Each has its decision's cost and present owner.
-  claim every overlap in result {
-    state.proposals.row(overlap.decision) is some(decision)
-      and overlap.reversal == decision.terms.reversal
-      and is_owner(state.successors, decision.author, overlap.owner)
-  }
+  claim are_the_overlaps(state, terms, result)
 
   var losses = Map<Text, Bool>()
   by_topic = terms.choices_by_topic()
   for name, choices in by_topic {
     invariant every decision, loses_ground in losses {
-      has_clash(state, terms, decision, loses_ground)
+      has_clash(state, terms, Clash { decision, loses_ground })
     }
 
     invariant every done: Text {
@@ -101,11 +80,31 @@ spec fn is_noted(losses: Map<Text, Bool>, clash: Clash) -> Bool {
   losses.get(clash.decision) is some(loses_ground) and (loses_ground or not clash.loses_ground)
 }
 
-spec fn has_clash(state: State, terms: Terms, decision: Text, loses_ground: Bool) -> Bool {
+pub spec fn has_clash(state: State, terms: Terms, clash: Clash) -> Bool {
   any name: Text {
-    any component: Text {
-      state.clash(terms, name, component) == some(Clash { decision, loses_ground })
+    any component: Text { state.clash(terms, name, component) == some(clash) }
+  }
+}
+
+pub spec fn are_the_overlaps(state: State, terms: Terms, found: [Overlap]) -> Bool {
+  // No overlap with a stored ruling is missed, and nor is any loss of ground.
+  misses_none = every clash: Clash {
+    if has_clash(state, terms, clash) {
+      any overlap in found {
+        overlap.decision == clash.decision and (overlap.loses_ground or not clash.loses_ground)
+      }
     }
+  }
+
+  // None is made up, and each has its decision's cost and present owner.
+  misses_none and every overlap in found {
+    has_clash(state, terms, Clash {
+      decision: overlap.decision,
+      loses_ground: overlap.loses_ground,
+    })
+      and state.proposals.row(overlap.decision) is some(decision)
+      and overlap.reversal == decision.terms.reversal
+      and is_owner(state.successors, decision.author, overlap.owner)
   }
 }
 

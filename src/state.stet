@@ -4,6 +4,7 @@ import server/store
 import ./absences { Absence }
 import ./accounts { admin_role }
 import ./approval { Basis, Round }
+import ./call_ins { all_are_current, is_current }
 import ./notice { gives_time_to_answer }
 import ./overlaps
 import ./proposals { Proposal, Terms }
@@ -71,6 +72,14 @@ fn State.ruling(self, name: Str, component: Str) -> Ruling? {
 // How `terms` overlap the stored ruling for this topic and component, if they do.
 pub spec fn State.clash(self, terms: Terms, name: Str, component: Str) -> Clash? {
   (try @topics.row(name)).clash(terms.choices_on(name), component)
+}
+
+pub spec fn State.is_clear_of(self, terms: Terms, decision: Str) -> Bool {
+  every name: Text {
+    every component: Text {
+      @clash(terms, name, component) is not some(clash) or clash.decision != decision
+    }
+  }
 }
 
 pub fn State.reviewer_absences(self, round: Round) -> List<Absence> {
@@ -195,6 +204,14 @@ pub State is saved_state.Stored {
     handover_rule =
       tx.keeps_rule("only an admin retires an engineer, for good, to one who stays", is_handed_over)
     proved require handover_rule
+
+    // The rule on reviewers depends on rounds that earlier changes saved, so it's proved from a
+    // fact that holds on a new server, and that every change keeps.
+    if not tx.skips_proof {
+      proof call_ins.survives_an_edit(before, after)
+      proved require if all_are_current(before) { all_are_current(after) }
+      proved require if all_are_current(before) { is_informed }
+    }
   }
 }
 
@@ -234,12 +251,12 @@ pub fn approves(before: State, after: State, id: Str) -> Bool {
 }
 
 fn called_everyone_in(state: State, proposal: Proposal) -> Bool {
-  needed = overlaps.new_round(
-    proposal.author,
-    proposal.terms.reversal,
-    overlaps.find(state, proposal.terms),
-    proposal.round.quiet_from,
-  )
+  claim if is_current(state, proposal) { result }
+
+  found = overlaps.find(state, proposal.terms)
+  proof call_ins.current_means_as_found(state, proposal, found)
+  needed =
+    overlaps.new_round(proposal.author, proposal.terms.reversal, found, proposal.round.quiet_from)
   needed.cost == proposal.round.cost
     and needed.reviewers.all(owner => proposal.round.reviewers.has(owner))
 }

@@ -3,10 +3,11 @@ import error
 import server/saved_state { Tx }
 import ./adoption { adopt, adoption_keeps_the_rules }
 import ./approval { Review, Stance }
-import ./overlaps { Overlap }
+import ./call_ins { all_are_current, is_current }
+import ./overlaps { Overlap, are_the_overlaps }
 import ./proposals { Closing, Proposal, Status, Terms }
 import ./state { RulingKey, State, has_just_ended, is_newly_decided }
-import ./succession { Successors }
+import ./succession { Successors, hands_over }
 
 // Quotas for each engineer.
 const max_proposals = 10_000
@@ -33,15 +34,19 @@ pub fn propose(edit state: State, tx: Tx, id: Str, terms: Terms) {
     }
   }
 
-  round = overlaps.new_round(tx.user_id, terms.reversal, overlaps.find(state, terms), tx.now)
-  wake_at = round.quiet_until()
-  state.proposals.insert(id, Proposal {
-    terms,
-    author: tx.user_id,
-    proposed_at: tx.now,
-    round,
-    wake_at,
-  })
+  state.proposals.insert(id, new_proposal(state, tx.user_id, terms, tx.now))
+}
+
+fn new_proposal(state: State, author: Str, terms: Terms, now: Moment) -> Proposal {
+  claim is_current(state, result)
+  claim result.is_open() and result.author == author
+  claim result.round.quiet_from == now and result.round.reviews.is_empty()
+
+  found = overlaps.find(state, terms)
+  round = overlaps.new_round(author, terms.reversal, found, now)
+  proposal = Proposal { terms, author, proposed_at: now, wake_at: round.quiet_until(), round }
+  proof call_ins.current_means_as_found(state, proposal, found)
+  proposal
 }
 
 fn open_proposal(state: State, id: Str) -> Proposal {
@@ -81,7 +86,7 @@ pub fn wake(edit state: State, edit tx: Tx, id: Str) {
 
 // Saves an open proposal, and puts it in force if it's now approved.
 fn settle(edit state: State, id: Str, take proposal: Proposal, now: Moment) {
-  proved require proposal.is_open() and state.proposals.row(id)?.is_open() == some(true)
+  proved require proposal.is_open() and is_stored_open(state, id, proposal)
 
   if state.verdict(proposal.round, now) is some(basis) {
     proposal.closing = Closing { at: now, basis }
@@ -103,7 +108,7 @@ fn settle(edit state: State, id: Str, take proposal: Proposal, now: Moment) {
 
 // Saves a proposal that has just been approved, and all that follows from that.
 fn enact(edit state: State, id: Str, decision: Proposal, now: Moment) {
-  proved require state.proposals.row(id)?.is_open() == some(true) and decision.status() is :approved
+  proved require is_stored_open(state, id, decision) and decision.status() is :approved
 
   // These are what the proofs of `State.rules` need to know.
   claim identical(state.proposals.row(id), some(decision))
@@ -111,6 +116,7 @@ fn enact(edit state: State, id: Str, decision: Proposal, now: Moment) {
     other == id or is_kept_or_restarted(old state, state, other, now)
   }
 
+  claim if all_are_current(old state) { all_are_current(state) }
   claim state.enforces(id, decision.terms)
   claim every name: Text {
     if not identical(state.topics.row(name), (old state).topics.row(name)) {
@@ -131,20 +137,75 @@ fn enact(edit state: State, id: Str, decision: Proposal, now: Moment) {
   adopt(edit state, id, decision.terms, now)
   restart_overlapping(edit state, id, now)
   proof adoption_keeps_the_rules(before, state, id, decision.terms, now)
+  prove every other: Proposal {
+    if is_current(before, other) and state.is_clear_of(other.terms, id) { is_current(state, other) }
+  } by {
+    call_ins.survives_a_decision(before, state, id, decision.terms, now, other)
+  }
 }
 
 // Restarts the review of each open proposal that overlaps a new decision.
 fn restart_overlapping(edit state: State, decision: Str, now: Moment) {
   claim every id: Text { is_kept_or_restarted(old state, state, id, now) }
+  claim every id: Text { is_dealt_with(old state, state, id, decision) }
 
   spec before = state
-  for id, proposal in open_proposals(state) {
+  open = open_proposals(state)
+  for id, proposal in open {
     invariant every other: Text { is_kept_or_restarted(before, state, other, now) }
+    invariant every other: Text {
+      if _rest.has(other) {
+        identical(state.proposals.row(other), before.proposals.row(other))
+      } else {
+        is_dealt_with(before, state, other, decision)
+      }
+    }
 
     found = overlaps.find(state, proposal.terms)
     if found.any(overlap => overlap.decision == decision) {
-      state.proposals.put(id, restarted(state, proposal, found, now))
+      save(edit state, id, restarted(state, proposal, found, now))
+    } else {
+      prove every name: Text {
+        every component: Text {
+          if state.clash(proposal.terms, name, component) is some(clash) {
+            overlaps.has_clash(state, proposal.terms, clash)
+          }
+        }
+      }
+
+      prove before.is_clear_of(proposal.terms, decision)
     }
+  }
+}
+
+// Saves a new version of an open proposal.
+fn save(edit state: State, id: Str, take proposal: Proposal) {
+  proved require is_stored_open(state, id, proposal)
+  claim identical(state.proposals.row(id), some(old proposal))
+    and state.proposals.differs_only_at((old state).proposals, id)
+  claim every other: Proposal {
+    if is_current(old state, other) { is_current(state, other) }
+  }
+
+  spec before = state
+  state.proposals.put(id, proposal)
+  proof call_ins.survives_an_edit(before, state)
+}
+
+spec fn is_stored_open(state: State, id: Str, proposal: Proposal) -> Bool {
+  state.proposals.row(id) is some(stored)
+    and stored.is_open()
+    and stored.author == proposal.author
+    and stored.terms == proposal.terms
+}
+
+// An open proposal has a current round, or else was left alone because it doesn't overlap
+// `decision`.
+spec fn is_dealt_with(before: State, after: State, id: Str, decision: Str) -> Bool {
+  if after.proposals.row(id) is some(proposal) and proposal.is_open() {
+    is_current(after, proposal)
+      or (identical(before.proposals.row(id), some(proposal))
+        and before.is_clear_of(proposal.terms, decision))
   }
 }
 
@@ -153,7 +214,7 @@ spec fn is_kept_or_restarted(before: State, after: State, id: Str, now: Moment) 
     or (before.proposals.row(id) is some(was)
       and was.is_open()
       and after.proposals.row(id) is some(new)
-      and is_restart(was, new, before.successors, now))
+      and is_restart(was, new, after.successors, now))
 }
 
 spec fn is_restart(was: Proposal, new: Proposal, successors: Successors, now: Moment) -> Bool {
@@ -163,14 +224,9 @@ spec fn is_restart(was: Proposal, new: Proposal, successors: Successors, now: Mo
     and new.closing == was.closing
     and new.round.quiet_from == now
     and every engineer: Text {
-      new.round.reviews.get(engineer)
-        == if was.round.reviews.get(engineer) is some(review)
-            and review.stance is :object
-            and successors.row(engineer) is none {
-              some(review)
-            } else {
-              none
-            }
+      review = was.round.reviews.get(engineer)
+      stands = review?.stance == some(:object) and successors.row(engineer) is none
+      new.round.reviews.get(engineer) == if stands { review } else { none }
     }
 }
 
@@ -189,29 +245,77 @@ fn open_proposals(state: State) -> Map<Text, Proposal> {
 // Begins a new round, because what the proposal overlaps or who reviews it has changed. Objections
 // stand, and approvals have to be given again.
 fn restarted(state: State, proposal: Proposal, found: [Overlap], now: Moment) -> Proposal {
-  claim is_restart(proposal, result, state.successors, now)
+  proved require are_the_overlaps(state, proposal.terms, found)
+  claim is_restart(proposal, result, state.successors, now) and is_current(state, result)
 
   var round = overlaps.new_round(proposal.author, proposal.terms.reversal, found, now)
   round.reviews = proposal.round.reviews
   round.reviews.retain(
     (engineer, earlier) => earlier.stance is :object and not state.successors.has(engineer)
   )
-  Proposal { ..proposal, wake_at: round.quiet_until(), round }
+  renewed = Proposal { ..proposal, wake_at: round.quiet_until(), round }
+  proof call_ins.current_means_as_found(state, renewed, found)
+  renewed
 }
 
 // Hands a leaver's decisions to their successor, so that no proposal waits for them forever.
 pub fn retire(edit state: State, tx: Tx, leaver: Str, successor: Str) {
   require successor != leaver and not state.successors.has(successor)
+  claim hands_over((old state).successors, state.successors, leaver)
+  claim state.successors.row(leaver) is some(saved) and saved == successor
+  claim every id: Text {
+    is_kept_or_restarted(old state, state, id, tx.now)
+      or is_withdrawn_for(old state, state, id, leaver)
+  }
 
+  claim if all_are_current(old state) { all_are_current(state) }
+
+  spec before = state
   state.successors.insert(leaver, successor)
-  for id, proposal in open_proposals(state) {
+  prove every other: Proposal {
+    if is_current(before, other)
+        and other.author != leaver
+        and not other.round.reviewers.has(leaver) {
+      is_current(state, other)
+    }
+  } by {
+    call_ins.survives_a_retirement(before, state, leaver, other)
+  }
+
+  open = open_proposals(state)
+  for id, proposal in open {
+    invariant every other: Text {
+      if _rest.has(other) {
+        identical(state.proposals.row(other), before.proposals.row(other))
+      } else {
+        is_kept_or_restarted(before, state, other, tx.now)
+          or is_withdrawn_for(before, state, other, leaver)
+      }
+    }
+
+    invariant every other: Text {
+      if all_are_current(before) and state.proposals.row(other) is some(row) and row.is_open() {
+        is_current(state, row)
+          or (_rest.has(other) and (row.author == leaver or row.round.reviewers.has(leaver)))
+      }
+    }
+
     if proposal.author == leaver {
-      state.proposals.put(id, Proposal { ..proposal, closing: Closing { at: tx.now, basis: none } })
+      save(edit state, id, Proposal { ..proposal, closing: Closing { at: tx.now, basis: none } })
     } else if proposal.round.reviewers.has(leaver) or proposal.round.reviews.has(leaver) {
       found = overlaps.find(state, proposal.terms)
-      state.proposals.put(id, restarted(state, proposal, found, tx.now))
+      save(edit state, id, restarted(state, proposal, found, tx.now))
     }
   }
+}
+
+spec fn is_withdrawn_for(before: State, after: State, id: Str, leaver: Str) -> Bool {
+  before.proposals.row(id) is some(was)
+    and was.is_open()
+    and was.author == leaver
+    and after.proposals.row(id) is some(new)
+    and new.status() is :withdrawn
+    and identical(new, Proposal { ..was, closing: new.closing })
 }
 
 // The part that has already passed stays, so that nobody is later taken to have been there.

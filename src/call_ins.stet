@@ -1,0 +1,190 @@
+// A proposal's reviewers are worked out when its round begins, and it's approved some time later.
+// These proofs show that its reviewers and its cost are still right by then. None of this runs.
+import ./adoption { is_adoption, overlaps_stay }
+import ./approval { Cost }
+import ./overlaps { Overlap, are_the_overlaps, has_clash }
+import ./proposals { Proposal, Terms }
+import ./state { State }
+import ./succession { hands_over, has_one_owner, is_owner, only_the_leavers_move }
+import ./topics { Clash }
+
+// Every open proposal has called in the present owner of each decision that it overlaps now.
+// `State.rules` proves that each change keeps this true.
+pub spec fn all_are_current(state: State) -> Bool {
+  every id: Text {
+    if state.proposals.row(id) is some(proposal) and proposal.is_open() {
+      is_current(state, proposal)
+    }
+  }
+}
+
+pub proof fn a_new_server_is_current() { claim all_are_current(State {}) }
+
+pub spec fn is_current(state: State, proposal: Proposal) -> Bool {
+  has_reviewers(state, proposal.terms, proposal.author, proposal.round.reviewers)
+    and has_cost(state, proposal.terms, proposal.round.cost)
+}
+
+spec fn has_reviewers(state: State, terms: Terms, author: Str, reviewers: [Text]) -> Bool {
+  opaque
+  every clash: Clash {
+    if has_clash(state, terms, clash) {
+      state.proposals.row(clash.decision) is some(decision) and every owner: Text {
+        if is_owner(state.successors, decision.author, owner) {
+          owner == author or reviewers.has(owner)
+        }
+      }
+    }
+  }
+}
+
+spec fn has_cost(state: State, terms: Terms, cost: Cost) -> Bool {
+  opaque
+  (cost is :hard)
+    == (terms.reversal is :hard or any clash: Clash {
+      has_clash(state, terms, clash) and undoes_a_hard_one(state, clash)
+    })
+}
+
+spec fn undoes_a_hard_one(state: State, clash: Clash) -> Bool {
+  clash.loses_ground
+    and state.proposals.row(clash.decision) is some(decision)
+    and decision.terms.reversal is :hard
+}
+
+// A round is current just if it has the reviewers and the cost that `find`'s answer calls for.
+pub proof fn current_means_as_found(state: State, proposal: Proposal, found: [Overlap]) {
+  require are_the_overlaps(state, proposal.terms, found)
+  claim is_current(state, proposal)
+    == ((every overlap in found {
+      overlap.owner == proposal.author or proposal.round.reviewers.has(overlap.owner)
+    })
+      and (proposal.round.cost is :hard)
+        == (proposal.terms.reversal is :hard
+          or any overlap in found { overlap.reversal is :hard and overlap.loses_ground }))
+
+  reviewers_are_as_found(state, proposal.terms, proposal.author, proposal.round.reviewers, found)
+  cost_is_as_found(state, proposal.terms, proposal.round.cost, found)
+}
+
+proof fn reviewers_are_as_found(
+  state: State,
+  terms: Terms,
+  author: Str,
+  reviewers: [Text],
+  found: [Overlap],
+) {
+  require are_the_overlaps(state, terms, found)
+  claim has_reviewers(state, terms, author, reviewers)
+    == every overlap in found { overlap.owner == author or reviewers.has(overlap.owner) }
+
+  prove every overlap in found {
+    every owner: Text {
+      if state.proposals.row(overlap.decision) is some(decision)
+          and is_owner(state.successors, decision.author, owner) {
+        owner == overlap.owner
+      }
+    }
+  } by {
+    if state.proposals.row(overlap.decision) is some(decision) {
+      has_one_owner(state.successors, decision.author, owner, overlap.owner)
+    }
+  }
+}
+
+proof fn cost_is_as_found(state: State, terms: Terms, cost: Cost, found: [Overlap]) {
+  require are_the_overlaps(state, terms, found)
+  claim has_cost(state, terms, cost)
+    == ((cost is :hard)
+      == (terms.reversal is :hard
+        or any overlap in found { overlap.reversal is :hard and overlap.loses_ground }))
+}
+
+// Whether each proposal is still stored, with the same author and terms.
+pub spec fn keeps_proposals(before: State, after: State) -> Bool {
+  every id: Text {
+    if before.proposals.row(id) is some(was) {
+      after.proposals.row(id) is some(now) and now.author == was.author and now.terms == was.terms
+    }
+  }
+}
+
+// A change that approves nothing and retires nobody leaves every round current.
+pub proof fn survives_an_edit(before: State, after: State) {
+  claim if identical(after.topics, before.topics)
+      and identical(after.successors, before.successors)
+      and keeps_proposals(before, after) {
+    every proposal: Proposal {
+      if is_current(before, proposal) { is_current(after, proposal) }
+    }
+  }
+
+  if identical(after.topics, before.topics)
+      and identical(after.successors, before.successors)
+      and keeps_proposals(before, after) {
+    prove every proposal: Proposal {
+      if is_current(before, proposal) { is_current(after, proposal) }
+    } by {
+      stays_current(before, after, proposal)
+    }
+  }
+}
+
+// So does an approval, for a proposal that doesn't overlap it.
+pub proof fn survives_a_decision(
+  before: State,
+  after: State,
+  id: Str,
+  terms: Terms,
+  now: Moment,
+  proposal: Proposal,
+) {
+  require is_adoption(before, after, id, terms, now), identical(after.successors, before.successors)
+  require keeps_proposals(before, after),
+    is_current(before, proposal),
+    after.is_clear_of(proposal.terms, id)
+  claim is_current(after, proposal)
+
+  overlaps_stay(before, after, id, terms, now, proposal.terms)
+  stays_current(before, after, proposal)
+}
+
+// And so does retiring someone who is neither its author nor a required reviewer.
+pub proof fn survives_a_retirement(before: State, after: State, leaver: Str, proposal: Proposal) {
+  require hands_over(before.successors, after.successors, leaver),
+    identical(after.topics, before.topics)
+  require keeps_proposals(before, after), is_current(before, proposal)
+  require proposal.author != leaver, not proposal.round.reviewers.has(leaver)
+  claim is_current(after, proposal)
+
+  prove every author: Text {
+    every heir: Text {
+      if is_owner(after.successors, author, heir) {
+        is_owner(before.successors, author, heir) or is_owner(before.successors, author, leaver)
+      }
+    }
+  } by {
+    only_the_leavers_move(before.successors, after.successors, leaver, author, heir)
+  }
+
+  prove every clash: Clash {
+    has_clash(after, proposal.terms, clash) == has_clash(before, proposal.terms, clash)
+  }
+}
+
+proof fn stays_current(before: State, after: State, proposal: Proposal) {
+  require identical(after.successors, before.successors),
+    keeps_proposals(before, after),
+    is_current(before, proposal)
+  require every name: Text {
+    every component: Text {
+      after.clash(proposal.terms, name, component) == before.clash(proposal.terms, name, component)
+    }
+  }
+
+  claim is_current(after, proposal)
+
+  prove every clash: Clash {
+    has_clash(after, proposal.terms, clash) == has_clash(before, proposal.terms, clash)
+  }
+}

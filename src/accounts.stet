@@ -8,8 +8,8 @@ import server/http { Anyone, Created, NoLimit, Reply, Request, Response, SignedI
 import server/members { Members }
 import server/password_reset
 import server/verbs { Verbs }
+import ./restarts
 import ./state { database }
-import ./workflow
 
 pub const admin_role = 1
 
@@ -84,7 +84,7 @@ fn retire(admin: Staff<Text>, request: Request, name: Str, handover: Handover) -
     error.check(successor != leaver.id, "nobody can succeed themselves", code: "own_successor")
 
     members.disable(edit tx, leaver.id, members.allowed_by_app(), database)
-    workflow.retire(edit state, tx, leaver.id, successor)
+    restarts.retire(edit state, tx, leaver.id, successor)
     http.empty(204)
   })
 }

@@ -1,10 +1,52 @@
 // What an approval does to the stored topics, and to their history.
-import ./proposals { Terms }
+part proofs/adoption
+
+import ./call_ins { all_are_current, is_current }
+import ./proposals { Proposal, Terms }
+import ./restarts { is_kept_or_restarted, is_stored_open, restart_overlapping }
 import ./state { Replacement, RulingKey, State, approves, has_just_ended, is_newly_decided }
 import ./topics { Choice, Topic }
 
+// Saves a proposal that has just been approved, and all that follows from that.
+pub fn enact(edit state: State, id: Str, decision: Proposal, now: Moment) {
+  proved require is_stored_open(state, id, decision) and decision.status() is :approved
+
+  // These are what the proofs of `State.rules` need to know.
+  claim identical(state.proposals.row(id), some(decision))
+  claim every other: Text {
+    other == id or is_kept_or_restarted(old state, state, other, now)
+  }
+
+  claim if all_are_current(old state) { all_are_current(state) }
+  claim state.enforces(id, decision.terms)
+  claim every name: Text {
+    if not identical(state.topics.row(name), (old state).topics.row(name)) {
+      is_newly_decided(old state, state, name)
+    }
+  }
+
+  claim every key: RulingKey {
+    if state.replacements.row(key) != (old state).replacements.row(key) {
+      (old state).replacements.row(key) is none
+        and state.replacements.row(key) is some(row)
+        and has_just_ended(old state, state, key, row, now)
+    }
+  }
+
+  spec before = state
+  state.proposals.put(id, decision)
+  adopt(edit state, id, decision.terms, now)
+  restart_overlapping(edit state, id, now)
+  proof adoption_keeps_the_rules(before, state, id, decision.terms, now)
+  prove every other: Proposal {
+    if is_current(before, other) and state.is_clear_of(other.terms, id) { is_current(state, other) }
+  } by {
+    call_ins.survives_a_decision(before, state, id, decision.terms, now, other)
+  }
+}
+
 // Puts a new decision's choices in force, and records the rulings that they replace.
-pub fn adopt(edit state: State, id: Str, terms: Terms, now: Moment) {
+fn adopt(edit state: State, id: Str, terms: Terms, now: Moment) {
   claim is_adoption(old state, state, id, terms, now)
 
   spec before = state
@@ -110,111 +152,5 @@ spec fn has_adopted(
 spec fn is_left_alone(before: State, after: State, name: Str) -> Bool {
   identical(after.topics.row(name), before.topics.row(name)) and every key: RulingKey {
     if key.0 == name { after.replacements.row(key) == before.replacements.row(key) }
-  }
-}
-
-// An adoption keeps the rules on topics and their history.
-pub proof fn adoption_keeps_the_rules(
-  before: State,
-  after: State,
-  id: Str,
-  terms: Terms,
-  now: Moment,
-) {
-  require is_adoption(before, after, id, terms, now)
-  require approves(before, after, id), after.proposals.row(id)?.terms == some(terms)
-  claim after.enforces(id, terms)
-  claim every name: Text {
-    if not identical(after.topics.row(name), before.topics.row(name)) {
-      is_newly_decided(before, after, name)
-    }
-  }
-
-  claim every key: RulingKey {
-    if after.replacements.row(key) != before.replacements.row(key) {
-      before.replacements.row(key) is none
-        and after.replacements.row(key) is some(row)
-        and has_just_ended(before, after, key, row, now)
-    }
-  }
-
-  prove every choice in terms.choices {
-    after.topics.row(choice.topic) is some(topic)
-      and topic.rulings.get(choice.component) is some(ruling)
-      and ruling.decision == id
-  } by {
-    prove terms.choices_on(choice.topic).has(choice)
-    prove has_adopted(before, after, choice.topic, terms.choices_on(choice.topic), id, now)
-  }
-
-  prove every name: Text {
-    if not terms.choices_on(name).is_empty() { is_newly_decided(before, after, name) }
-  } by {
-    topic_keeps_the_rules(before, after, id, terms, now, name)
-  }
-
-  prove every key: RulingKey {
-    if after.replacements.row(key) != before.replacements.row(key) {
-      before.replacements.row(key) is none
-        and after.replacements.row(key) is some(row)
-        and has_just_ended(before, after, key, row, now)
-    }
-  } by {
-    prove not is_left_alone(before, after, key.0)
-    prove has_adopted(before, after, key.0, terms.choices_on(key.0), id, now)
-  }
-}
-
-proof fn topic_keeps_the_rules(
-  before: State,
-  after: State,
-  id: Str,
-  terms: Terms,
-  now: Moment,
-  name: Text,
-) {
-  require not terms.choices_on(name).is_empty()
-  require has_adopted(before, after, name, terms.choices_on(name), id, now)
-  require approves(before, after, id), after.proposals.row(id)?.terms == some(terms)
-  claim is_newly_decided(before, after, name)
-
-  choices = terms.choices_on(name)
-  prove after.topics.row(name) is some(topic)
-    and topic.rulings.get(choices[0].component) is some(ruling)
-    and ruling.decision == id
-  if before.topics.row(name) is some(was) {
-    prove every component, ruling in was.rulings {
-      if choices.any(choice => choice.replaces(component)) {
-        after.replacements.row((name, component, ruling.decision))?.value == some(ruling.value)
-      } else {
-        after.topics.row(name) is some(topic) and topic.rulings.get(component) == some(ruling)
-      }
-    }
-  }
-}
-
-// An adoption doesn't change the overlaps of `others`, unless they overlap its decision.
-pub proof fn overlaps_stay(
-  before: State,
-  after: State,
-  id: Str,
-  terms: Terms,
-  now: Moment,
-  others: Terms,
-) {
-  require is_adoption(before, after, id, terms, now), after.is_clear_of(others, id)
-  claim every name: Text {
-    every component: Text {
-      after.clash(others, name, component) == before.clash(others, name, component)
-    }
-  } by {
-    if not terms.choices_on(name).is_empty() and after.topics.row(name) is some(topic) {
-      was = before.topics.row(name) else Topic {}
-      prove every source: Text {
-        topic.clash(others.choices_on(name), source) == after.clash(others, name, source)
-      }
-
-      topics.other_overlaps_stay(was, topic, terms.choices_on(name), id, others.choices_on(name))
-    }
   }
 }

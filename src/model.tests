@@ -12,6 +12,7 @@ import ./decision_routes
 import ./governing_routes { RulingView }
 import ./proposal_views
 import ./proposals { Status, Terms }
+import ./restarts
 import ./state { State, database }
 import ./topics { Choice, Topic }
 import ./workflow
@@ -243,7 +244,7 @@ fn retire(edit state: State, edit model: Model, edit rng: random.Rng, leaver: St
     edit state,
     model.team[0],
     model.hour,
-    (real, tx) => workflow.retire(edit real, tx, leaver, successor),
+    (real, tx) => restarts.retire(edit real, tx, leaver, successor),
     admin_role,
   )
 

@@ -1,0 +1,101 @@
+part of adoption
+
+// An adoption keeps the rules on topics and their history.
+proof fn adoption_keeps_the_rules(before: State, after: State, id: Str, terms: Terms, now: Moment) {
+  require is_adoption(before, after, id, terms, now)
+  require approves(before, after, id), after.proposals.row(id)?.terms == some(terms)
+  claim after.enforces(id, terms)
+  claim every name: Text {
+    if not identical(after.topics.row(name), before.topics.row(name)) {
+      is_newly_decided(before, after, name)
+    }
+  }
+
+  claim every key: RulingKey {
+    if after.replacements.row(key) != before.replacements.row(key) {
+      before.replacements.row(key) is none
+        and after.replacements.row(key) is some(row)
+        and has_just_ended(before, after, key, row, now)
+    }
+  }
+
+  prove every choice in terms.choices {
+    after.topics.row(choice.topic) is some(topic)
+      and topic.rulings.get(choice.component) is some(ruling)
+      and ruling.decision == id
+  } by {
+    prove terms.choices_on(choice.topic).has(choice)
+    prove has_adopted(before, after, choice.topic, terms.choices_on(choice.topic), id, now)
+  }
+
+  prove every name: Text {
+    if not terms.choices_on(name).is_empty() { is_newly_decided(before, after, name) }
+  } by {
+    topic_keeps_the_rules(before, after, id, terms, now, name)
+  }
+
+  prove every key: RulingKey {
+    if after.replacements.row(key) != before.replacements.row(key) {
+      before.replacements.row(key) is none
+        and after.replacements.row(key) is some(row)
+        and has_just_ended(before, after, key, row, now)
+    }
+  } by {
+    prove not is_left_alone(before, after, key.0)
+    prove has_adopted(before, after, key.0, terms.choices_on(key.0), id, now)
+  }
+}
+
+proof fn topic_keeps_the_rules(
+  before: State,
+  after: State,
+  id: Str,
+  terms: Terms,
+  now: Moment,
+  name: Text,
+) {
+  require not terms.choices_on(name).is_empty()
+  require has_adopted(before, after, name, terms.choices_on(name), id, now)
+  require approves(before, after, id), after.proposals.row(id)?.terms == some(terms)
+  claim is_newly_decided(before, after, name)
+
+  choices = terms.choices_on(name)
+  prove after.topics.row(name) is some(topic)
+    and topic.rulings.get(choices[0].component) is some(ruling)
+    and ruling.decision == id
+  if before.topics.row(name) is some(was) {
+    prove every component, ruling in was.rulings {
+      if choices.any(choice => choice.replaces(component)) {
+        after.replacements.row((name, component, ruling.decision))?.value == some(ruling.value)
+      } else {
+        after.topics.row(name) is some(topic) and topic.rulings.get(component) == some(ruling)
+      }
+    }
+  }
+}
+
+// An adoption doesn't change the overlaps of `others`, unless they overlap its decision.
+pub proof fn overlaps_stay(
+  before: State,
+  after: State,
+  id: Str,
+  terms: Terms,
+  now: Moment,
+  others: Terms,
+) {
+  require is_adoption(before, after, id, terms, now), after.is_clear_of(others, id)
+  claim every name: Text {
+    every component: Text {
+      after.clash(others, name, component) == before.clash(others, name, component)
+    }
+  } by {
+    if not terms.choices_on(name).is_empty() and after.topics.row(name) is some(topic) {
+      was = before.topics.row(name) else Topic {}
+      prove every source: Text {
+        topic.clash(others.choices_on(name), source) == after.clash(others, name, source)
+      }
+
+      topics.other_overlaps_stay(was, topic, terms.choices_on(name), id, others.choices_on(name))
+    }
+  }
+}

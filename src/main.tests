@@ -4,8 +4,8 @@ import server/access_test { Customer }
 import server/request_search
 import server/scenarios { Reply, TestClient, anonymous, day, wait }
 import ./scenes {
-  Team, add_engineer, approves, decided, goes_away, objects, proposed, send_invite, send_review,
-  signed_in, status_of, terms, with_server, with_team,
+  Team, add_engineer, approves, decided, goes_away, objects, proposed, send_invite, send_retire,
+  send_review, signed_in, status_of, terms, with_server, with_team,
 }
 
 with scenarios
@@ -31,6 +31,26 @@ test "an objection that races the last approval either blocks it or is told that
 
     outcome = (statuses[0], statuses[1], status_of(ann, id))
     expect outcome == (200, 200, "open") or outcome == (200, 409, "approved")
+  })
+}
+
+test "someone who is being retired leaves no objection or open proposal, and isn't waited for" {
+  set_time_limit(120s)
+  with_team((Team { ann, bo, cy, di, .. }) => {
+    _ = decided(bo, "easy", ["db / pg"], [ann])
+    disputed = proposed(cy, "easy", ["lint / ruff"])
+    replies = simulate(only: [], () => tasks.map_index(4, i => match i {
+      0 => send_retire(ann, "bo", "di")
+      1 => cy.post("/proposals", terms("easy", ["db / mysql"]))
+      2 => send_review(bo, disputed, "object")
+      else => bo.post("/proposals", terms("easy", ["ci / make"]))
+    }))
+
+    expect replies[0].status() == 204 and replies[1].status() == 201
+    expect replies[2].status() is 200 | 401 and replies[3].status() is 201 | 401
+    expect di.get("/proposals/{replies[1].text_at("id")}").json_at("waiting_for") == `["di"]`
+    expect di.get("/proposals?status=open").int_at("items.size") == 2
+    expect approves(di, disputed) == "approved"
   })
 }
 

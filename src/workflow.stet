@@ -70,6 +70,17 @@ pub fn withdraw(edit state: State, tx: Tx, id: Str) {
 
 // Saves the caller's review in place of any earlier one, which may approve the proposal.
 pub fn review(edit state: State, tx: Tx, id: Str, stance: Stance, comment: Str) {
+  // Anyone but its author can answer an open proposal.
+  claim succeeds
+    == ((old state).proposals.row(id) is some(was) and was.is_open() and was.author != tx.user_id)
+
+  // It's saved as they gave it, and an objection leaves the proposal open.
+  claim if succeeds {
+    state.proposals.row(id) is some(saved)
+      and saved.round.reviews.get(tx.user_id)?.stance == some(stance)
+      and (stance is :approve or saved.is_open())
+  }
+
   var proposal = open_proposal(state, id)
   if proposal.author == tx.user_id {
     fail error.forbidden("you can't review your own proposal", code: "own_proposal")

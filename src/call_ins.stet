@@ -64,7 +64,6 @@ pub proof fn current_means_as_found(state: State, proposal: Proposal, found: [Ov
           or any overlap in found { overlap.reversal is :hard and overlap.loses_ground }))
 
   reviewers_are_as_found(state, proposal.terms, proposal.author, proposal.round.reviewers, found)
-  cost_is_as_found(state, proposal.terms, proposal.round.cost, found)
 }
 
 proof fn reviewers_are_as_found(
@@ -92,14 +91,6 @@ proof fn reviewers_are_as_found(
   }
 }
 
-proof fn cost_is_as_found(state: State, terms: Terms, cost: Cost, found: [Overlap]) {
-  require are_the_overlaps(state, terms, found)
-  claim has_cost(state, terms, cost)
-    == ((cost is :hard)
-      == (terms.reversal is :hard
-        or any overlap in found { overlap.reversal is :hard and overlap.loses_ground }))
-}
-
 // Whether each proposal is still stored, with the same author and terms.
 pub spec fn keeps_proposals(before: State, after: State) -> Bool {
   every id: Text {
@@ -116,16 +107,6 @@ pub proof fn survives_an_edit(before: State, after: State) {
       and keeps_proposals(before, after) {
     every proposal: Proposal {
       if is_current(before, proposal) { is_current(after, proposal) }
-    }
-  }
-
-  if identical(after.topics, before.topics)
-      and identical(after.successors, before.successors)
-      and keeps_proposals(before, after) {
-    prove every proposal: Proposal {
-      if is_current(before, proposal) { is_current(after, proposal) }
-    } by {
-      stays_current(before, after, proposal)
     }
   }
 }
@@ -146,7 +127,6 @@ pub proof fn survives_a_decision(
   claim is_current(after, proposal)
 
   overlaps_stay(before, after, id, terms, now, proposal.terms)
-  stays_current(before, after, proposal)
 }
 
 // And so does retiring someone who is neither its author nor a required reviewer.
@@ -165,26 +145,5 @@ pub proof fn survives_a_retirement(before: State, after: State, leaver: Str, pro
     }
   } by {
     only_the_leavers_move(before.successors, after.successors, leaver, author, heir)
-  }
-
-  prove every clash: Clash {
-    has_clash(after, proposal.terms, clash) == has_clash(before, proposal.terms, clash)
-  }
-}
-
-proof fn stays_current(before: State, after: State, proposal: Proposal) {
-  require identical(after.successors, before.successors),
-    keeps_proposals(before, after),
-    is_current(before, proposal)
-  require every name: Text {
-    every component: Text {
-      after.clash(proposal.terms, name, component) == before.clash(proposal.terms, name, component)
-    }
-  }
-
-  claim is_current(after, proposal)
-
-  prove every clash: Clash {
-    has_clash(after, proposal.terms, clash) == has_clash(before, proposal.terms, clash)
   }
 }

@@ -50,16 +50,10 @@ proof fn names_match_as_text_does(outer: [u8], inner: [u8]) {
     == (outer.is_prefix_of(inner) and (inner.size == outer.size or inner[outer.size] == '/'))
 
   (first, all) = (outer.parts('/'), inner.parts('/'))
-  if outer.is_prefix_of(inner) and inner.size > outer.size and inner[outer.size] == '/' {
-    prove inner == outer + ['/'] + inner[outer.size + 1..]
-    parts_join(outer, '/', inner[outer.size + 1..])
-  } else if first.is_prefix_of(all) {
+  if first.is_prefix_of(all) {
     parts_rejoin(outer, first, "/")
     parts_rejoin(inner, all, "/")
-    if first.size < all.size {
-      join_of_prefix(all, first.size)
-      prove all[..first.size] == first
-    }
+    if first.size < all.size { join_of_prefix(all, first.size) }
   }
 }
 

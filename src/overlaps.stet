@@ -58,8 +58,6 @@ fn note_losses(edit losses: Map<Text, Bool>, topic: Topic, choices: [Choice]) {
 
   for component, ruling in topic.rulings {
     effect = topic.effect(choices, component) else continue
-    prove topic.clash(choices, component)
-      == some(Clash { decision: ruling.decision, loses_ground: effect is not :kept })
     edit loses_ground = losses.get_or_insert(ruling.decision, false)
     if effect is not :kept { loses_ground = true }
   }

@@ -49,9 +49,7 @@ fn save(edit state: State, id: Str, take proposal: Proposal) {
     if is_current(old state, other) { is_current(state, other) }
   }
 
-  spec before = state
   state.proposals.put(id, proposal)
-  proof call_ins.survives_an_edit(before, state)
 }
 
 pub spec fn is_stored_open(state: State, id: Str, proposal: Proposal) -> Bool {

@@ -94,6 +94,7 @@ pub fn State.reviewer_absences(self, round: Round) -> List<Absence> {
 }
 
 pub fn State.verdict(self, round: Round, now: Moment) -> Basis? {
+  // This makes the claims of `Round.verdict` hold here too.
   claim result == round.verdict(@reviewer_absences(round), now)
 
   // A required reviewer's silence only counts if no stored absence covers some moment of the quiet
@@ -254,7 +255,6 @@ fn called_everyone_in(state: State, proposal: Proposal) -> Bool {
   claim if is_current(state, proposal) { result }
 
   found = overlaps.find(state, proposal.terms)
-  proof call_ins.current_means_as_found(state, proposal, found)
   needed =
     overlaps.new_round(proposal.author, proposal.terms.reversal, found, proposal.round.quiet_from)
   needed.cost == proposal.round.cost

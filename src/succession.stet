@@ -26,7 +26,6 @@ pub fn owner(successors: Successors, author: Str) -> Text {
     holder = successor
   }
 
-  proof one_handover(successors, holder, holder)
   holder
 }
 

@@ -151,17 +151,12 @@ pub proof fn nothing_is_overridden_quietly(
     still_governs(topic, topic.adopting(choices, decision), component)
   }
 
-  after = topic.adopting(choices, decision)
   if topic.source(component) is some(source)
       and topic.effect(choices, source) is none | some(:kept) {
-    prove after.rulings.get(source) == topic.rulings.get(source)
     prove every choice in choices {
       if covers(choice.component, component) { choice.component.size < source.size }
     } by {
       components_nest(source, choice.component, component)
-      if topic.source(choice.component) is some(nearest) {
-        components_nest(nearest, choice.component, component)
-      }
     }
   }
 }

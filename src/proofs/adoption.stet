@@ -91,9 +91,6 @@ pub proof fn overlaps_stay(
   } by {
     if not terms.choices_on(name).is_empty() and after.topics.row(name) is some(topic) {
       was = before.topics.row(name) else Topic {}
-      prove every source: Text {
-        topic.clash(others.choices_on(name), source) == after.clash(others, name, source)
-      }
 
       topics.other_overlaps_stay(was, topic, terms.choices_on(name), id, others.choices_on(name))
     }

@@ -12,8 +12,6 @@ proof fn one_handover(successors: Successors, author: Text, heir: Text) {
         leads_to(successors, author, heir, Handovers { count: max(handovers.count, 0) + 1 })
       }
     }
-  } else {
-    prove leads_to(successors, author, author, Handovers { count: 0 })
   }
 }
 

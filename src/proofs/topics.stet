@@ -17,23 +17,12 @@ pub proof fn other_overlaps_stay(
 
   claim every source: Text { after.clash(others, source) == topic.clash(others, source) }
 
-  prove every choice in choices { after.effect(others, choice.component) is none } by {
-    prove after.clash(others, choice.component) is none
-  }
-
   prove every other in others {
     still_governs(topic, after, other.component) and every source: Text {
       if covers(other.component, source) { after.rulings.get(source) == topic.rulings.get(source) }
     }
   } by {
     is_untouched(topic, after, choices, decision, other.component)
-  }
-
-  prove every source: Text { after.effect(others, source) == topic.effect(others, source) }
-  prove every source: Text {
-    if topic.effect(others, source) is not none {
-      after.rulings.get(source) == topic.rulings.get(source)
-    }
   }
 }
 
@@ -57,27 +46,12 @@ proof fn is_untouched(
     if covers(component, source) { after.rulings.get(source) == topic.rulings.get(source) }
   }
 
-  prove every choice in choices {
-    if covers(choice.component, component) { not choice.replaces_exceptions }
-  } by {
-    prove after.rulings.has(choice.component)
-    if after.source(component) is some(nearest) {
-      components_nest(choice.component, nearest, component)
-    }
-  }
-
+  // A new choice around the component can't have replaced its exceptions, or it would govern there.
   prove every source: Text {
     every choice in choices {
       if choice.replaces(source) and (covers(component, source) or covers(source, component)) {
         choice.component == source
       }
     }
-  } by {
-    components_nest(choice.component, component, source)
-    components_nest(component, choice.component, source)
-    components_nest(choice.component, source, component)
   }
-
-  if topic.source(component) is some(was) { prove after.rulings.has(was) }
-  if after.source(component) is some(now) { prove topic.rulings.get(now) == after.rulings.get(now) }
 }

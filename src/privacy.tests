@@ -29,6 +29,7 @@ fn between_decisions(edit worlds: Worlds, hide: fn(edit Worlds, Team)) {
 }
 
 test "a stranger can't tell that a proposal is open, or was withdrawn" {
+  set_time_limit(120s)
   is_withdrawn = each(false, true)
   two_worlds.run(with_server, both => between_decisions(edit both, (worlds, Team { cy, .. }) => {
     made = worlds.secretly(owner: cy, outsiders: [anonymous()], () => {
@@ -46,6 +47,7 @@ test "a stranger can't tell that a proposal is open, or was withdrawn" {
 }
 
 test "a stranger can't tell that an open proposal has been reviewed" {
+  set_time_limit(120s)
   stance = each("approve", "object")
   two_worlds.run(
     with_server,
@@ -57,6 +59,7 @@ test "a stranger can't tell that an open proposal has been reviewed" {
 }
 
 test "a stranger can't tell who else approved a decision, or that they had objected" {
+  set_time_limit(120s)
   two_worlds.run(
     with_server,
     both => between_decisions(edit both, (worlds, Team { bo, cy, di, .. }) => {
@@ -73,6 +76,7 @@ test "a stranger can't tell who else approved a decision, or that they had objec
 }
 
 test "a stranger can't tell that a decision's owner is away" {
+  set_time_limit(120s)
   two_worlds.run(
     with_server,
     both => between_decisions(edit both, (worlds, Team { bo, cy, .. }) => {

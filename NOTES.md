@@ -3,7 +3,8 @@
 ## Open questions about the spec
 - **Does "anyone can ask" include people who aren't signed in?** Taken as yes: what governs a
   component, and approved decisions, are public to whoever can reach the server. Proposals under
-  review, reviews and absences are for the team alone.
+  review, reviews and absences are for the team alone. But a decision's id shows when it was proposed,
+  so anyone can see how long it took, and might guess from that at silence, an objection or an absence.
 - **How much presence ends "away throughout"?** Taken literally: any moment of the quiet period. So
   someone who leaves a minute after a proposal is made still counts as silent.
 - **What happens once a reviewer who was away throughout is back?** Their silence still doesn't
@@ -22,6 +23,8 @@
 5. My silence never approves a proposal if I was away for all of its quiet period.
 6. Nothing is approved while I'm on the team and object to it, and nobody else can answer in my name.
 7. What we approved is never rewritten or lost.
+8. If I'm called in, my silence only counts once I've had the whole quiet period to answer.
+9. No public reply shows an unapproved proposal, a review or an absence, even by a count or a refusal.
 
 ## Other rules
 - A proposal can't be edited. Its author withdraws it and makes another, and can't review it.

@@ -63,25 +63,48 @@ last page's `next`). An error is `{error, message}`. A write to proposals or abs
 safely with an `idempotency-key` header.
 
 ## What's proved, and what isn't
-**Proved,** of the functions that decide:
-- Of a topic's choices that cover a component, exactly one is the most specific, and it governs.
-- A decision changes nothing for a component that none of its choices covers.
-- A choice never loses a component to a proposal without being reported as replaced or narrowed.
-- The owner of each overlapped decision that was found is a required reviewer, unless they're the
-  author, and a proposal is reviewed as hard if it says so or undoes part of a hard one.
+The numbers are those of the rules in [NOTES.md](NOTES.md). The proofs take the store's word for its
+tables, and say nothing of a request that panics, which saves nothing.
+
+**Proved of the functions that decide:**
+- A component covers just the paths that begin with all of its names, so `/api` doesn't cover `/api2`.
+- Of a topic's choices that cover a component, exactly one is the most specific, and it governs (1).
+- A decision changes nothing for a component that none of its choices covers (2).
+- The overlaps that are found are just those with stored choices, each with its decision's cost and
+  its present owner, however many people have retired in between.
+- If a proposal would change what governs any component, the owner of what governs it now is a
+  required reviewer, unless they're the author. If that decision is hard, so is the review (3, 4).
 - The verdict on a proposal is just what the table above says. So nothing passes over an objection,
-  silence never approves a hard proposal, and a required reviewer's silence never counts if they were
-  away throughout. Every stored absence of theirs is looked at.
-- No route can erase the part of an absence that has passed.
+  silence never approves a hard proposal, and a required reviewer's silence never counts if their
+  stored absences cover the whole quiet period (4, 5, 6).
+- A review of someone else's open proposal is accepted, and its stance is recorded. An objection
+  leaves the proposal open (6).
+- `/decisions/:id`, including its 404, doesn't depend on any unapproved proposal, review or absence (9).
 
-The first three share the code's test of whether one component is inside another, which is only tested.
+**Proved of every route and job,** and also checked before each change is saved (`State.rules`):
+- A proposal is never reworded or removed, and never changes once it's closed (7).
+- Nobody answers in another's name, or takes back the objection or proposal of someone who hasn't left (6).
+- An approval has the verdict that it needs (4, 5, 6).
+- An approval has the reviewers and the cost that its overlaps call for at that moment (3). This is
+  proved for data that began on a new server. For what an earlier version saved, it's only checked.
+- A quiet period is never backdated, and begins again when a reviewer is added or an objection is
+  lifted. So silence only approves a proposal that has had no objection, and has been waiting for
+  each silent reviewer, for the last 72 hours by the server's clock (8).
+- An approval puts all of its choices in force, and nothing else changes what's in force (2, 7).
+- A choice is recorded as replaced just when it is, and that record never changes (2).
+- Only its engineer ends an absence, and the part that has passed stays (5).
+- Only an admin hands someone's decisions to a successor, and that's final.
 
-**Checked on every change** before it's saved (`State.rules`): proposals are never reworded or
-removed, nobody answers in another's name or drops a teammate's objection, an approval has the
-verdict and the reviewers that it needs, choices in force change only as a new decision says, and
-replaced ones stay on record.
+**Only checked at run time:** that a successor is someone else who hasn't left, that nobody retires
+twice, and that a new proposal or replacement doesn't reuse a key. The proofs above rely on these checks.
 
-**Only tested:** gathering a proposal's overlaps from the stored topics, restarting reviews, and
-waking a proposal on time, all against a plain model on random histories. So are the replies,
-sign-in, retiring, races, crashes and disk faults. test/largest.py runs the built server with full
-topics and the longest texts.
+**Only tested:**
+- That a valid proposal is accepted, and is approved as soon as it may be. Random histories, with
+  retirements and absences that end early, are played against a plain model. After each step they
+  compare who is called in, the overlaps, the quiet periods, and what the public is told of governing
+  choices, exceptions and replaced ones.
+- That `/governing` and `/replaced` tell a stranger nothing about unapproved proposals, reviews or
+  absences (9). The server is run with and without each secret, and its public replies are compared. How
+  long they take isn't.
+- The spelling of names, the inbox and the other replies, sign-in, races, crashes and disk faults.
+  test/largest.py runs the built server with full topics and the longest texts.

@@ -1,42 +1,9 @@
 #!/usr/bin/env python3
 """Fills the built server to its limits, kills it, and checks what it still knows."""
-import http.client
-import json
-import os
-import subprocess
+from served import WIDE, add_engineer, call, log_in, start
 
-PASSWORD = "a long password"
-WIDE = "\U0001F600"  # This takes 4 bytes to store, and 12 in escaped JSON.
 TOPICS = [f"{i:02}".ljust(64, "t") for i in range(20)]
 COMPONENTS = [("/" + "p" * 64) * 3 + f"/{i:04}" for i in range(500)]
-
-
-def start():
-    settings = {**os.environ, "ADMIN_NAME": "ann", "ADMIN_PASSWORD": PASSWORD}
-    server = subprocess.Popen([os.environ["PROGRAM"]], env=settings, stdout=subprocess.PIPE)
-    assert server.stdout.readline(), "the server didn't start"
-    return server, http.client.HTTPConnection("127.0.0.1", int(os.environ["PORT"]), timeout=60)
-
-
-def call(token, method, path, body=None, status=200):
-    headers = {"content-type": "application/json"}
-    if token:
-        headers["authorization"] = f"Bearer {token}"
-    connection.request(method, path, None if body is None else json.dumps(body), headers)
-    reply = connection.getresponse()
-    text = reply.read()
-    assert reply.status == status, (method, path, reply.status, text[:500])
-    return json.loads(text) if text else None
-
-
-def log_in(name):
-    return call(None, "POST", "/login", {"name": name, "password": PASSWORD})["token"]
-
-
-def add_engineer(admin, name):
-    code = call(admin, "POST", "/engineers", {"name": name}, 201)["code"]
-    call(None, "POST", "/join", {"code": code, "password": PASSWORD}, 204)
-    return log_in(name)
 
 
 def propose(author, places, replaces_exceptions=False, status=201):
@@ -60,7 +27,7 @@ def every_item(token, path):
     return items
 
 
-server, connection = start()
+server = start()
 try:
     ann = log_in("ann")
     bo, cy, di, ed = (add_engineer(ann, name) for name in ["bo", "cy", "di", "ed"])
@@ -92,7 +59,7 @@ try:
 
     server.kill()
     server.wait()
-    server, connection = start()
+    server = start()
     answers = every_item(None, f"/governing?component={COMPONENTS[1]}")
     assert [answer["governing"]["decision"] for answer in answers] == [sweeps[0]] * 20
     assert len(every_item(None, f"/replaced?component=/&topic={TOPICS[0]}")) == 500

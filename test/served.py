@@ -1,0 +1,44 @@
+"""Runs the built server for the scripts in this folder, and calls it."""
+import http.client
+import json
+import os
+import subprocess
+
+PASSWORD = "a long password"
+WIDE = "\U0001F600"  # This takes 4 bytes to store, and 12 in escaped JSON.
+
+
+def start(**more_settings):
+    settings = {**os.environ, "ADMIN_NAME": "ann", "ADMIN_PASSWORD": PASSWORD, **more_settings}
+    server = subprocess.Popen([os.environ["PROGRAM"]], env=settings, stdout=subprocess.PIPE)
+    assert server.stdout.readline(), "the server didn't start"
+    return server
+
+
+def send(token, method, path, body=None):
+    """Returns the reply's status and its JSON."""
+    headers = {"content-type": "application/json"}
+    if token:
+        headers["authorization"] = f"Bearer {token}"
+    connection = http.client.HTTPConnection("127.0.0.1", int(os.environ["PORT"]), timeout=60)
+    connection.request(method, path, None if body is None else json.dumps(body), headers)
+    reply = connection.getresponse()
+    text = reply.read()
+    connection.close()
+    return reply.status, json.loads(text) if text else None
+
+
+def call(token, method, path, body=None, status=200):
+    got, reply = send(token, method, path, body)
+    assert got == status, (method, path, got, str(reply)[:500])
+    return reply
+
+
+def log_in(name):
+    return call(None, "POST", "/login", {"name": name, "password": PASSWORD})["token"]
+
+
+def add_engineer(admin, name):
+    code = call(admin, "POST", "/engineers", {"name": name}, 201)["code"]
+    call(None, "POST", "/join", {"code": code, "password": PASSWORD}, 204)
+    return log_in(name)

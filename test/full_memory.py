@@ -1,0 +1,44 @@
+#!/usr/bin/env python3
+"""Fills the built server's memory. Quiet periods still end then, so the team has to be able to
+stop a proposal."""
+import time
+
+from served import WIDE, add_engineer, call, log_in, send, start
+
+
+def terms(rationale=""):
+    choice = {"topic": "db", "component": "/", "value": "pg"}
+    return {"title": "A plan", "rationale": rationale, "reversal": "easy", "choices": [choice]}
+
+
+def fill_memory(author, rationale):
+    """Makes and withdraws proposals until there's no room to save one."""
+    for _ in range(5_000):
+        status, reply = send(author, "POST", "/proposals", terms(rationale))
+        if status == 507:
+            return
+        if status == 503:  # There's too little left for a long request, at least for now.
+            time.sleep(0.05)
+            continue
+        assert status == 201, reply
+        send(author, "POST", f"/proposals/{reply['id']}/withdraw")
+    raise AssertionError("memory didn't fill up")
+
+
+server = start(STET_MEMORY="128M")
+try:
+    ann = log_in("ann")
+    bo, _, di = (add_engineer(ann, name) for name in ["bo", "cy", "di"])
+    disputed = call(di, "POST", "/proposals", terms(WIDE * 10_000), 201)["id"]
+    regretted = call(di, "POST", "/proposals", terms(), 201)["id"]
+    fill_memory(bo, WIDE * 10_000)
+    fill_memory(bo, "")
+
+    cy = log_in("cy")
+    objection = {"stance": "object", "comment": "No. " * 200}
+    assert "quiet_until" not in call(cy, "PUT", f"/proposals/{disputed}/review", objection)
+    call(cy, "POST", "/absences", {"until": "9999-01-01T00:00:00Z"}, 201)
+    assert call(di, "POST", f"/proposals/{regretted}/withdraw")["status"] == "withdrawn"
+    call(ann, "POST", "/engineers/bo/retire", {"successor": "ann"}, 204)
+finally:
+    server.kill()

@@ -44,6 +44,7 @@ data NewAbsence is Json { engineer: Text? = none, from: Moment? = none, until: M
 
 fn add(caller: SignedIn<Text>, request: Request, new: NewAbsence) -> Response {
   database.write(request, caller, (state, tx) => {
+    tx.allow_when_full()  // Quiet periods still end then, and an absence may hold one back.
     engineer = if new.engineer is some(name) {
       active_engineer(tx.members, name)
     } else {

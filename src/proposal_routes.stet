@@ -82,6 +82,9 @@ data NewReview is Json { stance: Stance, comment: Comment = "" }
 
 fn review(caller: SignedIn<Text>, request: Request, id: Str, new: NewReview) -> Response {
   database.write(request, caller, (state, tx) => {
+    // Quiet periods still end when the store is full, so a refused objection would pass for
+    // silence.
+    if new.stance is :object { tx.allow_when_full() }
     workflow.review(edit state, tx, id, new.stance, new.comment)
     http.json_of(200, view(state, tx.members, id))
   })

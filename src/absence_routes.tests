@@ -1,5 +1,5 @@
 import server/scenarios { wait }
-import ./scenes { Team, goes_away, with_team }
+import ./scenes { Team, decided, goes_away, proposed, status_of, with_team }
 
 with scenarios
 
@@ -28,5 +28,20 @@ test "an absence can be a teammate's, and has to end after it begins" {
     expect ann.post("/absences", `{"until":"2020-01-01T00:00:00Z"}`).text_at("error")
       == "empty_absence"
     expect ann.post("/absences", `{"until":"soon"}`).text_at("field") == "until"
+  })
+}
+
+test "a teammate can't stop a reviewer from recording that they're away" {
+  set_time_limit(120s)
+  with_team((Team { ann, bo, cy, .. }) => {
+    _ = decided(bo, "easy", ["db / pg"], [ann])
+    long_ago = `{"engineer":"bo","from":"2000-01-01T00:00:00Z","until":"2000-01-02T00:00:00Z"}`
+    for _ in 0..2_000 { expect cy.post("/absences", long_ago).status() == 201 }
+    expect cy.post("/absences", long_ago).text_at("error") == "too_many_absences"
+
+    expect bo.post("/absences", `{"until":"2030-01-01T00:00:00Z"}`).status() == 201
+    id = proposed(cy, "easy", ["db / mysql"])
+    wait(73h)
+    expect status_of(cy, id) == "open"
   })
 }

@@ -11,8 +11,6 @@ import ./paging { Page, Paging }
 import ./state { database }
 import ./workflow
 
-const max_absences_each = 2_000
-
 pub fn add_routes(edit router: http.Router<Text>) {
   router.read("GET /absences", list)
   router.write("POST /absences", add)
@@ -53,13 +51,10 @@ fn add(caller: SignedIn<Text>, request: Request, new: NewAbsence) -> Response {
 
     from = new.from else tx.now
     error.check(from < new.until, "an absence has to end after it begins", code: "empty_absence")
-    if state.absences.count_by(it => it.engineer, engineer) >= max_absences_each {
-      fail error.conflict("that engineer has too many absences", code: "too_many_absences")
-    }
 
     id = tx.new_id()
     absence = Absence { engineer, from, until: new.until }
-    state.absences.insert(id, absence)
+    workflow.record_absence(edit state, tx, id, absence)
     http.json_of(201, view(tx.members, id, absence))
   })
 }

@@ -82,6 +82,10 @@ pub spec fn State.is_clear_of(self, terms: Terms, decision: Str) -> Bool {
   }
 }
 
+pub fn State.absence_quota_used(self, engineer: Str) -> Int {
+  @absences.count_by(it => it.engineer, engineer)
+}
+
 pub fn State.reviewer_absences(self, round: Round) -> List<Absence> {
   // None is missed, so nobody who was away is taken to have been there.
   claim every id: Text {

@@ -1,6 +1,7 @@
 // The changes that take a proposal from its author to a decision.
 import error
 import server/saved_state { Tx }
+import ./absences { Absence }
 import ./adoption { enact }
 import ./approval { Review, Stance }
 import ./call_ins { is_current }
@@ -12,6 +13,7 @@ import ./state { State }
 // Quotas for each engineer.
 const max_proposals = 10_000
 const max_open_proposals = 20
+const max_recorded_absences = 2_000
 
 // An approval compares every open proposal with the rulings on its topics, while other writers
 // wait.
@@ -115,6 +117,28 @@ fn settle(edit state: State, id: Str, take proposal: Proposal, now: Moment) {
   } else {
     enact(edit state, id, proposal, now)
   }
+}
+
+pub fn record_absence(edit state: State, tx: Tx, id: Str, absence: Absence) {
+  // Whoever has room in their own quota can record anyone's absence.
+  claim succeeds == ((old state).absence_quota_used(tx.user_id) < 2_000)
+  claim if succeeds {
+    state.absences.row(id) is some(saved)
+      and saved.engineer == absence.engineer
+      and saved.from == absence.from
+      and saved.until == absence.until
+  }
+
+  // Nobody uses up another's quota, which would stop them from saying that they're away.
+  claim every other: Text {
+    other == tx.user_id or state.absence_quota_used(other) == (old state).absence_quota_used(other)
+  }
+
+  if state.absence_quota_used(absence.engineer) >= max_recorded_absences {
+    fail error.conflict("that engineer has too many absences", code: "too_many_absences")
+  }
+
+  state.absences.insert(id, absence)
 }
 
 // The part that has already passed stays, so that nobody is later taken to have been there.

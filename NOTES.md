@@ -50,7 +50,8 @@
   `a-z`, `0-9`, `-`, `_` and `.`, and starts with a letter or a digit. A component's path has up to 200.
 - A proposal has 1 to 20 choices, and only one for a topic and component. A title or a value has up to
   200 characters, a comment 2,000, and a rationale 10,000.
-- Each engineer may have 20 open proposals, 10,000 in all, and 2,000 absences. A proposal is refused
-  if it would take a topic past 500 choices in force, though those already open may still pass.
+- Each engineer may have 20 open proposals, and 10,000 in all. They may record 2,000 absences, their
+  own or a teammate's.
+- A proposal is refused if it would take a topic past 500 choices in force, though those already open may still pass.
 - When the server's memory is full, new proposals and approvals get 507, and quiet periods go on. An
   absence or an objection is still saved, unless its comment is over about 1,000 bytes.

@@ -1,7 +1,12 @@
 // When engineers are away.
 
 // It includes `from`, and not `until`.
-pub data Absence { engineer: Text, from: Moment, until: Moment } where from < until
+pub data Absence {
+  engineer: Text,
+  from: Moment,
+  until: Moment,
+  recorded_by: Text? = none,  // It uses their quota. Older rows use nobody's.
+} where from < until
 
 // Returns what's left of the absence if its engineer is back at `now`, or none if it hasn't begun.
 pub fn Absence.ended_at(self, now: Moment) -> Absence? {

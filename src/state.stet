@@ -43,10 +43,13 @@ pub ReplacementIndexes is store.Indexes<RulingKey, Replacement> {
   }
 }
 
-pub data AbsenceIndexes { engineer: store.Index<Text> }
+pub data AbsenceIndexes { engineer: store.Index<Text>, recorded_by: store.Index<Text> }
 
 pub AbsenceIndexes is store.Indexes<Text, Absence> {
-  fn add_keys(edit self, _id: Text, absence: Absence) { @engineer.add(absence.engineer) }
+  fn add_keys(edit self, _id: Text, absence: Absence) {
+    @engineer.add(absence.engineer)
+    if absence.recorded_by is some(recorder) { @recorded_by.add(recorder) }
+  }
 }
 
 pub type State {
@@ -83,7 +86,7 @@ pub spec fn State.is_clear_of(self, terms: Terms, decision: Str) -> Bool {
 }
 
 pub fn State.absence_quota_used(self, engineer: Str) -> Int {
-  @absences.count_by(it => it.engineer, engineer)
+  @absences.count_by(it => it.recorded_by, engineer)
 }
 
 pub fn State.reviewer_absences(self, round: Round) -> List<Absence> {

@@ -134,11 +134,11 @@ pub fn record_absence(edit state: State, tx: Tx, id: Str, absence: Absence) {
     other == tx.user_id or state.absence_quota_used(other) == (old state).absence_quota_used(other)
   }
 
-  if state.absence_quota_used(absence.engineer) >= max_recorded_absences {
-    fail error.conflict("that engineer has too many absences", code: "too_many_absences")
+  if state.absence_quota_used(tx.user_id) >= max_recorded_absences {
+    fail error.conflict("you've recorded too many absences", code: "too_many_absences")
   }
 
-  state.absences.insert(id, absence)
+  state.absences.insert(id, Absence { ..absence, recorded_by: tx.user_id })
 }
 
 // The part that has already passed stays, so that nobody is later taken to have been there.

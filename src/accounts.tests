@@ -1,4 +1,4 @@
-import server/scenarios { anonymous }
+import server/scenarios { TestClient, anonymous, start }
 import ./scenes { accept, add_engineer, send_invite, send_retire, signed_in, with_server }
 
 with scenarios
@@ -51,5 +51,18 @@ test "only an admin retires someone, which ends their session or their invitatio
     expect bo.get("/inbox").status() == 401
     expect accept(code, "cy").status() == 403
     expect send_invite(ann, each("bo", "cy")).status() == 409
+  })
+}
+
+fn add_second_admin() -> TestClient {
+  start(["ADMIN_NAME=zoe", "ADMIN_PASSWORD=zoe password"])
+  signed_in("zoe")
+}
+
+test "a retired admin can't get back in with an invitation that they kept" {
+  with_server(() => {
+    code = send_invite(signed_in("ann"), "puppet").text_at("code")
+    expect send_retire(add_second_admin(), "ann", "zoe").status() == 204
+    expect accept(code, "puppet").status() == 403
   })
 }

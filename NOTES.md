@@ -44,8 +44,9 @@
   answered or were required for.
 - An admin is trusted: they could invite accounts of their own, or retire someone who objects. They
   can't retire themselves. Starting the server with a new `ADMIN_NAME` adds another admin.
-- An invitation code works once, within a week. There's no password reset, so an engineer who forgets
-  theirs is invited under a new name, which then succeeds the old one.
+- An invitation code works once, within a week. Retiring an admin ends every unused code, whoever made it.
+- There's no password reset, so an engineer who forgets theirs is invited under a new name, which then
+  succeeds the old one.
 - Topics and components aren't registered, so a misspelled one is a new one. A name has up to 64 of
   `a-z`, `0-9`, `-`, `_` and `.`, and starts with a letter or a digit. A component's path has up to 200.
 - A proposal has 1 to 20 choices, and only one for a topic and component. A title or a value has up to

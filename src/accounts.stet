@@ -7,6 +7,7 @@ import server/auth
 import server/http { Anyone, Created, NoLimit, Reply, Request, Response, SignedIn, Staff }
 import server/members { Members }
 import server/password_reset
+import server/saved_state { Tx }
 import server/verbs { Verbs }
 import ./restarts
 import ./state { database }
@@ -84,9 +85,20 @@ fn retire(admin: Staff<Text>, request: Request, name: Str, handover: Handover) -
     error.check(successor != leaver.id, "nobody can succeed themselves", code: "own_successor")
 
     members.disable(edit tx, leaver.id, members.allowed_by_app(), database)
+    if leaver.role >= admin_role { end_invitations(edit tx, members.as_staff(admin)) }
     restarts.retire(edit state, tx, leaver.id, successor)
     http.empty(204)
   })
+}
+
+// An admin who leaves could come back with any code that they kept. Nothing records who made each
+// code, so they all end. Signing an invitee out is what ends theirs.
+fn end_invitations(edit tx: Tx, permission: members.Permission) {
+  for member in tx.members.list().items {
+    if standing(member) is :invited {
+      members.end_sessions(edit tx, member.id, permission, database)
+    }
+  }
 }
 
 data Acceptance is Json { code: Text, password: account.Password }

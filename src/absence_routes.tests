@@ -45,3 +45,14 @@ test "a teammate can't stop a reviewer from recording that they're away" {
     expect status_of(cy, id) == "open"
   })
 }
+
+test "an absence's times are shown in RFC 3339, even if they're outside its years in UTC" {
+  with_team((Team { ann, bo, .. }) => {
+    always = `{"from":"0000-01-01T00:00:00+01:00","until":"9999-12-31T23:59:59-05:00"}`
+    expect bo.post("/absences", always).status() == 201
+
+    shown = ann.get("/absences")
+    expect shown.text_at("items.0.until") == "9999-12-31T23:59:59.999999Z"
+    expect shown.text_at("items.0.from") == "0000-01-01T00:00:00.000Z"
+  })
+}

@@ -2,6 +2,7 @@
 // it can only hold a proposal back. Only the engineer who is away can end it.
 import error
 import json { Json }
+import time
 import server/http { Request, Response, SignedIn }
 import server/members { Members }
 import server/verbs { Verbs }
@@ -17,14 +18,15 @@ pub fn add_routes(edit router: http.Router<Text>) {
   router.write("DELETE /absences/:id", end)
 }
 
-data AbsenceView is Json { id: Text, engineer: Text, from: Moment, until: Moment }
+// A caller's UTC offset can take a time outside RFC 3339's years, and `time.format` keeps to those.
+data AbsenceView is Json { id: Text, engineer: Text, from: Text, until: Text }
 
 fn view(team: Members, id: Str, absence: Absence) -> AbsenceView {
   AbsenceView {
     id,
     engineer: name_of(team, absence.engineer),
-    from: absence.from,
-    until: absence.until,
+    from: time.format(absence.from),
+    until: time.format(absence.until),
   }
 }
 

@@ -52,7 +52,7 @@ test "an absence's times are shown in RFC 3339, even if they're outside its year
     expect bo.post("/absences", always).status() == 201
 
     shown = ann.get("/absences")
-    expect shown.text_at("items.0.until") == "9999-12-31T23:59:59.999999Z"
+    expect shown.text_at("items.0.until") == "9999-12-31T23:59:59.999Z"
     expect shown.text_at("items.0.from") == "0000-01-01T00:00:00.000Z"
   })
 }

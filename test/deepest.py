@@ -1,0 +1,43 @@
+#!/usr/bin/env python3
+"""Fills one topic as far as a team can, with components that are nested as deeply as they can be,
+and checks that the built server still has time to approve proposals."""
+from served import add_engineer, call, log_in, start
+
+CHAIN = ["/a" * depth for depth in range(1, 98)]
+LEAVES = [f"{CHAIN[-1]}/{i:05}" for i in range(2_403)]
+
+
+def propose(author, components, topic="db"):
+    choices = [{"topic": topic, "component": part, "value": "pg"} for part in components]
+    terms = {"title": "A plan", "reversal": "easy", "choices": choices}
+    return call(author, "POST", "/proposals", terms, 201)["id"]
+
+
+def approve(reviewer, proposal):
+    reply = call(reviewer, "PUT", f"/proposals/{proposal}/review", {"stance": "approve"})
+    assert reply["status"] == "approved"
+
+
+def twenties(components):
+    return [components[at : at + 20] for at in range(0, len(components), 20)]
+
+
+server = start()
+try:
+    ann = log_in("ann")
+    bo, cy, di, ed = (add_engineer(ann, name) for name in ["bo", "cy", "di", "ed"])
+    for components in twenties(CHAIN + LEAVES[:383]):
+        approve(ann, propose(bo, components))
+
+    # Each of these would just fill the topic, and they're all open before any of them passes.
+    authors = [ann, bo, cy, di, ed] * 20
+    rivals = [propose(author, parts) for author, parts in zip(authors, twenties(LEAVES[383:]))]
+    for author, proposal in zip(authors, rivals):
+        approve(ann if author == bo else bo, proposal)
+
+    # Each approval is compared with all of these, even one on another topic.
+    rivals = [propose(author, LEAVES[:20]) for author in authors[:99]]
+    approve(bo, propose(ed, ["/"], topic="lint"))
+    approve(bo, rivals[0])
+finally:
+    server.kill()

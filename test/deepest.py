@@ -4,7 +4,7 @@ and checks that the built server still has time to approve proposals."""
 from served import add_engineer, call, log_in, start
 
 CHAIN = ["/a" * depth for depth in range(1, 98)]
-LEAVES = [f"{CHAIN[-1]}/{i:05}" for i in range(2_403)]
+LEAVES = [f"{CHAIN[-1]}/{i:05}" for i in range(2_500)]
 
 
 def propose(author, components, topic="db"):
@@ -22,22 +22,30 @@ def twenties(components):
     return [components[at : at + 20] for at in range(0, len(components), 20)]
 
 
-server = start()
-try:
+def fill_and_approve(chain):
     ann = log_in("ann")
     bo, cy, di, ed = (add_engineer(ann, name) for name in ["bo", "cy", "di", "ed"])
-    for components in twenties(CHAIN + LEAVES[:383]):
+    batches = twenties(chain + LEAVES)
+    for components in batches[:24]:
         approve(ann, propose(bo, components))
 
     # Each of these would just fill the topic, and they're all open before any of them passes.
     authors = [ann, bo, cy, di, ed] * 20
-    rivals = [propose(author, parts) for author, parts in zip(authors, twenties(LEAVES[383:]))]
-    for author, proposal in zip(authors, rivals):
+    rivals = [propose(author, components) for author, components in zip(authors, batches[24:])]
+    for author, proposal in zip(authors, rivals, strict=True):
         approve(ann if author == bo else bo, proposal)
 
     # Each approval is compared with all of these, even one on another topic.
     rivals = [propose(author, LEAVES[:20]) for author in authors[:99]]
     approve(bo, propose(ed, ["/"], topic="lint"))
     approve(bo, rivals[0])
-finally:
-    server.kill()
+
+
+# None, half or all of the components around the leaves have choices of their own.
+for depth in [0, len(CHAIN) // 2, len(CHAIN)]:
+    server = start(DATA=f"data{depth}")
+    try:
+        fill_and_approve(CHAIN[:depth])
+    finally:
+        server.kill()
+        server.wait()

@@ -41,14 +41,14 @@ pub fn Topic.source(self, component: Str) -> Text? {
     }
   }
 
-  var nearest: Text? = none
-  for candidate, _ in @rulings {
-    if not covers(candidate, component) { continue }
-    if nearest is some(found) and found.size >= candidate.size { continue }
-    nearest = candidate
+  // An approval calls this many times, so it looks up the paths around the component, and doesn't
+  // read the whole topic.
+  for size in reverse 0..component.size + 1 {
+    outer = component.slice(0, size) else continue
+    if covers(outer, component) and @rulings.has(outer) { return outer }
   }
 
-  nearest
+  none
 }
 
 // Returns the components inside `component` that have rulings of their own, in order.

@@ -1,5 +1,5 @@
 import server/scenarios { anonymous }
-import ./scenes { add_engineer, proposed, signed_in, terms, with_server }
+import ./scenes { add_engineer, approves, decided, proposed, signed_in, terms, with_server }
 
 with scenarios
 
@@ -48,5 +48,32 @@ test "only its author withdraws a proposal, which makes room for another" {
     expect bo.post("/proposals/{ids[0]}/withdraw", "").text_at("status") == "withdrawn"
     expect bo.post("/proposals/{ids[0]}/withdraw", "").status() == 409
     expect bo.post("/proposals", terms("easy", ["db / pg"])).status() == 201
+  })
+}
+
+// Replaces every choice inside `swept`, and makes as many new ones inside `added`.
+fn exchange(swept: Str, added: Str) -> Text {
+  choices = List.filled_by(20, i => if i == 0 { "db {swept} sweep" } else { "db {added}/{i} pg" })
+  terms("easy", choices.map(choice => choice[..]))
+    .replace(`"sweep"`, `"sweep","replaces_exceptions":true`)
+}
+
+test "a topic that open proposals took past its limit can change, but can't grow again" {
+  set_time_limit(120s)
+  with_server(() => {
+    ann = signed_in("ann")
+    bo = add_engineer(ann, "bo")
+    for part in 0..25 {
+      id = bo.post("/proposals", exchange("/{part}", "/{part}")).text_at("id")
+      expect approves(ann, id) == "approved"
+    }
+
+    // Both count on the room that's made in "/0", so together they add 19 to a full topic.
+    rivals = ["/x", "/y"].map(added => bo.post("/proposals", exchange("/0", added)).text_at("id"))
+    for id in rivals { expect approves(ann, id) == "approved" }
+
+    expect bo.post("/proposals", exchange("/1", "/z")).status() == 409
+    _ = decided(bo, "easy", ["db /1 mysql"], [ann])
+    expect bo.post("/proposals", exchange("/", "/z")).status() == 201
   })
 }

@@ -128,6 +128,20 @@ pub fn Topic.adopting(self, choices: [Choice], decision: Str) -> Topic {
   Topic { rulings }
 }
 
+pub fn Topic.has_room_for(self, choices: [Choice], limit: Int) -> Bool {
+  @adopting(choices, "").rulings.size <= max(limit, @rulings.size)
+}
+
+// Choices that would leave a topic over its limit bring it no new component, even if other
+// decisions have changed it by the time that they pass.
+pub proof fn a_full_topic_gains_nothing(topic: Topic, choices: [Choice], limit: Int, later: Topic) {
+  claim if topic.has_room_for(choices, limit) and topic.adopting(choices, "").rulings.size > limit {
+    every component, _ in later.adopting(choices, "").rulings {
+      later.rulings.has(component) or topic.rulings.has(component)
+    }
+  }
+}
+
 // A decision changes nothing for a component that none of its choices covers.
 pub proof fn the_rest_stays_in_force(
   topic: Topic,

@@ -31,7 +31,7 @@ pub fn propose(edit state: State, tx: Tx, id: Str, terms: Terms) {
 
   for name, choices in terms.choices_by_topic() {
     topic = state.topics.get(name) else continue
-    if topic.adopting(choices, id).rulings.size > max(max_rulings_per_topic, topic.rulings.size) {
+    if not topic.has_room_for(choices, max_rulings_per_topic) {
       fail error.conflict("a topic has choices for too many components", code: "topic_full")
     }
   }

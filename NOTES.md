@@ -53,6 +53,7 @@
   200 characters, a comment 2,000, and a rationale 10,000.
 - Each engineer may have 20 open proposals, and 10,000 in all. They may record 2,000 absences, their
   own or a teammate's.
-- A proposal is refused if it would take a topic past 500 choices in force, though those already open may still pass.
+- A proposal that adds a component to a topic is refused if it would leave that with over 500 choices
+  in force. Those already open may still pass.
 - When the server's memory is full, new proposals and approvals get 507, and quiet periods go on. An
   absence or an objection is still saved, unless its comment is over about 1,000 bytes.

@@ -129,7 +129,8 @@ pub fn Topic.adopting(self, choices: [Choice], decision: Str) -> Topic {
 }
 
 pub fn Topic.has_room_for(self, choices: [Choice], limit: Int) -> Bool {
-  @adopting(choices, "").rulings.size <= max(limit, @rulings.size)
+  choices.all(choice => @rulings.has(choice.component))
+    or @adopting(choices, "").rulings.size <= limit
 }
 
 // Choices that would leave a topic over its limit bring it no new component, even if other

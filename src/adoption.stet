@@ -3,13 +3,20 @@ part proofs/adoption
 
 import ./call_ins { all_are_current, is_current }
 import ./proposals { Proposal, Terms }
-import ./restarts { is_kept_or_restarted, is_stored_open, restart_overlapping }
+import ./restarts { has_no_approvals, is_kept_or_restarted, is_stored_open, restart_overlapping }
 import ./state { Replacement, RulingKey, State, approves, has_just_ended, is_newly_decided }
 import ./topics { Choice, Topic }
 
 // Saves a proposal that has just been approved, and all that follows from that.
 pub fn enact(edit state: State, id: Str, decision: Proposal, now: Moment) {
   proved require is_stored_open(state, id, decision) and decision.status() is :approved
+
+  // No approval that was given before this decision counts toward overriding it.
+  claim every other: Text {
+    if state.proposals.row(other) is some(rival) and rival.is_open() {
+      has_no_approvals(rival) or state.is_clear_of(rival.terms, id)
+    }
+  }
 
   // These are what the proofs of `State.rules` need to know.
   claim identical(state.proposals.row(id), some(decision))

@@ -59,13 +59,19 @@ pub spec fn is_stored_open(state: State, id: Str, proposal: Proposal) -> Bool {
     and stored.terms == proposal.terms
 }
 
-// An open proposal has a current round, or else was left alone because it doesn't overlap
+// An open proposal has a new and current round, or else was left alone because it doesn't overlap
 // `decision`.
 spec fn is_dealt_with(before: State, after: State, id: Str, decision: Str) -> Bool {
   if after.proposals.row(id) is some(proposal) and proposal.is_open() {
-    is_current(after, proposal)
+    (is_current(after, proposal) and has_no_approvals(proposal))
       or (identical(before.proposals.row(id), some(proposal))
         and before.is_clear_of(proposal.terms, decision))
+  }
+}
+
+pub spec fn has_no_approvals(proposal: Proposal) -> Bool {
+  every engineer: Text {
+    proposal.round.reviews.get(engineer)?.stance != some(:approve)
   }
 }
 
@@ -130,6 +136,9 @@ pub fn retire(edit state: State, tx: Tx, leaver: Str, successor: Str) {
 
   claim if all_are_current(old state) { all_are_current(state) }
 
+  // Nothing that the leaver proposed can still pass, and nothing that they said still counts.
+  claim every id: Text { is_free_of(state, id, leaver) }
+
   spec before = state
   state.successors.insert(leaver, successor)
   prove every other: Proposal {
@@ -160,12 +169,20 @@ pub fn retire(edit state: State, tx: Tx, leaver: Str, successor: Str) {
       }
     }
 
+    invariant every other: Text { _rest.has(other) or is_free_of(state, other, leaver) }
+
     if proposal.author == leaver {
       save(edit state, id, Proposal { ..proposal, closing: Closing { at: tx.now, basis: none } })
     } else if proposal.round.reviewers.has(leaver) or proposal.round.reviews.has(leaver) {
       found = overlaps.find(state, proposal.terms)
       save(edit state, id, restarted(state, proposal, found, tx.now))
     }
+  }
+}
+
+spec fn is_free_of(state: State, id: Str, leaver: Str) -> Bool {
+  if state.proposals.row(id) is some(proposal) and proposal.is_open() {
+    proposal.author != leaver and proposal.round.reviews.get(leaver) is none
   }
 }
 

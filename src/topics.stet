@@ -119,6 +119,13 @@ pub fn Topic.adopting(self, choices: [Choice], decision: Str) -> Topic {
     }
   }
 
+  // A ruling only disappears if a choice around it asks to replace its exceptions.
+  claim every other, _ in @rulings {
+    result.rulings.has(other) or any choice in choices {
+      choice.replaces_exceptions and covers(choice.component, other)
+    }
+  }
+
   var rulings = copy @rulings
   rulings.retain((source, _) => not choices.any(choice => choice.replaces(source)))
   for choice in choices {

@@ -95,17 +95,18 @@ fn set_up(name: Str) -> Customer {
   _ = proposed(admin, "easy", ["{name}-db /api sqlite"])
   _ = proposed(engineer, "hard", ["{name}-queue / kafka"])
 
-  retirement = admin.new_request("POST", "/engineers/{name}-leaves/retire", `{"successor":"ann"}`)
+  // Every route is shared, so `leavers` wouldn't try any of them. `refused` does.
+  expect send_retire(admin, "{name}-leaves", "ann").status() == 204
+  team_routes = "/* except /governing /replaced /decisions/:id /join /login /healthz"
   Customer {
     people: [engineer],
     staff: [admin],
     staff_only: ["POST /engineers", "POST /engineers/:name/retire"],
-    refused: [(anonymous(), "/* except /governing /replaced /decisions/:id /join /login /healthz")],
-    leavers: [(leaver, retirement)],
+    refused: [(anonymous(), team_routes), (leaver, team_routes)],
   }
 }
 
-test "the team's routes refuse strangers, and the admin's refuse engineers" {
+test "the team's routes refuse strangers and leavers, and the admin's refuse engineers" {
   set_time_limit(5m)
   access_test.run(with_server, set_up, [
     :shared("/*"),

@@ -5,13 +5,21 @@
   component, and approved decisions, are public to whoever can reach the server. Proposals under
   review, reviews and absences are for the team alone. But a decision's id shows when it was proposed,
   so anyone can see how long it took, and might guess from that at silence, an objection or an absence.
+  The alternatives are random ids, or sign-in for every route.
 - **How much presence ends "away throughout"?** Taken literally: any moment of the quiet period. So
-  someone who leaves a minute after a proposal is made still counts as silent.
+  someone who leaves a minute after a proposal is made still counts as silent, and so does someone with
+  a second's gap between two absences. The alternative is a minimum, such as 8 hours.
+- **Does time count while the server is down, or its disk is full?** Taken as yes. So a proposal made
+  just before a three-day outage passes as that ends, though nobody could object, which is less than
+  rule 8 suggests. The alternative is to begin open quiet periods again after a long outage.
 - **What happens once a reviewer who was away throughout is back?** Their silence still doesn't
   count for that quiet period, so the proposal waits for their answer, or for a new quiet period.
   Once they approve, the silence of the other reviewers counts as usual.
 - **Can a proposal that calls itself easy undo a hard decision by silence?** Taken as no. If it
   replaces part of a hard decision, or makes an exception to one, it's reviewed as hard.
+- **Is that proposal then a hard decision itself?** Taken as no: it keeps the cost that its author
+  stated. So once the team has agreed to it, even with the same value, silence can replace it. The
+  alternative is to keep the cost that it was reviewed at, and then a hard choice never becomes easy.
 - **The spec gives no numbers.** The quiet period is 72 hours, so a weekend can't swallow it. A hard
   proposal needs two teammates, who with its author are a majority of five.
 
@@ -25,6 +33,7 @@
 7. What we approved is never rewritten or lost.
 8. If I'm called in, my silence only counts once I've had the whole quiet period to answer.
 9. No public reply shows an unapproved proposal, a review or an absence, even by a count or a refusal.
+10. Once I've been retired, no session, password or unused invitation of mine lets me back in.
 
 ## Other rules
 - A proposal can't be edited. Its author withdraws it and makes another, and can't review it.
@@ -34,8 +43,7 @@
   reviewers and cost are worked out afresh, approvals are dropped, objections stay, and a new quiet
   period begins.
 - A wider decision isn't overlapped where an exception already stands between it and the new choice.
-- A decision keeps the cost that its author stated, even if it was reviewed as hard.
-- The quiet period is clock time. It includes weekends, and time when the server was down.
+- The quiet period is clock time, and includes weekends.
 - Nobody is sent mail. Being called in means that the proposal is in your inbox.
 - Anyone on the team can record an absence for a teammate, even in the past, which doesn't undo an
   approval. Only the absent engineer can end it. An absence includes `from`, and not `until`.

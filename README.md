@@ -64,16 +64,20 @@ safely with an `idempotency-key` header.
 
 ## What's proved, and what isn't
 The numbers are those of the rules in [NOTES.md](NOTES.md). The proofs take the store's word for its
-tables, and say nothing of a request that panics, which saves nothing.
+tables, and say nothing of a request that panics or runs out of time or room, which saves nothing.
 
 **Proved of the functions that decide:**
 - A component covers just the paths that begin with all of its names, so `/api` doesn't cover `/api2`.
 - Of a topic's choices that cover a component, exactly one is the most specific, and it governs (1).
-- A decision changes nothing for a component that none of its choices covers (2).
+- A decision changes nothing for a component that none of its choices covers, and only removes an
+  exception if it asks to (2).
 - The overlaps that are found are just those with stored choices, each with its decision's cost and
   its present owner, however many people have retired in between.
 - If a proposal would change what governs any component, the owner of what governs it now is a
   required reviewer, unless they're the author. If that decision is hard, so is the review (3, 4).
+- An approval that was given before a decision passed never counts toward overriding it (3).
+- Retiring someone leaves no open proposal of theirs, and no review of theirs on an open one.
+- Whoever has room in their own quota can record anyone's absence, and that uses nobody else's (5).
 - The verdict on a proposal is just what the table above says. So nothing passes over an objection,
   silence never approves a hard proposal, and a required reviewer's silence never counts if their
   stored absences cover the whole quiet period (4, 5, 6).
@@ -106,5 +110,7 @@ twice, and that a new proposal or replacement doesn't reuse a key. The proofs ab
 - That `/governing` and `/replaced` tell a stranger nothing about unapproved proposals, reviews or
   absences (9). The server is run with and without each secret, and its public replies are compared. How
   long they take isn't.
+- That only signed-in engineers propose and review, and that a leaver or a retired admin is kept out (10).
 - The spelling of names, the inbox and the other replies, sign-in, races, crashes and disk faults.
-  test/largest.py runs the built server with full topics and the longest texts.
+- The limits. The scripts in test/ run the built server with full topics and the longest texts, with the
+  deepest components, and with its memory full, when objections and absences still have to be saved.

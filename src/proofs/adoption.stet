@@ -25,7 +25,6 @@ proof fn adoption_keeps_the_rules(before: State, after: State, id: Str, terms: T
       and ruling.decision == id
   } by {
     prove terms.choices_on(choice.topic).has(choice)
-    prove has_adopted(before, after, choice.topic, terms.choices_on(choice.topic), id, now)
   }
 
   prove every name: Text {
@@ -41,7 +40,6 @@ proof fn adoption_keeps_the_rules(before: State, after: State, id: Str, terms: T
         and has_just_ended(before, after, key, row, now)
     }
   } by {
-    prove not is_left_alone(before, after, key.0)
     prove has_adopted(before, after, key.0, terms.choices_on(key.0), id, now)
   }
 }

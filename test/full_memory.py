@@ -11,17 +11,21 @@ def terms(rationale=""):
     return {"title": "A plan", "rationale": rationale, "reversal": "easy", "choices": [choice]}
 
 
-def fill_memory(author, rationale):
-    """Makes and withdraws proposals until there's no room to save one."""
-    for _ in range(5_000):
-        status, reply = send(author, "POST", "/proposals", terms(rationale))
-        if status == 507:
-            return
-        if status == 503:  # There's too little left for a long request, at least for now.
-            time.sleep(0.05)
-            continue
-        assert status == 201, reply
+def use_memory(author, rationale):
+    status, reply = send(author, "POST", "/proposals", terms(rationale))
+    if status == 201:
         send(author, "POST", f"/proposals/{reply['id']}/withdraw")
+    return status
+
+
+def fill_memory(author):
+    """Makes proposals until there's no room for the shortest. Long ones get 503 a little sooner."""
+    for _ in range(9_000):
+        if any(use_memory(author, WIDE * size) == 201 for size in [10_000, 1_000]):
+            continue
+        if use_memory(author, "") == 507:
+            return
+        time.sleep(0.01)
     raise AssertionError("memory didn't fill up")
 
 
@@ -31,8 +35,7 @@ try:
     bo, _, di = (add_engineer(ann, name) for name in ["bo", "cy", "di"])
     disputed = call(di, "POST", "/proposals", terms(WIDE * 10_000), 201)["id"]
     regretted = call(di, "POST", "/proposals", terms(), 201)["id"]
-    fill_memory(bo, WIDE * 10_000)
-    fill_memory(bo, "")
+    fill_memory(bo)
 
     cy = log_in("cy")
     objection = {"stance": "object", "comment": "No. " * 200}

@@ -62,21 +62,32 @@ test "whatever fails, a decision takes effect whole or not at all, and only once
     reviewer = ann.with_header("idempotency-key", "review")
     reply = simulate(() => send_review(reviewer, second, "approve"))
 
+    // A write that got no clear answer may still be on its way to the disk. It has to be whole
+    // meanwhile, but two reads can only be compared once it has settled.
+    at_once = governing_decision(first)
+    expect at_once == second or (at_once == first and reply.end is not :status(200))
+    wait(10s)
+
     is_approved = status_of(ann, second) == "approved"
-    if reply.end is :status(200) { expect is_approved }
-    expect_governing(if is_approved { second } else { first }, if is_approved { 1 } else { 0 })
+    if at_once == second { expect is_approved }
+    expect governing_decision(first) == if is_approved { second } else { first }
 
     expect approves(reviewer, second) == "approved"
-    expect_governing(second, 1)
+    expect governing_decision(first) == second
   })
 }
 
-fn expect_governing(decision: Str, replaced_count: Int) {
+// Returns the decision that governs both topics. Unless it's `first`, it has replaced that once.
+fn governing_decision(first: Str) -> Text {
   shown = anonymous().get("/governing?component=/")
+  decision = shown.text_at("items.0.governing.decision")
   for topic in 0..2 {
     expect shown.text_at("items.{topic}.governing.decision") == decision
-    expect shown.int_at("items.{topic}.replaced.items.size") == replaced_count
+    expect shown.int_at("items.{topic}.replaced.items.size")
+      == if decision == first { 0 } else { 1 }
   }
+
+  decision
 }
 
 // Takes one engineer through every route, so that the next two tests have requests to vary.

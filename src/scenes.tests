@@ -1,6 +1,6 @@
 // Steps for the tests that run the real server on a simulated network, disk and clock.
 import json
-import server/scenarios { Reply, TestClient, anonymous, as_user }
+import server/scenarios { Reply, TestClient, anonymous, as_user, wait }
 import ./main
 
 pub fn with_server(scene: fn()) {
@@ -71,6 +71,16 @@ pub fn decided(author: TestClient, reversal: Str, choices: [Str], reviewers: [Te
   expect reviewers.map(reviewer => approves(reviewer, id)).last() == some("approved")
   id
 }
+
+// Has Bo make an easy choice, and returns the id of Ann's easy proposal to replace it.
+pub fn replacing_bos_choice(ann: TestClient, bo: TestClient) -> Text {
+  _ = decided(bo, "easy", ["logging / json"], [ann])
+  proposed(ann, "easy", ["logging / text"])
+}
+
+// Lets time pass with the server running. A plain `wait` of several days moves the clock by over an
+// hour at a time, which the server can't tell from having been stopped.
+pub fn idle_for(time: Duration) { wait(time, jumps: time / 45m + 1) }
 
 // Records an absence between these times from now, and returns its id.
 pub fn goes_away(engineer: TestClient, from: Duration, until: Duration) -> Text {

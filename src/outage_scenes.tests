@@ -1,0 +1,85 @@
+// What an outage does to quiet periods, on the whole server.
+import server/scenarios { kill, set_disk_fault, start, wait }
+import ./scenes {
+  Team, approves, goes_away, idle_for, replacing_bos_choice, send_review, status_of, with_team,
+}
+
+with scenarios
+
+fn stop_for(time: Duration) {
+  kill()
+  wait(time)
+  start([])
+}
+
+test "a quiet period starts again after a long stop, even for the first request" {
+  with_team((Team { ann, bo, cy, .. }) => {
+    id = replacing_bos_choice(ann, bo)
+    idle_for(1h)
+    stop_for(80h)
+
+    shown = send_review(cy, id, "approve")
+    expect shown.text_at("status") == "open" and shown.json_at("waiting_for") == `["bo"]`
+    expect shown.is_time_near("quiet_until", 72h)
+    idle_for(71h)
+    expect status_of(ann, id) == "open"
+    idle_for(2h)
+    expect ann.get("/proposals/{id}").text_at("approved_by") == "silence"
+  })
+}
+
+test "a full disk approves nothing, and the approvals that were given before it still count" {
+  with_team((Team { ann, bo, cy, .. }) => {
+    id = replacing_bos_choice(ann, bo)
+    idle_for(1h)
+    expect approves(cy, id) == "open"
+    idle_for(1h)
+    set_disk_fault(:full)
+    idle_for(1h)
+    expect send_review(bo, id, "object").status() == 507
+    idle_for(79h)
+    set_disk_fault(:ok)
+    idle_for(2h)
+
+    shown = ann.get("/proposals/{id}")
+    expect shown.text_at("status") == "open" and shown.text_at("reviews.0.engineer") == "cy"
+    expect send_review(bo, id, "approve").text_at("approved_by") == "agreement"
+  })
+}
+
+test "neither a short stop nor a lack of requests is an outage" {
+  with_team((Team { ann, bo, .. }) => {
+    id = replacing_bos_choice(ann, bo)
+    idle_for(10h)
+    stop_for(5m)
+    idle_for(63h - 5m)
+    expect ann.get("/proposals/{id}").text_at("approved_by") == "silence"
+  })
+}
+
+test "a stop of two hours is followed by a full quiet period" {
+  with_team((Team { ann, bo, .. }) => {
+    id = replacing_bos_choice(ann, bo)
+    idle_for(10h)
+    stop_for(2h)
+    idle_for(71h)
+    expect status_of(ann, id) == "open"
+    idle_for(2h)
+    expect status_of(ann, id) == "approved"
+  })
+}
+
+test "a quiet period that ended before an outage doesn't start again" {
+  with_team((Team { ann, bo, .. }) => {
+    _ = goes_away(bo, -1h, 100h)
+    id = replacing_bos_choice(ann, bo)
+    stopped = each(110h, 72h + 5s)
+    idle_for(stopped)
+    stop_for(120h - stopped)
+    idle_for(80h)
+
+    shown = ann.get("/proposals/{id}")
+    expect shown.text_at("status") == "open" and shown.json_at("waiting_for") == `["bo"]`
+    expect shown.is_time_near("quiet_until", 72h - 200h)
+  })
+}

@@ -1,5 +1,5 @@
 // What an outage does to quiet periods, on the whole server.
-import server/scenarios { kill, set_disk_fault, start, wait }
+import server/scenarios { kill, main_host, power_loss, send_sigterm, set_disk_fault, start, wait }
 import ./scenes {
   Team, approves, goes_away, idle_for, replacing_bos_choice, send_review, status_of, with_team,
 }
@@ -81,5 +81,72 @@ test "a quiet period that ended before an outage doesn't start again" {
     shown = ann.get("/proposals/{id}")
     expect shown.text_at("status") == "open" and shown.json_at("waiting_for") == `["bo"]`
     expect shown.is_time_near("quiet_until", 72h - 200h)
+  })
+}
+
+// With `only_the_reserve` left, the store still saves a few kinds of change, such as an admin's.
+type Outage = killed | shut_down | no_power | full_disk | only_the_reserve | bad_disk | hung_disk
+
+fn Outage.begin(self) {
+  match self {
+    :killed => kill()
+    :shut_down => send_sigterm()
+    :no_power => power_loss()
+    :full_disk => set_disk_fault(:full, optional: true)
+    :only_the_reserve => main_host().edit_disk(disk => { disk.free_bytes = 0 })
+    :bad_disk => set_disk_fault(:error, optional: true)
+    :hung_disk => set_disk_fault(:slow(1_000h), optional: true)
+  }
+}
+
+fn Outage.end(self) {
+  match self {
+    :killed | :shut_down | :no_power => start([])
+    :only_the_reserve => main_host().edit_disk(disk => { disk.free_bytes = 1 << 30 })
+    :full_disk | :bad_disk | :hung_disk => set_disk_fault(:ok)
+  }
+}
+
+test "silence approves 72 hours after any long outage, and a short one changes nothing" {
+  set_time_limit(5m)
+  outage = each(Outage.all)
+  begins = each(30s, 40h, 72h - 30s)
+  length = each(10m - 1s, 1h + 1s, 80h)
+  with_team((Team { ann, bo, .. }) => {
+    id = replacing_bos_choice(ann, bo)
+    usual_end = Clock.now() + 72h
+    idle_for(begins)
+    outage.begin()
+    idle_for(length)
+    outage.end()
+
+    left = if length > 1h { 72h } else { usual_end - Clock.now() }
+    if left > 0s {
+      expect ann.get("/proposals/{id}").is_time_near("quiet_until", left)
+      for list in ["/inbox", "/proposals", "/proposals?status=open"] {
+        expect bo.get(list).is_time_near("items.0.quiet_until", left)
+      }
+
+      idle_for(left - 5s)
+      expect status_of(ann, id) == "open"
+    }
+
+    idle_for(3m)
+    expect ann.get("/proposals/{id}").text_at("approved_by") == "silence"
+  })
+}
+
+test "a review that's saved in a full disk's reserve doesn't let silence count" {
+  with_team((Team { ann, bo, cy, .. }) => {
+    id = replacing_bos_choice(cy, bo)
+    idle_for(72h - 10m)
+    Outage.only_the_reserve.begin()
+    idle_for(each(30m, 5h))
+    expect approves(ann, id) == "open"
+    idle_for(50m)
+    Outage.only_the_reserve.end()
+
+    idle_for(72h - 1m)
+    expect status_of(ann, id) == "open"
   })
 }

@@ -72,10 +72,10 @@ pub fn decided(author: TestClient, reversal: Str, choices: [Str], reviewers: [Te
   id
 }
 
-// Has Bo make an easy choice, and returns the id of Ann's easy proposal to replace it.
-pub fn replacing_bos_choice(ann: TestClient, bo: TestClient) -> Text {
-  _ = decided(bo, "easy", ["logging / json"], [ann])
-  proposed(ann, "easy", ["logging / text"])
+// Has Bo make an easy choice, and returns the id of an easy proposal to replace it.
+pub fn replacing_bos_choice(author: TestClient, bo: TestClient) -> Text {
+  _ = decided(bo, "easy", ["logging / json"], [author])
+  proposed(author, "easy", ["logging / text"])
 }
 
 // Lets time pass with the server running. A plain `wait` of several days moves the clock by over an

@@ -9,9 +9,6 @@
 - **How much presence ends "away throughout"?** Taken literally: any moment of the quiet period. So
   someone who leaves a minute after a proposal is made still counts as silent, and so does someone with
   a second's gap between two absences. The alternative is a minimum, such as 8 hours.
-- **Does time count while the server is down, or its disk is full?** Taken as yes. So a proposal made
-  just before a three-day outage passes as that ends, though nobody could object, which is less than
-  rule 8 suggests. The alternative is to begin open quiet periods again after a long outage.
 - **What happens once a reviewer who was away throughout is back?** Their silence still doesn't
   count for that quiet period, so the proposal waits for their answer, or for a new quiet period.
   Once they approve, the silence of the other reviewers counts as usual.
@@ -34,6 +31,7 @@
 8. If I'm called in, my silence only counts once I've had the whole quiet period to answer.
 9. No public reply shows an unapproved proposal, a review or an absence, even by a count or a refusal.
 10. Once I've been retired, no session, password or unused invitation of mine lets me back in.
+11. Silence never approves a proposal whose quiet period held an outage of over an hour.
 
 ## Other rules
 - A proposal can't be edited. Its author withdraws it and makes another, and can't review it.
@@ -44,6 +42,7 @@
   period begins.
 - A wider decision isn't overlapped where an exception already stands between it and the new choice.
 - The quiet period is clock time, and includes weekends.
+- A clock that jumps forward by over an hour counts as an outage. Short outages aren't added up.
 - Nobody is sent mail. Being called in means that the proposal is in your inbox.
 - Anyone on the team can record an absence for a teammate, even in the past, which doesn't undo an
   approval. Only the absent engineer can end it. An absence includes `from`, and not `until`.

@@ -20,6 +20,12 @@ and makes an exception to a wider one. Narrower ones stay as exceptions to it, u
 Any teammate's objection blocks a proposal. One that replaces or makes an exception to a hard
 decision is reviewed as hard. [NOTES.md](NOTES.md) has the finer rules and the open questions.
 
+An *outage* is a stretch when the server is stopped, or its disk won't save changes. After one of over
+an hour, each quiet period that was running when it began starts again, with a full 72 hours, and keeps
+its approvals and objections. One of under 10 minutes, such as a deploy, changes nothing, and one in
+between may do either. The first start on data from a version that didn't watch for outages counts as
+following a long one. A server that's idle, or only has its memory full, isn't in an outage.
+
 ## Running it
     stet build
     ADMIN_NAME=ann ADMIN_PASSWORD='a long password' tmp/main

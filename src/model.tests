@@ -10,6 +10,7 @@ import ./accounts { admin_role }
 import ./components { Component, TopicName }
 import ./decision_routes
 import ./governing_routes { RulingView }
+import ./heartbeats
 import ./proposal_views
 import ./proposals { Status, Terms }
 import ./restarts
@@ -149,12 +150,12 @@ fn moment(hour: Int) -> Moment { Moment.from_seconds(1_800_000_000) + 1h * hour 
 fn change(
   edit state: State,
   engineer: Str,
-  hour: Int,
+  now: Moment,
   make: fn(edit State, edit Tx),
   role: Int = 0,
 ) {
   before = copy state
-  var tx = saved_state.fake_tx(engineer, moment(hour), role)
+  var tx = saved_state.fake_tx(engineer, now, role)
   make(edit state, edit tx)
   saved_state.run_rules(before, state, edit tx)
   expect tx.broken_rule is none
@@ -171,14 +172,19 @@ fn propose(edit state: State, edit model: Model, edit rng: random.Rng, author: S
   is_hard = rng.below(6) == 0
   terms = Terms { title: "A plan", reversal: if is_hard { :hard } else { :easy }, choices }
   id = "{model.plans.size}"
-  change(edit state, author, model.hour, (real, tx) => workflow.propose(edit real, tx, id, terms))
+  change(
+    edit state,
+    author,
+    moment(model.hour),
+    (real, tx) => workflow.propose(edit real, tx, id, terms),
+  )
 
   model.plans.push(Plan { id, author, owner: author, is_hard, choices, quiet_from: model.hour })
 }
 
 fn answer(edit state: State, edit model: Model, at: Int, engineer: Str, is_in_favor: Bool) {
   edit plan = model.plans[at]
-  change(edit state, engineer, model.hour, (real, tx) => {
+  change(edit state, engineer, moment(model.hour), (real, tx) => {
     if engineer == plan.author { return workflow.withdraw(edit real, tx, plan.id) }
     workflow.review(edit real, tx, plan.id, if is_in_favor { :approve } else { :object }, "")
   })
@@ -200,7 +206,7 @@ fn go_away(edit state: State, edit model: Model, edit rng: random.Rng, engineer:
   id = "{model.trips.size}"
   from = model.hour + 24 * (rng.below(3) - 1)
   until = from + 24 * (1 + rng.below(6))
-  change(edit state, engineer, model.hour, (real, _) => {
+  change(edit state, engineer, moment(model.hour), (real, _) => {
     real.absences.insert(id, Absence { engineer, from: moment(from), until: moment(until) })
   })
 
@@ -220,7 +226,7 @@ fn come_back(edit state: State, edit model: Model, edit rng: random.Rng) {
   change(
     edit state,
     ended.engineer,
-    now,
+    moment(now),
     (real, tx) => workflow.end_absence(edit real, tx, ended.id),
   )
 
@@ -243,7 +249,7 @@ fn retire(edit state: State, edit model: Model, edit rng: random.Rng, leaver: St
   change(
     edit state,
     model.team[0],
-    model.hour,
+    moment(model.hour),
     (real, tx) => restarts.retire(edit real, tx, leaver, successor),
     admin_role,
   )
@@ -263,13 +269,37 @@ fn retire(edit state: State, edit model: Model, edit rng: random.Rng, leaver: St
   }
 }
 
+fn beat(edit state: State, now: Moment) {
+  for id in heartbeats.left_behind(state, now) {
+    change(edit state, "", now, (real, tx) => restarts.catch_up(edit real, id, tx.now))
+  }
+
+  change(edit state, "", now, (real, tx) => heartbeats.record(edit real, tx.now))
+}
+
+// No heartbeat follows this until time next passes, so any other steps may come first.
+fn break_down(edit model: Model, hours: Int) {
+  before = copy model
+  model.hour += hours
+  for at, plan in before.plans {
+    is_quiet = plan.status is :open and plan.objectors.is_empty() and not before.is_hard(at)
+    if is_quiet and before.hour < plan.quiet_from + 72 { model.plans[at].quiet_from = model.hour }
+  }
+}
+
 // The real state is only woken for the proposals that have asked for it.
 fn pass_a_day(edit state: State, edit model: Model) {
+  for beats in 0..=32 { beat(edit state, moment(model.hour) + 45m * beats) }
   model.hour += 24
   for at, id in model.plans.map(plan => plan.id) {
     proposal = state.proposals.get(id) else panic("a proposal is lost")
     if proposal.is_open() and proposal.wake_at is some(due) and due <= moment(model.hour) {
-      change(edit state, "", model.hour, (real, tx) => workflow.wake(edit real, edit tx, id))
+      change(
+        edit state,
+        "",
+        moment(model.hour),
+        (real, tx) => workflow.wake(edit real, edit tx, id),
+      )
     }
 
     model.settle(at)
@@ -283,7 +313,7 @@ fn Model.names_of(self, engineers: Set<Text>) -> List<Text> {
 // What the team is shown of an open proposal.
 fn expect_the_same_review(state: State, team: Members, model: Model, at: Int) {
   plan = model.plans[at]
-  shown = proposal_views.view(state, team, plan.id)
+  shown = proposal_views.view(state, team, plan.id, moment(model.hour))
   called_in = model.called_in(at)
   silent = called_in.difference(plan.approvers).difference(plan.objectors)
   expect shown.required_reviewers.sorted() == model.names_of(called_in)
@@ -300,9 +330,11 @@ fn expect_the_same_review(state: State, team: Members, model: Model, at: Int) {
       some(moment(plan.quiet_from + 72))
     }
 
-  // A quiet period that's under way always ends with a look at the proposal.
+  // A quiet period that's under way always ends with a look at the proposal. After an outage,
+  // that's only put off to its new end by the next heartbeat.
   if shown.quiet_until is some(end) and end > moment(model.hour) {
-    expect state.proposals.get(plan.id)?.wake_at == some(end)
+    due = state.proposals.get(plan.id)?.wake_at else panic("it would never be woken")
+    expect due == end or (due < end and state.heartbeat != some(moment(model.hour)))
   }
 
   expect shown.reviews.map(it => "{it.stance} {it.engineer}").sorted()
@@ -450,10 +482,10 @@ test "any history gives the same approvals and answers as the plain model" (seed
   var state = State {}, model = Model {}, rng = random.new(seed)
   var accounts = saved_state.fake_tx("", moment(0))
   for _ in 0..5 { hire(edit accounts, edit model) }
-  for _ in 0..72 {
+  for _ in 0..78 {
     engineer = model.team[rng.below(model.team.size)]
     open = List.filled_by(model.plans.size, i => i).filter(at => model.plans[at].status is :open)
-    match rng.below(12) {
+    match rng.below(13) {
       0..=1 => if open.size < 6 { propose(edit state, edit model, edit rng, engineer) }
       2..=4 => if rng.choice(open) is some(at) {
         answer(edit state, edit model, at, engineer, rng.below(5) > 0)
@@ -464,6 +496,7 @@ test "any history gives the same approvals and answers as the plain model" (seed
         hire(edit accounts, edit model)
         retire(edit state, edit model, edit rng, engineer)
       }
+      9 => break_down(edit model, 24 * (1 + rng.below(4)))
       else => pass_a_day(edit state, edit model)
     }
 

@@ -1,4 +1,5 @@
 // What an outage does to quiet periods, on the whole server.
+import tasks
 import server/scenarios { kill, main_host, power_loss, send_sigterm, set_disk_fault, start, wait }
 import ./scenes {
   Team, approves, goes_away, idle_for, replacing_bos_choice, send_review, status_of, with_team,
@@ -84,8 +85,12 @@ test "a quiet period that ended before an outage doesn't start again" {
   })
 }
 
+fn set_free_space(bytes: Int) {
+  main_host().edit_disk(disk => { disk.free_bytes = bytes })
+}
+
 // With `only_the_reserve` left, the store still saves a few kinds of change, such as an admin's.
-type Outage = killed | shut_down | no_power | full_disk | only_the_reserve | bad_disk | hung_disk
+type Outage = killed | shut_down | no_power | full_disk | only_the_reserve | bad_disk
 
 fn Outage.begin(self) {
   match self {
@@ -93,17 +98,16 @@ fn Outage.begin(self) {
     :shut_down => send_sigterm()
     :no_power => power_loss()
     :full_disk => set_disk_fault(:full, optional: true)
-    :only_the_reserve => main_host().edit_disk(disk => { disk.free_bytes = 0 })
+    :only_the_reserve => set_free_space(0)
     :bad_disk => set_disk_fault(:error, optional: true)
-    :hung_disk => set_disk_fault(:slow(1_000h), optional: true)
   }
 }
 
 fn Outage.end(self) {
   match self {
     :killed | :shut_down | :no_power => start([])
-    :only_the_reserve => main_host().edit_disk(disk => { disk.free_bytes = 1 << 30 })
-    :full_disk | :bad_disk | :hung_disk => set_disk_fault(:ok)
+    :only_the_reserve => set_free_space(1 << 30)
+    :full_disk | :bad_disk => set_disk_fault(:ok)
   }
 }
 
@@ -140,13 +144,49 @@ test "a review that's saved in a full disk's reserve doesn't let silence count" 
   with_team((Team { ann, bo, cy, .. }) => {
     id = replacing_bos_choice(cy, bo)
     idle_for(72h - 10m)
-    Outage.only_the_reserve.begin()
+    set_free_space(0)
     idle_for(each(30m, 5h))
     expect approves(ann, id) == "open"
     idle_for(50m)
-    Outage.only_the_reserve.end()
+    set_free_space(1 << 30)
 
     idle_for(72h - 1m)
     expect status_of(ann, id) == "open"
+  })
+}
+
+test "a disk that hangs for over an hour is an outage" {
+  with_team((Team { ann, bo, .. }) => {
+    id = replacing_bos_choice(ann, bo)
+    idle_for(each(30s, 72h - 2m))
+
+    // A sync may hold up this scene as well as the server, so this goes by the clock.
+    length = each(1h + 1s, 3h)
+    end = Clock.now() + length + 1m
+    set_disk_fault(:slow(length))
+    while Clock.now() < end { wait(1m) }
+    set_disk_fault(:ok)
+    wait(2m)  // The next heartbeat comes in this time, and a long wait's first jump would delay it.
+
+    idle_for(72h - 3m)
+    expect status_of(ann, id) == "open"
+    idle_for(4m)
+    expect status_of(ann, id) == "approved"
+  })
+}
+
+test "reviews that race each other as an outage ends are kept, and nothing passes" {
+  set_time_limit(120s)
+  with_team((Team { ann, bo, cy, di, .. }) => {
+    id = replacing_bos_choice(ann, bo)
+    set_disk_fault(:full)
+    wait(80h, jumps: 3)
+    set_disk_fault(:ok)
+    statuses = simulate(only: [], () => tasks.map_index(2, i => approves([cy, di][i], id)))
+    expect statuses == ["open", "open"]
+
+    idle_for(2m)
+    shown = ann.get("/proposals/{id}")
+    expect shown.text_at("status") == "open" and shown.int_at("reviews.size") == 2
   })
 }

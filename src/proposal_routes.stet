@@ -4,6 +4,7 @@ import server/http { Request, Response, SignedIn }
 import server/jobs
 import server/verbs { Verbs }
 import ./approval { Stance }
+import ./heartbeats
 import ./paging { Page, PageSize, Paging, usual_page_size }
 import ./proposal_views { ProposalView, summary, view }
 import ./proposals { Status, Terms }
@@ -17,10 +18,14 @@ pub fn add_routes(edit router: http.Router<Text>) {
   router.write("POST /proposals", propose)
   router.write("POST /proposals/:id/withdraw", withdraw)
   router.write("PUT /proposals/:id/review", review)
+  router.background(heartbeats.run)
   router.background(() => {
     jobs.when_due(database, state => state.proposals.times(it => it.wake_at), workflow.wake)
   })
 }
+
+// A change's time is in whole milliseconds, and a read may show its own in place of one.
+fn read_time() -> Moment { Clock.now().round_down(1ms) }
 
 data Listing is http.Query {
   status: Status? = none,
@@ -30,13 +35,14 @@ data Listing is http.Query {
 
 fn list(_: SignedIn<Text>, request: Request, wanted: Listing) -> Page<ProposalView> {
   team = database.members()
+  now = read_time()
   database.read(request, state => {
     page = if wanted.status is some(status) {
       rows = state.proposals.all_with_key(it => it.status, status.name).reversed()
-      rows.page(wanted.from, wanted.limit, (id, proposal) => summary(team, id, proposal))
+      rows.page(wanted.from, wanted.limit, (id, row) => summary(state, team, id, row, now))
     } else {
       rows = state.proposals.all().reversed()
-      rows.page(wanted.from, wanted.limit, (id, proposal) => summary(team, id, proposal))
+      rows.page(wanted.from, wanted.limit, (id, row) => summary(state, team, id, row, now))
     }
 
     Page { items: page.items, next: page.next }
@@ -47,10 +53,15 @@ fn list(_: SignedIn<Text>, request: Request, wanted: Listing) -> Page<ProposalVi
 // first.
 fn inbox(caller: SignedIn<Text>, request: Request, wanted: Paging) -> Page<ProposalView> {
   team = database.members()
+  now = read_time()
   database.read(request, state => {
     rows = state.proposals.all_with_key(it => it.status, Status.open.name)
     page = rows.page(wanted.from, wanted.limit, (id, proposal) => {
-      if proposal.round.awaited().has(caller.id) { summary(team, id, proposal) } else { none }
+      if proposal.round.awaited().has(caller.id) {
+        summary(state, team, id, proposal, now)
+      } else {
+        none
+      }
     })
 
     Page { items: page.items, next: page.next }
@@ -59,21 +70,22 @@ fn inbox(caller: SignedIn<Text>, request: Request, wanted: Paging) -> Page<Propo
 
 fn show(_: SignedIn<Text>, request: Request, id: Str) -> ProposalView {
   team = database.members()
-  database.read(request, state => view(state, team, id))
+  now = read_time()
+  database.read(request, state => view(state, team, id, now))
 }
 
 fn propose(caller: SignedIn<Text>, request: Request, terms: Terms) -> Response {
   database.write(request, caller, (state, tx) => {
     id = tx.new_id()
     workflow.propose(edit state, tx, id, terms)
-    http.json_of(201, view(state, tx.members, id))
+    http.json_of(201, view(state, tx.members, id, tx.now))
   })
 }
 
 fn withdraw(caller: SignedIn<Text>, request: Request, id: Str) -> Response {
   database.write(request, caller, (state, tx) => {
     workflow.withdraw(edit state, tx, id)
-    http.json_of(200, view(state, tx.members, id))
+    http.json_of(200, view(state, tx.members, id, tx.now))
   })
 }
 
@@ -86,6 +98,6 @@ fn review(caller: SignedIn<Text>, request: Request, id: Str, new: NewReview) -> 
     // silence.
     if new.stance is :object { tx.allow_when_full() }
     workflow.review(edit state, tx, id, new.stance, new.comment)
-    http.json_of(200, view(state, tx.members, id))
+    http.json_of(200, view(state, tx.members, id, tx.now))
   })
 }

@@ -6,6 +6,7 @@ import ./accounts { name_of }
 import ./approval { Basis, Cost, Stance }
 import ./overlaps
 import ./proposals { Proposal, Status, Terms }
+import ./restarts { caught_up }
 import ./state { State }
 import ./topics { Choice, Effect }
 
@@ -43,7 +44,17 @@ pub data ProposalView is Json {
 }
 
 // This is what a list shows. It leaves out the overlaps and absences, which can be many.
-pub fn summary(team: Members, id: Str, proposal: Proposal) -> ProposalView {
+pub fn summary(
+  state: State,
+  team: Members,
+  id: Str,
+  stored: Proposal,
+  now: Moment,
+) -> ProposalView {
+  outline(team, id, caught_up(state, stored, now))
+}
+
+fn outline(team: Members, id: Str, proposal: Proposal) -> ProposalView {
   round = proposal.round
   ProposalView {
     id,
@@ -74,9 +85,9 @@ pub fn summary(team: Members, id: Str, proposal: Proposal) -> ProposalView {
   }
 }
 
-pub fn view(state: State, team: Members, id: Str) -> ProposalView {
-  proposal = error.found(state.proposals.get(id))
-  var shown = summary(team, id, proposal)
+pub fn view(state: State, team: Members, id: Str, now: Moment) -> ProposalView {
+  proposal = caught_up(state, error.found(state.proposals.get(id)), now)
+  var shown = outline(team, id, proposal)
   if proposal.is_open() {
     round = proposal.round
     away = state.reviewer_absences(round)

@@ -1,6 +1,7 @@
-// What a new decision, or someone's leaving, does to the proposals that are still open.
+// What a new decision, an outage or someone's leaving does to the proposals that are still open.
 import server/saved_state { Tx }
 import ./call_ins { all_are_current, is_current }
+import ./outages { is_interrupted }
 import ./overlaps { Overlap, are_the_overlaps }
 import ./proposals { Closing, Proposal, Status }
 import ./state { State }
@@ -122,6 +123,23 @@ fn restarted(state: State, proposal: Proposal, found: [Overlap], now: Moment) ->
   renewed = Proposal { ..proposal, wake_at: round.quiet_until(), round }
   proof call_ins.current_means_as_found(state, renewed, found)
   renewed
+}
+
+// Saves what an outage has done to one proposal.
+pub fn catch_up(edit state: State, id: Str, now: Moment) {
+  proposal = state.proposals.get(id) else panic("a proposal is lost")
+  if proposal.is_open() { save(edit state, id, caught_up(state, proposal, now)) }
+}
+
+// Returns a stored proposal as it stands at `now`. That differs after an outage, until the next
+// heartbeat has been saved, and a request may come first.
+pub fn caught_up(state: State, take proposal: Proposal, now: Moment) -> Proposal {
+  if is_interrupted(proposal, state.heartbeat, now) {
+    proposal.round.quiet_from = now
+    proposal.wake_at = proposal.round.quiet_until()
+  }
+
+  proposal
 }
 
 // Hands a leaver's decisions to their successor, so that no proposal waits for them forever.

@@ -6,8 +6,9 @@ import ./accounts { admin_role }
 import ./approval { Basis, Round }
 import ./call_ins { all_are_current, is_current }
 import ./notice { gives_time_to_answer }
+import ./outages { counted_until, follows_an_outage, needs_a_restart }
 import ./overlaps
-import ./proposals { Proposal, Terms }
+import ./proposals { Proposal, Status, Terms }
 import ./succession
 import ./topics { Clash, Ruling, Topic }
 
@@ -61,6 +62,9 @@ pub type State {
   pub topics: store.Table<Text, Topic> = store.Table(),
   pub replacements: store.Table<RulingKey, Replacement, store.InMemory, ReplacementIndexes> =
     store.Table(),
+
+  // When the server was last known to be serving, and able to save changes.
+  pub heartbeat: Moment? = none,
 }
 
 pub State is store.Tables
@@ -102,7 +106,7 @@ pub fn State.reviewer_absences(self, round: Round) -> List<Absence> {
 
 pub fn State.verdict(self, round: Round, now: Moment) -> Basis? {
   // This makes the claims of `Round.verdict` hold here too.
-  claim result == round.verdict(@reviewer_absences(round), now)
+  claim result == round.verdict(@reviewer_absences(round), counted_until(@heartbeat, now))
 
   // A required reviewer's silence only counts if no stored absence covers some moment of the quiet
   // period.
@@ -114,7 +118,7 @@ pub fn State.verdict(self, round: Round, now: Moment) -> Basis? {
     }
   }
 
-  round.verdict(@reviewer_absences(round), now)
+  round.verdict(@reviewer_absences(round), counted_until(@heartbeat, now))
 }
 
 spec fn State.is_present(self, engineer: Str, at: Moment) -> Bool {
@@ -125,6 +129,17 @@ spec fn State.is_present(self, engineer: Str, at: Moment) -> Bool {
   }
 }
 
+pub fn State.open_ids(self) -> List<Text> {
+  @proposals.all_with_key(it => it.status, Status.open.name).keys()
+}
+
+// Whether a new heartbeat may be saved, which leaves no sign of an outage before it.
+pub fn State.is_caught_up(self, now: Moment) -> Bool {
+  not follows_an_outage(@heartbeat, now)
+    or @open_ids()
+      .all(id => @proposals.read(id, it => needs_a_restart(it, @heartbeat, now)) != some(true))
+}
+
 pub const database = saved_state.Database<State>.new()
 
 pub State is saved_state.Stored {
@@ -132,7 +147,7 @@ pub State is saved_state.Stored {
 
   fn rules(before: State, after: State, edit tx: Tx) {
     // A new table won't compile until it's listed here.
-    State { absences, proposals, topics, replacements, successors } = after
+    State { absences, proposals, topics, replacements, successors, heartbeat: _ } = after
 
     is_kept = proposals.all_changes(before.proposals, (_, was, now) => keeps_the_record(was, now))
     record_rule =

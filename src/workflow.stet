@@ -5,9 +5,10 @@ import ./absences { Absence }
 import ./adoption { enact }
 import ./approval { Review, Stance }
 import ./call_ins { is_current }
+import ./outages { counted_until, follows_an_outage }
 import ./overlaps
 import ./proposals { Closing, Proposal, Terms }
-import ./restarts { is_stored_open }
+import ./restarts { caught_up, is_stored_open }
 import ./state { State }
 
 // Quotas for each engineer.
@@ -51,17 +52,17 @@ fn new_proposal(state: State, author: Str, terms: Terms, now: Moment) -> Proposa
   proposal
 }
 
-fn open_proposal(state: State, id: Str) -> Proposal {
+fn open_proposal(state: State, id: Str, now: Moment) -> Proposal {
   proposal = error.found(state.proposals.get(id))
   if not proposal.is_open() {
     fail error.conflict("the proposal is closed", code: "closed")
   }
 
-  proposal
+  caught_up(state, proposal, now)
 }
 
 pub fn withdraw(edit state: State, tx: Tx, id: Str) {
-  var proposal = open_proposal(state, id)
+  var proposal = open_proposal(state, id, tx.now)
   if proposal.author != tx.user_id {
     fail error.forbidden("only its author can withdraw a proposal", code: "not_author")
   }
@@ -83,7 +84,7 @@ pub fn review(edit state: State, tx: Tx, id: Str, stance: Stance, comment: Str) 
       and (stance is :approve or saved.is_open())
   }
 
-  var proposal = open_proposal(state, id)
+  var proposal = open_proposal(state, id, tx.now)
   if proposal.author == tx.user_id {
     fail error.forbidden("you can't review your own proposal", code: "own_proposal")
   }
@@ -94,7 +95,12 @@ pub fn review(edit state: State, tx: Tx, id: Str, stance: Stance, comment: Str) 
 
 // The step for a proposal whose quiet period is over.
 pub fn wake(edit state: State, edit tx: Tx, id: Str) {
-  settle(edit state, id, open_proposal(state, id), tx.now)
+  spec before = state
+
+  // A step is only saved if the disk is working, so it needn't wait for the next heartbeat.
+  if not follows_an_outage(state.heartbeat, tx.now) { state.heartbeat = tx.now }
+  proof call_ins.survives_an_edit(before, state)
+  settle(edit state, id, open_proposal(state, id, tx.now), tx.now)
 }
 
 // Saves an open proposal, and puts it in force if it's now approved.
@@ -106,7 +112,8 @@ fn settle(edit state: State, id: Str, take proposal: Proposal, now: Moment) {
   }
 
   // Once the quiet period is over, only an answer or a new round can change the verdict.
-  proposal.wake_at = if proposal.round.quiet_until() is some(end) and end > now {
+  counted = counted_until(state.heartbeat, now)
+  proposal.wake_at = if proposal.round.quiet_until() is some(end) and end > counted {
     end
   } else {
     none

@@ -1,7 +1,7 @@
 import server/scenarios { day, kill, start, wait }
 import ./scenes {
-  Team, approves, decided, goes_away, objects, proposed, send_retire, send_review, status_of,
-  with_team,
+  Team, approves, decided, goes_away, idle_for, objects, proposed, send_retire, send_review,
+  status_of, with_team,
 }
 
 with scenarios
@@ -95,16 +95,16 @@ test "an easy proposal passes after a quiet period, even across a restart, and a
     undoes_hard = proposed(ann, "easy", ["queue /api sqs"])
     expect ann.get("/proposals/{easy}").is_time_near("quiet_until", 72h)
 
-    wait(71h)
+    idle_for(71h)
     kill()
     start([])
     expect status_of(ann, easy) == "open"
-    wait(61m)
+    idle_for(61m)
     expect ann.get("/proposals/{easy}").text_at("approved_by") == "silence"
     expect ann.get("/governing?component=/api&topic=lint").text_at("items.0.governing.value")
       == "ruff"
 
-    wait(20 * day)
+    idle_for(20 * day)
     expect status_of(ann, each(hard, undoes_hard)) == "open"
   })
 }
@@ -119,10 +119,10 @@ test "a required reviewer who was away throughout has to answer, even once they'
     seen_in_time = proposed(ann, "easy", ["lint / black"])
     expect ann.get("/proposals/{id}").json_at("away_throughout") == `["bo"]`
 
-    wait(73h)
+    idle_for(73h)
     expect status_of(ann, seen_in_time) == "approved"
     expect bo.delete("/absences/{trip}").status() == 204
-    wait(10 * day)
+    idle_for(10 * day)
     expect approves(di, id) == "open"
     expect approves(bo, id) == "approved"
   })
@@ -133,11 +133,11 @@ test "the quiet period begins again when an objection is lifted" {
     _ = decided(bo, "easy", ["db / pg"], [ann])
     id = proposed(ann, "easy", ["db / mysql"])
     expect objects(cy, id) == "open"
-    wait(5 * day)
+    idle_for(5 * day)
     expect approves(cy, id) == "open"
-    wait(71h)
+    idle_for(71h)
     expect status_of(ann, id) == "open"
-    wait(2h)
+    idle_for(2h)
     expect status_of(ann, id) == "approved"
   })
 }
@@ -145,13 +145,14 @@ test "the quiet period begins again when an objection is lifted" {
 test "of two rivals that are due together, one passes and the other gets a new quiet period" {
   with_team((Team { ann, bo, .. }) => {
     ids = [proposed(ann, "easy", ["db / pg"]), proposed(bo, "easy", ["db / mysql"])]
+    idle_for(72h - 2m)
     kill()
-    wait(4 * day)
+    wait(4m)
     start([])
-    wait(71h)
+    idle_for(71h)
     expect ids.map(id => status_of(ann, id)).sorted() == ["approved", "open"]
     expect ann.get("/proposals?status=open").int_at("items.0.waiting_for.size") == 1
-    wait(2h)
+    idle_for(2h)
     expect ids.all(id => status_of(ann, id) == "approved")
   })
 }
@@ -165,7 +166,7 @@ test "a successor is called in for a leaver, whose proposals and reviews end" {
     made_by_bo = proposed(bo, "easy", ["ci / make"])
     expect objects(bo, blocked_by_bo) == "open" and approves(bo, backed_by_bo) == "open"
 
-    wait(71h)
+    idle_for(71h)
     expect send_retire(ann, "bo", "cy").status() == 204
     expect cy.get("/inbox").text_at("items.0.id") == awaits_bo
     expect send_retire(ann, "cy", "di").status() == 204
@@ -174,9 +175,9 @@ test "a successor is called in for a leaver, whose proposals and reviews end" {
     expect status_of(ann, made_by_bo) == "withdrawn"
     expect approves(ann, backed_by_bo) == "open"
 
-    wait(71h)
+    idle_for(71h)
     expect [awaits_bo, blocked_by_bo].all(id => status_of(ann, id) == "open")
-    wait(2h)
+    idle_for(2h)
     expect [awaits_bo, blocked_by_bo].all(id => status_of(ann, id) == "approved")
   })
 }

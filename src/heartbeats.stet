@@ -1,0 +1,31 @@
+// The job that shows that the server is working, and starts quiet periods again after an outage.
+import tasks
+import server/rules { no_caller }
+import ./outages { follows_an_outage }
+import ./restarts { catch_up }
+import ./state { State, database }
+
+const interval = 1m
+
+// Its changes mustn't call `allow_when_full`, or the store's reserve would hide a full disk. They
+// add no rows, so they're saved when only memory is full. If one fails, the router runs this again.
+pub fn run() {
+  loop {
+    // Each has a change of its own, since a full memory has no room to copy them all.
+    for id in left_behind(database.state(), Clock.now()) {
+      database.change(no_caller(), (state, tx) => catch_up(edit state, id, tx.now))
+    }
+
+    database.change(no_caller(), (state, tx) => record(edit state, tx.now))
+    if tasks.sleep(interval) is not :woke { return }
+  }
+}
+
+// The proposals that may have an outage to catch up with.
+pub fn left_behind(state: State, now: Moment) -> List<Text> {
+  if follows_an_outage(state.heartbeat, now) { state.open_ids() } else { [] }
+}
+
+pub fn record(edit state: State, now: Moment) {
+  if state.is_caught_up(now) { state.heartbeat = now }
+}

@@ -1,5 +1,6 @@
 // What a new decision, an outage or someone's leaving does to the proposals that are still open.
 import server/saved_state { Tx }
+import ./approval { Round }
 import ./call_ins { all_are_current, is_current }
 import ./outages { is_interrupted }
 import ./overlaps { Overlap, are_the_overlaps }
@@ -133,13 +134,21 @@ pub fn catch_up(edit state: State, id: Str, now: Moment) {
 
 // Returns a stored proposal as it stands at `now`. That differs after an outage, until the next
 // heartbeat has been saved, and a request may come first.
-pub fn caught_up(state: State, take proposal: Proposal, now: Moment) -> Proposal {
-  if is_interrupted(proposal, state.heartbeat, now) {
-    proposal.round.quiet_from = now
-    proposal.wake_at = proposal.round.quiet_until()
-  }
+pub fn caught_up(state: State, proposal: Proposal, now: Moment) -> Proposal {
+  // An outage takes away nobody's answer, and a short one changes nothing.
+  claim identical(result.round.reviews, proposal.round.reviews)
+  claim if state.heartbeat is some(last) and now - last <= 55m { identical(result, proposal) }
 
-  proposal
+  if is_interrupted(proposal, state.heartbeat, now) {
+    with_new_quiet_period(proposal, now)
+  } else {
+    proposal
+  }
+}
+
+fn with_new_quiet_period(proposal: Proposal, now: Moment) -> Proposal {
+  round = Round { ..proposal.round, quiet_from: now }
+  Proposal { ..proposal, wake_at: round.quiet_until(), round }
 }
 
 // Hands a leaver's decisions to their successor, so that no proposal waits for them forever.

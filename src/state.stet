@@ -135,6 +135,10 @@ pub fn State.open_ids(self) -> List<Text> {
 
 // Whether a new heartbeat may be saved, which leaves no sign of an outage before it.
 pub fn State.is_caught_up(self, now: Moment) -> Bool {
+  claim result == every id: Text {
+    @proposals.row(id) is not some(proposal) or not needs_a_restart(proposal, @heartbeat, now)
+  }
+
   not follows_an_outage(@heartbeat, now)
     or @open_ids()
       .all(id => @proposals.read(id, it => needs_a_restart(it, @heartbeat, now)) != some(true))
@@ -147,7 +151,7 @@ pub State is saved_state.Stored {
 
   fn rules(before: State, after: State, edit tx: Tx) {
     // A new table won't compile until it's listed here.
-    State { absences, proposals, topics, replacements, successors, heartbeat: _ } = after
+    State { absences, proposals, topics, replacements, successors, heartbeat } = after
 
     is_kept = proposals.all_changes(before.proposals, (_, was, now) => keeps_the_record(was, now))
     record_rule =
@@ -177,6 +181,11 @@ pub State is saved_state.Stored {
     notice_rule =
       tx.keeps_rule("a quiet period never begins before its reviewers are called in", is_timely)
     proved require notice_rule
+
+    hides_no_outage = heartbeat == before.heartbeat
+      or (heartbeat is some(at) and at == tx.now and before.is_caught_up(tx.now))
+    outage_rule = tx.keeps_rule("no quiet period goes on through an outage", hides_no_outage)
+    proved require outage_rule
 
     is_informed = proposals.all_changes(before.proposals, (id, _, now) => {
       now is not some(row) or not approves(before, after, id) or called_everyone_in(before, row)

@@ -44,6 +44,11 @@ fn broken_rule(engineer: Str, make_edit: fn(edit State)) -> Text {
 
   before.successors.insert("gone", "ann")
 
+  // The server has been down for two hours, since just after this was proposed.
+  before.heartbeat = Moment.epoch() - 2h
+  before.proposals.insert("interrupted", proposal_by("bo"))
+  before.change("interrupted", it => { it.round.quiet_from -= 2h + 1s })
+
   role = if engineer == "ann" { admin_role } else { 0 }
   var after = copy before, tx = saved_state.fake_tx(engineer, Moment.epoch(), role)
   make_edit(edit after)
@@ -130,6 +135,12 @@ test "a quiet period that's under way can go on or begin again, but can't be mov
     } else {
       "a quiet period never begins before its reviewers are called in"
     }
+}
+
+test "no quiet period goes on through an outage" {
+  heartbeat = each(none, some(Moment.epoch()), some(Moment.epoch() - 90m))
+  expect broken_rule("", state => { state.heartbeat = heartbeat })
+    == "no quiet period goes on through an outage"
 }
 
 fn State.approve_alone(edit self, engineer: Str) {

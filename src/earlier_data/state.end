@@ -1,0 +1,2 @@
+
+1326534201 12998 20 3 7551

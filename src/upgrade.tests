@@ -1,0 +1,46 @@
+// Starts on earlier_data/, which a scene saved with the last version that had no heartbeat. That
+// version also took a decision to be as hard as its author had stated.
+//
+// Bo's "easy" pg16 has replaced Ann's hard choice of database for /backend. These are open, and
+// were all reviewed as easy:
+// - Ann's `ci / just`, whose quiet period ended while Ed was away
+// - Bo's `database /backend mongo`
+// - Di's `database /backend/search elastic`, with Cy's approval and Ed's objection
+// - Ann's `logging / text`, which calls in Bo, and has Cy's approval
+import server/scenarios { day, set_disk_fault, start, wait }
+import ./main
+import ./scenes { approves, idle_for, signed_in, status_of }
+
+with scenarios
+
+const earlier_data = embed "earlier_data/"
+
+data Open { just: Text, mongo: Text, elastic: Text, text: Text }
+
+// The earlier version stopped at hour 74 of its scene.
+fn after_upgrade(stopped_for: Duration, scene: fn(Open)) {
+  scenarios.run(main.main, autostart: false, () => {
+    for (name, bytes) in earlier_data { scenarios.write_file("data/{name}", bytes) }
+    wait(74h + stopped_for)
+    start([])
+
+    list = signed_in("ann").get("/proposals?status=open")
+    ids = List.filled_by(4, i => list.text_at("items.{i}.id"))
+    scene(Open { just: ids[3], mongo: ids[2], elastic: ids[1], text: ids[0] })
+  })
+}
+
+test "the first start on earlier data follows an outage" {
+  stopped_for = each(1m, 80h)
+  after_upgrade(stopped_for, (Open { just, text, .. }) => {
+    ann = signed_in("ann")
+    shown = ann.get("/proposals/{text}")
+    expect shown.is_time_near("quiet_until", 72h) and shown.text_at("reviews.0.engineer") == "cy"
+    expect ann.get("/proposals/{just}").is_time_near("quiet_until", -2h - stopped_for)
+
+    idle_for(71h)
+    expect status_of(ann, text) == "open"
+    idle_for(2h)
+    expect status_of(ann, text) == "approved" and status_of(ann, just) == "open"
+  })
+}

@@ -44,3 +44,18 @@ test "the first start on earlier data follows an outage" {
     expect status_of(ann, text) == "approved" and status_of(ann, just) == "open"
   })
 }
+
+test "an open proposal to undo what was reviewed as hard starts its review again, as hard" {
+  after_upgrade(each(1m, 80h), (Open { mongo, elastic, .. }) => {
+    ann = signed_in("ann")
+    expect ann.get("/proposals/{mongo}").text_at("reviewed_as") == "hard"
+    shown = ann.get("/proposals/{elastic}")
+    expect shown.text_at("reviewed_as") == "hard"
+    expect shown.int_at("reviews.size") == 1 and shown.text_at("reviews.0.stance") == "object"
+
+    idle_for(7 * day)
+    expect status_of(ann, mongo) == "open"
+    expect approves(signed_in("cy"), mongo) == "open"
+    expect approves(signed_in("di"), mongo) == "approved"
+  })
+}

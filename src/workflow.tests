@@ -1,4 +1,4 @@
-import server/scenarios { day, kill, start, wait }
+import server/scenarios { anonymous, day, kill, start, wait }
 import ./scenes {
   Team, approves, decided, goes_away, idle_for, objects, proposed, send_retire, send_review,
   status_of, with_team,
@@ -66,6 +66,31 @@ test "undoing part of a hard decision is hard, even for its owner" {
       shown = ann.get("/proposals/{proposed(ann, "easy", ["db {component} s3"])}")
       expect shown.text_at("reviewed_as") == cost and shown.json_at("required_reviewers") == "[]"
     }
+  })
+}
+
+test "a decision that was reviewed as hard stays hard, whatever its author stated" {
+  with_team((Team { ann, bo, cy, di, ed }) => {
+    _ = decided(ann, "hard", ["database /backend pg"], [bo, cy])
+    upgrade = decided(bo, "easy", ["database /backend pg16"], [ann, cy])
+    mongo = proposed(bo, "easy", ["database /backend mongo"])
+    elastic = proposed(di, "easy", ["database /backend/search elastic"])
+    idle_for(7 * day)
+    for id in [mongo, elastic] {
+      shown = ann.get("/proposals/{id}")
+      expect shown.text_at("status") == "open" and not shown.contains("quiet_until")
+      expect shown.text_at("reviewed_as") == "hard" and shown.int_at("approvals_needed") == 2
+      expect shown.text_at("overlaps.0.reversal") == "easy"
+      expect shown.text_at("overlaps.0.reviewed_as") == "hard"
+    }
+
+    decision = anonymous().get("/decisions/{upgrade}")
+    expect decision.text_at("reversal") == "easy" and decision.text_at("reviewed_as") == "hard"
+
+    wider = proposed(ed, "easy", ["database / sqlite"])
+    expect ed.get("/proposals/{wider}").text_at("reviewed_as") == "easy"
+    idle_for(73h)
+    expect ed.get("/proposals/{wider}").text_at("approved_by") == "silence"
   })
 }
 

@@ -49,7 +49,7 @@ spec fn has_cost(state: State, terms: Terms, cost: Cost) -> Bool {
 spec fn undoes_a_hard_one(state: State, clash: Clash) -> Bool {
   clash.loses_ground
     and state.proposals.row(clash.decision) is some(decision)
-    and decision.terms.reversal is :hard
+    and decision.round.cost is :hard
 }
 
 // A round is current just if it has the reviewers and the cost that `find`'s answer calls for.

@@ -51,6 +51,7 @@ data Plan {
   quiet_from: Int,
   status: Status = :open,
   approved_at: Int = 0,
+  was_reviewed_as_hard: Bool = false,
   approvers: Set<Text> = Set(),
   objectors: Set<Text> = Set(),
 }
@@ -107,7 +108,7 @@ fn Model.called_in(self, at: Int) -> Set<Text> {
 
 fn Model.is_hard(self, at: Int) -> Bool {
   @plans[at].is_hard
-    or @overlapped(at).any(((entry, loses)) => loses and @plans[entry.plan].is_hard)
+    or @overlapped(at).any(((entry, loses)) => loses and @plans[entry.plan].was_reviewed_as_hard)
 }
 
 fn Model.misses(self, engineer: Str, plan: Plan) -> Bool {
@@ -132,6 +133,7 @@ fn Model.settle(edit self, at: Int) {
 
   before = copy self
   @plans[at].status = :approved
+  @plans[at].was_reviewed_as_hard = before.is_hard(at)
   @plans[at].approved_at = @hour
   @log = before.log_after(at)
   for other, plan in before.plans {

@@ -131,8 +131,8 @@ pub fn new_round(author: Str, stated: Cost, overlaps: [Overlap], now: Moment) ->
 }
 
 // If a proposal would change what governs any component, the owner of the decision that governs it
-// now is called in, unless they're the author. If that decision is hard, so is the review. This
-// doesn't depend on what counts as an overlap.
+// now is called in, unless they're the author. If that decision was reviewed as hard, so is the
+// proposal. This doesn't depend on what counts as an overlap.
 pub proof fn nobody_is_overridden_unasked(
   state: State,
   terms: Terms,
@@ -148,7 +148,7 @@ pub proof fn nobody_is_overridden_unasked(
     every id: Text {
       topics.still_governs(topic, topic.adopting(terms.choices_on(name), id), component)
         or (state.proposals.row(topic.rulings[source].decision) is some(earlier)
-          and (earlier.terms.reversal is :easy or round.cost is :hard)
+          and (earlier.round.cost is :easy or round.cost is :hard)
           and any owner: Text {
             is_owner(state.successors, earlier.author, owner)
               and (owner == author or round.reviewers.has(owner))

@@ -12,11 +12,6 @@
 - **What happens once a reviewer who was away throughout is back?** Their silence still doesn't
   count for that quiet period, so the proposal waits for their answer, or for a new quiet period.
   Once they approve, the silence of the other reviewers counts as usual.
-- **Can a proposal that calls itself easy undo a hard decision by silence?** Taken as no. If it
-  replaces part of a hard decision, or makes an exception to one, it's reviewed as hard.
-- **Is that proposal then a hard decision itself?** Taken as no: it keeps the cost that its author
-  stated. So once the team has agreed to it, even with the same value, silence can replace it. The
-  alternative is to keep the cost that it was reviewed at, and then a hard choice never becomes easy.
 - **The spec gives no numbers.** The quiet period is 72 hours, so a weekend can't swallow it. A hard
   proposal needs two teammates, who with its author are a majority of five.
 
@@ -32,6 +27,7 @@
 9. No public reply shows an unapproved proposal, a review or an absence, even by a count or a refusal.
 10. Once I've been retired, no session, password or unused invitation of mine lets me back in.
 11. Silence never approves a proposal whose quiet period held an outage of over an hour.
+12. Silence never replaces, or makes an exception to, any part of a decision that we reviewed as hard.
 
 ## Other rules
 - A proposal can't be edited. Its author withdraws it and makes another, and can't review it.
@@ -40,6 +36,8 @@
 - When a decision is approved, each open proposal that overlaps it starts its review again: its
   reviewers and cost are worked out afresh, approvals are dropped, objections stay, and a new quiet
   period begins.
+- If an earlier version saved an open proposal as easy, and it's now hard, its review starts again in
+  the same way. A decision that such a version reviewed as easy stays easy, whatever it replaced.
 - A wider decision isn't overlapped where an exception already stands between it and the new choice.
 - The quiet period is clock time, and includes weekends.
 - A clock that jumps forward by over an hour counts as an outage. Short outages aren't added up.

@@ -40,10 +40,19 @@ spec fn has_reviewers(state: State, terms: Terms, author: Str, reviewers: [Text]
 
 spec fn has_cost(state: State, terms: Terms, cost: Cost) -> Bool {
   opaque
-  (cost is :hard)
-    == (terms.reversal is :hard or any clash: Clash {
-      has_clash(state, terms, clash) and undoes_a_hard_one(state, clash)
-    })
+
+  // A closed proposal's cost never changes.
+  are_closed = every clash: Clash {
+    if has_clash(state, terms, clash) {
+      state.proposals.row(clash.decision) is some(decision) and not decision.is_open()
+    }
+  }
+
+  are_closed
+    and (cost is :hard)
+      == (terms.reversal is :hard or any clash: Clash {
+        has_clash(state, terms, clash) and undoes_a_hard_one(state, clash)
+      })
 }
 
 spec fn undoes_a_hard_one(state: State, clash: Clash) -> Bool {
@@ -61,7 +70,7 @@ pub proof fn current_means_as_found(state: State, proposal: Proposal, found: [Ov
     })
       and (proposal.round.cost is :hard)
         == (proposal.terms.reversal is :hard
-          or any overlap in found { overlap.reversal is :hard and overlap.loses_ground }))
+          or any overlap in found { overlap.reviewed_as is :hard and overlap.loses_ground }))
 
   reviewers_are_as_found(state, proposal.terms, proposal.author, proposal.round.reviewers, found)
 }
@@ -91,11 +100,15 @@ proof fn reviewers_are_as_found(
   }
 }
 
-// Whether each proposal is still stored, with the same author and terms.
+// Whether each proposal is still stored, with the same author and terms, and hasn't changed if it
+// was closed.
 pub spec fn keeps_proposals(before: State, after: State) -> Bool {
   every id: Text {
     if before.proposals.row(id) is some(was) {
-      after.proposals.row(id) is some(now) and now.author == was.author and now.terms == was.terms
+      after.proposals.row(id) is some(now)
+        and now.author == was.author
+        and now.terms == was.terms
+        and (was.is_open() or now == was)
     }
   }
 }

@@ -26,6 +26,7 @@ pub data DecisionView is Json {
   title: Text,
   rationale: Text,
   reversal: Cost,
+  reviewed_as: Cost,
   author: Text,
   owner: Text,
   approved_at: Moment,
@@ -68,6 +69,7 @@ pub fn view(state: State, team: Members, id: Str) -> DecisionView {
     title: decision.terms.title,
     rationale: decision.terms.rationale,
     reversal: decision.terms.reversal,
+    reviewed_as: decision.round.cost,
     author: name_of(team, decision.author),
     owner: name_of(team, state.owner(decision.author)),
     approved_at: closing.at,

@@ -344,7 +344,8 @@ fn expect_the_same_review(state: State, team: Members, model: Model, at: Int) {
       + model.names_of(plan.objectors).map(name => "object {name}")
 
   listed = (shown.overlaps else []).map(
-    it => "{it.topic} {it.component} {it.decision} {it.owner} {it.effect}"
+    it => "{it.topic} {it.component} {it.decision} {it.owner} {it.effect} "
+      + "{it.reversal is :hard} {it.reviewed_as is :hard}"
   )
   expect listed.sorted() == model.overlap_lines(at)
 }
@@ -362,7 +363,8 @@ fn Model.overlap_lines(self, at: Int) -> List<Text> {
       "kept"
     }
 
-    "{entry.choice.topic} {entry.choice.component} {earlier.id} {@names[earlier.owner]} {effect}"
+    "{entry.choice.topic} {entry.choice.component} {earlier.id} {@names[earlier.owner]} {effect} "
+      + "{earlier.is_hard} {earlier.was_reviewed_as_hard}"
   })
 
   Set.of(lines).keys().sorted()
@@ -373,6 +375,8 @@ fn expect_the_same_decision(state: State, team: Members, model: Model, at: Int, 
   plan = model.plans[at]
   shown = decision_routes.view(state, team, plan.id)
   expect shown.author == model.names[plan.author] and shown.owner == model.names[plan.owner]
+  expect (shown.reversal is :hard) == plan.is_hard
+  expect (shown.reviewed_as is :hard) == plan.was_reviewed_as_hard
   expect shown.choices.size == plan.choices.size
   for i, choice in plan.choices {
     replacer = model.replacer(Entry { choice, plan: at })

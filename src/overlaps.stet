@@ -8,7 +8,13 @@ import ./topics { Choice, Clash, Topic }
 
 // An earlier decision that a proposal overlaps. It `loses_ground` if any part of it would be
 // replaced or narrowed.
-pub data Overlap { decision: Text, owner: Text, reversal: Cost, loses_ground: Bool }
+pub data Overlap {
+  decision: Text,
+  owner: Text,
+  reversal: Cost,
+  reviewed_as: Cost,
+  loses_ground: Bool,
+}
 
 pub fn find(state: State, terms: Terms) -> List<Overlap> {
   claim are_the_overlaps(state, terms, result)
@@ -64,11 +70,15 @@ fn note_losses(edit losses: Map<Text, Bool>, topic: Topic, choices: [Choice]) {
 }
 
 fn describe(state: State, decision: Str, loses_ground: Bool) -> Overlap {
-  overlap = state.proposals.read(decision, proposal => Overlap {
-    decision,
-    owner: state.owner(proposal.author),
-    reversal: proposal.terms.reversal,
-    loses_ground,
+  overlap = state.proposals.read(decision, proposal => {
+    if proposal.is_open() { panic("a ruling's decision is still open") }
+    Overlap {
+      decision,
+      owner: state.owner(proposal.author),
+      reversal: proposal.terms.reversal,
+      reviewed_as: proposal.round.cost,
+      loses_ground,
+    }
   })
 
   overlap else panic("a ruling's decision isn't stored")
@@ -94,20 +104,22 @@ pub spec fn are_the_overlaps(state: State, terms: Terms, found: [Overlap]) -> Bo
     }
   }
 
-  // None is made up, and each has its decision's cost and present owner.
+  // None is made up, and each has its decision's costs and present owner.
   misses_none and every overlap in found {
     has_clash(state, terms, Clash {
       decision: overlap.decision,
       loses_ground: overlap.loses_ground,
     })
       and state.proposals.row(overlap.decision) is some(decision)
+      and not decision.is_open()
       and overlap.reversal == decision.terms.reversal
+      and overlap.reviewed_as == decision.round.cost
       and is_owner(state.successors, decision.author, overlap.owner)
   }
 }
 
-// Returns a round that nobody has answered yet. Undoing part of a hard decision is itself hard,
-// whatever cost the author has stated.
+// Returns a round that nobody has answered yet. Undoing part of a decision that was reviewed as
+// hard is itself hard, whatever cost either author has stated.
 pub fn new_round(author: Str, stated: Cost, overlaps: [Overlap], now: Moment) -> Round {
   claim every overlap in overlaps {
     overlap.owner == author or result.reviewers.has(overlap.owner)
@@ -119,14 +131,14 @@ pub fn new_round(author: Str, stated: Cost, overlaps: [Overlap], now: Moment) ->
 
   claim (result.cost is :hard)
     == (stated is :hard
-      or any overlap in overlaps { overlap.reversal is :hard and overlap.loses_ground })
+      or any overlap in overlaps { overlap.reviewed_as is :hard and overlap.loses_ground })
 
   var reviewers = List<Text>()
   for overlap in overlaps {
     if overlap.owner != author { reviewers.push_unique(overlap.owner) }
   }
 
-  undoes_a_hard_one = overlaps.any(overlap => overlap.reversal is :hard and overlap.loses_ground)
+  undoes_a_hard_one = overlaps.any(overlap => overlap.reviewed_as is :hard and overlap.loses_ground)
   Round { cost: if undoes_a_hard_one { :hard } else { stated }, quiet_from: now, reviewers }
 }
 

@@ -10,7 +10,8 @@ import ./state { State }
 
 pub type Secret = proposal(Text, Proposal) | round(Text, Round) | absence(Text, Absence)
 
-// Saves a proposal that isn't approved, any proposal's reviews, or an absence.
+// Saves a proposal that isn't approved, any proposal's reviews, or an absence. The cost that a
+// decision was reviewed at is public.
 fn save(edit state: State, secret: Secret) {
   match secret {
     :proposal(id, proposal) => {
@@ -21,7 +22,7 @@ fn save(edit state: State, secret: Secret) {
     }
     :round(id, round) => {
       proposal = state.proposals.get(id) else return
-      if not round.reviews.has(proposal.author) {
+      if not round.reviews.has(proposal.author) and round.cost == proposal.round.cost {
         state.proposals.put(id, Proposal { ..proposal, round })
       }
     }

@@ -19,6 +19,7 @@ pub data OverlapView is Json {
   decision: Text,
   owner: Text,
   reversal: Cost,
+  reviewed_as: Cost,
   effect: Effect,
 }
 
@@ -113,6 +114,7 @@ fn overlap_views(state: State, team: Members, terms: Terms) -> List<OverlapView>
         decision: ruling.decision,
         owner: name_of(team, decisions[ruling.decision].owner),
         reversal: decisions[ruling.decision].reversal,
+        reviewed_as: decisions[ruling.decision].reviewed_as,
         effect,
       })
     }

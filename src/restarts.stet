@@ -126,18 +126,25 @@ fn restarted(state: State, proposal: Proposal, found: [Overlap], now: Moment) ->
   renewed
 }
 
-// Saves what an outage has done to one proposal.
+// Saves what an outage or an upgrade has done to one proposal.
 pub fn catch_up(edit state: State, id: Str, now: Moment) {
   proposal = state.proposals.get(id) else panic("a proposal is lost")
   if proposal.is_open() { save(edit state, id, caught_up(state, proposal, now)) }
 }
 
-// Returns a stored proposal as it stands at `now`. That differs after an outage, until the next
-// heartbeat has been saved, and a request may come first.
+// Returns a stored proposal as it stands at `now`. That differs after an outage or an upgrade,
+// until the next heartbeat has been saved, and a request may come first.
 pub fn caught_up(state: State, proposal: Proposal, now: Moment) -> Proposal {
   // An outage takes away nobody's answer, and a short one changes nothing.
   claim identical(result.round.reviews, proposal.round.reviews)
+    or (state.heartbeat is none and proposal.round.cost is :easy and result.round.cost is :hard)
   claim if state.heartbeat is some(last) and now - last <= 55m { identical(result, proposal) }
+
+  // The versions that had no heartbeat also took a decision to be as easy as its author had stated.
+  if state.heartbeat is none and proposal.is_open() and proposal.round.cost is :easy {
+    renewed = restarted(state, proposal, overlaps.find(state, proposal.terms), now)
+    if renewed.round.cost is :hard { return renewed }
+  }
 
   if is_interrupted(proposal, state.heartbeat, now) {
     with_new_quiet_period(proposal, now)

@@ -256,7 +256,7 @@ fn keeps_the_record(before: Proposal?, after: Proposal?) -> Bool {
 
 // Anyone's change may drop an approval, as a new round does. But an objection or an open proposal
 // stands until its engineer takes it back, or leaves.
-fn speaks_for_self(state: State, engineer: Str, before: Proposal?, after: Proposal?) -> Bool {
+pub fn speaks_for_self(state: State, engineer: Str, before: Proposal?, after: Proposal?) -> Bool {
   now = after else return true
   was = before else return now.author == engineer and now.round.reviews.is_empty()
   if now.status() is :withdrawn and not state.may_take_back(engineer, now.author) { return false }

@@ -7,7 +7,7 @@
 // - Bo's `database /backend mongo`
 // - Di's `database /backend/search elastic`, with Cy's approval and Ed's objection
 // - Ann's `logging / text`, which calls in Bo, and has Cy's approval
-import server/scenarios { day, set_disk_fault, start, wait }
+import server/scenarios { day, start, wait }
 import ./main
 import ./scenes { approves, idle_for, signed_in, status_of }
 

@@ -9,7 +9,7 @@ import ./outages { counted_until, follows_an_outage }
 import ./overlaps
 import ./proposals { Closing, Proposal, Terms }
 import ./restarts { caught_up, is_stored_open }
-import ./state { State }
+import ./state { State, speaks_for_self }
 
 // Quotas for each engineer.
 const max_proposals = 10_000
@@ -82,6 +82,11 @@ pub fn review(edit state: State, tx: Tx, id: Str, stance: Stance, comment: Str) 
     state.proposals.row(id) is some(saved)
       and saved.round.reviews.get(tx.user_id)?.stance == some(stance)
       and (stance is :approve or saved.is_open())
+  }
+
+  // This is what the proof of `State.rules` needs to know.
+  claim if succeeds {
+    speaks_for_self(state, tx.user_id, (old state).proposals.row(id), state.proposals.row(id))
   }
 
   var proposal = open_proposal(state, id, tx.now)

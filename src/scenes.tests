@@ -85,7 +85,11 @@ pub fn idle_for(time: Duration) { wait(time, jumps: time / 45m + 1) }
 // Records an absence between these times from now, and returns its id.
 pub fn goes_away(engineer: TestClient, from: Duration, until: Duration) -> Text {
   now = Clock.now()
-  body = json.object().put("from", "{now + from}").put("until", "{now + until}").finish()
+  goes_away_between(engineer, now + from, now + until)
+}
+
+pub fn goes_away_between(engineer: TestClient, from: Moment, until: Moment) -> Text {
+  body = json.object().put("from", "{from}").put("until", "{until}").finish()
   engineer.post("/absences", body).text_at("id")
 }
 

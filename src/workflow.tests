@@ -1,7 +1,8 @@
-import server/scenarios { anonymous, day, kill, start, wait }
+import time
+import server/scenarios { TestClient, anonymous, day, kill, start, wait }
 import ./scenes {
-  Team, approves, decided, goes_away, idle_for, objects, proposed, send_retire, send_review,
-  status_of, with_team,
+  Team, approves, decided, goes_away, goes_away_between, replacing_bos_choice, idle_for, objects,
+  proposed, send_retire, send_review, status_of, with_team,
 }
 
 with scenarios
@@ -150,6 +151,47 @@ test "a required reviewer who was away throughout has to answer, even once they'
     idle_for(10 * day)
     expect approves(di, id) == "open"
     expect approves(bo, id) == "approved"
+  })
+}
+
+fn proposed_at(engineer: TestClient, id: Str) -> Moment {
+  time.parse(engineer.get("/proposals/{id}").text_at("proposed_at")) else panic("it isn't a time")
+}
+
+test "a reviewer's silence counts if they were present for 24 hours, and not a minute less" {
+  with_team((Team { ann, bo, .. }) => {
+    id = replacing_bos_choice(ann, bo)
+    zero = proposed_at(ann, id)
+    leaves = each(24h, 24h - 1m, 1m)
+    _ = goes_away_between(bo, zero + leaves, zero + 300h)
+    listed = ann.get("/proposals/{id}").json_at("away_throughout")
+    idle_for(73h)
+    if leaves == 24h {
+      expect status_of(ann, id) == "approved" and listed == "[]"
+      return
+    }
+
+    expect status_of(ann, id) == "open" and listed == `["bo"]`
+    idle_for(228h)
+    expect status_of(ann, id) == "open"
+    expect approves(bo, id) == "approved"
+  })
+}
+
+test "a reviewer's hours are added up, and absences that overlap count once" {
+  with_team((Team { ann, bo, .. }) => {
+    id = replacing_bos_choice(ann, bo)
+    zero = proposed_at(ann, id)
+    leaves = each(64h, 63h)
+    for (from, until) in [(10h, 40h), (30h, 50h), (leaves, 200h)] {
+      _ = goes_away_between(bo, zero + from, zero + until)
+    }
+
+    idle_for(73h)
+    expect status_of(ann, id) == if leaves == 64h { "approved" } else { "open" }
+    if leaves == 63h {
+      expect ann.get("/proposals/{id}").json_at("away_throughout") == `["bo"]`
+    }
   })
 }
 

@@ -21,18 +21,23 @@ pub fn Absence.ended_at(self, now: Moment) -> Absence? {
   if now <= @from { none } else { Absence { ..self, until: min(@until, now) } }
 }
 
-pub spec fn is_away(absences: [Absence], engineer: Str, at: Moment) -> Bool {
+// Claims give a moment as its `micros()`, so that they can count moments.
+pub spec fn is_away(absences: [Absence], engineer: Str, at: Int) -> Bool {
   any absence in absences {
-    absence.engineer == engineer and absence.from <= at < absence.until
+    absence.engineer == engineer and absence.from.micros() <= at < absence.until.micros()
   }
+}
+
+pub spec fn micros_present(absences: [Absence], engineer: Str, from: Int, until: Int) -> Int {
+  range_list(from, until).count(at => not is_away(absences, engineer, at))
 }
 
 // Returns the first moment, from `start` on, when the engineer isn't away. The absences may
 // overlap, and be in any order.
 pub fn first_present(absences: [Absence], engineer: Str, start: Moment) -> Moment {
-  claim result >= start and not is_away(absences, engineer, result)
+  claim result >= start and not is_away(absences, engineer, result.micros())
   claim every at: Moment {
-    if start <= at < result { is_away(absences, engineer, at) }
+    if start <= at < result { is_away(absences, engineer, at.micros()) }
   }
 
   var back = start

@@ -1,5 +1,5 @@
 // When a proposal is approved.
-import ./absences { Absence, first_present, is_away }
+import ./absences { Absence, first_present, micros_present }
 
 const quiet_period = 72h
 
@@ -69,13 +69,9 @@ pub fn Round.verdict(self, away: [Absence], now: Moment) -> Basis? {
       and every reviewer in @reviewers { @is_approved_by(reviewer) }
   }
 
-  // Nobody's silence counts if they were away throughout.
+  // Nobody's silence counts unless they were present for 24 hours.
   claim every reviewer in @reviewers {
-    if result is not none and not @is_approved_by(reviewer) {
-      not every at: Moment {
-        if 0s <= at - @quiet_from < 72h { is_away(away, reviewer, at) }
-      }
-    }
+    if result is not none and not @is_approved_by(reviewer) { @had_24_hours(reviewer, away) }
   }
 
   if @has_objection() { return none }
@@ -99,9 +95,10 @@ spec fn Round.has_passed_quietly(self, away: [Absence], now: Moment) -> Bool {
   @cost is :easy
     and now - @quiet_from >= 72h
     and (every _, review in @reviews { review.stance is :approve })
-    and every reviewer in @reviewers {
-      @is_approved_by(reviewer) or any at: Moment {
-        0s <= at - @quiet_from < 72h and not is_away(away, reviewer, at)
-      }
-    }
+    and every reviewer in @reviewers { @is_approved_by(reviewer) or @had_24_hours(reviewer, away) }
+}
+
+spec fn Round.had_24_hours(self, engineer: Str, away: [Absence]) -> Bool {
+  start = @quiet_from.micros()
+  micros_present(away, engineer, start, start + 72h.micros()) >= 24h.micros()
 }

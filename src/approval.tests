@@ -23,9 +23,14 @@ test "absences that cover the quiet period between them count as away throughout
   expect verdict_after(1000h, :easy, "bo", [(0, 50), (10, 20), (0, 1), (40, 9000)]) is none
 }
 
-test "a gap in a reviewer's absences, or someone else's absence, lets silence count" {
-  expect verdict_after(72h, :easy, "bo", [each((1, 72), (0, 71), (-9, 0), (72, 99))])
-    == some(:silence)
-  expect verdict_after(72h, :easy, "bo", [(0, 30), (31, 72)]) == some(:silence)
+test "silence counts if 24 hours are left by a reviewer's own absences" {
+  hours = each((24, 72), (0, 48), (12, 60), (-9, 0), (72, 99))
+  expect verdict_after(72h, :easy, "bo", [hours, hours]) == some(:silence)
+  expect verdict_after(72h, :easy, "bo", [(54, 72), (0, 30)]) == some(:silence)
   expect verdict_after(72h, :easy, "cy", [(0, 72)]) == some(:silence)
+}
+
+test "a shorter gap in a reviewer's absences doesn't let silence count" {
+  expect verdict_after(1000h, :easy, "bo", [each((1, 72), (0, 71), (23, 72), (-9, 49))]) is none
+  expect verdict_after(1000h, :easy, "bo", [(0, 30), (each(31, 53), 72)]) is none
 }

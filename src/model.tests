@@ -112,9 +112,9 @@ fn Model.is_hard(self, at: Int) -> Bool {
 }
 
 fn Model.misses(self, engineer: Str, plan: Plan) -> Bool {
-  every hour in plan.quiet_from..plan.quiet_from + 72 {
-    @trips.any(trip => trip.engineer == engineer and trip.hours.has(hour))
-  }
+  hours = List.filled_by(72, i => plan.quiet_from + i)
+  hours.count(hour => not @trips.any(trip => trip.engineer == engineer and trip.hours.has(hour)))
+    < 24
 }
 
 fn Model.is_approved(self, at: Int) -> Bool {
@@ -206,8 +206,10 @@ fn answer(edit state: State, edit model: Model, at: Int, engineer: Str, is_in_fa
 
 fn go_away(edit state: State, edit model: Model, edit rng: random.Rng, engineer: Str) {
   id = "{model.trips.size}"
-  from = model.hour + 24 * (rng.below(3) - 1)
-  until = from + 24 * (1 + rng.below(6))
+
+  // Each end is close to a whole day, so that many reviewers have about 24 hours.
+  from = model.hour + 24 * (rng.below(3) - 1) + rng.below(3) - 1
+  until = from + 24 * (1 + rng.below(6)) + rng.below(3) - 1
   change(edit state, engineer, moment(model.hour), (real, _) => {
     real.absences.insert(id, Absence { engineer, from: moment(from), until: moment(until) })
   })

@@ -108,23 +108,22 @@ pub fn State.verdict(self, round: Round, now: Moment) -> Basis? {
   // This makes the claims of `Round.verdict` hold here too.
   claim result == round.verdict(@reviewer_absences(round), counted_until(@heartbeat, now))
 
-  // A required reviewer's silence only counts if no stored absence covers some moment of the quiet
-  // period.
+  // A required reviewer's silence only counts if 24 hours of the quiet period are covered by none
+  // of their stored absences.
   claim every reviewer in round.reviewers {
     if result is not none and not round.reviews.has(reviewer) {
-      any at: Moment {
-        0s <= at - round.quiet_from < 72h and @is_present(reviewer, at)
-      }
+      start = round.quiet_from.micros()
+      range_list(start, start + 72h.micros()).count(at => @is_present(reviewer, at)) >= 24h.micros()
     }
   }
 
   round.verdict(@reviewer_absences(round), counted_until(@heartbeat, now))
 }
 
-spec fn State.is_present(self, engineer: Str, at: Moment) -> Bool {
+spec fn State.is_present(self, engineer: Str, at: Int) -> Bool {
   every id: Text {
     if @absences.row(id) is some(absence) and absence.engineer == engineer {
-      at < absence.from or at >= absence.until
+      at < absence.from.micros() or at >= absence.until.micros()
     }
   }
 }

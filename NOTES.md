@@ -6,9 +6,6 @@
   review, reviews and absences are for the team alone. But a decision's id shows when it was proposed,
   so anyone can see how long it took, and might guess from that at silence, an objection or an absence.
   The alternatives are random ids, or sign-in for every route.
-- **How much presence ends "away throughout"?** Taken literally: any moment of the quiet period. So
-  someone who leaves a minute after a proposal is made still counts as silent, and so does someone with
-  a second's gap between two absences. The alternative is a minimum, such as 8 hours.
 - **What happens once a reviewer who was away throughout is back?** Their silence still doesn't
   count for that quiet period, so the proposal waits for their answer, or for a new quiet period.
   Once they approve, the silence of the other reviewers counts as usual.
@@ -20,7 +17,7 @@
 2. Replacing part of my decision leaves the rest of it in force, and what was replaced stays on record.
 3. No part of my decision is overridden unless I was called in to review that, or proposed it myself.
 4. Silence never approves a proposal that's hard to reverse.
-5. My silence never approves a proposal if I was away for all of its quiet period.
+5. If I'm called in, my silence never counts unless I was present for 24 hours of the quiet period.
 6. Nothing is approved while I'm on the team and object to it, and nobody else can answer in my name.
 7. What we approved is never rewritten or lost.
 8. If I'm called in, my silence only counts once I've had the whole quiet period to answer.

@@ -14,13 +14,16 @@ and makes an exception to a wider one. Narrower ones stay as exceptions to it, u
 
 | `reviewed_as` | Approved at once by | Approved by silence |
 |-|-|-|
-| `easy` | Every required reviewer, and at least one teammate in all | After 72 hours, unless a required reviewer who hasn't answered was away for all of them |
+| `easy` | Every required reviewer, and at least one teammate in all | After 72 hours, unless a required reviewer who hasn't answered was present for under 24 of them |
 | `hard` | Every required reviewer, and at least two teammates in all | Never |
 
 Any teammate's objection blocks a proposal. One that replaces or makes an exception to a hard
 decision is reviewed as hard, and is a hard decision itself from then on. A wider one that leaves a hard
 exception standing can still be easy. Proposals, decisions and overlaps show what the author stated as
 `reversal`, and what counts as `reviewed_as`. [NOTES.md](NOTES.md) has the finer rules.
+
+An engineer is *present* whenever none of their absences covers them. A proposal's `away_throughout` lists
+the required reviewers who haven't answered and fall short of 24 hours, going by the absences now recorded.
 
 An *outage* is a stretch when the server is stopped, or its disk won't save changes. After one of over
 an hour, each quiet period that was running when it began starts again, with a full 72 hours, and keeps

@@ -32,24 +32,58 @@ pub spec fn micros_present(absences: [Absence], engineer: Str, from: Int, until:
   range_list(from, until).count(at => not is_away(absences, engineer, at))
 }
 
-// Returns the first moment, from `start` on, when the engineer isn't away. The absences may
-// overlap, and be in any order.
-pub fn first_present(absences: [Absence], engineer: Str, start: Moment) -> Moment {
-  claim result >= start and not is_away(absences, engineer, result.micros())
-  claim every at: Moment {
-    if start <= at < result { is_away(absences, engineer, at.micros()) }
-  }
+// Returns how much of the `length` after `start` is covered by none of the engineer's absences.
+// They may overlap, and be in any order.
+pub fn time_present(
+  absences: [Absence],
+  engineer: Str,
+  start: Moment,
+  length: Duration,
+) -> Duration {
+  require length >= 0s
 
-  var back = start
+  spec zero = start.micros()
+  claim result.micros() == micros_present(absences, engineer, zero, zero + length.micros())
+
+  var present = 0s, reached = 0s
   in_order = absences.sorted_by(absence => absence.from)
   for done, absence in in_order {
+    invariant 0s <= present <= reached <= length
+    invariant present.micros() == micros_present(absences, engineer, zero, zero + reached.micros())
     invariant every earlier in in_order[..done] {
-      earlier.engineer != engineer or earlier.until <= back
+      earlier.engineer != engineer or min(earlier.until - start, length) <= reached
     }
 
-    if absence.from > back { break }
-    if absence.engineer == engineer { back = max(back, absence.until) }
+    if absence.engineer != engineer { continue }
+    leaves = (absence.from - start).clamp(reached, length)
+    back = (absence.until - start).clamp(leaves, length)
+    proof one_stretch(absences, engineer, zero, reached.micros(), leaves.micros(), true)
+    proof one_stretch(absences, engineer, zero, leaves.micros(), back.micros(), false)
+    present += leaves - reached
+    reached = back
   }
 
-  back
+  proof one_stretch(absences, engineer, zero, reached.micros(), length.micros(), true)
+  present + (length - reached)
+}
+
+// A stretch adds all of its length if the engineer is present throughout, and none if they're away.
+proof fn one_stretch(
+  absences: [Absence],
+  engineer: Str,
+  zero: Int,
+  from: Int,
+  until: Int,
+  is_present: Bool,
+) {
+  require 0 <= from <= until
+  require every at in from..until { is_away(absences, engineer, zero + at) != is_present }
+  claim micros_present(absences, engineer, zero, zero + until)
+    == micros_present(absences, engineer, zero, zero + from)
+      + if is_present { until - from } else { 0 }
+  decreases until - from
+
+  if from < until {
+    one_stretch(absences, engineer, zero, from, until - 1, is_present)
+  }
 }

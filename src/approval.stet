@@ -1,7 +1,8 @@
 // When a proposal is approved.
-import ./absences { Absence, first_present, micros_present }
+import ./absences { Absence, micros_present, time_present }
 
 const quiet_period = 72h
+const min_time_present = 24h
 
 // How costly a decision would be to reverse, and how many teammates it takes to agree on it.
 pub table Cost | approvals_needed: Int {
@@ -30,9 +31,9 @@ pub fn Round.awaited(self) -> List<Text> {
   @reviewers.filter(reviewer => not @reviews.has(reviewer))
 }
 
-// Whether the engineer is away for all of the quiet period, so that their silence means nothing.
+// Whether the engineer is away for so much of the quiet period that their silence means nothing.
 pub fn Round.is_missed_by(self, engineer: Str, away: [Absence]) -> Bool {
-  first_present(away, engineer, @quiet_from) - @quiet_from >= quiet_period
+  time_present(away, engineer, @quiet_from, quiet_period) < min_time_present
 }
 
 fn Round.has_objection(self) -> Bool { @reviews.any((_, review) => review.stance is :object) }

@@ -1,16 +1,11 @@
 # Notes
 
 ## Open questions about the spec
-- **Does "anyone can ask" include people who aren't signed in?** Taken as yes: what governs a
-  component, and approved decisions, are public to whoever can reach the server. Proposals under
-  review, reviews and absences are for the team alone. But a decision's id shows when it was proposed,
-  so anyone can see how long it took, and might guess from that at silence, an objection or an absence.
-  The alternatives are random ids, or sign-in for every route.
-- **What happens once a reviewer who was away throughout is back?** Their silence still doesn't
-  count for that quiet period, so the proposal waits for their answer, or for a new quiet period.
-  Once they approve, the silence of the other reviewers counts as usual.
-- **The spec gives no numbers.** The quiet period is 72 hours, so a weekend can't swallow it. A hard
-  proposal needs two teammates, who with its author are a majority of five.
+- **Is a choice hard if it had already worn down to easy?** An earlier version may have let an easy review
+  replace a decision that was reviewed as hard. Taken as no, since the new one was reviewed as easy.
+  To make it hard, propose it again as hard.
+- **Do short outages add up?** Taken as no. So a server that keeps stopping, but works for a moment in
+  every 55 minutes, lets quiet periods run. The alternative is a limit on their total.
 
 ## Rules that must always hold
 1. When I ask what governs a component, each topic has at most one answer.
@@ -27,6 +22,12 @@
 12. Silence never replaces, or makes an exception to, any part of a decision that we reviewed as hard.
 
 ## Other rules
+- What governs a component, and approved decisions, are public to whoever can reach the server. A
+  decision's id may show when it was proposed.
+- The quiet period is 72 hours, and a hard proposal needs two teammates. Replacing part of a hard
+  decision, or making an exception to one, is hard.
+- If a required reviewer fell short of 24 hours, the proposal waits for their answer or a new quiet
+  period, even once they're back. When they approve, the silence of the others counts as usual.
 - A proposal can't be edited. Its author withdraws it and makes another, and can't review it.
 - A review replaces that engineer's earlier one. An objection is lifted by approving, which begins
   the quiet period again.
@@ -34,10 +35,13 @@
   reviewers and cost are worked out afresh, approvals are dropped, objections stay, and a new quiet
   period begins.
 - If an earlier version saved an open proposal as easy, and it's now hard, its review starts again in
-  the same way. A decision that such a version reviewed as easy stays easy, whatever it replaced.
+  the same way.
 - A wider decision isn't overlapped where an exception already stands between it and the new choice.
 - The quiet period is clock time, and includes weekends.
-- A clock that jumps forward by over an hour counts as an outage. Short outages aren't added up.
+- A clock that jumps forward by over an hour counts as an outage.
+- Once a disk has refused changes for over an hour, `quiet_until` stays 72 hours ahead until it works.
+- On an earlier version's data, a quiet period starts again unless that version was running when it ended,
+  or afterward.
 - Nobody is sent mail. Being called in means that the proposal is in your inbox.
 - Anyone on the team can record an absence for a teammate, even in the past, which doesn't undo an
   approval. Only the absent engineer can end it. An absence includes `from`, and not `until`.

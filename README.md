@@ -85,13 +85,16 @@ tables, and say nothing of a request that panics or runs out of time or room, wh
 - The overlaps that are found are just those with stored choices, each with its decision's cost and
   its present owner, however many people have retired in between.
 - If a proposal would change what governs any component, the owner of what governs it now is a
-  required reviewer, unless they're the author. If that decision is hard, so is the review (3, 4).
+  required reviewer, unless they're the author. If that decision was reviewed as hard, so is the
+  proposal (3, 4, 12).
 - An approval that was given before a decision passed never counts toward overriding it (3).
 - Retiring someone leaves no open proposal of theirs, and no review of theirs on an open one.
 - Whoever has room in their own quota can record anyone's absence, and that uses nobody else's (5).
 - The verdict on a proposal is just what the table above says. So nothing passes over an objection,
-  silence never approves a hard proposal, and a required reviewer's silence never counts if their
-  stored absences cover the whole quiet period (4, 5, 6).
+  silence never approves a hard proposal, and a required reviewer's silence never counts unless their
+  stored absences leave 24 hours of the quiet period (4, 5, 6).
+- Catching a proposal up with an outage drops no review, and changes nothing if the last heartbeat was
+  within 55 minutes. The *heartbeat* is the time that a working server saves each minute.
 - A review of someone else's open proposal is accepted, and its stance is recorded. An objection
   leaves the proposal open (6).
 - `/decisions/:id`, including its 404, doesn't depend on any unapproved proposal, review or absence (9).
@@ -100,24 +103,31 @@ tables, and say nothing of a request that panics or runs out of time or room, wh
 - A proposal is never reworded or removed, and never changes once it's closed (7).
 - Nobody answers in another's name, or takes back the objection or proposal of someone who hasn't left (6).
 - An approval has the verdict that it needs (4, 5, 6).
-- An approval has the reviewers and the cost that its overlaps call for at that moment (3). This is
+- An approval has the reviewers and the cost that its overlaps call for at that moment (3, 12). This is
   proved for data that began on a new server. For what an earlier version saved, it's only checked.
 - A quiet period is never backdated, and begins again when a reviewer is added or an objection is
   lifted. So silence only approves a proposal that has had no objection, and has been waiting for
   each silent reviewer, for the last 72 hours by the server's clock (8).
+- Silence never approves a proposal if a gap of over 55 minutes between heartbeats began in its quiet
+  period (11). This holds from the first heartbeat on, if the clock isn't set back.
 - An approval puts all of its choices in force, and nothing else changes what's in force (2, 7).
 - A choice is recorded as replaced just when it is, and that record never changes (2).
 - Only its engineer ends an absence, and the part that has passed stays (5).
 - Only an admin hands someone's decisions to a successor, and that's final.
 
 **Only checked at run time:** that a successor is someone else who hasn't left, that nobody retires
-twice, and that a new proposal or replacement doesn't reuse a key. The proofs above rely on these checks.
+twice, that a choice in force comes from a closed proposal, and that a new proposal or replacement
+doesn't reuse a key. The proofs above rely on these checks.
 
 **Only tested:**
 - That a valid proposal is accepted, and is approved as soon as it may be. Random histories, with
-  retirements and absences that end early, are played against a plain model. After each step they
+  outages, retirements and absences that end early, are played against a plain model. After each step they
   compare who is called in, the overlaps, the quiet periods, and what the public is told of governing
   choices, exceptions and replaced ones.
+- That a stop, or a full, failing or hung disk, leaves a gap between heartbeats, that an idle server
+  leaves none, and that the new quiet period begins as the outage ends (11). That heartbeats go on with
+  memory full has only been tried by hand.
+- What the first start does to the open proposals that an earlier version saved (11, 12).
 - That `/governing` and `/replaced` tell a stranger nothing about unapproved proposals, reviews or
   absences (9). The server is run with and without each secret, and its public replies are compared. How
   long they take isn't.

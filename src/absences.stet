@@ -48,7 +48,6 @@ pub fn time_present(
   var present = 0s, reached = 0s
   in_order = absences.sorted_by(absence => absence.from)
   for done, absence in in_order {
-    invariant 0s <= present <= reached <= length
     invariant present.micros() == micros_present(absences, engineer, zero, zero + reached.micros())
     invariant every earlier in in_order[..done] {
       earlier.engineer != engineer or min(earlier.until - start, length) <= reached

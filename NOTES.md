@@ -1,11 +1,11 @@
 # Notes
 
 ## Open questions about the spec
-- **Is a choice hard if it had already worn down to easy?** An earlier version may have let an easy review
-  replace a decision that was reviewed as hard. Taken as no, since the new one was reviewed as easy.
-  To make it hard, propose it again as hard.
-- **Do short outages add up?** Taken as no. So a server that keeps stopping, but works for a moment in
-  every 55 minutes, lets quiet periods run. The alternative is a limit on their total.
+- **Who reviews a repeal whose choice has ended meanwhile?** Taken as the owner of the wider choice,
+  which it still shows as `widened`. It stays open, and ends whatever is there when it passes. The
+  alternative is to close it.
+- **Does an expiry outlast a clock that's set back?** Taken as no. If the server's clock goes back to
+  before a choice's `until`, it governs again, unless its topic has had a decision since it expired.
 
 ## Rules that must always hold
 1. When I ask what governs a component, each topic has at most one answer.
@@ -20,6 +20,10 @@
 10. Once I've been retired, no session, password or unused invitation of mine lets me back in.
 11. Silence never approves a proposal whose quiet period held an outage of over an hour.
 12. Silence never replaces, or makes an exception to, any part of a decision that we reviewed as hard.
+13. A choice never governs at or after its `until`, or after its repeal.
+14. A temporary exception to my decision is never prolonged, for any part of its component, unless I was
+    called in or proposed that myself.
+15. Silence never repeals any part of a decision that we reviewed as hard.
 
 ## Other rules
 - What governs a component, and approved decisions, are public to whoever can reach the server. A
@@ -33,11 +37,19 @@
   the quiet period again.
 - When a decision is approved, each open proposal that overlaps it starts its review again: its
   reviewers and cost are worked out afresh, approvals are dropped, objections stay, and a new quiet
-  period begins.
-- If an earlier version saved an open proposal as easy, and it's now hard, its review starts again in
-  the same way.
+  period begins. So does each one that overlapped a choice which is replaced, is repealed or expires.
+- If a choice expires while nothing can be saved, the new quiet periods begin once something can.
+- A proposal that lapses is closed at its earliest `until`, even if its quiet period ends at that moment.
+- If several of a proposal's choices end an earlier one, the most specific of them says whether it's
+  replaced or repealed.
+- A choice that had already worn down to easy under an earlier version stays easy. To make it hard,
+  propose it again as hard.
+- If an earlier version saved an open proposal as easy, and it's now hard, its review starts again as
+  after an approval.
 - A wider decision isn't overlapped where an exception already stands between it and the new choice.
 - The quiet period is clock time, and includes weekends.
+- Short outages don't add up. So a server that keeps stopping, but works for a moment in every 55
+  minutes, lets quiet periods run.
 - A clock that jumps forward by over an hour counts as an outage.
 - Once a disk has refused changes for over an hour, `quiet_until` stays 72 hours ahead until it works.
 - On an earlier version's data, a quiet period starts again unless that version was running when it ended,

@@ -5,7 +5,7 @@ import ./call_ins { all_are_current, is_current }
 import ./proposals { Proposal, Terms }
 import ./restarts { has_no_approvals, is_kept_or_restarted, is_stored_open, restart_overlapping }
 import ./state { Replacement, RulingKey, State, approves, has_just_ended, is_newly_decided }
-import ./topics { Choice, Topic }
+import ./topics { Choice, Ending, Ruling, Topic, repeals }
 
 // Saves a proposal that has just been approved, and all that follows from that.
 pub fn enact(edit state: State, id: Str, decision: Proposal, now: Moment) {
@@ -40,10 +40,10 @@ pub fn enact(edit state: State, id: Str, decision: Proposal, now: Moment) {
     }
   }
 
-  spec before = state
+  before = copy state
   state.proposals.put(id, decision)
   adopt(edit state, id, decision.terms, now)
-  restart_overlapping(edit state, id, now)
+  restart_overlapping(edit state, before, id, decision.terms, now)
   proof adoption_keeps_the_rules(before, state, id, decision.terms, now)
   prove every other: Proposal {
     if is_current(before, other) and state.is_clear_of(other.terms, id) { is_current(state, other) }
@@ -52,7 +52,7 @@ pub fn enact(edit state: State, id: Str, decision: Proposal, now: Moment) {
   }
 }
 
-// Puts a new decision's choices in force, and records the rulings that they replace.
+// Puts a new decision's choices in force, and records the rulings that they end.
 fn adopt(edit state: State, id: Str, terms: Terms, now: Moment) {
   claim is_adoption(old state, state, id, terms, now)
 
@@ -101,13 +101,19 @@ fn record_replaced(
       }
     }
 
-    if not choices.any(choice => choice.replaces(component)) { continue }
-    replacement = Replacement { value: ruling.value, by: id, at: now }
+    replacement = end_of(ruling, component, choices, id, now) else continue
     state.replacements.insert((name, component, ruling.decision), replacement)
   }
 }
 
-// What to record under `key`, if that's a ruling of `topic` which decision `id` replaces.
+// What decision `id` records of the ruling for `component`, or none if that stays in force.
+fn end_of(ruling: Ruling, component: Str, choices: [Choice], id: Str, now: Moment) -> Replacement? {
+  if not choices.any(choice => choice.replaces(component)) { return none }
+  ended: Ending = if repeals(choices, component) { :repealed } else { :replaced }
+  Replacement { value: ruling.value, by: id, at: now, ended }
+}
+
+// What to record under `key`, if that's a ruling of `topic` which decision `id` ends.
 spec fn ending(
   topic: Topic,
   choices: [Choice],
@@ -117,11 +123,7 @@ spec fn ending(
 ) -> Replacement? {
   (_, component, decision) = key
   ruling = try topic.rulings.get(component)
-  if ruling.decision != decision or not choices.any(choice => choice.replaces(component)) {
-    return none
-  }
-
-  Replacement { value: ruling.value, by: id, at: now }
+  if ruling.decision == decision { end_of(ruling, component, choices, id, now) } else { none }
 }
 
 pub spec fn is_adoption(before: State, after: State, id: Str, terms: Terms, now: Moment) -> Bool {

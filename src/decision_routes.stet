@@ -7,7 +7,7 @@ import server/verbs { Verbs }
 import ./accounts { name_of }
 import ./approval { Cost }
 import ./state { State, database }
-import ./topics { Choice }
+import ./topics { Choice, Ending }
 
 pub fn add_routes(edit router: http.Router<Text>) { router.read("GET /decisions/:id", show) }
 
@@ -16,8 +16,11 @@ pub type Force = in_force | partly_replaced | replaced
 pub data ChoiceView is Json {
   topic: Text,
   component: Text,
-  value: Text,
+  value: Text?,
+  repeal: Bool? = none,
+  ended: Ending? = none,
   replaced_by: Text? = none,
+  replaced_at: Moment? = none,
   except_in: List<Text> = [],  // While it's in force, these parts have choices of their own.
 }
 
@@ -36,8 +39,12 @@ pub data DecisionView is Json {
 
 fn choice_view(state: State, id: Str, choice: Choice) -> ChoiceView {
   var shown = ChoiceView { topic: choice.topic, component: choice.component, value: choice.value }
-  if state.replacements.get((choice.topic, choice.component, id)) is some(replacement) {
+  if choice.repeal {
+    shown.repeal = true
+  } else if state.replacements.get((choice.topic, choice.component, id)) is some(replacement) {
+    shown.ended = replacement.ended
     shown.replaced_by = replacement.by
+    shown.replaced_at = replacement.at
   } else {
     shown.except_in = state.topics.read(choice.topic, topic => topic.exceptions(choice.component))
       else panic("a decision's topic isn't stored")
@@ -47,10 +54,10 @@ fn choice_view(state: State, id: Str, choice: Choice) -> ChoiceView {
 }
 
 fn force(choices: [ChoiceView]) -> Force {
-  replaced = choices.count(choice => choice.replaced_by is not none)
+  replaced = choices.count(choice => choice.ended is not none)
   if replaced == 0 {
     :in_force
-  } else if replaced < choices.size {
+  } else if replaced < choices.count(choice => choice.repeal is none) {
     :partly_replaced
   } else {
     :replaced

@@ -7,7 +7,7 @@ import ./accounts { name_of }
 import ./components { Component, TopicName, covers }
 import ./paging { Page, PageSize, usual_page_size }
 import ./state { State, database }
-import ./topics { Ruling, Topic }
+import ./topics { Ending, Ruling, Topic }
 
 pub fn add_routes(edit router: http.Router<Text>) {
   router.read("GET /governing", governing)
@@ -21,6 +21,7 @@ pub data RulingView is Json {
   title: Text,
   owner: Text,
   approved_at: Moment,
+  ended: Ending? = none,
   replaced_by: Text? = none,
   replaced_at: Moment? = none,
 }
@@ -79,7 +80,12 @@ pub fn history(
   page = rows.page(from, limit, ((_, at, decision), replacement) => {
     if not covers(at, component) and not covers(component, at) { return none }
     shown = ruling_view(state, team, at, Ruling { value: replacement.value, decision })
-    RulingView { ..shown, replaced_by: replacement.by, replaced_at: replacement.at }
+    RulingView {
+      ..shown,
+      ended: replacement.ended,
+      replaced_by: replacement.by,
+      replaced_at: replacement.at,
+    }
   })
 
   Page { items: page.items, next: page.next }

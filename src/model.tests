@@ -408,7 +408,8 @@ fn Model.ruling_view(self, entry: Entry) -> RulingView {
   replacer = @replacer(entry)
   RulingView {
     component: entry.choice.component,
-    value: entry.choice.value,
+    value: entry.choice.value else panic("a repeal never governs"),
+    ended: if replacer is none { none } else { :replaced },
     decision: plan.id,
     title: "A plan",
     owner: @names[plan.owner],

@@ -7,7 +7,7 @@ import ./succession { is_owner }
 import ./topics { Choice, Clash, Topic }
 
 // An earlier decision that a proposal overlaps. It `loses_ground` if any part of it would be
-// replaced or narrowed.
+// replaced, repealed or narrowed.
 pub data Overlap {
   decision: Text,
   owner: Text,
@@ -65,7 +65,7 @@ fn note_losses(edit losses: Map<Text, Bool>, topic: Topic, choices: [Choice]) {
   for component, ruling in topic.rulings {
     effect = topic.effect(choices, component) else continue
     edit loses_ground = losses.get_or_insert(ruling.decision, false)
-    if effect is not :kept { loses_ground = true }
+    if effect.loses_ground { loses_ground = true }
   }
 }
 
@@ -82,6 +82,20 @@ fn describe(state: State, decision: Str, loses_ground: Bool) -> Overlap {
   })
 
   overlap else panic("a ruling's decision isn't stored")
+}
+
+// Whether `terms` overlap a ruling that `decided` would replace or repeal.
+pub fn is_any_ended_by(state: State, terms: Terms, decided: Terms) -> Bool {
+  for name, choices in terms.choices_by_topic() {
+    enders = decided.choices_on(name)
+    is_ended = state.topics.read(name, topic => topic.rulings.any((component, _) => {
+      enders.any(it => it.replaces(component)) and topic.effect(choices, component) is not none
+    }))
+
+    if is_ended == some(true) { return true }
+  }
+
+  false
 }
 
 spec fn is_noted(losses: Map<Text, Bool>, clash: Clash) -> Bool {

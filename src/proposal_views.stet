@@ -12,6 +12,24 @@ import ./topics { Choice, Effect }
 
 pub data ReviewView is Json { engineer: Text, stance: Stance, comment: Text, at: Moment }
 
+pub data ProposedChoice is Json {
+  topic: Text,
+  component: Text,
+  value: Text?,
+  repeal: Bool?,  // Only a repeal shows this.
+  replaces_exceptions: Bool,
+}
+
+fn proposed_choice(choice: Choice) -> ProposedChoice {
+  ProposedChoice {
+    topic: choice.topic,
+    component: choice.component,
+    value: choice.value,
+    repeal: if choice.repeal { true } else { none },
+    replaces_exceptions: choice.replaces_exceptions,
+  }
+}
+
 pub data OverlapView is Json {
   topic: Text,
   component: Text,
@@ -28,7 +46,7 @@ pub data ProposalView is Json {
   title: Text,
   rationale: Text,
   reversal: Cost,
-  choices: List<Choice>,
+  choices: List<ProposedChoice>,
   author: Text,
   proposed_at: Moment,
   status: Status,
@@ -62,7 +80,7 @@ fn outline(team: Members, id: Str, proposal: Proposal) -> ProposalView {
     title: proposal.terms.title,
     rationale: proposal.terms.rationale,
     reversal: proposal.terms.reversal,
-    choices: proposal.terms.choices,
+    choices: proposal.terms.choices.map(proposed_choice),
     author: name_of(team, proposal.author),
     proposed_at: proposal.proposed_at,
     status: proposal.status(),

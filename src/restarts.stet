@@ -4,12 +4,19 @@ import ./approval { Round }
 import ./call_ins { all_are_current, is_current }
 import ./outages { is_interrupted }
 import ./overlaps { Overlap, are_the_overlaps }
-import ./proposals { Closing, Proposal, Status }
+import ./proposals { Closing, Proposal, Status, Terms }
 import ./state { State }
 import ./succession { Successors, hands_over }
 
-// Restarts the review of each open proposal that overlaps a new decision.
-pub fn restart_overlapping(edit state: State, decision: Str, now: Moment) {
+// Restarts the review of each open proposal that overlaps a new decision, or that overlapped a
+// ruling which it has ended. `earlier` is the state before its `terms` were adopted.
+pub fn restart_overlapping(
+  edit state: State,
+  earlier: State,
+  decision: Str,
+  terms: Terms,
+  now: Moment,
+) {
   claim every id: Text { is_kept_or_restarted(old state, state, id, now) }
   claim every id: Text { is_dealt_with(old state, state, id, decision) }
 
@@ -26,7 +33,8 @@ pub fn restart_overlapping(edit state: State, decision: Str, now: Moment) {
     }
 
     found = overlaps.find(state, proposal.terms)
-    if found.any(overlap => overlap.decision == decision) {
+    if found.any(overlap => overlap.decision == decision)
+        or overlaps.is_any_ended_by(earlier, proposal.terms, terms) {
       save(edit state, id, restarted(state, proposal, found, now))
     } else {
       prove every name: Text {

@@ -26,13 +26,18 @@ pub fn add_engineer(admin: TestClient, name: Str) -> TestClient {
   signed_in(name)
 }
 
-// Each choice is written as "topic component value".
-pub fn terms(reversal: Str, choices: [Str]) -> Text {
-  items = choices.map(choice => {
-    words = choice.words().list()
-    json.object().put("topic", words[0]).put("component", words[1]).put("value", words[2]).finish()
-  })
+// A choice is written as "topic component value", or "topic component repeal". It may go on with
+// "replaces_exceptions".
+fn choice_json(choice: Str) -> Text {
+  words = choice.words().list()
+  var body = json.object().put("topic", words[0]).put("component", words[1])
+  body = if words[2] == "repeal" { body.put("repeal", true) } else { body.put("value", words[2]) }
+  if words.has("replaces_exceptions") { body = body.put("replaces_exceptions", true) }
+  body.finish()
+}
 
+pub fn terms(reversal: Str, choices: [Str]) -> Text {
+  items = choices.map(choice_json)
   `{"title":"A plan","reversal":"` + reversal + `","choices":[` + items.join(",") + "]}"
 }
 
@@ -99,4 +104,32 @@ pub fn status_of(engineer: TestClient, id: Str) -> Text {
 
 pub fn send_retire(admin: TestClient, name: Str, successor: Str) -> Reply {
   admin.post("/engineers/{name}/retire", json.object().put("successor", successor).finish())
+}
+
+// Begins with Ann's `runtime / node20` in force.
+pub fn with_node20(scene: fn(Team)) {
+  with_team(team => {
+    _ = decided(team.ann, "easy", ["runtime / node20"], [team.ed])
+    scene(team)
+  })
+}
+
+pub fn runtime_of(component: Str) -> Text {
+  anonymous()
+    .get("/governing?topic=runtime&component={component}")
+    .text_at("items.0.governing.value")
+}
+
+// Each overlap of an open proposal, as "value effect", in alphabetical order.
+pub fn effects(shown: Reply) -> List<Text> {
+  lines = List.filled_by(shown.int_at("overlaps.size"), i => {
+    "{shown.text_at("overlaps.{i}.value")} {shown.text_at("overlaps.{i}.effect")}"
+  })
+
+  lines.sorted()
+}
+
+// A proposal's required reviewers, in alphabetical order.
+pub fn called_in(shown: Reply) -> List<Text> {
+  json.decode<List<Text>>(shown.json_at("required_reviewers")).sorted()
 }

@@ -10,7 +10,7 @@ import ./outages { counted_until, follows_an_outage, needs_a_restart }
 import ./overlaps
 import ./proposals { Proposal, Status, Terms }
 import ./succession
-import ./topics { Clash, Ruling, Topic }
+import ./topics { Clash, Ending, Ruling, Topic }
 
 pub data ProposalIndexes {
   status: store.Index<Text>,
@@ -30,8 +30,8 @@ pub ProposalIndexes is store.Indexes<Text, Proposal> {
   }
 }
 
-// The end of a ruling: the value that it had, and the decision that replaced it.
-pub data Replacement { value: Text, by: Text, at: Moment }
+// The end of a ruling: the value that it had, and the decision that replaced or repealed it.
+pub data Replacement { value: Text, by: Text, at: Moment, ended: Ending = :replaced }
 
 // The ruling's topic, component and decision.
 pub type RulingKey = (Text, Text, Text)
@@ -72,7 +72,7 @@ pub State is store.Tables
 pub fn State.owner(self, author: Str) -> Text { succession.owner(@successors, author) }
 
 // Returns the ruling in force that was made for just this topic and component.
-fn State.ruling(self, name: Str, component: Str) -> Ruling? {
+pub fn State.ruling(self, name: Str, component: Str) -> Ruling? {
   try @topics.read(name, topic => topic.rulings.get(component).map(ruling => copy ruling))
 }
 
@@ -292,9 +292,13 @@ fn called_everyone_in(state: State, proposal: Proposal) -> Bool {
 }
 
 pub fn State.enforces(self, id: Str, terms: Terms) -> Bool {
-  terms.choices.all(
-    choice => @ruling(choice.topic, choice.component) is some(it) and it.decision == id
-  )
+  terms.choices.all(choice => {
+    if @ruling(choice.topic, choice.component) is some(it) {
+      it.decision == id
+    } else {
+      choice.repeal
+    }
+  })
 }
 
 fn follows_a_decision(before: State, after: State, name: Str) -> Bool {
@@ -302,10 +306,10 @@ fn follows_a_decision(before: State, after: State, name: Str) -> Bool {
 
   was = before.topics.get(name) else Topic {}
   now = after.topics.get(name) else return false
-  now.rulings.any((_, ruling) => {
-    if not approves(before, after, ruling.decision) { return false }
-    decision = after.proposals.get(ruling.decision) else return false
-    now == was.adopting(decision.terms.choices_on(name), ruling.decision)
+  before.open_ids().any(id => {
+    if not approves(before, after, id) { return false }
+    choices = after.proposals.read(id, it => it.terms.choices_on(name)) else return false
+    not choices.is_empty() and now == was.adopting(choices, id)
   })
 }
 
@@ -326,11 +330,13 @@ pub spec fn is_newly_decided(before: State, after: State, name: Str) -> Bool {
   opaque
   was = before.topics.row(name) else Topic {}
   now = after.topics.row(name) else return false
-  is_adopted = any _, ruling in now.rulings {
-    approves(before, after, ruling.decision)
-      and after.proposals.row(ruling.decision) is some(decision)
-      and was.adopting(decision.terms.choices_on(name), ruling.decision) returns _
-      and identical(now, was.adopting(decision.terms.choices_on(name), ruling.decision))
+  is_adopted = any id: Text {
+    before.proposals.row(id)?.is_open() == some(true)
+      and approves(before, after, id)
+      and after.proposals.row(id) is some(decision)
+      and not decision.terms.choices_on(name).is_empty()
+      and was.adopting(decision.terms.choices_on(name), id) returns _
+      and identical(now, was.adopting(decision.terms.choices_on(name), id))
   }
 
   is_adopted and every component, ruling in was.rulings {

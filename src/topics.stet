@@ -11,18 +11,33 @@ pub type Value = Text
   where not it.is_blank() and it.char_count() <= 200, "must be 1 to 200 characters"
 
 // What a proposal wants for one topic, in one component and everything inside it. Earlier choices
-// further inside stay as exceptions, unless it `replaces_exceptions`.
+// further inside stay as exceptions, unless it `replaces_exceptions`. A `repeal` ends what a value
+// would replace, and puts nothing in its place.
 pub data Choice is Json {
   topic: TopicName,
   component: Component,
-  value: Value,
+  value: Value? = none,
   replaces_exceptions: Bool = false,
-}
+  repeal: Bool = false,
+} where repeal == (value is none), "must have either a value or a repeal"
 
 // Whether this choice ends an earlier one that was made on its topic for `component`.
 pub fn Choice.replaces(self, component: Str) -> Bool {
   @component == component or (@replaces_exceptions and covers(@component, component))
 }
+
+// Whether the most specific of the `choices` that end the one for `component` is a repeal.
+pub fn repeals(choices: [Choice], component: Str) -> Bool {
+  choices.any(choice => {
+    choice.repeal
+      and choice.replaces(component)
+      and not choices.any(
+        it => it.component.size > choice.component.size and it.replaces(component)
+      )
+  })
+}
+
+pub type Ending = replaced | repealed
 
 // An approved choice's value, and the id of the decision that made it.
 pub data Ruling { value: Text, decision: Text }
@@ -41,9 +56,24 @@ pub fn Topic.source(self, component: Str) -> Text? {
     }
   }
 
+  @nearest(component, component.size + 1)
+}
+
+// Returns the longest path of under `limit` bytes that covers `component` and has a ruling.
+fn Topic.nearest(self, component: Str, limit: Int) -> Text? {
+  claim if result is some(source) {
+    @rulings.has(source) and covers(source, component) and source.size < limit
+  }
+
+  claim every other, _ in @rulings {
+    if covers(other, component) and other.size < limit {
+      result is some(source) and (other == source or other.size < source.size)
+    }
+  }
+
   // An approval calls this many times, so it looks up the paths around the component, and doesn't
   // read the whole topic.
-  for size in reverse 0..component.size + 1 {
+  for size in reverse 0..limit {
     outer = component.slice(0, size) else continue
     if covers(outer, component) and @rulings.has(outer) { return outer }
   }
@@ -61,54 +91,76 @@ pub fn Topic.exceptions(self, component: Str) -> List<Text> {
 }
 
 // What new choices do to an earlier ruling that they overlap. It's `narrowed` if they make an
-// exception to it, and `kept` if it stays as an exception to them.
-pub type Effect = replaced | narrowed | kept
+// exception to it, `widened` if it takes over from one that they repeal, and `kept` if it stays as
+// an exception to them.
+pub table Effect | loses_ground: Bool {
+  replaced       | true
+  repealed       | true
+  narrowed       | true
+  widened        | false
+  kept           | false
+}
+
+fn Topic.is_narrowed_by(self, choice: Choice, source: Str) -> Bool {
+  not choice.repeal
+    and covers(source, choice.component)
+    and @source(choice.component) is some(nearest)
+    and nearest == source
+}
+
+fn Topic.is_widened_by(self, choice: Choice, source: Str) -> Bool {
+  choice.repeal
+    and covers(source, choice.component)
+    and @nearest(choice.component, choice.component.size) is some(nearest)
+    and nearest == source
+}
 
 // Returns what `choices`, which are all on this topic, would do to the ruling for `source`, or none
 // if they don't overlap it. They don't where another exception already stands between them and it.
 pub fn Topic.effect(self, choices: [Choice], source: Str) -> Effect? {
-  // They overlap a ruling just if it's inside one of their components, or governs one.
+  // They overlap a ruling just if it's inside one of their components, or they narrow or widen it.
   claim (result is not none) == any choice in choices {
-    covers(choice.component, source) or (@source(choice.component) is some(at) and at == source)
+    covers(choice.component, source)
+      or @is_narrowed_by(choice, source)
+      or @is_widened_by(choice, source)
   }
 
-  // It loses ground just if they replace it, or it governs one of their components.
-  claim (result == some(:replaced)) == any choice in choices { choice.replaces(source) }
-  claim if result != some(:replaced) {
-    (result == some(:narrowed))
-      == any choice in choices { @source(choice.component) is some(at) and at == source }
+  // It loses ground just if they end it or narrow it.
+  spec is_ended = any choice in choices { choice.replaces(source) }
+  claim (result is some(:replaced | :repealed)) == is_ended
+  claim if not is_ended {
+    (result == some(:narrowed)) == any choice in choices { @is_narrowed_by(choice, source) }
   }
 
-  if choices.any(choice => choice.replaces(source)) { return :replaced }
-  for choice in choices {
-    if covers(source, choice.component)
-        and @source(choice.component) is some(nearest)
-        and nearest == source {
-      return :narrowed
-    }
+  if choices.any(choice => choice.replaces(source)) {
+    return if repeals(choices, source) { :repealed } else { :replaced }
   }
 
+  if choices.any(choice => @is_narrowed_by(choice, source)) { return :narrowed }
+  if choices.any(choice => @is_widened_by(choice, source)) { return :widened }
   if choices.any(choice => covers(choice.component, source)) { :kept } else { none }
 }
 
-// One ruling's overlap with new choices: whose it is, and whether it would be replaced or narrowed.
+// One ruling's overlap with new choices: whose it is, and whether it would be ended or narrowed.
 pub data Clash { decision: Text, loses_ground: Bool }
 
 pub spec fn Topic.clash(self, choices: [Choice], source: Str) -> Clash? {
   ruling = try @rulings.get(source)
   effect = try @effect(choices, source)
-  Clash { decision: ruling.decision, loses_ground: effect is not :kept }
+  Clash { decision: ruling.decision, loses_ground: effect.loses_ground }
 }
 
 // Returns the topic with a decision's choices in force. They're all on this topic.
 pub fn Topic.adopting(self, choices: [Choice], decision: Str) -> Topic {
-  // Each choice is in force afterward.
+  // Each value is in force afterward, and what was repealed is gone.
   claim every choice in choices {
-    result.rulings.get(choice.component) is some(ruling)
-      and ruling.decision == decision
-      and any made in choices {
-        made.component == choice.component and made.value == ruling.value
+    if result.rulings.get(choice.component) is some(ruling) {
+      ruling.decision == decision and any made in choices {
+        made.component == choice.component and made.value is some(value) and value == ruling.value
       }
+    } else {
+      choice.repeal
+    }
   }
 
   // Every other ruling stays as it was, unless a choice replaces it.
@@ -129,7 +181,7 @@ pub fn Topic.adopting(self, choices: [Choice], decision: Str) -> Topic {
   var rulings = copy @rulings
   rulings.retain((source, _) => not choices.any(choice => choice.replaces(source)))
   for choice in choices {
-    rulings[choice.component] = Ruling { value: choice.value, decision }
+    if choice.value is some(value) { rulings[choice.component] = Ruling { value, decision } }
   }
 
   Topic { rulings }
@@ -169,12 +221,12 @@ pub proof fn nothing_is_overridden_quietly(
   component: Component,
 ) {
   claim if topic.source(component) is some(source)
-      and topic.effect(choices, source) is none | some(:kept) {
+      and topic.effect(choices, source) is none | some(:kept | :widened) {
     still_governs(topic, topic.adopting(choices, decision), component)
   }
 
   if topic.source(component) is some(source)
-      and topic.effect(choices, source) is none | some(:kept) {
+      and topic.effect(choices, source) is none | some(:kept | :widened) {
     prove every choice in choices {
       if covers(choice.component, component) { choice.component.size < source.size }
     } by {

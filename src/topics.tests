@@ -46,3 +46,24 @@ test "an exception narrows only the ruling that governs there" {
   expect layered().effect(choices, "/api") == some(:narrowed)
   expect layered().effect(choices, each("/", "/api/sessions")) is none
 }
+
+fn repeal(component: Component, replaces_exceptions: Bool = false) -> Choice {
+  Choice { topic: "db", component, repeal: true, replaces_exceptions }
+}
+
+test "a repeal widens only the ruling that would take over" {
+  expect layered().effect([repeal("/api/sessions")], "/api") == some(:widened)
+  expect layered().effect([repeal("/api/sessions")], "/") is none
+  expect layered().effect([repeal("/api/sessions"), repeal("/api")], "/") == some(:widened)
+  expect layered().effect([repeal("/api/sessions"), choice("/api", "sqlite")], "/") is none
+}
+
+test "the most specific choice that ends a ruling says whether it's repealed" {
+  swept = [repeal("/", replaces_exceptions: true), choice("/api", "sqlite")]
+  expect layered().effect(swept, "/api") == some(:replaced)
+  expect layered().effect(swept, each("/", "/api/sessions")) == some(:repealed)
+
+  replaced = [choice("/", "sqlite", replaces_exceptions: true), repeal("/api")]
+  expect layered().effect(replaced, "/api") == some(:repealed)
+  expect layered().effect(replaced, each("/", "/api/sessions")) == some(:replaced)
+}

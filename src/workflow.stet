@@ -25,6 +25,10 @@ pub fn propose(edit state: State, tx: Tx, id: Str, terms: Terms) {
     fail error.bad_request("a topic has two choices for one component", code: "repeated_choice")
   }
 
+  if terms.choices.any(it => it.repeal and state.ruling(it.topic, it.component) is none) {
+    fail error.conflict("no choice is in force for a repeal's component", code: "nothing_to_repeal")
+  }
+
   if state.proposals.count_by(it => it.author, tx.user_id) >= max_proposals
       or state.proposals.count_by(it => it.open_by_author, tx.user_id) >= max_open_proposals {
     fail error.conflict("you have too many proposals", code: "too_many_proposals")

@@ -1,0 +1,117 @@
+// Repeals, on the whole server.
+import server/scenarios { anonymous, day }
+import ./scenes {
+  Team, approves, called_in, decided, effects, idle_for, objects, proposed, runtime_of, status_of,
+  terms, with_node20,
+}
+
+with scenarios
+
+test "a repeal ends an exception, and the wider choice takes over" {
+  with_node20((Team { ann, bo, cy, di, .. }) => {
+    _ = decided(bo, "easy", ["runtime /billing node18"], [ann])
+    _ = decided(cy, "easy", ["runtime /billing/pdf node16"], [bo])
+    (repeal, inner_effect, pdf_runtime) = each(
+      ("runtime /billing repeal", "kept", "node16"),
+      ("runtime /billing repeal replaces_exceptions", "repealed", "node20"),
+    )
+
+    id = proposed(di, "easy", [repeal])
+    shown = di.get("/proposals/{id}")
+    expect effects(shown) == ["node16 {inner_effect}", "node18 repealed", "node20 widened"]
+    expect called_in(shown) == ["ann", "bo", "cy"]
+    expect shown.json_at("choices.0.repeal") == "true"
+
+    idle_for(73h)
+    expect di.get("/proposals/{id}").text_at("approved_by") == "silence"
+    expect runtime_of("/billing") == "node20" and runtime_of("/billing/pdf") == pdf_runtime
+    history = anonymous().get("/replaced?topic=runtime&component=/billing/tax")
+    expect history.text_at("items.0.value") == "node18"
+    expect history.text_at("items.0.ended") == "repealed"
+    expect history.text_at("items.0.replaced_by") == id
+    expect di.post("/proposals", terms("easy", [repeal])).status() == 409
+  })
+}
+
+test "repealing part of a hard decision is hard, and may leave its topic empty" {
+  with_node20((Team { ann, bo, cy, di, .. }) => {
+    first = decided(ann, "hard", ["database /backend pg", "queue /backend sqs"], [bo, cy])
+    id = proposed(di, "easy", ["queue /backend repeal"])
+    expect di.get("/proposals/{id}").text_at("reviewed_as") == "hard"
+    idle_for(7 * day)
+    expect status_of(di, id) == "open"
+    expect approves(ann, id) == "open" and approves(bo, id) == "approved"
+
+    shown = anonymous().get("/governing?component=/backend")
+    expect shown.int_at("items.size") == 2
+    expect shown.text_at("items.0.topic") == "database"
+      and shown.text_at("items.1.topic") == "runtime"
+    expect anonymous().get("/replaced?topic=queue&component=/backend").text_at("items.0.value")
+      == "sqs"
+
+    earlier = anonymous().get("/decisions/{first}")
+    expect earlier.text_at("status") == "partly_replaced"
+    expect earlier.text_at("choices.1.ended") == "repealed"
+    expect anonymous().get("/decisions/{id}").text_at("status") == "in_force"
+  })
+}
+
+test "a repeal has no value, and needs a choice for exactly its topic and component" {
+  with_node20((Team { bo, .. }) => {
+    repeal = terms("easy", ["runtime / repeal"])
+    for rest in [`,"repeal":true,"value":"node22"`, `,"repeal":false`, ""] {
+      expect bo.post("/proposals", repeal.replace(`,"repeal":true`, rest)).status() == 400
+    }
+
+    for choice in ["runtime /billing repeal", "queue / repeal"] {
+      expect bo.post("/proposals", terms("easy", [choice])).status() == 409
+    }
+  })
+}
+
+test "widening a hard decision is easy, unless the proposal also narrows it" {
+  with_node20((Team { ann, bo, cy, di, .. }) => {
+    _ = decided(bo, "easy", ["db /api/auth redis"], [ann])
+    _ = decided(ann, "hard", ["db / pg"], [bo, cy])
+    alone = di.post("/proposals", terms("easy", ["db /api/auth repeal"]))
+    expect effects(alone) == ["pg widened", "redis repealed"]
+    expect alone.text_at("reviewed_as") == "easy"
+
+    both = di.post("/proposals", terms("easy", ["db /api/auth repeal", "db /api mysql"]))
+    expect effects(both) == ["pg narrowed", "redis repealed"]
+    expect both.text_at("reviewed_as") == "hard"
+  })
+}
+
+test "a decision's status ignores its own repeals" {
+  with_node20((Team { ann, bo, .. }) => {
+    id = decided(bo, "easy", ["runtime / repeal", "lint / ruff"], [ann])
+    _ = decided(bo, "easy", ["runtime / node22"], [ann])
+    shown = anonymous().get("/decisions/{id}")
+    expect shown.text_at("status") == "in_force" and not shown.contains("ended")
+
+    _ = decided(bo, "easy", ["lint / black"], [ann])
+    expect anonymous().get("/decisions/{id}").text_at("status") == "replaced"
+  })
+}
+
+test "a repeal restarts the reviews that overlapped its choice, and a second one ends nothing" {
+  with_node20((Team { ann, bo, cy, di, ed }) => {
+    _ = decided(bo, "easy", ["runtime /billing node18"], [ann])
+    inner = proposed(cy, "easy", ["runtime /billing/pdf node16"])
+    second = proposed(cy, "easy", ["runtime /billing repeal"])
+    unrelated = proposed(cy, "easy", ["runtime /web bun"])
+    for id in [inner, second, unrelated] { expect approves(di, id) == "open" }
+    expect objects(ed, inner) == "open"
+
+    _ = decided(bo, "easy", ["runtime /billing repeal"], [ann])
+    shown = cy.get("/proposals/{inner}")
+    expect called_in(shown) == ["ann"] and effects(shown) == ["node20 narrowed"]
+    expect shown.int_at("reviews.size") == 1 and shown.text_at("reviews.0.stance") == "object"
+    expect cy.get("/proposals/{unrelated}").int_at("reviews.size") == 1
+
+    expect approves(ann, second) == "approved"
+    expect runtime_of("/billing") == "node20"
+    expect anonymous().get("/replaced?topic=runtime&component=/").int_at("items.size") == 1
+  })
+}

@@ -4,7 +4,7 @@ part proofs/adoption
 import ./call_ins { all_are_current, is_current }
 import ./proposals { Proposal, Terms }
 import ./restarts { has_no_approvals, is_kept_or_restarted, is_stored_open, restart_overlapping }
-import ./state { Replacement, RulingKey, State, approves, has_just_ended, is_newly_decided }
+import ./state { Replacement, RulingKey, State, approves, expiry, has_just_ended, is_newly_decided }
 import ./topics { Choice, Ending, Ruling, Topic, repeals }
 
 // Saves a proposal that has just been approved, and all that follows from that.
@@ -14,7 +14,7 @@ pub fn enact(edit state: State, id: Str, decision: Proposal, now: Moment) {
   // No approval that was given before this decision counts toward overriding it.
   claim every other: Text {
     if state.proposals.row(other) is some(rival) and rival.is_open() {
-      has_no_approvals(rival) or state.is_clear_of(rival.terms, id)
+      has_no_approvals(rival) or state.is_clear_of(rival.terms, id, now)
     }
   }
 
@@ -28,7 +28,7 @@ pub fn enact(edit state: State, id: Str, decision: Proposal, now: Moment) {
   claim state.enforces(id, decision.terms)
   claim every name: Text {
     if not identical(state.topics.row(name), (old state).topics.row(name)) {
-      is_newly_decided(old state, state, name)
+      is_newly_decided(old state, state, name, now)
     }
   }
 
@@ -46,13 +46,16 @@ pub fn enact(edit state: State, id: Str, decision: Proposal, now: Moment) {
   restart_overlapping(edit state, before, id, decision.terms, now)
   proof adoption_keeps_the_rules(before, state, id, decision.terms, now)
   prove every other: Proposal {
-    if is_current(before, other) and state.is_clear_of(other.terms, id) { is_current(state, other) }
+    if is_current(before, other) and state.is_clear_of(other.terms, id, now) {
+      is_current(state, other)
+    }
   } by {
     call_ins.survives_a_decision(before, state, id, decision.terms, now, other)
   }
 }
 
-// Puts a new decision's choices in force, and records the rulings that they end.
+// Puts a new decision's choices in force, and records the rulings that they end or that have
+// expired.
 fn adopt(edit state: State, id: Str, terms: Terms, now: Moment) {
   claim is_adoption(old state, state, id, terms, now)
 
@@ -69,7 +72,7 @@ fn adopt(edit state: State, id: Str, terms: Terms, now: Moment) {
 
     topic = state.topics.get(name) else Topic {}
     record_replaced(edit state, name, topic, choices, id, now)
-    state.topics.put(name, topic.adopting(choices, id))
+    state.topics.put(name, topic.adopting(choices, id, now))
   }
 }
 
@@ -108,12 +111,13 @@ fn record_replaced(
 
 // What decision `id` records of the ruling for `component`, or none if that stays in force.
 fn end_of(ruling: Ruling, component: Str, choices: [Choice], id: Str, now: Moment) -> Replacement? {
+  if expiry(ruling, now) is some(expired) { return expired }
   if not choices.any(choice => choice.replaces(component)) { return none }
   ended: Ending = if repeals(choices, component) { :repealed } else { :replaced }
-  Replacement { value: ruling.value, by: id, at: now, ended }
+  Replacement { value: ruling.value, by: id, at: now, ended, until: ruling.until }
 }
 
-// What to record under `key`, if that's a ruling of `topic` which decision `id` ends.
+// What to record under `key`, if that's a ruling of `topic` which decision `id` removes.
 spec fn ending(
   topic: Topic,
   choices: [Choice],
@@ -145,8 +149,8 @@ spec fn has_adopted(
   now: Moment,
 ) -> Bool {
   topic = before.topics.row(name) else Topic {}
-  topic.adopting(choices, id) returns _
-    and identical(after.topics.row(name), some(topic.adopting(choices, id)))
+  topic.adopting(choices, id, now) returns _
+    and identical(after.topics.row(name), some(topic.adopting(choices, id, now)))
     and every key: RulingKey {
       if key.0 == name {
         if ending(topic, choices, key, id, now) is some(replacement) {

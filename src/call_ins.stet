@@ -21,14 +21,22 @@ pub spec fn all_are_current(state: State) -> Bool {
 pub proof fn a_new_server_is_current() { claim all_are_current(State {}) }
 
 pub spec fn is_current(state: State, proposal: Proposal) -> Bool {
-  has_reviewers(state, proposal.terms, proposal.author, proposal.round.reviewers)
-    and has_cost(state, proposal.terms, proposal.round.cost)
+  every now: Moment {
+    has_reviewers(state, proposal.terms, proposal.author, proposal.round.reviewers, now)
+      and has_cost(state, proposal.terms, proposal.round.cost, now)
+  }
 }
 
-spec fn has_reviewers(state: State, terms: Terms, author: Str, reviewers: [Text]) -> Bool {
+spec fn has_reviewers(
+  state: State,
+  terms: Terms,
+  author: Str,
+  reviewers: [Text],
+  now: Moment,
+) -> Bool {
   opaque
   every clash: Clash {
-    if has_clash(state, terms, clash) {
+    if has_clash(state, terms, clash, now) {
       state.proposals.row(clash.decision) is some(decision) and every owner: Text {
         if is_owner(state.successors, decision.author, owner) {
           owner == author or reviewers.has(owner)
@@ -38,12 +46,12 @@ spec fn has_reviewers(state: State, terms: Terms, author: Str, reviewers: [Text]
   }
 }
 
-spec fn has_cost(state: State, terms: Terms, cost: Cost) -> Bool {
+spec fn has_cost(state: State, terms: Terms, cost: Cost, now: Moment) -> Bool {
   opaque
 
   // A closed proposal's cost never changes.
   are_closed = every clash: Clash {
-    if has_clash(state, terms, clash) {
+    if has_clash(state, terms, clash, now) {
       state.proposals.row(clash.decision) is some(decision) and not decision.is_open()
     }
   }
@@ -51,7 +59,7 @@ spec fn has_cost(state: State, terms: Terms, cost: Cost) -> Bool {
   are_closed
     and (cost is :hard)
       == (terms.reversal is :hard or any clash: Clash {
-        has_clash(state, terms, clash) and undoes_a_hard_one(state, clash)
+        has_clash(state, terms, clash, now) and undoes_a_hard_one(state, clash)
       })
 }
 
@@ -62,8 +70,13 @@ spec fn undoes_a_hard_one(state: State, clash: Clash) -> Bool {
 }
 
 // A round is current just if it has the reviewers and the cost that `find`'s answer calls for.
-pub proof fn current_means_as_found(state: State, proposal: Proposal, found: [Overlap]) {
-  require are_the_overlaps(state, proposal.terms, found)
+pub proof fn current_means_as_found(
+  state: State,
+  proposal: Proposal,
+  found: [Overlap],
+  now: Moment,
+) {
+  require are_the_overlaps(state, proposal.terms, found, now)
   claim is_current(state, proposal)
     == ((every overlap in found {
       overlap.owner == proposal.author or proposal.round.reviewers.has(overlap.owner)
@@ -72,7 +85,9 @@ pub proof fn current_means_as_found(state: State, proposal: Proposal, found: [Ov
         == (proposal.terms.reversal is :hard
           or any overlap in found { overlap.reviewed_as is :hard and overlap.loses_ground }))
 
-  reviewers_are_as_found(state, proposal.terms, proposal.author, proposal.round.reviewers, found)
+  reviewers_are_as_found(
+    state, proposal.terms, proposal.author, proposal.round.reviewers, found, now,
+  )
 }
 
 proof fn reviewers_are_as_found(
@@ -81,9 +96,10 @@ proof fn reviewers_are_as_found(
   author: Str,
   reviewers: [Text],
   found: [Overlap],
+  now: Moment,
 ) {
-  require are_the_overlaps(state, terms, found)
-  claim has_reviewers(state, terms, author, reviewers)
+  require are_the_overlaps(state, terms, found, now)
+  claim has_reviewers(state, terms, author, reviewers, now)
     == every overlap in found { overlap.owner == author or reviewers.has(overlap.owner) }
 
   prove every overlap in found {
@@ -136,7 +152,7 @@ pub proof fn survives_a_decision(
   require is_adoption(before, after, id, terms, now), identical(after.successors, before.successors)
   require keeps_proposals(before, after),
     is_current(before, proposal),
-    after.is_clear_of(proposal.terms, id)
+    after.is_clear_of(proposal.terms, id, now)
   claim is_current(after, proposal)
 
   overlaps_stay(before, after, id, terms, now, proposal.terms)

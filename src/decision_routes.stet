@@ -6,6 +6,7 @@ import server/members { Members }
 import server/verbs { Verbs }
 import ./accounts { name_of }
 import ./approval { Cost }
+import ./spans { until_text }
 import ./state { State, database }
 import ./topics { Choice, Ending }
 
@@ -17,6 +18,7 @@ pub data ChoiceView is Json {
   topic: Text,
   component: Text,
   value: Text?,
+  until: Text? = none,
   repeal: Bool? = none,
   ended: Ending? = none,
   replaced_by: Text? = none,
@@ -37,17 +39,25 @@ pub data DecisionView is Json {
   choices: List<ChoiceView>,
 }
 
-fn choice_view(state: State, id: Str, choice: Choice) -> ChoiceView {
-  var shown = ChoiceView { topic: choice.topic, component: choice.component, value: choice.value }
+fn choice_view(state: State, id: Str, choice: Choice, now: Moment) -> ChoiceView {
+  var shown = ChoiceView {
+    topic: choice.topic,
+    component: choice.component,
+    value: choice.value,
+    until: until_text(choice.until),
+  }
+
   if choice.repeal {
     shown.repeal = true
-  } else if state.replacements.get((choice.topic, choice.component, id)) is some(replacement) {
+  } else if state.replacement((choice.topic, choice.component, id), now) is some(replacement) {
     shown.ended = replacement.ended
     shown.replaced_by = replacement.by
     shown.replaced_at = replacement.at
   } else {
-    shown.except_in = state.topics.read(choice.topic, topic => topic.exceptions(choice.component))
-      else panic("a decision's topic isn't stored")
+    shown.except_in = state.topics.read(
+      choice.topic,
+      topic => topic.exceptions(choice.component, now),
+    ) else panic("a decision's topic isn't stored")
   }
 
   shown
@@ -65,12 +75,12 @@ fn force(choices: [ChoiceView]) -> Force {
 }
 
 // A proposal that isn't approved gets 404, since only the team may see it.
-pub fn view(state: State, team: Members, id: Str) -> DecisionView {
+pub fn view(state: State, team: Members, id: Str, now: Moment) -> DecisionView {
   decision = error.found(state.proposals.get(id))
   closing = error.found(decision.closing)
   if closing.basis is none { fail error.not_found() }
 
-  choices = decision.terms.choices.map(choice => choice_view(state, id, choice))
+  choices = decision.terms.choices.map(choice => choice_view(state, id, choice, now))
   DecisionView {
     id,
     title: decision.terms.title,
@@ -87,5 +97,6 @@ pub fn view(state: State, team: Members, id: Str) -> DecisionView {
 
 fn show(_: Anyone, request: Request, id: Str) -> DecisionView {
   team = database.members()
-  database.read(request, state => view(state, team, id))
+  now = Clock.now()
+  database.read(request, state => view(state, team, id, now))
 }

@@ -6,6 +6,7 @@ import server/verbs { Verbs }
 import ./accounts { name_of }
 import ./components { Component, TopicName, covers }
 import ./paging { Page, PageSize, usual_page_size }
+import ./spans { until_text }
 import ./state { State, database }
 import ./topics { Ending, Ruling, Topic }
 
@@ -17,6 +18,7 @@ pub fn add_routes(edit router: http.Router<Text>) {
 pub data RulingView is Json {
   component: Text,
   value: Text,
+  until: Text? = none,
   decision: Text,
   title: Text,
   owner: Text,
@@ -30,6 +32,7 @@ fn ruling_view(state: State, team: Members, component: Str, ruling: Ruling) -> R
   shown = state.proposals.read(ruling.decision, decision => RulingView {
     component,
     value: ruling.value,
+    until: until_text(ruling.until),
     decision: ruling.decision,
     title: decision.terms.title,
     owner: name_of(team, state.owner(decision.author)),
@@ -50,12 +53,20 @@ pub data Answer {
 pub Answer is Json { writes_null = true }
 
 // Returns none if the topic isn't decided for any of the component.
-pub fn answer(state: State, team: Members, name: Str, topic: Topic, component: Str) -> Answer? {
-  source = topic.source(component)
-  inside = topic.exceptions(component)
+pub fn answer(
+  state: State,
+  team: Members,
+  name: Str,
+  topic: Topic,
+  component: Str,
+  now: Moment,
+) -> Answer? {
+  source = topic.source(component, now)
+  inside = topic.exceptions(component, now)
   if source is none and inside.is_empty() { return none }
 
-  around = topic.rulings.keys().filter(other => covers(other, component) and source != some(other))
+  around = topic.rulings.keys()
+    .filter(other => covers(other, component) and source != some(other) and topic.has(other, now))
   Answer {
     topic: name,
     governing: source.map(at => ruling_view(state, team, at, topic.rulings[at])),
@@ -63,11 +74,11 @@ pub fn answer(state: State, team: Members, name: Str, topic: Topic, component: S
       .sorted_by(at => -at.size)
       .map(at => ruling_view(state, team, at, topic.rulings[at])),
     exceptions: inside.map(at => ruling_view(state, team, at, topic.rulings[at])),
-    replaced: history(state, team, name, component, "", usual_page_size),
+    replaced: history(state, team, name, component, "", usual_page_size, now),
   }
 }
 
-// The replaced rulings that were made for the component, around it or inside it, latest first.
+// The ended rulings that were made for the component, around it or inside it, latest first.
 pub fn history(
   state: State,
   team: Members,
@@ -75,11 +86,17 @@ pub fn history(
   component: Str,
   from: Str,
   limit: Int,
+  now: Moment,
 ) -> Page<RulingView> {
-  rows = state.replacements.all_by(it => it.time).under(topic).reversed()
+  rows = state.with_expiries(topic, now).all_by(it => it.time).under(topic).reversed()
   page = rows.page(from, limit, ((_, at, decision), replacement) => {
     if not covers(at, component) and not covers(component, at) { return none }
-    shown = ruling_view(state, team, at, Ruling { value: replacement.value, decision })
+    shown = ruling_view(state, team, at, Ruling {
+      value: replacement.value,
+      decision,
+      until: replacement.until,
+    })
+
     RulingView {
       ..shown,
       ended: replacement.ended,
@@ -100,13 +117,14 @@ data Question is http.Query {
 
 fn governing(_: Anyone, request: Request, asked: Question) -> Page<Answer> {
   team = database.members()
+  now = Clock.now()
   database.read(request, state => {
     all = state.topics.all()
     rows = if asked.topic is some(name) { all.from(name).through(name) } else { all }
     page = rows.page(
       asked.from,
       asked.limit,
-      (name, topic) => answer(state, team, name, topic, asked.component),
+      (name, topic) => answer(state, team, name, topic, asked.component, now),
     )
     Page { items: page.items, next: page.next }
   })
@@ -122,8 +140,9 @@ data HistoryQuestion is http.Query {
 // The later pages of an answer's `replaced`.
 fn replaced(_: Anyone, request: Request, asked: HistoryQuestion) -> Page<RulingView> {
   team = database.members()
+  now = Clock.now()
   database.read(
     request,
-    state => history(state, team, asked.topic, asked.component, asked.from, asked.limit),
+    state => history(state, team, asked.topic, asked.component, asked.from, asked.limit, now),
   )
 }

@@ -8,14 +8,14 @@ import server/saved_state { Tx }
 import ./absences { Absence }
 import ./accounts { admin_role }
 import ./components { Component, TopicName }
-import ./decision_routes
+import ./decision_routes { ChoiceView }
 import ./governing_routes { RulingView }
 import ./heartbeats
 import ./proposal_views
 import ./proposals { Status, Terms }
 import ./restarts
 import ./state { State, database }
-import ./topics { Choice, Topic }
+import ./topics { Choice, Ending, Topic }
 import ./workflow
 
 const topic_names: List<TopicName> = ["db", "lint"]
@@ -36,7 +36,7 @@ fn governor(log: [Entry], topic: Str, place: Str) -> Entry? {
         or not (it.choice.component == new.component
           or (new.replaces_exceptions and is_within(it.choice.component, new.component)))
     )
-    standing.push(entry)
+    if not new.repeal { standing.push(entry) }
   }
 
   standing.max_by(it => it.choice.component.size)
@@ -82,11 +82,25 @@ fn Model.replacer(self, entry: Entry) -> Plan? {
   panic("the entry isn't in the log")
 }
 
+// How a plan ends an entry goes by the innermost of its choices that do so.
+fn Plan.ending(self, entry: Entry) -> Ending {
+  Choice { topic, component, .. } = entry.choice
+  enders = @choices.filter(it => {
+    it.topic == topic
+      and (it.component == component
+        or (it.replaces_exceptions and is_within(component, it.component)))
+  })
+
+  innermost = enders.max_by(it => it.component.size) else panic("the plan doesn't end it")
+  if innermost.repeal { :repealed } else { :replaced }
+}
+
 fn Model.log_after(self, at: Int) -> List<Entry> {
   @log + @plans[at].choices.map(choice => Entry { choice, plan: at })
 }
 
-// The entries that govern somewhere in a plan's reach, each with whether it would lose that place.
+// The entries that govern somewhere in a plan's reach, or would take over there, each with whether
+// it would lose that place.
 fn Model.overlapped(self, at: Int) -> List<(Entry, Bool)> {
   choices = @plans[at].choices
   after = @log_after(at)
@@ -95,6 +109,10 @@ fn Model.overlapped(self, at: Int) -> List<(Entry, Bool)> {
     for place in places.filter(it => is_within(it, choice.component)) {
       entry = governor(@log, choice.topic, place) else continue
       found.push((entry, governor(after, choice.topic, place) != some(entry)))
+    }
+
+    if governor(after, choice.topic, choice.component) is some(heir) and heir.plan != at {
+      found.push((heir, false))
     }
   }
 
@@ -168,7 +186,15 @@ fn propose(edit state: State, edit model: Model, edit rng: random.Rng, author: S
   for i in 0..=rng.below(3) {
     (topic, component) = (topic_names[rng.below(2)], places[rng.below(places.size)])
     if choices.any(it => it.topic == topic and it.component == component) { continue }
-    choices.push(Choice { topic, component, value: "v{i}", replaces_exceptions: rng.below(4) == 0 })
+    replaces_exceptions = rng.below(4) == 0
+    is_decided = governor(model.log, topic, component)?.choice.component == some(component)
+    choices.push(
+      if is_decided and rng.below(2) == 0 {
+        Choice { topic, component, repeal: true, replaces_exceptions }
+      } else {
+        Choice { topic, component, value: "v{i}", replaces_exceptions }
+      }
+    )
   }
 
   is_hard = rng.below(6) == 0
@@ -358,9 +384,11 @@ fn Model.overlap_lines(self, at: Int) -> List<Text> {
   lines = overlapped.map(((entry, _)) => {
     earlier = @plans[entry.plan]
     effect = if not is_in_force(after, entry) {
-      "replaced"
+      @plans[at].ending(entry).name
     } else if overlapped.has((entry, true)) {
       "narrowed"
+    } else if @plans[at].choices.any(it => governor(after, it.topic, it.component) == some(entry)) {
+      "widened"
     } else {
       "kept"
     }
@@ -375,22 +403,36 @@ fn Model.overlap_lines(self, at: Int) -> List<Text> {
 // What anyone is shown of a decision.
 fn expect_the_same_decision(state: State, team: Members, model: Model, at: Int, in_force: [Entry]) {
   plan = model.plans[at]
-  shown = decision_routes.view(state, team, plan.id)
+  shown = decision_routes.view(state, team, plan.id, moment(model.hour))
   expect shown.author == model.names[plan.author] and shown.owner == model.names[plan.owner]
   expect (shown.reversal is :hard) == plan.is_hard
   expect (shown.reviewed_as is :hard) == plan.was_reviewed_as_hard
   expect shown.choices.size == plan.choices.size
   for i, choice in plan.choices {
-    replacer = model.replacer(Entry { choice, plan: at })
+    if choice.repeal {
+      expect shown.choices[i] == ChoiceView {
+        topic: choice.topic,
+        component: choice.component,
+        value: none,
+        repeal: true,
+      }
+
+      continue
+    }
+
+    ruling = model.ruling_view(Entry { choice, plan: at })
     inside =
       exceptions(in_force, choice.topic, choice.component).map(it => Text(it.choice.component))
-    expect shown.choices[i].replaced_by == replacer?.id
-    expect shown.choices[i].except_in == if replacer is none { inside } else { [] }
+    expect shown.choices[i].replaced_by == ruling.replaced_by
+    expect shown.choices[i].ended == ruling.ended
+    expect shown.choices[i].replaced_at == ruling.replaced_at
+    expect shown.choices[i].except_in == if ruling.ended is none { inside } else { [] }
   }
 
   left = in_force.count(entry => entry.plan == at)
-  expect (shown.status is :in_force) == (left == plan.choices.size)
-  expect (shown.status is :replaced) == (left == 0)
+  made = plan.choices.count(choice => not choice.repeal)
+  expect (shown.status is :in_force) == (left == made)
+  expect (shown.status is :replaced) == (left == 0 and made > 0)
 }
 
 fn exceptions(in_force: [Entry], topic: Str, place: Str) -> List<Entry> {
@@ -409,7 +451,7 @@ fn Model.ruling_view(self, entry: Entry) -> RulingView {
   RulingView {
     component: entry.choice.component,
     value: entry.choice.value else panic("a repeal never governs"),
-    ended: if replacer is none { none } else { :replaced },
+    ended: replacer?.ending(entry),
     decision: plan.id,
     title: "A plan",
     owner: @names[plan.owner],
@@ -430,7 +472,14 @@ fn expect_the_same_answer(
 ) {
   governing = governor(model.log, name, place)
   inside = exceptions(in_force, name, place)
-  reply = governing_routes.answer(state, team, name, state.topics.get(name) else Topic {}, place)
+  reply = governing_routes.answer(
+    state,
+    team,
+    name,
+    state.topics.get(name) else Topic {},
+    place,
+    moment(model.hour),
+  )
   expect (reply is none) == (governing is none and inside.is_empty())
 
   shown = reply else return
@@ -447,22 +496,29 @@ fn expect_the_same_answer(
   replaced = model.log.filter(it => {
     at = it.choice.component
     it.choice.topic == name
+      and not it.choice.repeal
       and not in_force.has(it)
       and (is_within(at, place) or is_within(place, at))
   })
 
   // Those that were replaced at the same time may come in any order.
-  history = whole_history(state, team, name, place)
+  history = whole_history(state, team, name, place, moment(model.hour))
   expect history.size == replaced.size and replaced.all(it => history.has(model.ruling_view(it)))
   expect history.filter_map(it => it.replaced_at).reversed().is_sorted()
   expect shown.replaced.items == history.first_items(20)
 }
 
 // The pages are small, so that most histories have several.
-fn whole_history(state: State, team: Members, name: Str, place: Str) -> List<RulingView> {
+fn whole_history(
+  state: State,
+  team: Members,
+  name: Str,
+  place: Str,
+  now: Moment,
+) -> List<RulingView> {
   var items = List<RulingView>(), cursor = ""
   loop {
-    page = governing_routes.history(state, team, name, place, cursor, 3)
+    page = governing_routes.history(state, team, name, place, cursor, 3, now)
     items += page.items
     cursor = page.next else return items
   }

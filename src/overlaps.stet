@@ -16,28 +16,28 @@ pub data Overlap {
   loses_ground: Bool,
 }
 
-pub fn find(state: State, terms: Terms) -> List<Overlap> {
-  claim are_the_overlaps(state, terms, result)
+pub fn find(state: State, terms: Terms, now: Moment) -> List<Overlap> {
+  claim are_the_overlaps(state, terms, result, now)
 
   var losses = Map<Text, Bool>()
   by_topic = terms.choices_by_topic()
   for name, choices in by_topic {
     invariant every decision, loses_ground in losses {
-      has_clash(state, terms, Clash { decision, loses_ground })
+      has_clash(state, terms, Clash { decision, loses_ground }, now)
     }
 
     invariant every done: Text {
       every component: Text {
-        if not _rest.has(done) and state.clash(terms, done, component) is some(clash) {
+        if not _rest.has(done) and state.clash(terms, done, component, now) is some(clash) {
           is_noted(losses, clash)
         }
       }
     }
 
-    _ = state.topics.read(name, topic => note_losses(edit losses, topic, choices))
+    _ = state.topics.read(name, topic => note_losses(edit losses, topic, choices, now))
     prove every component: Text {
       if state.topics.row(name) is some(topic) {
-        state.clash(terms, name, component) == topic.clash(choices, component)
+        state.clash(terms, name, component, now) == topic.clash(choices, component, now)
       }
     }
   }
@@ -47,9 +47,9 @@ pub fn find(state: State, terms: Terms) -> List<Overlap> {
 
 // Notes each decision that `choices` overlap, and whether it would lose ground. This copies no
 // rulings, since one approval does it for every open proposal.
-fn note_losses(edit losses: Map<Text, Bool>, topic: Topic, choices: [Choice]) {
+fn note_losses(edit losses: Map<Text, Bool>, topic: Topic, choices: [Choice], now: Moment) {
   claim every component: Text {
-    if topic.clash(choices, component) is some(clash) { is_noted(losses, clash) }
+    if topic.clash(choices, component, now) is some(clash) { is_noted(losses, clash) }
   }
 
   claim every clash: Clash {
@@ -58,12 +58,12 @@ fn note_losses(edit losses: Map<Text, Bool>, topic: Topic, choices: [Choice]) {
 
   claim every decision, loses_ground in losses {
     (old losses).get(decision) == some(loses_ground) or any component: Text {
-      topic.clash(choices, component) == some(Clash { decision, loses_ground })
+      topic.clash(choices, component, now) == some(Clash { decision, loses_ground })
     }
   }
 
   for component, ruling in topic.rulings {
-    effect = topic.effect(choices, component) else continue
+    effect = topic.effect(choices, component, now) else continue
     edit loses_ground = losses.get_or_insert(ruling.decision, false)
     if effect.loses_ground { loses_ground = true }
   }
@@ -85,11 +85,11 @@ fn describe(state: State, decision: Str, loses_ground: Bool) -> Overlap {
 }
 
 // Whether `terms` overlap a ruling that `decided` would replace or repeal.
-pub fn is_any_ended_by(state: State, terms: Terms, decided: Terms) -> Bool {
+pub fn is_any_ended_by(state: State, terms: Terms, decided: Terms, now: Moment) -> Bool {
   for name, choices in terms.choices_by_topic() {
     enders = decided.choices_on(name)
     is_ended = state.topics.read(name, topic => topic.rulings.any((component, _) => {
-      enders.any(it => it.replaces(component)) and topic.effect(choices, component) is not none
+      enders.any(it => it.replaces(component)) and topic.effect(choices, component, now) is not none
     }))
 
     if is_ended == some(true) { return true }
@@ -102,16 +102,16 @@ spec fn is_noted(losses: Map<Text, Bool>, clash: Clash) -> Bool {
   losses.get(clash.decision) is some(loses_ground) and (loses_ground or not clash.loses_ground)
 }
 
-pub spec fn has_clash(state: State, terms: Terms, clash: Clash) -> Bool {
+pub spec fn has_clash(state: State, terms: Terms, clash: Clash, now: Moment) -> Bool {
   any name: Text {
-    any component: Text { state.clash(terms, name, component) == some(clash) }
+    any component: Text { state.clash(terms, name, component, now) == some(clash) }
   }
 }
 
-pub spec fn are_the_overlaps(state: State, terms: Terms, found: [Overlap]) -> Bool {
+pub spec fn are_the_overlaps(state: State, terms: Terms, found: [Overlap], now: Moment) -> Bool {
   // No overlap with a stored ruling is missed, and nor is any loss of ground.
   misses_none = every clash: Clash {
-    if has_clash(state, terms, clash) {
+    if has_clash(state, terms, clash, now) {
       any overlap in found {
         overlap.decision == clash.decision and (overlap.loses_ground or not clash.loses_ground)
       }
@@ -120,10 +120,12 @@ pub spec fn are_the_overlaps(state: State, terms: Terms, found: [Overlap]) -> Bo
 
   // None is made up, and each has its decision's costs and present owner.
   misses_none and every overlap in found {
-    has_clash(state, terms, Clash {
-      decision: overlap.decision,
-      loses_ground: overlap.loses_ground,
-    })
+    has_clash(
+      state,
+      terms,
+      Clash { decision: overlap.decision, loses_ground: overlap.loses_ground },
+      now,
+    )
       and state.proposals.row(overlap.decision) is some(decision)
       and not decision.is_open()
       and overlap.reversal == decision.terms.reversal
@@ -168,11 +170,11 @@ pub proof fn nobody_is_overridden_unasked(
   component: Component,
 ) {
   claim if state.topics.row(name) is some(topic)
-      and topic.source(component) is some(source)
-      and find(state, terms) returns found
+      and topic.source(component, now) is some(source)
+      and find(state, terms, now) returns found
       and new_round(author, terms.reversal, found, now) returns round {
     every id: Text {
-      topics.still_governs(topic, topic.adopting(terms.choices_on(name), id), component)
+      topics.still_governs(topic, topic.adopting(terms.choices_on(name), id, now), component, now)
         or (state.proposals.row(topic.rulings[source].decision) is some(earlier)
           and (earlier.round.cost is :easy or round.cost is :hard)
           and any owner: Text {
@@ -182,13 +184,13 @@ pub proof fn nobody_is_overridden_unasked(
     }
   }
 
-  if state.topics.row(name) is some(topic) and topic.source(component) is some(source) {
+  if state.topics.row(name) is some(topic) and topic.source(component, now) is some(source) {
     prove every id: Text {
-      topics.still_governs(topic, topic.adopting(terms.choices_on(name), id), component)
-        or state.clash(terms, name, source)
+      topics.still_governs(topic, topic.adopting(terms.choices_on(name), id, now), component, now)
+        or state.clash(terms, name, source, now)
           == some(Clash { decision: topic.rulings[source].decision, loses_ground: true })
     } by {
-      topics.nothing_is_overridden_quietly(topic, terms.choices_on(name), id, component)
+      topics.nothing_is_overridden_quietly(topic, terms.choices_on(name), id, component, now)
     }
   }
 }

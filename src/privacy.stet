@@ -33,8 +33,8 @@ fn save(edit state: State, secret: Secret) {
 // A refusal could give a secret away too.
 type Outcome = shown(DecisionView) | refused(error.Error)
 
-fn outcome(state: State, team: Members, id: Str) -> Outcome {
-  :shown(decision_routes.view(state, team, id) catch refusal { return :refused(refusal) })
+fn outcome(state: State, team: Members, id: Str, now: Moment) -> Outcome {
+  :shown(decision_routes.view(state, team, id, now) catch refusal { return :refused(refusal) })
 }
 
 pub fn a_decision_shows_no_secret(
@@ -42,11 +42,12 @@ pub fn a_decision_shows_no_secret(
   team: Members,
   id: Str,
   secret: Secret,
+  now: Moment,
 ) -> ProofOnly<Bool> fails nothing {
   claim result
 
-  before = outcome(state, team, id)
+  before = outcome(state, team, id, now)
   save(edit state, secret)
-  after = outcome(state, team, id)
+  after = outcome(state, team, id, now)
   proof_only(identical(before, after))
 }

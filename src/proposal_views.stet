@@ -7,6 +7,7 @@ import ./approval { Basis, Cost, Stance }
 import ./overlaps
 import ./proposals { Proposal, Status, Terms }
 import ./restarts { caught_up }
+import ./spans { until_text }
 import ./state { State }
 import ./topics { Choice, Effect }
 
@@ -16,6 +17,7 @@ pub data ProposedChoice is Json {
   topic: Text,
   component: Text,
   value: Text?,
+  until: Text?,
   repeal: Bool?,  // Only a repeal shows this.
   replaces_exceptions: Bool,
 }
@@ -25,6 +27,7 @@ fn proposed_choice(choice: Choice) -> ProposedChoice {
     topic: choice.topic,
     component: choice.component,
     value: choice.value,
+    until: until_text(choice.until),
     repeal: if choice.repeal { true } else { none },
     replaces_exceptions: choice.replaces_exceptions,
   }
@@ -34,6 +37,7 @@ pub data OverlapView is Json {
   topic: Text,
   component: Text,
   value: Text,
+  until: Text?,
   decision: Text,
   owner: Text,
   reversal: Cost,
@@ -112,23 +116,24 @@ pub fn view(state: State, team: Members, id: Str, now: Moment) -> ProposalView {
     away = state.reviewer_absences(round)
     missing = round.awaited().filter(engineer => round.is_missed_by(engineer, away))
     shown.away_throughout = missing.map(engineer => name_of(team, engineer))
-    shown.overlaps = overlap_views(state, team, proposal.terms)
+    shown.overlaps = overlap_views(state, team, proposal.terms, now)
   }
 
   shown
 }
 
-fn overlap_views(state: State, team: Members, terms: Terms) -> List<OverlapView> {
-  decisions = Map.of(overlaps.find(state, terms), overlap => (overlap.decision, overlap))
+fn overlap_views(state: State, team: Members, terms: Terms, now: Moment) -> List<OverlapView> {
+  decisions = Map.of(overlaps.find(state, terms, now), overlap => (overlap.decision, overlap))
   var views = List<OverlapView>()
   for name, choices in terms.choices_by_topic() {
     topic = state.topics.get(name) else continue
     for component, ruling in topic.rulings {
-      effect = topic.effect(choices, component) else continue
+      effect = topic.effect(choices, component, now) else continue
       views.push(OverlapView {
         topic: name,
         component,
         value: ruling.value,
+        until: until_text(ruling.until),
         decision: ruling.decision,
         owner: name_of(team, decisions[ruling.decision].owner),
         reversal: decisions[ruling.decision].reversal,

@@ -18,7 +18,7 @@ pub fn restart_overlapping(
   now: Moment,
 ) {
   claim every id: Text { is_kept_or_restarted(old state, state, id, now) }
-  claim every id: Text { is_dealt_with(old state, state, id, decision) }
+  claim every id: Text { is_dealt_with(old state, state, id, decision, now) }
 
   spec before = state
   open = open_proposals(state)
@@ -28,24 +28,24 @@ pub fn restart_overlapping(
       if _rest.has(other) {
         identical(state.proposals.row(other), before.proposals.row(other))
       } else {
-        is_dealt_with(before, state, other, decision)
+        is_dealt_with(before, state, other, decision, now)
       }
     }
 
-    found = overlaps.find(state, proposal.terms)
+    found = overlaps.find(state, proposal.terms, now)
     if found.any(overlap => overlap.decision == decision)
-        or overlaps.is_any_ended_by(earlier, proposal.terms, terms) {
+        or overlaps.is_any_ended_by(earlier, proposal.terms, terms, now) {
       save(edit state, id, restarted(state, proposal, found, now))
     } else {
       prove every name: Text {
         every component: Text {
-          if state.clash(proposal.terms, name, component) is some(clash) {
-            overlaps.has_clash(state, proposal.terms, clash)
+          if state.clash(proposal.terms, name, component, now) is some(clash) {
+            overlaps.has_clash(state, proposal.terms, clash, now)
           }
         }
       }
 
-      prove before.is_clear_of(proposal.terms, decision)
+      prove before.is_clear_of(proposal.terms, decision, now)
     }
   }
 }
@@ -71,11 +71,11 @@ pub spec fn is_stored_open(state: State, id: Str, proposal: Proposal) -> Bool {
 
 // An open proposal has a new and current round, or else was left alone because it doesn't overlap
 // `decision`.
-spec fn is_dealt_with(before: State, after: State, id: Str, decision: Str) -> Bool {
+spec fn is_dealt_with(before: State, after: State, id: Str, decision: Str, now: Moment) -> Bool {
   if after.proposals.row(id) is some(proposal) and proposal.is_open() {
     (is_current(after, proposal) and has_no_approvals(proposal))
       or (identical(before.proposals.row(id), some(proposal))
-        and before.is_clear_of(proposal.terms, decision))
+        and before.is_clear_of(proposal.terms, decision, now))
   }
 }
 
@@ -121,7 +121,7 @@ fn open_proposals(state: State) -> Map<Text, Proposal> {
 // Begins a new round, because what the proposal overlaps or who reviews it has changed. Objections
 // stand, and approvals have to be given again.
 fn restarted(state: State, proposal: Proposal, found: [Overlap], now: Moment) -> Proposal {
-  proved require are_the_overlaps(state, proposal.terms, found)
+  proved require are_the_overlaps(state, proposal.terms, found, now)
   claim is_restart(proposal, result, state.successors, now) and is_current(state, result)
 
   var round = overlaps.new_round(proposal.author, proposal.terms.reversal, found, now)
@@ -130,7 +130,7 @@ fn restarted(state: State, proposal: Proposal, found: [Overlap], now: Moment) ->
     (engineer, earlier) => earlier.stance is :object and not state.successors.has(engineer)
   )
   renewed = Proposal { ..proposal, wake_at: round.quiet_until(), round }
-  proof call_ins.current_means_as_found(state, renewed, found)
+  proof call_ins.current_means_as_found(state, renewed, found, now)
   renewed
 }
 
@@ -150,7 +150,7 @@ pub fn caught_up(state: State, proposal: Proposal, now: Moment) -> Proposal {
 
   // The versions that had no heartbeat also took a decision to be as easy as its author had stated.
   if state.heartbeat is none and proposal.is_open() and proposal.round.cost is :easy {
-    renewed = restarted(state, proposal, overlaps.find(state, proposal.terms), now)
+    renewed = restarted(state, proposal, overlaps.find(state, proposal.terms, now), now)
     if renewed.round.cost is :hard { return renewed }
   }
 
@@ -216,7 +216,7 @@ pub fn retire(edit state: State, tx: Tx, leaver: Str, successor: Str) {
     if proposal.author == leaver {
       save(edit state, id, Proposal { ..proposal, closing: Closing { at: tx.now, basis: none } })
     } else if proposal.round.reviewers.has(leaver) or proposal.round.reviews.has(leaver) {
-      found = overlaps.find(state, proposal.terms)
+      found = overlaps.find(state, proposal.terms, tx.now)
       save(edit state, id, restarted(state, proposal, found, tx.now))
     }
   }

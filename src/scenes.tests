@@ -27,12 +27,13 @@ pub fn add_engineer(admin: TestClient, name: Str) -> TestClient {
 }
 
 // A choice is written as "topic component value", or "topic component repeal". It may go on with
-// "replaces_exceptions".
+// "replaces_exceptions", or with "until" and a time.
 fn choice_json(choice: Str) -> Text {
   words = choice.words().list()
   var body = json.object().put("topic", words[0]).put("component", words[1])
   body = if words[2] == "repeal" { body.put("repeal", true) } else { body.put("value", words[2]) }
   if words.has("replaces_exceptions") { body = body.put("replaces_exceptions", true) }
+  if words.find("until") is some(at) { body = body.put("until", words[at + 1]) }
   body.finish()
 }
 
@@ -86,6 +87,12 @@ pub fn replacing_bos_choice(author: TestClient, bo: TestClient) -> Text {
 // Lets time pass with the server running. A plain `wait` of several days moves the clock by over an
 // hour at a time, which the server can't tell from having been stopped.
 pub fn idle_for(time: Duration) { wait(time, jumps: time / 45m + 1) }
+
+// A wait drops any part of a millisecond, so without the extra one it would end too soon.
+pub fn idle_until(moment: Moment) { idle_for(moment - Clock.now() + 1ms) }
+
+// Hour 0 is just before a scene begins.
+pub fn hour(count: Int) -> Moment { Moment.from_seconds(1_803_891_600) + 1h * count }
 
 // Records an absence between these times from now, and returns its id.
 pub fn goes_away(engineer: TestClient, from: Duration, until: Duration) -> Text {

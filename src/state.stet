@@ -9,6 +9,7 @@ import ./notice { gives_time_to_answer }
 import ./outages { counted_until, follows_an_outage, needs_a_restart }
 import ./overlaps
 import ./proposals { Proposal, Status, Terms }
+import ./spans { is_before }
 import ./succession
 import ./topics { Clash, Ending, Ruling, Topic }
 
@@ -30,8 +31,21 @@ pub ProposalIndexes is store.Indexes<Text, Proposal> {
   }
 }
 
-// The end of a ruling: the value that it had, and the decision that replaced or repealed it.
-pub data Replacement { value: Text, by: Text, at: Moment, ended: Ending = :replaced }
+// The end of a ruling: the value that it had, and any decision that replaced or repealed it.
+pub data Replacement {
+  value: Text,
+  by: Text?,
+  at: Moment,
+  ended: Ending = :replaced,
+  until: Moment? = none,
+}
+
+// Returns the record of a ruling's end, if it has expired by `now`.
+pub fn expiry(ruling: Ruling, now: Moment) -> Replacement? {
+  until = try ruling.until
+  if now < until { return none }
+  Replacement { value: ruling.value, by: none, at: until, ended: :expired, until }
+}
 
 // The ruling's topic, component and decision.
 pub type RulingKey = (Text, Text, Text)
@@ -43,6 +57,8 @@ pub ReplacementIndexes is store.Indexes<RulingKey, Replacement> {
     @time.add((key.0, replacement.at))
   }
 }
+
+pub type Replacements = store.Table<RulingKey, Replacement, store.InMemory, ReplacementIndexes>
 
 pub data AbsenceIndexes { engineer: store.Index<Text>, recorded_by: store.Index<Text> }
 
@@ -60,8 +76,7 @@ pub type State {
   pub absences: store.Table<Text, Absence, store.InMemory, AbsenceIndexes> = store.Table(),
   pub proposals: store.Table<Text, Proposal, store.InMemory, ProposalIndexes> = store.Table(),
   pub topics: store.Table<Text, Topic> = store.Table(),
-  pub replacements: store.Table<RulingKey, Replacement, store.InMemory, ReplacementIndexes> =
-    store.Table(),
+  pub replacements: Replacements = store.Table(),
 
   // When the server was last known to be serving, and able to save changes.
   pub heartbeat: Moment? = none,
@@ -71,20 +86,40 @@ pub State is store.Tables
 
 pub fn State.owner(self, author: Str) -> Text { succession.owner(@successors, author) }
 
-// Returns the ruling in force that was made for just this topic and component.
-pub fn State.ruling(self, name: Str, component: Str) -> Ruling? {
+// Returns the stored ruling that was made for just this topic and component. It may have expired.
+fn State.ruling(self, name: Str, component: Str) -> Ruling? {
   try @topics.read(name, topic => topic.rulings.get(component).map(ruling => copy ruling))
 }
 
-// How `terms` overlap the stored ruling for this topic and component, if they do.
-pub spec fn State.clash(self, terms: Terms, name: Str, component: Str) -> Clash? {
-  (try @topics.row(name)).clash(terms.choices_on(name), component)
+// Returns how a ruling has ended, or none if it's still in force.
+pub fn State.replacement(self, key: RulingKey, now: Moment) -> Replacement? {
+  (name, component, _) = key
+  @replacements.get(key) else expiry(try @ruling(name, component), now)
 }
 
-pub spec fn State.is_clear_of(self, terms: Terms, decision: Str) -> Bool {
+// Returns `replacements`, along with the expired rulings that this topic still holds. Copying a
+// table copies none of its rows.
+pub fn State.with_expiries(self, name: Str, now: Moment) -> Replacements {
+  var ended = copy @replacements
+  _ = @topics.read(name, topic => {
+    for component, ruling in topic.rulings {
+      expired = expiry(ruling, now) else continue
+      ended.insert((name, component, ruling.decision), expired)
+    }
+  })
+
+  ended
+}
+
+// How `terms` overlap the stored ruling for this topic and component, if they do.
+pub spec fn State.clash(self, terms: Terms, name: Str, component: Str, at: Moment) -> Clash? {
+  (try @topics.row(name)).clash(terms.choices_on(name), component, at)
+}
+
+pub spec fn State.is_clear_of(self, terms: Terms, decision: Str, at: Moment) -> Bool {
   every name: Text {
     every component: Text {
-      @clash(terms, name, component) is not some(clash) or clash.decision != decision
+      @clash(terms, name, component, at) is not some(clash) or clash.decision != decision
     }
   }
 }
@@ -187,13 +222,17 @@ pub State is saved_state.Stored {
     proved require outage_rule
 
     is_informed = proposals.all_changes(before.proposals, (id, _, now) => {
-      now is not some(row) or not approves(before, after, id) or called_everyone_in(before, row)
+      now is not some(row)
+        or not approves(before, after, id)
+        or called_everyone_in(before, row, tx.now)
     })
 
     tx.guard_rule("a decision's reviewers include the owners of all that it overlaps", is_informed)
 
-    is_decided =
-      topics.all_changes(before.topics, (name, _, _) => follows_a_decision(before, after, name))
+    is_decided = topics.all_changes(
+      before.topics,
+      (name, _, _) => follows_a_decision(before, after, name, tx.now),
+    )
     topic_rule = tx.keeps_rule("a topic changes only as a new decision says", is_decided)
     proved require topic_rule
 
@@ -205,7 +244,10 @@ pub State is saved_state.Stored {
     proved require force_rule
 
     is_recorded = replacements.all_old_rows(before.replacements, _ => false)
-      and topics.all_changes(before.topics, (name, _, _) => records_what_ended(before, after, name))
+      and topics.all_changes(
+        before.topics,
+        (name, _, _) => records_what_ended(before, after, name, tx.now),
+      )
     history_rule = tx.keeps_rule("a replaced ruling stays on record", is_recorded)
     proved require history_rule
 
@@ -281,10 +323,10 @@ pub fn approves(before: State, after: State, id: Str) -> Bool {
     and after.proposals.read(id, it => it.status()) == some(:approved)
 }
 
-fn called_everyone_in(state: State, proposal: Proposal) -> Bool {
+fn called_everyone_in(state: State, proposal: Proposal, at: Moment) -> Bool {
   claim if is_current(state, proposal) { result }
 
-  found = overlaps.find(state, proposal.terms)
+  found = overlaps.find(state, proposal.terms, at)
   needed =
     overlaps.new_round(proposal.author, proposal.terms.reversal, found, proposal.round.quiet_from)
   needed.cost == proposal.round.cost
@@ -301,20 +343,20 @@ pub fn State.enforces(self, id: Str, terms: Terms) -> Bool {
   })
 }
 
-fn follows_a_decision(before: State, after: State, name: Str) -> Bool {
-  claim if is_newly_decided(before, after, name) { result }
+fn follows_a_decision(before: State, after: State, name: Str, at: Moment) -> Bool {
+  claim if is_newly_decided(before, after, name, at) { result }
 
   was = before.topics.get(name) else Topic {}
   now = after.topics.get(name) else return false
   before.open_ids().any(id => {
     if not approves(before, after, id) { return false }
     choices = after.proposals.read(id, it => it.terms.choices_on(name)) else return false
-    not choices.is_empty() and now == was.adopting(choices, id)
+    not choices.is_empty() and now == was.adopting(choices, id, at)
   })
 }
 
-fn records_what_ended(before: State, after: State, name: Str) -> Bool {
-  claim if is_newly_decided(before, after, name) { result }
+fn records_what_ended(before: State, after: State, name: Str, at: Moment) -> Bool {
+  claim if is_newly_decided(before, after, name, at) { result }
 
   was = before.topics.get(name) else return true
   now = after.topics.get(name) else return false
@@ -326,7 +368,7 @@ fn records_what_ended(before: State, after: State, name: Str) -> Bool {
 
 // Whether the change gives this topic a new decision's choices, and records each ruling that ends.
 // The workflow claims this, since a claim can't tell a proof that the two tests above return.
-pub spec fn is_newly_decided(before: State, after: State, name: Str) -> Bool {
+pub spec fn is_newly_decided(before: State, after: State, name: Str, at: Moment) -> Bool {
   opaque
   was = before.topics.row(name) else Topic {}
   now = after.topics.row(name) else return false
@@ -335,8 +377,8 @@ pub spec fn is_newly_decided(before: State, after: State, name: Str) -> Bool {
       and approves(before, after, id)
       and after.proposals.row(id) is some(decision)
       and not decision.terms.choices_on(name).is_empty()
-      and was.adopting(decision.terms.choices_on(name), id) returns _
-      and identical(now, was.adopting(decision.terms.choices_on(name), id))
+      and was.adopting(decision.terms.choices_on(name), id, at) returns _
+      and identical(now, was.adopting(decision.terms.choices_on(name), id, at))
   }
 
   is_adopted and every component, ruling in was.rulings {
@@ -353,12 +395,16 @@ pub fn has_just_ended(
   now: Moment,
 ) -> Bool {
   (name, component, decision) = key
-  is_replaced = after.proposals.read(replacement.by, proposal => {
+  ruling = Ruling { value: replacement.value, decision, until: replacement.until }
+  if before.ruling(name, component) != some(ruling) { return false }
+  by = replacement.by else return ruling.until == some(replacement.at) and replacement.at <= now
+
+  is_replaced = after.proposals.read(by, proposal => {
     proposal.terms.choices.any(choice => choice.topic == name and choice.replaces(component))
   })
 
   is_replaced == some(true)
     and replacement.at == now
-    and approves(before, after, replacement.by)
-    and before.ruling(name, component) == some(Ruling { value: replacement.value, decision })
+    and is_before(now, ruling.until)
+    and approves(before, after, by)
 }

@@ -32,7 +32,10 @@ fn broken_rule(engineer: Str, make_edit: fn(edit State)) -> Text {
 
   before.proposals.insert("open", proposal_by("bo"))
   before.proposals.insert("closed", Proposal { ..proposal_by("ann"), closing: agreed })
-  before.topics.insert("db", Topic {}.adopting(proposal_by("ann").terms.choices, "closed"))
+  before.topics.insert(
+    "db",
+    Topic {}.adopting(proposal_by("ann").terms.choices, "closed", Moment.epoch()),
+  )
   before.replacements.insert(("db", "/", "older"), replaced_postgres)
 
   before.proposals.insert("blocked", proposal_by("bo"))
@@ -150,7 +153,7 @@ fn State.approve_alone(edit self, engineer: Str) {
     it.closing = agreed
   })
 
-  @topics.put("db", Topic {}.adopting(proposal_by("bo").terms.choices, "open"))
+  @topics.put("db", Topic {}.adopting(proposal_by("bo").terms.choices, "open", Moment.epoch()))
   @replacements.put(("db", "/", "closed"), replaced_postgres)
 }
 

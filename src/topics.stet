@@ -6,6 +6,7 @@ part proofs/topics
 
 import json { Json }
 import ./components { Component, TopicName, components_nest, covers }
+import ./spans { is_before }
 
 pub type Value = Text
   where not it.is_blank() and it.char_count() <= 200, "must be 1 to 200 characters"
@@ -19,7 +20,10 @@ pub data Choice is Json {
   value: Value? = none,
   replaces_exceptions: Bool = false,
   repeal: Bool = false,
-} where repeal == (value is none), "must have either a value or a repeal"
+  until: Moment? = none,  // when it expires
+}
+  where if repeal { value is none and until is none } else { value is not none },
+    "must have a value, or else be a repeal with no value and no until"
 
 // Whether this choice ends an earlier one that was made on its topic for `component`.
 pub fn Choice.replaces(self, component: Str) -> Bool {
@@ -37,36 +41,42 @@ pub fn repeals(choices: [Choice], component: Str) -> Bool {
   })
 }
 
-pub type Ending = replaced | repealed
+pub type Ending = replaced | repealed | expired
 
 // An approved choice's value, and the id of the decision that made it.
-pub data Ruling { value: Text, decision: Text }
+pub data Ruling { value: Text, decision: Text, until: Moment? = none }
 
-// The rulings in force, by the component that each was made for.
+// The rulings, by the component that each was made for. An expiry can't wait for a change to be
+// saved, so one that has expired stays here until the topic's next decision.
 pub data Topic { rulings: Map<Text, Ruling> = Map() }
 
+// Whether a ruling that was made for just this component is in force.
+pub fn Topic.has(self, component: Str, now: Moment) -> Bool {
+  @rulings.get(component) is some(ruling) and is_before(now, ruling.until)
+}
+
 // Returns the component whose ruling governs `component`.
-pub fn Topic.source(self, component: Str) -> Text? {
-  claim if result is some(source) { @rulings.has(source) and covers(source, component) }
+pub fn Topic.source(self, component: Str, now: Moment) -> Text? {
+  claim if result is some(source) { @has(source, now) and covers(source, component) }
 
   // No other ruling that covers the component is as specific, so there's never a tie.
   claim every other, _ in @rulings {
-    if covers(other, component) {
+    if @has(other, now) and covers(other, component) {
       result is some(source) and (other == source or other.size < source.size)
     }
   }
 
-  @nearest(component, component.size + 1)
+  @nearest(component, component.size + 1, now)
 }
 
 // Returns the longest path of under `limit` bytes that covers `component` and has a ruling.
-fn Topic.nearest(self, component: Str, limit: Int) -> Text? {
+fn Topic.nearest(self, component: Str, limit: Int, now: Moment) -> Text? {
   claim if result is some(source) {
-    @rulings.has(source) and covers(source, component) and source.size < limit
+    @has(source, now) and covers(source, component) and source.size < limit
   }
 
   claim every other, _ in @rulings {
-    if covers(other, component) and other.size < limit {
+    if @has(other, now) and covers(other, component) and other.size < limit {
       result is some(source) and (other == source or other.size < source.size)
     }
   }
@@ -75,19 +85,21 @@ fn Topic.nearest(self, component: Str, limit: Int) -> Text? {
   // read the whole topic.
   for size in reverse 0..limit {
     outer = component.slice(0, size) else continue
-    if covers(outer, component) and @rulings.has(outer) { return outer }
+    if covers(outer, component) and @has(outer, now) { return outer }
   }
 
   none
 }
 
 // Returns the components inside `component` that have rulings of their own, in order.
-pub fn Topic.exceptions(self, component: Str) -> List<Text> {
+pub fn Topic.exceptions(self, component: Str, now: Moment) -> List<Text> {
   claim every other: Text {
-    result.has(other) == (@rulings.has(other) and other != component and covers(component, other))
+    result.has(other) == (@has(other, now) and other != component and covers(component, other))
   }
 
-  @rulings.keys().filter(other => other != component and covers(component, other)).sorted()
+  @rulings.keys()
+    .filter(other => other != component and covers(component, other) and @has(other, now))
+    .sorted()
 }
 
 // What new choices do to an earlier ruling that they overlap. It's `narrowed` if they make an
@@ -101,102 +113,124 @@ pub table Effect | loses_ground: Bool {
   kept           | false
 }
 
-fn Topic.is_narrowed_by(self, choice: Choice, source: Str) -> Bool {
+fn Topic.is_narrowed_by(self, choice: Choice, source: Str, now: Moment) -> Bool {
   not choice.repeal
     and covers(source, choice.component)
-    and @source(choice.component) is some(nearest)
+    and @source(choice.component, now) is some(nearest)
     and nearest == source
 }
 
-fn Topic.is_widened_by(self, choice: Choice, source: Str) -> Bool {
+fn Topic.is_widened_by(self, choice: Choice, source: Str, now: Moment) -> Bool {
   choice.repeal
     and covers(source, choice.component)
-    and @nearest(choice.component, choice.component.size) is some(nearest)
+    and @nearest(choice.component, choice.component.size, now) is some(nearest)
     and nearest == source
 }
 
 // Returns what `choices`, which are all on this topic, would do to the ruling for `source`, or none
 // if they don't overlap it. They don't where another exception already stands between them and it.
-pub fn Topic.effect(self, choices: [Choice], source: Str) -> Effect? {
-  // They overlap a ruling just if it's inside one of their components, or they narrow or widen it.
-  claim (result is not none) == any choice in choices {
+pub fn Topic.effect(self, choices: [Choice], source: Str, now: Moment) -> Effect? {
+  // They overlap a ruling in force just if it's inside one of their components, or they narrow or
+  // widen it.
+  spec is_reached = any choice in choices {
     covers(choice.component, source)
-      or @is_narrowed_by(choice, source)
-      or @is_widened_by(choice, source)
+      or @is_narrowed_by(choice, source, now)
+      or @is_widened_by(choice, source, now)
   }
+
+  claim (result is not none) == (@has(source, now) and is_reached)
 
   // It loses ground just if they end it or narrow it.
   spec is_ended = any choice in choices { choice.replaces(source) }
-  claim (result is some(:replaced | :repealed)) == is_ended
-  claim if not is_ended {
-    (result == some(:narrowed)) == any choice in choices { @is_narrowed_by(choice, source) }
+  claim (result is some(:replaced | :repealed)) == (@has(source, now) and is_ended)
+  claim if @has(source, now) and not is_ended {
+    (result == some(:narrowed)) == any choice in choices { @is_narrowed_by(choice, source, now) }
   }
 
+  if not @has(source, now) { return none }
   if choices.any(choice => choice.replaces(source)) {
     return if repeals(choices, source) { :repealed } else { :replaced }
   }
 
-  if choices.any(choice => @is_narrowed_by(choice, source)) { return :narrowed }
-  if choices.any(choice => @is_widened_by(choice, source)) { return :widened }
+  if choices.any(choice => @is_narrowed_by(choice, source, now)) { return :narrowed }
+  if choices.any(choice => @is_widened_by(choice, source, now)) { return :widened }
   if choices.any(choice => covers(choice.component, source)) { :kept } else { none }
 }
 
 // One ruling's overlap with new choices: whose it is, and whether it would be ended or narrowed.
 pub data Clash { decision: Text, loses_ground: Bool }
 
-pub spec fn Topic.clash(self, choices: [Choice], source: Str) -> Clash? {
+pub spec fn Topic.clash(self, choices: [Choice], source: Str, now: Moment) -> Clash? {
   ruling = try @rulings.get(source)
-  effect = try @effect(choices, source)
+  effect = try @effect(choices, source, now)
   Clash { decision: ruling.decision, loses_ground: effect.loses_ground }
 }
 
 // Returns the topic with a decision's choices in force. They're all on this topic.
-pub fn Topic.adopting(self, choices: [Choice], decision: Str) -> Topic {
+pub fn Topic.adopting(self, choices: [Choice], decision: Str, now: Moment) -> Topic {
   // Each value is in force afterward, and what was repealed is gone.
   claim every choice in choices {
     if result.rulings.get(choice.component) is some(ruling) {
       ruling.decision == decision and any made in choices {
-        made.component == choice.component and made.value is some(value) and value == ruling.value
+        made.component == choice.component
+          and made.value is some(value)
+          and value == ruling.value
+          and made.until == ruling.until
       }
     } else {
       choice.repeal
     }
   }
 
-  // Every other ruling stays as it was, unless a choice replaces it.
+  // Every other ruling stays as it was, unless a choice replaces it or it has expired.
   claim every other: Text {
     if not choices.any(choice => choice.component == other) {
       is_replaced = choices.any(choice => choice.replaces(other))
-      result.rulings.get(other) == if is_replaced { none } else { @rulings.get(other) }
+      result.rulings.get(other)
+        == if is_replaced or not @has(other, now) { none } else { @rulings.get(other) }
     }
   }
 
-  // A ruling only disappears if a choice around it asks to replace its exceptions.
+  // A ruling in force only disappears if it's repealed, or a choice around it asks to replace its
+  // exceptions.
   claim every other, _ in @rulings {
-    result.rulings.has(other) or any choice in choices {
-      choice.replaces_exceptions and covers(choice.component, other)
+    result.rulings.has(other) or not @has(other, now) or any choice in choices {
+      (choice.repeal and choice.component == other)
+        or (choice.replaces_exceptions and covers(choice.component, other))
     }
   }
 
   var rulings = copy @rulings
-  rulings.retain((source, _) => not choices.any(choice => choice.replaces(source)))
+  rulings.retain((source, ruling) => {
+    is_before(now, ruling.until) and not choices.any(choice => choice.replaces(source))
+  })
+
   for choice in choices {
-    if choice.value is some(value) { rulings[choice.component] = Ruling { value, decision } }
+    if choice.value is some(value) {
+      rulings[choice.component] = Ruling { value, decision, until: choice.until }
+    }
   }
 
   Topic { rulings }
 }
 
-pub fn Topic.has_room_for(self, choices: [Choice], limit: Int) -> Bool {
-  choices.all(choice => @rulings.has(choice.component))
-    or @adopting(choices, "").rulings.size <= limit
+pub fn Topic.has_room_for(self, choices: [Choice], limit: Int, now: Moment) -> Bool {
+  choices.all(choice => @has(choice.component, now))
+    or @adopting(choices, "", now).rulings.size <= limit
 }
 
 // Choices that would leave a topic over its limit bring it no new component, even if other
 // decisions have changed it by the time that they pass.
-pub proof fn a_full_topic_gains_nothing(topic: Topic, choices: [Choice], limit: Int, later: Topic) {
-  claim if topic.has_room_for(choices, limit) and topic.adopting(choices, "").rulings.size > limit {
-    every component, _ in later.adopting(choices, "").rulings {
+pub proof fn a_full_topic_gains_nothing(
+  topic: Topic,
+  choices: [Choice],
+  limit: Int,
+  later: Topic,
+  now: Moment,
+) {
+  claim if topic.has_room_for(choices, limit, now)
+      and topic.adopting(choices, "", now).rulings.size > limit {
+    every component, _ in later.adopting(choices, "", now).rulings {
       later.rulings.has(component) or topic.rulings.has(component)
     }
   }
@@ -208,9 +242,10 @@ pub proof fn the_rest_stays_in_force(
   choices: [Choice],
   decision: Str,
   component: Component,
+  now: Moment,
 ) {
   require not choices.any(choice => covers(choice.component, component))
-  claim still_governs(topic, topic.adopting(choices, decision), component)
+  claim still_governs(topic, topic.adopting(choices, decision, now), component, now)
 }
 
 // A ruling never loses a component without `effect` having reported that, which calls in its owner.
@@ -219,14 +254,15 @@ pub proof fn nothing_is_overridden_quietly(
   choices: [Choice],
   decision: Str,
   component: Component,
+  now: Moment,
 ) {
-  claim if topic.source(component) is some(source)
-      and topic.effect(choices, source) is none | some(:kept | :widened) {
-    still_governs(topic, topic.adopting(choices, decision), component)
+  claim if topic.source(component, now) is some(source)
+      and topic.effect(choices, source, now) is none | some(:kept | :widened) {
+    still_governs(topic, topic.adopting(choices, decision, now), component, now)
   }
 
-  if topic.source(component) is some(source)
-      and topic.effect(choices, source) is none | some(:kept | :widened) {
+  if topic.source(component, now) is some(source)
+      and topic.effect(choices, source, now) is none | some(:kept | :widened) {
     prove every choice in choices {
       if covers(choice.component, component) { choice.component.size < source.size }
     } by {
@@ -235,9 +271,9 @@ pub proof fn nothing_is_overridden_quietly(
   }
 }
 
-pub spec fn still_governs(before: Topic, after: Topic, component: Str) -> Bool {
-  after.source(component) == before.source(component)
-    and if before.source(component) is some(source) {
+pub spec fn still_governs(before: Topic, after: Topic, component: Str, now: Moment) -> Bool {
+  after.source(component, now) == before.source(component, now)
+    and if before.source(component, now) is some(source) {
       after.rulings.get(source) == before.rulings.get(source)
     }
 }

@@ -1,3 +1,5 @@
+const now = Moment.epoch()
+
 fn choice(component: Component, value: Value, replaces_exceptions: Bool = false) -> Choice {
   Choice { topic: "db", component, value, replaces_exceptions }
 }
@@ -5,12 +7,12 @@ fn choice(component: Component, value: Value, replaces_exceptions: Bool = false)
 // Postgres everywhere, except for the API, whose sessions have an exception of their own.
 fn layered() -> Topic {
   Topic {}
-    .adopting([choice("/api/sessions", "redis")], "first")
-    .adopting([choice("/", "pg"), choice("/api", "mysql")], "second")
+    .adopting([choice("/api/sessions", "redis")], "first", now)
+    .adopting([choice("/", "pg"), choice("/api", "mysql")], "second", now)
 }
 
 fn value_for(topic: Topic, component: Str) -> Text? {
-  topic.rulings.get(try topic.source(component))?.value
+  topic.rulings.get(try topic.source(component, now))?.value
 }
 
 test "the most specific choice governs, whichever came first" {
@@ -22,11 +24,11 @@ test "the most specific choice governs, whichever came first" {
 
 test "a new choice keeps the exceptions inside it" {
   choices = [choice("/api", "sqlite")]
-  expect layered().effect(choices, "/") is none
-  expect layered().effect(choices, "/api") == some(:replaced)
-  expect layered().effect(choices, "/api/sessions") == some(:kept)
+  expect layered().effect(choices, "/", now) is none
+  expect layered().effect(choices, "/api", now) == some(:replaced)
+  expect layered().effect(choices, "/api/sessions", now) == some(:kept)
 
-  after = layered().adopting(choices, "third")
+  after = layered().adopting(choices, "third", now)
   expect value_for(after, "/api") == some("sqlite")
   expect value_for(after, "/api/sessions") == some("redis")
   expect value_for(after, "/web") == some("pg")
@@ -34,17 +36,17 @@ test "a new choice keeps the exceptions inside it" {
 
 test "a choice can replace the exceptions inside it, but not its own decision's" {
   choices = [choice("/api/files", "s3"), choice("/api", "sqlite", replaces_exceptions: true)]
-  expect layered().effect(choices, "/api/sessions") == some(:replaced)
+  expect layered().effect(choices, "/api/sessions", now) == some(:replaced)
 
-  after = layered().adopting(choices, "third")
+  after = layered().adopting(choices, "third", now)
   expect value_for(after, "/api/sessions") == some("sqlite")
   expect value_for(after, "/api/files") == some("s3")
 }
 
 test "an exception narrows only the ruling that governs there" {
   choices = [choice("/api/users", "ldap")]
-  expect layered().effect(choices, "/api") == some(:narrowed)
-  expect layered().effect(choices, each("/", "/api/sessions")) is none
+  expect layered().effect(choices, "/api", now) == some(:narrowed)
+  expect layered().effect(choices, each("/", "/api/sessions"), now) is none
 }
 
 fn repeal(component: Component, replaces_exceptions: Bool = false) -> Choice {
@@ -52,18 +54,30 @@ fn repeal(component: Component, replaces_exceptions: Bool = false) -> Choice {
 }
 
 test "a repeal widens only the ruling that would take over" {
-  expect layered().effect([repeal("/api/sessions")], "/api") == some(:widened)
-  expect layered().effect([repeal("/api/sessions")], "/") is none
-  expect layered().effect([repeal("/api/sessions"), repeal("/api")], "/") == some(:widened)
-  expect layered().effect([repeal("/api/sessions"), choice("/api", "sqlite")], "/") is none
+  expect layered().effect([repeal("/api/sessions")], "/api", now) == some(:widened)
+  expect layered().effect([repeal("/api/sessions")], "/", now) is none
+  expect layered().effect([repeal("/api/sessions"), repeal("/api")], "/", now) == some(:widened)
+  expect layered().effect([repeal("/api/sessions"), choice("/api", "sqlite")], "/", now) is none
 }
 
 test "the most specific choice that ends a ruling says whether it's repealed" {
   swept = [repeal("/", replaces_exceptions: true), choice("/api", "sqlite")]
-  expect layered().effect(swept, "/api") == some(:replaced)
-  expect layered().effect(swept, each("/", "/api/sessions")) == some(:repealed)
+  expect layered().effect(swept, "/api", now) == some(:replaced)
+  expect layered().effect(swept, each("/", "/api/sessions"), now) == some(:repealed)
 
   replaced = [choice("/", "sqlite", replaces_exceptions: true), repeal("/api")]
-  expect layered().effect(replaced, "/api") == some(:repealed)
-  expect layered().effect(replaced, each("/", "/api/sessions")) == some(:replaced)
+  expect layered().effect(replaced, "/api", now) == some(:repealed)
+  expect layered().effect(replaced, each("/", "/api/sessions"), now) == some(:replaced)
+}
+
+fn temporary(component: Component, lasts: Duration) -> Choice {
+  Choice { ..choice(component, "for now"), until: now + lasts }
+}
+
+test "a choice stops governing at its until, and then takes no room" {
+  topic = Topic {}.adopting([choice("/", "pg"), temporary("/api", 1h)], "first", now)
+  for (at, source) in [(now + 1h - 1us, "/api"), (now + 1h, "/")] {
+    expect topic.source("/api", at) == some(source)
+    expect topic.has_room_for([choice("/web", "sqlite")], 2, at) == (source == "/")
+  }
 }

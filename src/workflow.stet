@@ -9,6 +9,7 @@ import ./outages { counted_until, follows_an_outage }
 import ./overlaps
 import ./proposals { Closing, Proposal, Terms }
 import ./restarts { caught_up, is_stored_open }
+import ./spans { is_before }
 import ./state { State, speaks_for_self }
 
 // Quotas for each engineer.
@@ -25,8 +26,14 @@ pub fn propose(edit state: State, tx: Tx, id: Str, terms: Terms) {
     fail error.bad_request("a topic has two choices for one component", code: "repeated_choice")
   }
 
-  if terms.choices.any(it => it.repeal and state.ruling(it.topic, it.component) is none) {
-    fail error.conflict("no choice is in force for a repeal's component", code: "nothing_to_repeal")
+  if not terms.choices.all(choice => is_before(tx.now, choice.until)) {
+    fail error.bad_request("a choice's until has to be in the future", code: "past_until")
+  }
+
+  for choice in terms.choices.filter(it => it.repeal) {
+    if state.topics.read(choice.topic, topic => topic.has(choice.component, tx.now)) != some(true) {
+      fail error.conflict("no choice is in force there to repeal", code: "nothing_to_repeal")
+    }
   }
 
   if state.proposals.count_by(it => it.author, tx.user_id) >= max_proposals
@@ -36,7 +43,7 @@ pub fn propose(edit state: State, tx: Tx, id: Str, terms: Terms) {
 
   for name, choices in terms.choices_by_topic() {
     topic = state.topics.get(name) else continue
-    if not topic.has_room_for(choices, max_rulings_per_topic) {
+    if not topic.has_room_for(choices, max_rulings_per_topic, tx.now) {
       fail error.conflict("a topic has choices for too many components", code: "topic_full")
     }
   }
@@ -49,10 +56,10 @@ fn new_proposal(state: State, author: Str, terms: Terms, now: Moment) -> Proposa
   claim result.is_open() and result.author == author
   claim result.round.quiet_from == now and result.round.reviews.is_empty()
 
-  found = overlaps.find(state, terms)
+  found = overlaps.find(state, terms, now)
   round = overlaps.new_round(author, terms.reversal, found, now)
   proposal = Proposal { terms, author, proposed_at: now, wake_at: round.quiet_until(), round }
-  proof call_ins.current_means_as_found(state, proposal, found)
+  proof call_ins.current_means_as_found(state, proposal, found, now)
   proposal
 }
 

@@ -7,7 +7,7 @@ proof fn adoption_keeps_the_rules(before: State, after: State, id: Str, terms: T
   claim after.enforces(id, terms)
   claim every name: Text {
     if not identical(after.topics.row(name), before.topics.row(name)) {
-      is_newly_decided(before, after, name)
+      is_newly_decided(before, after, name, now)
     }
   }
 
@@ -28,7 +28,7 @@ proof fn adoption_keeps_the_rules(before: State, after: State, id: Str, terms: T
   }
 
   prove every name: Text {
-    if not terms.choices_on(name).is_empty() { is_newly_decided(before, after, name) }
+    if not terms.choices_on(name).is_empty() { is_newly_decided(before, after, name, now) }
   } by {
     topic_keeps_the_rules(before, after, id, terms, now, name)
   }
@@ -55,7 +55,7 @@ proof fn topic_keeps_the_rules(
   require not terms.choices_on(name).is_empty()
   require has_adopted(before, after, name, terms.choices_on(name), id, now)
   require approves(before, after, id), after.proposals.row(id)?.terms == some(terms)
-  claim is_newly_decided(before, after, name)
+  claim is_newly_decided(before, after, name, now)
 
   choices = terms.choices_on(name)
   prove after.topics.row(name) is some(topic)
@@ -81,16 +81,23 @@ pub proof fn overlaps_stay(
   now: Moment,
   others: Terms,
 ) {
-  require is_adoption(before, after, id, terms, now), after.is_clear_of(others, id)
+  require is_adoption(before, after, id, terms, now), after.is_clear_of(others, id, now)
   claim every name: Text {
     every component: Text {
-      after.clash(others, name, component) == before.clash(others, name, component)
+      after.clash(others, name, component, now) == before.clash(others, name, component, now)
     }
   } by {
     if not terms.choices_on(name).is_empty() and after.topics.row(name) is some(topic) {
       was = before.topics.row(name) else Topic {}
 
-      topics.other_overlaps_stay(was, topic, terms.choices_on(name), id, others.choices_on(name))
+      topics.other_overlaps_stay(
+        was,
+        topic,
+        terms.choices_on(name),
+        id,
+        others.choices_on(name),
+        now,
+      )
     }
   }
 }

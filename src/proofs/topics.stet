@@ -8,21 +8,24 @@ pub proof fn other_overlaps_stay(
   choices: [Choice],
   decision: Str,
   others: [Choice],
+  now: Moment,
 ) {
-  require topic.adopting(choices, decision) returns _,
-    identical(after, topic.adopting(choices, decision))
+  require topic.adopting(choices, decision, now) returns _,
+    identical(after, topic.adopting(choices, decision, now))
   require every source: Text {
-    after.clash(others, source) is not some(clash) or clash.decision != decision
+    after.clash(others, source, now) is not some(clash) or clash.decision != decision
   }
 
-  claim every source: Text { after.clash(others, source) == topic.clash(others, source) }
+  claim every source: Text {
+    after.clash(others, source, now) == topic.clash(others, source, now)
+  }
 
   prove every other in others {
-    still_governs(topic, after, other.component) and every source: Text {
+    still_governs(topic, after, other.component, now) and every source: Text {
       if covers(other.component, source) { after.rulings.get(source) == topic.rulings.get(source) }
     }
   } by {
-    is_untouched(topic, after, choices, decision, other.component)
+    is_untouched(topic, after, choices, decision, other.component, now)
   }
 }
 
@@ -33,15 +36,16 @@ proof fn is_untouched(
   choices: [Choice],
   decision: Str,
   component: Str,
+  now: Moment,
 ) {
-  require topic.adopting(choices, decision) returns _,
-    identical(after, topic.adopting(choices, decision))
+  require topic.adopting(choices, decision, now) returns _,
+    identical(after, topic.adopting(choices, decision, now))
   require every choice in choices {
     not covers(component, choice.component)
-      and not (after.source(component) is some(at) and at == choice.component)
+      and not (after.source(component, now) is some(at) and at == choice.component)
   }
 
-  claim still_governs(topic, after, component)
+  claim still_governs(topic, after, component, now)
   claim every source: Text {
     if covers(component, source) { after.rulings.get(source) == topic.rulings.get(source) }
   }

@@ -1,0 +1,109 @@
+// Temporary choices, on the whole server.
+import server/scenarios { anonymous, kill, set_disk_fault, start, wait }
+import ./scenes { Team, decided, hour, idle_until, runtime_of, terms, with_node20 }
+
+with scenarios
+
+// Begins with Bo's `runtime /billing node18` in force until hour 100, as an exception to Ann's.
+fn with_exception(scene: fn(Team)) {
+  with_node20(team => {
+    _ = decided(team.bo, "easy", ["runtime /billing node18 until {hour(100)}"], [team.ann])
+    scene(team)
+  })
+}
+
+type Condition = working | stopped | disk_full
+
+// A disk that's filled is still full afterward.
+fn Condition.last_until(self, moment: Moment) {
+  match self {
+    :working => idle_until(moment)
+    :stopped => {
+      kill()
+      wait(moment - Clock.now())
+      start([])
+    }
+    :disk_full => {
+      set_disk_fault(:full)
+      idle_until(moment)
+    }
+  }
+}
+
+test "a choice expires on time, even if the server is stopped or its disk is full" {
+  with_exception(_ => {
+    idle_until(hour(99))
+    expect runtime_of("/billing") == "node18"
+    each(Condition.all).last_until(hour(each(101, 120)))
+
+    shown = anonymous().get("/governing?component=/billing")
+    expect shown.text_at("items.0.governing.value") == "node20"
+    expect shown.int_at("items.0.exception_to.size") == 0
+    expect shown.text_at("items.0.replaced.items.0.value") == "node18"
+    expect shown.text_at("items.0.replaced.items.0.ended") == "expired"
+    expect shown.text_at("items.0.replaced.items.0.replaced_at") == "{hour(100)}"
+    expect not shown.contains("replaced_by")
+  })
+}
+
+test "what a temporary choice replaced never comes back" {
+  with_node20((Team { ann, bo, cy, .. }) => {
+    first = decided(bo, "easy", ["runtime /billing node18"], [ann])
+    second = decided(cy, "easy", ["runtime /billing node19 until {hour(100)}"], [ann, bo])
+    idle_until(hour(101))
+    expect runtime_of("/billing") == "node20"
+
+    // The topic's next decision saves the expiry, which changes no reply.
+    if each(false, true) { _ = decided(ann, "easy", ["runtime /web bun"], [bo]) }
+    history = anonymous().get("/replaced?topic=runtime&component=/billing")
+    expect history.int_at("items.size") == 2
+    for i, (id, value, ended) in [(second, "node19", "expired"), (first, "node18", "replaced")] {
+      expect history.text_at("items.{i}.value") == value
+      expect history.text_at("items.{i}.ended") == ended
+      decision = anonymous().get("/decisions/{id}")
+      expect decision.text_at("status") == "replaced"
+        and decision.text_at("choices.0.ended") == ended
+    }
+  })
+}
+
+test "a hard choice expires too, and the exceptions inside it stay" {
+  with_node20((Team { ann, bo, cy, .. }) => {
+    choices = ["runtime /billing node18 until {hour(100)}", "runtime /billing/pdf node16"]
+    _ = decided(bo, "hard", [choices[0], choices[1]], [ann, cy])
+    idle_until(hour(100))
+    expect runtime_of("/billing") == "node20" and runtime_of("/billing/pdf") == "node16"
+    expect bo.post("/proposals", terms("easy", ["runtime /billing repeal"])).status() == 409
+  })
+}
+
+test "every reply that shows a temporary choice shows its until" {
+  with_exception((Team { ann, bo, .. }) => {
+    until = "{hour(100)}"
+    governing = anonymous().get("/governing?component=/billing")
+    id = governing.text_at("items.0.governing.decision")
+    expect governing.text_at("items.0.governing.until") == until
+    expect anonymous().get("/governing?component=/").text_at("items.0.exceptions.0.until") == until
+    expect anonymous().get("/decisions/{id}").text_at("choices.0.until") == until
+    expect bo.get("/proposals/{id}").text_at("choices.0.until") == until
+
+    repeal = bo.post("/proposals", terms("easy", ["runtime /billing repeal"]))
+    expect repeal.text_at("overlaps.1.until") == until
+    expect scenes.approves(ann, repeal.text_at("id")) == "approved"
+    idle_until(hour(101))
+    history = anonymous().get("/replaced?topic=runtime&component=/billing")
+    expect history.text_at("items.0.until") == until
+      and history.text_at("items.0.ended") == "repealed"
+  })
+}
+
+test "an until has to be a time in the future, and a repeal can't have one" {
+  with_node20((Team { bo, .. }) => {
+    for rest in ["node18 until {hour(-1)}", "node18 until soon", "repeal until {hour(1)}"] {
+      expect bo.post("/proposals", terms("easy", ["runtime / {rest}"])).status() == 400
+    }
+
+    latest = terms("easy", ["runtime / node18 until 9999-12-31T23:59:59-05:00"])
+    expect bo.post("/proposals", latest).text_at("choices.0.until").starts_with("9999-12-31T")
+  })
+}

@@ -1,6 +1,8 @@
 // Temporary choices, on the whole server.
 import server/scenarios { anonymous, kill, set_disk_fault, start, wait }
-import ./scenes { Team, decided, hour, idle_until, runtime_of, terms, with_node20 }
+import ./scenes {
+  Team, approves, called_in, decided, effects, hour, idle_until, runtime_of, terms, with_node20,
+}
 
 with scenarios
 
@@ -89,7 +91,7 @@ test "every reply that shows a temporary choice shows its until" {
 
     repeal = bo.post("/proposals", terms("easy", ["runtime /billing repeal"]))
     expect repeal.text_at("overlaps.1.until") == until
-    expect scenes.approves(ann, repeal.text_at("id")) == "approved"
+    expect approves(ann, repeal.text_at("id")) == "approved"
     idle_until(hour(101))
     history = anonymous().get("/replaced?topic=runtime&component=/billing")
     expect history.text_at("items.0.until") == until
@@ -105,5 +107,28 @@ test "an until has to be a time in the future, and a repeal can't have one" {
 
     latest = terms("easy", ["runtime / node18 until 9999-12-31T23:59:59-05:00"])
     expect bo.post("/proposals", latest).text_at("choices.0.until").starts_with("9999-12-31T")
+  })
+}
+
+test "prolonging any part of a temporary exception calls in the owner of the wider choice" {
+  with_exception((Team { bo, .. }) => {
+    for choice in ["runtime /billing node18 until {hour(300)}", "runtime /billing/pdf node16"] {
+      shown = bo.post("/proposals", terms("easy", [choice]))
+      expect called_in(shown) == ["ann"] and effects(shown).has("node20 narrowed")
+    }
+
+    no_longer = terms("easy", ["runtime /billing/tax node16 until {hour(100)}"])
+    expect called_in(bo.post("/proposals", no_longer)).is_empty()
+  })
+}
+
+test "outlasting a temporary exception to a hard decision is hard" {
+  with_node20((Team { ann, bo, cy, di, .. }) => {
+    _ = decided(bo, "easy", ["cache /billing memcached until {hour(100)}"], [ann])
+    _ = decided(cy, "hard", ["cache / redis"], [ann, bo])
+    for (end, cost, reviewers) in [(90, "easy", "bo"), (101, "hard", "bo cy")] {
+      shown = di.post("/proposals", terms("easy", ["cache /billing/pdf none until {hour(end)}"]))
+      expect shown.text_at("reviewed_as") == cost and called_in(shown).join(" ") == reviewers
+    }
   })
 }

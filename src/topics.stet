@@ -6,7 +6,7 @@ part proofs/topics
 
 import json { Json }
 import ./components { Component, TopicName, components_nest, covers }
-import ./spans { is_before }
+import ./spans { earliest, is_before, last_moment }
 
 pub type Value = Text
   where not it.is_blank() and it.char_count() <= 200, "must be 1 to 200 characters"
@@ -113,11 +113,23 @@ pub table Effect | loses_ground: Bool {
   kept           | false
 }
 
+// Whether the choice has a value, and the ruling for `source` governs its component now, or is due
+// to at any time before the choice ends.
 fn Topic.is_narrowed_by(self, choice: Choice, source: Str, now: Moment) -> Bool {
-  not choice.repeal
-    and covers(source, choice.component)
-    and @source(choice.component, now) is some(nearest)
-    and nearest == source
+  claim result
+    == (not choice.repeal and any at: Moment {
+      (at == now or (now < at and is_before(at, choice.until)))
+        and @source(choice.component, at) is some(nearest)
+        and nearest == source
+    })
+
+  if choice.repeal or not covers(source, choice.component) { return false }
+  ruling = @rulings.get(source) else return false
+
+  // Nearer rulings only ever expire, so its best chance is the last moment that it shares with the
+  // choice.
+  last = max(now, last_moment(earliest(choice.until, ruling.until)))
+  @source(choice.component, last) is some(nearest) and nearest == source
 }
 
 fn Topic.is_widened_by(self, choice: Choice, source: Str, now: Moment) -> Bool {
@@ -128,7 +140,7 @@ fn Topic.is_widened_by(self, choice: Choice, source: Str, now: Moment) -> Bool {
 }
 
 // Returns what `choices`, which are all on this topic, would do to the ruling for `source`, or none
-// if they don't overlap it. They don't where another exception already stands between them and it.
+// if they don't overlap it. They don't while another exception stands between them and it.
 pub fn Topic.effect(self, choices: [Choice], source: Str, now: Moment) -> Effect? {
   // They overlap a ruling in force just if it's inside one of their components, or they narrow or
   // widen it.

@@ -81,3 +81,13 @@ test "a choice stops governing at its until, and then takes no room" {
     expect topic.has_room_for([choice("/web", "sqlite")], 2, at) == (source == "/")
   }
 }
+
+test "a choice narrows each ruling that's due before its end, and none that expires unseen" {
+  choices = [choice("/", "pg"), temporary("/a", 3h), temporary("/a/b", 2h), temporary("/a/b/c", 2h)]
+  topic = Topic {}.adopting(choices, "first", now)
+  (lasts, expected) =
+    each((2h, "/a/b/c"), (2h + 1us, "/a /a/b/c"), (3h, "/a /a/b/c"), (4h, "/ /a /a/b/c"))
+  new = [temporary("/a/b/c/d", lasts)]
+  narrowed = topic.rulings.keys().filter(it => topic.effect(new, it, now) == some(:narrowed))
+  expect narrowed.join(" ") == expected
+}

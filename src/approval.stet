@@ -1,5 +1,6 @@
 // When a proposal is approved.
 import ./absences { Absence, micros_present, time_present }
+import ./spans { Span }
 
 const quiet_period = 72h
 const min_time_present = 24h
@@ -17,8 +18,9 @@ pub data Review { stance: Stance, comment: Text, at: Moment }
 pub data Round {
   cost: Cost,
   quiet_from: Moment,
-  reviewers: List<Text> = [],          // These are required, and anyone else may answer too.
+  reviewers: List<Text> = [],  // These are required, and anyone else may answer too.
   reviews: Map<Text, Review> = Map(),  // This has each engineer's latest.
+  span: Span = Span {},  // At any other time, an expiry may have changed what it overlaps.
 }
 
 // When the quiet period ends, or none if silence can't approve the proposal as it stands.

@@ -1,7 +1,9 @@
 // Temporary choices, on the whole server.
-import server/scenarios { anonymous, kill, set_disk_fault, start, wait }
+import tasks
+import server/scenarios { anonymous, kill, move_clock, set_disk_fault, start, wait }
 import ./scenes {
-  Team, approves, called_in, decided, effects, hour, idle_until, runtime_of, terms, with_node20,
+  Team, approves, called_in, decided, effects, hour, idle_until, objects, proposed, status_of,
+  runtime_of, terms, with_node20,
 }
 
 with scenarios
@@ -130,5 +132,67 @@ test "outlasting a temporary exception to a hard decision is hard" {
       shown = di.post("/proposals", terms("easy", ["cache /billing/pdf none until {hour(end)}"]))
       expect shown.text_at("reviewed_as") == cost and called_in(shown).join(" ") == reviewers
     }
+  })
+}
+
+test "an expiry restarts the review of the open proposals that overlapped it, and no others" {
+  with_exception((Team { bo, di, .. }) => {
+    idle_until(hour(50))
+    id = proposed(di, "easy", ["runtime /billing/pdf node16"])
+    unrelated = proposed(di, "easy", ["runtime /web bun"])
+    expect called_in(di.get("/proposals/{id}")) == ["ann", "bo"]
+    expect approves(bo, id) == "open" and approves(bo, unrelated) == "open"
+
+    // A job only sees the clock between its jumps, so one of those ends at the expiry.
+    idle_until(hour(100))
+    wait(1s)
+    idle_until(hour(101))
+    shown = di.get("/proposals/{id}")
+    expect called_in(shown) == ["ann"] and shown.int_at("reviews.size") == 0
+    expect shown.is_time_near("quiet_until", 71h)
+    expect di.get("/proposals/{unrelated}").int_at("reviews.size") == 1
+    idle_until(hour(171))
+    expect status_of(di, id) == "open"
+    idle_until(hour(173))
+    expect status_of(di, id) == "approved"
+  })
+}
+
+test "an approval from before an expiry doesn't count, even if the restart couldn't be saved" {
+  with_exception((Team { ann, bo, di, ed, .. }) => {
+    id = proposed(di, "hard", ["runtime /billing/pdf node16"])
+    expect approves(ann, id) == "open" and objects(ed, id) == "open"
+    each(Condition.all).last_until(hour(101))
+    expect ann.get("/inbox").text_at("items.0.reviews.0.engineer") == "ed"
+    expect bo.get("/inbox").int_at("items.size") == 0
+
+    set_disk_fault(:ok)
+    expect approves(ed, id) == "open" and approves(ann, id) == "approved"
+  })
+}
+
+test "reviews that race an expiry keep the objection, and no approval from before it" {
+  set_time_limit(120s)
+  with_exception((Team { ann, cy, di, ed, .. }) => {
+    id = proposed(di, "hard", ["runtime /billing/pdf node16"])
+    expect approves(ann, id) == "open"
+    wait(hour(100) - Clock.now() - 2ms, jumps: 3)
+    statuses = simulate(only: [], () => {
+      tasks.map_index(2, i => if i == 0 { approves(cy, id) } else { objects(ed, id) })
+    })
+
+    wait(1s)
+    expect statuses == ["open", "open"]
+    shown = di.get("/proposals/{id}")
+    expect shown.json_at("waiting_for") == `["ann"]` and shown.contains(`"stance":"object"`)
+  })
+}
+
+test "if the clock is set back to before an expiry, that choice's owner is called in again" {
+  with_exception((Team { ann, bo, di, .. }) => {
+    idle_until(hour(101))
+    id = proposed(di, "easy", ["runtime /billing node22"])
+    move_clock(-2h)
+    expect approves(ann, id) == "open" and approves(bo, id) == "approved"
   })
 }

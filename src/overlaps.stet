@@ -2,6 +2,7 @@
 import ./approval { Cost, Round }
 import ./components { Component }
 import ./proposals { Terms }
+import ./spans { Span, is_before }
 import ./state { State }
 import ./succession { is_owner }
 import ./topics { Choice, Clash, Topic }
@@ -82,6 +83,28 @@ fn describe(state: State, decision: Str, loses_ground: Bool) -> Overlap {
   })
 
   overlap else panic("a ruling's decision isn't stored")
+}
+
+// Returns a span around `now` in which no expiry changes what `terms` overlap. It ends when one of
+// those rulings expires. Its start only matters if the clock is set back.
+pub fn steady_span(state: State, terms: Terms, now: Moment) -> Span {
+  var span = Span {}
+  for name, choices in terms.choices_by_topic() {
+    _ = state.topics.read(name, topic => shorten(edit span, topic, choices, now))
+  }
+
+  span
+}
+
+fn shorten(edit span: Span, topic: Topic, choices: [Choice], now: Moment) {
+  for component, ruling in topic.rulings {
+    until = ruling.until else continue
+    if until <= now {
+      span.from = max(span.from else until, until)
+    } else if is_before(until, span.until) and topic.effect(choices, component, now) is not none {
+      span.until = until
+    }
+  }
 }
 
 // Whether `terms` overlap a ruling that `decided` would replace or repeal.

@@ -6,8 +6,9 @@ import server/verbs { Verbs }
 import ./approval { Stance }
 import ./heartbeats
 import ./paging { Page, PageSize, Paging, usual_page_size }
-import ./proposal_views { ProposalView, summary, view }
+import ./proposal_views { ProposalView, outline, summary, view }
 import ./proposals { Status, Terms }
+import ./restarts { caught_up }
 import ./state { database }
 import ./workflow
 
@@ -56,12 +57,9 @@ fn inbox(caller: SignedIn<Text>, request: Request, wanted: Paging) -> Page<Propo
   now = read_time()
   database.read(request, state => {
     rows = state.proposals.all_with_key(it => it.status, Status.open.name)
-    page = rows.page(wanted.from, wanted.limit, (id, proposal) => {
-      if proposal.round.awaited().has(caller.id) {
-        summary(state, team, id, proposal, now)
-      } else {
-        none
-      }
+    page = rows.page(wanted.from, wanted.limit, (id, stored) => {
+      proposal = caught_up(state, stored, now)
+      if proposal.round.awaited().has(caller.id) { outline(team, id, proposal) } else { none }
     })
 
     Page { items: page.items, next: page.next }

@@ -77,7 +77,7 @@ pub fn summary(
   outline(team, id, caught_up(state, stored, now))
 }
 
-fn outline(team: Members, id: Str, proposal: Proposal) -> ProposalView {
+pub fn outline(team: Members, id: Str, proposal: Proposal) -> ProposalView {
   round = proposal.round
   ProposalView {
     id,

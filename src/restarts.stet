@@ -1,4 +1,4 @@
-// What a new decision, an outage or someone's leaving does to the proposals that are still open.
+// What a new decision, an expiry, an outage or someone's leaving does to the open proposals.
 import server/saved_state { Tx }
 import ./approval { Round }
 import ./call_ins { all_are_current, is_current }
@@ -34,6 +34,7 @@ pub fn restart_overlapping(
 
     found = overlaps.find(state, proposal.terms, now)
     if found.any(overlap => overlap.decision == decision)
+        or not proposal.round.span.has(now)
         or overlaps.is_any_ended_by(earlier, proposal.terms, terms, now) {
       save(edit state, id, restarted(state, proposal, found, now))
     } else {
@@ -125,6 +126,7 @@ fn restarted(state: State, proposal: Proposal, found: [Overlap], now: Moment) ->
   claim is_restart(proposal, result, state.successors, now) and is_current(state, result)
 
   var round = overlaps.new_round(proposal.author, proposal.terms.reversal, found, now)
+  round.span = overlaps.steady_span(state, proposal.terms, now)
   round.reviews = proposal.round.reviews
   round.reviews.retain(
     (engineer, earlier) => earlier.stance is :object and not state.successors.has(engineer)
@@ -140,13 +142,23 @@ pub fn catch_up(edit state: State, id: Str, now: Moment) {
   if proposal.is_open() { save(edit state, id, caught_up(state, proposal, now)) }
 }
 
-// Returns a stored proposal as it stands at `now`. That differs after an outage or an upgrade,
-// until the next heartbeat has been saved, and a request may come first.
+// Returns a stored proposal as it stands at `now`. That differs after an expiry, an outage or an
+// upgrade, until a job has saved it, and a request may come first.
 pub fn caught_up(state: State, proposal: Proposal, now: Moment) -> Proposal {
   // An outage takes away nobody's answer, and a short one changes nothing.
-  claim identical(result.round.reviews, proposal.round.reviews)
-    or (state.heartbeat is none and proposal.round.cost is :easy and result.round.cost is :hard)
-  claim if state.heartbeat is some(last) and now - last <= 55m { identical(result, proposal) }
+  spec is_steady = proposal.round.span.has(now)
+  claim if is_steady {
+    identical(result.round.reviews, proposal.round.reviews)
+      or (state.heartbeat is none and proposal.round.cost is :easy and result.round.cost is :hard)
+  }
+
+  claim if is_steady and state.heartbeat is some(last) and now - last <= 55m {
+    identical(result, proposal)
+  }
+
+  if proposal.is_open() and not proposal.round.span.has(now) {
+    return restarted(state, proposal, overlaps.find(state, proposal.terms, now), now)
+  }
 
   // The versions that had no heartbeat also took a decision to be as easy as its author had stated.
   if state.heartbeat is none and proposal.is_open() and proposal.round.cost is :easy {

@@ -3,6 +3,13 @@ import time
 
 pub fn is_before(at: Moment, until: Moment?) -> Bool { until is not some(end) or at < end }
 
+// It includes `from`, and not `until`.
+pub data Span { from: Moment? = none, until: Moment? = none }
+
+pub fn Span.has(self, at: Moment) -> Bool {
+  (@from is not some(start) or start <= at) and is_before(at, @until)
+}
+
 pub fn earliest(a: Moment?, b: Moment?) -> Moment? { min(a else return b, b else return a) }
 
 const end_of_time = Moment.checked_from_micros(1 << 59) else panic("it's the latest Moment")

@@ -9,7 +9,7 @@ import ./notice { gives_time_to_answer }
 import ./outages { counted_until, follows_an_outage, needs_a_restart }
 import ./overlaps
 import ./proposals { Proposal, Status, Terms }
-import ./spans { is_before }
+import ./spans { earliest, is_before }
 import ./succession
 import ./topics { Clash, Ending, Ruling, Topic }
 
@@ -26,7 +26,7 @@ pub ProposalIndexes is store.Indexes<Text, Proposal> {
     @author.add(proposal.author)
     if proposal.is_open() {
       @open_by_author.add(proposal.author)
-      @wake_at.add(proposal.wake_at)
+      @wake_at.add(earliest(proposal.wake_at, proposal.round.span.until))
     }
   }
 }

@@ -57,7 +57,8 @@ fn new_proposal(state: State, author: Str, terms: Terms, now: Moment) -> Proposa
   claim result.round.quiet_from == now and result.round.reviews.is_empty()
 
   found = overlaps.find(state, terms, now)
-  round = overlaps.new_round(author, terms.reversal, found, now)
+  var round = overlaps.new_round(author, terms.reversal, found, now)
+  round.span = overlaps.steady_span(state, terms, now)
   proposal = Proposal { terms, author, proposed_at: now, wake_at: round.quiet_until(), round }
   proof call_ins.current_means_as_found(state, proposal, found, now)
   proposal
@@ -109,7 +110,8 @@ pub fn review(edit state: State, tx: Tx, id: Str, stance: Stance, comment: Str) 
   settle(edit state, id, proposal, tx.now)
 }
 
-// The step for a proposal whose quiet period is over.
+// The step for a proposal whose quiet period is over, or that overlapped a choice which has
+// expired.
 pub fn wake(edit state: State, edit tx: Tx, id: Str) {
   spec before = state
 

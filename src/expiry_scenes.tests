@@ -2,8 +2,8 @@
 import tasks
 import server/scenarios { anonymous, kill, move_clock, set_disk_fault, start, wait }
 import ./scenes {
-  Team, approves, called_in, decided, effects, hour, idle_until, objects, proposed, status_of,
-  runtime_of, terms, with_node20,
+  Team, approves, called_in, decided, effects, hour, idle_until, objects, proposed, send_review,
+  status_of, runtime_of, terms, with_node20,
 }
 
 with scenarios
@@ -194,5 +194,28 @@ test "if the clock is set back to before an expiry, that choice's owner is calle
     id = proposed(di, "easy", ["runtime /billing node22"])
     move_clock(-2h)
     expect approves(ann, id) == "open" and approves(bo, id) == "approved"
+  })
+}
+
+test "a proposal that's still open at its earliest until lapses" {
+  with_node20((Team { ann, bo, .. }) => {
+    id = proposed(bo, "easy", ["runtime /billing node18 until {hour(48)}", "logging / json"])
+    expect ann.get("/proposals?status=lapsed").int_at("items.size") == 0
+    condition = each(Condition.all)
+    for at in [49, 73] {
+      condition.last_until(hour(at))
+      expect status_of(ann, id) == "lapsed"
+      listed = ann.get("/proposals?status=lapsed")
+      expect listed.text_at("items.0.id") == id
+        and listed.text_at("items.0.closed_at") == "{hour(48)}"
+      for list in ["/inbox", "/proposals?status=open", "/proposals?status=withdrawn"] {
+        expect ann.get(list).int_at("items.size") == 0
+      }
+
+      expect send_review(ann, id, "approve").status() == 409
+      expect bo.post("/proposals/{id}/withdraw", "").status() == 409
+      expect anonymous().get("/decisions/{id}").status() == 404
+      expect anonymous().get("/governing?component=/&topic=logging").int_at("items.size") == 0
+    }
   })
 }

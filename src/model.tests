@@ -531,7 +531,7 @@ fn expect_the_same(state: State, team: Members, model: Model) {
     match plan.status {
       :open => expect_the_same_review(state, team, model, at)
       :approved => expect_the_same_decision(state, team, model, at, in_force)
-      :withdrawn => {}
+      :withdrawn | :lapsed => {}
     }
   }
 

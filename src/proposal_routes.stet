@@ -40,7 +40,10 @@ fn list(_: SignedIn<Text>, request: Request, wanted: Listing) -> Page<ProposalVi
   database.read(request, state => {
     page = if wanted.status is some(status) {
       rows = state.proposals.all_with_key(it => it.status, status.name).reversed()
-      rows.page(wanted.from, wanted.limit, (id, row) => summary(state, team, id, row, now))
+      rows.page(wanted.from, wanted.limit, (id, row) => {
+        shown = summary(state, team, id, row, now)
+        if shown.status == status { shown } else { none }
+      })
     } else {
       rows = state.proposals.all().reversed()
       rows.page(wanted.from, wanted.limit, (id, row) => summary(state, team, id, row, now))
@@ -59,7 +62,11 @@ fn inbox(caller: SignedIn<Text>, request: Request, wanted: Paging) -> Page<Propo
     rows = state.proposals.all_with_key(it => it.status, Status.open.name)
     page = rows.page(wanted.from, wanted.limit, (id, stored) => {
       proposal = caught_up(state, stored, now)
-      if proposal.round.awaited().has(caller.id) { outline(team, id, proposal) } else { none }
+      if proposal.is_open() and proposal.round.awaited().has(caller.id) {
+        outline(team, id, proposal)
+      } else {
+        none
+      }
     })
 
     Page { items: page.items, next: page.next }

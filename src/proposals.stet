@@ -28,10 +28,23 @@ pub fn Terms.choices_by_topic(self) -> Map<TopicName, List<Choice>> {
   @choices.group_by(choice => choice.topic)
 }
 
-pub type Status = open | approved | withdrawn
+// When a proposal lapses, if it's still open.
+pub fn Terms.earliest_until(self) -> Moment? {
+  claim every choice in @choices {
+    if choice.until is some(until) { result is some(first) and first <= until }
+  }
 
-// A proposal that was withdrawn has no `basis`.
-pub data Closing { at: Moment, basis: Basis? }
+  claim if result is not none {
+    any choice in @choices { choice.until == result }
+  }
+
+  @choices.filter_map(choice => choice.until).min()
+}
+
+pub type Status = open | approved | withdrawn | lapsed
+
+// A proposal that was withdrawn, or has lapsed, has no `basis`.
+pub data Closing { at: Moment, basis: Basis?, is_lapse: Bool = false }
 
 // Engineers are named by their member ids, here and in every other row.
 pub data Proposal {
@@ -47,5 +60,18 @@ pub fn Proposal.is_open(self) -> Bool { @closing is none }
 
 pub fn Proposal.status(self) -> Status {
   closing = @closing else return :open
-  if closing.basis is none { :withdrawn } else { :approved }
+  if closing.basis is not none {
+    :approved
+  } else if closing.is_lapse {
+    :lapsed
+  } else {
+    :withdrawn
+  }
+}
+
+// Returns the proposal closed, if it's open and has reached its earliest `until`.
+pub fn Proposal.lapsed(self, now: Moment) -> Proposal? {
+  at = try @terms.earliest_until()
+  if not @is_open() or now < at { return none }
+  Proposal { ..self, closing: Closing { at, basis: none, is_lapse: true } }
 }

@@ -5,6 +5,7 @@ import ./call_ins { all_are_current, is_current }
 import ./outages { is_interrupted }
 import ./overlaps { Overlap, are_the_overlaps }
 import ./proposals { Closing, Proposal, Status, Terms }
+import ./spans { is_before }
 import ./state { State }
 import ./succession { Successors, hands_over }
 
@@ -33,7 +34,9 @@ pub fn restart_overlapping(
     }
 
     found = overlaps.find(state, proposal.terms, now)
-    if found.any(overlap => overlap.decision == decision)
+    if proposal.lapsed(now) is some(lapsed) {
+      save(edit state, id, lapsed)
+    } else if found.any(overlap => overlap.decision == decision)
         or not proposal.round.span.has(now)
         or overlaps.is_any_ended_by(earlier, proposal.terms, terms, now) {
       save(edit state, id, restarted(state, proposal, found, now))
@@ -86,12 +89,19 @@ pub spec fn has_no_approvals(proposal: Proposal) -> Bool {
   }
 }
 
+// A proposal that had already lapsed may be saved as that instead.
 pub spec fn is_kept_or_restarted(before: State, after: State, id: Str, now: Moment) -> Bool {
   identical(after.proposals.row(id), before.proposals.row(id))
     or (before.proposals.row(id) is some(was)
       and was.is_open()
       and after.proposals.row(id) is some(new)
-      and is_restart(was, new, after.successors, now))
+      and (is_restart(was, new, after.successors, now) or is_lapse(was, new, now)))
+}
+
+spec fn is_lapse(was: Proposal, new: Proposal, now: Moment) -> Bool {
+  new.status() is :lapsed
+    and not is_before(now, was.terms.earliest_until())
+    and identical(new, Proposal { ..was, closing: new.closing })
 }
 
 spec fn is_restart(was: Proposal, new: Proposal, successors: Successors, now: Moment) -> Bool {
@@ -153,9 +163,10 @@ pub fn caught_up(state: State, proposal: Proposal, now: Moment) -> Proposal {
   }
 
   claim if is_steady and state.heartbeat is some(last) and now - last <= 55m {
-    identical(result, proposal)
+    identical(result, proposal.lapsed(now) else proposal)
   }
 
+  if proposal.lapsed(now) is some(lapsed) { return lapsed }
   if proposal.is_open() and not proposal.round.span.has(now) {
     return restarted(state, proposal, overlaps.find(state, proposal.terms, now), now)
   }
@@ -185,7 +196,7 @@ pub fn retire(edit state: State, tx: Tx, leaver: Str, successor: Str) {
   claim state.successors.row(leaver) is some(saved) and saved == successor
   claim every id: Text {
     is_kept_or_restarted(old state, state, id, tx.now)
-      or is_withdrawn_for(old state, state, id, leaver)
+      or is_withdrawn_for(old state, state, id, leaver, tx.now)
   }
 
   claim if all_are_current(old state) { all_are_current(state) }
@@ -212,7 +223,7 @@ pub fn retire(edit state: State, tx: Tx, leaver: Str, successor: Str) {
         identical(state.proposals.row(other), before.proposals.row(other))
       } else {
         is_kept_or_restarted(before, state, other, tx.now)
-          or is_withdrawn_for(before, state, other, leaver)
+          or is_withdrawn_for(before, state, other, leaver, tx.now)
       }
     }
 
@@ -225,7 +236,9 @@ pub fn retire(edit state: State, tx: Tx, leaver: Str, successor: Str) {
 
     invariant every other: Text { _rest.has(other) or is_free_of(state, other, leaver) }
 
-    if proposal.author == leaver {
+    if proposal.lapsed(tx.now) is some(lapsed) {
+      save(edit state, id, lapsed)
+    } else if proposal.author == leaver {
       save(edit state, id, Proposal { ..proposal, closing: Closing { at: tx.now, basis: none } })
     } else if proposal.round.reviewers.has(leaver) or proposal.round.reviews.has(leaver) {
       found = overlaps.find(state, proposal.terms, tx.now)
@@ -240,11 +253,12 @@ spec fn is_free_of(state: State, id: Str, leaver: Str) -> Bool {
   }
 }
 
-spec fn is_withdrawn_for(before: State, after: State, id: Str, leaver: Str) -> Bool {
+spec fn is_withdrawn_for(before: State, after: State, id: Str, leaver: Str, now: Moment) -> Bool {
   before.proposals.row(id) is some(was)
     and was.is_open()
     and was.author == leaver
     and after.proposals.row(id) is some(new)
     and new.status() is :withdrawn
+    and is_before(now, was.terms.earliest_until())
     and identical(new, Proposal { ..was, closing: new.closing })
 }

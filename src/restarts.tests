@@ -25,3 +25,21 @@ test "one approval doesn't pass what an upgrade makes hard, even before the firs
   workflow.review(edit state, tx_for("di"), "new", :approve, "")
   expect state.proposals.get("new")?.status() == some(:approved)
 }
+
+test "a lapse that isn't saved yet frees its author's quota, and outlasts their leaving" {
+  choice = Choice { topic: "db", component: "/", value: "pg" }
+  terms = Terms { title: "A plan", reversal: :easy, choices: [choice] }
+  until = Moment.epoch() + 1h
+  var state = State {}
+  for i in 0..20 {
+    workflow.propose(edit state, tx_for("bo"), "{i}", Terms {
+      ..terms,
+      choices: [Choice { ..choice, until }],
+    })
+  }
+
+  workflow.propose(edit state, saved_state.fake_tx("bo", until), "last", terms)
+  retire(edit state, saved_state.fake_tx("ann", until), "bo", "ann")
+  expect state.proposals.get("0")?.status() == some(:lapsed)
+  expect state.proposals.get("last")?.status() == some(:withdrawn)
+}

@@ -26,7 +26,11 @@ pub ProposalIndexes is store.Indexes<Text, Proposal> {
     @author.add(proposal.author)
     if proposal.is_open() {
       @open_by_author.add(proposal.author)
-      @wake_at.add(earliest(proposal.wake_at, proposal.round.span.until))
+      lapses_at = proposal.terms.earliest_until()
+      @wake_at.add(earliest(lapses_at, earliest(proposal.wake_at, proposal.round.span.until)))
+
+      // It may lapse while nothing can be saved, so a list has to look at each row's status.
+      if lapses_at is not none { @status.add(Status.lapsed.name) }
     }
   }
 }
@@ -199,6 +203,16 @@ pub State is saved_state.Stored {
     voice_rule = tx.keeps_rule("engineers speak only for themselves", is_own)
     proved require voice_rule
 
+    is_punctual = proposals.all_changes(before.proposals, (_, _, now) => {
+      now is not some(row) or closes_in_time(row, tx.now)
+    })
+
+    lapse_rule = tx.keeps_rule(
+      "a proposal lapses if it's open at its earliest until, and only then",
+      is_punctual,
+    )
+    proved require lapse_rule
+
     is_earned = proposals.all_changes(before.proposals, (id, _, now) => {
       now is not some(row)
         or not approves(before, after, id)
@@ -293,6 +307,15 @@ fn keeps_the_record(before: Proposal?, after: Proposal?) -> Bool {
   now = after else return false
   if not was.is_open() { return now == was }
   now.terms == was.terms and now.author == was.author and now.proposed_at == was.proposed_at
+}
+
+fn closes_in_time(proposal: Proposal, now: Moment) -> Bool {
+  is_in_time = is_before(now, proposal.terms.earliest_until())
+  match proposal.status() {
+    :open => true
+    :approved | :withdrawn => is_in_time
+    :lapsed => not is_in_time
+  }
 }
 
 // Anyone's change may drop an approval, as a new round does. But an objection or an open proposal

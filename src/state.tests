@@ -45,6 +45,9 @@ fn broken_rule(engineer: Str, make_edit: fn(edit State)) -> Text {
     it.round.quiet_from -= 1h
   })
 
+  before.proposals.insert("overdue", proposal_by("bo"))
+  before.change("overdue", it => { it.terms.choices[0].until = Moment.epoch() })
+
   before.successors.insert("gone", "ann")
 
   // The server has been down for two hours, since just after this was proposed.
@@ -91,6 +94,17 @@ test "nobody takes back another's objection or proposal" {
   expect broken_rule("ann", state => state.change("open", it => { it.closing = withdrawn })) == rule
   expect broken_rule("ann", state => state.change("blocked", it => { it.round.reviews = Map() }))
     == rule
+}
+
+test "a proposal lapses if it's open at its earliest until, and only then" {
+  (id, is_lapse) = (each("open", "overdue"), each(false, true))
+  closing = Closing { at: Moment.epoch(), basis: none, is_lapse }
+  expect broken_rule("bo", state => state.change(id, it => { it.closing = closing }))
+    == if is_lapse == (id == "overdue") {
+      ""
+    } else {
+      "a proposal lapses if it's open at its earliest until, and only then"
+    }
 }
 
 test "an approval has the support that it needs" {

@@ -37,7 +37,7 @@ pub fn propose(edit state: State, tx: Tx, id: Str, terms: Terms) {
   }
 
   if state.proposals.count_by(it => it.author, tx.user_id) >= max_proposals
-      or state.proposals.count_by(it => it.open_by_author, tx.user_id) >= max_open_proposals {
+      or open_count(state, tx.user_id, tx.now) >= max_open_proposals {
     fail error.conflict("you have too many proposals", code: "too_many_proposals")
   }
 
@@ -49,6 +49,11 @@ pub fn propose(edit state: State, tx: Tx, id: Str, terms: Terms) {
   }
 
   state.proposals.insert(id, new_proposal(state, tx.user_id, terms, tx.now))
+}
+
+fn open_count(state: State, author: Str, now: Moment) -> Int {
+  stored = state.proposals.all_with_key(it => it.open_by_author, author)
+  stored.map(row => row.read(it => it.terms.earliest_until())).count(until => is_before(now, until))
 }
 
 fn new_proposal(state: State, author: Str, terms: Terms, now: Moment) -> Proposal {
@@ -65,12 +70,12 @@ fn new_proposal(state: State, author: Str, terms: Terms, now: Moment) -> Proposa
 }
 
 fn open_proposal(state: State, id: Str, now: Moment) -> Proposal {
-  proposal = error.found(state.proposals.get(id))
+  proposal = caught_up(state, error.found(state.proposals.get(id)), now)
   if not proposal.is_open() {
     fail error.conflict("the proposal is closed", code: "closed")
   }
 
-  caught_up(state, proposal, now)
+  proposal
 }
 
 pub fn withdraw(edit state: State, tx: Tx, id: Str) {
@@ -85,9 +90,12 @@ pub fn withdraw(edit state: State, tx: Tx, id: Str) {
 
 // Saves the caller's review in place of any earlier one, which may approve the proposal.
 pub fn review(edit state: State, tx: Tx, id: Str, stance: Stance, comment: Str) {
-  // Anyone but its author can answer an open proposal.
+  // Anyone but its author can answer an open proposal, until it lapses.
   claim succeeds
-    == ((old state).proposals.row(id) is some(was) and was.is_open() and was.author != tx.user_id)
+    == ((old state).proposals.row(id) is some(was)
+      and was.is_open()
+      and is_before(tx.now, was.terms.earliest_until())
+      and was.author != tx.user_id)
 
   // It's saved as they gave it, and an objection leaves the proposal open.
   claim if succeeds {
@@ -110,15 +118,18 @@ pub fn review(edit state: State, tx: Tx, id: Str, stance: Stance, comment: Str) 
   settle(edit state, id, proposal, tx.now)
 }
 
-// The step for a proposal whose quiet period is over, or that overlapped a choice which has
-// expired.
+// The step for a proposal whose quiet period is over, or that has an expiry or a lapse to save.
 pub fn wake(edit state: State, edit tx: Tx, id: Str) {
   spec before = state
 
   // A step is only saved if the disk is working, so it needn't wait for the next heartbeat.
   if not follows_an_outage(state.heartbeat, tx.now) { state.heartbeat = tx.now }
   proof call_ins.survives_an_edit(before, state)
-  settle(edit state, id, open_proposal(state, id, tx.now), tx.now)
+  if state.proposals.get(id)?.lapsed(tx.now) is some(lapsed) {
+    state.proposals.put(id, lapsed)
+  } else {
+    settle(edit state, id, open_proposal(state, id, tx.now), tx.now)
+  }
 }
 
 // Saves an open proposal, and puts it in force if it's now approved.

@@ -35,9 +35,12 @@ fn Condition.last_until(self, moment: Moment) {
 }
 
 test "a choice expires on time, even if the server is stopped or its disk is full" {
-  with_exception(_ => {
+  with_exception((Team { ann, .. }) => {
     idle_until(hour(99))
     expect runtime_of("/billing") == "node18"
+    expiring = ann.get("/expiring")
+    expect expiring.int_at("items.size") == 1 and expiring.text_at("items.0.value") == "node18"
+    expect expiring.text_at("items.0.until") == "{hour(100)}"
     each(Condition.all).last_until(hour(each(101, 120)))
 
     shown = anonymous().get("/governing?component=/billing")
@@ -47,6 +50,7 @@ test "a choice expires on time, even if the server is stopped or its disk is ful
     expect shown.text_at("items.0.replaced.items.0.ended") == "expired"
     expect shown.text_at("items.0.replaced.items.0.replaced_at") == "{hour(100)}"
     expect not shown.contains("replaced_by")
+    expect ann.get("/expiring").int_at("items.size") == 0
   })
 }
 

@@ -1,16 +1,19 @@
 // What governs a component, and the decisions behind that. Anyone may ask, without signing in.
+// The list of what will expire is for the team.
+import format
 import json { Json }
-import server/http { Anyone, Request }
+import server/http { Anyone, Request, SignedIn }
 import server/members { Members }
 import server/verbs { Verbs }
 import ./accounts { name_of }
 import ./components { Component, TopicName, covers }
-import ./paging { Page, PageSize, usual_page_size }
+import ./paging { Page, PageSize, Paging, usual_page_size }
 import ./spans { until_text }
-import ./state { State, database }
+import ./state { ExpiryKey, State, database }
 import ./topics { Ending, Ruling, Topic }
 
 pub fn add_routes(edit router: http.Router<Text>) {
+  router.read("GET /expiring", list_expiring)
   router.read("GET /governing", governing)
   router.read("GET /replaced", replaced)
 }
@@ -145,4 +148,47 @@ fn replaced(_: Anyone, request: Request, asked: HistoryQuestion) -> Page<RulingV
     request,
     state => history(state, team, asked.topic, asked.component, asked.from, asked.limit, now),
   )
+}
+
+pub data ExpiringView is Json { topic: Text, ruling: format.Flat<RulingView> }
+
+// The temporary rulings in force, soonest first. It makes its own cursors, since the store's `page`
+// doesn't say which of a row's index keys it has reached.
+pub fn expiring(
+  state: State,
+  team: Members,
+  from: Str,
+  limit: PageSize,
+  now: Moment,
+) -> Page<ExpiringView> {
+  var items = List<ExpiringView>()
+  in_force = state.topics.all_by(it => it.until).after(now)
+  rows = if cursor_key(from) is some(key) { in_force.from(key) } else { in_force }
+  for row in rows {
+    (until, name, component) = row.walk_key()
+    if items.size == limit {
+      return Page { items, next: "{until.micros()}~{name}~{component}" }
+    }
+
+    shown = row.read(topic => ruling_view(state, team, component, topic.rulings[component]))
+    items.push(ExpiringView { topic: name, ruling: format.Flat(shown) })
+  }
+
+  Page { items, next: none }
+}
+
+// As in the other lists, text that isn't a cursor gets the first page.
+fn cursor_key(cursor: Str) -> ExpiryKey? {
+  [micros, name, component] = cursor.split('~').list() else return none
+  (
+    try Moment.checked_from_micros(try micros.to_int()),
+    try TopicName.of(name),
+    try Component.of(component),
+  )
+}
+
+fn list_expiring(_: SignedIn<Text>, request: Request, wanted: Paging) -> Page<ExpiringView> {
+  team = database.members()
+  now = Clock.now()
+  database.read(request, state => expiring(state, team, wanted.from, wanted.limit, now))
 }

@@ -1,5 +1,5 @@
 import server/scenarios { Reply, anonymous, wait }
-import ./scenes { Team, decided, proposed, with_team }
+import ./scenes { Team, decided, hour, idle_until, proposed, with_team }
 
 with scenarios
 
@@ -58,5 +58,37 @@ test "a long history comes in pages, latest first" {
     rest = anonymous()
       .get("/replaced?topic=db&component=/api&from={shown.text_at("items.0.replaced.next")}")
     expect rest.int_at("items.size") == 2 and rest.text_at("items.1.value") == "v0"
+  })
+}
+
+fn places(page: Reply) -> List<Text> {
+  List.filled_by(page.int_at("items.size"), i => {
+    "{page.text_at("items.{i}.topic")} {page.text_at("items.{i}.component")}"
+  })
+}
+
+test "the team can list what will expire, by time, topic and component, a page at a time" {
+  with_team((Team { ann, bo, .. }) => {
+    for (place, end) in [
+      ("db /c", 3),
+      ("db2 /a", 2),
+      ("db /b", 2),
+      ("db /a", 2),
+      ("lint /", 1),
+      ("ci /", 1),
+    ] {
+      _ = decided(ann, "easy", ["{place} v until {hour(end)}"], [bo])
+    }
+
+    _ = decided(ann, "easy", ["ci / permanent"], [bo])
+    first = bo.get("/expiring?limit=2&from={each("", "nonsense")}")
+    rest = "/expiring?limit=3&from={first.text_at("next")}"
+    expect places(first) == ["lint /", "db /a"]
+    expect places(bo.get(rest)) == ["db /b", "db2 /a", "db /c"]
+    expect bo.get(rest).json_at("next") == "null"
+    expect anonymous().get("/expiring").status() == 401
+
+    idle_until(hour(2))
+    expect places(bo.get(rest)) == ["db /c"]
   })
 }

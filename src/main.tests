@@ -4,8 +4,8 @@ import server/access_test { Customer }
 import server/request_search
 import server/scenarios { Reply, TestClient, anonymous, day, wait }
 import ./scenes {
-  Team, add_engineer, approves, decided, goes_away, objects, proposed, send_invite, send_retire,
-  send_review, signed_in, status_of, terms, with_server, with_team,
+  Team, add_engineer, approves, decided, goes_away, hour, objects, proposed, send_invite,
+  send_retire, send_review, signed_in, status_of, terms, with_server, with_team,
 }
 
 with scenarios
@@ -99,6 +99,8 @@ fn set_up(name: Str) -> Customer {
     _ = decided(engineer, "easy", ["{name}-db / {value}"], [admin])
   }
 
+  _ = decided(engineer, "easy", ["{name}-db /web redis until {hour(100)}"], [admin])
+  _ = proposed(engineer, "easy", ["{name}-db /web repeal replaces_exceptions"])
   _ = anonymous().get("/governing?component=/api")
   _ = anonymous().get("/replaced?component=/api&topic={name}-db")
   _ = goes_away(engineer, 0h, 100h)

@@ -35,6 +35,19 @@ pub ProposalIndexes is store.Indexes<Text, Proposal> {
   }
 }
 
+// A temporary ruling's `until`, topic and component.
+pub type ExpiryKey = (Moment, Text, Text)
+
+pub data TopicIndexes { until: store.Index<ExpiryKey> }
+
+pub TopicIndexes is store.Indexes<Text, Topic> {
+  fn add_keys(edit self, name: Text, topic: Topic) {
+    for component, ruling in topic.rulings {
+      if ruling.until is some(until) { @until.add((until, name, component)) }
+    }
+  }
+}
+
 // The end of a ruling: the value that it had, and any decision that replaced or repealed it.
 pub data Replacement {
   value: Text,
@@ -79,7 +92,7 @@ pub type State {
 
   pub absences: store.Table<Text, Absence, store.InMemory, AbsenceIndexes> = store.Table(),
   pub proposals: store.Table<Text, Proposal, store.InMemory, ProposalIndexes> = store.Table(),
-  pub topics: store.Table<Text, Topic> = store.Table(),
+  pub topics: store.Table<Text, Topic, store.InMemory, TopicIndexes> = store.Table(),
   pub replacements: Replacements = store.Table(),
 
   // When the server was last known to be serving, and able to save changes.

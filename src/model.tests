@@ -26,7 +26,9 @@ fn is_within(inner: Str, outer: Str) -> Bool { outer == "/" or "{inner}/".starts
 // A choice, and the position of the plan that made it.
 data Entry { choice: Choice, plan: Int }
 
-fn governor(log: [Entry], topic: Str, place: Str) -> Entry? {
+fn is_over(choice: Choice, hour: Int) -> Bool { choice.until is some(end) and end <= moment(hour) }
+
+fn governor(log: [Entry], topic: Str, place: Str, hour: Int) -> Entry? {
   var standing = List<Entry>()
   for entry in log {
     new = entry.choice
@@ -39,6 +41,7 @@ fn governor(log: [Entry], topic: Str, place: Str) -> Entry? {
     if not new.repeal { standing.push(entry) }
   }
 
+  standing.retain(it => not is_over(it.choice, hour))
   standing.max_by(it => it.choice.component.size)
 }
 
@@ -65,21 +68,23 @@ data Model {
   plans: List<Plan> = [],
   log: List<Entry> = [],
   trips: List<Trip> = [],
+  untils: Set<Int> = Set(),  // Nothing expires at any other hour.
 }
 
-fn is_in_force(log: [Entry], entry: Entry) -> Bool {
-  governor(log, entry.choice.topic, entry.choice.component) == some(entry)
+fn is_in_force(log: [Entry], entry: Entry, hour: Int) -> Bool {
+  governor(log, entry.choice.topic, entry.choice.component, hour) == some(entry)
 }
 
-// The first plan after whose approval this entry, which is in the log, was no longer in force.
+// The plan whose approval ended this entry, which is in the log, before it had expired.
 fn Model.replacer(self, entry: Entry) -> Plan? {
-  if is_in_force(@log, entry) { return none }
+  if is_in_force(@log, entry, @hour) { return none }
   for at, later in @log {
-    so_far = @log[..=at]
-    if so_far.has(entry) and not is_in_force(so_far, entry) { return @plans[later.plan] }
+    (so_far, hour) = (@log[..=at], @plans[later.plan].approved_at)
+    if is_over(entry.choice, hour) { break }
+    if so_far.has(entry) and not is_in_force(so_far, entry, hour) { return @plans[later.plan] }
   }
 
-  panic("the entry isn't in the log")
+  if is_over(entry.choice, @hour) { none } else { panic("the entry isn't in the log") }
 }
 
 // How a plan ends an entry goes by the innermost of its choices that do so.
@@ -107,12 +112,18 @@ fn Model.overlapped(self, at: Int) -> List<(Entry, Bool)> {
   var found = List<(Entry, Bool)>()
   for choice in choices {
     for place in places.filter(it => is_within(it, choice.component)) {
-      entry = governor(@log, choice.topic, place) else continue
-      found.push((entry, governor(after, choice.topic, place) != some(entry)))
+      entry = governor(@log, choice.topic, place, @hour) else continue
+      found.push((entry, governor(after, choice.topic, place, @hour) != some(entry)))
     }
 
-    if governor(after, choice.topic, choice.component) is some(heir) and heir.plan != at {
+    if governor(after, choice.topic, choice.component, @hour) is some(heir) and heir.plan != at {
       found.push((heir, false))
+    }
+
+    for hour in @untils {
+      if choice.repeal or hour <= @hour or is_over(choice, hour) { continue }
+      due = governor(@log, choice.topic, choice.component, hour) else continue
+      found.push((due, true))
     }
   }
 
@@ -181,18 +192,33 @@ fn change(
   expect tx.broken_rule is none
 }
 
+// Many end together, or just as a quiet period does.
+fn Model.draw_until(edit self, edit rng: random.Rng) -> Moment? {
+  if rng.below(2) == 0 { return none }
+  hour = @hour + 24 * (2 + rng.below(14)) + [-1, 0, 0, 1][rng.below(4)]
+  _ = @untils.add(hour)
+  moment(hour)
+}
+
 fn propose(edit state: State, edit model: Model, edit rng: random.Rng, author: Str) {
   var choices = List<Choice>()
   for i in 0..=rng.below(3) {
     (topic, component) = (topic_names[rng.below(2)], places[rng.below(places.size)])
     if choices.any(it => it.topic == topic and it.component == component) { continue }
     replaces_exceptions = rng.below(4) == 0
-    is_decided = governor(model.log, topic, component)?.choice.component == some(component)
+    is_decided =
+      governor(model.log, topic, component, model.hour)?.choice.component == some(component)
     choices.push(
       if is_decided and rng.below(2) == 0 {
         Choice { topic, component, repeal: true, replaces_exceptions }
       } else {
-        Choice { topic, component, value: "v{i}", replaces_exceptions }
+        Choice {
+          topic,
+          component,
+          value: "v{i}",
+          replaces_exceptions,
+          until: model.draw_until(edit rng),
+        }
       }
     )
   }
@@ -307,10 +333,39 @@ fn beat(edit state: State, now: Moment) {
   change(edit state, "", now, (real, tx) => heartbeats.record(edit real, tx.now))
 }
 
+fn Model.advance(edit self, hours: Int) {
+  before = copy self
+  @hour += hours
+  for at, plan in before.plans {
+    if plan.status is not :open { continue }
+    if plan.choices.any(choice => is_over(choice, @hour)) {
+      @plans[at].status = :lapsed
+    } else if before.overlapped(at).any(((entry, _)) => is_over(entry.choice, @hour)) {
+      @plans[at].quiet_from = @hour
+      @plans[at].approvers = Set()
+    }
+  }
+}
+
+fn is_due(state: State, id: Str, now: Moment) -> Bool {
+  state.proposals.all_by(it => it.wake_at.index).through(now).keys().has(id)
+}
+
+fn awaits_a_restart(state: State, id: Str, now: Moment) -> Bool {
+  state.proposals.get(id)?.round.span.has(now) == some(false)
+}
+
 // No heartbeat follows this until time next passes, so any other steps may come first.
-fn break_down(edit model: Model, hours: Int) {
+fn break_down(edit state: State, edit model: Model, hours: Int) {
+  // The server has lasted long enough to save the restarts for what expired in its last outage.
+  for id in state.open_ids() {
+    if awaits_a_restart(state, id, moment(model.hour)) {
+      wake_if_due(edit state, id, moment(model.hour))
+    }
+  }
+
   before = copy model
-  model.hour += hours
+  model.advance(hours)
   for at, plan in before.plans {
     is_quiet = plan.status is :open and plan.objectors.is_empty() and not before.is_hard(at)
     if is_quiet and before.hour < plan.quiet_from + 72 { model.plans[at].quiet_from = model.hour }
@@ -318,20 +373,17 @@ fn break_down(edit model: Model, hours: Int) {
 }
 
 // The real state is only woken for the proposals that have asked for it.
+fn wake_if_due(edit state: State, id: Str, now: Moment) {
+  if is_due(state, id, now) {
+    change(edit state, "", now, (real, tx) => workflow.wake(edit real, edit tx, id))
+  }
+}
+
 fn pass_a_day(edit state: State, edit model: Model) {
   for beats in 0..=32 { beat(edit state, moment(model.hour) + 45m * beats) }
-  model.hour += 24
+  model.advance(24)
   for at, id in model.plans.map(plan => plan.id) {
-    proposal = state.proposals.get(id) else panic("a proposal is lost")
-    if proposal.is_open() and proposal.wake_at is some(due) and due <= moment(model.hour) {
-      change(
-        edit state,
-        "",
-        moment(model.hour),
-        (real, tx) => workflow.wake(edit real, edit tx, id),
-      )
-    }
-
+    wake_if_due(edit state, id, moment(model.hour))
     model.settle(at)
   }
 }
@@ -361,8 +413,12 @@ fn expect_the_same_review(state: State, team: Members, model: Model, at: Int) {
     }
 
   // A quiet period that's under way always ends with a look at the proposal. After an outage,
-  // that's only put off to its new end by the next heartbeat.
-  if shown.quiet_until is some(end) and end > moment(model.hour) {
+  // that's only put off to its new end by the next heartbeat. A restart that isn't saved yet is due
+  // for a look at once.
+  if awaits_a_restart(state, plan.id, moment(model.hour)) {
+    expect is_due(state, plan.id, moment(model.hour))
+      and state.heartbeat != some(moment(model.hour))
+  } else if shown.quiet_until is some(end) and end > moment(model.hour) {
     due = state.proposals.get(plan.id)?.wake_at else panic("it would never be woken")
     expect due == end or (due < end and state.heartbeat != some(moment(model.hour)))
   }
@@ -383,11 +439,13 @@ fn Model.overlap_lines(self, at: Int) -> List<Text> {
   after = @log_after(at)
   lines = overlapped.map(((entry, _)) => {
     earlier = @plans[entry.plan]
-    effect = if not is_in_force(after, entry) {
+    effect = if not is_in_force(after, entry, @hour) {
       @plans[at].ending(entry).name
     } else if overlapped.has((entry, true)) {
       "narrowed"
-    } else if @plans[at].choices.any(it => governor(after, it.topic, it.component) == some(entry)) {
+    } else if @plans[at].choices.any(
+      it => governor(after, it.topic, it.component, @hour) == some(entry)
+    ) {
       "widened"
     } else {
       "kept"
@@ -448,16 +506,22 @@ fn exceptions(in_force: [Entry], topic: Str, place: Str) -> List<Entry> {
 fn Model.ruling_view(self, entry: Entry) -> RulingView {
   plan = @plans[entry.plan]
   replacer = @replacer(entry)
+  has_expired = replacer is none and is_over(entry.choice, @hour)
   RulingView {
     component: entry.choice.component,
     value: entry.choice.value else panic("a repeal never governs"),
-    ended: replacer?.ending(entry),
+    until: entry.choice.until.map(it => "{it}"),
+    ended: if has_expired { :expired } else { replacer?.ending(entry) },
     decision: plan.id,
     title: "A plan",
     owner: @names[plan.owner],
     approved_at: moment(plan.approved_at),
     replaced_by: replacer?.id,
-    replaced_at: replacer.map(it => moment(it.approved_at)),
+    replaced_at: if has_expired {
+      entry.choice.until
+    } else {
+      replacer.map(it => moment(it.approved_at))
+    },
   }
 }
 
@@ -470,7 +534,7 @@ fn expect_the_same_answer(
   place: Str,
   in_force: [Entry],
 ) {
-  governing = governor(model.log, name, place)
+  governing = governor(model.log, name, place, model.hour)
   inside = exceptions(in_force, name, place)
   reply = governing_routes.answer(
     state,
@@ -525,15 +589,27 @@ fn whole_history(
 }
 
 fn expect_the_same(state: State, team: Members, model: Model) {
-  in_force = model.log.filter(entry => is_in_force(model.log, entry))
+  in_force = model.log.filter(entry => is_in_force(model.log, entry, model.hour))
   for at, plan in model.plans {
-    expect state.proposals.get(plan.id)?.status() == some(plan.status)
+    stored = state.proposals.get(plan.id) else panic("a proposal is lost")
+    expect proposal_views.summary(state, team, plan.id, stored, moment(model.hour)).status
+      == plan.status
+
+    // Only an outage keeps a lapse from being saved.
+    expect stored.status() == plan.status
+      or (plan.status is :lapsed and state.heartbeat != some(moment(model.hour)))
     match plan.status {
       :open => expect_the_same_review(state, team, model, at)
       :approved => expect_the_same_decision(state, team, model, at, in_force)
       :withdrawn | :lapsed => {}
     }
   }
+
+  temporary = in_force.filter(it => it.choice.until is not none)
+  expected = temporary.map(it => (Text(it.choice.topic), model.ruling_view(it)))
+  listed = governing_routes.expiring(state, team, "", 50, moment(model.hour)).items
+  expect listed.map(it => (it.topic, it.ruling.value))
+    == expected.sorted_by(((topic, it)) => "{it.until else ""} {topic} {it.component}")
 
   for name in topic_names {
     for place in places {
@@ -561,7 +637,7 @@ test "any history gives the same approvals and answers as the plain model" (seed
         hire(edit accounts, edit model)
         retire(edit state, edit model, edit rng, engineer)
       }
-      9 => break_down(edit model, 24 * (1 + rng.below(4)))
+      9 => break_down(edit state, edit model, 24 * (1 + rng.below(4)))
       else => pass_a_day(edit state, edit model)
     }
 

@@ -115,16 +115,19 @@ pub table Effect | loses_ground: Bool {
 
 // Whether the choice has a value, and the ruling for `source` governs its component now, or is due
 // to at any time before the choice ends.
-fn Topic.is_narrowed_by(self, choice: Choice, source: Str, now: Moment) -> Bool {
-  claim result
-    == (not choice.repeal and any at: Moment {
-      (at == now or (now < at and is_before(at, choice.until)))
-        and @source(choice.component, at) is some(nearest)
-        and nearest == source
-    })
+spec fn Topic.is_narrowed_by(self, choice: Choice, source: Str, now: Moment) -> Bool {
+  not choice.repeal and any at: Moment {
+    (at == now or (now < at and is_before(at, choice.until)))
+      and @source(choice.component, at) is some(nearest)
+      and nearest == source
+  }
+}
+
+fn Topic.is_due(self, choice: Choice, source: Str, ruling: Ruling, now: Moment) -> Bool {
+  proved require @rulings.get(source) == some(ruling)
+  claim result == @is_narrowed_by(choice, source, now)
 
   if choice.repeal or not covers(source, choice.component) { return false }
-  ruling = @rulings.get(source) else return false
 
   // Nearer rulings only ever expire, so its best chance is the last moment that it shares with the
   // choice.
@@ -159,12 +162,13 @@ pub fn Topic.effect(self, choices: [Choice], source: Str, now: Moment) -> Effect
     (result == some(:narrowed)) == any choice in choices { @is_narrowed_by(choice, source, now) }
   }
 
-  if not @has(source, now) { return none }
+  ruling = try @rulings.get(source)
+  if not is_before(now, ruling.until) { return none }
   if choices.any(choice => choice.replaces(source)) {
     return if repeals(choices, source) { :repealed } else { :replaced }
   }
 
-  if choices.any(choice => @is_narrowed_by(choice, source, now)) { return :narrowed }
+  if choices.any(choice => @is_due(choice, source, ruling, now)) { return :narrowed }
   if choices.any(choice => @is_widened_by(choice, source, now)) { return :widened }
   if choices.any(choice => covers(choice.component, source)) { :kept } else { none }
 }

@@ -6,9 +6,13 @@ from served import add_engineer, call, log_in, start
 CHAIN = ["/a" * depth for depth in range(1, 98)]
 LEAVES = [f"{CHAIN[-1]}/{i:05}" for i in range(2_500)]
 
+# Each of these ends a year before the one around it, so all are due to govern the leaves.
+STAGGERED = {part: f"{9000 - depth}-01-01T00:00:00Z" for depth, part in enumerate(CHAIN)}
+untils = {}
+
 
 def propose(author, components, topic="db"):
-    choices = [{"topic": topic, "component": part, "value": "pg"} for part in components]
+    choices = [{"topic": topic, "component": part, "value": "pg", "until": untils.get(part)} for part in components]
     terms = {"title": "A plan", "reversal": "easy", "choices": choices}
     return call(author, "POST", "/proposals", terms, 201)["id"]
 
@@ -41,9 +45,11 @@ def fill_and_approve(chain):
     approve(bo, rivals[0])
 
 
-# None, half or all of the components around the leaves have choices of their own.
-for depth in [0, len(CHAIN) // 2, len(CHAIN)]:
-    server = start(DATA=f"data{depth}")
+# None, half or all of the components around the leaves have choices of their own, which may be
+# temporary.
+HALF, ALL = len(CHAIN) // 2, len(CHAIN)
+for depth, untils in [(0, {}), (HALF, {}), (ALL, {}), (HALF, STAGGERED), (ALL, STAGGERED)]:
+    server = start(DATA=f"data{depth}-{len(untils)}")
     try:
         fill_and_approve(CHAIN[:depth])
     finally:

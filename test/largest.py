@@ -1,6 +1,6 @@
 #!/usr/bin/env python3
 """Fills the built server to its limits, kills it, and checks what it still knows."""
-from served import WIDE, add_engineer, call, log_in, start
+from served import WIDE, add_engineer, call, every_item, log_in, start
 
 TOPICS = [f"{i:02}".ljust(64, "t") for i in range(20)]
 COMPONENTS = [("/" + "p" * 64) * 3 + f"/{i:04}" for i in range(500)]
@@ -16,15 +16,6 @@ def propose(author, places, replaces_exceptions=False, status=201):
 def approve(reviewer, proposal):
     review = {"stance": "approve", "comment": WIDE * 2_000}
     assert call(reviewer, "PUT", f"/proposals/{proposal}/review", review)["status"] == "approved"
-
-
-def every_item(token, path):
-    items, cursor = [], ""
-    while cursor is not None:
-        page = call(token, "GET", f"{path}&limit=50&from={cursor}")
-        items += page["items"]
-        cursor = page["next"]
-    return items
 
 
 server = start()

@@ -3,6 +3,7 @@ import http.client
 import json
 import os
 import subprocess
+from datetime import datetime, timezone
 
 PASSWORD = "a long password"
 WIDE = "\U0001F600"  # This takes 4 bytes to store, and 12 in escaped JSON.
@@ -32,6 +33,19 @@ def call(token, method, path, body=None, status=200):
     got, reply = send(token, method, path, body)
     assert got == status, (method, path, got, str(reply)[:500])
     return reply
+
+
+def every_item(token, path):
+    items, cursor = [], ""
+    while cursor is not None:
+        page = call(token, "GET", f"{path}&limit=50&from={cursor}")
+        items += page["items"]
+        cursor = page["next"]
+    return items
+
+
+def rfc3339(seconds):
+    return datetime.fromtimestamp(seconds, timezone.utc).isoformat()
 
 
 def log_in(name):

@@ -2,14 +2,17 @@
 part proofs/adoption
 
 import ./call_ins { all_are_current, is_current }
+import ./overlaps { are_all_spared, has_same_clashes, is_steady_on }
 import ./proposals { Proposal, Terms }
 import ./restarts { has_no_approvals, is_kept_or_restarted, is_stored_open, restart_overlapping }
+import ./spans { Span, is_before }
 import ./state { Replacement, RulingKey, State, approves, expiry, has_just_ended, is_newly_decided }
 import ./topics { Choice, Ending, Ruling, Topic, repeals }
 
 // Saves a proposal that has just been approved, and all that follows from that.
 pub fn enact(edit state: State, id: Str, decision: Proposal, now: Moment) {
   proved require is_stored_open(state, id, decision) and decision.status() is :approved
+  proved require is_before(now, decision.terms.earliest_until())
 
   // No approval that was given before this decision counts toward overriding it.
   claim every other: Text {
@@ -46,7 +49,10 @@ pub fn enact(edit state: State, id: Str, decision: Proposal, now: Moment) {
   restart_overlapping(edit state, before, id, decision.terms, now)
   proof adoption_keeps_the_rules(before, state, id, decision.terms, now)
   prove every other: Proposal {
-    if is_current(before, other) and state.is_clear_of(other.terms, id, now) {
+    if is_current(before, other)
+        and other.round.span.has(now)
+        and state.is_clear_of(other.terms, id, now)
+        and are_all_spared(before, other.terms, decision.terms, now) {
       is_current(state, other)
     }
   } by {

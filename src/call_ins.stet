@@ -2,11 +2,13 @@
 // These proofs show that its reviewers and its cost are still right by then. None of this runs.
 import ./adoption { is_adoption, overlaps_stay }
 import ./approval { Cost }
-import ./overlaps { Overlap, are_the_overlaps, has_clash }
+import ./overlaps { Overlap, are_all_spared, are_the_overlaps, has_clash, is_steady }
 import ./proposals { Proposal, Terms }
+import ./spans { Span, is_before }
 import ./state { State }
 import ./succession { hands_over, has_one_owner, is_owner, only_the_leavers_move }
 import ./topics { Clash }
+import ./spans
 
 // Every open proposal has called in the present owner of each decision that it overlaps now.
 // `State.rules` proves that each change keeps this true.
@@ -20,10 +22,74 @@ pub spec fn all_are_current(state: State) -> Bool {
 
 pub proof fn a_new_server_is_current() { claim all_are_current(State {}) }
 
+// A round only has to be right within its span, since it's restarted at any other time.
 pub spec fn is_current(state: State, proposal: Proposal) -> Bool {
-  every now: Moment {
-    has_reviewers(state, proposal.terms, proposal.author, proposal.round.reviewers, now)
-      and has_cost(state, proposal.terms, proposal.round.cost, now)
+  is_right_during(
+    state, proposal.terms, proposal.author, proposal.round.reviewers, proposal.round.cost,
+    proposal.round.span,
+  )
+}
+
+spec fn is_right_during(
+  state: State,
+  terms: Terms,
+  author: Str,
+  reviewers: [Text],
+  cost: Cost,
+  span: spans.Span,
+) -> Bool {
+  opaque
+  is_steady(state, terms, span) and every at: Moment {
+    if span.has(at) {
+      has_reviewers(state, terms, author, reviewers, at) and has_cost(state, terms, cost, at)
+    }
+  }
+}
+
+pub spec fn is_right_at(state: State, proposal: Proposal, now: Moment) -> Bool {
+  has_reviewers(state, proposal.terms, proposal.author, proposal.round.reviewers, now)
+    and has_cost(state, proposal.terms, proposal.round.cost, now)
+}
+
+// A round that's right at one moment of a steady span is right throughout.
+pub proof fn holds_throughout(state: State, proposal: Proposal, now: Moment) {
+  require is_steady(state, proposal.terms, proposal.round.span), proposal.round.span.has(now)
+  require is_right_at(state, proposal, now)
+  claim is_current(state, proposal)
+
+  prove every at: Moment {
+    if proposal.round.span.has(at) { is_right_at(state, proposal, at) }
+  } by {
+    prove every name: Text {
+      overlaps.has_same_clashes(state, proposal.terms, name, now, at)
+    } by {
+      prove overlaps.is_steady_on(state, proposal.terms, proposal.round.span, name)
+    }
+
+    same_clashes_need_the_same(state, now, state, at, proposal)
+  }
+}
+
+proof fn same_clashes_need_the_same(
+  before: State,
+  now: Moment,
+  after: State,
+  then: Moment,
+  proposal: Proposal,
+) {
+  require identical(after.successors, before.successors), keeps_proposals(before, after)
+  require every name: Text {
+    every component: Text {
+      before.clash(proposal.terms, name, component, now)
+        == after.clash(proposal.terms, name, component, then)
+    }
+  }
+
+  require is_right_at(before, proposal, now)
+  claim is_right_at(after, proposal, then)
+
+  prove every clash: Clash {
+    has_clash(before, proposal.terms, clash, now) == has_clash(after, proposal.terms, clash, then)
   }
 }
 
@@ -69,7 +135,7 @@ spec fn undoes_a_hard_one(state: State, clash: Clash) -> Bool {
     and decision.round.cost is :hard
 }
 
-// A round is current just if it has the reviewers and the cost that `find`'s answer calls for.
+// A round is right just if it has the reviewers and the cost that `find`'s answer calls for.
 pub proof fn current_means_as_found(
   state: State,
   proposal: Proposal,
@@ -77,7 +143,7 @@ pub proof fn current_means_as_found(
   now: Moment,
 ) {
   require are_the_overlaps(state, proposal.terms, found, now)
-  claim is_current(state, proposal)
+  claim is_right_at(state, proposal, now)
     == ((every overlap in found {
       overlap.owner == proposal.author or proposal.round.reviewers.has(overlap.owner)
     })
@@ -140,7 +206,7 @@ pub proof fn survives_an_edit(before: State, after: State) {
   }
 }
 
-// So does an approval, for a proposal that doesn't overlap it.
+// So does an approval, for a proposal that overlaps neither it nor what it ends.
 pub proof fn survives_a_decision(
   before: State,
   after: State,
@@ -153,9 +219,22 @@ pub proof fn survives_a_decision(
   require keeps_proposals(before, after),
     is_current(before, proposal),
     after.is_clear_of(proposal.terms, id, now)
+  require is_before(now, terms.earliest_until())
+  require proposal.round.span.has(now), are_all_spared(before, proposal.terms, terms, now)
   claim is_current(after, proposal)
 
   overlaps_stay(before, after, id, terms, now, proposal.terms)
+  prove is_steady(before, proposal.terms, proposal.round.span)
+  prove every name: Text {
+    overlaps.is_steady_on(after, proposal.terms, proposal.round.span, name)
+  } by {
+    adoption.span_stays_steady(
+      before, after, id, terms, now, proposal.terms, proposal.round.span, name,
+    )
+  }
+
+  same_clashes_need_the_same(before, now, after, now, proposal)
+  holds_throughout(after, proposal, now)
 }
 
 // And so does retiring someone who is neither its author nor a required reviewer.

@@ -64,6 +64,13 @@ pub fn answer(
   component: Str,
   now: Moment,
 ) -> Answer? {
+  // What it says is governing hasn't reached its `until`.
+  claim if result?.governing is some(shown) {
+    topic.rulings.get(shown.component) is some(ruling)
+      and ruling.decision == shown.decision
+      and (ruling.until is not some(until) or now < until)
+  }
+
   source = topic.source(component, now)
   inside = topic.exceptions(component, now)
   if source is none and inside.is_empty() { return none }

@@ -88,15 +88,34 @@ fn describe(state: State, decision: Str, loses_ground: Bool) -> Overlap {
 // Returns a span around `now` in which no expiry changes what `terms` overlap. It ends when one of
 // those rulings expires. Its start only matters if the clock is set back.
 pub fn steady_span(state: State, terms: Terms, now: Moment) -> Span {
+  claim result.has(now) and is_steady(state, terms, result)
+
   var span = Span {}
-  for name, choices in terms.choices_by_topic() {
+  by_topic = terms.choices_by_topic()
+  for name, choices in by_topic {
+    invariant span.has(now)
+    invariant every done: Text {
+      if by_topic.has(done) and not _rest.has(done) and state.topics.row(done) is some(topic) {
+        avoids_expiries(span, topic, terms.choices_on(done), now)
+      }
+    }
+
     _ = state.topics.read(name, topic => shorten(edit span, topic, choices, now))
+  }
+
+  prove every name: Text { is_steady_on(state, terms, span, name) } by {
+    if not terms.choices_on(name).is_empty() {
+      nothing_changes_between_expiries(state, terms, span, name, now)
+    }
   }
 
   span
 }
 
 fn shorten(edit span: Span, topic: Topic, choices: [Choice], now: Moment) {
+  proved require span.has(now)
+  claim span.has(now) and span.is_within(old span) and avoids_expiries(span, topic, choices, now)
+
   for component, ruling in topic.rulings {
     until = ruling.until else continue
     if until <= now {
@@ -107,18 +126,104 @@ fn shorten(edit span: Span, topic: Topic, choices: [Choice], now: Moment) {
   }
 }
 
+// Whether the span begins after each past expiry, and ends before that of any overlapped ruling.
+spec fn avoids_expiries(span: Span, topic: Topic, choices: [Choice], now: Moment) -> Bool {
+  every component, ruling in topic.rulings {
+    if ruling.until is some(until) {
+      if until <= now {
+        span.is_within(Span { from: until })
+      } else {
+        topic.effect(choices, component, now) is none or span.is_within(Span { until })
+      }
+    }
+  }
+}
+
+proof fn nothing_changes_between_expiries(
+  state: State,
+  terms: Terms,
+  span: Span,
+  name: Text,
+  now: Moment,
+) {
+  require state.topics.row(name) is not some(topic)
+    or avoids_expiries(span, topic, terms.choices_on(name), now)
+  claim is_steady_on(state, terms, span, name)
+
+  prove every at: Moment {
+    if span.has(at) { has_same_clashes(state, terms, name, now, at) }
+  } by {
+    if state.topics.row(name) is some(topic) {
+      topics.only_overlaps_matter(topic, now, topic, at, terms.choices_on(name))
+    }
+  }
+}
+
+// Whether `terms` have the same overlaps throughout the span.
+pub spec fn is_steady(state: State, terms: Terms, span: Span) -> Bool {
+  opaque
+  every name: Text { is_steady_on(state, terms, span, name) }
+}
+
+pub spec fn is_steady_on(state: State, terms: Terms, span: Span, name: Str) -> Bool {
+  every at: Moment {
+    every then: Moment {
+      if span.has(at) and span.has(then) { has_same_clashes(state, terms, name, at, then) }
+    }
+  }
+}
+
+pub spec fn has_same_clashes(
+  state: State,
+  terms: Terms,
+  name: Str,
+  at: Moment,
+  then: Moment,
+) -> Bool {
+  every component: Text {
+    state.clash(terms, name, component, at) == state.clash(terms, name, component, then)
+  }
+}
+
 // Whether `terms` overlap a ruling that `decided` would replace or repeal.
 pub fn is_any_ended_by(state: State, terms: Terms, decided: Terms, now: Moment) -> Bool {
-  for name, choices in terms.choices_by_topic() {
+  claim result or are_all_spared(state, terms, decided, now)
+
+  by_topic = terms.choices_by_topic()
+  for name, choices in by_topic {
+    invariant every done: Text {
+      _rest.has(done) or are_spared_on(state, terms, decided, done, now)
+    }
+
     enders = decided.choices_on(name)
+    if enders.is_empty() { continue }
     is_ended = state.topics.read(name, topic => topic.rulings.any((component, _) => {
       enders.any(it => it.replaces(component)) and topic.effect(choices, component, now) is not none
     }))
 
     if is_ended == some(true) { return true }
+    prove are_spared_on(state, terms, decided, name, now)
   }
 
   false
+}
+
+pub spec fn are_all_spared(state: State, terms: Terms, decided: Terms, now: Moment) -> Bool {
+  opaque
+  every name: Text { are_spared_on(state, terms, decided, name, now) }
+}
+
+pub spec fn are_spared_on(
+  state: State,
+  terms: Terms,
+  decided: Terms,
+  name: Str,
+  now: Moment,
+) -> Bool {
+  every component: Text {
+    state.clash(terms, name, component, now) is none
+      or not decided.choices_on(name).any(choice => choice.replaces(component))
+  }
 }
 
 spec fn is_noted(losses: Map<Text, Bool>, clash: Clash) -> Bool {
@@ -181,23 +286,26 @@ pub fn new_round(author: Str, stated: Cost, overlaps: [Overlap], now: Moment) ->
   Round { cost: if undoes_a_hard_one { :hard } else { stated }, quiet_from: now, reviewers }
 }
 
-// If a proposal would change what governs any component, the owner of the decision that governs it
-// now is called in, unless they're the author. If that decision was reviewed as hard, so is the
-// proposal. This doesn't depend on what counts as an overlap.
+// If a proposal would change what governs any component, now or at any `later` time, the owner of
+// the decision that's due to govern it then is called in, unless they're the author. If that
+// decision was reviewed as hard, so is the proposal. This covers repealing it, and prolonging an
+// exception to it, and doesn't depend on what counts as an overlap.
 pub proof fn nobody_is_overridden_unasked(
   state: State,
   terms: Terms,
   author: Text,
   now: Moment,
+  later: Moment,
   name: Text,
   component: Component,
 ) {
+  require now <= later
   claim if state.topics.row(name) is some(topic)
-      and topic.source(component, now) is some(source)
+      and topic.source(component, later) is some(source)
       and find(state, terms, now) returns found
       and new_round(author, terms.reversal, found, now) returns round {
     every id: Text {
-      topics.still_governs(topic, topic.adopting(terms.choices_on(name), id, now), component, now)
+      topics.still_governs(topic, topic.adopting(terms.choices_on(name), id, now), component, later)
         or (state.proposals.row(topic.rulings[source].decision) is some(earlier)
           and (earlier.round.cost is :easy or round.cost is :hard)
           and any owner: Text {
@@ -207,13 +315,13 @@ pub proof fn nobody_is_overridden_unasked(
     }
   }
 
-  if state.topics.row(name) is some(topic) and topic.source(component, now) is some(source) {
+  if state.topics.row(name) is some(topic) and topic.source(component, later) is some(source) {
     prove every id: Text {
-      topics.still_governs(topic, topic.adopting(terms.choices_on(name), id, now), component, now)
+      topics.still_governs(topic, topic.adopting(terms.choices_on(name), id, now), component, later)
         or state.clash(terms, name, source, now)
           == some(Clash { decision: topic.rulings[source].decision, loses_ground: true })
     } by {
-      topics.nothing_is_overridden_quietly(topic, terms.choices_on(name), id, component, now)
+      topics.nothing_is_overridden_quietly(topic, terms.choices_on(name), id, component, now, later)
     }
   }
 }

@@ -19,7 +19,9 @@ pub fn restart_overlapping(
   now: Moment,
 ) {
   claim every id: Text { is_kept_or_restarted(old state, state, id, now) }
-  claim every id: Text { is_dealt_with(old state, state, id, decision, now) }
+  claim every id: Text {
+    is_dealt_with(earlier, old state, state, id, decision, terms, now)
+  }
 
   spec before = state
   open = open_proposals(state)
@@ -29,7 +31,7 @@ pub fn restart_overlapping(
       if _rest.has(other) {
         identical(state.proposals.row(other), before.proposals.row(other))
       } else {
-        is_dealt_with(before, state, other, decision, now)
+        is_dealt_with(earlier, before, state, other, decision, terms, now)
       }
     }
 
@@ -55,7 +57,7 @@ pub fn restart_overlapping(
 }
 
 // Saves a new version of an open proposal.
-fn save(edit state: State, id: Str, take proposal: Proposal) {
+pub fn save(edit state: State, id: Str, take proposal: Proposal) {
   proved require is_stored_open(state, id, proposal)
   claim identical(state.proposals.row(id), some(old proposal))
     and state.proposals.differs_only_at((old state).proposals, id)
@@ -74,12 +76,22 @@ pub spec fn is_stored_open(state: State, id: Str, proposal: Proposal) -> Bool {
 }
 
 // An open proposal has a new and current round, or else was left alone because it doesn't overlap
-// `decision`.
-spec fn is_dealt_with(before: State, after: State, id: Str, decision: Str, now: Moment) -> Bool {
+// `decision`, or anything that it ended.
+spec fn is_dealt_with(
+  earlier: State,
+  before: State,
+  after: State,
+  id: Str,
+  decision: Str,
+  terms: Terms,
+  now: Moment,
+) -> Bool {
   if after.proposals.row(id) is some(proposal) and proposal.is_open() {
     (is_current(after, proposal) and has_no_approvals(proposal))
       or (identical(before.proposals.row(id), some(proposal))
-        and before.is_clear_of(proposal.terms, decision, now))
+        and proposal.round.span.has(now)
+        and before.is_clear_of(proposal.terms, decision, now)
+        and overlaps.are_all_spared(earlier, proposal.terms, terms, now))
   }
 }
 
@@ -143,6 +155,7 @@ fn restarted(state: State, proposal: Proposal, found: [Overlap], now: Moment) ->
   )
   renewed = Proposal { ..proposal, wake_at: round.quiet_until(), round }
   proof call_ins.current_means_as_found(state, renewed, found, now)
+  proof call_ins.holds_throughout(state, renewed, now)
   renewed
 }
 
@@ -165,6 +178,13 @@ pub fn caught_up(state: State, proposal: Proposal, now: Moment) -> Proposal {
   claim if is_steady and state.heartbeat is some(last) and now - last <= 55m {
     identical(result, proposal.lapsed(now) else proposal)
   }
+
+  // What's still open has the right reviewers at `now`, and no approval from before an expiry.
+  claim if result.is_open() {
+    result.round.span.has(now) and (is_steady or has_no_approvals(result))
+  }
+
+  claim if is_current(state, proposal) { is_current(state, result) }
 
   if proposal.lapsed(now) is some(lapsed) { return lapsed }
   if proposal.is_open() and not proposal.round.span.has(now) {

@@ -10,6 +10,11 @@ pub fn Span.has(self, at: Moment) -> Bool {
   (@from is not some(start) or start <= at) and is_before(at, @until)
 }
 
+pub spec fn Span.is_within(self, outer: Span) -> Bool {
+  (outer.from is not some(first) or (@from is some(start) and first <= start))
+    and (outer.until is not some(last) or (@until is some(end) and end <= last))
+}
+
 pub fn earliest(a: Moment?, b: Moment?) -> Moment? { min(a else return b, b else return a) }
 
 const end_of_time = Moment.checked_from_micros(1 << 59) else panic("it's the latest Moment")

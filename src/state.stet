@@ -360,7 +360,7 @@ pub fn approves(before: State, after: State, id: Str) -> Bool {
 }
 
 fn called_everyone_in(state: State, proposal: Proposal, at: Moment) -> Bool {
-  claim if is_current(state, proposal) { result }
+  claim if is_current(state, proposal) and proposal.round.span.has(at) { result }
 
   found = overlaps.find(state, proposal.terms, at)
   needed =

@@ -116,11 +116,14 @@ pub table Effect | loses_ground: Bool {
 // Whether the choice has a value, and the ruling for `source` governs its component now, or is due
 // to at any time before the choice ends.
 spec fn Topic.is_narrowed_by(self, choice: Choice, source: Str, now: Moment) -> Bool {
-  not choice.repeal and any at: Moment {
-    (at == now or (now < at and is_before(at, choice.until)))
-      and @source(choice.component, at) is some(nearest)
-      and nearest == source
-  }
+  opaque
+  not choice.repeal and any at: Moment { @is_displaced_at(choice, source, now, at) }
+}
+
+spec fn Topic.is_displaced_at(self, choice: Choice, source: Str, now: Moment, at: Moment) -> Bool {
+  (at == now or (now < at and is_before(at, choice.until)))
+    and @source(choice.component, at) is some(nearest)
+    and nearest == source
 }
 
 fn Topic.is_due(self, choice: Choice, source: Str, ruling: Ruling, now: Moment) -> Bool {
@@ -221,7 +224,22 @@ pub fn Topic.adopting(self, choices: [Choice], decision: Str, now: Moment) -> To
     is_before(now, ruling.until) and not choices.any(choice => choice.replaces(source))
   })
 
-  for choice in choices {
+  spec kept = rulings
+  prove every choice in choices { kept.get(choice.component) is none }
+  for done, choice in choices {
+    invariant every earlier in choices[..done] { earlier.repeal or rulings.has(earlier.component) }
+    invariant every at: Text {
+      rulings.get(at) == kept.get(at)
+        or (rulings.get(at) is some(ruling)
+          and ruling.decision == decision
+          and any made in choices {
+            made.component == at
+              and made.value is some(value)
+              and value == ruling.value
+              and made.until == ruling.until
+          })
+    }
+
     if choice.value is some(value) {
       rulings[choice.component] = Ruling { value, decision, until: choice.until }
     }
@@ -264,27 +282,54 @@ pub proof fn the_rest_stays_in_force(
   claim still_governs(topic, topic.adopting(choices, decision, now), component, now)
 }
 
-// A ruling never loses a component without `effect` having reported that, which calls in its owner.
+// A ruling never loses a component, now or when it's due to govern `later`, without `effect` having
+// reported that, which calls in its owner.
 pub proof fn nothing_is_overridden_quietly(
   topic: Topic,
   choices: [Choice],
   decision: Str,
   component: Component,
   now: Moment,
+  later: Moment,
 ) {
-  claim if topic.source(component, now) is some(source)
+  require now <= later
+  claim if topic.source(component, later) is some(source)
       and topic.effect(choices, source, now) is none | some(:kept | :widened) {
-    still_governs(topic, topic.adopting(choices, decision, now), component, now)
+    still_governs(topic, topic.adopting(choices, decision, now), component, later)
   }
 
-  if topic.source(component, now) is some(source)
+  if topic.source(component, later) is some(source)
       and topic.effect(choices, source, now) is none | some(:kept | :widened) {
     prove every choice in choices {
-      if covers(choice.component, component) { choice.component.size < source.size }
+      if covers(choice.component, component)
+          and not choice.repeal
+          and is_before(later, choice.until) {
+        choice.component.size < source.size
+      }
     } by {
       components_nest(source, choice.component, component)
+      prove not topic.is_narrowed_by(choice, source, now)
+      prove not topic.is_displaced_at(choice, source, now, later)
     }
   }
+}
+
+// Once a choice has reached its `until`, or has been repealed, nothing that was made for its
+// component governs anywhere. So what it replaced doesn't come back.
+pub proof fn nothing_outlasts_its_end(
+  topic: Topic,
+  choices: [Choice],
+  choice: Choice,
+  decision: Str,
+  component: Component,
+  now: Moment,
+  at: Moment,
+) {
+  require choices.has(choice),
+    every it in choices { it == choice or it.component != choice.component }
+  require choice.repeal or (choice.until is some(until) and at >= until)
+  claim topic.adopting(choices, decision, now).source(component, at) is not some(source)
+    or source != choice.component
 }
 
 pub spec fn still_governs(before: Topic, after: Topic, component: Str, now: Moment) -> Bool {

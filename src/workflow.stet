@@ -8,7 +8,7 @@ import ./call_ins { is_current }
 import ./outages { counted_until, follows_an_outage }
 import ./overlaps
 import ./proposals { Closing, Proposal, Terms }
-import ./restarts { caught_up, is_stored_open }
+import ./restarts { caught_up, is_stored_open, save }
 import ./spans { is_before }
 import ./state { State, speaks_for_self }
 
@@ -66,6 +66,7 @@ fn new_proposal(state: State, author: Str, terms: Terms, now: Moment) -> Proposa
   round.span = overlaps.steady_span(state, terms, now)
   proposal = Proposal { terms, author, proposed_at: now, wake_at: round.quiet_until(), round }
   proof call_ins.current_means_as_found(state, proposal, found, now)
+  proof call_ins.holds_throughout(state, proposal, now)
   proposal
 }
 
@@ -104,9 +105,13 @@ pub fn review(edit state: State, tx: Tx, id: Str, stance: Stance, comment: Str) 
       and (stance is :approve or saved.is_open())
   }
 
-  // This is what the proof of `State.rules` needs to know.
+  // These are what the proof of `State.rules` needs to know.
   claim if succeeds {
     speaks_for_self(state, tx.user_id, (old state).proposals.row(id), state.proposals.row(id))
+  }
+
+  claim every other: Text {
+    other == id or restarts.is_kept_or_restarted(old state, state, other, tx.now)
   }
 
   var proposal = open_proposal(state, id, tx.now)
@@ -126,7 +131,7 @@ pub fn wake(edit state: State, edit tx: Tx, id: Str) {
   if not follows_an_outage(state.heartbeat, tx.now) { state.heartbeat = tx.now }
   proof call_ins.survives_an_edit(before, state)
   if state.proposals.get(id)?.lapsed(tx.now) is some(lapsed) {
-    state.proposals.put(id, lapsed)
+    save(edit state, id, lapsed)
   } else {
     settle(edit state, id, open_proposal(state, id, tx.now), tx.now)
   }
@@ -135,6 +140,7 @@ pub fn wake(edit state: State, edit tx: Tx, id: Str) {
 // Saves an open proposal, and puts it in force if it's now approved.
 fn settle(edit state: State, id: Str, take proposal: Proposal, now: Moment) {
   proved require proposal.is_open() and is_stored_open(state, id, proposal)
+  proved require is_before(now, proposal.terms.earliest_until())
 
   if state.verdict(proposal.round, now) is some(basis) {
     proposal.closing = Closing { at: now, basis }
@@ -149,7 +155,7 @@ fn settle(edit state: State, id: Str, take proposal: Proposal, now: Moment) {
   }
 
   if proposal.is_open() {
-    state.proposals.put(id, proposal)
+    save(edit state, id, proposal)
   } else {
     enact(edit state, id, proposal, now)
   }

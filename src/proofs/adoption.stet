@@ -3,6 +3,7 @@ part of adoption
 // An adoption keeps the rules on topics and their history.
 proof fn adoption_keeps_the_rules(before: State, after: State, id: Str, terms: Terms, now: Moment) {
   require is_adoption(before, after, id, terms, now)
+  require before.proposals.row(id)?.is_open() == some(true)
   require approves(before, after, id), after.proposals.row(id)?.terms == some(terms)
   claim after.enforces(id, terms)
   claim every name: Text {
@@ -17,14 +18,6 @@ proof fn adoption_keeps_the_rules(before: State, after: State, id: Str, terms: T
         and after.replacements.row(key) is some(row)
         and has_just_ended(before, after, key, row, now)
     }
-  }
-
-  prove every choice in terms.choices {
-    after.topics.row(choice.topic) is some(topic)
-      and topic.rulings.get(choice.component) is some(ruling)
-      and ruling.decision == id
-  } by {
-    prove terms.choices_on(choice.topic).has(choice)
   }
 
   prove every name: Text {
@@ -54,16 +47,14 @@ proof fn topic_keeps_the_rules(
 ) {
   require not terms.choices_on(name).is_empty()
   require has_adopted(before, after, name, terms.choices_on(name), id, now)
+  require before.proposals.row(id)?.is_open() == some(true)
   require approves(before, after, id), after.proposals.row(id)?.terms == some(terms)
   claim is_newly_decided(before, after, name, now)
 
   choices = terms.choices_on(name)
-  prove after.topics.row(name) is some(topic)
-    and topic.rulings.get(choices[0].component) is some(ruling)
-    and ruling.decision == id
   if before.topics.row(name) is some(was) {
     prove every component, ruling in was.rulings {
-      if choices.any(choice => choice.replaces(component)) {
+      if not is_before(now, ruling.until) or choices.any(choice => choice.replaces(component)) {
         after.replacements.row((name, component, ruling.decision))?.value == some(ruling.value)
       } else {
         after.topics.row(name) is some(topic) and topic.rulings.get(component) == some(ruling)
@@ -72,7 +63,8 @@ proof fn topic_keeps_the_rules(
   }
 }
 
-// An adoption doesn't change the overlaps of `others`, unless they overlap its decision.
+// An adoption doesn't change the overlaps of `others`, unless they overlap its decision, or
+// something that it ends.
 pub proof fn overlaps_stay(
   before: State,
   after: State,
@@ -82,6 +74,7 @@ pub proof fn overlaps_stay(
   others: Terms,
 ) {
   require is_adoption(before, after, id, terms, now), after.is_clear_of(others, id, now)
+  require are_all_spared(before, others, terms, now)
   claim every name: Text {
     every component: Text {
       after.clash(others, name, component, now) == before.clash(others, name, component, now)
@@ -89,6 +82,7 @@ pub proof fn overlaps_stay(
   } by {
     if not terms.choices_on(name).is_empty() and after.topics.row(name) is some(topic) {
       was = before.topics.row(name) else Topic {}
+      prove overlaps.are_spared_on(before, others, terms, name, now)
 
       topics.other_overlaps_stay(
         was,
@@ -97,6 +91,45 @@ pub proof fn overlaps_stay(
         id,
         others.choices_on(name),
         now,
+      )
+    }
+  }
+}
+
+// If it leaves their overlaps alone now, it does so throughout their span.
+pub proof fn span_stays_steady(
+  before: State,
+  after: State,
+  id: Str,
+  terms: Terms,
+  now: Moment,
+  others: Terms,
+  span: Span,
+  name: Text,
+) {
+  require is_adoption(before, after, id, terms, now), after.is_clear_of(others, id, now)
+  require is_before(now, terms.earliest_until())
+  require span.has(now), is_steady_on(before, others, span, name)
+  require every component: Text {
+    after.clash(others, name, component, now) == before.clash(others, name, component, now)
+  }
+
+  claim is_steady_on(after, others, span, name)
+
+  prove every at: Moment {
+    if span.has(at) { has_same_clashes(after, others, name, now, at) }
+  } by {
+    prove has_same_clashes(before, others, name, now, at)
+    if not terms.choices_on(name).is_empty() and after.topics.row(name) is some(topic) {
+      was = before.topics.row(name) else Topic {}
+      topics.later_overlaps_stay(
+        was,
+        topic,
+        terms.choices_on(name),
+        id,
+        others.choices_on(name),
+        now,
+        at,
       )
     }
   }

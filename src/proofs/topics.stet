@@ -1,7 +1,7 @@
 part of topics
 
-// If `others` don't overlap a new decision, then it doesn't change what they do overlap. So only
-// the open proposals that overlap it need a new review.
+// If `others` overlap neither a new decision nor what it ends, then it doesn't change what they do
+// overlap. So no other open proposal needs a new review.
 pub proof fn other_overlaps_stay(
   topic: Topic,
   after: Topic,
@@ -16,46 +16,136 @@ pub proof fn other_overlaps_stay(
     after.clash(others, source, now) is not some(clash) or clash.decision != decision
   }
 
+  require every source: Text {
+    topic.clash(others, source, now) is none or not choices.any(choice => choice.replaces(source))
+  }
+
   claim every source: Text {
     after.clash(others, source, now) == topic.clash(others, source, now)
   }
 
-  prove every other in others {
-    still_governs(topic, after, other.component, now) and every source: Text {
-      if covers(other.component, source) { after.rulings.get(source) == topic.rulings.get(source) }
-    }
-  } by {
-    is_untouched(topic, after, choices, decision, other.component, now)
-  }
+  prove overlaps_survive(topic, now, after, now, others)
+  prove overlaps_survive(after, now, topic, now, others)
+
+  only_overlaps_matter(topic, now, after, now, others)
 }
 
-// Nothing changes in a component if no new choice is inside it, and none governs it.
-proof fn is_untouched(
+// Nor does it change them at any other time when all of those rulings are in force.
+pub proof fn later_overlaps_stay(
   topic: Topic,
   after: Topic,
   choices: [Choice],
   decision: Str,
-  component: Str,
+  others: [Choice],
   now: Moment,
+  at: Moment,
 ) {
   require topic.adopting(choices, decision, now) returns _,
     identical(after, topic.adopting(choices, decision, now))
-  require every choice in choices {
-    not covers(component, choice.component)
-      and not (after.source(component, now) is some(at) and at == choice.component)
+  require every choice in choices { is_before(now, choice.until) }
+  require every source: Text {
+    if after.clash(others, source, now) is some(clash) {
+      clash.decision != decision and topic.has(source, at)
+    }
   }
 
-  claim still_governs(topic, after, component, now)
   claim every source: Text {
-    if covers(component, source) { after.rulings.get(source) == topic.rulings.get(source) }
+    after.clash(others, source, now) == after.clash(others, source, at)
   }
 
-  // A new choice around the component can't have replaced its exceptions, or it would govern there.
-  prove every source: Text {
-    every choice in choices {
-      if choice.replaces(source) and (covers(component, source) or covers(source, component)) {
-        choice.component == source
-      }
+  only_overlaps_matter(after, now, after, at, others)
+}
+
+// Whether each ruling that `choices` overlap in `topic` at `now` is in force in `other` at `then`.
+pub spec fn overlaps_survive(
+  topic: Topic,
+  now: Moment,
+  other: Topic,
+  then: Moment,
+  choices: [Choice],
+) -> Bool {
+  every source: Text {
+    if topic.clash(choices, source, now) is not none {
+      other.has(source, then) and other.rulings.get(source) == topic.rulings.get(source)
+    }
+  }
+}
+
+// A ruling that `choices` don't overlap can come or go without changing what they do to the rest.
+pub proof fn only_overlaps_matter(
+  topic: Topic,
+  now: Moment,
+  other: Topic,
+  then: Moment,
+  choices: [Choice],
+) {
+  require overlaps_survive(topic, now, other, then, choices)
+  require overlaps_survive(other, then, topic, now, choices)
+  claim every source: Text {
+    topic.clash(choices, source, now) == other.clash(choices, source, then)
+  } by {
+    has_the_same_reach(topic, now, other, then, choices, source)
+    has_the_same_reach(other, then, topic, now, choices, source)
+  }
+}
+
+proof fn has_the_same_reach(
+  topic: Topic,
+  now: Moment,
+  other: Topic,
+  then: Moment,
+  choices: [Choice],
+  source: Text,
+) {
+  require overlaps_survive(topic, now, other, then, choices)
+  require overlaps_survive(other, then, topic, now, choices)
+  claim every choice in choices {
+    if topic.is_narrowed_by(choice, source, now) { other.is_narrowed_by(choice, source, then) }
+  } by {
+    is_still_narrowed(topic, now, other, then, choices, choice, source)
+  }
+
+  claim every choice in choices {
+    if topic.is_widened_by(choice, source, now) { other.is_widened_by(choice, source, then) }
+  } by {
+    prove topic.clash(choices, source, now) is not none
+    prove other.has(source, then)
+    if other.nearest(choice.component, choice.component.size, then) is some(nearest) {
+      prove other.is_widened_by(choice, nearest, then)
+      prove other.clash(choices, nearest, then) is not none
+      prove topic.has(nearest, now)
+    }
+  }
+}
+
+proof fn is_still_narrowed(
+  topic: Topic,
+  now: Moment,
+  other: Topic,
+  then: Moment,
+  choices: [Choice],
+  choice: Choice,
+  source: Text,
+) {
+  require overlaps_survive(topic, now, other, then, choices)
+  require overlaps_survive(other, then, topic, now, choices)
+  require choices.has(choice), topic.is_narrowed_by(choice, source, now)
+  claim other.is_narrowed_by(choice, source, then)
+
+  prove topic.has(source, now)
+  prove topic.clash(choices, source, now) is not none
+  prove every at: Moment {
+    if topic.is_displaced_at(choice, source, now, at) {
+      other.is_displaced_at(choice, source, then, if at == now { then } else { max(at, then) })
+    }
+  } by {
+    later = if at == now { then } else { max(at, then) }
+    prove other.has(source, later)
+    if other.source(choice.component, later) is some(nearest) {
+      prove other.is_displaced_at(choice, nearest, then, later)
+      prove other.is_narrowed_by(choice, nearest, then)
+      prove other.clash(choices, nearest, then) is not none
+      prove topic.has(nearest, at)
     }
   }
 }

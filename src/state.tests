@@ -45,6 +45,12 @@ fn broken_rule(engineer: Str, make_edit: fn(edit State)) -> Text {
     it.round.quiet_from -= 1h
   })
 
+  for (name, until) in [("expired", Moment.epoch()), ("temporary", Moment.epoch() + 1ms)] {
+    rulings: Map<Text, Ruling> =
+      Map.of_pairs([("/", Ruling { value: "pg", decision: "closed", until })])
+    before.topics.insert(name, Topic { rulings })
+  }
+
   before.proposals.insert("overdue", proposal_by("bo"))
   before.change("overdue", it => { it.terms.choices[0].until = Moment.epoch() })
 
@@ -214,6 +220,18 @@ test "a ruling is recorded as replaced only when it is" {
     state.approve_alone("ann")
     state.replacements.put(("db", "/", decision), replacement)
   }) == rule
+}
+
+test "a ruling is recorded as expired only at its until" {
+  (name, until) = each(("expired", Moment.epoch()), ("temporary", Moment.epoch() + 1ms))
+  at = until - each(0ms, 1ms)
+  record = Replacement { value: "pg", by: none, at, ended: :expired, until }
+  expect broken_rule("ann", state => state.replacements.put((name, "/", "closed"), record))
+    == if name == "expired" and at == until {
+      ""
+    } else {
+      "a ruling is recorded as replaced only when it is"
+    }
 }
 
 test "a replaced ruling stays on record" {

@@ -59,3 +59,15 @@ test "an open proposal to undo what was reviewed as hard starts its review again
     expect approves(signed_in("di"), mongo) == "approved"
   })
 }
+
+test "an earlier version's choices are permanent, and those that are over were replaced" {
+  after_upgrade(1m, _ => {
+    ann = signed_in("ann")
+    shown = ann.get("/governing?topic=database&component=/backend")
+    expect shown.text_at("items.0.governing.value") == "pg16" and not shown.contains("until")
+    expect shown.text_at("items.0.replaced.items.0.ended") == "replaced"
+    expect shown.text_at("items.0.replaced.items.0.replaced_by")
+      == shown.text_at("items.0.governing.decision")
+    expect ann.get("/expiring").int_at("items.size") == 0
+  })
+}

@@ -46,7 +46,8 @@
   propose it again as hard.
 - If an earlier version saved an open proposal as easy, and it's now hard, its review starts again as
   after an approval.
-- A wider decision isn't overlapped where an exception already stands between it and the new choice.
+- A wider decision isn't overlapped where an exception stands between it and the new choice, for as long
+  as both of those last.
 - The quiet period is clock time, and includes weekends.
 - Short outages don't add up. So a server that keeps stopping, but works for a moment in every 55
   minutes, lets quiet periods run.

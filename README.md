@@ -31,6 +31,25 @@ its approvals and objections. One of under 10 minutes, such as a deploy, changes
 between may do either. The first start on data from a version that didn't watch for outages counts as
 following a long one. A server that's idle, or only has its memory full, isn't in an outage.
 
+## How a choice ends
+**By repeal.** Propose `{"topic": "runtime", "component": "/billing", "repeal": true}`, with no `value` or
+`until`. It gets 409 unless a choice is in force for exactly that topic and component. Once approved, it
+ends the choice that's then there, if any. Narrower ones stay, unless it says `replaces_exceptions`. It's
+reviewed as a replacement would be, and that overlap's `effect` is `repealed`. The choice that would take
+over is `widened`, which calls in its owner but makes nothing hard.
+
+**On a date.** Give a value an `until` in the future, as in `"until": "2030-06-01T00:00:00Z"`. The choice
+expires at that moment with no review, even if it's hard, the server is stopped, or its disk or memory is
+full. Exceptions inside it stay. To extend it, or make it permanent, propose it again. A new value counts
+as an exception to each wider choice that's due to govern its component before it ends, so that one is
+`narrowed`: its owner is called in, and its hardness counts. A proposal that's still open at its earliest
+`until` has `lapsed`, and is treated like a withdrawn one.
+
+Either way, the nearest wider choice takes over, if there is one, and what was replaced never comes back.
+Open proposals that overlapped the choice start their review again. It stays on record, where `ended` is
+`replaced`, `repealed` or `expired`. An expired one has no `replaced_by`, and its `replaced_at` is its
+`until`. A decision's `status` counts each ended choice as replaced, and ignores its own repeals.
+
 ## Running it
     stet build
     ADMIN_NAME=ann ADMIN_PASSWORD='a long password' tmp/main
@@ -55,12 +74,13 @@ another shell, have Ann invite Bo, make a decision with him, and ask what govern
 | Who | Route | What it does |
 |-|-|-|
 | Anyone | `GET /governing?component=&topic=` | For each topic, or just one: the `governing` choice, those it's an `exception_to`, the `exceptions` inside the component, and the latest `replaced` ones |
-| | `GET /replaced?component=&topic=` | All of the replaced choices, latest first |
+| | `GET /replaced?component=&topic=` | All of the choices that have ended, latest first |
 | | `GET /decisions/:id` | An approved proposal, and which of its choices remain in force |
 | | `POST /join {code, password}`, `POST /login {name, password}`, `GET /healthz` | |
 | The team | `POST /proposals {title, rationale?, reversal, choices}` | Makes a proposal, and shows what it overlaps and who is called in |
-| | `GET /proposals?status=`, `GET /proposals/:id` | The status is `open`, `approved` or `withdrawn` |
+| | `GET /proposals?status=`, `GET /proposals/:id` | The status is `open`, `approved`, `withdrawn` or `lapsed` |
 | | `GET /inbox` | The proposals that need the caller's answer |
+| | `GET /expiring` | The temporary choices in force, each with its `topic`: soonest first, then by topic and component |
 | | `PUT /proposals/:id/review {stance, comment?}` | The stance is `approve` or `object` |
 | | `POST /proposals/:id/withdraw` | Is for its author |
 | | `POST /absences {engineer?, from?, until}`, `GET /absences` | By default it's the caller's, and starts now. Times are RFC 3339 |
@@ -79,14 +99,17 @@ tables, and say nothing of a request that panics or runs out of time or room, wh
 
 **Proved of the functions that decide:**
 - A component covers just the paths that begin with all of its names, so `/api` doesn't cover `/api2`.
-- Of a topic's choices that cover a component, exactly one is the most specific, and it governs (1).
+- Of a topic's choices in force that cover a component, exactly one is the most specific, and it governs (1).
+- A choice never governs once the server's clock has reached its `until`, or after its repeal, and what it
+  replaced doesn't come back (13).
 - A decision changes nothing for a component that none of its choices covers, and only removes an
   exception if it asks to (2).
 - The overlaps that are found are just those with stored choices, each with its decision's cost and
   its present owner, however many people have retired in between.
 - If a proposal would change what governs any component, the owner of what governs it now is a
   required reviewer, unless they're the author. If that decision was reviewed as hard, so is the
-  proposal (3, 4, 12).
+  proposal (3, 4, 12). That includes a repeal (15). The same goes for the decision that's due to govern at
+  any later time, as when an exception to it would be prolonged (14).
 - An approval that was given before a decision passed never counts toward overriding it (3).
 - Retiring someone leaves no open proposal of theirs, and no review of theirs on an open one.
 - Whoever has room in their own quota can record anyone's absence, and that uses nobody else's (5).
@@ -94,24 +117,27 @@ tables, and say nothing of a request that panics or runs out of time or room, wh
   silence never approves a hard proposal, and a required reviewer's silence never counts unless their
   stored absences leave 24 hours of the quiet period (4, 5, 6).
 - Catching a proposal up with an outage drops no review, and changes nothing if the last heartbeat was
-  within 55 minutes. The *heartbeat* is the time that a working server saves each minute.
-- A review of someone else's open proposal is accepted, and its stance is recorded. An objection
-  leaves the proposal open (6).
+  within 55 minutes. That leaves out one that lapses, or is restarted for an expiry.
+  The *heartbeat* is the time that a working server saves each minute.
+- A review of someone else's open proposal is accepted until it lapses, and its stance is recorded. An
+  objection leaves the proposal open (6).
 - `/decisions/:id`, including its 404, doesn't depend on any unapproved proposal, review or absence (9).
 
 **Proved of every route and job,** and also checked before each change is saved (`State.rules`):
 - A proposal is never reworded or removed, and never changes once it's closed (7).
 - Nobody answers in another's name, or takes back the objection or proposal of someone who hasn't left (6).
+- A proposal is never approved or withdrawn from its earliest `until` on, and never lapses before it.
 - An approval has the verdict that it needs (4, 5, 6).
-- An approval has the reviewers and the cost that its overlaps call for at that moment (3, 12). This is
-  proved for data that began on a new server. For what an earlier version saved, it's only checked.
+- An approval has the reviewers and the cost that its overlaps call for at that moment (3, 12, 14, 15).
+  This is proved for data that began on a new server. For what an earlier version saved, it's only checked.
 - A quiet period is never backdated, and begins again when a reviewer is added or an objection is
   lifted. So silence only approves a proposal that has had no objection, and has been waiting for
   each silent reviewer, for the last 72 hours by the server's clock (8).
 - Silence never approves a proposal if a gap of over 55 minutes between heartbeats began in its quiet
   period (11). This holds from the first heartbeat on, if the clock isn't set back.
-- An approval puts all of its choices in force, and nothing else changes what's in force (2, 7).
-- A choice is recorded as replaced just when it is, and that record never changes (2).
+- An approval carries out all of its choices, and nothing else but an expiry changes what's in force (2, 7).
+- A choice is only recorded as ended once it has ended, is never dropped without that record, and the record
+  never changes (2).
 - Only its engineer ends an absence, and the part that has passed stays (5).
 - Only an admin hands someone's decisions to a successor, and that's final.
 
@@ -121,9 +147,12 @@ doesn't reuse a key. The proofs above rely on these checks.
 
 **Only tested:**
 - That a valid proposal is accepted, and is approved as soon as it may be. Random histories, with
-  outages, retirements and absences that end early, are played against a plain model. After each step they
-  compare who is called in, the overlaps, the quiet periods, and what the public is told of governing
-  choices, exceptions and replaced ones.
+  repeals, expiries, outages, retirements and absences that end early, are played against a plain model.
+  After each step they compare who is called in, the overlaps, the quiet periods, `/expiring`, and what the
+  public is told of governing choices, exceptions and ended ones.
+- Which choice a repeal widens, the word in `ended`, and that an expiry restarts only the reviews that
+  overlapped it. That each route goes by the present time, so that an expiry or a lapse shows after a stop,
+  or with the disk or memory full (13).
 - That a stop, or a full, failing or hung disk, leaves a gap between heartbeats, that an idle server
   leaves none, and that the new quiet period begins as the outage ends (11). That heartbeats go on with
   memory full has only been tried by hand.
@@ -135,3 +164,4 @@ doesn't reuse a key. The proofs above rely on these checks.
 - The spelling of names, the inbox and the other replies, sign-in, races, crashes and disk faults.
 - The limits. The scripts in test/ run the built server with full topics and the longest texts, with the
   deepest components, and with its memory full, when objections and absences still have to be saved.
+  slow/mass_expiry.py, which is run by hand, repeals 5,000 choices at once and lets 5,000 more expire.

@@ -60,12 +60,6 @@ pub proof fn holds_throughout(state: State, proposal: Proposal, now: Moment) {
   prove every at: Moment {
     if proposal.round.span.has(at) { is_right_at(state, proposal, at) }
   } by {
-    prove every name: Text {
-      overlaps.has_same_clashes(state, proposal.terms, name, now, at)
-    } by {
-      prove overlaps.is_steady_on(state, proposal.terms, proposal.round.span, name)
-    }
-
     same_clashes_need_the_same(state, now, state, at, proposal)
   }
 }
@@ -224,7 +218,6 @@ pub proof fn survives_a_decision(
   claim is_current(after, proposal)
 
   overlaps_stay(before, after, id, terms, now, proposal.terms)
-  prove is_steady(before, proposal.terms, proposal.round.span)
   prove every name: Text {
     overlaps.is_steady_on(after, proposal.terms, proposal.round.span, name)
   } by {

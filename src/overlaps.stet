@@ -93,7 +93,6 @@ pub fn steady_span(state: State, terms: Terms, now: Moment) -> Span {
   var span = Span {}
   by_topic = terms.choices_by_topic()
   for name, choices in by_topic {
-    invariant span.has(now)
     invariant every done: Text {
       if by_topic.has(done) and not _rest.has(done) and state.topics.row(done) is some(topic) {
         avoids_expiries(span, topic, terms.choices_on(done), now)

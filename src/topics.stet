@@ -308,7 +308,6 @@ pub proof fn nothing_is_overridden_quietly(
       }
     } by {
       components_nest(source, choice.component, component)
-      prove not topic.is_narrowed_by(choice, source, now)
       prove not topic.is_displaced_at(choice, source, now, later)
     }
   }

@@ -22,8 +22,6 @@ proof fn adoption_keeps_the_rules(before: State, after: State, id: Str, terms: T
 
   prove every name: Text {
     if not terms.choices_on(name).is_empty() { is_newly_decided(before, after, name, now) }
-  } by {
-    topic_keeps_the_rules(before, after, id, terms, now, name)
   }
 
   prove every key: RulingKey {
@@ -34,32 +32,6 @@ proof fn adoption_keeps_the_rules(before: State, after: State, id: Str, terms: T
     }
   } by {
     prove has_adopted(before, after, key.0, terms.choices_on(key.0), id, now)
-  }
-}
-
-proof fn topic_keeps_the_rules(
-  before: State,
-  after: State,
-  id: Str,
-  terms: Terms,
-  now: Moment,
-  name: Text,
-) {
-  require not terms.choices_on(name).is_empty()
-  require has_adopted(before, after, name, terms.choices_on(name), id, now)
-  require before.proposals.row(id)?.is_open() == some(true)
-  require approves(before, after, id), after.proposals.row(id)?.terms == some(terms)
-  claim is_newly_decided(before, after, name, now)
-
-  choices = terms.choices_on(name)
-  if before.topics.row(name) is some(was) {
-    prove every component, ruling in was.rulings {
-      if not is_before(now, ruling.until) or choices.any(choice => choice.replaces(component)) {
-        after.replacements.row((name, component, ruling.decision))?.value == some(ruling.value)
-      } else {
-        after.topics.row(name) is some(topic) and topic.rulings.get(component) == some(ruling)
-      }
-    }
   }
 }
 

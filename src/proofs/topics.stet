@@ -24,9 +24,6 @@ pub proof fn other_overlaps_stay(
     after.clash(others, source, now) == topic.clash(others, source, now)
   }
 
-  prove overlaps_survive(topic, now, after, now, others)
-  prove overlaps_survive(after, now, topic, now, others)
-
   only_overlaps_matter(topic, now, after, now, others)
 }
 
@@ -107,14 +104,6 @@ proof fn has_the_same_reach(
 
   claim every choice in choices {
     if topic.is_widened_by(choice, source, now) { other.is_widened_by(choice, source, then) }
-  } by {
-    prove topic.clash(choices, source, now) is not none
-    prove other.has(source, then)
-    if other.nearest(choice.component, choice.component.size, then) is some(nearest) {
-      prove other.is_widened_by(choice, nearest, then)
-      prove other.clash(choices, nearest, then) is not none
-      prove topic.has(nearest, now)
-    }
   }
 }
 
@@ -132,20 +121,14 @@ proof fn is_still_narrowed(
   require choices.has(choice), topic.is_narrowed_by(choice, source, now)
   claim other.is_narrowed_by(choice, source, then)
 
-  prove topic.has(source, now)
-  prove topic.clash(choices, source, now) is not none
   prove every at: Moment {
     if topic.is_displaced_at(choice, source, now, at) {
       other.is_displaced_at(choice, source, then, if at == now { then } else { max(at, then) })
     }
   } by {
     later = if at == now { then } else { max(at, then) }
-    prove other.has(source, later)
     if other.source(choice.component, later) is some(nearest) {
-      prove other.is_displaced_at(choice, nearest, then, later)
       prove other.is_narrowed_by(choice, nearest, then)
-      prove other.clash(choices, nearest, then) is not none
-      prove topic.has(nearest, at)
     }
   }
 }

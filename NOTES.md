@@ -1,11 +1,9 @@
 # Notes
 
 ## Open questions about the spec
-- **Who reviews a repeal whose choice has ended meanwhile?** Taken as the owner of the wider choice,
-  which it still shows as `widened`. It stays open, and ends whatever is there when it passes. The
-  alternative is to close it.
-- **Does an expiry outlast a clock that's set back?** Taken as no. If the server's clock goes back to
-  before a choice's `until`, it governs again, unless its topic has had a decision since it expired.
+- **Should someone who isn't signed in see what's pending?** Taken as no, since rule 9 forbids it and the
+  ticket doesn't lift that. Their `/governing` has no `pending`, no `pending_count`, and no topic that's
+  only pending. The alternative makes open proposals' titles, authors and choices public.
 
 ## Rules that must always hold
 1. When I ask what governs a component, each topic has at most one answer.
@@ -24,10 +22,14 @@
 14. A temporary exception to my decision is never prolonged, for any part of its component, unless I was
     called in or proposed that myself.
 15. Silence never repeals any part of a decision that we reviewed as hard.
+16. A choice is never shown as governing, or as an exception, while it's only pending.
+17. If I'm signed in, and approving an open proposal now would change what governs my component, my
+    `pending_count` includes it.
 
 ## Other rules
 - What governs a component, and approved decisions, are public to whoever can reach the server. A
   decision's id may show when it was proposed.
+- Pending choices go by the order in which their proposals were made, even if the clock was set back.
 - The quiet period is 72 hours, and a hard proposal needs two teammates. Replacing part of a hard
   decision, or making an exception to one, is hard.
 - If a required reviewer fell short of 24 hours, the proposal waits for their answer or a new quiet
@@ -39,6 +41,10 @@
   reviewers and cost are worked out afresh, approvals are dropped, objections stay, and a new quiet
   period begins. So does each one that overlapped a choice which is replaced, is repealed or expires.
 - If a choice expires while nothing can be saved, the new quiet periods begin once something can.
+- Expiry goes by the server's clock. If that's set back to before a choice's `until`, it governs again,
+  unless its topic has had a decision since it expired.
+- A repeal whose choice has ended meanwhile stays open, and ends whatever is there when it passes. It still
+  shows the wider choice as `widened`, and calls in its owner.
 - A proposal that lapses is closed at its earliest `until`, even if its quiet period ends at that moment.
 - If several of a proposal's choices end an earlier one, the most specific of them says whether it's
   replaced or repealed.

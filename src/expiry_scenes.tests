@@ -2,8 +2,8 @@
 import tasks
 import server/scenarios { anonymous, kill, move_clock, set_disk_fault, start, wait }
 import ./scenes {
-  Team, approves, called_in, decided, effects, hour, idle_until, objects, proposed, send_review,
-  status_of, runtime_of, terms, with_node20,
+  Condition, Team, approves, called_in, decided, effects, hour, idle_until, objects, proposed,
+  send_review, status_of, runtime_of, terms, with_node20,
 }
 
 with scenarios
@@ -14,24 +14,6 @@ fn with_exception(scene: fn(Team)) {
     _ = decided(team.bo, "easy", ["runtime /billing node18 until {hour(100)}"], [team.ann])
     scene(team)
   })
-}
-
-type Condition = working | stopped | disk_full
-
-// A disk that's filled is still full afterward.
-fn Condition.last_until(self, moment: Moment) {
-  match self {
-    :working => idle_until(moment)
-    :stopped => {
-      kill()
-      wait(moment - Clock.now())
-      start([])
-    }
-    :disk_full => {
-      set_disk_fault(:full)
-      idle_until(moment)
-    }
-  }
 }
 
 test "a choice expires on time, even if the server is stopped or its disk is full" {

@@ -1,16 +1,20 @@
 // What governs a component, and the decisions behind that. Anyone may ask, without signing in.
-// The list of what will expire is for the team.
+// What's pending, and the list of what will expire, are for the team.
 import format
 import json { Json }
-import server/http { Anyone, Request, SignedIn }
+import server/http { Anyone, IfSignedIn, Request, SignedIn }
 import server/members { Members }
 import server/verbs { Verbs }
 import ./accounts { name_of }
 import ./components { Component, TopicName, covers }
 import ./paging { Page, PageSize, Paging, usual_page_size }
+import ./pending { PendingView }
+import ./proposal_routes { read_time }
 import ./spans { until_text }
 import ./state { ExpiryKey, State, database }
 import ./topics { Ending, Ruling, Topic }
+
+const max_pending_listed = 20
 
 pub fn add_routes(edit router: http.Router<Text>) {
   router.read("GET /expiring", list_expiring)
@@ -47,20 +51,26 @@ fn ruling_view(state: State, team: Members, component: Str, ruling: Ruling) -> R
 
 pub data Answer {
   topic: Text,
-  governing: RulingView?,  // This is none if the topic is only decided for parts of the component.
+  governing: RulingView?,  // This is none if the topic only has exceptions or pending choices.
   exception_to: List<RulingView>,  // These are in force around it, nearest first.
   exceptions: List<RulingView>,  // These govern parts of the component.
   replaced: Page<RulingView>,
+
+  // These are left out for a stranger, and are never null.
+  pending: List<PendingView>??,
+  pending_count: Int??,
 }
 
 pub Answer is Json { writes_null = true }
 
-// Returns none if the topic isn't decided for any of the component.
+// Returns none if nothing on the topic is decided or pending for any of the component. `proposed`
+// has all of its pending choices there, or is none for a stranger.
 pub fn answer(
   state: State,
   team: Members,
   name: Str,
   topic: Topic,
+  proposed: [PendingView]?,
   component: Str,
   now: Moment,
 ) -> Answer? {
@@ -73,7 +83,8 @@ pub fn answer(
 
   source = topic.source(component, now)
   inside = topic.exceptions(component, now)
-  if source is none and inside.is_empty() { return none }
+  is_pending = proposed is some(choices) and not choices.is_empty()
+  if source is none and inside.is_empty() and not is_pending { return none }
 
   around = topic.rulings.keys()
     .filter(other => covers(other, component) and source != some(other) and topic.has(other, now))
@@ -85,6 +96,8 @@ pub fn answer(
       .map(at => ruling_view(state, team, at, topic.rulings[at])),
     exceptions: inside.map(at => ruling_view(state, team, at, topic.rulings[at])),
     replaced: history(state, team, name, component, "", usual_page_size, now),
+    pending: proposed.map(all => some(copy all.first_items(max_pending_listed))),
+    pending_count: proposed.map(all => some(all.size)),
   }
 }
 
@@ -125,17 +138,26 @@ data Question is http.Query {
   limit: PageSize = usual_page_size,
 }
 
-fn governing(_: Anyone, request: Request, asked: Question) -> Page<Answer> {
+fn governing(asker: IfSignedIn<Text>, request: Request, asked: Question) -> Page<Answer> {
   team = database.members()
   now = Clock.now()
+  proposals_at = read_time()
+  is_teammate = asker.caller is not none
   database.read(request, state => {
-    all = state.topics.all()
+    found = if is_teammate {
+      pending.find(state, team, asked.topic, asked.component, proposals_at)
+    } else {
+      Map()
+    }
+
+    listed = state.topics_including(found.keys())
+    all = listed.all()
     rows = if asked.topic is some(name) { all.from(name).through(name) } else { all }
-    page = rows.page(
-      asked.from,
-      asked.limit,
-      (name, topic) => answer(state, team, name, topic, asked.component, now),
-    )
+    page = rows.page(asked.from, asked.limit, (name, topic) => {
+      proposed = if is_teammate { some(found.get(name) else []) } else { none }
+      answer(state, team, name, topic, proposed, asked.component, now)
+    })
+
     Page { items: page.items, next: page.next }
   })
 }

@@ -541,6 +541,7 @@ fn expect_the_same_answer(
     team,
     name,
     state.topics.get(name) else Topic {},
+    none,
     place,
     moment(model.hour),
   )

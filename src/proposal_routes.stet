@@ -26,7 +26,7 @@ pub fn add_routes(edit router: http.Router<Text>) {
 }
 
 // A change's time is in whole milliseconds, and a read may show its own in place of one.
-fn read_time() -> Moment { Clock.now().round_down(1ms) }
+pub fn read_time() -> Moment { Clock.now().round_down(1ms) }
 
 data Listing is http.Query {
   status: Status? = none,

@@ -22,7 +22,7 @@ pub data ProposedChoice is Json {
   replaces_exceptions: Bool,
 }
 
-fn proposed_choice(choice: Choice) -> ProposedChoice {
+pub fn proposed_choice(choice: Choice) -> ProposedChoice {
   ProposedChoice {
     topic: choice.topic,
     component: choice.component,

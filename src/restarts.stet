@@ -129,7 +129,7 @@ spec fn is_restart(was: Proposal, new: Proposal, successors: Successors, now: Mo
     }
 }
 
-fn open_proposals(state: State) -> Map<Text, Proposal> {
+pub fn open_proposals(state: State) -> Map<Text, Proposal> {
   claim every id, proposal in result {
     proposal.is_open() and identical(state.proposals.row(id), some(proposal))
   }

@@ -1,6 +1,6 @@
 // Steps for the tests that run the real server on a simulated network, disk and clock.
 import json
-import server/scenarios { Reply, TestClient, anonymous, as_user, wait }
+import server/scenarios { Reply, TestClient, anonymous, as_user, kill, set_disk_fault, start, wait }
 import ./main
 
 pub fn with_server(scene: fn()) {
@@ -90,6 +90,24 @@ pub fn idle_for(time: Duration) { wait(time, jumps: time / 45m + 1) }
 
 // A wait drops any part of a millisecond, so without the extra one it would end too soon.
 pub fn idle_until(moment: Moment) { idle_for(moment - Clock.now() + 1ms) }
+
+pub type Condition = working | stopped | disk_full
+
+// A disk that's filled is still full afterward.
+pub fn Condition.last_until(self, moment: Moment) {
+  match self {
+    :working => idle_until(moment)
+    :stopped => {
+      kill()
+      wait(moment - Clock.now())
+      start([])
+    }
+    :disk_full => {
+      set_disk_fault(:full)
+      idle_until(moment)
+    }
+  }
+}
 
 // Hour 0 is just before a scene begins.
 pub fn hour(count: Int) -> Moment { Moment.from_seconds(1_803_891_600) + 1h * count }

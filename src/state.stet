@@ -48,6 +48,8 @@ pub TopicIndexes is store.Indexes<Text, Topic> {
   }
 }
 
+pub type Topics = store.Table<Text, Topic, store.InMemory, TopicIndexes>
+
 // The end of a ruling: the value that it had, and any decision that replaced or repealed it.
 pub data Replacement {
   value: Text,
@@ -92,7 +94,7 @@ pub type State {
 
   pub absences: store.Table<Text, Absence, store.InMemory, AbsenceIndexes> = store.Table(),
   pub proposals: store.Table<Text, Proposal, store.InMemory, ProposalIndexes> = store.Table(),
-  pub topics: store.Table<Text, Topic, store.InMemory, TopicIndexes> = store.Table(),
+  pub topics: Topics = store.Table(),
   pub replacements: Replacements = store.Table(),
 
   // When the server was last known to be serving, and able to save changes.
@@ -126,6 +128,16 @@ pub fn State.with_expiries(self, name: Str, now: Moment) -> Replacements {
   })
 
   ended
+}
+
+// Returns `topics`, along with an empty one for each of these that has never been decided.
+pub fn State.topics_including(self, names: [Text]) -> Topics {
+  var listed = copy @topics
+  for name in names {
+    if not listed.has(name) { listed.insert(name, Topic {}) }
+  }
+
+  listed
 }
 
 // How `terms` overlap the stored ruling for this topic and component, if they do.

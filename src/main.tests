@@ -34,6 +34,19 @@ test "an objection that races the last approval either blocks it or is told that
   })
 }
 
+test "a reader who races an approval sees its choice as pending or as governing, and never both" {
+  with_team((Team { ann, bo, cy, .. }) => {
+    id = proposed(ann, "easy", ["db / pg"])
+    replies = simulate(only: [], () => tasks.map_index(2, i => {
+      if i == 0 { send_review(bo, id, "approve") } else { cy.get("/governing?component=/") }
+    }))
+
+    expect replies[0].text_at("status") == "approved"
+    governs = replies[1].json_at("items.0.governing") != "null"
+    expect replies[1].int_at("items.0.pending_count") == if governs { 0 } else { 1 }
+  })
+}
+
 test "someone who is being retired leaves no objection or open proposal, and isn't waited for" {
   set_time_limit(120s)
   with_team((Team { ann, bo, cy, di, .. }) => {

@@ -9,8 +9,9 @@ import ./absences { Absence }
 import ./accounts { admin_role }
 import ./components { Component, TopicName }
 import ./decision_routes { ChoiceView }
-import ./governing_routes { RulingView }
+import ./governing_routes { Answer, RulingView }
 import ./heartbeats
+import ./pending { PendingView }
 import ./proposal_views
 import ./proposals { Status, Terms }
 import ./restarts
@@ -225,7 +226,7 @@ fn propose(edit state: State, edit model: Model, edit rng: random.Rng, author: S
 
   is_hard = rng.below(6) == 0
   terms = Terms { title: "A plan", reversal: if is_hard { :hard } else { :easy }, choices }
-  id = "{model.plans.size}"
+  id = model.plans.size.zero_pad(3)  // Real ids sort by age too.
   change(
     edit state,
     author,
@@ -573,6 +574,62 @@ fn expect_the_same_answer(
   expect shown.replaced.items == history.first_items(20)
 }
 
+fn Model.pending_views(self, name: Str, place: Str) -> List<PendingView> {
+  var views = List<PendingView>()
+  for at, plan in @plans {
+    if plan.status is not :open { continue }
+    for component in places.filter(it => is_within(it, place) or is_within(place, it)) {
+      choice =
+        plan.choices.first_where(it => it.topic == name and it.component == component) else continue
+      is_hard = @is_hard(at)
+      is_quiet = not is_hard and plan.objectors.is_empty()
+      views.push(PendingView {
+        component,
+        value: choice.value,
+        repeal: if choice.repeal { true } else { none },
+        until: choice.until.map(it => "{it}"),
+        replaces_exceptions: choice.replaces_exceptions,
+        proposal: plan.id,
+        title: "A plan",
+        author: @names[plan.author],
+        reviewed_as: if is_hard { :hard } else { :easy },
+        quiet_until: if is_quiet { moment(plan.quiet_from + 72) } else { none },
+      })
+    }
+  }
+
+  views
+}
+
+// The team is told what anyone is, and what's pending as well.
+fn expect_the_same_pending(state: State, team: Members, model: Model, name: Str, place: Str) {
+  now = moment(model.hour)
+  topic = state.topics.get(name) else Topic {}
+  found = pending.find(state, team, none, place, now)
+  proposed = found.get(name) else []
+  expect proposed == model.pending_views(name, place)
+
+  // Whatever would change what governs here is counted.
+  for at, plan in model.plans {
+    if plan.status is :open and not proposed.any(it => it.proposal == plan.id) {
+      expect governor(model.log_after(at), name, place, model.hour)
+        == governor(model.log, name, place, model.hour)
+    }
+  }
+
+  public = governing_routes.answer(state, team, name, topic, none, place, now)
+  reply = governing_routes.answer(state, team, name, topic, proposed, place, now)
+  expect (reply is none) == (public is none and proposed.is_empty())
+
+  shown = reply else return
+  expect shown.pending_count == some(some(proposed.size))
+  if public is some(decided) {
+    expect Answer { ..shown, pending: none, pending_count: none } == decided
+  } else {
+    expect shown.governing is none and shown.exceptions.is_empty() and shown.exception_to.is_empty()
+  }
+}
+
 // The pages are small, so that most histories have several.
 fn whole_history(
   state: State,
@@ -615,6 +672,7 @@ fn expect_the_same(state: State, team: Members, model: Model) {
   for name in topic_names {
     for place in places {
       expect_the_same_answer(state, team, model, name, place, in_force)
+      expect_the_same_pending(state, team, model, name, place)
     }
   }
 }

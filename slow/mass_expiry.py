@@ -48,6 +48,7 @@ try:
     assert len(every_item(bo, "/inbox?")) == 79
 
     time.sleep(END - time.time() + 0.01)
+    assert [answer["pending_count"] for answer in every_item(ed, "/governing?component=/")] == [99] * 20
     assert every_item(ann, "/expiring?") == [] and every_item(bo, "/inbox?") == []
     assert len(every_item(ann, "/proposals?status=open")) == 99
     assert [answer["exceptions"] for answer in every_item(None, "/governing?component=/")] == [[]] * 10

@@ -41,6 +41,7 @@ def fill_and_approve(chain):
 
     # Each approval is compared with all of these, even one on another topic.
     rivals = [propose(author, LEAVES[:20]) for author in authors[:99]]
+    assert call(ed, "GET", f"/governing?component={CHAIN[-1]}")["items"][0]["pending_count"] == 1_980
     approve(bo, propose(ed, ["/"], topic="lint"))
     approve(bo, rivals[0])
 

@@ -51,6 +51,8 @@ try:
         time.sleep(0.1)
         fill_memory(bo)
     assert call(None, "GET", "/governing?component=/")["items"] == []
+    pending = call(cy, "GET", "/governing?component=/")["items"]
+    assert [answer["pending"][0]["proposal"] for answer in pending] == [disputed, restarts]
     assert call(None, "GET", f"/decisions/{expires}")["choices"][0]["ended"] == "expired"
     assert call(cy, "GET", f"/proposals/{lapses}")["status"] == "lapsed"
     assert call(cy, "PUT", f"/proposals/{restarts}/review", objection)["required_reviewers"] == []

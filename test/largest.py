@@ -23,6 +23,15 @@ try:
     ann = log_in("ann")
     bo, cy, di, ed = (add_engineer(ann, name) for name in ["bo", "cy", "di", "ed"])
 
+    # Every choice that can be pending is on a new topic of its own.
+    undecided = [(f"{i:04}".ljust(64, "u"), COMPONENTS[0]) for i in range(2_000)]
+    authors = [ann, bo, cy, di, ed] * 20
+    drafts = [propose(author, undecided[at::100])["id"] for at, author in enumerate(authors)]
+    answers = every_item(ed, "/governing?component=/")
+    assert [(answer["topic"], answer["pending"][0]["component"]) for answer in answers] == undecided
+    for author, draft in zip(authors, drafts):
+        call(author, "POST", f"/proposals/{draft}/withdraw")
+
     # Bo owns as many choices as each topic can hold, and has as many absences as he may.
     places = [(topic, component) for topic in TOPICS for component in COMPONENTS[1:]]
     for at in range(0, len(places), 20):
@@ -43,6 +52,8 @@ try:
     assert len(every_item(bo, "/inbox?")) == 78
     assert [len(answer["exceptions"]) for answer in every_item(None, "/governing?component=/")] == [499] * 20
     assert len(call(None, "GET", f"/decisions/{everywhere[0]}")["choices"][0]["except_in"]) == 499
+    answers = every_item(ed, "/governing?component=/")
+    assert [(len(answer["pending"]), answer["pending_count"]) for answer in answers] == [(20, 98)] * 20
 
     # And this one replaces everything.
     call(ann, "POST", "/engineers/bo/retire", {"successor": "ann"}, 204)

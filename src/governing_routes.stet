@@ -81,6 +81,18 @@ pub fn answer(
       and (ruling.until is not some(until) or now < until)
   }
 
+  // Whatever is pending, it only shows a stored ruling as an exception too.
+  claim if result is some(reply) {
+    every shown in reply.exceptions {
+      topic.rulings.get(shown.component)?.decision == some(shown.decision)
+    }
+  }
+
+  // Each pending choice is counted, even if it isn't listed or nothing has been decided.
+  claim if proposed is some(all) and not all.is_empty() {
+    result is some(reply) and reply.pending_count == some(some(all.size))
+  }
+
   source = topic.source(component, now)
   inside = topic.exceptions(component, now)
   is_pending = proposed is some(choices) and not choices.is_empty()

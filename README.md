@@ -43,12 +43,28 @@ expires at that moment with no review, even if it's hard, the server is stopped,
 full. Exceptions inside it stay. To extend it, or make it permanent, propose it again. A new value counts
 as an exception to each wider choice that's due to govern its component before it ends, so that one is
 `narrowed`: its owner is called in, and its hardness counts. A proposal that's still open at its earliest
-`until` has `lapsed`, and is treated like a withdrawn one.
+`until` has `lapsed`, and is treated like a withdrawn one. Expiry goes by the server's clock. So if that's set
+back to before a choice's `until`, it governs again, unless its topic has had a decision since it expired.
 
 Either way, the nearest wider choice takes over, if there is one, and what was replaced never comes back.
 Open proposals that overlapped the choice start their review again. It stays on record, where `ended` is
 `replaced`, `repealed` or `expired`. An expired one has no `replaced_by`, and its `replaced_at` is its
 `until`. A decision's `status` counts each ended choice as replaced, and ignores its own repeals.
+
+## What's about to change
+If you're signed in, each topic in `GET /governing` has two more fields:
+- `pending` lists the choices on that topic, in open proposals, whose component is the one that you asked
+  for, is wider, or is inside it. That includes repeals, and proposals with an objection. The oldest proposal
+  comes first, and one proposal's choices go by component. Only the first 20 are listed.
+- `pending_count` says how many there are in all.
+
+An entry has the choice's `component`, `value` or `repeal`, `until` and `replaces_exceptions`, and its
+`proposal`'s id, `title`, `author`, `reviewed_as` and `quiet_until`. Each is shown, or left out, as in
+`/proposals/:id`. A topic that has only pending choices there is listed too, with a null `governing`. A choice
+stops being pending the moment that its proposal is approved, is withdrawn or lapses.
+
+Open proposals are for the team alone. So without a token, or with one that has ended, you get neither field
+and no topic that's only pending. A missing `pending_count` doesn't mean that nothing is pending.
 
 ## Running it
     stet build
@@ -73,7 +89,7 @@ another shell, have Ann invite Bo, make a decision with him, and ask what govern
 ## Routes
 | Who | Route | What it does |
 |-|-|-|
-| Anyone | `GET /governing?component=&topic=` | For each topic, or just one: the `governing` choice, those it's an `exception_to`, the `exceptions` inside the component, and the latest `replaced` ones |
+| Anyone | `GET /governing?component=&topic=` | For each topic, or just one: the `governing` choice, those it's an `exception_to`, the `exceptions` inside the component, and the latest `replaced` ones. The team also gets `pending` and `pending_count` |
 | | `GET /replaced?component=&topic=` | All of the choices that have ended, latest first |
 | | `GET /decisions/:id` | An approved proposal, and which of its choices remain in force |
 | | `POST /join {code, password}`, `POST /login {name, password}`, `GET /healthz` | |
@@ -111,6 +127,10 @@ tables, and say nothing of a request that panics or runs out of time or room, wh
   proposal (3, 4, 12). That includes a repeal (15). The same goes for the decision that's due to govern at
   any later time, as when an exception to it would be prolonged (14).
 - An approval that was given before a decision passed never counts toward overriding it (3).
+- If approving an open proposal now would change what governs a component, one of its choices is found as
+  pending there, and `pending_count` counts all that are found (17). Each of those is in a proposal that
+  hasn't been approved or withdrawn, or lapsed.
+- Whatever is pending, what's shown as governing or in `exceptions` is a choice that the topic has stored (16).
 - Retiring someone leaves no open proposal of theirs, and no review of theirs on an open one.
 - Whoever has room in their own quota can record anyone's absence, and that uses nobody else's (5).
 - The verdict on a proposal is just what the table above says. So nothing passes over an objection,
@@ -148,11 +168,14 @@ doesn't reuse a key. The proofs above rely on these checks.
 **Only tested:**
 - That a valid proposal is accepted, and is approved as soon as it may be. Random histories, with
   repeals, expiries, outages, retirements and absences that end early, are played against a plain model.
-  After each step they compare who is called in, the overlaps, the quiet periods, `/expiring`, and what the
-  public is told of governing choices, exceptions and ended ones.
+  After each step they compare who is called in, the overlaps, the quiet periods, `/expiring`, what's pending,
+  and what the public is told of governing choices, exceptions and ended ones.
 - Which choice a repeal widens, the word in `ended`, and that an expiry restarts only the reviews that
   overlapped it. That each route goes by the present time, so that an expiry or a lapse shows after a stop,
   or with the disk or memory full (13).
+- The order of `pending`, its entries' fields and its limit. That it has the choices inside the component,
+  and none from elsewhere or twice. That `/governing` gives the team all that's found, and pages a topic
+  that's only pending (17).
 - That a stop, or a full, failing or hung disk, leaves a gap between heartbeats, that an idle server
   leaves none, and that the new quiet period begins as the outage ends (11). That heartbeats go on with
   memory full has only been tried by hand.

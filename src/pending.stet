@@ -150,7 +150,6 @@ pub proof fn nothing_changes_unannounced(
     choices = proposal.terms.choices_on(name)
     if choices.first_where(it => covers(it.component, component)) is some(choice) {
       key = ChoiceKey { topic: name, component: choice.component, proposal: id }
-      prove chooses(proposal.terms.choices, key)
       prove if is_pending(state, key, now) { lists(found, key) }
     } else {
       topics.the_rest_stays_in_force(topic, choices, id, component, now)

@@ -110,35 +110,36 @@ last page's `next`). An error is `{error, message}`. A write to proposals or abs
 safely with an `idempotency-key` header.
 
 ## What's proved, and what isn't
-The numbers are those of the rules in [NOTES.md](NOTES.md). The proofs take the store's word for its
-tables, and say nothing of a request that panics or runs out of time or room, which saves nothing.
+The numbers are those of the rules in [NOTES.md](NOTES.md). The proofs assume that the store works
+as documented. They say nothing of a request that panics or runs out of time or room, which saves nothing.
 
-**Proved of the functions that decide:**
+**Proved of the functions that decide.** Reading a request for them, and turning their answers into a reply,
+is only tested.
 - A component covers just the paths that begin with all of its names, so `/api` doesn't cover `/api2`.
 - Of a topic's choices in force that cover a component, exactly one is the most specific, and it governs (1).
 - A choice never governs once the server's clock has reached its `until`, or after its repeal, and what it
   replaced doesn't come back (13).
 - A decision changes nothing for a component that none of its choices covers, and only removes an
   exception if it asks to (2).
-- The overlaps that are found are just those with stored choices, each with its decision's cost and
-  its present owner, however many people have retired in between.
+- Every decision that a proposal overlaps is found, and no other. Each comes with its cost and its present
+  owner, however many people have retired in between.
 - If a proposal would change what governs any component, the owner of what governs it now is a
   required reviewer, unless they're the author. If that decision was reviewed as hard, so is the
-  proposal (3, 4, 12). That includes a repeal (15). The same goes for the decision that's due to govern at
-  any later time, as when an exception to it would be prolonged (14).
+  proposal (3, 4, 12), even if it's a repeal (15). The same goes for the decision that's due to govern at
+  any later time, as when an exception to it would be prolonged (14). This protects choices in force, and
+  not past repeals: an easy proposal can bring back a value whose repeal was hard.
 - An approval that was given before a decision passed never counts toward overriding it (3).
-- If approving an open proposal now would change what governs a component, one of its choices is found as
-  pending there, and `pending_count` counts all that are found (17). Each of those is in a proposal that
-  hasn't been approved or withdrawn, or lapsed.
-- Whatever is pending, what's shown as governing or in `exceptions` is a choice that the topic has stored (16).
+- If approving an open proposal now would change what governs a component, it's pending there, and is
+  counted in `pending_count` (17). Nothing is pending once it's approved, is withdrawn or lapses.
+- `governing` and `exceptions` only name decisions that made a choice there, and never a pending
+  proposal (16). The values that they show, and `exception_to`, are only tested.
 - Retiring someone leaves no open proposal of theirs, and no review of theirs on an open one.
 - Whoever has room in their own quota can record anyone's absence, and that uses nobody else's (5).
-- The verdict on a proposal is just what the table above says. So nothing passes over an objection,
-  silence never approves a hard proposal, and a required reviewer's silence never counts unless their
-  stored absences leave 24 hours of the quiet period (4, 5, 6).
-- Catching a proposal up with an outage drops no review, and changes nothing if the last heartbeat was
-  within 55 minutes. That leaves out one that lapses, or is restarted for an expiry.
-  The *heartbeat* is the time that a working server saves each minute.
+- A proposal's *verdict*, which is whether it may be approved, follows the table in "How it decides". So
+  nothing passes over an objection, silence never approves a hard proposal, and a required reviewer's silence
+  never counts unless their recorded absences leave 24 hours of the quiet period (4, 5, 6).
+- A working server saves the time each minute, as its *heartbeat*. A gap between heartbeats drops no review,
+  and one of up to 55 minutes changes nothing. An expiry, a lapse or an upgrade in that gap has its usual effect.
 - A review of someone else's open proposal is accepted until it lapses, and its stance is recorded. An
   objection leaves the proposal open (6).
 - `/decisions/:id`, including its 404, doesn't depend on any unapproved proposal, review or absence (9).
@@ -146,7 +147,7 @@ tables, and say nothing of a request that panics or runs out of time or room, wh
 **Proved of every route and job,** and also checked before each change is saved (`State.rules`):
 - A proposal is never reworded or removed, and never changes once it's closed (7).
 - Nobody answers in another's name, or takes back the objection or proposal of someone who hasn't left (6).
-- A proposal is never approved or withdrawn from its earliest `until` on, and never lapses before it.
+- A proposal can only be approved or withdrawn before its earliest `until`, and never lapses before then.
 - An approval has the verdict that it needs (4, 5, 6).
 - An approval has the reviewers and the cost that its overlaps call for at that moment (3, 12, 14, 15).
   This is proved for data that began on a new server. For what an earlier version saved, it's only checked.
@@ -156,8 +157,7 @@ tables, and say nothing of a request that panics or runs out of time or room, wh
 - Silence never approves a proposal if a gap of over 55 minutes between heartbeats began in its quiet
   period (11). This holds from the first heartbeat on, if the clock isn't set back.
 - An approval carries out all of its choices, and nothing else but an expiry changes what's in force (2, 7).
-- A choice is only recorded as ended once it has ended, is never dropped without that record, and the record
-  never changes (2).
+- A choice that has ended stays on record, and that record never changes. None is recorded as ended early (2).
 - Only its engineer ends an absence, and the part that has passed stays (5).
 - Only an admin hands someone's decisions to a successor, and that's final.
 

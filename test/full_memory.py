@@ -3,31 +3,7 @@
 stop a proposal. Choices still expire too."""
 import time
 
-from served import WIDE, add_engineer, call, log_in, rfc3339, send, start
-
-
-def terms(rationale="", **more):
-    choice = {"topic": "db", "component": "/", "value": "pg", **more}
-    return {"title": "A plan", "rationale": rationale, "reversal": "easy", "choices": [choice]}
-
-
-def use_memory(author, rationale):
-    status, reply = send(author, "POST", "/proposals", terms(rationale))
-    if status == 201:
-        send(author, "POST", f"/proposals/{reply['id']}/withdraw")
-    return status
-
-
-def fill_memory(author):
-    """Makes proposals until there's no room for the shortest. Long ones get 503 a little sooner."""
-    for _ in range(9_000):
-        if any(use_memory(author, WIDE * size) == 201 for size in [10_000, 1_000]):
-            continue
-        if use_memory(author, "") == 507:
-            return
-        time.sleep(0.01)
-    raise AssertionError("memory didn't fill up")
-
+from served import WIDE, add_engineer, call, fill_memory, log_in, rfc3339, start, terms
 
 server = start(STET_MEMORY="128M")
 try:

@@ -3,6 +3,7 @@ import http.client
 import json
 import os
 import subprocess
+import time
 from datetime import datetime, timezone
 
 PASSWORD = "a long password"
@@ -56,3 +57,26 @@ def add_engineer(admin, name):
     code = call(admin, "POST", "/engineers", {"name": name}, 201)["code"]
     call(None, "POST", "/join", {"code": code, "password": PASSWORD}, 204)
     return log_in(name)
+
+
+def terms(rationale="", **more):
+    choice = {"topic": "db", "component": "/", "value": "pg", **more}
+    return {"title": "A plan", "rationale": rationale, "reversal": "easy", "choices": [choice]}
+
+
+def use_memory(author, rationale):
+    status, reply = send(author, "POST", "/proposals", terms(rationale))
+    if status == 201:
+        send(author, "POST", f"/proposals/{reply['id']}/withdraw")
+    return status
+
+
+def fill_memory(author):
+    """Makes proposals until there's no room for the shortest. Long ones get 503 a little sooner."""
+    for _ in range(9_000):
+        if any(use_memory(author, WIDE * size) == 201 for size in [10_000, 1_000]):
+            continue
+        if use_memory(author, "") == 507:
+            return
+        time.sleep(0.01)
+    raise AssertionError("memory didn't fill up")

@@ -17,11 +17,13 @@ def start(**more_settings):
     return server
 
 
-def send(token, method, path, body=None):
+def send(token, method, path, body=None, key=None):
     """Returns the reply's status and its JSON."""
     headers = {"content-type": "application/json"}
     if token:
         headers["authorization"] = f"Bearer {token}"
+    if key:
+        headers["idempotency-key"] = key
     connection = http.client.HTTPConnection("127.0.0.1", int(os.environ["PORT"]), timeout=60)
     connection.request(method, path, None if body is None else json.dumps(body), headers)
     reply = connection.getresponse()
@@ -30,8 +32,8 @@ def send(token, method, path, body=None):
     return reply.status, json.loads(text) if text else None
 
 
-def call(token, method, path, body=None, status=200):
-    got, reply = send(token, method, path, body)
+def call(token, method, path, body=None, status=200, key=None):
+    got, reply = send(token, method, path, body, key)
     assert got == status, (method, path, got, str(reply)[:500])
     return reply
 

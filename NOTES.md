@@ -25,6 +25,7 @@
 16. A choice is never shown as governing, or as an exception, while it's only pending.
 17. If I'm signed in, and approving an open proposal now would change what governs my component, my
     `pending_count` includes it.
+18. Full memory never turns my objection into silence.
 
 ## Other rules
 - What governs a component, and approved decisions, are public to whoever can reach the server. A
@@ -80,5 +81,4 @@
   own or a teammate's.
 - A proposal that adds a component to a topic is refused if it would leave that with over 500 choices
   in force. Those already open may still pass.
-- When the server's memory is full, new proposals and approvals get 507, and quiet periods go on. An
-  absence or an objection is still saved, unless its comment is over about 1,000 bytes.
+- When the server's memory is full, new proposals and approvals get 507, and an absence is still saved.

@@ -29,7 +29,19 @@ An *outage* is a stretch when the server is stopped, or its disk won't save chan
 an hour, each quiet period that was running when it began starts again, with a full 72 hours, and keeps
 its approvals and objections. One of under 10 minutes, such as a deploy, changes nothing, and one in
 between may do either. The first start on data from a version that didn't watch for outages counts as
-following a long one. A server that's idle, or only has its memory full, isn't in an outage.
+following a long one. A server that's idle isn't in an outage.
+
+## When memory is full
+Memory is *full* once stored data takes 75% of `STET_MEMORY`. Quiet periods go on, and an objection still gets
+200, however much the proposal overlaps. Only then, a comment is cut to its first 1,000 bytes, and the reply
+leaves out `overlaps`. The same goes for an objection whose reply doesn't fit in the memory that's left. If the
+shorter reply doesn't fit either, it also leaves out `away_throughout`, and any restart that isn't saved yet.
+A reply always shows the comment as it was saved. Two limits remain:
+- There may be no room to keep an objection's `idempotency-key` and reply, as when its comment has over about
+  200 bytes. A repeat then objects again.
+- Objections share the store's reserve with absences, sign-ins and an admin's changes. It ends at 77%, which a
+  start with a lower `STET_MEMORY` can also pass. Objections may then get 507, so that counts as an outage. As
+  with any outage, one of under an hour may leave quiet periods as they were, so send the objection again.
 
 ## How a choice ends
 **By repeal.** Propose `{"topic": "runtime", "component": "/billing", "repeal": true}`, with no `value` or

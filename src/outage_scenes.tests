@@ -1,8 +1,10 @@
 // What an outage does to quiet periods, on the whole server.
+import runtime
 import tasks
 import server/scenarios { kill, main_host, power_loss, send_sigterm, set_disk_fault, start, wait }
 import ./scenes {
-  Team, approves, goes_away, idle_for, replacing_bos_choice, send_review, status_of, with_team,
+  Team, approves, goes_away, hour, idle_for, idle_until, objects, proposed, replacing_bos_choice,
+  send_review, status_of, with_team,
 }
 
 with scenarios
@@ -188,5 +190,19 @@ test "reviews that race each other as an outage ends are kept, and nothing passe
     idle_for(2m)
     shown = ann.get("/proposals/{id}")
     expect shown.text_at("status") == "open" and shown.int_at("reviews.size") == 2
+  })
+}
+
+test "memory that's too full to save an objection is an outage" {
+  with_team((Team { bo, cy, .. }) => {
+    id = proposed(bo, "easy", ["db / pg"])
+    idle_until(hour(70))
+    runtime.simulate_memory_shortage(true)
+    expect send_review(cy, id, "object").status() == 507
+    idle_until(hour(73))
+
+    runtime.simulate_memory_shortage(false)
+    idle_until(hour(144))
+    expect objects(cy, id) == "open"
   })
 }

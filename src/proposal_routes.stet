@@ -5,6 +5,7 @@ import server/jobs
 import server/verbs { Verbs }
 import ./approval { Stance }
 import ./heartbeats
+import ./objections
 import ./paging { Page, PageSize, Paging, usual_page_size }
 import ./proposal_views { ProposalView, outline, summary, view }
 import ./proposals { Status, Terms }
@@ -98,11 +99,9 @@ type Comment = Text where it.char_count() <= 2_000, "must be at most 2,000 chara
 data NewReview is Json { stance: Stance, comment: Comment = "" }
 
 fn review(caller: SignedIn<Text>, request: Request, id: Str, new: NewReview) -> Response {
+  if new.stance is :object { return objections.save(caller, request, id, new.comment) }
   database.write(request, caller, (state, tx) => {
-    // Quiet periods still end when the store is full, so a refused objection would pass for
-    // silence.
-    if new.stance is :object { tx.allow_when_full() }
-    workflow.review(edit state, tx, id, new.stance, new.comment)
+    workflow.review(edit state, tx, id, :approve, new.comment)
     http.json_of(200, view(state, tx.members, id, tx.now))
   })
 }

@@ -108,7 +108,13 @@ pub fn outline(team: Members, id: Str, proposal: Proposal) -> ProposalView {
   }
 }
 
-pub fn view(state: State, team: Members, id: Str, now: Moment) -> ProposalView {
+pub fn view(
+  state: State,
+  team: Members,
+  id: Str,
+  now: Moment,
+  lists_overlaps: Bool = true,
+) -> ProposalView {
   proposal = caught_up(state, error.found(state.proposals.get(id)), now)
   var shown = outline(team, id, proposal)
   if proposal.is_open() {
@@ -116,7 +122,9 @@ pub fn view(state: State, team: Members, id: Str, now: Moment) -> ProposalView {
     away = state.reviewer_absences(round)
     missing = round.awaited().filter(engineer => round.is_missed_by(engineer, away))
     shown.away_throughout = missing.map(engineer => name_of(team, engineer))
-    shown.overlaps = overlap_views(state, team, proposal.terms, now)
+    if lists_overlaps {
+      shown.overlaps = overlap_views(state, team, proposal.terms, now)
+    }
   }
 
   shown

@@ -71,8 +71,12 @@ fn new_proposal(state: State, author: Str, terms: Terms, now: Moment) -> Proposa
 }
 
 fn open_proposal(state: State, id: Str, now: Moment) -> Proposal {
-  proposal = caught_up(state, error.found(state.proposals.get(id)), now)
-  if not proposal.is_open() {
+  caught_up(state, open_as_stored(state, id, now), now)
+}
+
+fn open_as_stored(state: State, id: Str, now: Moment) -> Proposal {
+  proposal = error.found(state.proposals.get(id))
+  if not proposal.is_open() or not is_before(now, proposal.terms.earliest_until()) {
     fail error.conflict("the proposal is closed", code: "closed")
   }
 
@@ -114,13 +118,27 @@ pub fn review(edit state: State, tx: Tx, id: Str, stance: Stance, comment: Str) 
     other == id or restarts.is_kept_or_restarted(old state, state, other, tx.now)
   }
 
-  var proposal = open_proposal(state, id, tx.now)
+  var proposal = open_as_stored(state, id, tx.now)
   if proposal.author == tx.user_id {
     fail error.forbidden("you can't review your own proposal", code: "own_proposal")
   }
 
-  proposal.round.record(tx.user_id, Review { stance, comment, at: tx.now })
-  settle(edit state, id, proposal, tx.now)
+  answer = Review { stance, comment, at: tx.now }
+  match stance {
+    :approve => {
+      var current = caught_up(state, proposal, tx.now)
+      current.round.record(tx.user_id, answer)
+      settle(edit state, id, current, tx.now)
+    }
+
+    // An objection outlasts any restart and decides the verdict. So neither is worked out, since
+    // there may be no memory for that.
+    :object => {
+      proposal.round.record(tx.user_id, answer)
+      proposal.wake_at = none
+      save(edit state, id, proposal)
+    }
+  }
 }
 
 // The step for a proposal whose quiet period is over, or that has an expiry or a lapse to save.

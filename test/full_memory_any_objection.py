@@ -23,8 +23,8 @@ def review(engineer, proposal, stance, comment="", key=None):
     return call(team[engineer], "PUT", f"/proposals/{proposal}/review", {"stance": stance, "comment": comment}, key=key)
 
 
-def objects(engineer, proposal, comment):
-    shown = review(engineer, proposal, "object", comment)
+def objects(engineer, proposal, comment, key=None):
+    shown = review(engineer, proposal, "object", comment, key)
     assert shown["status"] == "open" and "quiet_until" not in shown
     [own] = [it for it in shown["reviews"] if it["engineer"] == engineer]
     assert own["stance"] == "object"
@@ -46,8 +46,9 @@ try:
     for component in COMPONENTS:
         review("ann", propose(cy, TOPICS, component), "approve")
     review("ann", propose(bo, ["lint"]), "approve")
-    for recorder in list(team.values()) * 2_000:
-        call(recorder, "POST", "/absences", {"engineer": "bo", "until": "9999-01-01T00:00:00Z"}, 201)
+    absence = {"engineer": "bo", "until": "9999-01-01T00:00:00Z"}
+    with ThreadPoolExecutor() as pool:
+        list(pool.map(lambda recorder: call(recorder, "POST", "/absences", absence, 201), list(team.values()) * 2_000))
 
     end = time.time() + 5
     review("ann", propose(cy, ["ci"], until=rfc3339(end)), "approve")
@@ -69,11 +70,12 @@ try:
             fill_memory(bo)
             with ThreadPoolExecutor() as pool:
                 list(pool.map(lambda engineer: objects(engineer, proposal, comment), ["cy", "ed"]))
+            objects("bo", proposal, comment, key=f"{proposal}-{len(comment)}")
 
-    # A repeat under its key doesn't bring back an objection that has been lifted.
-    first = review("cy", short, "object", "No. " * 100, key="once")
+    # A repeat under its key doesn't bring back a short objection that has been lifted.
+    first = review("cy", short, "object", "No. " * 25, key="once")
     review("cy", short, "approve")
-    assert review("cy", short, "object", "No. " * 100, key="once") == first
+    assert review("cy", short, "object", "No. " * 25, key="once") == first
     assert call(di, "GET", f"/proposals/{short}")["reviews"][0]["stance"] == "approve"
 
     server = restart("1G")

@@ -121,6 +121,37 @@ test "outlasting a temporary exception to a hard decision is hard" {
   })
 }
 
+test "a proposal that was reviewed as hard stays hard once the choice that made it so expires" {
+  with_node20((Team { ann, bo, cy, di, .. }) => {
+    _ = decided(ann, "hard", ["db /billing mongo until {hour(100)}"], [bo, cy])
+    id = proposed(di, "easy", ["db /billing mongo"])
+    each(Condition.all).last_until(hour(101))
+    shown = di.get("/proposals/{id}")
+    expect shown.text_at("reviewed_as") == "hard" and not shown.contains("quiet_until")
+    expect called_in(shown).is_empty()
+
+    set_disk_fault(:ok)
+    idle_until(hour(200))
+    expect status_of(di, id) == "open"
+    expect anonymous().get("/governing?topic=db&component=/billing").int_at("items.size") == 0
+    expect approves(bo, id) == "open" and approves(cy, id) == "approved"
+    decision = anonymous().get("/decisions/{id}")
+    expect decision.text_at("reversal") == "easy" and decision.text_at("reviewed_as") == "hard"
+  })
+}
+
+test "a proposal that turned hard while the clock was set back stays hard" {
+  with_node20((Team { ann, bo, cy, di, .. }) => {
+    _ = decided(ann, "hard", ["db /billing mongo until {hour(10)}"], [bo, cy])
+    idle_until(hour(11))
+    id = proposed(di, "easy", ["db /billing pg"])
+    move_clock(-3h)
+    expect di.get("/proposals/{id}").text_at("reviewed_as") == "hard"
+    idle_until(hour(100))
+    expect status_of(di, id) == "open"
+  })
+}
+
 test "an expiry restarts the review of the open proposals that overlapped it, and no others" {
   with_exception((Team { bo, di, .. }) => {
     idle_until(hour(50))

@@ -70,6 +70,10 @@ data Model {
   log: List<Entry> = [],
   trips: List<Trip> = [],
   untils: Set<Int> = Set(),  // Nothing expires at any other hour.
+
+  // New plans use just the first of the places, and one in `hard_odds` is stated as hard.
+  place_count: Int = places.size,
+  hard_odds: Int = 6,
 }
 
 fn is_in_force(log: [Entry], entry: Entry, hour: Int) -> Bool {
@@ -138,6 +142,7 @@ fn Model.called_in(self, at: Int) -> Set<Text> {
 
 fn Model.is_hard(self, at: Int) -> Bool {
   @plans[at].is_hard
+    or @plans[at].was_reviewed_as_hard
     or @overlapped(at).any(((entry, loses)) => loses and @plans[entry.plan].was_reviewed_as_hard)
 }
 
@@ -173,6 +178,7 @@ fn Model.settle(edit self, at: Int) {
 
     @plans[other].quiet_from = @hour
     @plans[other].approvers = Set()
+    @plans[other].was_reviewed_as_hard = @is_hard(other)
   }
 }
 
@@ -204,7 +210,7 @@ fn Model.draw_until(edit self, edit rng: random.Rng) -> Moment? {
 fn propose(edit state: State, edit model: Model, edit rng: random.Rng, author: Str) {
   var choices = List<Choice>()
   for i in 0..=rng.below(3) {
-    (topic, component) = (topic_names[rng.below(2)], places[rng.below(places.size)])
+    (topic, component) = (topic_names[rng.below(2)], places[rng.below(model.place_count)])
     if choices.any(it => it.topic == topic and it.component == component) { continue }
     replaces_exceptions = rng.below(4) == 0
     is_decided =
@@ -235,6 +241,8 @@ fn propose(edit state: State, edit model: Model, edit rng: random.Rng, author: S
   )
 
   model.plans.push(Plan { id, author, owner: author, is_hard, choices, quiet_from: model.hour })
+  at = model.plans.size - 1
+  model.plans[at].was_reviewed_as_hard = model.is_hard(at)
 }
 
 fn answer(edit state: State, edit model: Model, at: Int, engineer: Str, is_in_favor: Bool) {
@@ -677,6 +685,10 @@ fn expect_the_same(state: State, team: Members, model: Model) {
   }
 }
 
+fn Model.open_plans(self) -> List<Int> {
+  List.filled_by(@plans.size, i => i).filter(at => @plans[at].status is :open)
+}
+
 test "any history gives the same approvals and answers as the plain model" (seed: u32) {
   set_time_limit(120s)
   var state = State {}, model = Model {}, rng = random.new(seed)
@@ -684,7 +696,7 @@ test "any history gives the same approvals and answers as the plain model" (seed
   for _ in 0..5 { hire(edit accounts, edit model) }
   for _ in 0..78 {
     engineer = model.team[rng.below(model.team.size)]
-    open = List.filled_by(model.plans.size, i => i).filter(at => model.plans[at].status is :open)
+    open = model.open_plans()
     match rng.below(13) {
       0..=1 => if open.size < 6 { propose(edit state, edit model, edit rng, engineer) }
       2..=4 => if rng.choice(open) is some(at) {
@@ -697,6 +709,35 @@ test "any history gives the same approvals and answers as the plain model" (seed
         retire(edit state, edit model, edit rng, engineer)
       }
       9 => break_down(edit state, edit model, 24 * (1 + rng.below(4)))
+      else => pass_a_day(edit state, edit model)
+    }
+
+    expect_the_same(state, accounts.members, model)
+  }
+}
+
+// In the test above, a hard choice seldom ends while a rival to it is open.
+test "a busy history of a few components matches the plain model too" (seed: u32) {
+  set_time_limit(120s)
+  var state = State {}, model = Model { place_count: 2, hard_odds: 3 }, rng = random.new(seed)
+  var accounts = saved_state.fake_tx("", moment(0))
+  for _ in 0..5 { hire(edit accounts, edit model) }
+  for _ in 0..50 {
+    engineer = model.team[rng.below(model.team.size)]
+    match rng.below(12) {
+      0..=3 => propose(edit state, edit model, edit rng, engineer)
+      4..=6 => if rng.choice(model.open_plans()) is some(at) {
+        for other in model.team.filter(it => it != model.plans[at].author) {
+          if model.plans[at].status is :open and rng.below(4) > 0 {
+            answer(edit state, edit model, at, other, true)
+          }
+        }
+      }
+      7 => if engineer != model.team[0] {
+        hire(edit accounts, edit model)
+        retire(edit state, edit model, edit rng, engineer)
+      }
+      8..=9 => break_down(edit state, edit model, 24 * (1 + rng.below(8)))
       else => pass_a_day(edit state, edit model)
     }
 

@@ -221,6 +221,13 @@ pub State is saved_state.Stored {
       tx.keeps_rule("a proposal is never reworded or removed, and closes only once", is_kept)
     proved require record_rule
 
+    stays_hard = proposals.all_changes(before.proposals, (_, was, now) => {
+      was?.round.cost != some(:hard) or now?.round.cost == some(:hard)
+    })
+
+    cost_rule = tx.keeps_rule("a proposal that was reviewed as hard stays hard", stays_hard)
+    proved require cost_rule
+
     is_own = proposals.all_changes(
       before.proposals,
       (_, was, now) => speaks_for_self(after, tx.user_id, was, now),

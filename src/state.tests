@@ -54,6 +54,9 @@ fn broken_rule(engineer: Str, make_edit: fn(edit State)) -> Text {
   before.proposals.insert("overdue", proposal_by("bo"))
   before.change("overdue", it => { it.terms.choices[0].until = Moment.epoch() })
 
+  before.proposals.insert("hard", proposal_by("bo"))
+  before.change("hard", it => { it.round.cost = :hard })
+
   before.successors.insert("gone", "ann")
 
   // The server has been down for two hours, since just after this was proposed.
@@ -78,6 +81,12 @@ test "a proposal is never reworded or removed, and closes only once" {
   expect broken_rule("bo", state => state.change("open", it => { it.terms.reversal = :hard }))
     == rule
   expect broken_rule("ann", state => state.change("closed", it => { it.closing = none })) == rule
+}
+
+test "a proposal that was reviewed as hard stays hard" {
+  expect broken_rule("bo", state => state.change("open", it => { it.round.cost = :hard })) == ""
+  expect broken_rule("bo", state => state.change("hard", it => { it.round.cost = :easy }))
+    == "a proposal that was reviewed as hard stays hard"
 }
 
 test "engineers speak only for themselves" {

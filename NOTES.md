@@ -26,6 +26,7 @@
 17. If I'm signed in, and approving an open proposal now would change what governs my component, my
     `pending_count` includes it.
 18. Full memory never turns my objection into silence.
+19. Silence never approves a proposal that was once reviewed as hard.
 
 ## Other rules
 - What governs a component, and approved decisions, are public to whoever can reach the server. A
@@ -39,8 +40,9 @@
 - A review replaces that engineer's earlier one. An objection is lifted by approving, which begins
   the quiet period again.
 - When a decision is approved, each open proposal that overlaps it starts its review again: its
-  reviewers and cost are worked out afresh, approvals are dropped, objections stay, and a new quiet
+  reviewers are worked out afresh, it may turn hard, approvals are dropped, objections stay, and a new quiet
   period begins. So does each one that overlapped a choice which is replaced, is repealed or expires.
+- A proposal that an earlier version turned from hard to easy, and saved as that, stays easy.
 - If a choice expires while nothing can be saved, the new quiet periods begin once something can.
 - Expiry goes by the server's clock. If that's set back to before a choice's `until`, it governs again,
   unless its topic has had a decision since it expired.

@@ -19,7 +19,8 @@ and makes an exception to a wider one. Narrower ones stay as exceptions to it, u
 
 Any teammate's objection blocks a proposal. One that replaces or makes an exception to a hard
 decision is reviewed as hard, and is a hard decision itself from then on. A wider one that leaves a hard
-exception standing can still be easy. Proposals, decisions and overlaps show what the author stated as
+exception standing can still be easy. Once a proposal is reviewed as hard, it stays hard, whatever restarts
+its review. Proposals, decisions and overlaps show what the author stated as
 `reversal`, and what counts as `reviewed_as`. [NOTES.md](NOTES.md) has the finer rules.
 
 An engineer is *present* whenever none of their absences covers them. A proposal's `away_throughout` lists

@@ -117,10 +117,10 @@ spec fn has_cost(state: State, terms: Terms, cost: Cost, now: Moment) -> Bool {
   }
 
   are_closed
-    and (cost is :hard)
-      == (terms.reversal is :hard or any clash: Clash {
+    and (cost is :hard
+      or not (terms.reversal is :hard or any clash: Clash {
         has_clash(state, terms, clash, now) and undoes_a_hard_one(state, clash)
-      })
+      }))
 }
 
 spec fn undoes_a_hard_one(state: State, clash: Clash) -> Bool {
@@ -129,7 +129,7 @@ spec fn undoes_a_hard_one(state: State, clash: Clash) -> Bool {
     and decision.round.cost is :hard
 }
 
-// A round is right just if it has the reviewers and the cost that `find`'s answer calls for.
+// A round is right just if it has at least the reviewers and the cost that `find` calls for.
 pub proof fn current_means_as_found(
   state: State,
   proposal: Proposal,
@@ -141,9 +141,9 @@ pub proof fn current_means_as_found(
     == ((every overlap in found {
       overlap.owner == proposal.author or proposal.round.reviewers.has(overlap.owner)
     })
-      and (proposal.round.cost is :hard)
-        == (proposal.terms.reversal is :hard
-          or any overlap in found { overlap.reviewed_as is :hard and overlap.loses_ground }))
+      and (proposal.round.cost is :hard
+        or not (proposal.terms.reversal is :hard
+          or any overlap in found { overlap.reviewed_as is :hard and overlap.loses_ground })))
 
   reviewers_are_as_found(
     state, proposal.terms, proposal.author, proposal.round.reviewers, found, now,

@@ -3,7 +3,8 @@ import serving
 import tasks
 import server/rules { no_caller }
 import ./outages { follows_an_outage }
-import ./restarts { catch_up }
+import ./proposals { Proposal }
+import ./restarts { catch_up, caught_up }
 import ./state { State, database }
 
 const interval = 1m
@@ -28,9 +29,19 @@ pub fn run() {
   }
 }
 
-// The proposals that may have an outage to catch up with.
+// The proposals that may have an outage to catch up with, or that would otherwise turn easy again.
 pub fn left_behind(state: State, now: Moment) -> List<Text> {
-  if follows_an_outage(state.heartbeat, now) { state.open_ids() } else { [] }
+  if follows_an_outage(state.heartbeat, now) { return state.open_ids() }
+  state.open_ids()
+    .filter(id => state.proposals.read(id, it => has_turned_hard(state, it, now)) == some(true))
+}
+
+// A clock that's set back can put a hard choice in force again, for a while.
+fn has_turned_hard(state: State, stored: Proposal, now: Moment) -> Bool {
+  stored.round.span.from is some(start)
+    and now < start
+    and stored.round.cost is :easy
+    and caught_up(state, stored, now).round.cost is :hard
 }
 
 pub fn record(edit state: State, now: Moment) {

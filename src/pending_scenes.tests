@@ -1,6 +1,6 @@
 // What `/governing` tells the team is pending, on the whole server.
 import json
-import server/scenarios { Reply, anonymous, as_user, move_clock }
+import server/scenarios { Reply, TestClient, anonymous, as_user, move_clock }
 import ./scenes {
   Condition, Team, decided, hour, idle_until, objects, proposed, send_retire, with_node20,
 }
@@ -138,26 +138,30 @@ test "only the first 20 pending choices are listed, and all are counted" {
 
 test "an entry shows what its proposal does, even if an expiry or an outage isn't saved yet" {
   with_node20((Team { ann, bo, cy, di, ed }) => {
-    _ = decided(bo, "hard", ["runtime /billing node18 until {hour(10)}"], [ann, cy])
+    cost = each("easy", "hard")
+    reviewers: List<TestClient> = if cost == "hard" { [ann, cy] } else { [ann] }
+    _ = decided(bo, cost, ["runtime /billing node18 until {hour(10)}"], reviewers)
     id = proposed(di, "easy", ["runtime /billing bun replaces_exceptions until {hour(500)}"])
-    expect ed.get("/governing?component=/").text_at("items.0.pending.0.reviewed_as") == "hard"
+    expect ed.get("/governing?component=/").text_at("items.0.pending.0.reviewed_as") == cost
 
     each(Condition.all).last_until(hour(12))
     shown = ed.get("/governing?component=/")
-    quiet_until = json.decode<Moment>(ed.get("/proposals/{id}").json_at("quiet_until"))
-    expect shown.is_time_near("items.0.pending.0.quiet_until", quiet_until - Clock.now())
-    expect shown.json_at("items.0.pending.0")
-      == json.object()
-        .put("component", "/billing")
-        .put("value", "bun")
-        .put("until", "{hour(500)}")
-        .put("replaces_exceptions", true)
-        .put("proposal", id)
-        .put("title", "A plan")
-        .put("author", "di")
-        .put("reviewed_as", "easy")
-        .put("quiet_until", shown.text_at("items.0.pending.0.quiet_until"))
-        .finish()
+    var entry = json.object()
+      .put("component", "/billing")
+      .put("value", "bun")
+      .put("until", "{hour(500)}")
+      .put("replaces_exceptions", true)
+      .put("proposal", id)
+      .put("title", "A plan")
+      .put("author", "di")
+      .put("reviewed_as", cost)
+    if cost == "easy" {
+      quiet_until = json.decode<Moment>(ed.get("/proposals/{id}").json_at("quiet_until"))
+      expect shown.is_time_near("items.0.pending.0.quiet_until", quiet_until - Clock.now())
+      entry = entry.put("quiet_until", shown.text_at("items.0.pending.0.quiet_until"))
+    }
+
+    expect shown.json_at("items.0.pending.0") == entry.finish()
   })
 }
 

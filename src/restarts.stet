@@ -122,6 +122,7 @@ spec fn is_restart(was: Proposal, new: Proposal, successors: Successors, now: Mo
     and new.proposed_at == was.proposed_at
     and new.closing == was.closing
     and new.round.quiet_from == now
+    and (was.round.cost is :easy or new.round.cost is :hard)
     and every engineer: Text {
       review = was.round.reviews.get(engineer)
       stands = review?.stance == some(:object) and successors.row(engineer) is none
@@ -142,12 +143,18 @@ pub fn open_proposals(state: State) -> Map<Text, Proposal> {
 }
 
 // Begins a new round, because what the proposal overlaps or who reviews it has changed. Objections
-// stand, and approvals have to be given again.
+// stand, and approvals have to be given again. It stays hard if it was, since the team may have
+// kept quiet only for that reason.
 fn restarted(state: State, proposal: Proposal, found: [Overlap], now: Moment) -> Proposal {
   proved require are_the_overlaps(state, proposal.terms, found, now)
   claim is_restart(proposal, result, state.successors, now) and is_current(state, result)
+  claim (result.round.cost is :hard)
+    == (proposal.round.cost is :hard
+      or proposal.terms.reversal is :hard
+      or any overlap in found { overlap.reviewed_as is :hard and overlap.loses_ground })
 
   var round = overlaps.new_round(proposal.author, proposal.terms.reversal, found, now)
+  if proposal.round.cost is :hard { round.cost = :hard }
   round.span = overlaps.steady_span(state, proposal.terms, now)
   round.reviews = proposal.round.reviews
   round.reviews.retain(
@@ -159,7 +166,7 @@ fn restarted(state: State, proposal: Proposal, found: [Overlap], now: Moment) ->
   renewed
 }
 
-// Saves what an outage or an upgrade has done to one proposal.
+// Saves what an outage, an upgrade or a change to the clock has done to one proposal.
 pub fn catch_up(edit state: State, id: Str, now: Moment) {
   proposal = state.proposals.get(id) else panic("a proposal is lost")
   if proposal.is_open() { save(edit state, id, caught_up(state, proposal, now)) }

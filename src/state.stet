@@ -384,7 +384,7 @@ fn called_everyone_in(state: State, proposal: Proposal, at: Moment) -> Bool {
   found = overlaps.find(state, proposal.terms, at)
   needed =
     overlaps.new_round(proposal.author, proposal.terms.reversal, found, proposal.round.quiet_from)
-  needed.cost == proposal.round.cost
+  (needed.cost is :easy or proposal.round.cost is :hard)
     and needed.reviewers.all(owner => proposal.round.reviewers.has(owner))
 }
 

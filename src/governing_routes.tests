@@ -1,5 +1,5 @@
-import server/scenarios { Reply, anonymous, wait }
-import ./scenes { Team, decided, hour, idle_until, proposed, with_team }
+import server/scenarios { Reply, anonymous, kill, move_clock, start, wait }
+import ./scenes { Team, approves, decided, hour, idle_until, proposed, with_team }
 
 with scenarios
 
@@ -58,6 +58,36 @@ test "a long history comes in pages, latest first" {
     rest = anonymous()
       .get("/replaced?topic=db&component=/api&from={shown.text_at("items.0.replaced.next")}")
     expect rest.int_at("items.size") == 2 and rest.text_at("items.1.value") == "v0"
+  })
+}
+
+test "ended choices go by the approvals that ended them, even within a millisecond" {
+  with_team((Team { ann, bo, .. }) => {
+    ids = ["a", "b", "c"].map(value => proposed(ann, "easy", ["db / {value}"]))
+
+    // The time of a change stands still through a small step back, and follows a large one.
+    step = each(-10s, -2h)
+    for id in ids.reversed() {
+      expect approves(bo, id) == "approved"
+      move_clock(step)
+    }
+
+    if each(false, true) {
+      kill()
+      start([])
+    }
+
+    shown = ask("/")
+    expect shown.text_at("items.0.governing.value") == "a"
+    expect [0, 1].map(i => shown.text_at("items.0.replaced.items.{i}.value")) == ["b", "c"]
+
+    history = "/replaced?topic=db&component=/"
+    expect anonymous().get(history).json_at("items") == shown.json_at("items.0.replaced.items")
+    first = anonymous().get("{history}&limit=1")
+    second = anonymous().get("{history}&limit=1&from={first.text_at("next")}")
+    expect first.text_at("items.0.value") == "b" and second.text_at("items.0.value") == "c"
+    expect (first.text_at("items.0.replaced_at") == second.text_at("items.0.replaced_at"))
+      == (step == -10s)
   })
 }
 

@@ -575,11 +575,16 @@ fn expect_the_same_answer(
       and (is_within(at, place) or is_within(place, at))
   })
 
-  // Those that were replaced at the same time may come in any order.
   history = whole_history(state, team, name, place, moment(model.hour))
   expect history.size == replaced.size and replaced.all(it => history.has(model.ruling_view(it)))
-  expect history.filter_map(it => it.replaced_at).reversed().is_sorted()
+  expect history.map(it => model.when_ended(it)).reversed().is_sorted()
   expect shown.replaced.items == history.first_items(20)
+}
+
+// Within a moment, expiries come first, and then approvals in the order of the log.
+fn Model.when_ended(self, ended: RulingView) -> (Moment, Int) {
+  position = @log.find_where(it => some(@plans[it.plan].id) == ended.replaced_by) else -1
+  (ended.replaced_at else panic("it hasn't ended"), position)
 }
 
 fn Model.pending_views(self, name: Str, place: Str) -> List<PendingView> {

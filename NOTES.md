@@ -32,6 +32,8 @@
 - What governs a component, and approved decisions, are public to whoever can reach the server. A
   decision's id may show when it was proposed.
 - Pending choices go by the order in which their proposals were made, even if the clock was set back.
+- Ended choices go in reverse order of the approvals and expiries that ended them, even if the clock was set
+  back. Those that an earlier version saved come last, and go by `replaced_at`.
 - The quiet period is 72 hours, and a hard proposal needs two teammates. Replacing part of a hard
   decision, or making an exception to one, is hard.
 - If a required reviewer fell short of 24 hours, the proposal waits for their answer or a new quiet

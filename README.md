@@ -103,7 +103,7 @@ another shell, have Ann invite Bo, make a decision with him, and ask what govern
 | Who | Route | What it does |
 |-|-|-|
 | Anyone | `GET /governing?component=&topic=` | For each topic, or just one: the `governing` choice, those it's an `exception_to`, the `exceptions` inside the component, and the latest `replaced` ones. The team also gets `pending` and `pending_count` |
-| | `GET /replaced?component=&topic=` | All of the choices that have ended, latest first |
+| | `GET /replaced?component=&topic=` | All of the choices that have ended, latest first, even within a millisecond |
 | | `GET /decisions/:id` | An approved proposal, and which of its choices remain in force |
 | | `POST /join {code, password}`, `POST /login {name, password}`, `GET /healthz` | |
 | The team | `POST /proposals {title, rationale?, reversal, choices}` | Makes a proposal, and shows what it overlaps and who is called in |

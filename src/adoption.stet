@@ -92,27 +92,35 @@ fn record_replaced(
 ) {
   claim every key: RulingKey {
     if key.0 == name and ending(topic, choices, key, id, now) is some(replacement) {
-      (old state).replacements.row(key) is none and state.replacements.row(key) == some(replacement)
+      (old state).replacements.row(key) is none and records(state, key, replacement)
     } else {
       state.replacements.row(key) == (old state).replacements.row(key)
     }
   }
 
   spec before = state
+  rank = state.replacements.count_under(name)
   for component, ruling in topic.rulings {
     invariant every key: RulingKey {
       if key.0 == name
           and not _rest.has(key.1)
           and ending(topic, choices, key, id, now) is some(replacement) {
-        before.replacements.row(key) is none and state.replacements.row(key) == some(replacement)
+        before.replacements.row(key) is none and records(state, key, replacement)
       } else {
         state.replacements.row(key) == before.replacements.row(key)
       }
     }
 
     replacement = end_of(ruling, component, choices, id, now) else continue
-    state.replacements.insert((name, component, ruling.decision), replacement)
+    state.replacements.insert((name, component, ruling.decision), Replacement {
+      ..replacement,
+      rank,
+    })
   }
+}
+
+spec fn records(state: State, key: RulingKey, replacement: Replacement) -> Bool {
+  state.replacements.row(key) is some(row) and row == Replacement { ..replacement, rank: row.rank }
 }
 
 // What decision `id` records of the ruling for `component`, or none if that stays in force.
@@ -160,7 +168,7 @@ spec fn has_adopted(
     and every key: RulingKey {
       if key.0 == name {
         if ending(topic, choices, key, id, now) is some(replacement) {
-          before.replacements.row(key) is none and after.replacements.row(key) == some(replacement)
+          before.replacements.row(key) is none and records(after, key, replacement)
         } else {
           after.replacements.row(key) == before.replacements.row(key)
         }

@@ -123,7 +123,7 @@ pub fn history(
   limit: Int,
   now: Moment,
 ) -> Page<RulingView> {
-  rows = state.with_expiries(topic, now).all_by(it => it.time).under(topic).reversed()
+  rows = state.with_expiries(topic, now).all_by(it => it.by_topic).under(topic).reversed()
   page = rows.page(from, limit, ((_, at, decision), replacement) => {
     if not covers(at, component) and not covers(component, at) { return none }
     shown = ruling_view(state, team, at, Ruling {

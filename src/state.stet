@@ -57,6 +57,10 @@ pub data Replacement {
   at: Moment,
   ended: Ending = :replaced,
   until: Moment? = none,
+
+  // How many its topic had on record before the approval that saved it. Unlike `at`, that differs
+  // for each approval, and never goes back. Rows from earlier versions have 0.
+  rank: Int = 0,
 }
 
 // Returns the record of a ruling's end, if it has expired by `now`.
@@ -69,11 +73,14 @@ pub fn expiry(ruling: Ruling, now: Moment) -> Replacement? {
 // The ruling's topic, component and decision.
 pub type RulingKey = (Text, Text, Text)
 
-pub data ReplacementIndexes { time: store.Index<(Text, Moment)> }
+pub data ReplacementIndexes { by_topic: store.Index<(Text, Int, Moment, u8)> }
 
 pub ReplacementIndexes is store.Indexes<RulingKey, Replacement> {
   fn add_keys(edit self, key: RulingKey, replacement: Replacement) {
-    @time.add((key.0, replacement.at))
+    Replacement { rank, at, ended, .. } = replacement
+
+    // An expiry comes before an approval at the same moment.
+    @by_topic.add((key.0, rank, at, if ended is :expired { 0 } else { 1 }))
   }
 }
 
@@ -120,10 +127,11 @@ pub fn State.replacement(self, key: RulingKey, now: Moment) -> Replacement? {
 // table copies none of its rows.
 pub fn State.with_expiries(self, name: Str, now: Moment) -> Replacements {
   var ended = copy @replacements
+  rank = @replacements.count_under(name)
   _ = @topics.read(name, topic => {
     for component, ruling in topic.rulings {
       expired = expiry(ruling, now) else continue
-      ended.insert((name, component, ruling.decision), expired)
+      ended.insert((name, component, ruling.decision), Replacement { ..expired, rank })
     }
   })
 

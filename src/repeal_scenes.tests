@@ -1,8 +1,9 @@
 // Repeals, on the whole server.
-import server/scenarios { anonymous, day }
+import json
+import server/scenarios { TestClient, anonymous, day }
 import ./scenes {
-  Team, approves, called_in, decided, effects, idle_for, objects, proposed, runtime_of, status_of,
-  terms, with_node20,
+  Team, approves, called_in, decided, effects, hour, idle_for, objects, proposed, runtime_of,
+  send_retire, status_of, terms, with_node20, with_team,
 }
 
 with scenarios
@@ -113,5 +114,91 @@ test "a repeal restarts the reviews that overlapped its choice, and a second one
     expect approves(ann, second) == "approved"
     expect runtime_of("/billing") == "node20"
     expect anonymous().get("/replaced?topic=runtime&component=/").int_at("items.size") == 1
+  })
+}
+
+// Has Bo repeal Ann's `db /billing mongo`, and returns the repeal's id.
+fn repeal_mongo(team: Team, cost: Str) -> Text {
+  Team { ann, bo, cy, .. } = team
+  second: List<TestClient> = if cost == "hard" { [cy] } else { [] }
+  _ = decided(ann, cost, ["db /billing mongo"], second + [bo])
+  decided(bo, "easy", ["db /billing repeal"], second + [ann])
+}
+
+test "a value where a hard repeal ended the last choice is hard, and calls in the repeal's owner" {
+  with_team(team => {
+    Team { bo, cy, di, ed, .. } = team
+    repeal = repeal_mongo(team, "hard")
+    id = proposed(di, "easy", ["db /billing mongo"])
+    shown = di.get("/proposals/{id}")
+    expect shown.text_at("reviewed_as") == "hard" and called_in(shown) == ["bo"]
+    expect shown.int_at("overlaps.size") == 1
+    expect shown.json_at("overlaps.0")
+      == json.object()
+        .put("topic", "db")
+        .put("component", "/billing")
+        .put("decision", repeal)
+        .put("owner", "bo")
+        .put("reversal", "easy")
+        .put("reviewed_as", "hard")
+        .put("effect", "undone")
+        .finish()
+
+    own = bo.post("/proposals", terms("easy", ["db /billing pg"]))
+    expect own.text_at("reviewed_as") == "hard" and called_in(own).is_empty()
+
+    idle_for(73h)
+    expect status_of(di, id) == "open"
+    expect [cy, ed, bo].map(reviewer => approves(reviewer, id)) == ["open", "open", "approved"]
+    governing = anonymous().get("/governing?component=/billing")
+    expect governing.text_at("items.0.governing.value") == "mongo"
+
+    next = cy.post("/proposals", terms("easy", ["db /billing pg"]))
+    expect next.text_at("reviewed_as") == "hard" and called_in(next) == ["di"]
+    expect effects(next) == ["mongo replaced"] and next.text_at("overlaps.0.decision") == id
+  })
+}
+
+test "only a hard repeal calls in its present owner, and only for exactly its component" {
+  with_team(team => {
+    cost = each("hard", "easy")
+    _ = repeal_mongo(team, cost)
+    expect send_retire(team.ann, "bo", "ed").status() == 204
+    for choice in ["db /billing pg", "db /billing/pdf mongo", "db / pg"] {
+      is_undoing = cost == "hard" and choice == "db /billing pg"
+      shown = team.di.post("/proposals", terms("easy", [choice]))
+      expect shown.text_at("reviewed_as") == if is_undoing { "hard" } else { "easy" }
+      expect shown.json_at("required_reviewers") == if is_undoing { `["ed"]` } else { "[]" }
+    }
+  })
+}
+
+test "an open proposal starts again when a hard repeal ends the choice there, even as an exception" {
+  with_team((Team { ann, bo, cy, di, ed }) => {
+    _ = decided(ann, "easy", ["db / pg", "db /billing mongo"], [bo])
+    id = proposed(di, "easy", ["db /billing mysql"])
+    expect approves(ed, id) == "open"
+
+    _ = decided(
+      bo,
+      "hard",
+      [each("db /billing repeal", "db / repeal replaces_exceptions")],
+      [ann, cy],
+    )
+    shown = di.get("/proposals/{id}")
+    expect shown.text_at("reviewed_as") == "hard" and called_in(shown) == ["bo"]
+    expect shown.int_at("reviews.size") == 0
+  })
+}
+
+test "a hard repeal isn't overlapped once a later choice there has expired" {
+  with_team(team => {
+    Team { ann, bo, cy, di, .. } = team
+    _ = repeal_mongo(team, "hard")
+    _ = decided(di, "hard", ["db /billing pg until {hour(1)}"], [bo, cy])
+    idle_for(2h)
+    if each(false, true) { _ = decided(ann, "easy", ["db /web pg"], [bo]) }
+    shown = di.post("/proposals", terms("easy", ["db /billing mongo"]))
+    expect shown.text_at("reviewed_as") == "easy" and effects(shown).is_empty()
   })
 }

@@ -7,7 +7,7 @@
 // - Bo's `database /backend mongo`
 // - Di's `database /backend/search elastic`, with Cy's approval and Ed's objection
 // - Ann's `logging / text`, which calls in Bo, and has Cy's approval
-import server/scenarios { day, start, wait }
+import server/scenarios { day, kill, start, wait }
 import ./main
 import ./scenes { approves, idle_for, signed_in, status_of }
 
@@ -69,5 +69,36 @@ test "an earlier version's choices are permanent, and those that are over were r
     expect shown.text_at("items.0.replaced.items.0.replaced_by")
       == shown.text_at("items.0.governing.decision")
     expect ann.get("/expiring").int_at("items.size") == 0
+  })
+}
+
+// This was saved by the last version in which nothing overlapped a repeal. Bo's hard repeal has
+// ended Ann's choices for /billing on db, queue and cache. Ed's easy choice of cache, which was
+// proposed before all of those, then passed, and had an easy repeal. Di has an open proposal there
+// on each topic, in that order. The first is easy, and the others are hard, with Bo's approval.
+const earlier_repeals = embed "earlier_repeals/"
+
+test "an earlier version's open proposals start their review again if they'd undo a hard repeal" {
+  scenarios.run(main.main, autostart: false, () => {
+    for (name, bytes) in earlier_repeals { scenarios.write_file("data/{name}", bytes) }
+    wait(5m)
+    start([])
+    bo = signed_in("bo")
+    list = bo.get("/proposals?status=open")
+    (cache, queue, db) =
+      (list.text_at("items.0.id"), list.text_at("items.1.id"), list.text_at("items.2.id"))
+    for id in [db, queue] {
+      shown = bo.get("/proposals/{id}")
+      expect shown.text_at("reviewed_as") == "hard" and shown.json_at("waiting_for") == `["bo"]`
+      expect shown.text_at("overlaps.0.effect") == "undone"
+    }
+
+    // That happens only once.
+    expect approves(bo, queue) == "open"
+    kill()
+    start([])
+    idle_for(7 * day)
+    expect status_of(bo, db) == "open"
+    for id in [queue, cache] { expect approves(signed_in("cy"), id) == "approved" }
   })
 }

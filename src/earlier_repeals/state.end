@@ -1,0 +1,2 @@
+
+885443968 15946 35 2 4762

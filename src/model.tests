@@ -135,14 +135,34 @@ fn Model.overlapped(self, at: Int) -> List<(Entry, Bool)> {
   found
 }
 
+// Each of a plan's values whose place last had a choice that a hard repeal ended, with that repeal.
+fn Model.undone(self, at: Int) -> List<(Choice, Plan)> {
+  @plans[at].choices.filter(it => not it.repeal).filter_map(choice => {
+    last = try @log.last_where(it => {
+      it.choice.topic == choice.topic
+        and it.choice.component == choice.component
+        and not it.choice.repeal
+    })
+
+    ender = try @replacer(last)
+    if ender.was_reviewed_as_hard and ender.ending(last) is :repealed {
+      (choice, ender)
+    } else {
+      none
+    }
+  })
+}
+
 fn Model.called_in(self, at: Int) -> Set<Text> {
   owners = @overlapped(at).map(((entry, _)) => @plans[entry.plan].owner)
+    + @undone(at).map(((_, repeal)) => repeal.owner)
   Set.of(owners.filter(owner => owner != @plans[at].author))
 }
 
 fn Model.is_hard(self, at: Int) -> Bool {
   @plans[at].is_hard
     or @plans[at].was_reviewed_as_hard
+    or not @undone(at).is_empty()
     or @overlapped(at).any(((entry, loses)) => loses and @plans[entry.plan].was_reviewed_as_hard)
 }
 
@@ -464,7 +484,12 @@ fn Model.overlap_lines(self, at: Int) -> List<Text> {
       + "{earlier.is_hard} {earlier.was_reviewed_as_hard}"
   })
 
-  Set.of(lines).keys().sorted()
+  repeals = @undone(at).map(((choice, repeal)) => {
+    "{choice.topic} {choice.component} {repeal.id} {@names[repeal.owner]} undone "
+      + "{repeal.is_hard} true"
+  })
+
+  Set.of(lines + repeals).keys().sorted()
 }
 
 // What anyone is shown of a decision.

@@ -27,6 +27,7 @@
     `pending_count` includes it.
 18. Full memory never turns my objection into silence.
 19. Silence never approves a proposal that was once reviewed as hard.
+20. Silence never puts a value where a hard repeal ended the last choice.
 
 ## Other rules
 - What governs a component, and approved decisions, are public to whoever can reach the server. A
@@ -50,13 +51,15 @@
   unless its topic has had a decision since it expired.
 - A repeal whose choice has ended meanwhile stays open, and ends whatever is there when it passes. It still
   shows the wider choice as `widened`, and calls in its owner.
+- A hard repeal also protects each exception that it ended by `replaces_exceptions`. One that found nothing
+  left to end protects nothing.
 - A proposal that lapses is closed at its earliest `until`, even if its quiet period ends at that moment.
 - If several of a proposal's choices end an earlier one, the most specific of them says whether it's
   replaced or repealed.
 - A choice that had already worn down to easy under an earlier version stays easy. To make it hard,
   propose it again as hard.
 - If an earlier version saved an open proposal as easy, and it's now hard, its review starts again as
-  after an approval.
+  after an approval. So does that of one which would undo a hard repeal, even if it was already hard.
 - A wider decision isn't overlapped where an exception stands between it and the new choice, for as long
   as both of those last.
 - The quiet period is clock time, and includes weekends.

@@ -51,6 +51,12 @@ ends the choice that's then there, if any. Narrower ones stay, unless it says `r
 reviewed as a replacement would be, and that overlap's `effect` is `repealed`. The choice that would take
 over is `widened`, which calls in its owner but makes nothing hard.
 
+If a repeal that was reviewed as hard ended the last choice for a topic and component, then proposing any value
+there overlaps it. That proposal is hard, and calls in the repeal's present owner. The overlap has no `value`,
+and its `effect` is `undone`. This covers exactly that component, so an easy choice for a wider or a narrower
+one can still bring the value back by silence. An easy repeal is never overlapped, and undoing a repeal
+doesn't change its decision's `status`.
+
 **On a date.** Give a value an `until` in the future, as in `"until": "2030-06-01T00:00:00Z"`. The choice
 expires at that moment with no review, even if it's hard, the server is stopped, or its disk or memory is
 full. Exceptions inside it stay. To extend it, or make it permanent, propose it again. A new value counts
@@ -139,8 +145,7 @@ is only tested.
 - If a proposal would change what governs any component, the owner of what governs it now is a
   required reviewer, unless they're the author. If that decision was reviewed as hard, so is the
   proposal (3, 4, 12), even if it's a repeal (15). The same goes for the decision that's due to govern at
-  any later time, as when an exception to it would be prolonged (14). This protects choices in force, and
-  not past repeals: an easy proposal can bring back a value whose repeal was hard.
+  any later time, as when an exception to it would be prolonged (14).
 - An approval that was given before a decision passed never counts toward overriding it (3).
 - If approving an open proposal now would change what governs a component, it's pending there, and is
   counted in `pending_count` (17). Nothing is pending once it's approved, is withdrawn or lapses.

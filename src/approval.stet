@@ -21,6 +21,7 @@ pub data Round {
   reviewers: List<Text> = [],  // These are required, and anyone else may answer too.
   reviews: Map<Text, Review> = Map(),  // This has each engineer's latest.
   span: Span = Span {},  // At any other time, an expiry may have changed what it overlaps.
+  heeds_repeals: Bool = false,  // In an earlier version's rounds, nothing overlapped a repeal.
 }
 
 // When the quiet period ends, or none if silence can't approve the proposal as it stands.

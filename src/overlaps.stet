@@ -8,7 +8,7 @@ import ./succession { is_owner }
 import ./topics { Choice, Clash, Topic }
 
 // An earlier decision that a proposal overlaps. It `loses_ground` if any part of it would be
-// replaced, repealed or narrowed.
+// replaced, repealed, narrowed or undone.
 pub data Overlap {
   decision: Text,
   owner: Text,
@@ -43,7 +43,58 @@ pub fn find(state: State, terms: Terms, now: Moment) -> List<Overlap> {
     }
   }
 
+  note_repeals(edit losses, state, terms)
   losses.map((decision, loses_ground) => describe(state, decision, loses_ground))
+}
+
+fn note_repeals(edit losses: Map<Text, Bool>, state: State, terms: Terms) {
+  claim are_repeals_closed(state, terms.choices)
+  claim every decision: Text {
+    losses.get(decision)
+      == if undoes(state, terms.choices, decision) {
+        some(true)
+      } else {
+        (old losses).get(decision)
+      }
+  }
+
+  for done, choice in terms.choices {
+    invariant are_repeals_closed(state, terms.choices[..done])
+    invariant every decision: Text {
+      losses.get(decision)
+        == if undoes(state, terms.choices[..done], decision) {
+          some(true)
+        } else {
+          (old losses).get(decision)
+        }
+    }
+
+    if hard_repeal_undone_by(state, choice) is some(repeal) { losses[repeal] = true }
+  }
+}
+
+pub fn hard_repeal_undone_by(state: State, choice: Choice) -> Text? {
+  repeal = try state.repeal_undone_by(choice)
+  if describe(state, repeal, true).reviewed_as is :hard { repeal } else { none }
+}
+
+// Whether one of the choices would undo a repeal in `decision`, and that was reviewed as hard.
+pub spec fn undoes(state: State, choices: [Choice], decision: Str) -> Bool {
+  state.proposals.row(decision)?.round.cost == some(:hard) and any choice in choices {
+    state.repeal_undone_by(choice) is some(repeal) and repeal == decision
+  }
+}
+
+pub spec fn are_repeals_closed(state: State, choices: [Choice]) -> Bool {
+  every choice in choices {
+    if state.repeal_undone_by(choice) is some(repeal) {
+      state.proposals.row(repeal) is some(decision) and not decision.is_open()
+    }
+  }
+}
+
+pub fn undoes_the_same(before: State, after: State, terms: Terms) -> Bool {
+  terms.choices.all(choice => before.repeal_undone_by(choice) == after.repeal_undone_by(choice))
 }
 
 // Notes each decision that `choices` overlap, and whether it would lose ground. This copies no
@@ -230,13 +281,13 @@ spec fn is_noted(losses: Map<Text, Bool>, clash: Clash) -> Bool {
 }
 
 pub spec fn has_clash(state: State, terms: Terms, clash: Clash, now: Moment) -> Bool {
-  any name: Text {
+  (clash.loses_ground and undoes(state, terms.choices, clash.decision)) or any name: Text {
     any component: Text { state.clash(terms, name, component, now) == some(clash) }
   }
 }
 
 pub spec fn are_the_overlaps(state: State, terms: Terms, found: [Overlap], now: Moment) -> Bool {
-  // No overlap with a stored ruling is missed, and nor is any loss of ground.
+  // No overlap with a stored ruling or a hard repeal is missed, and nor is any loss of ground.
   misses_none = every clash: Clash {
     if has_clash(state, terms, clash, now) {
       any overlap in found {
@@ -246,7 +297,7 @@ pub spec fn are_the_overlaps(state: State, terms: Terms, found: [Overlap], now: 
   }
 
   // None is made up, and each has its decision's costs and present owner.
-  misses_none and every overlap in found {
+  misses_none and are_repeals_closed(state, terms.choices) and every overlap in found {
     has_clash(
       state,
       terms,
@@ -282,7 +333,8 @@ pub fn new_round(author: Str, stated: Cost, overlaps: [Overlap], now: Moment) ->
   }
 
   undoes_a_hard_one = overlaps.any(overlap => overlap.reviewed_as is :hard and overlap.loses_ground)
-  Round { cost: if undoes_a_hard_one { :hard } else { stated }, quiet_from: now, reviewers }
+  cost: Cost = if undoes_a_hard_one { :hard } else { stated }
+  Round { cost, quiet_from: now, reviewers, heeds_repeals: true }
 }
 
 // If a proposal would change what governs any component, now or at any `later` time, the owner of

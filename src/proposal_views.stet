@@ -36,7 +36,7 @@ pub fn proposed_choice(choice: Choice) -> ProposedChoice {
 pub data OverlapView is Json {
   topic: Text,
   component: Text,
-  value: Text,
+  value: Text?,  // A repeal has none.
   until: Text?,
   decision: Text,
   owner: Text,
@@ -149,6 +149,21 @@ fn overlap_views(state: State, team: Members, terms: Terms, now: Moment) -> List
         effect,
       })
     }
+  }
+
+  for choice in terms.choices {
+    repeal = decisions[overlaps.hard_repeal_undone_by(state, choice) else continue]
+    views.push(OverlapView {
+      topic: choice.topic,
+      component: choice.component,
+      value: none,
+      until: none,
+      decision: repeal.decision,
+      owner: name_of(team, repeal.owner),
+      reversal: repeal.reversal,
+      reviewed_as: repeal.reviewed_as,
+      effect: :undone,
+    })
   }
 
   views

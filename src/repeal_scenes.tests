@@ -175,16 +175,13 @@ test "only a hard repeal calls in its present owner, and only for exactly its co
 
 test "an open proposal starts again when a hard repeal ends the choice there, even as an exception" {
   with_team((Team { ann, bo, cy, di, ed }) => {
-    _ = decided(ann, "easy", ["db / pg", "db /billing mongo"], [bo])
+    _ = decided(di, "easy", ["db / pg"], [bo])
+    _ = decided(ann, "easy", ["db /billing mongo"], [di])
     id = proposed(di, "easy", ["db /billing mysql"])
     expect approves(ed, id) == "open"
 
-    _ = decided(
-      bo,
-      "hard",
-      [each("db /billing repeal", "db / repeal replaces_exceptions")],
-      [ann, cy],
-    )
+    repeal = each("db /billing repeal", "db / repeal replaces_exceptions")
+    _ = decided(bo, "hard", [repeal], [ann, di])
     shown = di.get("/proposals/{id}")
     expect shown.text_at("reviewed_as") == "hard" and called_in(shown) == ["bo"]
     expect shown.int_at("reviews.size") == 0

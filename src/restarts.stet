@@ -40,7 +40,8 @@ pub fn restart_overlapping(
       save(edit state, id, lapsed)
     } else if found.any(overlap => overlap.decision == decision)
         or not proposal.round.span.has(now)
-        or overlaps.is_any_ended_by(earlier, proposal.terms, terms, now) {
+        or overlaps.is_any_ended_by(earlier, proposal.terms, terms, now)
+        or not overlaps.undoes_the_same(earlier, state, proposal.terms) {
       save(edit state, id, restarted(state, proposal, found, now))
     } else {
       prove every name: Text {
@@ -176,7 +177,7 @@ pub fn catch_up(edit state: State, id: Str, now: Moment) {
 // upgrade, until a job has saved it, and a request may come first.
 pub fn caught_up(state: State, proposal: Proposal, now: Moment) -> Proposal {
   // An outage takes away nobody's answer, and a short one changes nothing.
-  spec is_steady = proposal.round.span.has(now)
+  spec is_steady = not is_outdated(state, proposal, now)
   claim if is_steady {
     identical(result.round.reviews, proposal.round.reviews)
       or (state.heartbeat is none and proposal.round.cost is :easy and result.round.cost is :hard)
@@ -194,7 +195,7 @@ pub fn caught_up(state: State, proposal: Proposal, now: Moment) -> Proposal {
   claim if is_current(state, proposal) { is_current(state, result) }
 
   if proposal.lapsed(now) is some(lapsed) { return lapsed }
-  if proposal.is_open() and not proposal.round.span.has(now) {
+  if proposal.is_open() and is_outdated(state, proposal, now) {
     return restarted(state, proposal, overlaps.find(state, proposal.terms, now), now)
   }
 
@@ -209,6 +210,13 @@ pub fn caught_up(state: State, proposal: Proposal, now: Moment) -> Proposal {
   } else {
     proposal
   }
+}
+
+// Whether its round was worked out for other overlaps than it has at `now`.
+fn is_outdated(state: State, proposal: Proposal, now: Moment) -> Bool {
+  if not proposal.round.span.has(now) { return true }
+  not proposal.round.heeds_repeals
+    and proposal.terms.choices.any(it => overlaps.hard_repeal_undone_by(state, it) is not none)
 }
 
 fn with_new_quiet_period(proposal: Proposal, now: Moment) -> Proposal {

@@ -11,7 +11,7 @@ import ./overlaps
 import ./proposals { Proposal, Status, Terms }
 import ./spans { earliest, is_before }
 import ./succession
-import ./topics { Clash, Ending, Ruling, Topic }
+import ./topics { Choice, Clash, Ending, Ruling, Topic }
 
 pub data ProposalIndexes {
   status: store.Index<Text>,
@@ -73,7 +73,10 @@ pub fn expiry(ruling: Ruling, now: Moment) -> Replacement? {
 // The ruling's topic, component and decision.
 pub type RulingKey = (Text, Text, Text)
 
-pub data ReplacementIndexes { by_topic: store.Index<(Text, Int, Moment, u8)> }
+pub data ReplacementIndexes {
+  by_topic: store.Index<(Text, Int, Moment, u8)>,
+  by_component: store.Index<(Text, Text, Int, Moment, u8)>,
+}
 
 pub ReplacementIndexes is store.Indexes<RulingKey, Replacement> {
   fn add_keys(edit self, key: RulingKey, replacement: Replacement) {
@@ -81,6 +84,9 @@ pub ReplacementIndexes is store.Indexes<RulingKey, Replacement> {
 
     // An expiry comes before an approval at the same moment.
     @by_topic.add((key.0, rank, at, if ended is :expired { 0 } else { 1 }))
+
+    // Only rows from earlier versions can tie here, and then it's safer to put a repeal last.
+    @by_component.add((key.0, key.1, rank, at, if ended is :repealed { 1 } else { 0 }))
   }
 }
 
@@ -121,6 +127,21 @@ fn State.ruling(self, name: Str, component: Str) -> Ruling? {
 pub fn State.replacement(self, key: RulingKey, now: Moment) -> Replacement? {
   (name, component, _) = key
   @replacements.get(key) else expiry(try @ruling(name, component), now)
+}
+
+// Returns the repeal that this choice would undo, whether easy or hard. That's the decision that
+// repealed the last ruling for just its topic and component, if the choice has a value.
+pub fn State.repeal_undone_by(self, choice: Choice) -> Text? {
+  if choice.repeal { return none }
+  repeal = try last_repeal(@replacements, choice.topic, choice.component)
+  if @ruling(choice.topic, choice.component) is none { repeal } else { none }
+}
+
+// Returns the decision behind this topic and component's latest record, if that's of a repeal.
+fn last_repeal(ended: Replacements, name: Str, component: Str) -> Text? {
+  rows = ended.all_by(it => it.by_component).under((name, component)).reversed()
+  [last] = rows.limit(1).values() else return none
+  if last.ended is :repealed { last.by } else { none }
 }
 
 // Returns `replacements`, along with the expired rulings that this topic still holds. Copying a

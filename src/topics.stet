@@ -104,13 +104,14 @@ pub fn Topic.exceptions(self, component: Str, now: Moment) -> List<Text> {
 
 // What new choices do to an earlier ruling that they overlap. It's `narrowed` if they make an
 // exception to it, `widened` if it takes over from one that they repeal, and `kept` if it stays as
-// an exception to them.
+// an exception to them. A hard repeal is `undone` if they put a value where it left none.
 pub table Effect | loses_ground: Bool {
   replaced       | true
   repealed       | true
   narrowed       | true
   widened        | false
   kept           | false
+  undone         | true
 }
 
 // Whether the choice has a value, and the ruling for `source` governs its component now, or is due

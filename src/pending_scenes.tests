@@ -1,8 +1,9 @@
 // What `/governing` tells the team is pending, on the whole server.
 import json
-import server/scenarios { Reply, TestClient, anonymous, as_user, move_clock }
+import server/scenarios { Reply, TestClient, anonymous, as_user, day, move_clock, wait }
 import ./scenes {
   Condition, Team, decided, hour, idle_until, objects, proposed, send_retire, with_node20,
+  with_team,
 }
 
 with scenarios
@@ -165,20 +166,39 @@ test "an entry shows what its proposal does, even if an expiry or an outage isn'
   })
 }
 
-test "whoever isn't signed in still gets an answer, with no word of what's pending" {
-  with_node20((Team { ann, bo, cy, di, .. }) => {
+test "whoever sends no token still gets an answer, with no word of what's pending" {
+  with_node20((Team { bo, .. }) => {
     public = anonymous().get("/governing?component=/")
     expect topics(public) == ["runtime"] and not public.contains("pending")
 
     _ = proposed(bo, "easy", ["runtime / node22", "cache / redis"])
-    expect send_retire(ann, "cy", "ann").status() == 204
-    expect di.post("/logout", "").status() == 204
-    forgers = ["Bearer nonsense", "Bearer {"a".repeat(43)}", "Bearer", "Basic YTpi"].map(
-      credential => as_user("eve").with_header("authorization", credential)
-    )
-
-    for outsider in forgers + [anonymous(), cy, di] {
+    for outsider in [anonymous(), sending("Bearer"), sending("Basic YTpi")] {
       expect outsider.get("/governing?component=/").body == public.body
     }
+  })
+}
+
+fn sending(credential: Str) -> TestClient {
+  as_user("eve").with_header("authorization", credential)
+}
+
+test "a token that's unknown or has ended is refused as it is by the inbox" {
+  with_team((Team { ann, bo, cy, di, ed }) => {
+    question = "/governing?component=/billing"
+    _ = proposed(di, "hard", ["db /billing mongo"])
+    expect ed.post("/logout", "").status() == 204 and send_retire(ann, "cy", "ann").status() == 204
+    expect topics(anonymous().get(question)).is_empty()
+    for outsider in [cy, ed, sending("Bearer nonsense"), sending("Bearer {"a".repeat(43)}")] {
+      (refusal, usual) = (outsider.get(question), outsider.get("/inbox"))
+      expect refusal.status() == 401 and refusal.body == usual.body
+      expect refusal.header("www-authenticate") == usual.header("www-authenticate")
+      expect outsider.get("/replaced?topic=db&component=/").status() == 200
+    }
+
+    wait(31 * day)
+    expect bo.get(question).status() == 401
+    login = bo.post("/login", `{"name":"bo","password":"bo password"}`)
+    shown = as_user("bo").with_login(login).get(question)
+    expect topics(shown) == ["db"] and count(shown) == 1
   })
 }

@@ -202,3 +202,21 @@ test "a token that's unknown or has ended is refused as it is by the inbox" {
     expect topics(shown) == ["db"] and count(shown) == 1
   })
 }
+
+test "however a token is sent, its sender is told what's pending or is refused" {
+  with_team((Team { bo, .. }) => {
+    _ = proposed(bo, "easy", ["db / pg"])
+    token = anonymous().post("/login", `{"name":"bo","password":"bo password"}`).text_at("token")
+    for scheme in ["Bearer ", "bearer  ", "Bearer: ", "Token ", ""] {
+      for sent in ["{token}", "{token[1..]}", "{token} x", "\"{token}\"", "é", "x".repeat(5_000)] {
+        sender = sending("{scheme}{sent}")
+        shown = sender.get("/governing?component=/")
+        if sender.get("/inbox").status() == 200 {
+          expect count(shown) == 1
+        } else {
+          expect shown.status() == 401
+        }
+      }
+    }
+  })
+}

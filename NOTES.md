@@ -1,9 +1,7 @@
 # Notes
 
 ## Open questions about the spec
-- **Should someone who isn't signed in see what's pending?** Taken as no, since rule 9 forbids it and the
-  ticket doesn't lift that. Their `/governing` has no `pending`, no `pending_count`, and no topic that's
-  only pending. The alternative makes open proposals' titles, authors and choices public.
+None.
 
 ## Rules that must always hold
 1. When I ask what governs a component, each topic has at most one answer.
@@ -28,6 +26,8 @@
 18. Full memory never turns my objection into silence.
 19. Silence never approves a proposal that was once reviewed as hard.
 20. Silence never puts a value where a hard repeal ended the last choice.
+21. If I send a token to `/governing`, I'm either told what's pending or refused.
+22. Someone who isn't signed in never sees what's pending.
 
 ## Other rules
 - What governs a component, and approved decisions, are public to whoever can reach the server. A

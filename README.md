@@ -82,8 +82,9 @@ An entry has the choice's `component`, `value` or `repeal`, `until` and `replace
 `/proposals/:id`. A topic that has only pending choices there is listed too, with a null `governing`. A choice
 stops being pending the moment that its proposal is approved, is withdrawn or lapses.
 
-Open proposals are for the team alone. So without a token, or with one that has ended, you get neither field
-and no topic that's only pending. A missing `pending_count` doesn't mean that nothing is pending.
+Open proposals are for the team alone. So without a token, you get neither field and no topic that's only
+pending. A missing `pending_count` doesn't mean that nothing is pending. A token that's unknown or has ended
+gets 401, as it does from `/inbox`.
 
 ## Running it
     stet build

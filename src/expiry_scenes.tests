@@ -3,7 +3,7 @@ import tasks
 import server/scenarios { anonymous, kill, move_clock, set_disk_fault, start, wait }
 import ./scenes {
   Condition, Team, approves, called_in, decided, effects, hour, idle_until, objects, proposed,
-  send_review, status_of, runtime_of, terms, with_node20,
+  send_retire, send_review, status_of, runtime_of, terms, with_node20,
 }
 
 with scenarios
@@ -185,6 +185,32 @@ test "an approval from before an expiry doesn't count, even if the restart could
 
     set_disk_fault(:ok)
     expect approves(ed, id) == "open" and approves(ann, id) == "approved"
+  })
+}
+
+test "retiring an author doesn't bring back an approval that an expiry dropped" {
+  with_node20((Team { ann, bo, cy, .. }) => {
+    _ = decided(bo, "easy", ["runtime /billing node18 until {hour(10)}"], [ann])
+
+    // Ed will own this, but was never called in.
+    if each(false, true) {
+      _ = decided(cy, "easy", ["runtime /billing/pdf/fonts bun"], [ann, bo])
+    }
+
+    id = proposed(cy, "easy", ["runtime /billing/pdf node16"])
+    expect approves(bo, id) == "open"
+
+    // The clock is moved for the last step, so that the job which saves the restart is still
+    // asleep.
+    idle_until(hour(10) - 10s)
+    move_clock(hour(10) + 1ms - Clock.now())
+    before = ann.get("/proposals/{id}")
+    expect send_retire(ann, "cy", "ed").status() == 204
+    after = ann.get("/proposals/{id}")
+    expect after.text_at("status") == "withdrawn"
+    for shown in [before, after] {
+      expect called_in(shown) == ["ann"] and shown.int_at("reviews.size") == 0
+    }
   })
 }
 

@@ -12,7 +12,7 @@ import ./decision_routes { ChoiceView }
 import ./governing_routes { Answer, RulingView }
 import ./heartbeats
 import ./pending { PendingView }
-import ./proposal_views
+import ./proposal_views { ProposalView }
 import ./proposals { Status, Terms }
 import ./restarts
 import ./state { State, database }
@@ -58,6 +58,7 @@ data Plan {
   was_reviewed_as_hard: Bool = false,
   approvers: Set<Text> = Set(),
   objectors: Set<Text> = Set(),
+  last_called_in: Set<Text> = Set(),  // This is set when it's withdrawn or lapses.
 }
 
 data Trip { id: Text, engineer: Text, hours: Set<Int> }
@@ -266,6 +267,7 @@ fn propose(edit state: State, edit model: Model, edit rng: random.Rng, author: S
 }
 
 fn answer(edit state: State, edit model: Model, at: Int, engineer: Str, is_in_favor: Bool) {
+  called_in = model.called_in(at)
   edit plan = model.plans[at]
   change(edit state, engineer, moment(model.hour), (real, tx) => {
     if engineer == plan.author { return workflow.withdraw(edit real, tx, plan.id) }
@@ -274,6 +276,7 @@ fn answer(edit state: State, edit model: Model, at: Int, engineer: Str, is_in_fa
 
   if engineer == plan.author {
     plan.status = :withdrawn
+    plan.last_called_in = called_in
   } else if is_in_favor {
     if plan.objectors.swap_remove(engineer) { plan.quiet_from = model.hour }
     _ = plan.approvers.add(engineer)
@@ -345,6 +348,7 @@ fn retire(edit state: State, edit model: Model, edit rng: random.Rng, leaver: St
     if plan.status is not :open { continue }
     if plan.author == leaver {
       plan.status = :withdrawn
+      plan.last_called_in = before.called_in(at)
     } else if plan.objectors.swap_remove(leaver)
         or plan.approvers.has(leaver)
         or before.called_in(at).has(leaver) {
@@ -367,11 +371,18 @@ fn Model.advance(edit self, hours: Int) {
   @hour += hours
   for at, plan in before.plans {
     if plan.status is not :open { continue }
-    if plan.choices.any(choice => is_over(choice, @hour)) {
-      @plans[at].status = :lapsed
-    } else if before.overlapped(at).any(((entry, _)) => is_over(entry.choice, @hour)) {
+    lapse = @untils.keys()
+      .filter(hour => hour <= @hour and plan.choices.any(it => is_over(it, hour)))
+      .min()
+    last_open = if lapse is some(hour) { hour - 1 } else { @hour }
+    if before.overlapped(at).any(((entry, _)) => is_over(entry.choice, last_open)) {
       @plans[at].quiet_from = @hour
       @plans[at].approvers = Set()
+    }
+
+    if lapse is not none {
+      @plans[at].status = :lapsed
+      @plans[at].last_called_in = Model { ..before, hour: last_open }.called_in(at)
     }
   }
 }
@@ -421,13 +432,20 @@ fn Model.names_of(self, engineers: Set<Text>) -> List<Text> {
   engineers.map(id => @names[id]).sorted()
 }
 
+fn expect_the_same_reviewers(shown: ProposalView, model: Model, plan: Plan, called_in: Set<Text>) {
+  expect shown.required_reviewers.sorted() == model.names_of(called_in)
+  expect shown.reviews.map(it => "{it.stance} {it.engineer}").sorted()
+    == model.names_of(plan.approvers).map(name => "approve {name}")
+      + model.names_of(plan.objectors).map(name => "object {name}")
+}
+
 // What the team is shown of an open proposal.
 fn expect_the_same_review(state: State, team: Members, model: Model, at: Int) {
   plan = model.plans[at]
   shown = proposal_views.view(state, team, plan.id, moment(model.hour))
   called_in = model.called_in(at)
   silent = called_in.difference(plan.approvers).difference(plan.objectors)
-  expect shown.required_reviewers.sorted() == model.names_of(called_in)
+  expect_the_same_reviewers(shown, model, plan, called_in)
   expect shown.waiting_for.sorted() == model.names_of(silent)
   expect shown.away_throughout?.sorted()
     == some(model.names_of(Set.of(silent.keys().filter(it => model.misses(it, plan)))))
@@ -451,10 +469,6 @@ fn expect_the_same_review(state: State, team: Members, model: Model, at: Int) {
     due = state.proposals.get(plan.id)?.wake_at else panic("it would never be woken")
     expect due == end or (due < end and state.heartbeat != some(moment(model.hour)))
   }
-
-  expect shown.reviews.map(it => "{it.stance} {it.engineer}").sorted()
-    == model.names_of(plan.approvers).map(name => "approve {name}")
-      + model.names_of(plan.objectors).map(name => "object {name}")
 
   listed = (shown.overlaps else []).map(
     it => "{it.topic} {it.component} {it.decision} {it.owner} {it.effect} "
@@ -688,8 +702,8 @@ fn expect_the_same(state: State, team: Members, model: Model) {
   in_force = model.log.filter(entry => is_in_force(model.log, entry, model.hour))
   for at, plan in model.plans {
     stored = state.proposals.get(plan.id) else panic("a proposal is lost")
-    expect proposal_views.summary(state, team, plan.id, stored, moment(model.hour)).status
-      == plan.status
+    shown = proposal_views.summary(state, team, plan.id, stored, moment(model.hour))
+    expect shown.status == plan.status
 
     // Only an outage keeps a lapse from being saved.
     expect stored.status() == plan.status
@@ -697,7 +711,7 @@ fn expect_the_same(state: State, team: Members, model: Model) {
     match plan.status {
       :open => expect_the_same_review(state, team, model, at)
       :approved => expect_the_same_decision(state, team, model, at, in_force)
-      :withdrawn | :lapsed => {}
+      :withdrawn | :lapsed => expect_the_same_reviewers(shown, model, plan, plan.last_called_in)
     }
   }
 

@@ -1,3 +1,4 @@
+import ./components { Component }
 import ./proposals { Terms }
 import ./topics { Choice }
 import ./workflow
@@ -42,4 +43,62 @@ test "a lapse that isn't saved yet frees its author's quota, and outlasts their 
   retire(edit state, saved_state.fake_tx("ann", until), "bo", "ann")
   expect state.proposals.get("0")?.status() == some(:lapsed)
   expect state.proposals.get("last")?.status() == some(:withdrawn)
+}
+
+fn tx_at(engineer: Str, hour: Int) -> Tx {
+  saved_state.fake_tx(engineer, Moment.epoch() + 1h * hour)
+}
+
+fn choosing(component: Component, until: Int) -> Terms {
+  choice = Choice { topic: "db", component, value: "pg", until: Moment.epoch() + 1h * until }
+  Terms { title: "A plan", reversal: :easy, choices: [choice] }
+}
+
+type Occasion = withdrawal | author_retires | reviewer_retires | decision | wake | heartbeat
+
+test "however a proposal is closed, it's saved with the reviews and reviewers that it last showed" {
+  var state = State { heartbeat: Moment.epoch() }
+  workflow.propose(edit state, tx_for("ann"), "wide", choosing("/", 99))
+  workflow.review(edit state, tx_for("bo"), "wide", :approve, "")
+  workflow.propose(edit state, tx_for("bo"), "narrow", choosing("/a", each(10, 20, 21, 30)))
+  workflow.review(edit state, tx_for("ann"), "narrow", :approve, "")
+  workflow.propose(edit state, tx_for("cy"), "id", Terms {
+    ..choosing("/a/b", 20),
+    reversal: :hard,
+  })
+
+  workflow.review(edit state, tx_for("bo"), "id", :approve, "")
+  workflow.review(edit state, tx_for("ed"), "id", :object, "")
+
+  // It lapses at hour 20.
+  (occasion, hour): (Occasion, Int) = each(
+    (:withdrawal, 19),
+    (:author_retires, 19),
+    (:author_retires, 22),
+    (:reviewer_retires, 22),
+    (:decision, 22),
+    (:wake, 22),
+    (:heartbeat, 22),
+  )
+
+  stored = state.proposals.get("id") else panic("it's lost")
+  shown = caught_up(state, stored, Moment.epoch() + 19h).round
+  var tx = tx_at("cy", hour)
+  match occasion {
+    :withdrawal => workflow.withdraw(edit state, tx, "id")
+    :author_retires => retire(edit state, tx, "cy", "di")
+    :reviewer_retires => retire(edit state, tx, "ann", "di")
+    :decision => {
+      workflow.propose(edit state, tx_at("di", hour), "rival", choosing("/", 99))
+      for engineer in ["bo", "ann"] {
+        workflow.review(edit state, tx_at(engineer, hour), "rival", :approve, "")
+      }
+    }
+    :wake => workflow.wake(edit state, edit tx, "id")
+    :heartbeat => catch_up(edit state, "id", tx.now)
+  }
+
+  closed = state.proposals.get("id") else panic("it's lost")
+  expect not closed.is_open()
+  expect closed.round.reviewers == shown.reviewers and closed.round.reviews == shown.reviews
 }

@@ -54,6 +54,7 @@ None.
 - A hard repeal also protects each exception that it ended by `replaces_exceptions`. One that found nothing
   left to end protects nothing.
 - A proposal that lapses is closed at its earliest `until`, even if its quiet period ends at that moment.
+- A proposal that's withdrawn or lapses keeps the reviews and required reviewers that it had just before.
 - If several of a proposal's choices end an earlier one, the most specific of them says whether it's
   replaced or repealed.
 - A choice that had already worn down to easy under an earlier version stays easy. To make it hard,

@@ -5,7 +5,7 @@ import ./call_ins { all_are_current, is_current }
 import ./outages { is_interrupted }
 import ./overlaps { Overlap, are_the_overlaps }
 import ./proposals { Closing, Proposal, Status, Terms }
-import ./spans { is_before }
+import ./spans { is_before, last_moment }
 import ./state { State }
 import ./succession { Successors, hands_over }
 
@@ -18,6 +18,7 @@ pub fn restart_overlapping(
   terms: Terms,
   now: Moment,
 ) {
+  proved require identical(earlier.successors, state.successors)
   claim every id: Text { is_kept_or_restarted(old state, state, id, now) }
   claim every id: Text {
     is_dealt_with(earlier, old state, state, id, decision, terms, now)
@@ -36,13 +37,13 @@ pub fn restart_overlapping(
     }
 
     found = overlaps.find(state, proposal.terms, now)
-    if proposal.lapsed(now) is some(lapsed) {
+    if as_lapsed(earlier, proposal, now) is some(lapsed) {
       save(edit state, id, lapsed)
     } else if found.any(overlap => overlap.decision == decision)
         or not proposal.round.span.has(now)
         or overlaps.is_any_ended_by(earlier, proposal.terms, terms, now)
         or not overlaps.undoes_the_same(earlier, state, proposal.terms) {
-      save(edit state, id, restarted(state, proposal, found, now))
+      save(edit state, id, restarted(state, caught_up(earlier, proposal, now), found, now))
     } else {
       prove every name: Text {
         every component: Text {
@@ -108,13 +109,31 @@ pub spec fn is_kept_or_restarted(before: State, after: State, id: Str, now: Mome
     or (before.proposals.row(id) is some(was)
       and was.is_open()
       and after.proposals.row(id) is some(new)
-      and (is_restart(was, new, after.successors, now) or is_lapse(was, new, now)))
+      and (is_restart(was, new, after.successors, now)
+        or is_lapse(was, new, after.successors, now)))
 }
 
-spec fn is_lapse(was: Proposal, new: Proposal, now: Moment) -> Bool {
+spec fn is_lapse(was: Proposal, new: Proposal, successors: Successors, now: Moment) -> Bool {
   new.status() is :lapsed
     and not is_before(now, was.terms.earliest_until())
-    and identical(new, Proposal { ..was, closing: new.closing })
+    and follows_from(was, new, successors, now)
+}
+
+// Whether it's the same proposal, with its round as it was, with a new quiet period or restarted.
+spec fn follows_from(was: Proposal, new: Proposal, successors: Successors, now: Moment) -> Bool {
+  is_renewed = new.round.quiet_from == now
+    and (was.round.cost is :easy or new.round.cost is :hard)
+    and every engineer: Text {
+      review = was.round.reviews.get(engineer)
+      stands = review?.stance == some(:object) and successors.row(engineer) is none
+      new.round.reviews.get(engineer) == review
+        or (new.round.reviews.get(engineer) is none and not stands)
+    }
+
+  new.terms == was.terms
+    and new.author == was.author
+    and new.proposed_at == was.proposed_at
+    and (identical(new.round, was.round) or is_renewed)
 }
 
 spec fn is_restart(was: Proposal, new: Proposal, successors: Successors, now: Moment) -> Bool {
@@ -193,8 +212,9 @@ pub fn caught_up(state: State, proposal: Proposal, now: Moment) -> Proposal {
   }
 
   claim if is_current(state, proposal) { is_current(state, result) }
+  claim follows_from(proposal, result, state.successors, now)
 
-  if proposal.lapsed(now) is some(lapsed) { return lapsed }
+  if as_lapsed(state, proposal, now) is some(lapsed) { return lapsed }
   if proposal.is_open() and is_outdated(state, proposal, now) {
     return restarted(state, proposal, overlaps.find(state, proposal.terms, now), now)
   }
@@ -210,6 +230,19 @@ pub fn caught_up(state: State, proposal: Proposal, now: Moment) -> Proposal {
   } else {
     proposal
   }
+}
+
+// Returns the proposal closed if it has lapsed, with the round that it had just before that.
+pub fn as_lapsed(state: State, proposal: Proposal, now: Moment) -> Proposal? {
+  lapsed = try proposal.lapsed(now)
+  last = last_moment(proposal.terms.earliest_until())
+  if not is_outdated(state, proposal, now) or not is_outdated(state, proposal, last) {
+    return lapsed
+  }
+
+  // No round may be saved as having begun in the past.
+  renewed = restarted(state, lapsed, overlaps.find(state, proposal.terms, last), last)
+  with_new_quiet_period(renewed, now)
 }
 
 // Whether its round was worked out for other overlaps than it has at `now`.
@@ -239,7 +272,7 @@ pub fn retire(edit state: State, tx: Tx, leaver: Str, successor: Str) {
   // Nothing that the leaver proposed can still pass, and nothing that they said still counts.
   claim every id: Text { is_free_of(state, id, leaver) }
 
-  spec before = state
+  before = copy state
   state.successors.insert(leaver, successor)
   prove every other: Proposal {
     if is_current(before, other)
@@ -271,10 +304,11 @@ pub fn retire(edit state: State, tx: Tx, leaver: Str, successor: Str) {
 
     invariant every other: Text { _rest.has(other) or is_free_of(state, other, leaver) }
 
-    if proposal.lapsed(tx.now) is some(lapsed) {
+    if as_lapsed(before, proposal, tx.now) is some(lapsed) {
       save(edit state, id, lapsed)
     } else if proposal.author == leaver {
-      save(edit state, id, Proposal { ..proposal, closing: Closing { at: tx.now, basis: none } })
+      shown = caught_up(before, proposal, tx.now)
+      save(edit state, id, Proposal { ..shown, closing: Closing { at: tx.now, basis: none } })
     } else if proposal.round.reviewers.has(leaver) or proposal.round.reviews.has(leaver) {
       found = overlaps.find(state, proposal.terms, tx.now)
       save(edit state, id, restarted(state, proposal, found, tx.now))
@@ -295,5 +329,5 @@ spec fn is_withdrawn_for(before: State, after: State, id: Str, leaver: Str, now:
     and after.proposals.row(id) is some(new)
     and new.status() is :withdrawn
     and is_before(now, was.terms.earliest_until())
-    and identical(new, Proposal { ..was, closing: new.closing })
+    and follows_from(was, new, after.successors, now)
 }

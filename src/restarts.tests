@@ -102,3 +102,23 @@ test "however a proposal is closed, it's saved with the reviews and reviewers th
   expect not closed.is_open()
   expect closed.round.reviewers == shown.reviewers and closed.round.reviews == shown.reviews
 }
+
+test "a decision doesn't turn easy a proposal that's shown as hard, even before that's saved" {
+  var state = State { heartbeat: Moment.epoch() + 11h }
+  hard = Terms { ..choosing("/", 10), reversal: :hard }
+  workflow.propose(edit state, tx_for("ann"), "hard", hard)
+  for engineer in ["bo", "cy"] {
+    workflow.review(edit state, tx_for(engineer), "hard", :approve, "")
+  }
+
+  workflow.propose(edit state, tx_at("di", 11), "id", choosing("/a", 99))
+
+  // The clock is set back to before the hard choice expired.
+  repeal = Terms { ..hard, choices: [Choice { topic: "db", component: "/", repeal: true }] }
+  workflow.propose(edit state, tx_at("ann", 9), "repeal", repeal)
+  for engineer in ["bo", "cy"] {
+    workflow.review(edit state, tx_at(engineer, 9), "repeal", :approve, "")
+  }
+
+  expect state.open_ids() == ["id"] and state.proposals.get("id")?.round.cost == some(:hard)
+}

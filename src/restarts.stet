@@ -225,6 +225,10 @@ pub fn caught_up(state: State, proposal: Proposal, now: Moment) -> Proposal {
     if renewed.round.cost is :hard { return renewed }
   }
 
+  after_any_outage(state, proposal, now)
+}
+
+pub fn after_any_outage(state: State, proposal: Proposal, now: Moment) -> Proposal {
   if is_interrupted(proposal, state.heartbeat, now) {
     with_new_quiet_period(proposal, now)
   } else {

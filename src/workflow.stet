@@ -8,7 +8,7 @@ import ./call_ins { is_current }
 import ./outages { counted_until, follows_an_outage }
 import ./overlaps
 import ./proposals { Closing, Proposal, Terms }
-import ./restarts { as_lapsed, caught_up, is_stored_open, save }
+import ./restarts { after_any_outage, as_lapsed, caught_up, is_stored_open, save }
 import ./spans { is_before }
 import ./state { State, speaks_for_self }
 
@@ -118,22 +118,23 @@ pub fn review(edit state: State, tx: Tx, id: Str, stance: Stance, comment: Str) 
     other == id or restarts.is_kept_or_restarted(old state, state, other, tx.now)
   }
 
-  var proposal = open_as_stored(state, id, tx.now)
-  if proposal.author == tx.user_id {
+  stored = open_as_stored(state, id, tx.now)
+  if stored.author == tx.user_id {
     fail error.forbidden("you can't review your own proposal", code: "own_proposal")
   }
 
   answer = Review { stance, comment, at: tx.now }
   match stance {
     :approve => {
-      var current = caught_up(state, proposal, tx.now)
-      current.round.record(tx.user_id, answer)
-      settle(edit state, id, current, tx.now)
+      var proposal = caught_up(state, stored, tx.now)
+      proposal.round.record(tx.user_id, answer)
+      settle(edit state, id, proposal, tx.now)
     }
 
     // An objection outlasts any restart and decides the verdict. So neither is worked out, since
     // there may be no memory for that.
     :object => {
+      var proposal = after_any_outage(state, stored, tx.now)
       proposal.round.record(tx.user_id, answer)
       proposal.wake_at = none
       save(edit state, id, proposal)

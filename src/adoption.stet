@@ -52,7 +52,8 @@ pub fn enact(edit state: State, id: Str, decision: Proposal, now: Moment) {
     if is_current(before, other)
         and other.round.span.has(now)
         and state.is_clear_of(other.terms, id, now)
-        and are_all_spared(before, other.terms, decision.terms, now) {
+        and are_all_spared(before, other.terms, decision.terms, now)
+        and overlaps.has_same_repeals(before, state, other.terms) {
       is_current(state, other)
     }
   } by {

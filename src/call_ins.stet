@@ -2,7 +2,9 @@
 // These proofs show that its reviewers and its cost are still right by then. None of this runs.
 import ./adoption { is_adoption, overlaps_stay }
 import ./approval { Cost }
-import ./overlaps { Overlap, are_all_spared, are_the_overlaps, has_clash, is_steady }
+import ./overlaps {
+  Overlap, are_all_spared, are_the_overlaps, has_clash, has_same_repeals, is_steady,
+}
 import ./proposals { Proposal, Terms }
 import ./spans { Span, is_before }
 import ./state { State }
@@ -79,7 +81,7 @@ proof fn same_clashes_need_the_same(
     }
   }
 
-  require is_right_at(before, proposal, now)
+  require has_same_repeals(before, after, proposal.terms), is_right_at(before, proposal, now)
   claim is_right_at(after, proposal, then)
 
   prove every clash: Clash {
@@ -117,6 +119,7 @@ spec fn has_cost(state: State, terms: Terms, cost: Cost, now: Moment) -> Bool {
   }
 
   are_closed
+    and overlaps.are_repeals_closed(state, terms.choices)
     and (cost is :hard
       or not (terms.reversal is :hard or any clash: Clash {
         has_clash(state, terms, clash, now) and undoes_a_hard_one(state, clash)
@@ -192,6 +195,7 @@ pub spec fn keeps_proposals(before: State, after: State) -> Bool {
 // A change that approves nothing and retires nobody leaves every round current.
 pub proof fn survives_an_edit(before: State, after: State) {
   claim if identical(after.topics, before.topics)
+      and identical(after.replacements, before.replacements)
       and identical(after.successors, before.successors)
       and keeps_proposals(before, after) {
     every proposal: Proposal {
@@ -213,7 +217,7 @@ pub proof fn survives_a_decision(
   require keeps_proposals(before, after),
     is_current(before, proposal),
     after.is_clear_of(proposal.terms, id, now)
-  require is_before(now, terms.earliest_until())
+  require is_before(now, terms.earliest_until()), has_same_repeals(before, after, proposal.terms)
   require proposal.round.span.has(now), are_all_spared(before, proposal.terms, terms, now)
   claim is_current(after, proposal)
 
@@ -233,7 +237,8 @@ pub proof fn survives_a_decision(
 // And so does retiring someone who is neither its author nor a required reviewer.
 pub proof fn survives_a_retirement(before: State, after: State, leaver: Str, proposal: Proposal) {
   require hands_over(before.successors, after.successors, leaver),
-    identical(after.topics, before.topics)
+    identical(after.topics, before.topics),
+    identical(after.replacements, before.replacements)
   require keeps_proposals(before, after), is_current(before, proposal)
   require proposal.author != leaver, not proposal.round.reviewers.has(leaver)
   claim is_current(after, proposal)

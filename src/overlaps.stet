@@ -79,22 +79,33 @@ pub fn hard_repeal_undone_by(state: State, choice: Choice) -> Text? {
 }
 
 // Whether one of the choices would undo a repeal in `decision`, and that was reviewed as hard.
-pub spec fn undoes(state: State, choices: [Choice], decision: Str) -> Bool {
-  state.proposals.row(decision)?.round.cost == some(:hard) and any choice in choices {
-    state.repeal_undone_by(choice) is some(repeal) and repeal == decision
-  }
+pub spec fn undoes(state: State, choices: [Choice], decision: Text) -> Bool {
+  state.proposals.row(decision)?.round.cost == some(:hard)
+    and any choice in choices { state.is_undone_by(decision, choice) }
 }
 
 pub spec fn are_repeals_closed(state: State, choices: [Choice]) -> Bool {
   every choice in choices {
-    if state.repeal_undone_by(choice) is some(repeal) {
-      state.proposals.row(repeal) is some(decision) and not decision.is_open()
+    every repeal: Text {
+      if state.is_undone_by(repeal, choice) {
+        state.proposals.row(repeal) is some(decision) and not decision.is_open()
+      }
     }
   }
 }
 
 pub fn undoes_the_same(before: State, after: State, terms: Terms) -> Bool {
+  claim if result { has_same_repeals(before, after, terms) }
+
   terms.choices.all(choice => before.repeal_undone_by(choice) == after.repeal_undone_by(choice))
+}
+
+pub spec fn has_same_repeals(before: State, after: State, terms: Terms) -> Bool {
+  every choice in terms.choices {
+    every repeal: Text {
+      before.is_undone_by(repeal, choice) == after.is_undone_by(repeal, choice)
+    }
+  }
 }
 
 // Notes each decision that `choices` overlap, and whether it would lose ground. This copies no
@@ -374,5 +385,31 @@ pub proof fn nobody_is_overridden_unasked(
     } by {
       topics.nothing_is_overridden_quietly(topic, terms.choices_on(name), id, component, now, later)
     }
+  }
+}
+
+// If a hard repeal ended the last ruling for a topic and component, then a proposal of any value
+// there is hard, and calls in the repeal's owner, unless they're the author.
+pub proof fn no_hard_repeal_is_undone_unasked(
+  state: State,
+  terms: Terms,
+  author: Text,
+  now: Moment,
+  choice: Choice,
+  repeal: Text,
+) {
+  require terms.choices.has(choice), state.is_undone_by(repeal, choice)
+  claim if state.proposals.row(repeal) is some(earlier)
+      and earlier.round.cost is :hard
+      and find(state, terms, now) returns found
+      and new_round(author, terms.reversal, found, now) returns round {
+    round.cost is :hard and any owner: Text {
+      is_owner(state.successors, earlier.author, owner)
+        and (owner == author or round.reviewers.has(owner))
+    }
+  }
+
+  prove if state.proposals.row(repeal)?.round.cost == some(:hard) {
+    has_clash(state, terms, Clash { decision: repeal, loses_ground: true }, now)
   }
 }

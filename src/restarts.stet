@@ -6,7 +6,7 @@ import ./outages { is_interrupted }
 import ./overlaps { Overlap, are_the_overlaps }
 import ./proposals { Closing, Proposal, Status, Terms }
 import ./spans { is_before, last_moment }
-import ./state { State }
+import ./state { State, speaks_for_self }
 import ./succession { Successors, hands_over }
 
 // Restarts the review of each open proposal that overlaps a new decision, or that overlapped a
@@ -93,7 +93,8 @@ spec fn is_dealt_with(
       or (identical(before.proposals.row(id), some(proposal))
         and proposal.round.span.has(now)
         and before.is_clear_of(proposal.terms, decision, now)
-        and overlaps.are_all_spared(earlier, proposal.terms, terms, now))
+        and overlaps.are_all_spared(earlier, proposal.terms, terms, now)
+        and overlaps.has_same_repeals(earlier, before, proposal.terms))
   }
 }
 
@@ -111,6 +112,16 @@ pub spec fn is_kept_or_restarted(before: State, after: State, id: Str, now: Mome
       and after.proposals.row(id) is some(new)
       and (is_restart(was, new, after.successors, now)
         or is_lapse(was, new, after.successors, now)))
+}
+
+// Neither a restart nor a lapse forges a review, or drops an objection that stands.
+pub proof fn nobody_is_spoken_for(before: State, after: State, engineer: Str, now: Moment) {
+  claim every id: Text {
+    if is_kept_or_restarted(before, after, id, now)
+        and not identical(after.proposals.row(id), before.proposals.row(id)) {
+      speaks_for_self(after, engineer, before.proposals.row(id), after.proposals.row(id))
+    }
+  }
 }
 
 spec fn is_lapse(was: Proposal, new: Proposal, successors: Successors, now: Moment) -> Bool {

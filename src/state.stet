@@ -9,6 +9,7 @@ import ./notice { gives_time_to_answer }
 import ./outages { counted_until, follows_an_outage, needs_a_restart }
 import ./overlaps
 import ./proposals { Proposal, Status, Terms }
+import ./restarts
 import ./spans { earliest, is_before }
 import ./succession
 import ./topics { Choice, Clash, Ending, Ruling, Topic }
@@ -75,7 +76,7 @@ pub type RulingKey = (Text, Text, Text)
 
 pub data ReplacementIndexes {
   by_topic: store.Index<(Text, Int, Moment, u8)>,
-  by_component: store.Index<(Text, Text, Int, Moment, u8)>,
+  by_component: store.Index<(Text, Text, Int, Moment, u8, Text)>,
 }
 
 pub ReplacementIndexes is store.Indexes<RulingKey, Replacement> {
@@ -86,7 +87,7 @@ pub ReplacementIndexes is store.Indexes<RulingKey, Replacement> {
     @by_topic.add((key.0, rank, at, if ended is :expired { 0 } else { 1 }))
 
     // Only rows from earlier versions can tie here, and then it's safer to put a repeal last.
-    @by_component.add((key.0, key.1, rank, at, if ended is :repealed { 1 } else { 0 }))
+    @by_component.add((key.0, key.1, rank, at, if ended is :repealed { 1 } else { 0 }, key.2))
   }
 }
 
@@ -129,19 +130,63 @@ pub fn State.replacement(self, key: RulingKey, now: Moment) -> Replacement? {
   @replacements.get(key) else expiry(try @ruling(name, component), now)
 }
 
-// Returns the repeal that this choice would undo, whether easy or hard. That's the decision that
-// repealed the last ruling for just its topic and component, if the choice has a value.
+// Returns the repeal that this choice would undo, whether easy or hard.
 pub fn State.repeal_undone_by(self, choice: Choice) -> Text? {
+  claim every repeal: Text { (result == some(repeal)) == @is_undone_by(repeal, choice) }
+
   if choice.repeal { return none }
-  repeal = try last_repeal(@replacements, choice.topic, choice.component)
-  if @ruling(choice.topic, choice.component) is none { repeal } else { none }
+  last = try last_repeal(@replacements, choice.topic, choice.component)
+  if @ruling(choice.topic, choice.component) is none { last } else { none }
 }
 
-// Returns the decision behind this topic and component's latest record, if that's of a repeal.
-fn last_repeal(ended: Replacements, name: Str, component: Str) -> Text? {
+// Whether the choice has a value, and `repeal` repealed the last ruling for just its component.
+pub spec fn State.is_undone_by(self, repeal: Text, choice: Choice) -> Bool {
+  not choice.repeal
+    and @topics.row(choice.topic)?.rulings.has(choice.component) != some(true)
+    and ends_in_repeal(@replacements, choice.topic, choice.component, repeal)
+}
+
+fn last_repeal(ended: Replacements, name: Text, component: Text) -> Text? {
+  claim every repeal: Text {
+    (result == some(repeal)) == ends_in_repeal(ended, name, component, repeal)
+  }
+
   rows = ended.all_by(it => it.by_component).under((name, component)).reversed()
-  [last] = rows.limit(1).values() else return none
+  latest = rows.limit(1).to_list()
+  prove every other: Text {
+    if ended.row((name, component, other)) is not none { not latest.is_empty() }
+  }
+
+  [(key, last)] = latest else return none
+  prove key.0 == name and key.1 == component
+  prove ended.row((name, component, key.2)) == some(last)
+  prove is_latest(ended, name, component, key.2, last)
   if last.ended is :repealed { last.by } else { none }
+}
+
+spec fn ends_in_repeal(ended: Replacements, name: Text, component: Text, repeal: Text) -> Bool {
+  opaque
+  any decision: Text {
+    ended.row((name, component, decision)) is some(last)
+      and last.ended is :repealed
+      and last.by == some(repeal)
+      and is_latest(ended, name, component, decision, last)
+  }
+}
+
+spec fn is_latest(
+  ended: Replacements,
+  name: Text,
+  component: Text,
+  decision: Text,
+  last: Replacement,
+) -> Bool {
+  every other: Text {
+    if ended.row((name, component, other)) is some(row) {
+      (row.rank, row.at, row.ended is :repealed, other)
+        <= (last.rank, last.at, last.ended is :repealed, decision)
+    }
+  }
 }
 
 // Returns `replacements`, along with the expired rulings that this topic still holds. Copying a
@@ -257,6 +302,7 @@ pub State is saved_state.Stored {
     cost_rule = tx.keeps_rule("a proposal that was reviewed as hard stays hard", stays_hard)
     proved require cost_rule
 
+    proof restarts.nobody_is_spoken_for(before, after, tx.user_id, tx.now)
     is_own = proposals.all_changes(
       before.proposals,
       (_, was, now) => speaks_for_self(after, tx.user_id, was, now),

@@ -1,7 +1,8 @@
 # Notes
 
 ## Open questions about the spec
-None.
+- **Is memory that's too full to save any objection an outage?** Taken as yes, since quiet periods would
+  otherwise run while objections are refused (rule 18). README.md says when that happens.
 
 ## Rules that must always hold
 1. When I ask what governs a component, each topic has at most one answer.

@@ -44,6 +44,9 @@ A reply always shows the comment as it was saved. Two limits remain:
   start with a lower `STET_MEMORY` can also pass. Objections may then get 507, so that counts as an outage. As
   with any outage, one of under an hour may leave quiet periods as they were, so send the objection again.
 
+An ended choice takes up to 60% more memory than in the versions that didn't protect repeals. So if memory is
+nearly full, raise `STET_MEMORY` before you upgrade from one of those.
+
 ## How a choice ends
 **By repeal.** Propose `{"topic": "runtime", "component": "/billing", "repeal": true}`, with no `value` or
 `until`. It gets 409 unless a choice is in force for exactly that topic and component. Once approved, it
@@ -147,6 +150,9 @@ is only tested.
   required reviewer, unless they're the author. If that decision was reviewed as hard, so is the
   proposal (3, 4, 12), even if it's a repeal (15). The same goes for the decision that's due to govern at
   any later time, as when an exception to it would be prolonged (14).
+- If a topic and component have no stored choice, and their latest record is of a hard repeal, then a proposal of
+  any value there is hard, and calls in the repeal's owner unless they're the author (20). That the records are
+  in the right order, and which are marked as repealed, is only tested.
 - An approval that was given before a decision passed never counts toward overriding it (3).
 - If approving an open proposal now would change what governs a component, it's pending there, and is
   counted in `pending_count` (17). Nothing is pending once it's approved, is withdrawn or lapses.
@@ -165,10 +171,11 @@ is only tested.
 
 **Proved of every route and job,** and also checked before each change is saved (`State.rules`):
 - A proposal is never reworded or removed, and never changes once it's closed (7).
+- A proposal that has been saved as hard stays hard, so silence never approves it (19).
 - Nobody answers in another's name, or takes back the objection or proposal of someone who hasn't left (6).
 - A proposal can only be approved or withdrawn before its earliest `until`, and never lapses before then.
 - An approval has the verdict that it needs (4, 5, 6).
-- An approval has the reviewers and the cost that its overlaps call for at that moment (3, 12, 14, 15).
+- An approval has at least the reviewers and the cost that its overlaps call for at that moment (3, 12, 14, 15).
   This is proved for data that began on a new server. For what an earlier version saved, it's only checked.
 - A quiet period is never backdated, and begins again when a reviewer is added or an objection is
   lifted. So silence only approves a proposal that has had no objection, and has been waiting for
@@ -189,6 +196,11 @@ doesn't reuse a key. The proofs above rely on these checks.
   repeals, expiries, outages, retirements and absences that end early, are played against a plain model.
   After each step they compare who is called in, the overlaps, the quiet periods, `/expiring`, what's pending,
   and what the public is told of governing choices, exceptions and ended ones.
+- The order of ended choices, and that a withdrawn or lapsed proposal keeps the reviews that it last showed.
+- That an objection is saved with memory full, and that memory past the store's reserve is an outage (18).
+- That a proposal which turns hard because the clock was set back is saved as that (19). The next heartbeat
+  does it, so it can turn easy again if the clock catches up before one is saved.
+- That `/governing` refuses a token that it doesn't know (21), and shows a stranger nothing that's pending (22).
 - Which choice a repeal widens, the word in `ended`, and that an expiry restarts only the reviews that
   overlapped it. That each route goes by the present time, so that an expiry or a lapse shows after a stop,
   or with the disk or memory full (13).
@@ -198,7 +210,7 @@ doesn't reuse a key. The proofs above rely on these checks.
 - That a stop, or a full, failing or hung disk, leaves a gap between heartbeats, that an idle server
   leaves none, and that the new quiet period begins as the outage ends (11). That heartbeats go on with
   memory full has only been tried by hand.
-- What the first start does to the open proposals that an earlier version saved (11, 12).
+- What the first start does to the open proposals that an earlier version saved (11, 12, 20).
 - That `/governing` and `/replaced` tell a stranger nothing about unapproved proposals, reviews or
   absences (9). The server is run with and without each secret, and its public replies are compared. How
   long they take isn't.
@@ -206,4 +218,5 @@ doesn't reuse a key. The proofs above rely on these checks.
 - The spelling of names, the inbox and the other replies, sign-in, races, crashes and disk faults.
 - The limits. The scripts in test/ run the built server with full topics and the longest texts, with the
   deepest components, and with its memory full, when objections and absences still have to be saved.
-  slow/mass_expiry.py, which is run by hand, repeals 5,000 choices at once and lets 5,000 more expire.
+  Those in slow/ are run by hand. One repeals 5,000 choices at once and lets 5,000 more expire, and the other
+  undoes a hard repeal after 180,000 choices have ended.

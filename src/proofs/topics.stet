@@ -125,10 +125,5 @@ proof fn is_still_narrowed(
     if topic.is_displaced_at(choice, source, now, at) {
       other.is_displaced_at(choice, source, then, if at == now { then } else { max(at, then) })
     }
-  } by {
-    later = if at == now { then } else { max(at, then) }
-    if other.source(choice.component, later) is some(nearest) {
-      prove other.is_narrowed_by(choice, nearest, then)
-    }
   }
 }

@@ -173,7 +173,7 @@ test "only a hard repeal calls in its present owner, and only for exactly its co
   })
 }
 
-test "an open proposal starts again when a hard repeal ends the choice there, even as an exception" {
+test "a review starts again when a hard repeal ends the choice there, even as an exception" {
   with_team((Team { ann, bo, cy, di, ed }) => {
     _ = decided(di, "easy", ["db / pg"], [bo])
     _ = decided(ann, "easy", ["db /billing mongo"], [di])

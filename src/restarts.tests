@@ -123,7 +123,7 @@ test "a decision doesn't turn easy a proposal that's shown as hard, even before 
   expect state.open_ids() == ["id"] and state.proposals.get("id")?.round.cost == some(:hard)
 }
 
-test "an objection that follows an outage saves the new quiet period, which absences are judged by" {
+test "an objection after an outage saves the new quiet period, which absences are judged by" {
   var state = State { heartbeat: Moment.epoch() }
   workflow.propose(edit state, tx_for("ann"), "id", choosing("/", 99))
   workflow.review(edit state, tx_at("bo", 50), "id", :object, "")

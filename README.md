@@ -148,16 +148,16 @@ is only tested.
   owner, however many people have retired in between.
 - If a proposal would change what governs any component, the owner of what governs it now is a
   required reviewer, unless they're the author. If that decision was reviewed as hard, so is the
-  proposal (3, 4, 12), even if it's a repeal (15). The same goes for the decision that's due to govern at
-  any later time, as when an exception to it would be prolonged (14).
+  proposal (3, 4, 11), even if it's a repeal (11). The same goes for the decision that's due to govern at
+  any later time, as when an exception to it would be prolonged (3).
 - If a topic and component have no stored choice, and their latest record is of a hard repeal, then a proposal of
-  any value there is hard, and calls in the repeal's owner unless they're the author (20). That the records are
+  any value there is hard, and calls in the repeal's owner unless they're the author (12). That the records are
   in the right order, and which are marked as repealed, is only tested.
 - An approval that was given before a decision passed never counts toward overriding it (3).
 - If approving an open proposal now would change what governs a component, it's pending there, and is
-  counted in `pending_count` (17). Nothing is pending once it's approved, is withdrawn or lapses.
+  counted in `pending_count` (15). Nothing is pending once it's approved, is withdrawn or lapses.
 - `governing` and `exceptions` only name decisions that made a choice there, and never a pending
-  proposal (16). The values that they show, and `exception_to`, are only tested.
+  proposal (14). The values that they show, and `exception_to`, are only tested.
 - Retiring someone leaves no open proposal of theirs, and no review of theirs on an open one.
 - Whoever has room in their own quota can record anyone's absence, and that uses nobody else's (5).
 - A proposal's *verdict*, which is whether it may be approved, follows the table in "How it decides". So
@@ -167,23 +167,23 @@ is only tested.
   and one of up to 55 minutes changes nothing. An expiry, a lapse or an upgrade in that gap has its usual effect.
 - A review of someone else's open proposal is accepted until it lapses, and its stance is recorded. An
   objection leaves the proposal open (6).
-- `/decisions/:id`, including its 404, doesn't depend on any unapproved proposal, review or absence (9).
+- `/decisions/:id`, including its 404, doesn't depend on any unapproved proposal, review or absence (8).
 
 **Proved of every route and job,** and also checked before each change is saved (`State.rules`):
 - A proposal is never reworded or removed, and never changes once it's closed (7).
-- A proposal that has been saved as hard stays hard, so silence never approves it (19).
+- A proposal that has been saved as hard stays hard, so silence never approves it (4).
 - Nobody answers in another's name, or takes back the objection or proposal of someone who hasn't left (6).
 - A proposal can only be approved or withdrawn before its earliest `until`, and never lapses before then.
 - An approval has the verdict that it needs (4, 5, 6).
-- An approval has at least the reviewers and the cost that its overlaps call for at that moment (3, 12, 14, 15).
+- An approval has at least the reviewers and the cost that its overlaps call for at that moment (3, 11).
   This is proved for data that began on a new server. For what an earlier version saved, it's only checked.
 - A quiet period is never backdated, and begins again when a reviewer is added or an objection is
   lifted. So silence only approves a proposal that has had no objection, and has been waiting for
-  each silent reviewer, for the last 72 hours by the server's clock (8).
+  each silent reviewer, for the last 72 hours by the server's clock (5).
 - Silence never approves a proposal if a gap of over 55 minutes between heartbeats began in its quiet
-  period (11). This holds from the first heartbeat on, if the clock isn't set back.
+  period (10). This holds from the first heartbeat on, if the clock isn't set back.
 - An approval carries out all of its choices, and nothing else but an expiry changes what's in force (2, 7).
-- A choice that has ended stays on record, and that record never changes. None is recorded as ended early (2).
+- A choice that has ended stays on record, and that record never changes. None is recorded as ended early (7).
 - Only its engineer ends an absence, and the part that has passed stays (5).
 - Only an admin hands someone's decisions to a successor, and that's final.
 
@@ -197,24 +197,24 @@ doesn't reuse a key. The proofs above rely on these checks.
   After each step they compare who is called in, the overlaps, the quiet periods, `/expiring`, what's pending,
   and what the public is told of governing choices, exceptions and ended ones.
 - The order of ended choices, and that a withdrawn or lapsed proposal keeps the reviews that it last showed.
-- That an objection is saved with memory full, and that memory past the store's reserve is an outage (18).
-- That a proposal which turns hard because the clock was set back is saved as that (19). The next heartbeat
+- That an objection is saved with memory full, and that memory past the store's reserve is an outage (17).
+- That a proposal which turns hard because the clock was set back is saved as that (4). The next heartbeat
   does it, so it can turn easy again if the clock catches up before one is saved.
-- That `/governing` refuses a token that it doesn't know (21), and shows a stranger nothing that's pending (22).
+- That `/governing` refuses a token that it doesn't know (16), and shows a stranger nothing that's pending (8).
 - Which choice a repeal widens, the word in `ended`, and that an expiry restarts only the reviews that
   overlapped it. That each route goes by the present time, so that an expiry or a lapse shows after a stop,
   or with the disk or memory full (13).
 - The order of `pending`, its entries' fields and its limit. That it has the choices inside the component,
   and none from elsewhere or twice. That `/governing` gives the team all that's found, and pages a topic
-  that's only pending (17).
+  that's only pending (15).
 - That a stop, or a full, failing or hung disk, leaves a gap between heartbeats, that an idle server
-  leaves none, and that the new quiet period begins as the outage ends (11). That heartbeats go on with
+  leaves none, and that the new quiet period begins as the outage ends (10). That heartbeats go on with
   memory full has only been tried by hand.
-- What the first start does to the open proposals that an earlier version saved (11, 12, 20).
+- What the first start does to the open proposals that an earlier version saved (10, 11, 12).
 - That `/governing` and `/replaced` tell a stranger nothing about unapproved proposals, reviews or
-  absences (9). The server is run with and without each secret, and its public replies are compared. How
+  absences (8). The server is run with and without each secret, and its public replies are compared. How
   long they take isn't.
-- That only signed-in engineers propose and review, and that a leaver or a retired admin is kept out (10).
+- That only signed-in engineers propose and review, and that a leaver or a retired admin is kept out (9).
 - The spelling of names, the inbox and the other replies, sign-in, races, crashes and disk faults.
 - The limits. The scripts in test/ run the built server with full topics and the longest texts, with the
   deepest components, and with its memory full, when objections and absences still have to be saved.

@@ -1,5 +1,8 @@
+import json
 import server/scenarios { wait }
-import ./scenes { Team, decided, goes_away, proposed, status_of, with_team }
+import ./scenes {
+  Team, decided, goes_away, hour, idle_until, proposed, replacing_bos_choice, status_of, with_team,
+}
 
 with scenarios
 
@@ -54,5 +57,18 @@ test "an absence's times are shown in RFC 3339, even if they're outside its year
     shown = ann.get("/absences")
     expect shown.text_at("items.0.until") == "9999-12-31T23:59:59.999Z"
     expect shown.text_at("items.0.from") == "0000-01-01T00:00:00.000Z"
+  })
+}
+
+test "an absence that's recorded afterward doesn't undo an approval" {
+  with_team((Team { ann, bo, cy, .. }) => {
+    id = replacing_bos_choice(ann, bo)
+    idle_until(hour(73))
+    absence = json.object().put("engineer", "bo").put("from", hour(-1)).put("until", hour(100))
+    expect cy.post("/absences", absence.finish()).status() == 201
+
+    idle_until(hour(74))
+    expect ann.get("/proposals/{id}").text_at("approved_by") == "silence"
+    expect ann.get("/governing?component=/").text_at("items.0.governing.value") == "text"
   })
 }

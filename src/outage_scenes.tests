@@ -60,6 +60,19 @@ test "neither a short stop nor a lack of requests is an outage" {
   })
 }
 
+test "short outages don't add up" {
+  set_time_limit(120s)
+  with_team((Team { ann, bo, .. }) => {
+    id = replacing_bos_choice(ann, bo)
+    for _ in 0..90 {
+      stop_for(50m)
+      wait(1s)
+    }
+
+    expect status_of(ann, id) == "approved"
+  })
+}
+
 test "a stop of two hours is followed by a full quiet period" {
   with_team((Team { ann, bo, .. }) => {
     id = replacing_bos_choice(ann, bo)

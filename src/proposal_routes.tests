@@ -1,5 +1,9 @@
-import server/scenarios { anonymous }
-import ./scenes { add_engineer, approves, decided, proposed, signed_in, terms, with_server }
+import json
+import server/scenarios { anonymous, kill, start }
+import ./scenes {
+  Team, add_engineer, approves, decided, hour, idle_until, proposed, signed_in, terms, with_server,
+  with_team,
+}
 
 with scenarios
 
@@ -75,5 +79,36 @@ test "a topic that open proposals took past its limit can change, but can't grow
     expect bo.post("/proposals", exchange("/1", "/z")).status() == 409
     _ = decided(bo, "easy", ["db /1 mysql"], [ann])
     expect bo.post("/proposals", exchange("/", "/z")).status() == 201
+  })
+}
+
+test "an idempotency key outlasts a kill, and lasts for a day" {
+  with_team((Team { bo, .. }) => {
+    retrying = bo.with_header("idempotency-key", "once")
+    id = proposed(retrying, "easy", ["db / pg"])
+    kill()
+    start([])
+
+    idle_until(hour(23))
+    expect proposed(retrying, "easy", ["db / pg"]) == id
+    expect bo.get("/proposals").int_at("items.size") == 1
+    idle_until(hour(26))
+    expect proposed(retrying, "easy", ["db / pg"]) != id
+  })
+}
+
+test "the limits on a title and a comment count characters, and not bytes" {
+  with_team((Team { bo, cy, .. }) => {
+    for (length, status) in [(200, 201), (201, 400)] {
+      titled = terms("easy", ["lint / ruff"]).replace("A plan", "é".repeat(length))
+      expect bo.post("/proposals", titled).status() == status
+    }
+
+    id = proposed(bo, "easy", ["db / pg"])
+    for (length, status, reviews) in [(2_001, 400, 0), (2_000, 200, 1)] {
+      objection = json.object().put("stance", "object").put("comment", "é".repeat(length))
+      expect cy.put("/proposals/{id}/review", objection.finish()).status() == status
+      expect bo.get("/proposals/{id}").int_at("reviews.size") == reviews
+    }
   })
 }

@@ -199,3 +199,28 @@ test "a hard repeal isn't overlapped once a later choice there has expired" {
     expect shown.text_at("reviewed_as") == "easy" and effects(shown).is_empty()
   })
 }
+
+test "a hard repeal that found nothing left to end protects nothing" {
+  with_team((Team { ann, bo, cy, di, .. }) => {
+    _ = decided(ann, "easy", ["db /billing mongo until {hour(10)}"], [bo])
+    repeal = proposed(bo, "hard", ["db /billing repeal"])
+    idle_for(11h)
+    expect approves(ann, repeal) == "open" and approves(cy, repeal) == "approved"
+
+    shown = di.post("/proposals", terms("easy", ["db /billing pg"]))
+    expect shown.text_at("reviewed_as") == "easy" and effects(shown).is_empty()
+    history = anonymous().get("/replaced?topic=db&component=/billing")
+    expect history.int_at("items.size") == 1 and history.text_at("items.0.value") == "mongo"
+    expect history.text_at("items.0.ended") == "expired"
+  })
+}
+
+test "undoing a repeal changes neither its status nor that of what it repealed" {
+  with_team((Team { ann, bo, cy, di, .. }) => {
+    first = decided(ann, "hard", ["db /billing mongo"], [bo, cy])
+    repeal = decided(bo, "easy", ["db /billing repeal"], [ann, cy])
+    _ = decided(di, "easy", ["db /billing mongo"], [bo, cy])
+    expect anonymous().get("/decisions/{repeal}").text_at("status") == "in_force"
+    expect anonymous().get("/decisions/{first}").text_at("status") == "replaced"
+  })
+}

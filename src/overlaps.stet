@@ -322,94 +322,3 @@ pub spec fn are_the_overlaps(state: State, terms: Terms, found: [Overlap], now: 
       and is_owner(state.successors, decision.author, overlap.owner)
   }
 }
-
-// Returns a round that nobody has answered yet. Undoing part of a decision that was reviewed as
-// hard is itself hard, whatever cost either author has stated.
-pub fn new_round(author: Str, stated: Cost, overlaps: [Overlap], now: Moment) -> Round {
-  claim every overlap in overlaps {
-    overlap.owner == author or result.reviewers.has(overlap.owner)
-  }
-
-  claim every reviewer in result.reviewers {
-    reviewer != author and any overlap in overlaps { overlap.owner == reviewer }
-  }
-
-  claim (result.cost is :hard)
-    == (stated is :hard
-      or any overlap in overlaps { overlap.reviewed_as is :hard and overlap.loses_ground })
-
-  var reviewers = List<Text>()
-  for overlap in overlaps {
-    if overlap.owner != author { reviewers.push_unique(overlap.owner) }
-  }
-
-  undoes_a_hard_one = overlaps.any(overlap => overlap.reviewed_as is :hard and overlap.loses_ground)
-  cost: Cost = if undoes_a_hard_one { :hard } else { stated }
-  Round { cost, quiet_from: now, reviewers, heeds_repeals: true }
-}
-
-// If a proposal would change what governs any component, now or at any `later` time, the owner of
-// the decision that's due to govern it then is called in, unless they're the author. If that
-// decision was reviewed as hard, so is the proposal. This covers repealing it, and prolonging an
-// exception to it, and doesn't depend on what counts as an overlap.
-pub proof fn nobody_is_overridden_unasked(
-  state: State,
-  terms: Terms,
-  author: Text,
-  now: Moment,
-  later: Moment,
-  name: Text,
-  component: Component,
-) {
-  require now <= later
-  claim if state.topics.row(name) is some(topic)
-      and topic.source(component, later) is some(source)
-      and find(state, terms, now) returns found
-      and new_round(author, terms.reversal, found, now) returns round {
-    every id: Text {
-      topics.still_governs(topic, topic.adopting(terms.choices_on(name), id, now), component, later)
-        or (state.proposals.row(topic.rulings[source].decision) is some(earlier)
-          and (earlier.round.cost is :easy or round.cost is :hard)
-          and any owner: Text {
-            is_owner(state.successors, earlier.author, owner)
-              and (owner == author or round.reviewers.has(owner))
-          })
-    }
-  }
-
-  if state.topics.row(name) is some(topic) and topic.source(component, later) is some(source) {
-    prove every id: Text {
-      topics.still_governs(topic, topic.adopting(terms.choices_on(name), id, now), component, later)
-        or state.clash(terms, name, source, now)
-          == some(Clash { decision: topic.rulings[source].decision, loses_ground: true })
-    } by {
-      topics.nothing_is_overridden_quietly(topic, terms.choices_on(name), id, component, now, later)
-    }
-  }
-}
-
-// If a hard repeal ended the last ruling for a topic and component, then a proposal of any value
-// there is hard, and calls in the repeal's owner, unless they're the author.
-pub proof fn no_hard_repeal_is_undone_unasked(
-  state: State,
-  terms: Terms,
-  author: Text,
-  now: Moment,
-  choice: Choice,
-  repeal: Text,
-) {
-  require terms.choices.has(choice), state.is_undone_by(repeal, choice)
-  claim if state.proposals.row(repeal) is some(earlier)
-      and earlier.round.cost is :hard
-      and find(state, terms, now) returns found
-      and new_round(author, terms.reversal, found, now) returns round {
-    round.cost is :hard and any owner: Text {
-      is_owner(state.successors, earlier.author, owner)
-        and (owner == author or round.reviewers.has(owner))
-    }
-  }
-
-  prove if state.proposals.row(repeal)?.round.cost == some(:hard) {
-    has_clash(state, terms, Clash { decision: repeal, loses_ground: true }, now)
-  }
-}

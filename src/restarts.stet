@@ -5,6 +5,7 @@ import ./call_ins { all_are_current, is_current }
 import ./outages { is_interrupted }
 import ./overlaps { Overlap, are_the_overlaps }
 import ./proposals { Closing, Proposal, Status, Terms }
+import ./rounds { is_restart, with_new_round }
 import ./spans { is_before, last_moment }
 import ./state { State, speaks_for_self }
 import ./succession { Successors, hands_over }
@@ -43,7 +44,7 @@ pub fn restart_overlapping(
         or not proposal.round.span.has(now)
         or overlaps.is_any_ended_by(earlier, proposal.terms, terms, now)
         or not overlaps.undoes_the_same(earlier, state, proposal.terms) {
-      save(edit state, id, restarted(state, caught_up(earlier, proposal, now), found, now))
+      save(edit state, id, with_new_round(state, caught_up(earlier, proposal, now), found, now))
     } else {
       prove every name: Text {
         every component: Text {
@@ -147,20 +148,6 @@ spec fn follows_from(was: Proposal, new: Proposal, successors: Successors, now: 
     and (identical(new.round, was.round) or is_renewed)
 }
 
-spec fn is_restart(was: Proposal, new: Proposal, successors: Successors, now: Moment) -> Bool {
-  new.terms == was.terms
-    and new.author == was.author
-    and new.proposed_at == was.proposed_at
-    and new.closing == was.closing
-    and new.round.quiet_from == now
-    and (was.round.cost is :easy or new.round.cost is :hard)
-    and every engineer: Text {
-      review = was.round.reviews.get(engineer)
-      stands = review?.stance == some(:object) and successors.row(engineer) is none
-      new.round.reviews.get(engineer) == if stands { review } else { none }
-    }
-}
-
 pub fn open_proposals(state: State) -> Map<Text, Proposal> {
   claim every id, proposal in result {
     proposal.is_open() and identical(state.proposals.row(id), some(proposal))
@@ -171,30 +158,6 @@ pub fn open_proposals(state: State) -> Map<Text, Proposal> {
   }
 
   state.proposals.all_with_key(it => it.status, Status.open.name).to_map()
-}
-
-// Begins a new round, because what the proposal overlaps or who reviews it has changed. Objections
-// stand, and approvals have to be given again. It stays hard if it was, since the team may have
-// kept quiet only for that reason.
-fn restarted(state: State, proposal: Proposal, found: [Overlap], now: Moment) -> Proposal {
-  proved require are_the_overlaps(state, proposal.terms, found, now)
-  claim is_restart(proposal, result, state.successors, now) and is_current(state, result)
-  claim (result.round.cost is :hard)
-    == (proposal.round.cost is :hard
-      or proposal.terms.reversal is :hard
-      or any overlap in found { overlap.reviewed_as is :hard and overlap.loses_ground })
-
-  var round = overlaps.new_round(proposal.author, proposal.terms.reversal, found, now)
-  if proposal.round.cost is :hard { round.cost = :hard }
-  round.span = overlaps.steady_span(state, proposal.terms, now)
-  round.reviews = proposal.round.reviews
-  round.reviews.retain(
-    (engineer, earlier) => earlier.stance is :object and not state.successors.has(engineer)
-  )
-  renewed = Proposal { ..proposal, wake_at: round.quiet_until(), round }
-  proof call_ins.current_means_as_found(state, renewed, found, now)
-  proof call_ins.holds_throughout(state, renewed, now)
-  renewed
 }
 
 // Saves what an outage, an upgrade or a change to the clock has done to one proposal.
@@ -227,12 +190,12 @@ pub fn caught_up(state: State, proposal: Proposal, now: Moment) -> Proposal {
 
   if as_lapsed(state, proposal, now) is some(lapsed) { return lapsed }
   if proposal.is_open() and is_outdated(state, proposal, now) {
-    return restarted(state, proposal, overlaps.find(state, proposal.terms, now), now)
+    return with_new_round(state, proposal, overlaps.find(state, proposal.terms, now), now)
   }
 
   // The versions that had no heartbeat also took a decision to be as easy as its author had stated.
   if state.heartbeat is none and proposal.is_open() and proposal.round.cost is :easy {
-    renewed = restarted(state, proposal, overlaps.find(state, proposal.terms, now), now)
+    renewed = with_new_round(state, proposal, overlaps.find(state, proposal.terms, now), now)
     if renewed.round.cost is :hard { return renewed }
   }
 
@@ -256,7 +219,7 @@ pub fn as_lapsed(state: State, proposal: Proposal, now: Moment) -> Proposal? {
   }
 
   // No round may be saved as having begun in the past.
-  renewed = restarted(state, lapsed, overlaps.find(state, proposal.terms, last), last)
+  renewed = with_new_round(state, lapsed, overlaps.find(state, proposal.terms, last), last)
   with_new_quiet_period(renewed, now)
 }
 
@@ -326,7 +289,7 @@ pub fn retire(edit state: State, tx: Tx, leaver: Str, successor: Str) {
       save(edit state, id, Proposal { ..shown, closing: Closing { at: tx.now, basis: none } })
     } else if proposal.round.reviewers.has(leaver) or proposal.round.reviews.has(leaver) {
       found = overlaps.find(state, proposal.terms, tx.now)
-      save(edit state, id, restarted(state, proposal, found, tx.now))
+      save(edit state, id, with_new_round(state, proposal, found, tx.now))
     }
   }
 }

@@ -10,6 +10,7 @@ import ./outages { counted_until, follows_an_outage, needs_a_restart }
 import ./overlaps
 import ./proposals { Proposal, Status, Terms }
 import ./restarts
+import ./rounds
 import ./spans { earliest, is_before }
 import ./succession
 import ./topics { Choice, Clash, Ending, Ruling, Topic }
@@ -458,7 +459,7 @@ fn called_everyone_in(state: State, proposal: Proposal, at: Moment) -> Bool {
 
   found = overlaps.find(state, proposal.terms, at)
   needed =
-    overlaps.new_round(proposal.author, proposal.terms.reversal, found, proposal.round.quiet_from)
+    rounds.new_round(proposal.author, proposal.terms.reversal, found, proposal.round.quiet_from)
   (needed.cost is :easy or proposal.round.cost is :hard)
     and needed.reviewers.all(owner => proposal.round.reviewers.has(owner))
 }

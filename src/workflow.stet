@@ -3,12 +3,13 @@ import error
 import server/saved_state { Tx }
 import ./absences { Absence }
 import ./adoption { enact }
-import ./approval { Review, Stance }
+import ./approval { Review, Round, Stance }
 import ./call_ins { is_current }
 import ./outages { counted_until, follows_an_outage }
 import ./overlaps
 import ./proposals { Closing, Proposal, Terms }
 import ./restarts { after_any_outage, as_lapsed, caught_up, is_stored_open, save }
+import ./rounds { with_new_round }
 import ./spans { is_before }
 import ./state { State, speaks_for_self }
 
@@ -61,13 +62,9 @@ fn new_proposal(state: State, author: Str, terms: Terms, now: Moment) -> Proposa
   claim result.is_open() and result.author == author
   claim result.round.quiet_from == now and result.round.reviews.is_empty()
 
-  found = overlaps.find(state, terms, now)
-  var round = overlaps.new_round(author, terms.reversal, found, now)
-  round.span = overlaps.steady_span(state, terms, now)
-  proposal = Proposal { terms, author, proposed_at: now, wake_at: round.quiet_until(), round }
-  proof call_ins.current_means_as_found(state, proposal, found, now)
-  proof call_ins.holds_throughout(state, proposal, now)
-  proposal
+  blank = Round { cost: terms.reversal, quiet_from: now }
+  draft = Proposal { terms, author, proposed_at: now, round: blank }
+  with_new_round(state, draft, overlaps.find(state, terms, now), now)
 }
 
 fn open_proposal(state: State, id: Str, now: Moment) -> Proposal {

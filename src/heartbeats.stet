@@ -45,5 +45,5 @@ fn has_turned_hard(state: State, stored: Proposal, now: Moment) -> Bool {
 }
 
 pub fn record(edit state: State, now: Moment) {
-  if state.is_caught_up(now) { state.heartbeat = now }
+  if state.may_save_heartbeat(now) { state.heartbeat = now }
 }

@@ -69,9 +69,10 @@ pub fn Proposal.status(self) -> Status {
   }
 }
 
-// Returns the proposal closed, if it's open and has reached its earliest `until`.
-pub fn Proposal.lapsed(self, now: Moment) -> Proposal? {
+// Returns the closing that's due, if it's stored as open and has reached its earliest `until`. To
+// close it, call `restarts.closed_if_lapsed`, which also brings its round up to date.
+pub fn Proposal.unsaved_lapse(self, now: Moment) -> Closing? {
   at = try @terms.earliest_until()
   if not @is_open() or now < at { return none }
-  Proposal { ..self, closing: Closing { at, basis: none, is_lapse: true } }
+  Closing { at, basis: none, is_lapse: true }
 }

@@ -9,6 +9,7 @@ import ./rounds { is_restart, with_new_round }
 import ./spans { is_before, last_moment }
 import ./state { State, speaks_for_self }
 import ./succession { Successors, hands_over }
+import ./upgrades
 
 // Restarts the review of each open proposal that overlaps a new decision, or that overlapped a
 // ruling which it has ended. `earlier` is the state before its `terms` were adopted.
@@ -38,7 +39,7 @@ pub fn restart_overlapping(
     }
 
     found = overlaps.find(state, proposal.terms, now)
-    if as_lapsed(earlier, proposal, now) is some(lapsed) {
+    if closed_if_lapsed(earlier, proposal, now) is some(lapsed) {
       save(edit state, id, lapsed)
     } else if found.any(overlap => overlap.decision == decision)
         or not proposal.round.span.has(now)
@@ -170,14 +171,18 @@ pub fn catch_up(edit state: State, id: Str, now: Moment) {
 // upgrade, until a job has saved it, and a request may come first.
 pub fn caught_up(state: State, proposal: Proposal, now: Moment) -> Proposal {
   // An outage takes away nobody's answer, and a short one changes nothing.
-  spec is_steady = not is_outdated(state, proposal, now)
+  spec is_steady =
+    proposal.round.span.has(now) and not upgrades.missed_a_hard_repeal(state, proposal)
   claim if is_steady {
     identical(result.round.reviews, proposal.round.reviews)
       or (state.heartbeat is none and proposal.round.cost is :easy and result.round.cost is :hard)
   }
 
   claim if is_steady and state.heartbeat is some(last) and now - last <= 55m {
-    identical(result, proposal.lapsed(now) else proposal)
+    identical(result, Proposal {
+      ..proposal,
+      closing: proposal.unsaved_lapse(now) else proposal.closing,
+    })
   }
 
   // What's still open has the right reviewers at `now`, and no approval from before an expiry.
@@ -188,15 +193,9 @@ pub fn caught_up(state: State, proposal: Proposal, now: Moment) -> Proposal {
   claim if is_current(state, proposal) { is_current(state, result) }
   claim follows_from(proposal, result, state.successors, now)
 
-  if as_lapsed(state, proposal, now) is some(lapsed) { return lapsed }
+  if closed_if_lapsed(state, proposal, now) is some(lapsed) { return lapsed }
   if proposal.is_open() and is_outdated(state, proposal, now) {
     return with_new_round(state, proposal, overlaps.find(state, proposal.terms, now), now)
-  }
-
-  // The versions that had no heartbeat also took a decision to be as easy as its author had stated.
-  if state.heartbeat is none and proposal.is_open() and proposal.round.cost is :easy {
-    renewed = with_new_round(state, proposal, overlaps.find(state, proposal.terms, now), now)
-    if renewed.round.cost is :hard { return renewed }
   }
 
   after_any_outage(state, proposal, now)
@@ -211,23 +210,25 @@ pub fn after_any_outage(state: State, proposal: Proposal, now: Moment) -> Propos
 }
 
 // Returns the proposal closed if it has lapsed, with the round that it had just before that.
-pub fn as_lapsed(state: State, proposal: Proposal, now: Moment) -> Proposal? {
-  lapsed = try proposal.lapsed(now)
-  last = last_moment(proposal.terms.earliest_until())
-  if not is_outdated(state, proposal, now) or not is_outdated(state, proposal, last) {
-    return lapsed
-  }
+pub fn closed_if_lapsed(state: State, proposal: Proposal, now: Moment) -> Proposal? {
+  closing = try proposal.unsaved_lapse(now)
+  lapsed = Proposal { ..proposal, closing }
 
-  // No round may be saved as having begun in the past.
-  renewed = with_new_round(state, lapsed, overlaps.find(state, proposal.terms, last), last)
-  with_new_quiet_period(renewed, now)
+  // A round that's right at `now` is never replaced, just as for a proposal that's still open.
+  if not is_outdated(state, proposal, now) { return lapsed }
+
+  // Nor is one that was right until the lapse, since a later expiry can't restart a closed review.
+  last_open = last_moment(closing.at)
+  if not is_outdated(state, proposal, last_open) { return lapsed }
+
+  // Its last restart was never saved, and no round may be saved as having begun in the past.
+  found = overlaps.find(state, proposal.terms, last_open)
+  with_new_quiet_period(with_new_round(state, lapsed, found, last_open), now)
 }
 
-// Whether its round was worked out for other overlaps than it has at `now`.
+// Whether its round was worked out for other overlaps than it has at `now`, or by other rules.
 fn is_outdated(state: State, proposal: Proposal, now: Moment) -> Bool {
-  if not proposal.round.span.has(now) { return true }
-  not proposal.round.heeds_repeals
-    and proposal.terms.choices.any(it => overlaps.hard_repeal_undone_by(state, it) is not none)
+  not proposal.round.span.has(now) or upgrades.was_misjudged(state, proposal, now)
 }
 
 fn with_new_quiet_period(proposal: Proposal, now: Moment) -> Proposal {
@@ -282,7 +283,7 @@ pub fn retire(edit state: State, tx: Tx, leaver: Str, successor: Str) {
 
     invariant every other: Text { _rest.has(other) or is_free_of(state, other, leaver) }
 
-    if as_lapsed(before, proposal, tx.now) is some(lapsed) {
+    if closed_if_lapsed(before, proposal, tx.now) is some(lapsed) {
       save(edit state, id, lapsed)
     } else if proposal.author == leaver {
       shown = caught_up(before, proposal, tx.now)

@@ -271,8 +271,9 @@ pub fn State.open_ids(self) -> List<Text> {
   @proposals.all_with_key(it => it.status, Status.open.name).keys()
 }
 
-// Whether a new heartbeat may be saved, which leaves no sign of an outage before it.
-pub fn State.is_caught_up(self, now: Moment) -> Bool {
+// A new heartbeat leaves no sign of an outage before it. So it has to wait until each quiet period
+// that the outage interrupted has started again.
+pub fn State.may_save_heartbeat(self, now: Moment) -> Bool {
   claim result == every id: Text {
     @proposals.row(id) is not some(proposal) or not needs_a_restart(proposal, @heartbeat, now)
   }
@@ -339,7 +340,7 @@ pub State is saved_state.Stored {
     proved require notice_rule
 
     hides_no_outage = heartbeat == before.heartbeat
-      or (heartbeat is some(at) and at == tx.now and before.is_caught_up(tx.now))
+      or (heartbeat is some(at) and at == tx.now and before.may_save_heartbeat(tx.now))
     outage_rule = tx.keeps_rule("no quiet period goes on through an outage", hides_no_outage)
     proved require outage_rule
 

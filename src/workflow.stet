@@ -8,7 +8,7 @@ import ./call_ins { is_current }
 import ./outages { counted_until, follows_an_outage }
 import ./overlaps
 import ./proposals { Closing, Proposal, Terms }
-import ./restarts { after_any_outage, as_lapsed, caught_up, is_stored_open, save }
+import ./restarts { after_any_outage, closed_if_lapsed, caught_up, is_stored_open, save }
 import ./rounds { with_new_round }
 import ./spans { is_before }
 import ./state { State, speaks_for_self }
@@ -146,7 +146,7 @@ pub fn wake(edit state: State, edit tx: Tx, id: Str) {
   // A step is only saved if the disk is working, so it needn't wait for the next heartbeat.
   if not follows_an_outage(state.heartbeat, tx.now) { state.heartbeat = tx.now }
   proof call_ins.survives_an_edit(before, state)
-  if as_lapsed(state, error.found(state.proposals.get(id)), tx.now) is some(lapsed) {
+  if closed_if_lapsed(state, error.found(state.proposals.get(id)), tx.now) is some(lapsed) {
     save(edit state, id, lapsed)
   } else {
     settle(edit state, id, open_proposal(state, id, tx.now), tx.now)

@@ -1,7 +1,7 @@
 // What an approval does to the stored topics, and to their history.
 part proofs/adoption
 
-import ./call_ins { all_are_current, is_current }
+import ./proofs/call_ins { all_are_current, is_current }
 import ./overlaps { are_all_spared, has_same_clashes, is_steady_on }
 import ./proposals { Proposal, Terms }
 import ./restarts { has_no_approvals, is_kept_or_restarted, is_stored_open, restart_overlapping }

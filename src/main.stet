@@ -11,7 +11,7 @@ import ./absence_routes
 import ./accounts
 import ./decision_routes
 import ./governing_routes
-import ./privacy
+import ./proofs/privacy
 import ./proposal_routes
 import ./state { database }
 

@@ -1,7 +1,13 @@
 // What a new decision, an expiry, an outage or someone's leaving does to the open proposals.
+//
+// An expiry, a lapse, an outage or an upgrade takes effect before anything is saved, so `caught_up`
+// works those out whenever a proposal is read. A decision or a retirement is a change, so
+// `restart_overlapping` and `retire` save their effects as part of it.
+part proofs/restarts
+
 import server/saved_state { Tx }
 import ./approval { Round }
-import ./call_ins { all_are_current, is_current }
+import ./proofs/call_ins { all_are_current, is_current }
 import ./outages { is_interrupted }
 import ./overlaps { Overlap, are_the_overlaps }
 import ./proposals { Closing, Proposal, Status, Terms }
@@ -10,162 +16,6 @@ import ./spans { is_before, last_moment }
 import ./state { State, speaks_for_self }
 import ./succession { Successors, hands_over }
 import ./upgrades
-
-// Restarts the review of each open proposal that overlaps a new decision, or that overlapped a
-// ruling which it has ended. `earlier` is the state before its `terms` were adopted.
-pub fn restart_overlapping(
-  edit state: State,
-  earlier: State,
-  decision: Str,
-  terms: Terms,
-  now: Moment,
-) {
-  proved require identical(earlier.successors, state.successors)
-  claim every id: Text { is_kept_or_restarted(old state, state, id, now) }
-  claim every id: Text {
-    is_dealt_with(earlier, old state, state, id, decision, terms, now)
-  }
-
-  spec before = state
-  open = open_proposals(state)
-  for id, proposal in open {
-    invariant every other: Text { is_kept_or_restarted(before, state, other, now) }
-    invariant every other: Text {
-      if _rest.has(other) {
-        identical(state.proposals.row(other), before.proposals.row(other))
-      } else {
-        is_dealt_with(earlier, before, state, other, decision, terms, now)
-      }
-    }
-
-    found = overlaps.find(state, proposal.terms, now)
-    if closed_if_lapsed(earlier, proposal, now) is some(lapsed) {
-      save(edit state, id, lapsed)
-    } else if found.any(overlap => overlap.decision == decision)
-        or not proposal.round.span.has(now)
-        or overlaps.is_any_ended_by(earlier, proposal.terms, terms, now)
-        or not overlaps.undoes_the_same(earlier, state, proposal.terms) {
-      save(edit state, id, with_new_round(state, caught_up(earlier, proposal, now), found, now))
-    } else {
-      prove every name: Text {
-        every component: Text {
-          if state.clash(proposal.terms, name, component, now) is some(clash) {
-            overlaps.has_clash(state, proposal.terms, clash, now)
-          }
-        }
-      }
-
-      prove before.is_clear_of(proposal.terms, decision, now)
-    }
-  }
-}
-
-// Saves a new version of an open proposal.
-pub fn save(edit state: State, id: Str, take proposal: Proposal) {
-  proved require is_stored_open(state, id, proposal)
-  claim identical(state.proposals.row(id), some(old proposal))
-    and state.proposals.differs_only_at((old state).proposals, id)
-  claim every other: Proposal {
-    if is_current(old state, other) { is_current(state, other) }
-  }
-
-  state.proposals.put(id, proposal)
-}
-
-pub spec fn is_stored_open(state: State, id: Str, proposal: Proposal) -> Bool {
-  state.proposals.row(id) is some(stored)
-    and stored.is_open()
-    and stored.author == proposal.author
-    and stored.terms == proposal.terms
-}
-
-// An open proposal has a new and current round, or else was left alone because it doesn't overlap
-// `decision`, or anything that it ended.
-spec fn is_dealt_with(
-  earlier: State,
-  before: State,
-  after: State,
-  id: Str,
-  decision: Str,
-  terms: Terms,
-  now: Moment,
-) -> Bool {
-  if after.proposals.row(id) is some(proposal) and proposal.is_open() {
-    (is_current(after, proposal) and has_no_approvals(proposal))
-      or (identical(before.proposals.row(id), some(proposal))
-        and proposal.round.span.has(now)
-        and before.is_clear_of(proposal.terms, decision, now)
-        and overlaps.are_all_spared(earlier, proposal.terms, terms, now)
-        and overlaps.has_same_repeals(earlier, before, proposal.terms))
-  }
-}
-
-pub spec fn has_no_approvals(proposal: Proposal) -> Bool {
-  every engineer: Text {
-    proposal.round.reviews.get(engineer)?.stance != some(:approve)
-  }
-}
-
-// A proposal that had already lapsed may be saved as that instead.
-pub spec fn is_kept_or_restarted(before: State, after: State, id: Str, now: Moment) -> Bool {
-  identical(after.proposals.row(id), before.proposals.row(id))
-    or (before.proposals.row(id) is some(was)
-      and was.is_open()
-      and after.proposals.row(id) is some(new)
-      and (is_restart(was, new, after.successors, now)
-        or is_lapse(was, new, after.successors, now)))
-}
-
-// Neither a restart nor a lapse forges a review, or drops an objection that stands.
-pub proof fn nobody_is_spoken_for(before: State, after: State, engineer: Str, now: Moment) {
-  claim every id: Text {
-    if is_kept_or_restarted(before, after, id, now)
-        and not identical(after.proposals.row(id), before.proposals.row(id)) {
-      speaks_for_self(after, engineer, before.proposals.row(id), after.proposals.row(id))
-    }
-  }
-}
-
-spec fn is_lapse(was: Proposal, new: Proposal, successors: Successors, now: Moment) -> Bool {
-  new.status() is :lapsed
-    and not is_before(now, was.terms.earliest_until())
-    and follows_from(was, new, successors, now)
-}
-
-// Whether it's the same proposal, with its round as it was, with a new quiet period or restarted.
-spec fn follows_from(was: Proposal, new: Proposal, successors: Successors, now: Moment) -> Bool {
-  is_renewed = new.round.quiet_from == now
-    and (was.round.cost is :easy or new.round.cost is :hard)
-    and every engineer: Text {
-      review = was.round.reviews.get(engineer)
-      stands = review?.stance == some(:object) and successors.row(engineer) is none
-      new.round.reviews.get(engineer) == review
-        or (new.round.reviews.get(engineer) is none and not stands)
-    }
-
-  new.terms == was.terms
-    and new.author == was.author
-    and new.proposed_at == was.proposed_at
-    and (identical(new.round, was.round) or is_renewed)
-}
-
-pub fn open_proposals(state: State) -> Map<Text, Proposal> {
-  claim every id, proposal in result {
-    proposal.is_open() and identical(state.proposals.row(id), some(proposal))
-  }
-
-  claim every id: Text {
-    if state.proposals.row(id) is some(proposal) and proposal.is_open() { result.has(id) }
-  }
-
-  state.proposals.all_with_key(it => it.status, Status.open.name).to_map()
-}
-
-// Saves what an outage, an upgrade or a change to the clock has done to one proposal.
-pub fn catch_up(edit state: State, id: Str, now: Moment) {
-  proposal = state.proposals.get(id) else panic("a proposal is lost")
-  if proposal.is_open() { save(edit state, id, caught_up(state, proposal, now)) }
-}
 
 // Returns a stored proposal as it stands at `now`. That differs after an expiry, an outage or an
 // upgrade, until a job has saved it, and a request may come first.
@@ -236,6 +86,61 @@ fn with_new_quiet_period(proposal: Proposal, now: Moment) -> Proposal {
   Proposal { ..proposal, wake_at: round.quiet_until(), round }
 }
 
+// Saves what an outage, an upgrade or a change to the clock has done to one proposal.
+pub fn catch_up(edit state: State, id: Str, now: Moment) {
+  proposal = state.proposals.get(id) else panic("a proposal is lost")
+  if proposal.is_open() { save(edit state, id, caught_up(state, proposal, now)) }
+}
+
+// Restarts the review of each open proposal that overlaps a new decision, or that overlapped a
+// ruling which it has ended. `earlier` is the state before its `terms` were adopted.
+pub fn restart_overlapping(
+  edit state: State,
+  earlier: State,
+  decision: Str,
+  terms: Terms,
+  now: Moment,
+) {
+  proved require identical(earlier.successors, state.successors)
+  claim every id: Text { is_kept_or_restarted(old state, state, id, now) }
+  claim every id: Text {
+    is_dealt_with(earlier, old state, state, id, decision, terms, now)
+  }
+
+  spec before = state
+  open = open_proposals(state)
+  for id, proposal in open {
+    invariant every other: Text { is_kept_or_restarted(before, state, other, now) }
+    invariant every other: Text {
+      if _rest.has(other) {
+        identical(state.proposals.row(other), before.proposals.row(other))
+      } else {
+        is_dealt_with(earlier, before, state, other, decision, terms, now)
+      }
+    }
+
+    found = overlaps.find(state, proposal.terms, now)
+    if closed_if_lapsed(earlier, proposal, now) is some(lapsed) {
+      save(edit state, id, lapsed)
+    } else if found.any(overlap => overlap.decision == decision)
+        or not proposal.round.span.has(now)
+        or overlaps.is_any_ended_by(earlier, proposal.terms, terms, now)
+        or not overlaps.undoes_the_same(earlier, state, proposal.terms) {
+      save(edit state, id, with_new_round(state, caught_up(earlier, proposal, now), found, now))
+    } else {
+      prove every name: Text {
+        every component: Text {
+          if state.clash(proposal.terms, name, component, now) is some(clash) {
+            overlaps.has_clash(state, proposal.terms, clash, now)
+          }
+        }
+      }
+
+      prove before.is_clear_of(proposal.terms, decision, now)
+    }
+  }
+}
+
 // Hands a leaver's decisions to their successor, so that no proposal waits for them forever.
 pub fn retire(edit state: State, tx: Tx, leaver: Str, successor: Str) {
   require successor != leaver and not state.successors.has(successor)
@@ -295,18 +200,26 @@ pub fn retire(edit state: State, tx: Tx, leaver: Str, successor: Str) {
   }
 }
 
-spec fn is_free_of(state: State, id: Str, leaver: Str) -> Bool {
-  if state.proposals.row(id) is some(proposal) and proposal.is_open() {
-    proposal.author != leaver and proposal.round.reviews.get(leaver) is none
+// Saves a new version of an open proposal.
+pub fn save(edit state: State, id: Str, take proposal: Proposal) {
+  proved require is_stored_open(state, id, proposal)
+  claim identical(state.proposals.row(id), some(old proposal))
+    and state.proposals.differs_only_at((old state).proposals, id)
+  claim every other: Proposal {
+    if is_current(old state, other) { is_current(state, other) }
   }
+
+  state.proposals.put(id, proposal)
 }
 
-spec fn is_withdrawn_for(before: State, after: State, id: Str, leaver: Str, now: Moment) -> Bool {
-  before.proposals.row(id) is some(was)
-    and was.is_open()
-    and was.author == leaver
-    and after.proposals.row(id) is some(new)
-    and new.status() is :withdrawn
-    and is_before(now, was.terms.earliest_until())
-    and follows_from(was, new, after.successors, now)
+pub fn open_proposals(state: State) -> Map<Text, Proposal> {
+  claim every id, proposal in result {
+    proposal.is_open() and identical(state.proposals.row(id), some(proposal))
+  }
+
+  claim every id: Text {
+    if state.proposals.row(id) is some(proposal) and proposal.is_open() { result.has(id) }
+  }
+
+  state.proposals.all_with_key(it => it.status, Status.open.name).to_map()
 }

@@ -2,7 +2,7 @@
 part proofs/rounds
 
 import ./approval { Cost, Round }
-import ./call_ins { is_current }
+import ./proofs/call_ins { is_current }
 import ./components { Component }
 import ./overlaps { Overlap, are_the_overlaps, find, has_clash }
 import ./proposals { Proposal, Terms }

@@ -4,7 +4,7 @@ import server/store
 import ./absences { Absence }
 import ./accounts { admin_role }
 import ./approval { Basis, Round }
-import ./call_ins { all_are_current, is_current }
+import ./proofs/call_ins { all_are_current, is_current }
 import ./notice { gives_time_to_answer }
 import ./outages { counted_until, follows_an_outage, needs_a_restart }
 import ./overlaps

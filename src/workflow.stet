@@ -4,7 +4,7 @@ import server/saved_state { Tx }
 import ./absences { Absence }
 import ./adoption { enact }
 import ./approval { Review, Round, Stance }
-import ./call_ins { is_current }
+import ./proofs/call_ins { is_current }
 import ./outages { counted_until, follows_an_outage }
 import ./overlaps
 import ./proposals { Closing, Proposal, Terms }

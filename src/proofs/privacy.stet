@@ -1,12 +1,12 @@
 // Proves that `GET /decisions/:id` doesn't depend on what's for the team alone. Nothing calls this.
-// privacy.tests covers the other public routes, whose pages a proof can't compare.
+// privacy_scenes.tests covers the other public routes, whose pages a proof can't compare.
 import error
 import server/members { Members }
-import ./absences { Absence }
-import ./approval { Round }
-import ./decision_routes { DecisionView }
-import ./proposals { Proposal }
-import ./state { State }
+import ../absences { Absence }
+import ../approval { Round }
+import ../decision_routes { DecisionView }
+import ../proposals { Proposal }
+import ../state { State }
 
 pub type Secret = proposal(Text, Proposal) | round(Text, Round) | absence(Text, Absence)
 

@@ -1,16 +1,16 @@
 // A proposal's reviewers are worked out when its round begins, and it's approved some time later.
 // These proofs show that its reviewers and its cost are still right by then. None of this runs.
-import ./adoption { is_adoption, overlaps_stay }
-import ./approval { Cost }
-import ./overlaps {
+import ../adoption { is_adoption, overlaps_stay }
+import ../approval { Cost }
+import ../overlaps {
   Overlap, are_all_spared, are_the_overlaps, has_clash, has_same_repeals, is_steady,
 }
-import ./proposals { Proposal, Terms }
-import ./spans { Span, is_before }
-import ./state { State }
-import ./succession { hands_over, has_one_owner, is_owner, only_the_leavers_move }
-import ./topics { Clash }
-import ./spans
+import ../proposals { Proposal, Terms }
+import ../spans { Span, is_before }
+import ../state { State }
+import ../succession { hands_over, has_one_owner, is_owner, only_the_leavers_move }
+import ../topics { Clash }
+import ../spans
 
 // Every open proposal has called in the present owner of each decision that it overlaps now.
 // `State.rules` proves that each change keeps this true.

@@ -6,7 +6,7 @@ import ./overlaps { are_all_spared, has_same_clashes, is_steady_on }
 import ./proposals { Proposal, Terms }
 import ./restarts { has_no_approvals, is_kept_or_restarted, is_stored_open, restart_overlapping }
 import ./spans { Span, is_before }
-import ./state { Replacement, RulingKey, State, approves, expiry, has_just_ended, is_newly_decided }
+import ./state { EndedRuling, RulingKey, State, approves, expiry, has_just_ended, is_newly_decided }
 import ./topics { Choice, Ending, Ruling, Topic, repeals }
 
 // Saves a proposal that has just been approved, and all that follows from that.
@@ -36,9 +36,9 @@ pub fn enact(edit state: State, id: Str, decision: Proposal, now: Moment) {
   }
 
   claim every key: RulingKey {
-    if state.replacements.row(key) != (old state).replacements.row(key) {
-      (old state).replacements.row(key) is none
-        and state.replacements.row(key) is some(row)
+    if state.history.row(key) != (old state).history.row(key) {
+      (old state).history.row(key) is none
+        and state.history.row(key) is some(row)
         and has_just_ended(old state, state, key, row, now)
     }
   }
@@ -78,12 +78,12 @@ fn adopt(edit state: State, id: Str, terms: Terms, now: Moment) {
     }
 
     topic = state.topics.get(name) else Topic {}
-    record_replaced(edit state, name, topic, choices, id, now)
+    record_endings(edit state, name, topic, choices, id, now)
     state.topics.put(name, topic.adopting(choices, id, now))
   }
 }
 
-fn record_replaced(
+fn record_endings(
   edit state: State,
   name: Str,
   topic: Topic,
@@ -92,57 +92,62 @@ fn record_replaced(
   now: Moment,
 ) {
   claim every key: RulingKey {
-    if key.0 == name and ending(topic, choices, key, id, now) is some(replacement) {
-      (old state).replacements.row(key) is none and records(state, key, replacement)
+    if key.0 == name and ending(topic, choices, key, id, now) is some(record) {
+      (old state).history.row(key) is none and records(state, key, record)
     } else {
-      state.replacements.row(key) == (old state).replacements.row(key)
+      state.history.row(key) == (old state).history.row(key)
     }
   }
 
   spec before = state
-  rank = state.replacements.count_under(name)
+  rank = state.next_rank(name)
   for component, ruling in topic.rulings {
     invariant every key: RulingKey {
       if key.0 == name
           and not _rest.has(key.1)
-          and ending(topic, choices, key, id, now) is some(replacement) {
-        before.replacements.row(key) is none and records(state, key, replacement)
+          and ending(topic, choices, key, id, now) is some(record) {
+        before.history.row(key) is none and records(state, key, record)
       } else {
-        state.replacements.row(key) == before.replacements.row(key)
+        state.history.row(key) == before.history.row(key)
       }
     }
 
-    replacement = end_of(ruling, component, choices, id, now) else continue
-    state.replacements.insert((name, component, ruling.decision), Replacement {
-      ..replacement,
-      rank,
-    })
+    record = end_of(ruling, component, choices, id, rank, now) else continue
+    state.history.insert((name, component, ruling.decision), record)
   }
 }
 
-spec fn records(state: State, key: RulingKey, replacement: Replacement) -> Bool {
-  state.replacements.row(key) is some(row) and row == Replacement { ..replacement, rank: row.rank }
+spec fn records(state: State, key: RulingKey, record: EndedRuling) -> Bool {
+  state.history.row(key) is some(row) and row == EndedRuling { ..record, rank: row.rank }
 }
 
 // What decision `id` records of the ruling for `component`, or none if that stays in force.
-fn end_of(ruling: Ruling, component: Str, choices: [Choice], id: Str, now: Moment) -> Replacement? {
-  if expiry(ruling, now) is some(expired) { return expired }
+fn end_of(
+  ruling: Ruling,
+  component: Str,
+  choices: [Choice],
+  id: Str,
+  rank: Int,
+  now: Moment,
+) -> EndedRuling? {
+  if expiry(ruling, rank, now) is some(expired) { return expired }
   if not choices.any(choice => choice.replaces(component)) { return none }
   ended: Ending = if repeals(choices, component) { :repealed } else { :replaced }
-  Replacement { value: ruling.value, by: id, at: now, ended, until: ruling.until }
+  EndedRuling { value: ruling.value, by: id, at: now, ended, until: ruling.until, rank }
 }
 
-// What to record under `key`, if that's a ruling of `topic` which decision `id` removes.
+// What to record under `key`, if that's a ruling of `topic` which decision `id` removes. Its
+// rank is left at 0, since `records` allows any.
 spec fn ending(
   topic: Topic,
   choices: [Choice],
   key: RulingKey,
   id: Str,
   now: Moment,
-) -> Replacement? {
+) -> EndedRuling? {
   (_, component, decision) = key
   ruling = try topic.rulings.get(component)
-  if ruling.decision == decision { end_of(ruling, component, choices, id, now) } else { none }
+  if ruling.decision == decision { end_of(ruling, component, choices, id, 0, now) } else { none }
 }
 
 pub spec fn is_adoption(before: State, after: State, id: Str, terms: Terms, now: Moment) -> Bool {
@@ -168,10 +173,10 @@ spec fn has_adopted(
     and identical(after.topics.row(name), some(topic.adopting(choices, id, now)))
     and every key: RulingKey {
       if key.0 == name {
-        if ending(topic, choices, key, id, now) is some(replacement) {
-          before.replacements.row(key) is none and records(after, key, replacement)
+        if ending(topic, choices, key, id, now) is some(record) {
+          before.history.row(key) is none and records(after, key, record)
         } else {
-          after.replacements.row(key) == before.replacements.row(key)
+          after.history.row(key) == before.history.row(key)
         }
       }
     }
@@ -179,6 +184,6 @@ spec fn has_adopted(
 
 spec fn is_left_alone(before: State, after: State, name: Str) -> Bool {
   identical(after.topics.row(name), before.topics.row(name)) and every key: RulingKey {
-    if key.0 == name { after.replacements.row(key) == before.replacements.row(key) }
+    if key.0 == name { after.history.row(key) == before.history.row(key) }
   }
 }

@@ -49,10 +49,10 @@ fn choice_view(state: State, id: Str, choice: Choice, now: Moment) -> ChoiceView
 
   if choice.repeal {
     shown.repeal = true
-  } else if state.replacement((choice.topic, choice.component, id), now) is some(replacement) {
-    shown.ended = replacement.ended
-    shown.replaced_by = replacement.by
-    shown.replaced_at = replacement.at
+  } else if state.ended_ruling((choice.topic, choice.component, id), now) is some(record) {
+    shown.ended = record.ended
+    shown.replaced_by = record.by
+    shown.replaced_at = record.at
   } else {
     shown.except_in = state.topics.read(
       choice.topic,

@@ -124,20 +124,12 @@ pub fn history(
   now: Moment,
 ) -> Page<RulingView> {
   rows = state.with_expiries(topic, now).all_by(it => it.by_topic).under(topic).reversed()
-  page = rows.page(from, limit, ((_, at, decision), replacement) => {
+  page = rows.page(from, limit, ((_, at, decision), record) => {
     if not covers(at, component) and not covers(component, at) { return none }
-    shown = ruling_view(state, team, at, Ruling {
-      value: replacement.value,
-      decision,
-      until: replacement.until,
-    })
+    shown =
+      ruling_view(state, team, at, Ruling { value: record.value, decision, until: record.until })
 
-    RulingView {
-      ..shown,
-      ended: replacement.ended,
-      replaced_by: replacement.by,
-      replaced_at: replacement.at,
-    }
+    RulingView { ..shown, ended: record.ended, replaced_by: record.by, replaced_at: record.at }
   })
 
   Page { items: page.items, next: page.next }

@@ -53,7 +53,7 @@ pub TopicIndexes is store.Indexes<Text, Topic> {
 pub type Topics = store.Table<Text, Topic, store.InMemory, TopicIndexes>
 
 // The end of a ruling: the value that it had, and any decision that replaced or repealed it.
-pub data Replacement {
+pub data EndedRuling {
   value: Text,
   by: Text?,
   at: Moment,
@@ -66,23 +66,23 @@ pub data Replacement {
 }
 
 // Returns the record of a ruling's end, if it has expired by `now`.
-pub fn expiry(ruling: Ruling, now: Moment) -> Replacement? {
+pub fn expiry(ruling: Ruling, rank: Int, now: Moment) -> EndedRuling? {
   until = try ruling.until
   if now < until { return none }
-  Replacement { value: ruling.value, by: none, at: until, ended: :expired, until }
+  EndedRuling { value: ruling.value, by: none, at: until, ended: :expired, until, rank }
 }
 
 // The ruling's topic, component and decision.
 pub type RulingKey = (Text, Text, Text)
 
-pub data ReplacementIndexes {
+pub data HistoryIndexes {
   by_topic: store.Index<(Text, Int, Moment, u8)>,
   by_component: store.Index<(Text, Text, Int, Moment, u8, Text)>,
 }
 
-pub ReplacementIndexes is store.Indexes<RulingKey, Replacement> {
-  fn add_keys(edit self, key: RulingKey, replacement: Replacement) {
-    Replacement { rank, at, ended, .. } = replacement
+pub HistoryIndexes is store.Indexes<RulingKey, EndedRuling> {
+  fn add_keys(edit self, key: RulingKey, record: EndedRuling) {
+    EndedRuling { rank, at, ended, .. } = record
 
     // An expiry comes before an approval at the same moment.
     @by_topic.add((key.0, rank, at, if ended is :expired { 0 } else { 1 }))
@@ -92,7 +92,7 @@ pub ReplacementIndexes is store.Indexes<RulingKey, Replacement> {
   }
 }
 
-pub type Replacements = store.Table<RulingKey, Replacement, store.InMemory, ReplacementIndexes>
+pub type History = store.Table<RulingKey, EndedRuling, store.InMemory, HistoryIndexes>
 
 pub data AbsenceIndexes { engineer: store.Index<Text>, recorded_by: store.Index<Text> }
 
@@ -110,13 +110,13 @@ pub type State {
   pub absences: store.Table<Text, Absence, store.InMemory, AbsenceIndexes> = store.Table(),
   pub proposals: store.Table<Text, Proposal, store.InMemory, ProposalIndexes> = store.Table(),
   pub topics: Topics = store.Table(),
-  pub replacements: Replacements = store.Table(),
+  pub history: History = store.Table(),
 
   // When the server was last known to be serving, and able to save changes.
   pub heartbeat: Moment? = none,
 }
 
-pub State is store.Tables
+pub State is store.Tables { history as "replacements" }
 
 pub fn State.owner(self, author: Str) -> Text { succession.owner(@successors, author) }
 
@@ -125,10 +125,13 @@ fn State.ruling(self, name: Str, component: Str) -> Ruling? {
   try @topics.read(name, topic => topic.rulings.get(component).map(ruling => copy ruling))
 }
 
+// The `rank` of the rulings that the topic's next approval will record.
+pub fn State.next_rank(self, name: Str) -> Int { @history.count_under(name) }
+
 // Returns how a ruling has ended, or none if it's still in force.
-pub fn State.replacement(self, key: RulingKey, now: Moment) -> Replacement? {
+pub fn State.ended_ruling(self, key: RulingKey, now: Moment) -> EndedRuling? {
   (name, component, _) = key
-  @replacements.get(key) else expiry(try @ruling(name, component), now)
+  @history.get(key) else expiry(try @ruling(name, component), @next_rank(name), now)
 }
 
 // Returns the repeal that this choice would undo, whether easy or hard.
@@ -136,7 +139,7 @@ pub fn State.repeal_undone_by(self, choice: Choice) -> Text? {
   claim every repeal: Text { (result == some(repeal)) == @is_undone_by(repeal, choice) }
 
   if choice.repeal { return none }
-  last = try last_repeal(@replacements, choice.topic, choice.component)
+  last = try last_repeal(@history, choice.topic, choice.component)
   if @ruling(choice.topic, choice.component) is none { last } else { none }
 }
 
@@ -144,10 +147,10 @@ pub fn State.repeal_undone_by(self, choice: Choice) -> Text? {
 pub spec fn State.is_undone_by(self, repeal: Text, choice: Choice) -> Bool {
   not choice.repeal
     and @topics.row(choice.topic)?.rulings.has(choice.component) != some(true)
-    and ends_in_repeal(@replacements, choice.topic, choice.component, repeal)
+    and ends_in_repeal(@history, choice.topic, choice.component, repeal)
 }
 
-fn last_repeal(ended: Replacements, name: Text, component: Text) -> Text? {
+fn last_repeal(ended: History, name: Text, component: Text) -> Text? {
   claim every repeal: Text {
     (result == some(repeal)) == ends_in_repeal(ended, name, component, repeal)
   }
@@ -165,7 +168,7 @@ fn last_repeal(ended: Replacements, name: Text, component: Text) -> Text? {
   if last.ended is :repealed { last.by } else { none }
 }
 
-spec fn ends_in_repeal(ended: Replacements, name: Text, component: Text, repeal: Text) -> Bool {
+spec fn ends_in_repeal(ended: History, name: Text, component: Text, repeal: Text) -> Bool {
   opaque
   any decision: Text {
     ended.row((name, component, decision)) is some(last)
@@ -176,11 +179,11 @@ spec fn ends_in_repeal(ended: Replacements, name: Text, component: Text, repeal:
 }
 
 spec fn is_latest(
-  ended: Replacements,
+  ended: History,
   name: Text,
   component: Text,
   decision: Text,
-  last: Replacement,
+  last: EndedRuling,
 ) -> Bool {
   every other: Text {
     if ended.row((name, component, other)) is some(row) {
@@ -190,15 +193,15 @@ spec fn is_latest(
   }
 }
 
-// Returns `replacements`, along with the expired rulings that this topic still holds. Copying a
+// Returns `history`, along with the expired rulings that this topic still holds. Copying a
 // table copies none of its rows.
-pub fn State.with_expiries(self, name: Str, now: Moment) -> Replacements {
-  var ended = copy @replacements
-  rank = @replacements.count_under(name)
+pub fn State.with_expiries(self, name: Str, now: Moment) -> History {
+  var ended = copy @history
+  rank = @next_rank(name)
   _ = @topics.read(name, topic => {
     for component, ruling in topic.rulings {
-      expired = expiry(ruling, now) else continue
-      ended.insert((name, component, ruling.decision), Replacement { ..expired, rank })
+      expired = expiry(ruling, rank, now) else continue
+      ended.insert((name, component, ruling.decision), expired)
     }
   })
 
@@ -290,7 +293,7 @@ pub State is saved_state.Stored {
 
   fn rules(before: State, after: State, edit tx: Tx) {
     // A new table won't compile until it's listed here.
-    State { absences, proposals, topics, replacements, successors, heartbeat } = after
+    State { absences, proposals, topics, history: replacements, successors, heartbeat } = after
 
     is_kept = proposals.all_changes(before.proposals, (_, was, now) => keeps_the_record(was, now))
     record_rule =
@@ -366,20 +369,20 @@ pub State is saved_state.Stored {
     force_rule = tx.keeps_rule("an approval puts all of its choices in force", is_in_force)
     proved require force_rule
 
-    is_recorded = replacements.all_old_rows(before.replacements, _ => false)
+    is_recorded = replacements.all_old_rows(before.history, _ => false)
       and topics.all_changes(
         before.topics,
         (name, _, _) => records_what_ended(before, after, name, tx.now),
       )
-    history_rule = tx.keeps_rule("a replaced ruling stays on record", is_recorded)
+    history_rule = tx.keeps_rule("an ended ruling stays on record", is_recorded)
     proved require history_rule
 
-    is_true = replacements.all_changes(before.replacements, (key, _, now) => {
+    is_true = replacements.all_changes(before.history, (key, _, now) => {
       now is not some(row) or has_just_ended(before, after, key, row, tx.now)
     })
 
-    replacement_rule = tx.keeps_rule("a ruling is recorded as replaced only when it is", is_true)
-    proved require replacement_rule
+    ending_rule = tx.keeps_rule("a ruling is recorded as ended only when it ends", is_true)
+    proved require ending_rule
 
     keeps_the_past = absences.all_changes(before.absences, (_, was, now) => {
       was is not some(absence)
@@ -494,7 +497,7 @@ fn records_what_ended(before: State, after: State, name: Str, at: Moment) -> Boo
   now = after.topics.get(name) else return false
   was.rulings.all((component, ruling) => {
     now.rulings.get(component) == some(ruling)
-      or after.replacements.get((name, component, ruling.decision))?.value == some(ruling.value)
+      or after.history.get((name, component, ruling.decision))?.value == some(ruling.value)
   })
 }
 
@@ -515,7 +518,7 @@ pub spec fn is_newly_decided(before: State, after: State, name: Str, at: Moment)
 
   is_adopted and every component, ruling in was.rulings {
     now.rulings.get(component) == some(ruling)
-      or after.replacements.row((name, component, ruling.decision))?.value == some(ruling.value)
+      or after.history.row((name, component, ruling.decision))?.value == some(ruling.value)
   }
 }
 
@@ -523,20 +526,20 @@ pub fn has_just_ended(
   before: State,
   after: State,
   key: RulingKey,
-  replacement: Replacement,
+  record: EndedRuling,
   now: Moment,
 ) -> Bool {
   (name, component, decision) = key
-  ruling = Ruling { value: replacement.value, decision, until: replacement.until }
+  ruling = Ruling { value: record.value, decision, until: record.until }
   if before.ruling(name, component) != some(ruling) { return false }
-  by = replacement.by else return ruling.until == some(replacement.at) and replacement.at <= now
+  by = record.by else return ruling.until == some(record.at) and record.at <= now
 
-  is_replaced = after.proposals.read(by, proposal => {
+  is_ended = after.proposals.read(by, proposal => {
     proposal.terms.choices.any(choice => choice.topic == name and choice.replaces(component))
   })
 
-  is_replaced == some(true)
-    and replacement.at == now
+  is_ended == some(true)
+    and record.at == now
     and is_before(now, ruling.until)
     and approves(before, after, by)
 }

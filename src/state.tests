@@ -8,7 +8,7 @@ const in_favor = Review { stance: :approve, comment: "", at: Moment.epoch() }
 
 const agreed = Closing { at: Moment.epoch(), basis: :agreement }
 
-const replaced_postgres = Replacement { value: "pg", by: "open", at: Moment.epoch() }
+const replaced_postgres = EndedRuling { value: "pg", by: "open", at: Moment.epoch() }
 
 fn proposal_by(author: Str) -> Proposal {
   choices: List<Choice> = [Choice { topic: "db", component: "/", value: "pg" }]
@@ -36,7 +36,7 @@ fn broken_rule(engineer: Str, make_edit: fn(edit State)) -> Text {
     "db",
     Topic {}.adopting(proposal_by("ann").terms.choices, "closed", Moment.epoch()),
   )
-  before.replacements.insert(("db", "/", "older"), replaced_postgres)
+  before.history.insert(("db", "/", "older"), replaced_postgres)
 
   before.proposals.insert("blocked", proposal_by("bo"))
   before.change("blocked", it => {
@@ -183,7 +183,7 @@ fn State.approve_alone(edit self, engineer: Str) {
   })
 
   @topics.put("db", Topic {}.adopting(proposal_by("bo").terms.choices, "open", Moment.epoch()))
-  @replacements.put(("db", "/", "closed"), replaced_postgres)
+  @history.put(("db", "/", "closed"), replaced_postgres)
 }
 
 test "a decision's reviewers include the owners of all that it overlaps" {
@@ -212,45 +212,43 @@ test "an approval puts all of its choices in force" {
   })) == "an approval puts all of its choices in force"
 }
 
-test "a ruling is recorded as replaced only when it is" {
-  rule = "a ruling is recorded as replaced only when it is"
-  expect broken_rule(
-    "ann",
-    state => state.replacements.put(("db", "/", "closed"), replaced_postgres),
-  ) == rule
+test "a ruling is recorded as ended only when it ends" {
+  rule = "a ruling is recorded as ended only when it ends"
+  expect broken_rule("ann", state => state.history.put(("db", "/", "closed"), replaced_postgres))
+    == rule
 
-  (decision, replacement) = each(
+  (decision, record) = each(
     ("another", replaced_postgres),
-    ("closed", Replacement { ..replaced_postgres, by: "blocked" }),
-    ("closed", Replacement { ..replaced_postgres, at: Moment.epoch() - 1h }),
+    ("closed", EndedRuling { ..replaced_postgres, by: "blocked" }),
+    ("closed", EndedRuling { ..replaced_postgres, at: Moment.epoch() - 1h }),
   )
 
   expect broken_rule("ann", state => {
     state.approve_alone("ann")
-    state.replacements.put(("db", "/", decision), replacement)
+    state.history.put(("db", "/", decision), record)
   }) == rule
 }
 
 test "a ruling is recorded as expired only at its until" {
   (name, until) = each(("expired", Moment.epoch()), ("temporary", Moment.epoch() + 1ms))
   at = until - each(0ms, 1ms)
-  record = Replacement { value: "pg", by: none, at, ended: :expired, until }
-  expect broken_rule("ann", state => state.replacements.put((name, "/", "closed"), record))
+  record = EndedRuling { value: "pg", by: none, at, ended: :expired, until }
+  expect broken_rule("ann", state => state.history.put((name, "/", "closed"), record))
     == if name == "expired" and at == until {
       ""
     } else {
-      "a ruling is recorded as replaced only when it is"
+      "a ruling is recorded as ended only when it ends"
     }
 }
 
-test "a replaced ruling stays on record" {
+test "an ended ruling stays on record" {
   decision = each("older", "closed")
   broken = broken_rule("ann", state => {
     state.approve_alone("ann")
-    state.replacements.remove(("db", "/", decision))
+    state.history.remove(("db", "/", decision))
   })
 
-  expect broken == "a replaced ruling stays on record"
+  expect broken == "an ended ruling stays on record"
 }
 
 test "only its engineer ends an absence, and its past stays" {

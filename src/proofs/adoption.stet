@@ -13,9 +13,9 @@ proof fn adoption_keeps_the_rules(before: State, after: State, id: Str, terms: T
   }
 
   claim every key: RulingKey {
-    if after.replacements.row(key) != before.replacements.row(key) {
-      before.replacements.row(key) is none
-        and after.replacements.row(key) is some(row)
+    if after.history.row(key) != before.history.row(key) {
+      before.history.row(key) is none
+        and after.history.row(key) is some(row)
         and has_just_ended(before, after, key, row, now)
     }
   }
@@ -25,9 +25,9 @@ proof fn adoption_keeps_the_rules(before: State, after: State, id: Str, terms: T
   }
 
   prove every key: RulingKey {
-    if after.replacements.row(key) != before.replacements.row(key) {
-      before.replacements.row(key) is none
-        and after.replacements.row(key) is some(row)
+    if after.history.row(key) != before.history.row(key) {
+      before.history.row(key) is none
+        and after.history.row(key) is some(row)
         and has_just_ended(before, after, key, row, now)
     }
   } by {

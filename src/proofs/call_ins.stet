@@ -195,7 +195,7 @@ pub spec fn keeps_proposals(before: State, after: State) -> Bool {
 // A change that approves nothing and retires nobody leaves every round current.
 pub proof fn survives_an_edit(before: State, after: State) {
   claim if identical(after.topics, before.topics)
-      and identical(after.replacements, before.replacements)
+      and identical(after.history, before.history)
       and identical(after.successors, before.successors)
       and keeps_proposals(before, after) {
     every proposal: Proposal {
@@ -238,7 +238,7 @@ pub proof fn survives_a_decision(
 pub proof fn survives_a_retirement(before: State, after: State, leaver: Str, proposal: Proposal) {
   require hands_over(before.successors, after.successors, leaver),
     identical(after.topics, before.topics),
-    identical(after.replacements, before.replacements)
+    identical(after.history, before.history)
   require keeps_proposals(before, after), is_current(before, proposal)
   require proposal.author != leaver, not proposal.round.reviewers.has(leaver)
   claim is_current(after, proposal)

@@ -61,11 +61,11 @@ spec fn keeps_the_rules(history: [Snapshot]) -> Bool {
     and every i in 1..history.size { may_follow(history[i - 1], history[i]) }
 }
 
-spec fn may_follow(was: Snapshot, now: Snapshot) -> Bool {
+spec fn may_follow(was: Snapshot, new: Snapshot) -> Bool {
   was.proposal.is_open()
-    and gives_time_to_answer(now.proposal.round, was.proposal.round, now.at)
-    and (now.heartbeat == was.heartbeat
-      or (now.heartbeat == now.at and not needs_a_restart(was.proposal, was.heartbeat, now.at)))
+    and gives_time_to_answer(new.proposal.round, was.proposal.round, new.at)
+    and (new.heartbeat == was.heartbeat
+      or (new.heartbeat == new.at and not needs_a_restart(was.proposal, was.heartbeat, new.at)))
 }
 
 spec fn is_an_outage(history: [Snapshot], from: Moment, until: Moment) -> Bool {

@@ -184,10 +184,10 @@ proof fn reviewers_are_as_found(
 pub spec fn keeps_proposals(before: State, after: State) -> Bool {
   every id: Text {
     if before.proposals.row(id) is some(was) {
-      after.proposals.row(id) is some(now)
-        and now.author == was.author
-        and now.terms == was.terms
-        and (was.is_open() or now == was)
+      after.proposals.row(id) is some(new)
+        and new.author == was.author
+        and new.terms == was.terms
+        and (was.is_open() or new == was)
     }
   }
 }

@@ -2,11 +2,12 @@
 part proofs/adoption
 
 import ./proofs/call_ins { all_are_current, is_current }
+import ./endings { EndedRuling, RulingKey, expiry, next_rank }
 import ./overlaps { are_all_spared, has_same_clashes, is_steady_on }
 import ./proposals { Proposal, Terms }
 import ./restarts { has_no_approvals, is_kept_or_restarted, is_stored_open, restart_overlapping }
 import ./spans { Span, is_before }
-import ./state { EndedRuling, RulingKey, State, approves, expiry, has_just_ended, is_newly_decided }
+import ./state { State, approves, has_just_ended, is_newly_decided }
 import ./topics { Choice, Ending, Ruling, Topic, repeals }
 
 // Saves a proposal that has just been approved, and all that follows from that.
@@ -100,7 +101,7 @@ fn record_endings(
   }
 
   spec before = state
-  rank = state.next_rank(name)
+  rank = next_rank(state, name)
   for component, ruling in topic.rulings {
     invariant every key: RulingKey {
       if key.0 == name

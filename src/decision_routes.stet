@@ -6,6 +6,7 @@ import server/members { Members }
 import server/verbs { Verbs }
 import ./accounts { name_of }
 import ./approval { Cost }
+import ./endings
 import ./spans { until_text }
 import ./state { State, database }
 import ./topics { Choice, Ending }
@@ -49,7 +50,7 @@ fn choice_view(state: State, id: Str, choice: Choice, now: Moment) -> ChoiceView
 
   if choice.repeal {
     shown.repeal = true
-  } else if state.ended_ruling((choice.topic, choice.component, id), now) is some(record) {
+  } else if endings.find(state, (choice.topic, choice.component, id), now) is some(record) {
     shown.ended = record.ended
     shown.replaced_by = record.by
     shown.replaced_at = record.at

@@ -7,6 +7,7 @@ import server/members { Members }
 import server/verbs { Verbs }
 import ./accounts { name_of }
 import ./components { Component, TopicName, covers }
+import ./endings
 import ./paging { Page, PageSize, Paging, usual_page_size }
 import ./pending { PendingView }
 import ./proposal_routes { read_time }
@@ -123,7 +124,7 @@ pub fn history(
   limit: Int,
   now: Moment,
 ) -> Page<RulingView> {
-  rows = state.with_expiries(topic, now).all_by(it => it.by_topic).under(topic).reversed()
+  rows = endings.with_expiries(state, topic, now).all_by(it => it.by_topic).under(topic).reversed()
   page = rows.page(from, limit, ((_, at, decision), record) => {
     if not covers(at, component) and not covers(component, at) { return none }
     shown =

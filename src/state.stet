@@ -7,6 +7,7 @@ import ./absences { Absence }
 import ./accounts { admin_role }
 import ./approval { Basis, Round }
 import ./proofs/call_ins { all_are_current, is_current }
+import ./endings { EndedRuling, History, RulingKey, ends_in_repeal, last_repeal }
 import ./notice { gives_time_to_answer }
 import ./outages { counted_until, follows_an_outage, needs_a_restart }
 import ./overlaps
@@ -15,7 +16,7 @@ import ./restarts
 import ./rounds
 import ./spans { earliest, is_before }
 import ./succession
-import ./topics { Choice, Clash, Ending, Ruling, Topic }
+import ./topics { Choice, Clash, Ruling, Topic }
 
 pub data ProposalIndexes {
   status: store.Index<Text>,
@@ -54,48 +55,6 @@ pub TopicIndexes is store.Indexes<Text, Topic> {
 
 pub type Topics = store.Table<Text, Topic, store.InMemory, TopicIndexes>
 
-// The end of a ruling: the value that it had, and any decision that replaced or repealed it.
-pub data EndedRuling {
-  value: Text,
-  by: Text?,
-  at: Moment,
-  ended: Ending = :replaced,
-  until: Moment? = none,
-
-  // How many its topic had on record before the approval that saved it. Unlike `at`, that differs
-  // for each approval, and never goes back. Rows from earlier versions have 0.
-  rank: Int = 0,
-}
-
-// Returns the record of a ruling's end, if it has expired by `now`.
-pub fn expiry(ruling: Ruling, rank: Int, now: Moment) -> EndedRuling? {
-  until = try ruling.until
-  if now < until { return none }
-  EndedRuling { value: ruling.value, by: none, at: until, ended: :expired, until, rank }
-}
-
-// The ruling's topic, component and decision.
-pub type RulingKey = (Text, Text, Text)
-
-pub data HistoryIndexes {
-  by_topic: store.Index<(Text, Int, Moment, u8)>,
-  by_component: store.Index<(Text, Text, Int, Moment, u8, Text)>,
-}
-
-pub HistoryIndexes is store.Indexes<RulingKey, EndedRuling> {
-  fn add_keys(edit self, key: RulingKey, record: EndedRuling) {
-    EndedRuling { rank, at, ended, .. } = record
-
-    // An expiry comes before an approval at the same moment.
-    @by_topic.add((key.0, rank, at, if ended is :expired { 0 } else { 1 }))
-
-    // Only rows from earlier versions can tie here, and then it's safer to put a repeal last.
-    @by_component.add((key.0, key.1, rank, at, if ended is :repealed { 1 } else { 0 }, key.2))
-  }
-}
-
-pub type History = store.Table<RulingKey, EndedRuling, store.InMemory, HistoryIndexes>
-
 pub data AbsenceIndexes { engineer: store.Index<Text>, recorded_by: store.Index<Text> }
 
 pub AbsenceIndexes is store.Indexes<Text, Absence> {
@@ -123,17 +82,8 @@ pub State is store.Tables { history as "replacements" }
 pub fn State.owner(self, author: Str) -> Text { succession.owner(@successors, author) }
 
 // Returns the stored ruling that was made for just this topic and component. It may have expired.
-fn State.ruling(self, name: Str, component: Str) -> Ruling? {
+pub fn State.ruling(self, name: Str, component: Str) -> Ruling? {
   try @topics.read(name, topic => topic.rulings.get(component).map(ruling => copy ruling))
-}
-
-// The `rank` of the rulings that the topic's next approval will record.
-pub fn State.next_rank(self, name: Str) -> Int { @history.count_under(name) }
-
-// Returns how a ruling has ended, or none if it's still in force.
-pub fn State.ended_ruling(self, key: RulingKey, now: Moment) -> EndedRuling? {
-  (name, component, _) = key
-  @history.get(key) else expiry(try @ruling(name, component), @next_rank(name), now)
 }
 
 // Returns the repeal that this choice would undo, whether easy or hard.
@@ -150,64 +100,6 @@ pub spec fn State.is_undone_by(self, repeal: Text, choice: Choice) -> Bool {
   not choice.repeal
     and @topics.row(choice.topic)?.rulings.has(choice.component) != some(true)
     and ends_in_repeal(@history, choice.topic, choice.component, repeal)
-}
-
-fn last_repeal(ended: History, name: Text, component: Text) -> Text? {
-  claim every repeal: Text {
-    (result == some(repeal)) == ends_in_repeal(ended, name, component, repeal)
-  }
-
-  rows = ended.all_by(it => it.by_component).under((name, component)).reversed()
-  latest = rows.limit(1).to_list()
-  prove every other: Text {
-    if ended.row((name, component, other)) is not none { not latest.is_empty() }
-  }
-
-  [(key, last)] = latest else return none
-  prove key.0 == name and key.1 == component
-  prove ended.row((name, component, key.2)) == some(last)
-  prove is_latest(ended, name, component, key.2, last)
-  if last.ended is :repealed { last.by } else { none }
-}
-
-spec fn ends_in_repeal(ended: History, name: Text, component: Text, repeal: Text) -> Bool {
-  opaque
-  any decision: Text {
-    ended.row((name, component, decision)) is some(last)
-      and last.ended is :repealed
-      and last.by == some(repeal)
-      and is_latest(ended, name, component, decision, last)
-  }
-}
-
-spec fn is_latest(
-  ended: History,
-  name: Text,
-  component: Text,
-  decision: Text,
-  last: EndedRuling,
-) -> Bool {
-  every other: Text {
-    if ended.row((name, component, other)) is some(row) {
-      (row.rank, row.at, row.ended is :repealed, other)
-        <= (last.rank, last.at, last.ended is :repealed, decision)
-    }
-  }
-}
-
-// Returns `history`, along with the expired rulings that this topic still holds. Copying a
-// table copies none of its rows.
-pub fn State.with_expiries(self, name: Str, now: Moment) -> History {
-  var ended = copy @history
-  rank = @next_rank(name)
-  _ = @topics.read(name, topic => {
-    for component, ruling in topic.rulings {
-      expired = expiry(ruling, rank, now) else continue
-      ended.insert((name, component, ruling.decision), expired)
-    }
-  })
-
-  ended
 }
 
 // Returns `topics`, along with an empty one for each of these that has never been decided.

@@ -1,13 +1,15 @@
 // What an approval does to the stored topics, and to their history.
 part proofs/adoption
 
-import ./proofs/call_ins { all_are_current, is_current }
 import ./endings { EndedRuling, RulingKey, expiry, next_rank }
-import ./overlaps { are_all_spared, has_same_clashes, is_steady_on }
+import ./hard_repeals
+import ./overlaps { are_all_spared }
+import ./proofs/call_ins { all_are_current, is_current }
 import ./proposals { Proposal, Terms }
 import ./restarts { has_no_approvals, is_kept_or_restarted, is_stored_open, restart_overlapping }
 import ./spans { Span, is_before }
 import ./state { State, approves, has_just_ended, is_newly_decided }
+import ./steady_spans { has_same_clashes, is_steady_on }
 import ./topics { Choice, Ending, Ruling, Topic, repeals }
 
 // Saves a proposal that has just been approved, and all that follows from that.
@@ -54,7 +56,7 @@ pub fn enact(edit state: State, id: Str, decision: Proposal, now: Moment) {
         and other.round.span.has(now)
         and state.is_clear_of(other.terms, id, now)
         and are_all_spared(before, other.terms, decision.terms, now)
-        and overlaps.has_same_repeals(before, state, other.terms) {
+        and hard_repeals.has_same_repeals(before, state, other.terms) {
       is_current(state, other)
     }
   } by {

@@ -4,6 +4,7 @@ import json { Json }
 import server/members { Members }
 import ./accounts { name_of }
 import ./approval { Basis, Cost, Stance }
+import ./hard_repeals { hard_repeal_undone_by }
 import ./overlaps
 import ./proposals { Proposal, Status, Terms }
 import ./restarts { caught_up }
@@ -152,7 +153,7 @@ fn overlap_views(state: State, team: Members, terms: Terms, now: Moment) -> List
   }
 
   for choice in terms.choices {
-    repeal = decisions[overlaps.hard_repeal_undone_by(state, choice) else continue]
+    repeal = decisions[hard_repeal_undone_by(state, choice) else continue]
     views.push(OverlapView {
       topic: choice.topic,
       component: choice.component,

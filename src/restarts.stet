@@ -7,9 +7,10 @@ part proofs/restarts
 
 import server/saved_state { Tx }
 import ./approval { Round }
-import ./proofs/call_ins { all_are_current, is_current }
+import ./hard_repeals
 import ./outages { is_interrupted }
-import ./overlaps { Overlap, are_the_overlaps }
+import ./overlaps
+import ./proofs/call_ins { all_are_current, is_current }
 import ./proposals { Closing, Proposal, Status, Terms }
 import ./rounds { is_restart, with_new_round }
 import ./spans { is_before, last_moment }
@@ -125,7 +126,7 @@ pub fn restart_overlapping(
     } else if found.any(overlap => overlap.decision == decision)
         or not proposal.round.span.has(now)
         or overlaps.is_any_ended_by(earlier, proposal.terms, terms, now)
-        or not overlaps.undoes_the_same(earlier, state, proposal.terms) {
+        or not hard_repeals.undoes_the_same(earlier, state, proposal.terms) {
       save(edit state, id, with_new_round(state, caught_up(earlier, proposal, now), found, now))
     } else {
       prove every name: Text {

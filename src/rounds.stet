@@ -2,11 +2,13 @@
 part proofs/rounds
 
 import ./approval { Cost, Round }
-import ./proofs/call_ins { is_current }
 import ./components { Component }
+import ./hard_repeals { is_undone_by }
 import ./overlaps { Overlap, are_the_overlaps, find, has_clash }
+import ./proofs/call_ins { is_current }
 import ./proposals { Proposal, Terms }
 import ./state { State }
+import ./steady_spans { steady_span }
 import ./succession { Successors, is_owner }
 import ./topics { Choice, Clash }
 
@@ -23,7 +25,7 @@ pub fn with_new_round(state: State, proposal: Proposal, found: [Overlap], now: M
 
   var round = new_round(proposal.author, proposal.terms.reversal, found, now)
   if proposal.round.cost is :hard { round.cost = :hard }
-  round.span = overlaps.steady_span(state, proposal.terms, now)
+  round.span = steady_span(state, proposal.terms, now)
   round.reviews = proposal.round.reviews
   round.reviews.retain(
     (engineer, earlier) => earlier.stance is :object and not state.successors.has(engineer)
@@ -34,7 +36,7 @@ pub fn with_new_round(state: State, proposal: Proposal, found: [Overlap], now: M
   renewed
 }
 
-// Returns a round that nobody has answered yet. Undoing part of a decision that was reviewed as
+// Returns a round that nobody has answered yet. Overriding part of a decision that was reviewed as
 // hard is itself hard, whatever cost either author has stated.
 pub fn new_round(author: Str, stated: Cost, overlaps: [Overlap], now: Moment) -> Round {
   claim every overlap in overlaps {
@@ -54,7 +56,8 @@ pub fn new_round(author: Str, stated: Cost, overlaps: [Overlap], now: Moment) ->
     if overlap.owner != author { reviewers.push_unique(overlap.owner) }
   }
 
-  undoes_a_hard_one = overlaps.any(overlap => overlap.reviewed_as is :hard and overlap.loses_ground)
-  cost: Cost = if undoes_a_hard_one { :hard } else { stated }
+  overrides_a_hard_one =
+    overlaps.any(overlap => overlap.reviewed_as is :hard and overlap.loses_ground)
+  cost: Cost = if overrides_a_hard_one { :hard } else { stated }
   Round { cost, quiet_from: now, reviewers, heeds_repeals: true }
 }

@@ -6,17 +6,17 @@ import server/store
 import ./absences { Absence }
 import ./accounts { admin_role }
 import ./approval { Basis, Round }
-import ./proofs/call_ins { all_are_current, is_current }
-import ./endings { EndedRuling, History, RulingKey, ends_in_repeal, last_repeal }
+import ./endings { EndedRuling, History, RulingKey }
 import ./notice { gives_time_to_answer }
 import ./outages { counted_until, follows_an_outage, needs_a_restart }
 import ./overlaps
+import ./proofs/call_ins { all_are_current, is_current }
 import ./proposals { Proposal, Status, Terms }
 import ./restarts
 import ./rounds
 import ./spans { earliest, is_before }
 import ./succession
-import ./topics { Choice, Clash, Ruling, Topic }
+import ./topics { Clash, Ruling, Topic }
 
 pub data ProposalIndexes {
   status: store.Index<Text>,
@@ -84,22 +84,6 @@ pub fn State.owner(self, author: Str) -> Text { succession.owner(@successors, au
 // Returns the stored ruling that was made for just this topic and component. It may have expired.
 pub fn State.ruling(self, name: Str, component: Str) -> Ruling? {
   try @topics.read(name, topic => topic.rulings.get(component).map(ruling => copy ruling))
-}
-
-// Returns the repeal that this choice would undo, whether easy or hard.
-pub fn State.repeal_undone_by(self, choice: Choice) -> Text? {
-  claim every repeal: Text { (result == some(repeal)) == @is_undone_by(repeal, choice) }
-
-  if choice.repeal { return none }
-  last = try last_repeal(@history, choice.topic, choice.component)
-  if @ruling(choice.topic, choice.component) is none { last } else { none }
-}
-
-// Whether the choice has a value, and `repeal` repealed the last ruling for just its component.
-pub spec fn State.is_undone_by(self, repeal: Text, choice: Choice) -> Bool {
-  not choice.repeal
-    and @topics.row(choice.topic)?.rulings.has(choice.component) != some(true)
-    and ends_in_repeal(@history, choice.topic, choice.component, repeal)
 }
 
 // Returns `topics`, along with an empty one for each of these that has never been decided.

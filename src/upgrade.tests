@@ -45,7 +45,7 @@ test "the first start on earlier data follows an outage" {
   })
 }
 
-test "an open proposal to undo what was reviewed as hard starts its review again, as hard" {
+test "an open proposal to override what was reviewed as hard starts its review again, as hard" {
   after_upgrade(each(1m, 80h), (Open { mongo, elastic, .. }) => {
     ann = signed_in("ann")
     expect ann.get("/proposals/{mongo}").text_at("reviewed_as") == "hard"

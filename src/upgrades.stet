@@ -1,5 +1,6 @@
 // Finds the rounds that an earlier version worked out by a rule that has since changed. Their
 // reviews have to start again, which `restarts.caught_up` sees to.
+import ./hard_repeals { hard_repeal_undone_by }
 import ./overlaps
 import ./proposals { Proposal }
 import ./rounds { new_round }
@@ -12,7 +13,7 @@ pub fn was_misjudged(state: State, proposal: Proposal, now: Moment) -> Bool {
 // In the versions before `heeds_repeals`, nothing overlapped a repeal.
 pub fn missed_a_hard_repeal(state: State, proposal: Proposal) -> Bool {
   not proposal.round.heeds_repeals
-    and proposal.terms.choices.any(it => overlaps.hard_repeal_undone_by(state, it) is not none)
+    and proposal.terms.choices.any(it => hard_repeal_undone_by(state, it) is not none)
 }
 
 // The versions that saved no heartbeat took a decision to be as easy as its author had stated.

@@ -4,9 +4,9 @@ import server/saved_state { Tx }
 import ./absences { Absence }
 import ./adoption { enact }
 import ./approval { Review, Round, Stance }
-import ./proofs/call_ins { is_current }
 import ./outages { counted_until, follows_an_outage }
 import ./overlaps
+import ./proofs/call_ins { is_current }
 import ./proposals { Closing, Proposal, Terms }
 import ./restarts { after_any_outage, closed_if_lapsed, caught_up, is_stored_open, save }
 import ./rounds { with_new_round }

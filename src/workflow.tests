@@ -55,7 +55,7 @@ test "the owners of the decisions that a proposal overlaps are called in" {
   })
 }
 
-test "undoing part of a hard decision is hard, even for its owner" {
+test "overriding part of a hard decision is hard, even for its owner" {
   with_team((Team { ann, bo, cy, .. }) => {
     _ = decided(ann, "hard", ["db /api pg"], [bo, cy])
     for (component, cost) in [
@@ -118,7 +118,7 @@ test "an easy proposal passes after a quiet period, even across a restart, and a
     _ = decided(bo, "hard", ["queue / kafka"], [ann, cy])
     easy = proposed(ann, "easy", ["lint / ruff"])
     hard = proposed(ann, "hard", ["db / pg"])
-    undoes_hard = proposed(ann, "easy", ["queue /api sqs"])
+    narrows_hard = proposed(ann, "easy", ["queue /api sqs"])
     expect ann.get("/proposals/{easy}").is_time_near("quiet_until", 72h)
 
     idle_for(71h)
@@ -131,7 +131,7 @@ test "an easy proposal passes after a quiet period, even across a restart, and a
       == "ruff"
 
     idle_for(20 * day)
-    expect status_of(ann, each(hard, undoes_hard)) == "open"
+    expect status_of(ann, each(hard, narrows_hard)) == "open"
   })
 }
 

@@ -2,15 +2,14 @@
 // These proofs show that its reviewers and its cost are still right by then. None of this runs.
 import ../adoption { is_adoption, overlaps_stay }
 import ../approval { Cost }
-import ../overlaps {
-  Overlap, are_all_spared, are_the_overlaps, has_clash, has_same_repeals, is_steady,
-}
+import ../hard_repeals { has_same_repeals }
+import ../overlaps { Overlap, are_all_spared, are_the_overlaps, has_clash }
 import ../proposals { Proposal, Terms }
 import ../spans { Span, is_before }
 import ../state { State }
+import ../steady_spans { is_steady, is_steady_on }
 import ../succession { hands_over, has_one_owner, is_owner, only_the_leavers_move }
 import ../topics { Clash }
-import ../spans
 
 // Every open proposal has called in the present owner of each decision that it overlaps now.
 // `State.rules` proves that each change keeps this true.
@@ -38,7 +37,7 @@ spec fn is_right_during(
   author: Str,
   reviewers: [Text],
   cost: Cost,
-  span: spans.Span,
+  span: Span,
 ) -> Bool {
   opaque
   is_steady(state, terms, span) and every at: Moment {
@@ -119,14 +118,14 @@ spec fn has_cost(state: State, terms: Terms, cost: Cost, now: Moment) -> Bool {
   }
 
   are_closed
-    and overlaps.are_repeals_closed(state, terms.choices)
+    and hard_repeals.are_repeals_closed(state, terms.choices)
     and (cost is :hard
       or not (terms.reversal is :hard or any clash: Clash {
-        has_clash(state, terms, clash, now) and undoes_a_hard_one(state, clash)
+        has_clash(state, terms, clash, now) and overrides_a_hard_one(state, clash)
       }))
 }
 
-spec fn undoes_a_hard_one(state: State, clash: Clash) -> Bool {
+spec fn overrides_a_hard_one(state: State, clash: Clash) -> Bool {
   clash.loses_ground
     and state.proposals.row(clash.decision) is some(decision)
     and decision.round.cost is :hard
@@ -223,7 +222,7 @@ pub proof fn survives_a_decision(
 
   overlaps_stay(before, after, id, terms, now, proposal.terms)
   prove every name: Text {
-    overlaps.is_steady_on(after, proposal.terms, proposal.round.span, name)
+    is_steady_on(after, proposal.terms, proposal.round.span, name)
   } by {
     adoption.span_stays_steady(
       before, after, id, terms, now, proposal.terms, proposal.round.span, name,

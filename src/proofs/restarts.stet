@@ -25,7 +25,7 @@ spec fn is_dealt_with(
         and proposal.round.span.has(now)
         and before.is_clear_of(proposal.terms, decision, now)
         and overlaps.are_all_spared(earlier, proposal.terms, terms, now)
-        and overlaps.has_same_repeals(earlier, before, proposal.terms))
+        and hard_repeals.has_same_repeals(earlier, before, proposal.terms))
   }
 }
 

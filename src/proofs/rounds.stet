@@ -64,7 +64,7 @@ pub proof fn no_hard_repeal_is_undone_unasked(
   choice: Choice,
   repeal: Text,
 ) {
-  require terms.choices.has(choice), state.is_undone_by(repeal, choice)
+  require terms.choices.has(choice), is_undone_by(state, repeal, choice)
   claim if state.proposals.row(repeal) is some(earlier)
       and earlier.round.cost is :hard
       and find(state, terms, now) returns found

@@ -4,7 +4,7 @@ import error
 import json { Json }
 import server/account
 import server/auth
-import server/http { Anyone, Created, NoLimit, Reply, Request, Response, SignedIn, Staff }
+import server/http { Anyone, Created, NoLimit, Request, Response, SignedIn, Staff }
 import server/members { Members }
 import server/password_reset
 import server/saved_state { Tx }

@@ -2,15 +2,16 @@
 // What's pending, and the list of what will expire, are for the team.
 import format
 import json { Json }
+import server/auth
 import server/http { Anyone, IfSignedIn, Request, SignedIn }
 import server/members { Members }
 import server/verbs { Verbs }
 import ./accounts { name_of }
+import ./clock { as_read_time }
 import ./components { Component, TopicName, covers }
 import ./endings
 import ./paging { Page, PageSize, Paging, usual_page_size }
 import ./pending { PendingView }
-import ./proposal_routes { read_time }
 import ./spans { until_text }
 import ./state { ExpiryKey, State, database }
 import ./topics { Ending, Ruling, Topic }
@@ -143,11 +144,27 @@ data Question is http.Query {
   limit: PageSize = usual_page_size,
 }
 
+// Whether this is a request for `/governing` whose token is unknown or has ended. A stranger's
+// answer would look to that teammate as if nothing were pending.
+pub fn refuses_token(request: http.SignInRequest, caller: auth.SignIn<Text>) -> Bool {
+  is_governing = request.without_body().path == "/governing"
+  caller is :unknown | :expired and is_governing and has_a_token(request)
+}
+
+// A token counts even if it's mangled. A proxy's Basic credentials aren't one.
+fn has_a_token(request: http.SignInRequest) -> Bool {
+  header = request.credential("authorization") catch _ { return true }
+  header is some(sent) and sent.basic() is none and sent.index_in(["", "Bearer"]) is none
+}
+
 fn governing(asker: IfSignedIn<Text>, request: Request, asked: Question) -> Page<Answer> {
   team = database.members()
-  now = Clock.now()
-  proposals_at = read_time()
   is_teammate = asker.caller is not none
+
+  // Rulings go by the exact time, since an `until` may fall between two milliseconds. What's
+  // pending goes by the rounded time, so that it agrees with `/proposals/:id`.
+  now = Clock.now()
+  proposals_at = as_read_time(now)
   database.read(request, state => {
     found = if is_teammate {
       pending.find(state, team, asked.topic, asked.component, proposals_at)

@@ -1,16 +1,13 @@
 // The job that shows that the server is working, and starts quiet periods again after an outage.
-import serving
 import tasks
 import server/rules { no_caller }
+import ./memory_use
 import ./outages { follows_an_outage }
 import ./proposals { Proposal }
 import ./restarts { catch_up, caught_up }
 import ./state { State, database }
 
 const interval = 1m
-
-// Past this percentage of memory the store's reserve is used up, so nobody can sign in or object.
-const end_of_reserve = 77
 
 // Its changes mustn't call `allow_when_full`, or the store's reserve would hide a full disk. They
 // add no rows, so they're saved when only memory is full. If one fails, the router runs this again.
@@ -21,7 +18,7 @@ pub fn run() {
       database.change(no_caller(), (state, tx) => catch_up(edit state, id, tx.now))
     }
 
-    if not serving.lasts_past(end_of_reserve, 0) {
+    if not memory_use.is_past_the_reserve() {
       database.change(no_caller(), (state, tx) => record(edit state, tx.now))
     }
 

@@ -26,20 +26,7 @@ fn add_routes(edit router: http.Router<Text>) {
 
 fn sign_in(request: http.SignInRequest) -> auth.SignIn<Text> {
   caller = members.identify_caller(request, database.members())
-
-  // A stranger's answer would look to a teammate as if nothing were pending.
-  is_governing = request.without_body().path == "/governing"
-  if caller is :unknown | :expired and is_governing and has_a_token(request) {
-    :bad
-  } else {
-    caller
-  }
-}
-
-// A token counts even if it's mangled. A proxy's Basic credentials aren't one.
-fn has_a_token(request: http.SignInRequest) -> Bool {
-  header = request.credential("authorization") catch _ { return true }
-  header is some(sent) and sent.basic() is none and sent.index_in(["", "Bearer"]) is none
+  if governing_routes.refuses_token(request, caller) { :bad } else { caller }
 }
 
 // HOSTS lists the names that the server answers to, and DATA is the folder for its data.

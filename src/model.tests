@@ -442,7 +442,7 @@ fn expect_the_same_reviewers(shown: ProposalView, model: Model, plan: Plan, call
 // What the team is shown of an open proposal.
 fn expect_the_same_review(state: State, team: Members, model: Model, at: Int) {
   plan = model.plans[at]
-  shown = proposal_views.view(state, team, plan.id, moment(model.hour))
+  shown = proposal_views.view_in_detail(state, team, plan.id, moment(model.hour))
   called_in = model.called_in(at)
   silent = called_in.difference(plan.approvers).difference(plan.objectors)
   expect_the_same_reviewers(shown, model, plan, called_in)
@@ -702,7 +702,7 @@ fn expect_the_same(state: State, team: Members, model: Model) {
   in_force = model.log.filter(entry => is_in_force(model.log, entry, model.hour))
   for at, plan in model.plans {
     stored = state.proposals.get(plan.id) else panic("a proposal is lost")
-    shown = proposal_views.summary(state, team, plan.id, stored, moment(model.hour))
+    shown = proposal_views.view_for_list(state, team, plan.id, stored, moment(model.hour))
     expect shown.status == plan.status
 
     // Only an outage keeps a lapse from being saved.

@@ -1,28 +1,23 @@
 // Saves an objection, however short memory is. Quiet periods still end then, so one that was
 // refused would pass for silence.
 import error
-import serving
 import tasks
 import server/http { Request, Response, SignedIn }
 import server/saved_state { Tx }
-import ./proposal_routes { read_time }
-import ./proposal_views { outline, view }
+import ./clock { read_time }
+import ./memory_use
+import ./proposal_views { view_as_given, view_in_detail }
 import ./state { State, database }
 import ./workflow
 
-// The store is full from this percentage of memory, and then only lets a change add a little.
-const full_percent = 75
 const max_comment_bytes_when_full = 1_000
 
-// Memory in use wavers, so it counts as full this many pages sooner, which is 1 MB.
-const margin_pages = 256
-
 pub fn save(caller: SignedIn<Text>, request: Request, id: Str, comment: Str) -> Response {
-  is_full = serving.lasts_past(full_percent, margin_pages)
+  is_full = memory_use.is_full()
   beginning = comment.first_bytes(max_comment_bytes_when_full)
   response = unless_out_of_memory(() => database.write(request, caller, (state, tx) => {
     record(edit state, edit tx, id, if is_full { beginning } else { comment })
-    http.json_of(200, view(state, tx.members, id, tx.now, lists_overlaps: not is_full))
+    http.json_of(200, view_in_detail(state, tx.members, id, tx.now, lists_overlaps: not is_full))
   }))
 
   response else save_and_then_show(caller, id, beginning)
@@ -34,8 +29,9 @@ fn save_and_then_show(caller: SignedIn<Text>, id: Str, comment: Str) -> Response
   database.change(caller, (state, tx) => record(edit state, edit tx, id, comment))
 
   (saved, team, now) = (database.state(), database.members(), read_time())
-  unless_out_of_memory(() => http.json_of(200, view(saved, team, id, now, lists_overlaps: false)))
-    else http.json_of(200, outline(team, id, error.found(saved.proposals.get(id))))
+  unless_out_of_memory(
+    () => http.json_of(200, view_in_detail(saved, team, id, now, lists_overlaps: false))
+  ) else http.json_of(200, view_as_given(team, id, error.found(saved.proposals.get(id))))
 }
 
 fn record(edit state: State, edit tx: Tx, id: Str, comment: Str) {

@@ -4,10 +4,11 @@ import server/http { Request, Response, SignedIn }
 import server/jobs
 import server/verbs { Verbs }
 import ./approval { Stance }
+import ./clock { read_time }
 import ./heartbeats
 import ./objections
 import ./paging { Page, PageSize, Paging, usual_page_size }
-import ./proposal_views { ProposalView, outline, summary, view }
+import ./proposal_views { ProposalView, view_as_given, view_for_list, view_in_detail }
 import ./proposals { Status, Terms }
 import ./restarts { caught_up }
 import ./state { database }
@@ -26,9 +27,6 @@ pub fn add_routes(edit router: http.Router<Text>) {
   })
 }
 
-// A change's time is in whole milliseconds, and a read may show its own in place of one.
-pub fn read_time() -> Moment { Clock.now().round_down(1ms) }
-
 data Listing is http.Query {
   status: Status? = none,
   from: Text = "",
@@ -42,12 +40,12 @@ fn list(_: SignedIn<Text>, request: Request, wanted: Listing) -> Page<ProposalVi
     page = if wanted.status is some(status) {
       rows = state.proposals.all_with_key(it => it.status, status.name).reversed()
       rows.page(wanted.from, wanted.limit, (id, row) => {
-        shown = summary(state, team, id, row, now)
+        shown = view_for_list(state, team, id, row, now)
         if shown.status == status { shown } else { none }
       })
     } else {
       rows = state.proposals.all().reversed()
-      rows.page(wanted.from, wanted.limit, (id, row) => summary(state, team, id, row, now))
+      rows.page(wanted.from, wanted.limit, (id, row) => view_for_list(state, team, id, row, now))
     }
 
     Page { items: page.items, next: page.next }
@@ -64,7 +62,7 @@ fn inbox(caller: SignedIn<Text>, request: Request, wanted: Paging) -> Page<Propo
     page = rows.page(wanted.from, wanted.limit, (id, stored) => {
       proposal = caught_up(state, stored, now)
       if proposal.is_open() and proposal.round.awaited().has(caller.id) {
-        outline(team, id, proposal)
+        view_as_given(team, id, proposal)
       } else {
         none
       }
@@ -77,21 +75,21 @@ fn inbox(caller: SignedIn<Text>, request: Request, wanted: Paging) -> Page<Propo
 fn show(_: SignedIn<Text>, request: Request, id: Str) -> ProposalView {
   team = database.members()
   now = read_time()
-  database.read(request, state => view(state, team, id, now))
+  database.read(request, state => view_in_detail(state, team, id, now))
 }
 
 fn propose(caller: SignedIn<Text>, request: Request, terms: Terms) -> Response {
   database.write(request, caller, (state, tx) => {
     id = tx.new_id()
     workflow.propose(edit state, tx, id, terms)
-    http.json_of(201, view(state, tx.members, id, tx.now))
+    http.json_of(201, view_in_detail(state, tx.members, id, tx.now))
   })
 }
 
 fn withdraw(caller: SignedIn<Text>, request: Request, id: Str) -> Response {
   database.write(request, caller, (state, tx) => {
     workflow.withdraw(edit state, tx, id)
-    http.json_of(200, view(state, tx.members, id, tx.now))
+    http.json_of(200, view_in_detail(state, tx.members, id, tx.now))
   })
 }
 
@@ -102,6 +100,6 @@ fn review(caller: SignedIn<Text>, request: Request, id: Str, new: NewReview) -> 
   if new.stance is :object { return objections.save(caller, request, id, new.comment) }
   database.write(request, caller, (state, tx) => {
     workflow.review(edit state, tx, id, :approve, new.comment)
-    http.json_of(200, view(state, tx.members, id, tx.now))
+    http.json_of(200, view_in_detail(state, tx.members, id, tx.now))
   })
 }

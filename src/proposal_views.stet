@@ -5,12 +5,12 @@ import server/members { Members }
 import ./accounts { name_of }
 import ./approval { Basis, Cost, Stance }
 import ./hard_repeals { hard_repeal_undone_by }
-import ./overlaps
+import ./overlaps { Overlap }
 import ./proposals { Proposal, Status, Terms }
 import ./restarts { caught_up }
 import ./spans { until_text }
 import ./state { State }
-import ./topics { Choice, Effect }
+import ./topics { Choice, Effect, Ruling }
 
 pub data ReviewView is Json { engineer: Text, stance: Stance, comment: Text, at: Moment }
 
@@ -67,18 +67,19 @@ pub data ProposalView is Json {
   overlaps: List<OverlapView>? = none,
 }
 
-// This is what a list shows. It leaves out the overlaps and absences, which can be many.
-pub fn summary(
+// Catches a stored proposal up. It leaves out the overlaps and absences, which can be many.
+pub fn view_for_list(
   state: State,
   team: Members,
   id: Str,
   stored: Proposal,
   now: Moment,
 ) -> ProposalView {
-  outline(team, id, caught_up(state, stored, now))
+  view_as_given(team, id, caught_up(state, stored, now))
 }
 
-pub fn outline(team: Members, id: Str, proposal: Proposal) -> ProposalView {
+// Shows just the proposal that it's given, without catching it up or reading any table.
+pub fn view_as_given(team: Members, id: Str, proposal: Proposal) -> ProposalView {
   round = proposal.round
   ProposalView {
     id,
@@ -109,7 +110,8 @@ pub fn outline(team: Members, id: Str, proposal: Proposal) -> ProposalView {
   }
 }
 
-pub fn view(
+// Adds an open proposal's absent reviewers and overlaps to what a list shows.
+pub fn view_in_detail(
   state: State,
   team: Members,
   id: Str,
@@ -117,7 +119,7 @@ pub fn view(
   lists_overlaps: Bool = true,
 ) -> ProposalView {
   proposal = caught_up(state, error.found(state.proposals.get(id)), now)
-  var shown = outline(team, id, proposal)
+  var shown = view_as_given(team, id, proposal)
   if proposal.is_open() {
     round = proposal.round
     away = state.reviewer_absences(round)
@@ -138,34 +140,36 @@ fn overlap_views(state: State, team: Members, terms: Terms, now: Moment) -> List
     topic = state.topics.get(name) else continue
     for component, ruling in topic.rulings {
       effect = topic.effect(choices, component, now) else continue
-      views.push(OverlapView {
-        topic: name,
-        component,
-        value: ruling.value,
-        until: until_text(ruling.until),
-        decision: ruling.decision,
-        owner: name_of(team, decisions[ruling.decision].owner),
-        reversal: decisions[ruling.decision].reversal,
-        reviewed_as: decisions[ruling.decision].reviewed_as,
-        effect,
-      })
+      views.push(overlap_view(team, name, component, ruling, decisions[ruling.decision], effect))
     }
   }
 
   for choice in terms.choices {
-    repeal = decisions[hard_repeal_undone_by(state, choice) else continue]
-    views.push(OverlapView {
-      topic: choice.topic,
-      component: choice.component,
-      value: none,
-      until: none,
-      decision: repeal.decision,
-      owner: name_of(team, repeal.owner),
-      reversal: repeal.reversal,
-      reviewed_as: repeal.reviewed_as,
-      effect: :undone,
-    })
+    repeal = hard_repeal_undone_by(state, choice) else continue
+    views.push(overlap_view(team, choice.topic, choice.component, none, decisions[repeal], :undone))
   }
 
   views
+}
+
+// A repeal that would be undone has no `ruling`.
+fn overlap_view(
+  team: Members,
+  topic: Str,
+  component: Str,
+  ruling: read Ruling?,
+  overlap: Overlap,
+  effect: Effect,
+) -> OverlapView {
+  OverlapView {
+    topic,
+    component,
+    value: ruling?.value,
+    until: until_text(ruling?.until),
+    decision: overlap.decision,
+    owner: name_of(team, overlap.owner),
+    reversal: overlap.reversal,
+    reviewed_as: overlap.reviewed_as,
+    effect,
+  }
 }

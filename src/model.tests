@@ -251,7 +251,7 @@ fn propose(edit state: State, edit model: Model, edit rng: random.Rng, author: S
     )
   }
 
-  is_hard = rng.below(6) == 0
+  is_hard = rng.below(model.hard_odds) == 0
   terms = Terms { title: "A plan", reversal: if is_hard { :hard } else { :easy }, choices }
   id = model.plans.size.zero_pad(3)  // Real ids sort by age too.
   change(

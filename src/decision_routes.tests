@@ -15,7 +15,7 @@ test "a decision shows which of its parts remain in force" {
     expect shown.json_at("choices.0.except_in") == `["/api/sessions"]`
     expect shown.text_at("choices.1.replaced_by") == second
 
-    sweep = terms("easy", ["db / mysql"]).replace(`"mysql"`, `"mysql","replaces_exceptions":true`)
+    sweep = terms("easy", ["db / mysql replaces_exceptions"])
     expect approves(ann, bo.post("/proposals", sweep).text_at("id")) == "approved"
     expect anonymous().get("/decisions/{first}").text_at("status") == "replaced"
     expect anonymous()

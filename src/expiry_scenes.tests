@@ -1,9 +1,10 @@
 // Temporary choices, on the whole server.
 import tasks
-import server/scenarios { anonymous, kill, move_clock, set_disk_fault, start, wait }
+import server/scenarios { anonymous, move_clock, set_disk_fault, wait }
+import ./conditions { typical_conditions }
 import ./scenes {
-  Condition, Team, approves, called_in, decided, effects, hour, idle_until, objects, proposed,
-  send_retire, send_review, status_of, runtime_of, terms, with_node20,
+  Team, approves, called_in, decided, effects, hour, idle_until, objects, proposed, send_retire,
+  send_review, status_of, runtime_of, terms, with_node20,
 }
 
 with scenarios
@@ -23,7 +24,7 @@ test "a choice expires on time, even if the server is stopped or its disk is ful
     expiring = ann.get("/expiring")
     expect expiring.int_at("items.size") == 1 and expiring.text_at("items.0.value") == "node18"
     expect expiring.text_at("items.0.until") == "{hour(100)}"
-    each(Condition.all).last_until(hour(each(101, 120)))
+    each(typical_conditions).hold_until(hour(each(101, 120)))
 
     shown = anonymous().get("/governing?component=/billing")
     expect shown.text_at("items.0.governing.value") == "node20"
@@ -125,7 +126,7 @@ test "a proposal that was reviewed as hard stays hard once the choice that made 
   with_node20((Team { ann, bo, cy, di, .. }) => {
     _ = decided(ann, "hard", ["db /billing mongo until {hour(100)}"], [bo, cy])
     id = proposed(di, "easy", ["db /billing mongo"])
-    each(Condition.all).last_until(hour(101))
+    each(typical_conditions).hold_until(hour(101))
     shown = di.get("/proposals/{id}")
     expect shown.text_at("reviewed_as") == "hard" and not shown.contains("quiet_until")
     expect called_in(shown).is_empty()
@@ -179,7 +180,7 @@ test "an approval from before an expiry doesn't count, even if the restart could
   with_exception((Team { ann, bo, di, ed, .. }) => {
     id = proposed(di, "hard", ["runtime /billing/pdf node16"])
     expect approves(ann, id) == "open" and objects(ed, id) == "open"
-    each(Condition.all).last_until(hour(101))
+    each(typical_conditions).hold_until(hour(101))
     expect ann.get("/inbox").text_at("items.0.reviews.0.engineer") == "ed"
     expect bo.get("/inbox").int_at("items.size") == 0
 
@@ -244,9 +245,9 @@ test "a proposal that's still open at its earliest until lapses" {
   with_node20((Team { ann, bo, .. }) => {
     id = proposed(bo, "easy", ["runtime /billing node18 until {hour(48)}", "logging / json"])
     expect ann.get("/proposals?status=lapsed").int_at("items.size") == 0
-    condition = each(Condition.all)
+    condition = each(typical_conditions)
     for at in [49, 73] {
-      condition.last_until(hour(at))
+      condition.hold_until(hour(at))
       expect status_of(ann, id) == "lapsed"
       listed = ann.get("/proposals?status=lapsed")
       expect listed.text_at("items.0.id") == id

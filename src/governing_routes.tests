@@ -1,5 +1,5 @@
 import server/scenarios { Reply, anonymous, kill, move_clock, start, wait }
-import ./scenes { Team, approves, decided, hour, idle_until, proposed, with_team }
+import ./scenes { Team, approves, decided, hour, idle_until, listed, proposed, with_team }
 
 with scenarios
 
@@ -79,7 +79,7 @@ test "ended choices go by the approvals that ended them, even within a milliseco
 
     shown = ask("/")
     expect shown.text_at("items.0.governing.value") == "a"
-    expect [0, 1].map(i => shown.text_at("items.0.replaced.items.{i}.value")) == ["b", "c"]
+    expect listed(shown, "items.0.replaced.items", ["value"]) == ["b", "c"]
 
     history = "/replaced?topic=db&component=/"
     expect anonymous().get(history).json_at("items") == shown.json_at("items.0.replaced.items")
@@ -91,11 +91,7 @@ test "ended choices go by the approvals that ended them, even within a milliseco
   })
 }
 
-fn places(page: Reply) -> List<Text> {
-  List.filled_by(page.int_at("items.size"), i => {
-    "{page.text_at("items.{i}.topic")} {page.text_at("items.{i}.component")}"
-  })
-}
+fn places(page: Reply) -> List<Text> { listed(page, "items", ["topic", "component"]) }
 
 test "the team can list what will expire, by time, topic and component, a page at a time" {
   with_team((Team { ann, bo, .. }) => {

@@ -2,10 +2,10 @@
 import tasks
 import server/access_test { Customer }
 import server/request_search
-import server/scenarios { Reply, TestClient, anonymous, day, wait }
+import server/scenarios { anonymous, wait }
 import ./scenes {
-  Team, add_engineer, approves, decided, goes_away, hour, objects, proposed, send_invite,
-  send_retire, send_review, signed_in, status_of, terms, with_server, with_team,
+  Team, add_engineer, approves, decided, goes_away, hour, proposed, send_retire, send_review,
+  signed_in, status_of, terms, with_server, with_team,
 }
 
 with scenarios

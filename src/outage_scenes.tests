@@ -1,7 +1,8 @@
 // What an outage does to quiet periods, on the whole server.
 import runtime
 import tasks
-import server/scenarios { kill, main_host, power_loss, send_sigterm, set_disk_fault, start, wait }
+import server/scenarios { set_disk_fault, wait }
+import ./conditions { Condition }
 import ./scenes {
   Team, approves, goes_away, hour, idle_for, idle_until, objects, proposed, replacing_bos_choice,
   send_review, status_of, with_team,
@@ -9,17 +10,11 @@ import ./scenes {
 
 with scenarios
 
-fn stop_for(time: Duration) {
-  kill()
-  wait(time)
-  start([])
-}
-
 test "a quiet period starts again after a long stop, even for the first request" {
   with_team((Team { ann, bo, cy, .. }) => {
     id = replacing_bos_choice(ann, bo)
     idle_for(1h)
-    stop_for(80h)
+    Condition.killed.last_for(80h)
 
     shown = send_review(cy, id, "approve")
     expect shown.text_at("status") == "open" and shown.json_at("waiting_for") == `["bo"]`
@@ -54,7 +49,7 @@ test "neither a short stop nor a lack of requests is an outage" {
   with_team((Team { ann, bo, .. }) => {
     id = replacing_bos_choice(ann, bo)
     idle_for(10h)
-    stop_for(5m)
+    Condition.killed.last_for(5m)
     idle_for(63h - 5m)
     expect ann.get("/proposals/{id}").text_at("approved_by") == "silence"
   })
@@ -65,7 +60,7 @@ test "short outages don't add up" {
   with_team((Team { ann, bo, .. }) => {
     id = replacing_bos_choice(ann, bo)
     for _ in 0..90 {
-      stop_for(50m)
+      Condition.killed.last_for(50m)
       wait(1s)
     }
 
@@ -77,7 +72,7 @@ test "a stop of two hours is followed by a full quiet period" {
   with_team((Team { ann, bo, .. }) => {
     id = replacing_bos_choice(ann, bo)
     idle_for(10h)
-    stop_for(2h)
+    Condition.killed.last_for(2h)
     idle_for(71h)
     expect status_of(ann, id) == "open"
     idle_for(2h)
@@ -91,7 +86,7 @@ test "a quiet period that ended before an outage doesn't start again" {
     id = replacing_bos_choice(ann, bo)
     stopped = each(110h, 72h + 5s)
     idle_for(stopped)
-    stop_for(120h - stopped)
+    Condition.killed.last_for(120h - stopped)
     idle_for(80h)
 
     shown = ann.get("/proposals/{id}")
@@ -100,44 +95,16 @@ test "a quiet period that ended before an outage doesn't start again" {
   })
 }
 
-fn set_free_space(bytes: Int) {
-  main_host().edit_disk(disk => { disk.free_bytes = bytes })
-}
-
-// With `only_the_reserve` left, the store still saves a few kinds of change, such as an admin's.
-type Outage = killed | shut_down | no_power | full_disk | only_the_reserve | bad_disk
-
-fn Outage.begin(self) {
-  match self {
-    :killed => kill()
-    :shut_down => send_sigterm()
-    :no_power => power_loss()
-    :full_disk => set_disk_fault(:full, optional: true)
-    :only_the_reserve => set_free_space(0)
-    :bad_disk => set_disk_fault(:error, optional: true)
-  }
-}
-
-fn Outage.end(self) {
-  match self {
-    :killed | :shut_down | :no_power => start([])
-    :only_the_reserve => set_free_space(1 << 30)
-    :full_disk | :bad_disk => set_disk_fault(:ok)
-  }
-}
-
 test "silence approves 72 hours after any long outage, and a short one changes nothing" {
   set_time_limit(5m)
-  outage = each(Outage.all)
+  outage = each(Condition.all.filter(it => it is not :working))
   begins = each(30s, 40h, 72h - 30s)
   length = each(10m - 1s, 1h + 1s, 80h)
   with_team((Team { ann, bo, .. }) => {
     id = replacing_bos_choice(ann, bo)
     usual_end = Clock.now() + 72h
     idle_for(begins)
-    outage.begin()
-    idle_for(length)
-    outage.end()
+    outage.last_for(length)
 
     left = if length > 1h { 72h } else { usual_end - Clock.now() }
     if left > 0s {
@@ -159,11 +126,11 @@ test "a review that's saved in a full disk's reserve doesn't let silence count" 
   with_team((Team { ann, bo, cy, .. }) => {
     id = replacing_bos_choice(cy, bo)
     idle_for(72h - 10m)
-    set_free_space(0)
+    Condition.only_the_reserve.begin()
     idle_for(each(30m, 5h))
     expect approves(ann, id) == "open"
     idle_for(50m)
-    set_free_space(1 << 30)
+    Condition.only_the_reserve.end()
 
     idle_for(72h - 1m)
     expect status_of(ann, id) == "open"

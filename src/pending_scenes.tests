@@ -1,26 +1,19 @@
 // What `/governing` tells the team is pending, on the whole server.
 import json
 import server/scenarios { Reply, TestClient, anonymous, as_user, day, move_clock, wait }
+import ./conditions { typical_conditions }
 import ./scenes {
-  Condition, Team, decided, hour, idle_until, objects, proposed, send_retire, with_node20,
-  with_team,
+  Team, decided, hour, idle_until, listed, objects, proposed, send_retire, with_node20, with_team,
 }
 
 with scenarios
 
 // The values that are pending on a reply's first topic.
-fn values(shown: Reply) -> List<Text> {
-  List.filled_by(
-    shown.int_at("items.0.pending.size"),
-    i => shown.text_at("items.0.pending.{i}.value"),
-  )
-}
+fn values(shown: Reply) -> List<Text> { listed(shown, "items.0.pending", ["value"]) }
 
 fn count(shown: Reply) -> Int { shown.int_at("items.0.pending_count") }
 
-fn topics(shown: Reply) -> List<Text> {
-  List.filled_by(shown.int_at("items.size"), i => shown.text_at("items.{i}.topic"))
-}
+fn topics(shown: Reply) -> List<Text> { listed(shown, "items", ["topic"]) }
 
 test "a choice is pending until it's approved, and only then governs" {
   with_node20((Team { bo, ed, .. }) => {
@@ -117,7 +110,7 @@ test "a choice stops being pending when it lapses, even if that can't be saved" 
     expect values(before) == ["node18"]
     expect before.text_at("items.0.pending.0.until") == "{hour(48)}"
 
-    each(Condition.all).last_until(hour(each(48, 49)))
+    each(typical_conditions).hold_until(hour(each(48, 49)))
     after = ed.get("/governing?component=/billing")
     expect values(after).is_empty() and count(after) == 0
   })
@@ -145,7 +138,7 @@ test "an entry shows what its proposal does, even if an expiry or an outage isn'
     id = proposed(di, "easy", ["runtime /billing bun replaces_exceptions until {hour(500)}"])
     expect ed.get("/governing?component=/").text_at("items.0.pending.0.reviewed_as") == cost
 
-    each(Condition.all).last_until(hour(12))
+    each(typical_conditions).hold_until(hour(12))
     shown = ed.get("/governing?component=/")
     var entry = json.object()
       .put("component", "/billing")

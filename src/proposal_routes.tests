@@ -57,9 +57,9 @@ test "only its author withdraws a proposal, which makes room for another" {
 
 // Replaces every choice inside `swept`, and makes as many new ones inside `added`.
 fn exchange(swept: Str, added: Str) -> Text {
-  choices = List.filled_by(20, i => if i == 0 { "db {swept} sweep" } else { "db {added}/{i} pg" })
+  sweep = "db {swept} sweep replaces_exceptions"
+  choices = List.filled_by(20, i => if i == 0 { sweep } else { "db {added}/{i} pg" })
   terms("easy", choices.map(choice => choice[..]))
-    .replace(`"sweep"`, `"sweep","replaces_exceptions":true`)
 }
 
 test "a topic that open proposals took past its limit can change, but can't grow again" {

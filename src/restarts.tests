@@ -3,7 +3,9 @@ import ./proposals { Terms }
 import ./topics { Choice }
 import ./workflow
 
-fn tx_for(engineer: Str) -> Tx { saved_state.fake_tx(engineer, Moment.epoch()) }
+fn tx_for(engineer: Str, hour: Int = 0) -> Tx {
+  saved_state.fake_tx(engineer, Moment.epoch() + 1h * hour)
+}
 
 test "one approval doesn't pass what an upgrade makes hard, even before the first heartbeat" {
   choices: List<Choice> = [Choice { topic: "db", component: "/", value: "pg" }]
@@ -39,14 +41,10 @@ test "a lapse that isn't saved yet frees its author's quota, and outlasts their 
     })
   }
 
-  workflow.propose(edit state, saved_state.fake_tx("bo", until), "last", terms)
-  retire(edit state, saved_state.fake_tx("ann", until), "bo", "ann")
+  workflow.propose(edit state, tx_for("bo", hour: 1), "last", terms)
+  retire(edit state, tx_for("ann", hour: 1), "bo", "ann")
   expect state.proposals.get("0")?.status() == some(:lapsed)
   expect state.proposals.get("last")?.status() == some(:withdrawn)
-}
-
-fn tx_at(engineer: Str, hour: Int) -> Tx {
-  saved_state.fake_tx(engineer, Moment.epoch() + 1h * hour)
 }
 
 fn choosing(component: Component, until: Int) -> Terms {
@@ -83,15 +81,15 @@ test "however a proposal is closed, it's saved with the reviews and reviewers th
 
   stored = state.proposals.get("id") else panic("it's lost")
   shown = caught_up(state, stored, Moment.epoch() + 19h).round
-  var tx = tx_at("cy", hour)
+  var tx = tx_for("cy", hour)
   match occasion {
     :withdrawal => workflow.withdraw(edit state, tx, "id")
     :author_retires => retire(edit state, tx, "cy", "di")
     :reviewer_retires => retire(edit state, tx, "ann", "di")
     :decision => {
-      workflow.propose(edit state, tx_at("di", hour), "rival", choosing("/", 99))
+      workflow.propose(edit state, tx_for("di", hour), "rival", choosing("/", 99))
       for engineer in ["bo", "ann"] {
-        workflow.review(edit state, tx_at(engineer, hour), "rival", :approve, "")
+        workflow.review(edit state, tx_for(engineer, hour), "rival", :approve, "")
       }
     }
     :wake => workflow.wake(edit state, edit tx, "id")
@@ -111,13 +109,13 @@ test "a decision doesn't turn easy a proposal that's shown as hard, even before 
     workflow.review(edit state, tx_for(engineer), "hard", :approve, "")
   }
 
-  workflow.propose(edit state, tx_at("di", 11), "id", choosing("/a", 99))
+  workflow.propose(edit state, tx_for("di", hour: 11), "id", choosing("/a", 99))
 
   // The clock is set back to before the hard choice expired.
   repeal = Terms { ..hard, choices: [Choice { topic: "db", component: "/", repeal: true }] }
-  workflow.propose(edit state, tx_at("ann", 9), "repeal", repeal)
+  workflow.propose(edit state, tx_for("ann", hour: 9), "repeal", repeal)
   for engineer in ["bo", "cy"] {
-    workflow.review(edit state, tx_at(engineer, 9), "repeal", :approve, "")
+    workflow.review(edit state, tx_for(engineer, 9), "repeal", :approve, "")
   }
 
   expect state.open_ids() == ["id"] and state.proposals.get("id")?.round.cost == some(:hard)
@@ -126,6 +124,6 @@ test "a decision doesn't turn easy a proposal that's shown as hard, even before 
 test "an objection after an outage saves the new quiet period, which absences are judged by" {
   var state = State { heartbeat: Moment.epoch() }
   workflow.propose(edit state, tx_for("ann"), "id", choosing("/", 99))
-  workflow.review(edit state, tx_at("bo", 50), "id", :object, "")
+  workflow.review(edit state, tx_for("bo", hour: 50), "id", :object, "")
   expect state.proposals.get("id")?.round.quiet_from == some(Moment.epoch() + 50h)
 }

@@ -1,6 +1,6 @@
 // Steps for the tests that run the real server on a simulated network, disk and clock.
 import json
-import server/scenarios { Reply, TestClient, anonymous, as_user, kill, set_disk_fault, start, wait }
+import server/scenarios { Reply, TestClient, anonymous, as_user, wait }
 import ./main
 
 pub fn with_server(scene: fn()) {
@@ -91,24 +91,6 @@ pub fn idle_for(time: Duration) { wait(time, jumps: time / 45m + 1) }
 // A wait drops any part of a millisecond, so without the extra one it would end too soon.
 pub fn idle_until(moment: Moment) { idle_for(moment - Clock.now() + 1ms) }
 
-pub type Condition = working | stopped | disk_full
-
-// A disk that's filled is still full afterward.
-pub fn Condition.last_until(self, moment: Moment) {
-  match self {
-    :working => idle_until(moment)
-    :stopped => {
-      kill()
-      wait(moment - Clock.now())
-      start([])
-    }
-    :disk_full => {
-      set_disk_fault(:full)
-      idle_until(moment)
-    }
-  }
-}
-
 // Hour 0 is just before a scene begins.
 pub fn hour(count: Int) -> Moment { Moment.from_seconds(1_803_891_600) + 1h * count }
 
@@ -145,13 +127,16 @@ pub fn runtime_of(component: Str) -> Text {
     .text_at("items.0.governing.value")
 }
 
+// A line for each item of the reply's list at `path`, which has these fields with spaces between.
+pub fn listed(shown: Reply, path: Str, fields: [Str]) -> List<Text> {
+  List.filled_by(shown.int_at("{path}.size"), i => {
+    fields.map(field => shown.text_at("{path}.{i}.{field}")).join(" ")
+  })
+}
+
 // Each overlap of an open proposal, as "value effect", in alphabetical order.
 pub fn effects(shown: Reply) -> List<Text> {
-  lines = List.filled_by(shown.int_at("overlaps.size"), i => {
-    "{shown.text_at("overlaps.{i}.value")} {shown.text_at("overlaps.{i}.effect")}"
-  })
-
-  lines.sorted()
+  listed(shown, "overlaps", ["value", "effect"]).sorted()
 }
 
 // A proposal's required reviewers, in alphabetical order.

@@ -6,34 +6,22 @@ import os
 import sys
 
 sys.path.insert(0, os.path.join(os.path.dirname(__file__), "..", "test"))
-from served import add_engineer, call, log_in, start
+from served import Server, approve, call, choices, longest_components, propose, review
 
-COMPONENTS = [("/" + "p" * 64) * 3 + f"/{i:04}" for i in range(20)]
+COMPONENTS = longest_components(20)
 
-
-def propose(author, reversal="easy", **choice):
-    choices = [{"topic": "db", "component": part, **choice} for part in COMPONENTS]
-    return call(author, "POST", "/proposals", {"title": "A plan", "reversal": reversal, "choices": choices}, 201)
-
-
-def approve(reviewers, proposal):
-    replies = [call(it, "PUT", f"/proposals/{proposal['id']}/review", {"stance": "approve"}) for it in reviewers]
-    assert replies[-1]["status"] == "approved"
-
-
-server = start()
-try:
-    ann = log_in("ann")
-    bo, cy, di, ed = (add_engineer(ann, name) for name in ["bo", "cy", "di", "ed"])
+with Server() as server:
+    ann, bo, _, _, ed = server.team
     for i in range(9_000):
-        approve([ann], propose(bo, value=f"v{i}"))
-    rivals = [propose(author, value="again") for author in ([ann, bo, cy, di, ed] * 20)[:99]]
-    approve([ann, bo], propose(ed, "hard", repeal=True))
+        approve(ann, propose(bo, choices(["db"], COMPONENTS, value=f"v{i}")))
+    rivals = [propose(author, choices(["db"], COMPONENTS, value="again")) for author in (server.team * 20)[:99]]
+    repeal = propose(ed, choices(["db"], COMPONENTS, repeal=True), reversal="hard")
+    review(ann, repeal, "approve")
+    approve(bo, repeal)
 
-    shown = call(ann, "GET", f"/proposals/{rivals[0]['id']}")
+    shown = call(ann, "GET", f"/proposals/{rivals[0]}")
     assert [overlap["effect"] for overlap in shown["overlaps"]] == ["undone"] * 20
     latest = call(None, "GET", "/replaced?topic=db&component=/&limit=40")["items"]
     assert [item["value"] for item in latest] == ["v8999"] * 20 + ["v8998"] * 20
-    approve([bo, ed], rivals[0])
-finally:
-    server.kill()
+    review(bo, rivals[0], "approve")
+    approve(ed, rivals[0])

@@ -1,4 +1,4 @@
-"""Runs the built server for the scripts in this folder, and calls it."""
+"""Runs the built server for the scripts in this folder and in slow/, and calls it."""
 import http.client
 import json
 import os
@@ -6,15 +6,50 @@ import subprocess
 import time
 from datetime import datetime, timezone
 
+NAMES = ["ann", "bo", "cy", "di", "ed"]  # The first is the admin.
 PASSWORD = "a long password"
 WIDE = "\U0001F600"  # This takes 4 bytes to store, and 12 in escaped JSON.
+LONGEST_TEXTS = {"title": WIDE * 200, "rationale": WIDE * 10_000}
+LONGEST_VALUE = WIDE * 200
+LONGEST_COMMENT = WIDE * 2_000
 
 
-def start(**more_settings):
-    settings = {**os.environ, "ADMIN_NAME": "ann", "ADMIN_PASSWORD": PASSWORD, **more_settings}
-    server = subprocess.Popen([os.environ["PROGRAM"]], env=settings, stdout=subprocess.PIPE)
-    assert server.stdout.readline(), "the server didn't start"
-    return server
+class Server:
+    """Runs the built server until the end of a `with` block. `team` has the tokens of the engineers
+    in NAMES, who have joined it. The settings are environment variables, and last for one start."""
+
+    def __init__(self, **settings):
+        self.first_settings = settings
+
+    def __enter__(self):
+        self.start(**self.first_settings)
+        try:
+            admin = log_in(NAMES[0])
+            self.team = [admin] + [add_engineer(admin, name) for name in NAMES[1:]]
+        except BaseException:
+            self.kill()
+            raise
+        return self
+
+    def __exit__(self, *_):
+        self.kill()
+
+    def start(self, **settings):
+        environment = {**os.environ, "ADMIN_NAME": NAMES[0], "ADMIN_PASSWORD": PASSWORD, **settings}
+        self.process = subprocess.Popen([os.environ["PROGRAM"]], env=environment, stdout=subprocess.PIPE)
+        assert self.process.stdout.readline(), "the server didn't start"
+
+    def kill(self):
+        self.process.kill()
+        self.process.wait()
+
+    def restart(self, **settings):
+        self.kill()
+        self.start(**settings)
+
+    def shut_down(self):
+        self.process.terminate()
+        assert self.process.wait(30) == 0, "the server didn't stop cleanly"
 
 
 def send(token, method, path, body=None, key=None):
@@ -61,13 +96,44 @@ def add_engineer(admin, name):
     return log_in(name)
 
 
-def terms(rationale="", **more):
-    choice = {"topic": "db", "component": "/", "value": "pg", **more}
-    return {"title": "A plan", "rationale": rationale, "reversal": "easy", "choices": [choice]}
+def longest_topics(count):
+    return [f"{i:02}".ljust(64, "t") for i in range(count)]
+
+
+def longest_components(count):
+    return [("/" + "p" * 64) * 3 + f"/{i:04}" for i in range(count)]
+
+
+def twenties(items):
+    """Splits a list into parts that each fill a proposal."""
+    return [items[at : at + 20] for at in range(0, len(items), 20)]
+
+
+def choices(topics, components=("/",), **fields):
+    """Returns a choice with these fields for each topic, in each component."""
+    return [{"topic": topic, "component": part, **fields} for topic in topics for part in components]
+
+
+def terms(chosen, **fields):
+    return {"title": "A plan", "reversal": "easy", "choices": chosen, **fields}
+
+
+def propose(author, chosen, **fields):
+    """Returns the new proposal's id."""
+    return call(author, "POST", "/proposals", terms(chosen, **fields), 201)["id"]
+
+
+def review(reviewer, proposal, stance, key=None, **fields):
+    return call(reviewer, "PUT", f"/proposals/{proposal}/review", {"stance": stance, **fields}, key=key)
+
+
+def approve(reviewer, proposal, **fields):
+    """Gives the last approval that the proposal needs."""
+    assert review(reviewer, proposal, "approve", **fields)["status"] == "approved"
 
 
 def use_memory(author, rationale):
-    status, reply = send(author, "POST", "/proposals", terms(rationale))
+    status, reply = send(author, "POST", "/proposals", terms(choices(["db"], value="pg"), rationale=rationale))
     if status == 201:
         send(author, "POST", f"/proposals/{reply['id']}/withdraw")
     return status

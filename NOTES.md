@@ -31,12 +31,12 @@
 - Nobody is sent mail. Being called in means that the proposal is in your inbox.
 - A wider decision isn't overlapped where an exception stands between it and the new choice, for as long
   as both of those last.
+- A wider proposal that leaves a hard exception standing can still be easy.
 - When a decision is approved, each open proposal that overlaps it starts its review again: its
   reviewers are worked out afresh, it may turn hard, approvals are dropped, objections stay, and a new quiet
   period begins. So does each one that overlapped a choice which is replaced, is repealed or expires.
 - A proposal that lapses is closed at its earliest `until`, even if its quiet period ends at that moment.
 - A proposal that's withdrawn or lapses keeps the reviews and required reviewers that it had just before.
-- A decision's id is public, and may show when it was proposed.
 
 ### Quiet periods and absences
 - The quiet period is clock time, and includes weekends.
@@ -45,13 +45,32 @@
 - Anyone on the team can record an absence for a teammate, even in the past, which doesn't undo an
   approval. Only the absent engineer can end it. An absence includes `from`, and not `until`.
 
-### Repeals
+### Repeals and temporary choices
+- A repeal gets 409 unless a choice is in force for exactly its topic and component. That overlap's `effect` is
+  `repealed`. The choice that would take over is `widened`, which calls in its owner but makes nothing hard.
 - A repeal whose choice has ended meanwhile stays open, and ends whatever is there when it passes. It still
   shows the wider choice as `widened`, and calls in its owner.
+- An overlap with a hard repeal has no `value`, and its `effect` is `undone`. An easy repeal is never overlapped.
 - A hard repeal also protects each exception that it ended by `replaces_exceptions`. One that found nothing
   left to end protects nothing.
 - If several of a proposal's choices end an earlier one, the most specific of them says whether it's
   replaced or repealed.
+- The exceptions inside a choice stay when it expires.
+- A new value is an exception to each wider choice that's due to govern its component before it ends. That one is
+  `narrowed`, so its owner is called in and its hardness counts.
+
+### What replies show
+- Proposals, decisions and overlaps each show both `reversal` and `reviewed_as`.
+- A decision's id is public, and may show when it was proposed.
+- A decision's `status` counts each ended choice as replaced. It ignores its own repeals, even once they're undone.
+- An expired choice has no `replaced_by`, and its `replaced_at` is its `until`.
+- Ended choices go in reverse order of the approvals and expiries that ended them, even if the clock was set back.
+- `pending` includes repeals, and proposals with an objection. The first proposal that was made comes first, even
+  if the clock was set back, and one proposal's choices go by component.
+- A pending entry has the choice's `component`, `value` or `repeal`, `until` and `replaces_exceptions`, and its
+  `proposal`'s id, `title`, `author`, `reviewed_as` and `quiet_until`. Each is shown, or left out, as in
+  `/proposals/:id`.
+- A topic that has only pending choices for a component is listed for the team, with a null `governing`.
 
 ### Accounts
 - A decision's owner is its author, or their successor once they've retired. Retiring is final. It
@@ -79,9 +98,10 @@
 - Once a disk has refused changes for over an hour, `quiet_until` stays 72 hours ahead until it works.
 - If a choice expires while nothing can be saved, the new quiet periods begin once something can.
 - When the server's memory is full, new proposals and approvals get 507, and an absence is still saved.
+- An objection is also shortened as it is with memory full if its reply doesn't fit in the memory that's left. If
+  that reply doesn't fit either, it leaves out `away_throughout` and any restart that isn't saved yet. A reply
+  always shows the comment as it was saved.
 - A clock that jumps forward by over an hour counts as an outage.
-- Even if the clock was set back, pending choices go by the order in which their proposals were made, and ended
-  choices go in reverse order of the approvals and expiries that ended them.
 
 ### An earlier version's data
 - A quiet period starts again unless that version was running when it ended, or afterward.

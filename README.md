@@ -1,100 +1,16 @@
 # Small Team Decision Records
 
-An HTTP service that approves engineering decisions according to how hard they are to undo, and
-tracks which parts of older decisions remain in force.
+This HTTP service lets a small team make engineering decisions quickly, without quietly contradicting earlier
+ones. It finds the decisions that a proposal overlaps, calls in their owners, and approves it according to how
+hard it is to reverse. Anyone who can reach the server can ask what governs a part of the system.
 
-## How it decides
-A proposal makes *choices*. Each gives a value to a *topic*, such as `database`, for a *component*,
-such as `/backend/billing`, and everything inside that. `/` is the whole system.
+## Try it
+Build the server and start it, with Ann as its first admin:
 
-The most specific choice governs. A new choice replaces the one for the same topic and component,
-and makes an exception to a wider one. Narrower ones stay as exceptions to it, unless it says
-`"replaces_exceptions": true`. In all of these cases, the earlier decision's owner is called in as a
-*required reviewer*, and finds the proposal in their inbox.
-
-| `reviewed_as` | Approved at once by | Approved by silence |
-|-|-|-|
-| `easy` | Every required reviewer, and at least one teammate in all | After 72 hours, unless a required reviewer who hasn't answered was present for under 24 of them |
-| `hard` | Every required reviewer, and at least two teammates in all | Never |
-
-Any teammate's objection blocks a proposal. One that replaces or makes an exception to a hard
-decision is reviewed as hard, and is a hard decision itself from then on. A wider one that leaves a hard
-exception standing can still be easy. Once a proposal is reviewed as hard, it stays hard, whatever restarts
-its review. Proposals, decisions and overlaps show what the author stated as
-`reversal`, and what counts as `reviewed_as`. [NOTES.md](NOTES.md) has the finer rules.
-
-An engineer is *present* whenever none of their absences covers them. A proposal's `away_throughout` lists
-the required reviewers who haven't answered and fall short of 24 hours, going by the absences now recorded.
-
-An *outage* is a stretch when the server is stopped, or its disk won't save changes. After one of over
-an hour, each quiet period that was running when it began starts again, with a full 72 hours, and keeps
-its approvals and objections. One of under 10 minutes, such as a deploy, changes nothing, and one in
-between may do either. The first start on data from a version that didn't watch for outages counts as
-following a long one. A server that's idle isn't in an outage.
-
-## When memory is full
-Memory is *full* once stored data takes 75% of `STET_MEMORY`. Quiet periods go on, and an objection still gets
-200, however much the proposal overlaps. Only then, a comment is cut to its first 1,000 bytes, and the reply
-leaves out `overlaps`. The same goes for an objection whose reply doesn't fit in the memory that's left. If the
-shorter reply doesn't fit either, it also leaves out `away_throughout`, and any restart that isn't saved yet.
-A reply always shows the comment as it was saved. Two limits remain:
-- There may be no room to keep an objection's `idempotency-key` and reply, as when its comment has over about
-  200 bytes. A repeat then objects again.
-- Objections share the store's reserve with absences, sign-ins and an admin's changes. It ends at 77%, which a
-  start with a lower `STET_MEMORY` can also pass. Objections may then get 507, so that counts as an outage. As
-  with any outage, one of under an hour may leave quiet periods as they were, so send the objection again.
-
-An ended choice takes up to 60% more memory than in the versions that didn't protect repeals. So if memory is
-nearly full, raise `STET_MEMORY` before you upgrade from one of those.
-
-## How a choice ends
-**By repeal.** Propose `{"topic": "runtime", "component": "/billing", "repeal": true}`, with no `value` or
-`until`. It gets 409 unless a choice is in force for exactly that topic and component. Once approved, it
-ends the choice that's then there, if any. Narrower ones stay, unless it says `replaces_exceptions`. It's
-reviewed as a replacement would be, and that overlap's `effect` is `repealed`. The choice that would take
-over is `widened`, which calls in its owner but makes nothing hard.
-
-If a repeal that was reviewed as hard ended the last choice for a topic and component, then proposing any value
-there overlaps it. That proposal is hard, and calls in the repeal's present owner. The overlap has no `value`,
-and its `effect` is `undone`. This covers exactly that component, so an easy choice for a wider or a narrower
-one can still bring the value back by silence. An easy repeal is never overlapped, and undoing a repeal
-doesn't change its decision's `status`.
-
-**On a date.** Give a value an `until` in the future, as in `"until": "2030-06-01T00:00:00Z"`. The choice
-expires at that moment with no review, even if it's hard, the server is stopped, or its disk or memory is
-full. Exceptions inside it stay. To extend it, or make it permanent, propose it again. A new value counts
-as an exception to each wider choice that's due to govern its component before it ends, so that one is
-`narrowed`: its owner is called in, and its hardness counts. A proposal that's still open at its earliest
-`until` has `lapsed`, and is treated like a withdrawn one. Expiry goes by the server's clock. So if that's set
-back to before a choice's `until`, it governs again, unless its topic has had a decision since it expired.
-
-Either way, the nearest wider choice takes over, if there is one, and what was replaced never comes back.
-Open proposals that overlapped the choice start their review again. It stays on record, where `ended` is
-`replaced`, `repealed` or `expired`. An expired one has no `replaced_by`, and its `replaced_at` is its
-`until`. A decision's `status` counts each ended choice as replaced, and ignores its own repeals.
-
-## What's about to change
-If you're signed in, each topic in `GET /governing` has two more fields:
-- `pending` lists the choices on that topic, in open proposals, whose component is the one that you asked
-  for, is wider, or is inside it. That includes repeals, and proposals with an objection. The oldest proposal
-  comes first, and one proposal's choices go by component. Only the first 20 are listed.
-- `pending_count` says how many there are in all.
-
-An entry has the choice's `component`, `value` or `repeal`, `until` and `replaces_exceptions`, and its
-`proposal`'s id, `title`, `author`, `reviewed_as` and `quiet_until`. Each is shown, or left out, as in
-`/proposals/:id`. A topic that has only pending choices there is listed too, with a null `governing`. A choice
-stops being pending the moment that its proposal is approved, is withdrawn or lapses.
-
-Open proposals are for the team alone. So without a token, you get neither field and no topic that's only
-pending. A missing `pending_count` doesn't mean that nothing is pending. A token that's unknown or has ended
-gets 401, as it does from `/inbox`.
-
-## Running it
     stet build
     ADMIN_NAME=ann ADMIN_PASSWORD='a long password' tmp/main
 
-It listens on `HOST`:`PORT` (127.0.0.1:8080), and saves its data in the folder `DATA` (data). In
-another shell, have Ann invite Bo, make a decision with him, and ask what governs billing:
+In another bash shell, have Ann invite Bo and make a decision with him. Then ask what governs billing.
 
     api() { curl -s -H "Authorization: Bearer $1" "127.0.0.1:8080$2" "${@:3}"; }
     field() { python3 -c "import json, sys; print(json.load(sys.stdin)['$1'])"; }
@@ -106,10 +22,80 @@ another shell, have Ann invite Bo, make a decision with him, and ask what govern
 
     id=$(api $ann /proposals --json '{"title": "One log format", "reversal": "easy",
       "choices": [{"topic": "logging", "component": "/backend", "value": "JSON lines"}]}' | field id)
-    api $bo /proposals/$id/review -X PUT --json '{"stance": "approve"}'
-    curl -s '127.0.0.1:8080/governing?component=/backend/billing'
+    api $bo /proposals/$id/review -X PUT --json '{"stance": "approve"}' | field status
+    curl -s '127.0.0.1:8080/governing?component=/backend/billing' | python3 -m json.tool
 
-## Routes
+That prints the following, with your own id and time:
+
+    approved
+    {
+        "items": [
+            {
+                "topic": "logging",
+                "governing": {
+                    "component": "/backend",
+                    "value": "JSON lines",
+                    "decision": "06648773559ca880ec8204f8b8737115",
+                    "title": "One log format",
+                    "owner": "ann",
+                    "approved_at": "2027-01-08T04:32:58.719Z"
+                },
+                "exception_to": [],
+                "exceptions": [],
+                "replaced": {
+                    "items": [],
+                    "next": null
+                }
+            }
+        ],
+        "next": null
+    }
+
+## Using it
+[NOTES.md](NOTES.md) has the finer rules, and the limits on sizes and counts.
+
+### How a proposal is approved
+A proposal makes *choices*. Each gives a value to a *topic*, such as `database`, for a *component*,
+such as `/backend/billing`, and everything inside that. `/` is the whole system.
+
+The most specific choice governs. A new choice replaces the one for the same topic and component,
+and makes an exception to a wider one. Narrower ones stay as exceptions to it, unless it says
+`"replaces_exceptions": true`. In all of these cases it *overlaps* the earlier decision, whose owner is called
+in as a *required reviewer*.
+
+The author states a proposal's `reversal` as `easy` or `hard`, and `reviewed_as` shows how it counts. One that
+replaces, repeals or makes an exception to a hard decision is hard too. Once it's hard, it stays hard.
+
+| `reviewed_as` | Approved at once by | Approved by silence |
+|-|-|-|
+| `easy` | Every required reviewer, and at least one teammate in all | After a *quiet period* of 72 hours |
+| `hard` | Every required reviewer, and at least two teammates in all | Never |
+
+Any teammate's objection blocks a proposal. A required reviewer's silence only counts if their recorded absences
+leave them 24 hours of the quiet period. `away_throughout` lists those who fall short and haven't answered.
+
+### How a choice ends
+**To repeal a choice,** propose `{"topic": "runtime", "component": "/billing", "repeal": true}`, with no `value`
+or `until`. It's reviewed as a replacement would be. If it was hard, then proposing any value where it left
+none is also hard, and calls in the repeal's owner. This covers exactly that component, so an easy choice for a
+wider or a narrower one can still bring the value back by silence.
+
+**To make a choice temporary,** give it a time in the future, as in `"until": "2030-06-01T00:00:00Z"`. It
+expires at that moment with no review, even if it's hard. To extend it, or make it permanent, propose it again.
+A proposal that's still open at its earliest `until` has `lapsed`, and is treated like a withdrawn one.
+
+Either way, the nearest wider choice takes over, if there is one, and what was replaced never comes back. The
+choice stays on record, where `ended` is `replaced`, `repealed` or `expired`.
+
+### What's about to change
+If you're signed in, each topic in `GET /governing` also has `pending`. That lists the first 20 choices in open
+proposals whose component is the one that you asked for, is wider, or is inside it. `pending_count` says how
+many there are in all.
+
+Without a token you get neither field, so a missing `pending_count` doesn't mean that nothing is pending. A
+token that's unknown or has ended gets 401.
+
+### Routes
 | Who | Route | What it does |
 |-|-|-|
 | Anyone | `GET /governing?component=&topic=` | For each topic, or just one: the `governing` choice, those it's an `exception_to`, the `exceptions` inside the component, and the latest `replaced` ones. The team also gets `pending` and `pending_count` |
@@ -129,94 +115,104 @@ another shell, have Ann invite Bo, make a decision with him, and ask what govern
 | | `POST /engineers/:name/retire {successor}` | Closes an account, and hands its decisions on |
 
 Lists, apart from `/engineers`, return `{items, next}`, and take `limit` (1 to 50) and `from` (the
-last page's `next`). An error is `{error, message}`. A write to proposals or absences can be retried
-safely with an `idempotency-key` header.
+last page's `next`). An error is `{error, message}`.
 
-## What's proved, and what isn't
-The numbers are those of the rules in [NOTES.md](NOTES.md). The proofs assume that the store works
-as documented. They say nothing of a request that panics or runs out of time or room, which saves nothing.
+You can retry a write to proposals or absences if you send an `idempotency-key` header. A key lasts a day, so a
+later retry acts again, and could lift an objection.
 
-**Proved of the functions that decide.** Reading a request for them, and turning their answers into a reply,
-is only tested.
-- A component covers just the paths that begin with all of its names, so `/api` doesn't cover `/api2`.
-- Of a topic's choices in force that cover a component, exactly one is the most specific, and it governs (1).
-- A choice never governs once the server's clock has reached its `until`, or after its repeal, and what it
-  replaced doesn't come back (13).
-- A decision changes nothing for a component that none of its choices covers, and only removes an
-  exception if it asks to (2).
-- Every decision that a proposal overlaps is found, and no other. Each comes with its cost and its present
-  owner, however many people have retired in between.
-- If a proposal would change what governs any component, the owner of what governs it now is a
-  required reviewer, unless they're the author. If that decision was reviewed as hard, so is the
-  proposal (3, 4, 11), even if it's a repeal (11). The same goes for the decision that's due to govern at
-  any later time, as when an exception to it would be prolonged (3).
-- If a topic and component have no stored choice, and their latest record is of a hard repeal, then a proposal of
-  any value there is hard, and calls in the repeal's owner unless they're the author (12). That the records are
-  in the right order, and which are marked as repealed, is only tested.
-- An approval that was given before a decision passed never counts toward overriding it (3).
-- If approving an open proposal now would change what governs a component, it's pending there, and is
-  counted in `pending_count` (15). Nothing is pending once it's approved, is withdrawn or lapses.
-- `governing` and `exceptions` only name decisions that made a choice there, and never a pending
-  proposal (14). The values that they show, and `exception_to`, are only tested.
-- Retiring someone leaves no open proposal of theirs, and no review of theirs on an open one.
-- Whoever has room in their own quota can record anyone's absence, and that uses nobody else's (5).
-- A proposal's *verdict*, which is whether it may be approved, follows the table in "How it decides". So
-  nothing passes over an objection, silence never approves a hard proposal, and a required reviewer's silence
-  never counts unless their recorded absences leave 24 hours of the quiet period (4, 5, 6).
-- A working server saves the time each minute, as its *heartbeat*. A gap between heartbeats drops no review,
-  and one of up to 55 minutes changes nothing. An expiry, a lapse or an upgrade in that gap has its usual effect.
-- A review of someone else's open proposal is accepted until it lapses, and its stance is recorded. An
-  objection leaves the proposal open (6).
-- `/decisions/:id`, including its 404, doesn't depend on any unapproved proposal, review or absence (8).
+## Operating it
+The server listens on `HOST`:`PORT` (127.0.0.1:8080), and saves its data in the folder `DATA` (data).
+`/healthz` doesn't say whether changes can be saved.
 
-**Proved of every route and job,** and also checked before each change is saved (`State.rules`):
-- A proposal is never reworded or removed, and never changes once it's closed (7).
-- A proposal that has been saved as hard stays hard, so silence never approves it (4).
+Behind a proxy, callers share one address for sign-in limits until `STET_BEHIND_PROXY` is set. Set it to `https`
+or `http`, whichever they use to reach the proxy.
+
+### Outages and the clock
+An *outage* is a stretch when the server is stopped, its disk won't save changes, or its memory is too full to
+save any objection. Being idle isn't one. After an outage of over an hour, each quiet period that was running
+when it began starts again, and keeps its approvals and objections. One of under 10 minutes, such as a deploy,
+changes nothing, and one in between may do either.
+
+A choice expires on time even in an outage, going by the server's clock. If that's set back to before a choice's
+`until`, it governs again, unless its topic has had a decision since it expired.
+
+### When memory is full
+Memory is *full* once stored data takes 75% of `STET_MEMORY`. Quiet periods and expiries go on, and an objection
+still gets 200, but its comment is cut to 1,000 bytes and its reply leaves out `overlaps`. These limits remain:
+- Reading a proposal that has thousands of overlaps may get 503.
+- There may be no room to keep an objection's `idempotency-key`, as when its comment has over about 200 bytes.
+  A repeat then objects again.
+- Objections share a reserve with absences, sign-ins and an admin's changes. It ends at 77%, which a start with
+  a lower `STET_MEMORY` can also pass. Objections may then get 507, which is an outage. One of under an hour may
+  leave quiet periods as they were, so send the objection again.
+
+### Upgrading
+An ended choice takes up to 60% more memory than in the versions that didn't protect repeals. If memory is nearly
+full, raise `STET_MEMORY` before you upgrade from one of those.
+
+The first start after a version that didn't watch for outages counts as following a long one. A proposal or a
+choice that an earlier version turned from hard to easy stays easy, so propose it again as hard.
+
+## What's proved, and what's only tested
+`stet prove --thorough` checks the proofs, and `stet test --thorough --scripts` runs the tests. The numbers below
+are those of the rules in [NOTES.md](NOTES.md). The proofs assume that the store works as documented. They say
+nothing of a request that panics or runs out of time or room, which saves nothing.
+
+### Proved of every route and job
+These are also checked before each change is saved.
+- A proposal is never reworded or removed, and never changes once it's closed (7). Once it's saved as hard, it
+  stays hard (4).
+- It can only be approved or withdrawn before its earliest `until`, and never lapses before then.
+- Every approval follows the table in "How a proposal is approved". So nothing passes over an objection, silence
+  never approves a hard proposal, and a required reviewer's silence needs their 24 hours (4, 5, 6).
+- An approval has at least the reviewers and the hardness that its overlaps call for (3, 11). This is proved for
+  data that began on a new server, and only checked for an earlier version's.
 - Nobody answers in another's name, or takes back the objection or proposal of someone who hasn't left (6).
-- A proposal can only be approved or withdrawn before its earliest `until`, and never lapses before then.
-- An approval has the verdict that it needs (4, 5, 6).
-- An approval has at least the reviewers and the cost that its overlaps call for at that moment (3, 11).
-  This is proved for data that began on a new server. For what an earlier version saved, it's only checked.
-- A quiet period is never backdated, and begins again when a reviewer is added or an objection is
-  lifted. So silence only approves a proposal that has had no objection, and has been waiting for
-  each silent reviewer, for the last 72 hours by the server's clock (5).
-- Silence never approves a proposal if a gap of over 55 minutes between heartbeats began in its quiet
-  period (10). This holds from the first heartbeat on, if the clock isn't set back.
+- Silence only approves a proposal that has had no objection, and has been waiting for each silent reviewer, for
+  the last 72 hours by the server's clock (5).
+- A working server saves a *heartbeat* each minute. Silence never approves a proposal if a gap of over 55 minutes
+  between those began in its quiet period (10). This holds from the first one on, if the clock isn't set back.
 - An approval carries out all of its choices, and nothing else but an expiry changes what's in force (2, 7).
 - A choice that has ended stays on record, and that record never changes. None is recorded as ended early (7).
 - Only its engineer ends an absence, and the part that has passed stays (5).
 - Only an admin hands someone's decisions to a successor, and that's final.
 
-**Only checked at run time:** that a successor is someone else who hasn't left, that nobody retires
-twice, that a choice in force comes from a closed proposal, and that a new proposal or replacement
-doesn't reuse a key. The proofs above rely on these checks.
+### Proved of the functions that decide
+Reading a request for them, and turning their answers into a reply, is only tested.
+- Of a topic's choices in force that cover a component, exactly one is the most specific, and it governs (1). A
+  component covers just the paths that begin with all of its names, so `/api` doesn't cover `/api2`.
+- A choice never governs once the clock has reached its `until`, or after its repeal, and what it replaced
+  doesn't come back (13).
+- A decision changes nothing outside its components, and only removes an exception if it asks to (2).
+- Every decision that a proposal overlaps is found, with its hardness and its present owner, and no other is.
+- If a proposal would override what governs a component, or is due to later, that decision's owner is called in
+  unless they're the author. If that decision is hard, so is the proposal (3, 11).
+- The same goes for a value where there's no stored choice, and the latest record is of a hard repeal (12).
+- An approval that was given before a decision passed never counts toward overriding it (3).
+- If approving an open proposal would change what governs a component, `pending_count` includes it (15). Nothing
+  is pending once it's closed.
+- `governing` and `exceptions` only name decisions that made a choice there, and never a pending proposal (14).
+- A review of someone else's open proposal is accepted until it lapses, and an objection leaves it open (6).
+- Whoever has room in their own quota can record anyone's absence, and that uses nobody else's (5).
+- Retiring someone leaves no open proposal of theirs, and no review of theirs on an open one.
+- By itself, a gap between heartbeats drops no review, and one of up to 55 minutes changes nothing.
+- `/decisions/:id`, including its 404, doesn't depend on any unapproved proposal, review or absence (8).
 
-**Only tested:**
-- That a valid proposal is accepted, and is approved as soon as it may be. Random histories, with
-  repeals, expiries, outages, retirements and absences that end early, are played against a plain model.
-  After each step they compare who is called in, the overlaps, the quiet periods, `/expiring`, what's pending,
-  and what the public is told of governing choices, exceptions and ended ones.
-- The order of ended choices, and that a withdrawn or lapsed proposal keeps the reviews that it last showed.
-- That an objection is saved with memory full, and that memory past the store's reserve is an outage (17).
-- That a proposal which turns hard because the clock was set back is saved as that (4). The next heartbeat
-  does it, so it can turn easy again if the clock catches up before one is saved.
-- That `/governing` refuses a token that it doesn't know (16), and shows a stranger nothing that's pending (8).
-- Which choice a repeal widens, the word in `ended`, and that an expiry restarts only the reviews that
-  overlapped it. That each route goes by the present time, so that an expiry or a lapse shows after a stop,
-  or with the disk or memory full (13).
-- The order of `pending`, its entries' fields and its limit. That it has the choices inside the component,
-  and none from elsewhere or twice. That `/governing` gives the team all that's found, and pages a topic
-  that's only pending (15).
-- That a stop, or a full, failing or hung disk, leaves a gap between heartbeats, that an idle server
-  leaves none, and that the new quiet period begins as the outage ends (10). That heartbeats go on with
-  memory full has only been tried by hand.
-- What the first start does to the open proposals that an earlier version saved (10, 11, 12).
-- That `/governing` and `/replaced` tell a stranger nothing about unapproved proposals, reviews or
-  absences (8). The server is run with and without each secret, and its public replies are compared. How
-  long they take isn't.
-- That only signed-in engineers propose and review, and that a leaver or a retired admin is kept out (9).
-- The spelling of names, the inbox and the other replies, sign-in, races, crashes and disk faults.
-- The limits. The scripts in test/ run the built server with full topics and the longest texts, with the
-  deepest components, and with its memory full, when objections and absences still have to be saved.
-  Those in slow/ are run by hand. One repeals 5,000 choices at once and lets 5,000 more expire, and the other
-  undoes a hard repeal after 180,000 choices have ended.
+The proofs rely on a few checks at run time. The server checks that a successor is someone else who hasn't left,
+that nobody retires twice, that a choice in force comes from a closed proposal, and that a new row has a new key.
+
+### Only tested
+- Random histories are played against a plain model. They check that a valid proposal is accepted and is approved
+  as soon as it may be, which reviews start again, and which reviews a closed proposal keeps. They also check the
+  values, fields and order in replies, and the order and kind of the records that rule 12 goes by.
+- Tests of the whole server check that only the team proposes and reviews, and that leavers are kept out (9).
+  They check that `/governing` refuses an unknown token (16), and that it and `/replaced` tell a stranger no
+  secret (8), though how long those take isn't compared. They also cover names, paging, the inbox, sign-in,
+  races, crashes and an earlier version's data.
+- They check that a stop, a bad disk or memory past its reserve is an outage, and that idling isn't (10, 17). That
+  heartbeats go on with memory full has only been tried by hand.
+- They check that expiries and lapses show even when nothing can be saved (13).
+- They check that a proposal which turns hard because the clock was set back is saved as hard (4). The next
+  heartbeat does that, so it can turn easy again if the clock catches up first.
+- The scripts in test/ run the built server at its limits, and check that objections and absences are saved with
+  memory full (17). Those in slow/ are run by hand, and end up to 180,000 choices.
